@@ -1,6 +1,7 @@
 // What the tests that run the whole server share. A scene begins on Monday 2027-03-01, at 09:00
 // UTC.
-import server/scenarios { TestClient, as_user }
+import json
+import server/scenarios { Reply, TestClient, as_user }
 import ./main
 
 pub fn with_server(scene: fn()) {
@@ -18,3 +19,22 @@ pub fn with_token(name: Str, token: Str) -> TestClient {
 
 pub fn owner() -> TestClient { with_token("olga", "owner-token-for-tests") }
 pub fn staff() -> TestClient { with_token("sam", "staff-token-for-tests") }
+
+// Two units upstairs in the main building, and one that is entered from the yard.
+pub fn build_site() {
+  for (point, kind) in [("front", "gate"), ("main", "door"), ("f2", "floor"), ("f3", "floor")] {
+    expect owner().put("/points/{point}", json.object().put("kind", kind).finish()).status() == 200
+  }
+
+  add_unit("u2", `{"route":["front","main","f2"],"walk_order":30}`)
+  add_unit("u3", `{"route":["front","main","f3"],"walk_order":20}`)
+  add_unit("yard", `{"route":["front"],"walk_order":10}`)
+}
+
+fn add_unit(unit: Str, body: Str) { expect owner().put("/units/{unit}", body).status() == 200 }
+
+// Returns the code of a 409, and fails the test for any other reply.
+pub fn conflict(reply: Reply) -> Text {
+  expect reply.status() == 409
+  reply.text_at("error")
+}

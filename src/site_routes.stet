@@ -1,12 +1,19 @@
 // The routes by which the owner describes the facility.
+import error
 import json { Json }
-import server/http { Request, Response }
+import server/http { Request, Response, Staff }
 import server/verbs { Verbs }
 import ./access { Owner }
-import ./site { Label, Point, PointKind }
+import ./paging { Page, PageWanted }
+import ./site { Label, Point, PointKind, Route, Unit }
 import ./state { database }
 
-pub fn add_routes(edit router: http.Router<Text>) { router.write("PUT /points/:point", put_point) }
+pub fn add_routes(edit router: http.Router<Text>) {
+  router.write("PUT /points/:point", put_point)
+  router.read("GET /points", list_points)
+  router.write("PUT /units/:unit", put_unit)
+  router.read("GET /units", list_units)
+}
 
 data NewPoint is Json { kind: PointKind }
 
@@ -14,5 +21,44 @@ fn put_point(owner: Owner, request: Request, point: Label, new: NewPoint) -> Res
   database.write(request, owner.caller, (state, _) => {
     state.points.put(point, Point { kind: new.kind })
     http.json_of(200, new)
+  })
+}
+
+data PointView is Json { point: Text, kind: PointKind }
+
+fn list_points(_: Staff<Text>, request: Request, wanted: PageWanted) -> Page<PointView> {
+  database.read(request, state => {
+    page = state.points.all()
+      .page(wanted.from, wanted.limit, (point, row) => PointView { point, kind: row.kind })
+    Page { items: page.items, next: page.next }
+  })
+}
+
+data NewUnit is Json { route: Route, walk_order: Int = 0 }
+
+fn put_unit(owner: Owner, request: Request, unit: Label, new: NewUnit) -> Response {
+  database.write(request, owner.caller, (state, _) => {
+    // A misspelled name would leave the tenant outside a door that no code opens.
+    if not new.route.all(point => state.points.has(point)) {
+      fail error.conflict(
+        "The route has an access point that doesn't exist.",
+        code: "unknown_point",
+      )
+    }
+
+    state.units.put(unit, Unit { route: new.route, walk_order: new.walk_order })
+    http.json_of(200, new)
+  })
+}
+
+data UnitView is Json { unit: Text, route: Route, walk_order: Int }
+
+fn list_units(_: Staff<Text>, request: Request, wanted: PageWanted) -> Page<UnitView> {
+  database.read(request, state => {
+    page = state.units.all().page(wanted.from, wanted.limit, (unit, row) => {
+      UnitView { unit, route: row.route, walk_order: row.walk_order }
+    })
+
+    Page { items: page.items, next: page.next }
   })
 }

@@ -1,5 +1,5 @@
 import server/scenarios { anonymous }
-import ./scene { owner, staff, with_server }
+import ./scene { build_site, conflict, owner, staff, with_server }
 
 test "only the owner adds an access point" with scenarios {
   with_server(() => {
@@ -13,5 +13,25 @@ test "an access point needs a plain name and a known kind" with scenarios {
   with_server(() => {
     expect owner().put("/points/Front", `{"kind":"gate"}`).status() == 404
     expect owner().put("/points/front", `{"kind":"hatch"}`).status() == 400
+  })
+}
+
+test "a unit's route has only access points that exist, and at least one" with scenarios {
+  with_server(() => {
+    build_site()
+    expect conflict(owner().put("/units/u2", `{"route":["front","mian"]}`)) == "unknown_point"
+    expect owner().put("/units/u2", `{"route":[]}`).status() == 400
+    expect staff().get("/units").json_at("items.0.route") == `["front","main","f2"]`
+  })
+}
+
+test "the site is listed in pages" with scenarios {
+  with_server(() => {
+    build_site()
+    expect staff().get("/points").json_at("items.0") == `{"point":"f2","kind":"floor"}`
+    first = staff().get("/units?limit=2")
+    expect first.int_at("items.size") == 2
+    second = staff().get("/units?limit=2&from={first.text_at("next")}")
+    expect second.text_at("items.0.unit") == "yard" and second.json_at("next") == "null"
   })
 }
