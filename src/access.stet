@@ -1,11 +1,15 @@
 // Who is calling, and what they may do.
+import codec
+import error
 import server/auth
 import server/config
 import server/http
 import server/verbs
+import ./state { database }
 
 // A route that admits one role also admits those with a higher rank.
 pub table Role | rank: Int {
+  tenant       | 0
   staff        | 2
   owner        | 3
 }
@@ -27,5 +31,37 @@ pub fn sign_in(tokens: Tokens, request: http.SignInRequest) -> auth.SignIn<Text>
     return auth.by_proof(proof, Role.staff.rank)
   }
 
-  auth.by_proof(auth.verify_token(request.bearer(), tokens.owner), Role.owner.rank)
+  if auth.verify_token(request.bearer(), tokens.owner) is some(proof) {
+    return auth.by_proof(proof, Role.owner.rank)
+  }
+
+  auth.by_hash(request.bearer(), hash => {
+    (id, _) = database.state().tenants.find(it => it.token, codec.hex(hash)) else return :unknown
+    :found(id, Role.tenant.rank)
+  })
+}
+
+// Another tenant gets 404, as if this one didn't exist.
+pub fn check_acts_for(caller: http.SignedIn<Text>, tenant: Str) {
+  claim succeeds == (caller.role >= 2 or (caller.role == 0 and caller.id == tenant))
+
+  is_tenant = caller.role == Role.tenant.rank and caller.id == tenant
+  if not is_tenant and caller.role < Role.staff.rank { fail error.not_found() }
+}
+
+// A caller who is the tenant in the route's path, or is staff.
+pub check TenantOrStaff { pub readonly caller: http.SignedIn<Text>, pub readonly tenant: Text }
+
+pub data TenantPath { tenant: Text }
+
+pub TenantOrStaff is verbs.Caller<Text> {
+  checks = ["that tenant or staff"]
+  fn admit(
+    take by: http.SignedIn<Text>,
+    given: TenantPath,
+    edit _tx: verbs.NoDatabase,
+  ) -> TenantOrStaff {
+    check_acts_for(by, given.tenant)
+    TenantOrStaff { caller: by, tenant: given.tenant }
+  }
 }

@@ -8,9 +8,11 @@ import server/saved_state
 import ./access { Role, Tokens }
 import ./site_routes
 import ./state { database }
+import ./tenant_routes
 
 fn add_routes(edit router: http.Router<Text>) {
   site_routes.add_routes(edit router)
+  tenant_routes.add_routes(edit router)
   router.health("/healthz", () => true)
 }
 

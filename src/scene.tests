@@ -38,3 +38,13 @@ pub fn conflict(reply: Reply) -> Text {
   expect reply.status() == 409
   reply.text_at("error")
 }
+
+pub data TestTenant { path: Text, client: TestClient }
+
+pub fn new_tenant(name: Str) -> TestTenant {
+  reply = staff().post("/tenants", json.object().put("name", name).finish())
+  TestTenant {
+    path: "/tenants/{reply.text_at("id")}",
+    client: with_token(name, reply.text_at("token")),
+  }
+}

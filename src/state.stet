@@ -1,12 +1,21 @@
 // The stored data, and the rules that every change to it follows.
+import error
 import server/saved_state { Tx }
 import server/store
 import ./access { Role }
 import ./site { Point, Unit }
+import ./tenancy { Tenant }
+
+pub data TenantIndexes { token: store.Index<Text> }
+
+pub TenantIndexes is store.Indexes<Text, Tenant> {
+  fn add_keys(edit self, _id: Text, tenant: Tenant) { @token.add_unique(tenant.token_hash) }
+}
 
 pub type State {
   pub points: store.Table<Text, Point> = store.Table(),
   pub units: store.Table<Text, Unit> = store.Table(),
+  pub tenants: store.Table<Text, Tenant, store.InMemory, TenantIndexes> = store.Table(),
 }
 
 pub State is store.Tables
@@ -14,14 +23,26 @@ pub State is store.Tables
 pub const database = saved_state.Database<State>.new()
 
 pub State is saved_state.Stored {
+  // A tenant's token may be replaced while a request that used it is still running.
+  fn check_caller(self, user: saved_state.AppUser, _now: Moment) {
+    hash = user.key_hash else return
+    if @tenants.get(user.id)?.token_hash != hash { fail error.new(401, code: "token_replaced") }
+  }
+
   fn rules(before: State, after: State, edit tx: Tx) {
-    State { points, units } = after
+    State { points, units, tenants } = after
 
     is_site_unchanged = points.all_changes(before.points, (_, _, _) => false)
       and units.all_changes(before.units, (_, _, _) => false)
     tx.guard_rule(
       "only the owner changes the site",
       tx.role == Role.owner.rank or is_site_unchanged,
+    )
+
+    are_records_unchanged = tenants.all_changes(before.tenants, (_, _, _) => false)
+    tx.guard_rule(
+      "only staff change the records",
+      tx.role >= Role.staff.rank or are_records_unchanged,
     )
   }
 }

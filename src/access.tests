@@ -1,0 +1,26 @@
+import server/access_test { Customer }
+import server/scenarios
+import ./scene { new_tenant, build_site, owner, staff, with_server }
+
+fn with_site(scene: fn()) {
+  with_server(() => {
+    build_site()
+    scene()
+  })
+}
+
+fn set_up_customer(name: Str) -> Customer {
+  tenant = new_tenant(name)
+  Customer {
+    people: [tenant.client],
+    staff: [owner(), staff()],
+    staff_only: ["/points/*", "/units/*", "/tenants", "/tenants/:tenant/token"],
+    refused: [(staff(), "PUT /points/:point"), (staff(), "PUT /units/:unit")],
+  }
+}
+
+// This finds each route by itself, including any that is added later.
+test "each route keeps tenants apart" with scenarios {
+  set_time_limit(5m)
+  access_test.run(with_site, set_up_customer)
+}

@@ -1,0 +1,6 @@
+// Tenants, and what they rent.
+
+pub type Name = Text where not it.is_blank() and it.size <= 200, "must have 1 to 200 bytes"
+
+// `token_hash` is the hash of the token that the tenant calls the service with.
+pub data Tenant { name: Name, token_hash: Text }

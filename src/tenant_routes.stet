@@ -1,0 +1,56 @@
+// The routes for tenants and their tokens.
+import codec
+import error
+import json { Json }
+import server/auth
+import server/http { Request, Response, Staff }
+import server/verbs { Verbs }
+import ./access { TenantOrStaff }
+import ./paging { Page, PageWanted }
+import ./state { database }
+import ./tenancy { Name, Tenant }
+
+pub fn add_routes(edit router: http.Router<Text>) {
+  router.write("POST /tenants", add_tenant)
+  router.read("GET /tenants", list_tenants)
+  router.read("GET /tenants/:tenant", show_tenant)
+  router.write("POST /tenants/:tenant/token", replace_token)
+}
+
+data NewTenant is Json { name: Name }
+data TenantSummary is Json { id: Text, name: Text }
+
+fn add_tenant(staff: Staff<Text>, request: Request, new: NewTenant) -> Response {
+  token = auth.new_token()
+  database.write(request, staff, (state, tx) => {
+    id = tx.new_id()
+    state.tenants.insert(id, Tenant { name: new.name, token_hash: codec.hex(token.hash) })
+    http.json_of(201, TenantSummary { id, name: new.name }).with_token("token", token)
+  })
+}
+
+fn list_tenants(_: Staff<Text>, request: Request, wanted: PageWanted) -> Page<TenantSummary> {
+  database.read(request, state => {
+    page = state.tenants.all()
+      .page(wanted.from, wanted.limit, (id, tenant) => { TenantSummary { id, name: tenant.name } })
+
+    Page { items: page.items, next: page.next }
+  })
+}
+
+fn show_tenant(caller: TenantOrStaff, request: Request) -> TenantSummary {
+  database.read(request, state => {
+    tenant = error.found(state.tenants.get(caller.tenant))
+    TenantSummary { id: caller.tenant, name: tenant.name }
+  })
+}
+
+fn replace_token(staff: Staff<Text>, request: Request, tenant: Str) -> Response {
+  token = auth.new_token()
+  database.write(request, staff, (state, _) => {
+    var row = error.found(state.tenants.get(tenant))
+    row.token_hash = codec.hex(token.hash)
+    state.tenants.put(tenant, row)
+    http.empty(204).with_token("token", token)
+  })
+}
