@@ -5,7 +5,8 @@ import server/auth
 import server/config
 import server/http
 import server/verbs
-import ./state { database }
+import ./state { database, State }
+import ./tenancy { Rental }
 
 // A route that admits one role also admits those with a higher rank.
 pub table Role | rank: Int {
@@ -42,11 +43,18 @@ pub fn sign_in(tokens: Tokens, request: http.SignInRequest) -> auth.SignIn<Text>
 }
 
 // Another tenant gets 404, as if this one didn't exist.
-pub fn check_acts_for(caller: http.SignedIn<Text>, tenant: Str) {
+fn check_acts_for(caller: http.SignedIn<Text>, tenant: Str) {
   claim succeeds == (caller.role >= 2 or (caller.role == 0 and caller.id == tenant))
 
   is_tenant = caller.role == Role.tenant.rank and caller.id == tenant
   if not is_tenant and caller.role < Role.staff.rank { fail error.not_found() }
+}
+
+// Returns a rental that the caller may see.
+pub fn rental(state: State, caller: http.SignedIn<Text>, id: Str) -> Rental {
+  found = error.found(state.rentals.get(id))
+  check_acts_for(caller, found.tenant)
+  found
 }
 
 // A caller who is the tenant in the route's path, or is staff.

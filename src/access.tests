@@ -11,10 +11,15 @@ fn with_site(scene: fn()) {
 
 fn set_up_customer(name: Str) -> Customer {
   tenant = new_tenant(name)
+  expect owner().put("/units/{name}", `{"route":["front"]}`).status() == 200
+  _ = tenant.rent(name)
   Customer {
     people: [tenant.client],
     staff: [owner(), staff()],
-    staff_only: ["/points/*", "/units/*", "/tenants", "/tenants/:tenant/token"],
+    staff_only: [
+      "/points/*", "/units/*", "/tenants", "/tenants/:tenant/token", "/rentals",
+      "/rentals/:rental/end",
+    ],
     refused: [(staff(), "PUT /points/:point"), (staff(), "PUT /units/:unit")],
   }
 }

@@ -6,6 +6,7 @@ import server/config
 import server/http
 import server/saved_state
 import ./access { Role, Tokens }
+import ./rental_routes
 import ./site_routes
 import ./state { database }
 import ./tenant_routes
@@ -13,6 +14,7 @@ import ./tenant_routes
 fn add_routes(edit router: http.Router<Text>) {
   site_routes.add_routes(edit router)
   tenant_routes.add_routes(edit router)
+  rental_routes.add_routes(edit router)
   router.health("/healthz", () => true)
 }
 

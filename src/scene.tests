@@ -39,12 +39,24 @@ pub fn conflict(reply: Reply) -> Text {
   reply.text_at("error")
 }
 
-pub data TestTenant { path: Text, client: TestClient }
+pub data TestTenant { id: Text, path: Text, client: TestClient }
 
 pub fn new_tenant(name: Str) -> TestTenant {
   reply = staff().post("/tenants", json.object().put("name", name).finish())
   TestTenant {
+    id: reply.text_at("id"),
     path: "/tenants/{reply.text_at("id")}",
     client: with_token(name, reply.text_at("token")),
   }
+}
+
+pub fn TestTenant.try_to_rent(self, unit: Str) -> Reply {
+  staff().post("/rentals", json.object().put("tenant", @id).put("unit", unit).finish())
+}
+
+pub data TestRental { id: Text, path: Text }
+
+pub fn TestTenant.rent(self, unit: Str) -> TestRental {
+  id = @try_to_rent(unit).text_at("id")
+  TestRental { id, path: "/rentals/{id}" }
 }

@@ -4,7 +4,7 @@ import server/saved_state { Tx }
 import server/store
 import ./access { Role }
 import ./site { Point, Unit }
-import ./tenancy { Tenant }
+import ./tenancy { Rental, Tenant }
 
 pub data TenantIndexes { token: store.Index<Text> }
 
@@ -12,15 +12,30 @@ pub TenantIndexes is store.Indexes<Text, Tenant> {
   fn add_keys(edit self, _id: Text, tenant: Tenant) { @token.add_unique(tenant.token_hash) }
 }
 
+pub data RentalIndexes { tenant: store.Index<Text>, occupied_unit: store.Index<Text> }
+
+pub RentalIndexes is store.Indexes<Text, Rental> {
+  fn add_keys(edit self, _id: Text, rental: Rental) {
+    @tenant.add(rental.tenant)
+    if not rental.is_ended { @occupied_unit.add_unique(rental.unit) }
+  }
+}
+
 pub type State {
   pub points: store.Table<Text, Point> = store.Table(),
   pub units: store.Table<Text, Unit> = store.Table(),
   pub tenants: store.Table<Text, Tenant, store.InMemory, TenantIndexes> = store.Table(),
+  pub rentals: store.Table<Text, Rental, store.InMemory, RentalIndexes> = store.Table(),
 }
 
 pub State is store.Tables
 
 pub const database = saved_state.Database<State>.new()
+
+// Returns the rental that occupies this unit now.
+pub fn State.rental_of(self, unit: Str) -> Rental? {
+  @rentals.find(it => it.occupied_unit, unit)?.1
+}
 
 pub State is saved_state.Stored {
   // A tenant's token may be replaced while a request that used it is still running.
@@ -30,7 +45,7 @@ pub State is saved_state.Stored {
   }
 
   fn rules(before: State, after: State, edit tx: Tx) {
-    State { points, units, tenants } = after
+    State { points, units, tenants, rentals } = after
 
     is_site_unchanged = points.all_changes(before.points, (_, _, _) => false)
       and units.all_changes(before.units, (_, _, _) => false)
@@ -40,6 +55,7 @@ pub State is saved_state.Stored {
     )
 
     are_records_unchanged = tenants.all_changes(before.tenants, (_, _, _) => false)
+      and rentals.all_changes(before.rentals, (_, _, _) => false)
     tx.guard_rule(
       "only staff change the records",
       tx.role >= Role.staff.rank or are_records_unchanged,

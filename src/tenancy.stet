@@ -4,3 +4,6 @@ pub type Name = Text where not it.is_blank() and it.size <= 200, "must have 1 to
 
 // `token_hash` is the hash of the token that the tenant calls the service with.
 pub data Tenant { name: Name, token_hash: Text }
+
+// One tenant's hire of one unit. It's kept after it has ended.
+pub data Rental { tenant: Text, unit: Text, is_ended: Bool = false }

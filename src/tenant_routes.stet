@@ -7,6 +7,7 @@ import server/http { Request, Response, Staff }
 import server/verbs { Verbs }
 import ./access { TenantOrStaff }
 import ./paging { Page, PageWanted }
+import ./rental_routes { RentalView }
 import ./state { database }
 import ./tenancy { Name, Tenant }
 
@@ -38,10 +39,15 @@ fn list_tenants(_: Staff<Text>, request: Request, wanted: PageWanted) -> Page<Te
   })
 }
 
-fn show_tenant(caller: TenantOrStaff, request: Request) -> TenantSummary {
+data TenantView is Json { id: Text, name: Text, rentals: List<RentalView> }
+
+fn show_tenant(caller: TenantOrStaff, request: Request) -> TenantView {
   database.read(request, state => {
     tenant = error.found(state.tenants.get(caller.tenant))
-    TenantSummary { id: caller.tenant, name: tenant.name }
+    rentals = state.rentals
+      .all_with_key(it => it.tenant, caller.tenant)
+      .map(row => rental_routes.view(row.key(), row.value()))
+    TenantView { id: caller.tenant, name: tenant.name, rentals }
   })
 }
 

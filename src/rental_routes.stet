@@ -1,0 +1,52 @@
+// The routes for moving into a unit and out of it.
+import error
+import json { Json }
+import server/http { Request, Response, SignedIn, Staff }
+import server/verbs { Verbs }
+import ./access
+import ./site { Label }
+import ./state { database }
+import ./tenancy { Rental }
+
+pub fn add_routes(edit router: http.Router<Text>) {
+  router.write("POST /rentals", move_in)
+  router.read("GET /rentals/:rental", show_rental)
+  router.write("POST /rentals/:rental/end", move_out)
+}
+
+pub data RentalView { id: Text, tenant: Text, unit: Text, is_ended: Bool }
+pub RentalView is Json
+
+pub fn view(id: Str, rental: Rental) -> RentalView {
+  RentalView { id, tenant: rental.tenant, unit: rental.unit, is_ended: rental.is_ended }
+}
+
+data NewRental is Json { tenant: Text, unit: Label }
+
+fn move_in(staff: Staff<Text>, request: Request, new: NewRental) -> Response {
+  database.write(request, staff, (state, tx) => {
+    if not state.tenants.has(new.tenant) { fail error.not_found("There is no such tenant.") }
+    if not state.units.has(new.unit) { fail error.not_found("There is no such unit.") }
+    if state.rental_of(new.unit) is not none {
+      fail error.conflict("That unit is already rented.", code: "unit_taken")
+    }
+
+    id = tx.new_id()
+    rental = Rental { tenant: new.tenant, unit: new.unit }
+    state.rentals.insert(id, rental)
+    http.json_of(201, view(id, rental))
+  })
+}
+
+fn show_rental(caller: SignedIn<Text>, request: Request, rental: Str) -> RentalView {
+  database.read(request, state => view(rental, access.rental(state, caller, rental)))
+}
+
+fn move_out(staff: Staff<Text>, request: Request, rental: Str) -> Response {
+  database.write(request, staff, (state, _) => {
+    var row = error.found(state.rentals.get(rental))
+    row.is_ended = true
+    state.rentals.put(rental, row)
+    http.json_of(200, view(rental, row))
+  })
+}

@@ -1,0 +1,37 @@
+import tasks
+import server/scenarios
+import ./scene { build_site, conflict, new_tenant, staff, with_server }
+
+test "a unit is free again once its rental has ended" with scenarios {
+  with_server(() => {
+    build_site()
+    (ann, bo) = (new_tenant("ann"), new_tenant("bo"))
+    rental = ann.rent("u2")
+    expect conflict(bo.try_to_rent("u2")) == "unit_taken"
+    expect staff().post("{rental.path}/end", "").json_at("is_ended") == "true"
+    expect bo.try_to_rent("u2").status() == 201
+    expect bo.try_to_rent("nowhere").status() == 404
+  })
+}
+
+test "a tenant sees their own rentals and nobody else's" with scenarios {
+  with_server(() => {
+    build_site()
+    (ann, bo) = (new_tenant("ann"), new_tenant("bo"))
+    rental = ann.rent("u2")
+    expect ann.client.get(rental.path).text_at("unit") == "u2"
+    expect ann.client.get(ann.path).text_at("rentals.0.id") == rental.id
+    expect bo.client.get(rental.path).status() == 404
+    expect bo.client.get(bo.path).int_at("rentals.size") == 0
+  })
+}
+
+test "of two tenants who move into one unit at once, only one gets it" with scenarios {
+  with_server(() => {
+    build_site()
+    tenants = [new_tenant("ann"), new_tenant("bo")]
+    statuses =
+      simulate(only: [], () => tasks.map_index(2, i => tenants[i].try_to_rent("u2").status()))
+    expect statuses.sorted() == [201, 409]
+  })
+}
