@@ -1,0 +1,12 @@
+// Short ways to write dates and entries in the tests that need no server.
+import time { Date }
+import ./entries { Bounce, Cents, Charge, Entry, Payment }
+
+// Day 1 is 2027-03-01.
+pub fn day(number: Int) -> Date {
+  Date.of(2027, 3, 1)?.plus_days(number - 1) else panic("a test's day is out of range")
+}
+
+pub fn charge(cents: Cents, due: Int) -> Entry { :charge(Charge { cents, due_on: day(due) }) }
+pub fn payment(cents: Cents) -> Entry { :payment(Payment { cents }) }
+pub fn bounce(reference: Str) -> Entry { :bounce(Bounce { payment: reference }) }
