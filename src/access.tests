@@ -1,5 +1,6 @@
 import server/access_test { Customer }
 import server/scenarios
+import ./samples { charge }
 import ./scene { new_tenant, build_site, owner, staff, with_server }
 
 fn with_site(scene: fn()) {
@@ -12,13 +13,13 @@ fn with_site(scene: fn()) {
 fn set_up_customer(name: Str) -> Customer {
   tenant = new_tenant(name)
   expect owner().put("/units/{name}", `{"route":["front"]}`).status() == 200
-  _ = tenant.rent(name)
+  tenant.rent(name).record("{name}-march", charge(10_000, due: 1))
   Customer {
     people: [tenant.client],
     staff: [owner(), staff()],
     staff_only: [
       "/points/*", "/units/*", "/tenants", "/tenants/:tenant/token", "/rentals",
-      "/rentals/:rental/end",
+      "/rentals/:rental/end", "/rentals/:rental/entries/:reference",
     ],
     refused: [(staff(), "PUT /points/:point"), (staff(), "PUT /units/:unit")],
   }

@@ -6,7 +6,9 @@ import server/config
 import server/http
 import server/saved_state
 import ./access { Role, Tokens }
+import ./entry_routes
 import ./rental_routes
+import ./site_clock
 import ./site_routes
 import ./state { database }
 import ./tenant_routes
@@ -15,6 +17,7 @@ fn add_routes(edit router: http.Router<Text>) {
   site_routes.add_routes(edit router)
   tenant_routes.add_routes(edit router)
   rental_routes.add_routes(edit router)
+  entry_routes.add_routes(edit router)
   router.health("/healthz", () => true)
 }
 
@@ -23,11 +26,12 @@ pub fn main() {
   host = settings.host("HOST") else "127.0.0.1"
   port = settings.port("PORT") else 8080
   tokens = Tokens.from_settings()
+  time_zone = site_clock.zone_from_settings()
   http_config = http.Config { max_body: 65_536, staff_role: Role.staff.rank }
 
   // The settings are checked first, since opening the data may upgrade it, which can't be undone.
   http_config.validate(host)
-  with saved_state.Store = database.open() {
+  with settings.Given = settings.give(time_zone), saved_state.Store = database.open() {
     cores.each(config.core_count(port), _ => {
       http.serve(
         host,

@@ -1,10 +1,13 @@
 // The routes for moving into a unit and out of it.
 import error
 import json { Json }
+import time { Date }
 import server/http { Request, Response, SignedIn, Staff }
 import server/verbs { Verbs }
 import ./access
+import ./account { Account }
 import ./site { Label }
+import ./site_clock
 import ./state { database }
 import ./tenancy { Rental }
 
@@ -14,11 +17,26 @@ pub fn add_routes(edit router: http.Router<Text>) {
   router.write("POST /rentals/:rental/end", move_out)
 }
 
-pub data RentalView { id: Text, tenant: Text, unit: Text, is_ended: Bool }
+pub data RentalView {
+  id: Text,
+  tenant: Text,
+  unit: Text,
+  is_ended: Bool,
+  balance_cents: Int,
+  overdue_cents: Int,
+}
+
 pub RentalView is Json
 
-pub fn view(id: Str, rental: Rental) -> RentalView {
-  RentalView { id, tenant: rental.tenant, unit: rental.unit, is_ended: rental.is_ended }
+pub fn view(id: Str, rental: Rental, today: Date) -> RentalView {
+  RentalView {
+    id,
+    tenant: rental.tenant,
+    unit: rental.unit,
+    is_ended: rental.is_ended,
+    balance_cents: rental.account.balance(),
+    overdue_cents: rental.account.overdue(today),
+  }
 }
 
 data NewRental is Json { tenant: Text, unit: Label }
@@ -32,21 +50,22 @@ fn move_in(staff: Staff<Text>, request: Request, new: NewRental) -> Response {
     }
 
     id = tx.new_id()
-    rental = Rental { tenant: new.tenant, unit: new.unit }
+    rental = Rental { tenant: new.tenant, unit: new.unit, account: Account() }
     state.rentals.insert(id, rental)
-    http.json_of(201, view(id, rental))
+    http.json_of(201, view(id, rental, site_clock.at(tx.now).date))
   })
 }
 
 fn show_rental(caller: SignedIn<Text>, request: Request, rental: Str) -> RentalView {
-  database.read(request, state => view(rental, access.rental(state, caller, rental)))
+  today = site_clock.today()
+  database.read(request, state => view(rental, access.rental(state, caller, rental), today))
 }
 
 fn move_out(staff: Staff<Text>, request: Request, rental: Str) -> Response {
-  database.write(request, staff, (state, _) => {
+  database.write(request, staff, (state, tx) => {
     var row = error.found(state.rentals.get(rental))
     row.is_ended = true
     state.rentals.put(rental, row)
-    http.json_of(200, view(rental, row))
+    http.json_of(200, view(rental, row, site_clock.at(tx.now).date))
   })
 }

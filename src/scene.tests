@@ -1,12 +1,13 @@
-// What the tests that run the whole server share. A scene begins on Monday 2027-03-01, at 09:00
-// UTC.
+// What the tests that run the whole server share. A scene begins on Monday 2027-03-01, at 03:00
+// in Chicago.
 import json
 import server/scenarios { Reply, TestClient, as_user }
+import ./entries { Entry }
 import ./main
 
 pub fn with_server(scene: fn()) {
   settings = [
-    "OWNER_TOKENS=olga:owner-token-for-tests",
+    "TIME_ZONE=America/Chicago", "OWNER_TOKENS=olga:owner-token-for-tests",
     "STAFF_TOKENS=sam:staff-token-for-tests",
   ]
 
@@ -59,4 +60,12 @@ pub data TestRental { id: Text, path: Text }
 pub fn TestTenant.rent(self, unit: Str) -> TestRental {
   id = @try_to_rent(unit).text_at("id")
   TestRental { id, path: "/rentals/{id}" }
+}
+
+pub fn TestRental.send(self, reference: Str, entry: Entry) -> Reply {
+  staff().put("{@path}/entries/{reference}", json.encode(entry))
+}
+
+pub fn TestRental.record(self, reference: Str, entry: Entry) {
+  expect @send(reference, entry).status() == 201
 }

@@ -3,6 +3,7 @@ import error
 import server/saved_state { Tx }
 import server/store
 import ./access { Role }
+import ./entries { Posting }
 import ./site { Point, Unit }
 import ./tenancy { Rental, Tenant }
 
@@ -21,11 +22,21 @@ pub RentalIndexes is store.Indexes<Text, Rental> {
   }
 }
 
+// A posting's key is its rental and its position in that rental's journal.
+pub data JournalIndexes { reference: store.Index<(Text, Text)> }
+
+pub JournalIndexes is store.Indexes<(Text, Int), Posting> {
+  fn add_keys(edit self, key: (Text, Int), posting: Posting) {
+    @reference.add_unique((key.0, posting.reference))
+  }
+}
+
 pub type State {
   pub points: store.Table<Text, Point> = store.Table(),
   pub units: store.Table<Text, Unit> = store.Table(),
   pub tenants: store.Table<Text, Tenant, store.InMemory, TenantIndexes> = store.Table(),
   pub rentals: store.Table<Text, Rental, store.InMemory, RentalIndexes> = store.Table(),
+  pub journal: store.Table<(Text, Int), Posting, store.InMemory, JournalIndexes> = store.Table(),
 }
 
 pub State is store.Tables
@@ -45,7 +56,7 @@ pub State is saved_state.Stored {
   }
 
   fn rules(before: State, after: State, edit tx: Tx) {
-    State { points, units, tenants, rentals } = after
+    State { points, units, tenants, rentals, journal } = after
 
     is_site_unchanged = points.all_changes(before.points, (_, _, _) => false)
       and units.all_changes(before.units, (_, _, _) => false)
@@ -56,9 +67,12 @@ pub State is saved_state.Stored {
 
     are_records_unchanged = tenants.all_changes(before.tenants, (_, _, _) => false)
       and rentals.all_changes(before.rentals, (_, _, _) => false)
+      and journal.all_changes(before.journal, (_, _, _) => false)
     tx.guard_rule(
       "only staff change the records",
       tx.role >= Role.staff.rank or are_records_unchanged,
     )
+
+    tx.guard_rule("the journal only grows", journal.all_old_rows(before.journal, _ => false))
   }
 }

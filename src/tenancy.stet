@@ -1,9 +1,10 @@
 // Tenants, and what they rent.
+import ./account { Account }
 
 pub type Name = Text where not it.is_blank() and it.size <= 200, "must have 1 to 200 bytes"
 
 // `token_hash` is the hash of the token that the tenant calls the service with.
 pub data Tenant { name: Name, token_hash: Text }
 
-// One tenant's hire of one unit. It's kept after it has ended.
-pub data Rental { tenant: Text, unit: Text, is_ended: Bool = false }
+// One tenant's hire of one unit. It's kept after it has ended, since money may still be owed.
+pub data Rental { tenant: Text, unit: Text, is_ended: Bool = false, account: Account }

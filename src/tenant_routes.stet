@@ -8,6 +8,7 @@ import server/verbs { Verbs }
 import ./access { TenantOrStaff }
 import ./paging { Page, PageWanted }
 import ./rental_routes { RentalView }
+import ./site_clock
 import ./state { database }
 import ./tenancy { Name, Tenant }
 
@@ -42,11 +43,12 @@ fn list_tenants(_: Staff<Text>, request: Request, wanted: PageWanted) -> Page<Te
 data TenantView is Json { id: Text, name: Text, rentals: List<RentalView> }
 
 fn show_tenant(caller: TenantOrStaff, request: Request) -> TenantView {
+  today = site_clock.today()
   database.read(request, state => {
     tenant = error.found(state.tenants.get(caller.tenant))
     rentals = state.rentals
       .all_with_key(it => it.tenant, caller.tenant)
-      .map(row => rental_routes.view(row.key(), row.value()))
+      .map(row => rental_routes.view(row.key(), row.value(), today))
     TenantView { id: caller.tenant, name: tenant.name, rentals }
   })
 }

@@ -1,0 +1,84 @@
+import tasks
+import server/scenarios { move_clock }
+import ./samples { bounce, charge, payment }
+import ./scene { build_site, conflict, new_tenant, staff, TestRental, with_server }
+
+// Ann owes $100 for u2, due on the scene's first day.
+fn rental_with_rent_due() -> TestRental {
+  build_site()
+  rental = new_tenant("ann").rent("u2")
+  rental.record("march", charge(10_000, due: 1))
+  rental
+}
+
+test "a charge becomes overdue at the facility's midnight" with scenarios {
+  with_server(() => {
+    rental = rental_with_rent_due()
+    move_clock(20h + 58m)  // It's 23:58 in Chicago, and already tomorrow in UTC.
+    expect staff().get(rental.path).int_at("overdue_cents") == 0
+    move_clock(3m)
+    expect staff().get(rental.path).int_at("overdue_cents") == 10_000
+  })
+}
+
+test "an entry that is sent again a month later counts once" with scenarios {
+  with_server(() => {
+    rental = rental_with_rent_due()
+    rental.record("check-1", payment(4_000))
+    move_clock(24h * 30)
+    expect rental.send("check-1", payment(4_000)).status() == 200
+    expect conflict(rental.send("check-1", payment(5_000))) == "reference_taken"
+    expect staff().get(rental.path).int_at("balance_cents") == 6_000
+  })
+}
+
+test "the journal has each entry that was accepted, in order" with scenarios {
+  with_server(() => {
+    rental = rental_with_rent_due()
+    expect conflict(rental.send("return-1", bounce("check-1"))) == "unknown_payment"
+    rental.record("check-1", payment(10_000))
+    rental.record("return-1", bounce("check-1"))
+
+    // Sending a bounced payment again doesn't bring it back.
+    expect rental.send("check-1", payment(10_000)).int_at("balance_cents") == 10_000
+    journal = staff().get("{rental.path}/entries")
+    expect journal.int_at("items.size") == 3 and journal.text_at("items.2.by") == "sam"
+    expect journal.json_at("items.2.entry") == `{"type":"bounce","payment":"check-1"}`
+  })
+}
+
+test "an amount has to be whole cents, from 1 to the limit" with scenarios {
+  with_server(() => {
+    path = "{rental_with_rent_due().path}/entries/check-1"
+    for cents in ["0", "-5", "1.5", "1000000001"] {
+      expect staff().put(path, `{"type":"payment","cents":` + cents + "}").status() == 400
+    }
+  })
+}
+
+test "of two bounces of one payment at once, only one counts" with scenarios {
+  with_server(() => {
+    rental = rental_with_rent_due()
+    rental.record("check-1", payment(10_000))
+    statuses = simulate(only: [], () => {
+      tasks.map_index(2, i => rental.send("return-{i}", bounce("check-1")).status())
+    })
+
+    expect statuses.sorted() == [201, 409]
+    expect staff().get(rental.path).int_at("balance_cents") == 10_000
+  })
+}
+
+test "whatever fails, an acknowledged payment is kept and a retry doesn't count twice"
+    with scenarios {
+  with_server(() => {
+    rental = rental_with_rent_due()
+    replies = simulate(() => tasks.map_index(3, i => rental.send("check-{i}", payment(1_000))))
+    retries = tasks.map_index(3, i => rental.send("check-{i}", payment(1_000)))
+    for i, retry in retries {
+      expect retry.status() == 200 or (retry.status() == 201 and replies[i].end is not :status(201))
+    }
+
+    expect staff().get(rental.path).int_at("balance_cents") == 7_000
+  })
+}
