@@ -1,6 +1,6 @@
 import server/access_test { Customer }
 import server/scenarios
-import ./samples { charge }
+import ./samples { bounce, charge, dispute, payment, ruling }
 import ./scene { new_tenant, build_site, owner, staff, with_server }
 
 fn with_site(scene: fn()) {
@@ -13,7 +13,12 @@ fn with_site(scene: fn()) {
 fn set_up_customer(name: Str) -> Customer {
   tenant = new_tenant(name)
   expect owner().put("/units/{name}", `{"route":["front"]}`).status() == 200
-  tenant.rent(name).record("{name}-march", charge(10_000, due: 1))
+  rental = tenant.rent(name)
+  rental.record("{name}-rent", charge(10_000, due: -60))
+  rental.record("{name}-check", payment(10))
+  rental.record("{name}-return", bounce("{name}-check"))
+  rental.record("{name}-dispute", dispute("{name}-rent", 10))
+  rental.record("{name}-ruling", ruling("{name}-rent", waived: 0))
   Customer {
     people: [tenant.client],
     staff: [owner(), staff()],

@@ -8,14 +8,27 @@ pub type Reference = Text where 1 <= it.size <= 100, "must have 1 to 100 bytes"
 
 pub const max_cents = 1_000_000_000
 pub type Cents = Int where 1 <= it <= max_cents
+pub type CentsOrZero = Int where 0 <= it <= max_cents
 
-pub type Entry = charge(Charge) | payment(Payment) | bounce(Bounce)
+pub type Entry =
+  | charge(Charge)
+  | payment(Payment)
+  | bounce(Bounce)
+  | dispute(Dispute)
+  | ruling(Ruling)
+
 pub Entry is Json { tag = :member("type") }
 
 // A charge is overdue from the day after `due_on`.
 pub data Charge { cents: Cents, due_on: Date }
 pub data Payment { cents: Cents }
 pub data Bounce { payment: Reference }
+
+// The tenant contests this much of a charge, which isn't overdue until a ruling ends the dispute.
+pub data Dispute { charge: Reference, cents: Cents }
+
+// What the ruling doesn't waive of the disputed amount is owed again.
+pub data Ruling { charge: Reference, waived_cents: CentsOrZero }
 
 // An entry as the journal keeps it.
 pub data Posting { reference: Reference, entry: Entry, by: Text, at: Moment }

@@ -1,6 +1,6 @@
 import tasks
 import server/scenarios { move_clock }
-import ./samples { bounce, charge, payment }
+import ./samples { bounce, charge, dispute, payment, ruling }
 import ./scene { build_site, conflict, new_tenant, staff, TestRental, with_server }
 
 // Ann owes $100 for u2, due on the scene's first day.
@@ -44,6 +44,15 @@ test "the journal has each entry that was accepted, in order" with scenarios {
     journal = staff().get("{rental.path}/entries")
     expect journal.int_at("items.size") == 3 and journal.text_at("items.2.by") == "sam"
     expect journal.json_at("items.2.entry") == `{"type":"bounce","payment":"check-1"}`
+  })
+}
+
+test "a rental shows what is disputed until it's ruled on" with scenarios {
+  with_server(() => {
+    rental = rental_with_rent_due()
+    expect rental.send("dispute-1", dispute("march", 2_500)).int_at("disputed_cents") == 2_500
+    ruled = rental.send("ruling-1", ruling("march", waived: 2_000))
+    expect ruled.int_at("disputed_cents") == 0 and ruled.int_at("balance_cents") == 8_000
   })
 }
 

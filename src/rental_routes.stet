@@ -23,6 +23,7 @@ pub data RentalView {
   unit: Text,
   is_ended: Bool,
   balance_cents: Int,
+  disputed_cents: Int,
   overdue_cents: Int,
 }
 
@@ -35,6 +36,7 @@ pub fn view(id: Str, rental: Rental, today: Date) -> RentalView {
     unit: rental.unit,
     is_ended: rental.is_ended,
     balance_cents: rental.account.balance(),
+    disputed_cents: rental.account.disputed(),
     overdue_cents: rental.account.overdue(today),
   }
 }

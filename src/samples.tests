@@ -1,6 +1,6 @@
 // Short ways to write dates and entries in the tests that need no server.
 import time { Date }
-import ./entries { Bounce, Cents, Charge, Entry, Payment }
+import ./entries { Bounce, Cents, CentsOrZero, Charge, Dispute, Entry, Payment, Ruling }
 
 // Day 1 is 2027-03-01.
 pub fn day(number: Int) -> Date {
@@ -10,3 +10,11 @@ pub fn day(number: Int) -> Date {
 pub fn charge(cents: Cents, due: Int) -> Entry { :charge(Charge { cents, due_on: day(due) }) }
 pub fn payment(cents: Cents) -> Entry { :payment(Payment { cents }) }
 pub fn bounce(reference: Str) -> Entry { :bounce(Bounce { payment: reference }) }
+
+pub fn dispute(reference: Str, cents: Cents) -> Entry {
+  :dispute(Dispute { charge: reference, cents })
+}
+
+pub fn ruling(reference: Str, waived: CentsOrZero) -> Entry {
+  :ruling(Ruling { charge: reference, waived_cents: waived })
+}
