@@ -26,12 +26,17 @@ fn set_up_customer(name: Str) -> Customer {
       "/points/*", "/units/*", "/tenants", "/tenants/:tenant/token", "/rentals",
       "/rentals/:rental/end", "/rentals/:rental/entries/:reference",
     ],
-    refused: [(staff(), "PUT /points/:point"), (staff(), "PUT /units/:unit")],
+    refused: [
+      (staff(), "PUT /policy"),
+      (tenant.client, "PUT /policy"),
+      (staff(), "PUT /points/:point"),
+      (staff(), "PUT /units/:unit"),
+    ],
   }
 }
 
 // This finds each route by itself, including any that is added later.
 test "each route keeps tenants apart" with scenarios {
   set_time_limit(5m)
-  access_test.run(with_site, set_up_customer)
+  access_test.run(with_site, set_up_customer, [:shared("/policy")])
 }

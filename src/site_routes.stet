@@ -1,10 +1,11 @@
-// The routes by which the owner describes the facility.
+// The routes by which the owner describes the facility and sets its rules.
 import error
 import json { Json }
-import server/http { Request, Response, Staff }
+import server/http { Request, Response, SignedIn, Staff }
 import server/verbs { Verbs }
 import ./access { Owner }
 import ./paging { Page, PageWanted }
+import ./policy { Policy }
 import ./site { Label, Point, PointKind, Route, Unit }
 import ./state { database }
 
@@ -13,6 +14,10 @@ pub fn add_routes(edit router: http.Router<Text>) {
   router.read("GET /points", list_points)
   router.write("PUT /units/:unit", put_unit)
   router.read("GET /units", list_units)
+
+  // allow(mass-assignment): the owner sets every field of the policy.
+  router.write("PUT /policy", put_policy)
+  router.read("GET /policy", show_policy)
 }
 
 data NewPoint is Json { kind: PointKind }
@@ -61,4 +66,15 @@ fn list_units(_: Staff<Text>, request: Request, wanted: PageWanted) -> Page<Unit
 
     Page { items: page.items, next: page.next }
   })
+}
+
+fn put_policy(owner: Owner, request: Request, policy: Policy) -> Response {
+  database.write(request, owner.caller, (state, _) => {
+    state.policy = policy
+    http.json_of(200, policy)
+  })
+}
+
+fn show_policy(_: SignedIn<Text>, request: Request) -> Policy {
+  database.read(request, state => state.policy)
 }

@@ -1,5 +1,7 @@
+import json
 import server/scenarios { anonymous }
-import ./scene { build_site, conflict, owner, staff, with_server }
+import ./policy { default_policy, StepRule }
+import ./scene { build_site, conflict, new_tenant, owner, staff, with_server }
 
 test "only the owner adds an access point" with scenarios {
   with_server(() => {
@@ -33,5 +35,16 @@ test "the site is listed in pages" with scenarios {
     expect first.int_at("items.size") == 2
     second = staff().get("/units?limit=2&from={first.text_at("next")}")
     expect second.text_at("items.0.unit") == "yard" and second.json_at("next") == "null"
+  })
+}
+
+test "the owner sets the policy, and tenants can read it" with scenarios {
+  with_server(() => {
+    rule = StepRule { days_overdue: 30, waiting_days: 14 }
+    body = json.encode(Policy { ..default_policy, overlock: rule })
+    expect staff().put("/policy", body).status() == 403
+    expect owner().put("/policy", body).status() == 200
+    expect owner().put("/policy", body.replace(":14", ":-1")).status() == 400
+    expect new_tenant("ann").client.get("/policy").body == body
   })
 }
