@@ -1,7 +1,8 @@
 // One rental's account. Nothing here reads a clock: `today` is the date at the facility.
 import time { Date }
 import server/store
-import ./entries { Cents, CentsOrZero, Dispute, Entry, Reference, Ruling }
+import ./entries { Cents, CentsOrZero, Dispute, Entry, Notice, Reference, Ruling }
+import ./policy { Policy, Step, WaitingDays }
 
 // A charge as it stands now. `cents` leaves out what has been waived.
 data Bill { reference: Text, cents: CentsOrZero, due_on: Date, disputed: CentsOrZero = 0 }
@@ -9,7 +10,31 @@ data Bill { reference: Text, cents: CentsOrZero, due_on: Date, disputed: CentsOr
 
 data Receipt { reference: Text, cents: Cents, has_bounced: Bool = false }
 
-pub type Account { bills: List<Bill> = [], receipts: List<Receipt> = [] }
+// A notice keeps the waiting days that it was recorded with, so that a later change of policy can't
+// bring forward the date that the tenant was told.
+pub data ServedNotice { step: Step, delivered_on: Date, waiting_days: WaitingDays }
+
+pub fn ServedNotice.has_run_out(self, today: Date) -> Bool {
+  time.days_between(@delivered_on, today) > @waiting_days
+}
+
+pub fn ServedNotice.last_waiting_day(self) -> Date {
+  @delivered_on.plus_days(@waiting_days)
+    else panic("a notice is delivered long before the year 9999")
+}
+
+pub type Account {
+  bills: List<Bill> = [],
+  receipts: List<Receipt> = [],
+
+  // The notices about the present arrears, in the order of their steps, with none skipped.
+  pub readonly notices: List<ServedNotice> = [],
+
+  // The last day on which an entry found or left the account paid up. A notice that was delivered
+  // before then is spent, however late it's recorded.
+  paid_up_on: Date? = none,
+}
+
 pub Account is store.Row
 
 pub fn Account.new() -> Account { Account {} }
@@ -23,6 +48,11 @@ pub table Refusal    | message: Literal {
   more_than_charged  | "A dispute can't be for more than is left of the charge."
   not_disputed       | "That charge has no open dispute."
   more_than_disputed | "A ruling can't waive more than was disputed."
+  out_of_order       | "Notices go in order: one for curfew, one for lockout, and then one for overlock."
+  not_yet_delivered  | "A notice can't be recorded before it's delivered."
+  spent_notice       | "The rental has been paid up since that notice was delivered."
+  not_overdue_enough | "On that day, the debt was too small or too recent for this notice."
+  no_such_notice     | "That step has no notice to withdraw."
 }
 
 fn Account.paid(self) -> Int {
@@ -46,15 +76,43 @@ fn Account.late_by(self, days: Int, day: Date) -> Int {
 
 pub fn Account.overdue(self, today: Date) -> Int { @late_by(1, today) }
 
+pub fn Account.is_paid_up(self, today: Date) -> Bool { @overdue(today) == 0 }
+
+// A step includes those before it, so it waits for their notices too.
+pub fn Account.is_under(self, step: Step, today: Date) -> Bool {
+  Int(step) < @notices.size
+    and @notices[..Int(step) + 1].all(notice => notice.has_run_out(today))
+    and not @is_paid_up(today)
+}
+
+// Returns the step whose notice would count if it were delivered today.
+pub fn Account.notice_due(self, policy: Policy, today: Date) -> Step? {
+  step = try Step.all.get(@notices.size)
+  if @warrants(step, policy, today) { step } else { none }
+}
+
+fn Account.warrants(self, step: Step, policy: Policy, day: Date) -> Bool {
+  @late_by(policy.rule_for(step).days_overdue, day) >= policy.min_overdue_cents
+}
+
 // The caller makes sure that `reference` is new to this account.
-pub fn Account.post(edit self, reference: Reference, entry: Entry) {
+pub fn Account.post(edit self, reference: Reference, entry: Entry, policy: Policy, today: Date) {
+  was_paid_up = @is_paid_up(today)
   match entry {
     :charge(charge) => @bills.push(Bill { reference, cents: charge.cents, due_on: charge.due_on })
     :payment(payment) => @receipts.push(Receipt { reference, cents: payment.cents })
     :bounce(bounce) => @bounce(bounce.payment)
     :dispute(dispute) => @open_dispute(dispute)
     :ruling(ruling) => @close_dispute(ruling)
+    :notice(notice) => @serve(notice, policy, today)
+    :withdrawal(withdrawal) => @withdraw(withdrawal.step)
   }
+
+  // Only an entry can end arrears, so this is the one place where notices are spent.
+  if @is_paid_up(today) { @notices.clear() }
+
+  // A charge may be posted long after it was due, as when old accounts are brought in.
+  if entry is not :charge(_) and (was_paid_up or @is_paid_up(today)) { @paid_up_on = today }
 }
 
 fn Account.bounce(edit self, payment: Str) {
@@ -73,7 +131,14 @@ fn Account.open_dispute(edit self, dispute: Dispute) {
   bill = @bills[at]
   if bill.disputed > 0 { fail Refusal.already_disputed }
   if dispute.cents > bill.cents { fail Refusal.more_than_charged }
+  due_on = bill.due_on
   @bills[at] = Bill { ..bill, disputed: dispute.cents }
+
+  // A notice falls if this leaves nothing of the debt that it was about, even if newer charges are
+  // overdue by now.
+  fallen =
+    @notices.find_where(notice => due_on < notice.delivered_on and @is_paid_up(notice.delivered_on))
+  if fallen is some(first) { @notices.truncate(first) }
 }
 
 fn Account.close_dispute(edit self, ruling: Ruling) {
@@ -82,4 +147,19 @@ fn Account.close_dispute(edit self, ruling: Ruling) {
   if bill.disputed == 0 { fail Refusal.not_disputed }
   if ruling.waived_cents > bill.disputed { fail Refusal.more_than_disputed }
   @bills[at] = Bill { ..bill, cents: bill.cents - ruling.waived_cents, disputed: 0 }
+}
+
+fn Account.serve(edit self, notice: Notice, policy: Policy, today: Date) {
+  Notice { step, delivered_on } = notice
+  if Int(step) != @notices.size { fail Refusal.out_of_order }
+  if delivered_on > today { fail Refusal.not_yet_delivered }
+  if @paid_up_on is some(day) and delivered_on < day { fail Refusal.spent_notice }
+  if not @warrants(step, policy, delivered_on) { fail Refusal.not_overdue_enough }
+  waiting_days = policy.rule_for(step).waiting_days
+  @notices.push(ServedNotice { step, delivered_on, waiting_days })
+}
+
+fn Account.withdraw(edit self, step: Step) {
+  if Int(step) >= @notices.size { fail Refusal.no_such_notice }
+  @notices.truncate(Int(step))
 }

@@ -1,9 +1,18 @@
-import ./samples { bounce, charge, day, dispute, payment, ruling }
+import ./policy { default_policy, StepRule }
+import ./samples { bounce, charge, day, dispute, notice, payment, ruling, withdrawal }
+
+fn Account.record(edit self, reference: Str, entry: Entry, on: Int = 1) {
+  @post(reference, entry, default_policy, day(on))
+}
+
+fn Account.steps_on(self, number: Int) -> Int {
+  Step.all.count(step => @is_under(step, day(number)))
+}
 
 // March's rent of $100 is due on day 1.
 fn with_rent_due() -> Account {
   var account = Account()
-  account.post("march", charge(10_000, due: 1))
+  account.record("march", charge(10_000, due: 1))
   account
 }
 
@@ -16,47 +25,144 @@ test "a charge is overdue from the day after it's due" {
 
 test "payments go to the oldest charge, in whatever order the charges were posted" {
   var account = with_rent_due()
-  account.post("february", charge(10_000, due: -27))
-  account.post("check-1", payment(10_500))
+  account.record("february", charge(10_000, due: -27))
+  account.record("check-1", payment(10_500))
   expect account.overdue(day(1)) == 0
   expect account.overdue(day(2)) == 9_500
 }
 
 test "an overpayment is a credit toward the next charge" {
   var account = with_rent_due()
-  account.post("check-1", payment(15_000))
+  account.record("check-1", payment(15_000))
   expect account.balance() == -5_000 and account.overdue(day(2)) == 0
-  account.post("april", charge(10_000, due: 32))
+  account.record("april", charge(10_000, due: 32))
   expect account.overdue(day(33)) == 5_000
 }
 
 test "a payment can bounce once" {
   var account = with_rent_due()
-  account.post("check-1", payment(10_000))
-  account.post("return-1", bounce("check-1"))
-  expect account.post("return-2", bounce("check-1")) fails :already_bounced
-  expect account.post("return-3", bounce("march")) fails :unknown_payment
+  account.record("check-1", payment(10_000))
+  account.record("return-1", bounce("check-1"))
+  expect account.record("return-2", bounce("check-1")) fails :already_bounced
+  expect account.record("return-3", bounce("march")) fails :unknown_payment
   expect account.overdue(day(2)) == 10_000
 }
 
 test "a disputed amount isn't overdue, and a ruling waives it or brings it back" {
   var account = with_rent_due()
-  account.post("dispute-1", dispute("march", 3_000))
+  account.record("dispute-1", dispute("march", 3_000))
   expect account.overdue(day(2)) == 7_000
   expect account.balance() == 10_000 and account.disputed() == 3_000
-  account.post("ruling-1", ruling("march", waived: 1_000))
+  account.record("ruling-1", ruling("march", waived: 1_000))
   expect account.overdue(day(2)) == 9_000
   expect account.balance() == 9_000 and account.disputed() == 0
 }
 
 test "no more is disputed or waived than was charged" {
   var account = with_rent_due()
-  expect account.post("a", dispute("april", 1)) fails :unknown_charge
-  expect account.post("b", dispute("march", 10_001)) fails :more_than_charged
-  expect account.post("c", ruling("march", waived: 0)) fails :not_disputed
-  account.post("d", dispute("march", 6_000))
-  expect account.post("e", dispute("march", 1)) fails :already_disputed
-  expect account.post("f", ruling("march", waived: 6_001)) fails :more_than_disputed
-  account.post("g", ruling("march", waived: 6_000))
-  expect account.post("h", dispute("march", 4_001)) fails :more_than_charged
+  expect account.record("a", dispute("april", 1)) fails :unknown_charge
+  expect account.record("b", dispute("march", 10_001)) fails :more_than_charged
+  expect account.record("c", ruling("march", waived: 0)) fails :not_disputed
+  account.record("d", dispute("march", 6_000))
+  expect account.record("e", dispute("march", 1)) fails :already_disputed
+  expect account.record("f", ruling("march", waived: 6_001)) fails :more_than_disputed
+  account.record("g", ruling("march", waived: 6_000))
+  expect account.record("h", dispute("march", 4_001)) fails :more_than_charged
+}
+
+// Each notice is delivered on the first day that the default policy allows.
+fn with_all_notices() -> Account {
+  var account = with_rent_due()
+  account.record("notice-1", notice(:curfew, delivered: 6), on: 6)
+  account.record("notice-2", notice(:lockout, delivered: 11), on: 11)
+  account.record("notice-3", notice(:overlock, delivered: 21), on: 21)
+  account
+}
+
+test "each step begins on the day after its waiting days" {
+  account = with_all_notices()
+  expect [9, 10, 16, 17, 31, 32].map(number => account.steps_on(number)) == [0, 1, 1, 2, 2, 3]
+}
+
+test "no debt narrows access without a notice" { expect with_rent_due().steps_on(100_000) == 0 }
+
+test "a notice is refused if it's early, out of order or not yet delivered" {
+  var account = with_rent_due()
+  expect account.notice_due(default_policy, day(5)) is none
+  expect account.notice_due(default_policy, day(6)) == :curfew
+  expect account.record("a", notice(:curfew, delivered: 5), on: 30) fails :not_overdue_enough
+  expect account.record("b", notice(:lockout, delivered: 30), on: 30) fails :out_of_order
+  expect account.record("c", notice(:curfew, delivered: 31), on: 30) fails :not_yet_delivered
+  account.record("d", notice(:curfew, delivered: 30), on: 30)
+  expect account.record("e", notice(:curfew, delivered: 6), on: 30) fails :out_of_order
+}
+
+test "a debt under the owner's minimum gets no notice" {
+  var account = with_rent_due()
+  account.record("check-1", payment(9_000))
+  expect account.notice_due(default_policy, day(30)) == :curfew
+  account.record("check-2", payment(1))
+  expect account.record("a", notice(:curfew, delivered: 30), on: 30) fails :not_overdue_enough
+}
+
+test "a step with a short wait doesn't cut an earlier step's longer one" {
+  policy = Policy { ..default_policy, overlock: StepRule { days_overdue: 1, waiting_days: 0 } }
+  var account = with_rent_due()
+  for step in Step.all {
+    account.post(step.name, notice(step, delivered: 11), policy, day(11))
+  }
+
+  expect [14, 15, 16, 17].map(number => account.steps_on(number)) == [0, 1, 1, 3]
+}
+
+test "part of a payment lifts nothing, and the last cent lifts everything" {
+  var account = with_all_notices()
+  account.record("april", charge(10_000, due: 40), on: 35)
+  account.record("check-1", payment(9_999), on: 40)
+  expect account.steps_on(40) == 3
+  account.record("check-2", payment(1), on: 40)
+  expect account.steps_on(40) == 0
+
+  // April's rent is overdue now, but has had no notice.
+  expect account.overdue(day(90)) == 10_000 and account.steps_on(90) == 0
+}
+
+test "after payment in full bounces, the notices begin again" {
+  var account = with_all_notices()
+  account.record("check-1", payment(10_000), on: 40)
+  account.record("return-1", bounce("check-1"), on: 45)
+  expect account.steps_on(90) == 0
+  expect account.record("a", notice(:curfew, delivered: each(6, 44)), on: 46) fails :spent_notice
+  account.record("b", notice(:curfew, delivered: 45), on: 46)
+  expect account.steps_on(48) == 0 and account.steps_on(49) == 1
+}
+
+test "a dispute of the whole debt lifts every step, even if it's later rejected" {
+  var account = with_all_notices()
+  account.record("dispute-1", dispute("march", 10_000), on: 40)
+  expect account.steps_on(40) == 0
+  account.record("ruling-1", ruling("march", waived: 0), on: 41)
+  expect account.overdue(day(41)) == 10_000 and account.steps_on(90) == 0
+}
+
+test "notices about a disputed charge don't carry over to a newer one" {
+  var account = with_all_notices()
+  account.record("april", charge(10_000, due: 32), on: 30)
+  account.record("dispute-1", dispute("march", 10_000), on: 40)
+  expect account.overdue(day(40)) == 10_000 and account.steps_on(40) == 0
+}
+
+test "a small dispute of a newer charge doesn't lift a step" {
+  var account = with_all_notices()
+  account.record("april", charge(10_000, due: 32), on: 30)
+  account.record("check-1", payment(10_000), on: 40)
+  account.record("dispute-1", dispute("april", 1), on: 40)
+  expect account.steps_on(40) == 3
+}
+
+test "withdrawing a notice ends its step and the later ones" {
+  var account = with_all_notices()
+  account.record("a", withdrawal(:lockout), on: 40)
+  expect account.steps_on(40) == 1
+  expect account.record("b", withdrawal(:lockout), on: 40) fails :no_such_notice
 }

@@ -1,6 +1,7 @@
 // What staff can record on a rental's account.
 import json { Json }
 import time { Date }
+import ./policy { Step }
 
 // The name that the sender gives an entry, such as an invoice's or a check's number. A rental has
 // one entry for each, which is how a repeat is recognized however late it comes.
@@ -16,6 +17,8 @@ pub type Entry =
   | bounce(Bounce)
   | dispute(Dispute)
   | ruling(Ruling)
+  | notice(Notice)
+  | withdrawal(Withdrawal)
 
 pub Entry is Json { tag = :member("type") }
 
@@ -29,6 +32,12 @@ pub data Dispute { charge: Reference, cents: Cents }
 
 // What the ruling doesn't waive of the disputed amount is owed again.
 pub data Ruling { charge: Reference, waived_cents: CentsOrZero }
+
+// The notice of a step has reached the tenant.
+pub data Notice { step: Step, delivered_on: Date }
+
+// Staff take back a step's notice, and with it those of the later steps.
+pub data Withdrawal { step: Step }
 
 // An entry as the journal keeps it.
 pub data Posting { reference: Reference, entry: Entry, by: Text, at: Moment }

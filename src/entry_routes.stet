@@ -16,7 +16,6 @@ pub fn add_routes(edit router: http.Router<Text>) {
   router.read("GET /rentals/:rental/entries", list_entries)
 }
 
-// allow(mass-assignment): staff set every field of an entry, and who and when are kept beside it.
 fn put_entry(
   staff: Staff<Text>,
   request: Request,
@@ -35,7 +34,10 @@ fn put_entry(
       return http.json_of(200, rental_routes.view(rental, row, today))
     }
 
-    row.account.post(reference, entry) catch refusal { fail as_conflict(refusal) }
+    row.account.post(reference, entry, state.policy, today) catch refusal {
+      fail as_conflict(refusal)
+    }
+
     state.rentals.put(rental, row)
     posting = Posting { reference, entry, by: tx.user_id, at: tx.now }
     state.journal.insert((rental, state.journal.count_under(rental)), posting)

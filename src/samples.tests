@@ -1,6 +1,9 @@
 // Short ways to write dates and entries in the tests that need no server.
 import time { Date }
-import ./entries { Bounce, Cents, CentsOrZero, Charge, Dispute, Entry, Payment, Ruling }
+import ./entries {
+  Bounce, Cents, CentsOrZero, Charge, Dispute, Entry, Notice, Payment, Ruling, Withdrawal,
+}
+import ./policy { Step }
 
 // Day 1 is 2027-03-01.
 pub fn day(number: Int) -> Date {
@@ -18,3 +21,9 @@ pub fn dispute(reference: Str, cents: Cents) -> Entry {
 pub fn ruling(reference: Str, waived: CentsOrZero) -> Entry {
   :ruling(Ruling { charge: reference, waived_cents: waived })
 }
+
+pub fn notice(step: Step, delivered: Int) -> Entry {
+  :notice(Notice { step, delivered_on: day(delivered) })
+}
+
+pub fn withdrawal(step: Step) -> Entry { :withdrawal(Withdrawal { step }) }
