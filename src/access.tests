@@ -1,6 +1,6 @@
 import server/access_test { Customer }
 import server/scenarios
-import ./samples { bounce, charge, dispute, payment, ruling }
+import ./samples { bounce, charge, dispute, notice, payment, ruling, withdrawal }
 import ./scene { new_tenant, build_site, owner, staff, with_server }
 
 fn with_site(scene: fn()) {
@@ -19,11 +19,14 @@ fn set_up_customer(name: Str) -> Customer {
   rental.record("{name}-return", bounce("{name}-check"))
   rental.record("{name}-dispute", dispute("{name}-rent", 10))
   rental.record("{name}-ruling", ruling("{name}-rent", waived: 0))
+  rental.record("{name}-notice-1", notice(:curfew, delivered: 1))
+  rental.record("{name}-notice-2", notice(:lockout, delivered: 1))
+  rental.record("{name}-withdrawal", withdrawal(:lockout))
   Customer {
     people: [tenant.client],
     staff: [owner(), staff()],
     staff_only: [
-      "/points/*", "/units/*", "/tenants", "/tenants/:tenant/token", "/rentals",
+      "/points/*", "/units/*", "/tenants", "/tenants/:tenant/token", "/rentals", "/notices-due",
       "/rentals/:rental/end", "/rentals/:rental/entries/:reference",
     ],
     refused: [

@@ -34,6 +34,10 @@ fn put_entry(
       return http.json_of(200, rental_routes.view(rental, row, today))
     }
 
+    if row.is_ended and entry is :notice(_) {
+      fail error.conflict("That rental has ended.", code: "rental_ended")
+    }
+
     row.account.post(reference, entry, state.policy, today) catch refusal {
       fail as_conflict(refusal)
     }

@@ -7,6 +7,7 @@ import server/http
 import server/saved_state
 import ./access { Role, Tokens }
 import ./entry_routes
+import ./notice_routes
 import ./rental_routes
 import ./site_clock
 import ./site_routes
@@ -18,6 +19,7 @@ fn add_routes(edit router: http.Router<Text>) {
   tenant_routes.add_routes(edit router)
   rental_routes.add_routes(edit router)
   entry_routes.add_routes(edit router)
+  notice_routes.add_routes(edit router)
   router.health("/healthz", () => true)
 }
 

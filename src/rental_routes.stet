@@ -6,6 +6,7 @@ import server/http { Request, Response, SignedIn, Staff }
 import server/verbs { Verbs }
 import ./access
 import ./account { Account }
+import ./policy { Step }
 import ./site { Label }
 import ./site_clock
 import ./state { database }
@@ -17,6 +18,8 @@ pub fn add_routes(edit router: http.Router<Text>) {
   router.write("POST /rentals/:rental/end", move_out)
 }
 
+pub data NoticeView { step: Step, delivered_on: Date, last_waiting_day: Date }
+
 pub data RentalView {
   id: Text,
   tenant: Text,
@@ -25,6 +28,8 @@ pub data RentalView {
   balance_cents: Int,
   disputed_cents: Int,
   overdue_cents: Int,
+  notices: List<NoticeView>,
+  steps: List<Step>,  // those that are in force today
 }
 
 pub RentalView is Json
@@ -38,6 +43,12 @@ pub fn view(id: Str, rental: Rental, today: Date) -> RentalView {
     balance_cents: rental.account.balance(),
     disputed_cents: rental.account.disputed(),
     overdue_cents: rental.account.overdue(today),
+    notices: rental.account.notices.map(notice => NoticeView {
+      step: notice.step,
+      delivered_on: notice.delivered_on,
+      last_waiting_day: notice.last_waiting_day(),
+    }),
+    steps: Step.all.filter(step => rental.is_under(step, today)),
   }
 }
 

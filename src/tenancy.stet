@@ -1,5 +1,7 @@
 // Tenants, and what they rent.
+import time { Date }
 import ./account { Account }
+import ./policy { Step }
 
 pub type Name = Text where not it.is_blank() and it.size <= 200, "must have 1 to 200 bytes"
 
@@ -8,3 +10,7 @@ pub data Tenant { name: Name, token_hash: Text }
 
 // One tenant's hire of one unit. It's kept after it has ended, since money may still be owed.
 pub data Rental { tenant: Text, unit: Text, is_ended: Bool = false, account: Account }
+
+pub fn Rental.is_under(self, step: Step, today: Date) -> Bool {
+  not @is_ended and @account.is_under(step, today)
+}

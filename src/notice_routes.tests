@@ -1,0 +1,51 @@
+import json
+import server/scenarios { move_clock }
+import ./policy { default_policy, Policy, StepRule }
+import ./samples { charge, notice }
+import ./scene { build_site, conflict, new_tenant, owner, staff, with_server }
+
+test "a notice is due once the debt is old enough, until it's delivered" with scenarios {
+  with_server(() => {
+    build_site()
+    rental = new_tenant("ann").rent("u2")
+    rental.record("rent", charge(10_000, due: -3))
+    expect staff().get("/notices-due").int_at("notices.size") == 0
+
+    move_clock(24h)
+    due = staff().get("/notices-due")
+    expect due.text_at("notices.0.rental") == rental.id
+      and due.text_at("notices.0.step") == "curfew"
+    rental.record("notice-1", notice(:curfew, delivered: 2))
+    expect staff().get("/notices-due").int_at("notices.size") == 0
+  })
+}
+
+test "a change of policy doesn't cut short a wait that has begun" with scenarios {
+  with_server(() => {
+    build_site()
+    rental = new_tenant("ann").rent("u2")
+    rental.record("rent", charge(10_000, due: -30))
+    rental.record("notice-1", notice(:curfew, delivered: 1))
+    harsher = Policy { ..default_policy, curfew: StepRule { days_overdue: 1, waiting_days: 0 } }
+    expect owner().put("/policy", json.encode(harsher)).status() == 200
+
+    move_clock(24h * 3)
+    waiting = staff().get(rental.path)
+    expect waiting.json_at("steps") == "[]"
+    expect waiting.text_at("notices.0.last_waiting_day") == "2027-03-04"
+    move_clock(24h)
+    expect staff().get(rental.path).json_at("steps") == `["curfew"]`
+  })
+}
+
+test "a rental that has ended is under no step, and takes no notice" with scenarios {
+  with_server(() => {
+    build_site()
+    rental = new_tenant("ann").rent("u2")
+    rental.record("rent", charge(10_000, due: -30))
+    rental.record("notice-1", notice(:curfew, delivered: -20))
+    expect staff().post("{rental.path}/end", "").json_at("steps") == "[]"
+    expect staff().get("/notices-due").int_at("notices.size") == 0
+    expect conflict(rental.send("notice-2", notice(:lockout, delivered: 1))) == "rental_ended"
+  })
+}
