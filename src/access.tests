@@ -29,17 +29,12 @@ fn set_up_customer(name: Str) -> Customer {
       "/points/*", "/units/*", "/tenants", "/tenants/:tenant/token", "/rentals", "/notices-due",
       "/rentals/:rental/end", "/rentals/:rental/entries/:reference",
     ],
-    refused: [
-      (staff(), "PUT /policy"),
-      (tenant.client, "PUT /policy"),
-      (staff(), "PUT /points/:point"),
-      (staff(), "PUT /units/:unit"),
-    ],
+    refused: [(staff(), "PUT /* except /rentals/*"), (tenant.client, "PUT /*")],
   }
 }
 
 // This finds each route by itself, including any that is added later.
 test "each route keeps tenants apart" with scenarios {
   set_time_limit(5m)
-  access_test.run(with_site, set_up_customer, [:shared("/policy")])
+  access_test.run(with_site, set_up_customer, [:shared("/policy"), :shared("/hours")])
 }

@@ -4,6 +4,7 @@ import json { Json }
 import server/http { Request, Response, SignedIn, Staff }
 import server/verbs { Verbs }
 import ./access { Owner }
+import ./hours { Hours }
 import ./paging { Page, PageWanted }
 import ./policy { Policy }
 import ./site { Label, Point, PointKind, Route, Unit }
@@ -18,6 +19,10 @@ pub fn add_routes(edit router: http.Router<Text>) {
   // allow(mass-assignment): the owner sets every field of the policy.
   router.write("PUT /policy", put_policy)
   router.read("GET /policy", show_policy)
+
+  // allow(mass-assignment): the owner sets all of the hours.
+  router.write("PUT /hours", put_hours)
+  router.read("GET /hours", show_hours)
 }
 
 data NewPoint is Json { kind: PointKind }
@@ -77,4 +82,15 @@ fn put_policy(owner: Owner, request: Request, policy: Policy) -> Response {
 
 fn show_policy(_: SignedIn<Text>, request: Request) -> Policy {
   database.read(request, state => state.policy)
+}
+
+fn put_hours(owner: Owner, request: Request, hours: Hours) -> Response {
+  database.write(request, owner.caller, (state, _) => {
+    state.hours = hours
+    http.json_of(200, hours)
+  })
+}
+
+fn show_hours(_: SignedIn<Text>, request: Request) -> Hours {
+  database.read(request, state => state.hours)
 }

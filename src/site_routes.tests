@@ -48,3 +48,14 @@ test "the owner sets the policy, and tenants can read it" with scenarios {
     expect new_tenant("ann").client.get("/policy").body == body
   })
 }
+
+test "the owner sets the hours, and can't leave the facility with none" with scenarios {
+  with_server(() => {
+    body = `{"opening":[{"days":["sat"],"from":"08:30","until":"12:00"}]}`
+    expect staff().put("/hours", body).status() == 403
+    expect owner().put("/hours", body).status() == 200
+    expect owner().put("/hours", `{"opening":[]}`).status() == 400
+    expect owner().put("/hours", body.replace(`"sat"`, "")).status() == 400
+    expect new_tenant("ann").client.get("/hours").text_at("opening.0.from") == "08:30:00"
+  })
+}

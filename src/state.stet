@@ -4,6 +4,7 @@ import server/saved_state { Tx }
 import server/store
 import ./access { Role }
 import ./entries { Posting }
+import ./hours { default_hours, Hours }
 import ./policy { default_policy, Policy }
 import ./site { Point, Unit }
 import ./tenancy { Rental, Tenant }
@@ -34,6 +35,7 @@ pub JournalIndexes is store.Indexes<(Text, Int), Posting> {
 
 pub type State {
   pub policy: Policy = default_policy,
+  pub hours: Hours = default_hours,
   pub points: store.Table<Text, Point> = store.Table(),
   pub units: store.Table<Text, Unit> = store.Table(),
   pub tenants: store.Table<Text, Tenant, store.InMemory, TenantIndexes> = store.Table(),
@@ -58,9 +60,10 @@ pub State is saved_state.Stored {
   }
 
   fn rules(before: State, after: State, edit tx: Tx) {
-    State { policy, points, units, tenants, rentals, journal } = after
+    State { policy, hours, points, units, tenants, rentals, journal } = after
 
     is_site_unchanged = policy == before.policy
+      and hours == before.hours
       and points.all_changes(before.points, (_, _, _) => false)
       and units.all_changes(before.units, (_, _, _) => false)
     tx.guard_rule(
