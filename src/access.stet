@@ -4,6 +4,7 @@ import error
 import server/auth
 import server/config
 import server/http
+import server/saved_state { Tx }
 import server/verbs
 import ./state { database, State }
 import ./tenancy { Rental }
@@ -11,23 +12,32 @@ import ./tenancy { Rental }
 // A route that admits one role also admits those with a higher rank.
 pub table Role | rank: Int {
   tenant       | 0
+  keypad       | 1
   staff        | 2
   owner        | 3
 }
 
+pub type Keypad = verbs.HasRole<Text, 1>
 pub type Owner = verbs.HasRole<Text, 3>
 
+pub fn is_staff(tx: Tx) -> Bool { tx.role >= Role.staff.rank }
+
 // The tokens that the operator gives to those who run the facility.
-pub type Tokens { owner: config.Tokens, staff: config.Tokens }
+pub type Tokens { owner: config.Tokens, staff: config.Tokens, keypad: config.Tokens }
 
 pub fn Tokens.from_settings() -> Tokens {
   Tokens {
     owner: config.tokens_from_env("OWNER_TOKENS"),
     staff: config.tokens_from_env("STAFF_TOKENS"),
+    keypad: config.tokens_from_env("KEYPAD_TOKENS"),
   }
 }
 
 pub fn sign_in(tokens: Tokens, request: http.SignInRequest) -> auth.SignIn<Text> {
+  if auth.verify_token(request.bearer(), tokens.keypad) is some(proof) {
+    return auth.by_proof(proof, Role.keypad.rank)
+  }
+
   if auth.verify_token(request.bearer(), tokens.staff) is some(proof) {
     return auth.by_proof(proof, Role.staff.rank)
   }

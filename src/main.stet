@@ -6,6 +6,7 @@ import server/config
 import server/http
 import server/saved_state
 import ./access { Role, Tokens }
+import ./code_routes
 import ./entry_routes
 import ./notice_routes
 import ./rental_routes
@@ -20,6 +21,7 @@ fn add_routes(edit router: http.Router<Text>) {
   rental_routes.add_routes(edit router)
   entry_routes.add_routes(edit router)
   notice_routes.add_routes(edit router)
+  code_routes.add_routes(edit router)
   router.health("/healthz", () => true)
 }
 

@@ -8,6 +8,7 @@ import ./main
 pub fn with_server(scene: fn()) {
   settings = [
     "TIME_ZONE=America/Chicago", "OWNER_TOKENS=olga:owner-token-for-tests",
+    "KEYPAD_TOKENS=panel:keypad-token-for-tests",
     "STAFF_TOKENS=sam:staff-token-for-tests",
   ]
 
@@ -20,6 +21,7 @@ pub fn with_token(name: Str, token: Str) -> TestClient {
 
 pub fn owner() -> TestClient { with_token("olga", "owner-token-for-tests") }
 pub fn staff() -> TestClient { with_token("sam", "staff-token-for-tests") }
+pub fn keypad() -> TestClient { with_token("panel", "keypad-token-for-tests") }
 
 // Two units upstairs in the main building, and one that is entered from the yard.
 pub fn build_site() {
@@ -40,13 +42,14 @@ pub fn conflict(reply: Reply) -> Text {
   reply.text_at("error")
 }
 
-pub data TestTenant { id: Text, path: Text, client: TestClient }
+pub data TestTenant { id: Text, path: Text, pin: Text, client: TestClient }
 
 pub fn new_tenant(name: Str) -> TestTenant {
   reply = staff().post("/tenants", json.object().put("name", name).finish())
   TestTenant {
     id: reply.text_at("id"),
     path: "/tenants/{reply.text_at("id")}",
+    pin: reply.text_at("pin"),
     client: with_token(name, reply.text_at("token")),
   }
 }
@@ -68,4 +71,12 @@ pub fn TestRental.send(self, reference: Str, entry: Entry) -> Reply {
 
 pub fn TestRental.record(self, reference: Str, entry: Entry) {
   expect @send(reference, entry).status() == 201
+}
+
+// Types the code at every keypad, and returns the names of those that open.
+pub fn opened_by(pin: Str) -> Text {
+  body = json.object().put("pin", pin).finish()
+  ["front", "main", "f2", "f3"]
+    .filter(point => keypad().post("/points/{point}/check", body).json_at("opens") == "true")
+    .join(" ")
 }

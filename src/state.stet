@@ -1,11 +1,14 @@
 // The stored data, and the rules that every change to it follows.
 import error
+import zone { LocalTime }
 import server/saved_state { Tx }
 import server/store
 import ./access { Role }
+import ./codes { Code, hash_pin }
 import ./entries { Posting }
 import ./hours { default_hours, Hours }
 import ./policy { default_policy, Policy }
+import ./reach { Holding }
 import ./site { Point, Unit }
 import ./tenancy { Rental, Tenant }
 
@@ -33,6 +36,16 @@ pub JournalIndexes is store.Indexes<(Text, Int), Posting> {
   }
 }
 
+// A code's key is its tenant and its id. `own` finds the code that a tenant uses now.
+pub data CodeIndexes { pin_hash: store.Index<Text>, own: store.Index<Text> }
+
+pub CodeIndexes is store.Indexes<(Text, Text), Code> {
+  fn add_keys(edit self, key: (Text, Text), code: Code) {
+    @pin_hash.add_unique(code.pin_hash)
+    if not code.is_revoked { @own.add_unique(key.0) }
+  }
+}
+
 pub type State {
   pub policy: Policy = default_policy,
   pub hours: Hours = default_hours,
@@ -41,6 +54,7 @@ pub type State {
   pub tenants: store.Table<Text, Tenant, store.InMemory, TenantIndexes> = store.Table(),
   pub rentals: store.Table<Text, Rental, store.InMemory, RentalIndexes> = store.Table(),
   pub journal: store.Table<(Text, Int), Posting, store.InMemory, JournalIndexes> = store.Table(),
+  pub codes: store.Table<(Text, Text), Code, store.InMemory, CodeIndexes> = store.Table(),
 }
 
 pub State is store.Tables
@@ -52,6 +66,19 @@ pub fn State.rental_of(self, unit: Str) -> Rental? {
   @rentals.find(it => it.occupied_unit, unit)?.1
 }
 
+pub fn State.holdings(self, tenant: Str) -> List<Holding> {
+  @rentals.all_with_key(it => it.tenant, tenant).to_list().map(((id, rental)) => {
+    unit = @units.get(rental.unit) else panic("units are never removed")
+    Holding { id, rental, route: unit.route }
+  })
+}
+
+pub fn State.pin_opens(self, pin: Str, point: Str, now: LocalTime) -> Bool {
+  ((tenant, _), code) = @codes.find(it => it.pin_hash, hash_pin(pin)) else return false
+  not code.is_revoked
+    and reach.open_points(@holdings(tenant), @hours.period_at(now), now.date).has(point)
+}
+
 pub State is saved_state.Stored {
   // A tenant's token may be replaced while a request that used it is still running.
   fn check_caller(self, user: saved_state.AppUser, _now: Moment) {
@@ -60,7 +87,7 @@ pub State is saved_state.Stored {
   }
 
   fn rules(before: State, after: State, edit tx: Tx) {
-    State { policy, hours, points, units, tenants, rentals, journal } = after
+    State { policy, hours, points, units, tenants, rentals, journal, codes } = after
 
     is_site_unchanged = policy == before.policy
       and hours == before.hours
@@ -74,11 +101,21 @@ pub State is saved_state.Stored {
     are_records_unchanged = tenants.all_changes(before.tenants, (_, _, _) => false)
       and rentals.all_changes(before.rentals, (_, _, _) => false)
       and journal.all_changes(before.journal, (_, _, _) => false)
-    tx.guard_rule(
-      "only staff change the records",
-      tx.role >= Role.staff.rank or are_records_unchanged,
-    )
+    tx.guard_rule("only staff change the records", access.is_staff(tx) or are_records_unchanged)
 
     tx.guard_rule("the journal only grows", journal.all_old_rows(before.journal, _ => false))
+
+    only_own_codes = codes.all_changes(before.codes, ((tenant, _), _, _) => tenant == tx.user_id)
+    tx.guard_rule("a tenant changes only their own codes", access.is_staff(tx) or only_own_codes)
+
+    has_a_code = codes.all_changes(
+      before.codes,
+      ((tenant, _), _, _) => codes.count_by(it => it.own, tenant) == 1,
+    )
+      and tenants.all_changes(
+        before.tenants,
+        (tenant, _, _) => codes.count_by(it => it.own, tenant) == 1,
+      )
+    tx.guard_rule("every tenant has a code of their own", has_a_code)
   }
 }

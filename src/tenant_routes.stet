@@ -6,6 +6,7 @@ import server/auth
 import server/http { Request, Response, Staff }
 import server/verbs { Verbs }
 import ./access { TenantOrStaff }
+import ./code_routes
 import ./paging { Page, PageWanted }
 import ./rental_routes { RentalView }
 import ./site_clock
@@ -20,16 +21,19 @@ pub fn add_routes(edit router: http.Router<Text>) {
 }
 
 data NewTenant is Json { name: Name }
-data TenantSummary is Json { id: Text, name: Text }
+data AddedTenant is Json { id: Text, name: Text, pin: Text }
 
 fn add_tenant(staff: Staff<Text>, request: Request, new: NewTenant) -> Response {
   token = auth.new_token()
   database.write(request, staff, (state, tx) => {
     id = tx.new_id()
     state.tenants.insert(id, Tenant { name: new.name, token_hash: codec.hex(token.hash) })
-    http.json_of(201, TenantSummary { id, name: new.name }).with_token("token", token)
+    code = code_routes.issue(edit state, edit tx, id)
+    http.json_of(201, AddedTenant { id, name: new.name, pin: code.pin }).with_token("token", token)
   })
 }
+
+data TenantSummary is Json { id: Text, name: Text }
 
 fn list_tenants(_: Staff<Text>, request: Request, wanted: PageWanted) -> Page<TenantSummary> {
   database.read(request, state => {

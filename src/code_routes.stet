@@ -1,0 +1,61 @@
+// The routes for gate codes, and the one that keypads ask.
+import error
+import json { Json }
+import server/http { Request, Response }
+import server/saved_state { Tx }
+import server/verbs { Verbs }
+import ./access { Keypad, TenantOrStaff }
+import ./codes { Code }
+import ./site { Label }
+import ./site_clock
+import ./state { database, State }
+
+// Codes are never deleted, so this limits what a tenant can store. Staff aren't held to it.
+const max_codes_per_tenant = 1_000
+
+pub fn add_routes(edit router: http.Router<Text>) {
+  router.write("POST /tenants/:tenant/code", replace_own_code)
+  router.with(http.Options { sensitive: true }, group => {
+    group.read("POST /points/:point/check", check_pin)
+  })
+}
+
+pub data IssuedCode { id: Text, pin: Text }
+pub IssuedCode is Json
+
+// This is the only time that a code's digits are shown.
+pub fn issue(edit state: State, edit tx: Tx, tenant: Str) -> IssuedCode {
+  if not access.is_staff(tx) and state.codes.count_under(tenant) >= max_codes_per_tenant {
+    fail error.conflict("You have made too many codes. Ask staff for one.", code: "too_many_codes")
+  }
+
+  var pin = codes.random_pin()
+  while state.codes.find(it => it.pin_hash, codes.hash_pin(pin)) is not none {
+    pin = codes.random_pin()
+  }
+
+  id = tx.new_id()
+  state.codes.insert((tenant, id), Code { pin_hash: codes.hash_pin(pin) })
+  tx.mark_response_secret()
+  IssuedCode { id, pin }
+}
+
+fn replace_own_code(admitted: TenantOrStaff, request: Request) -> Response {
+  database.write(request, admitted.caller, (state, tx) => {
+    (key, code) = error.found(state.codes.find(it => it.own, admitted.tenant))
+    state.codes.put(key, Code { ..code, is_revoked: true })
+    http.json_of(201, issue(edit state, edit tx, admitted.tenant))
+  })
+}
+
+data Typed is Json { pin: Text }
+data Verdict is Json { opens: Bool }
+
+// A keypad isn't told why it stays shut, so it can't tell a bystander that someone is behind.
+fn check_pin(_: Keypad, request: Request, point: Label, typed: Typed) -> Verdict {
+  now = site_clock.now()
+  database.read(request, state => {
+    if not state.points.has(point) { fail error.not_found("There is no such access point.") }
+    Verdict { opens: state.pin_opens(typed.pin, point, now) }
+  })
+}

@@ -1,0 +1,77 @@
+import server/scenarios { count_writes_containing, move_clock }
+import ./samples { charge, notice, payment }
+import ./scene { build_site, keypad, new_tenant, opened_by, owner, staff, with_server }
+
+test "a code opens the way to its tenant's unit, from when the site opens" with scenarios {
+  with_server(() => {
+    build_site()
+    ann = new_tenant("ann")
+    rental = ann.rent("u2")
+    expect opened_by(ann.pin) == ""
+    move_clock(3h)
+    expect opened_by(ann.pin) == "front main f2"
+    expect opened_by(each("", "1234")) == ""
+    expect staff().post("{rental.path}/end", "").status() == 200
+    expect opened_by(ann.pin) == ""
+  })
+}
+
+test "opening hours follow the facility's clocks when they go forward" with scenarios {
+  with_server(() => {
+    build_site()
+    ann = new_tenant("ann")
+    _ = ann.rent("yard")
+    move_clock(24h * 12 + 2h)  // 05:00 on Saturday, March 13
+    expect opened_by(ann.pin) == ""
+    move_clock(24h)  // 06:00 on Sunday
+    expect opened_by(ann.pin) == "front"
+  })
+}
+
+test "access narrows notice by notice, and payment in full restores it at once" with scenarios {
+  with_server(() => {
+    build_site()
+    hours = `{"opening":[{"days":["mon","sun"],"from":"06:00","until":"22:00"}],`
+      + `"extended":[{"days":["mon","thu","fri"],"from":"00:00","until":"00:00"}]}`
+    expect owner().put("/hours", hours).status() == 200
+    ann = new_tenant("ann")
+    (late, _) = (ann.rent("u2"), ann.rent("u3"))
+    late.record("rent", charge(10_000, due: -30))
+    late.record("notice-1", notice(:curfew, delivered: 1))
+    late.record("notice-2", notice(:lockout, delivered: 1))
+
+    move_clock(24h * 3)  // 03:00 on Thursday, the curfew's last waiting day
+    expect opened_by(ann.pin) == "front main f2 f3"
+    move_clock(24h)
+    expect opened_by(ann.pin) == ""
+    move_clock(24h * 2 + 3h)  // 06:00 on Sunday, the lockout's first day
+    expect opened_by(ann.pin) == "front main f3"
+    late.record("check-1", payment(10_000))
+    expect opened_by(ann.pin) == "front main f2 f3"
+  })
+}
+
+test "a new code ends the old one, and neither is written to disk" with scenarios {
+  with_server(() => {
+    build_site()
+    ann = new_tenant("ann")
+    _ = ann.rent("yard")
+    move_clock(3h)
+    client = ann.client.with_header("idempotency-key", "k")
+    pin = client.post("{ann.path}/code", "").text_at("pin")
+    expect opened_by(ann.pin) == "" and opened_by(pin) == "front"
+    expect count_writes_containing(pin) == 0 and count_writes_containing(ann.pin) == 0
+  })
+}
+
+test "a tenant can't try codes, and a keypad can do nothing else" with scenarios {
+  with_server(() => {
+    build_site()
+    ann = new_tenant("ann")
+    expect ann.client.post("/points/front/check", `{"pin":"1"}`).status() == 403
+    expect keypad().post("/points/side/check", `{"pin":"1"}`).status() == 404
+    expect keypad().get(ann.path).status() == 404
+    expect keypad().post("{ann.path}/code", "").status() == 404
+    expect keypad().get("/tenants").status() == 403
+  })
+}
