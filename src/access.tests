@@ -22,6 +22,7 @@ fn set_up_customer(name: Str) -> Customer {
   rental.record("{name}-notice-1", notice(:curfew, delivered: 1))
   rental.record("{name}-notice-2", notice(:lockout, delivered: 1))
   rental.record("{name}-withdrawal", withdrawal(:lockout))
+  expect tenant.lend([rental.id]).status() == 201
   Customer {
     people: [tenant.client],
     staff: [owner(), staff()],

@@ -5,7 +5,7 @@ import server/http { Request, Response }
 import server/saved_state { Tx }
 import server/verbs { Verbs }
 import ./access { Keypad, TenantOrStaff }
-import ./codes { Code }
+import ./codes { Code, Loan }
 import ./site { Label }
 import ./site_clock
 import ./state { database, State }
@@ -24,7 +24,7 @@ pub data IssuedCode { id: Text, pin: Text }
 pub IssuedCode is Json
 
 // This is the only time that a code's digits are shown.
-pub fn issue(edit state: State, edit tx: Tx, tenant: Str) -> IssuedCode {
+pub fn issue(edit state: State, edit tx: Tx, tenant: Str, take loan: Loan?) -> IssuedCode {
   if not access.is_staff(tx) and state.codes.count_under(tenant) >= max_codes_per_tenant {
     fail error.conflict("You have made too many codes. Ask staff for one.", code: "too_many_codes")
   }
@@ -35,7 +35,7 @@ pub fn issue(edit state: State, edit tx: Tx, tenant: Str) -> IssuedCode {
   }
 
   id = tx.new_id()
-  state.codes.insert((tenant, id), Code { pin_hash: codes.hash_pin(pin) })
+  state.codes.insert((tenant, id), Code { pin_hash: codes.hash_pin(pin), loan })
   tx.mark_response_secret()
   IssuedCode { id, pin }
 }
@@ -44,7 +44,7 @@ fn replace_own_code(admitted: TenantOrStaff, request: Request) -> Response {
   database.write(request, admitted.caller, (state, tx) => {
     (key, code) = error.found(state.codes.find(it => it.own, admitted.tenant))
     state.codes.put(key, Code { ..code, is_revoked: true })
-    http.json_of(201, issue(edit state, edit tx, admitted.tenant))
+    http.json_of(201, issue(edit state, edit tx, admitted.tenant, loan: none))
   })
 }
 

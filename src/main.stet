@@ -8,6 +8,7 @@ import server/saved_state
 import ./access { Role, Tokens }
 import ./code_routes
 import ./entry_routes
+import ./helper_routes
 import ./notice_routes
 import ./rental_routes
 import ./site_clock
@@ -22,6 +23,7 @@ fn add_routes(edit router: http.Router<Text>) {
   entry_routes.add_routes(edit router)
   notice_routes.add_routes(edit router)
   code_routes.add_routes(edit router)
+  helper_routes.add_routes(edit router)
   router.health("/healthz", () => true)
 }
 

@@ -1,5 +1,6 @@
 // Which access points a code opens.
 import time { Date }
+import ./codes { Loan }
 import ./hours { Period }
 import ./site { Route }
 import ./tenancy { Rental }
@@ -21,10 +22,14 @@ fn reachable(holdings: [Holding], period: Period, today: Date) -> List<Holding> 
 }
 
 // A lockout takes away a unit and never an access point, so a gate or a door that also leads to
-// another of the tenant's units stays open.
-pub fn open_points(holdings: [Holding], period: Period, today: Date) -> Set<Text> {
+// another of the tenant's units stays open. `loan` is none for the tenant's own code.
+pub fn open_points(holdings: [Holding], loan: Loan?, period: Period, today: Date) -> Set<Text> {
   var points = Set<Text>()
   for holding in reachable(holdings, period, today) {
+    if loan is some(lent) and (lent.has_expired(today) or not lent.rentals.has(holding.id)) {
+      continue
+    }
+
     for point in holding.route { points.add(point) }
   }
 

@@ -20,8 +20,8 @@ fn u2(steps: Int) -> Holding { holding("u2", ["front", "main", "f2"], steps) }
 fn u3(steps: Int) -> Holding { holding("u3", ["front", "main", "f3"], steps) }
 fn yard(steps: Int) -> Holding { holding("yard", ["front"], steps) }
 
-fn opened(holdings: [Holding], period: Period) -> Text {
-  open_points(holdings, period, day(1)).keys().sorted().join(" ")
+fn opened(holdings: [Holding], period: Period, loan: Loan? = none) -> Text {
+  open_points(holdings, loan, period, day(1)).keys().sorted().join(" ")
 }
 
 test "a tenant who is under no step comes in whenever the site isn't closed" {
@@ -47,4 +47,12 @@ test "a rental that has ended opens nothing, and its debt closes nothing" {
   var left = u2(each(0, 3))
   left.rental.is_ended = true
   expect opened([left, yard(0)], each(Period.opening, :extended)) == "front"
+}
+
+test "a helper reaches only what was lent, and is under the tenant's steps" {
+  loan = Loan { helper: "Hal", rentals: ["u2"], last_day: none }
+  expect opened([u2(0), u3(0)], :extended, loan) == "f2 front main"
+  expect opened([u2(0), u3(1)], :extended, loan) == ""
+  expect opened([u2(0), u3(3)], :opening, loan) == "f2 front main"
+  expect opened([u2(2), u3(0)], :opening, loan) == ""
 }

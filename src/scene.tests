@@ -1,6 +1,7 @@
 // What the tests that run the whole server share. A scene begins on Monday 2027-03-01, at 03:00
 // in Chicago.
 import json
+import time { Date }
 import server/scenarios { Reply, TestClient, as_user }
 import ./entries { Entry }
 import ./main
@@ -56,6 +57,13 @@ pub fn new_tenant(name: Str) -> TestTenant {
 
 pub fn TestTenant.try_to_rent(self, unit: Str) -> Reply {
   staff().post("/rentals", json.object().put("tenant", @id).put("unit", unit).finish())
+}
+
+data LoanBody is json.Json { helper: Text, rentals: List<Text>, last_day: Date? }
+
+pub fn TestTenant.lend(self, take rentals: List<Text>, last_day: Date? = none) -> Reply {
+  body = LoanBody { helper: "{@client.name}'s helper", rentals, last_day }
+  @client.post("{@path}/helpers", json.encode(body))
 }
 
 pub data TestRental { id: Text, path: Text }

@@ -36,13 +36,19 @@ pub JournalIndexes is store.Indexes<(Text, Int), Posting> {
   }
 }
 
-// A code's key is its tenant and its id. `own` finds the code that a tenant uses now.
-pub data CodeIndexes { pin_hash: store.Index<Text>, own: store.Index<Text> }
+// A code's key is its tenant and its id. `own` and `lent` find a tenant's codes that aren't
+// revoked.
+pub data CodeIndexes {
+  pin_hash: store.Index<Text>,
+  own: store.Index<Text>,
+  lent: store.Index<Text>,
+}
 
 pub CodeIndexes is store.Indexes<(Text, Text), Code> {
   fn add_keys(edit self, key: (Text, Text), code: Code) {
     @pin_hash.add_unique(code.pin_hash)
-    if not code.is_revoked { @own.add_unique(key.0) }
+    if code.is_revoked { return }
+    if code.loan is none { @own.add_unique(key.0) } else { @lent.add(key.0) }
   }
 }
 
@@ -76,7 +82,7 @@ pub fn State.holdings(self, tenant: Str) -> List<Holding> {
 pub fn State.pin_opens(self, pin: Str, point: Str, now: LocalTime) -> Bool {
   ((tenant, _), code) = @codes.find(it => it.pin_hash, hash_pin(pin)) else return false
   not code.is_revoked
-    and reach.open_points(@holdings(tenant), @hours.period_at(now), now.date).has(point)
+    and reach.open_points(@holdings(tenant), code.loan, @hours.period_at(now), now.date).has(point)
 }
 
 pub State is saved_state.Stored {

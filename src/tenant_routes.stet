@@ -28,7 +28,7 @@ fn add_tenant(staff: Staff<Text>, request: Request, new: NewTenant) -> Response 
   database.write(request, staff, (state, tx) => {
     id = tx.new_id()
     state.tenants.insert(id, Tenant { name: new.name, token_hash: codec.hex(token.hash) })
-    code = code_routes.issue(edit state, edit tx, id)
+    code = code_routes.issue(edit state, edit tx, id, loan: none)
     http.json_of(201, AddedTenant { id, name: new.name, pin: code.pin }).with_token("token", token)
   })
 }
