@@ -6,7 +6,8 @@ import server/saved_state { Tx }
 import server/verbs { Verbs }
 import ./access { Keypad, TenantOrStaff }
 import ./codes { Code, Loan }
-import ./site { Label }
+import ./reach
+import ./site { Label, PointKind }
 import ./site_clock
 import ./state { database, State }
 
@@ -14,9 +15,50 @@ import ./state { database, State }
 const max_codes_per_tenant = 1_000
 
 pub fn add_routes(edit router: http.Router<Text>) {
+  router.read("GET /tenants/:tenant/codes", list_codes)
   router.write("POST /tenants/:tenant/code", replace_own_code)
   router.with(http.Options { sensitive: true }, group => {
     group.read("POST /points/:point/check", check_pin)
+  })
+}
+
+data Opened { gates: List<Text>, doors: List<Text>, floors: List<Text> }
+
+fn group_by_kind(state: State, points: Set<Text>) -> Opened {
+  names = points.keys().sorted()
+  Opened {
+    gates: of_kind(state, names, :gate),
+    doors: of_kind(state, names, :door),
+    floors: of_kind(state, names, :floor),
+  }
+}
+
+fn of_kind(state: State, names: [Text], kind: PointKind) -> List<Text> {
+  names.filter(name => state.points.get(name)?.kind == kind)
+}
+
+data CodeView { id: Text, loan: Loan?, opens_now: Opened, opens_in_opening_hours: Opened }
+data CodeList is Json { codes: List<CodeView> }
+
+// The tenant's own code comes first.
+fn list_codes(admitted: TenantOrStaff, request: Request) -> CodeList {
+  now = site_clock.now()
+  database.read(request, state => {
+    own = error.found(state.codes.find(it => it.own, admitted.tenant))
+    lent = state.codes.all_with_key(it => it.lent, admitted.tenant).to_list()
+    holdings = state.holdings(admitted.tenant)
+    period = state.hours.period_at(now)
+    views = ([own] + lent).map((((_, id), code)) => CodeView {
+      id,
+      loan: code.loan,
+      opens_now: group_by_kind(state, reach.open_points(holdings, code.loan, period, now.date)),
+      opens_in_opening_hours: group_by_kind(
+        state,
+        reach.open_points(holdings, code.loan, :opening, now.date),
+      ),
+    })
+
+    CodeList { codes: views }
   })
 }
 

@@ -75,3 +75,23 @@ test "a tenant can't try codes, and a keypad can do nothing else" with scenarios
     expect keypad().get("/tenants").status() == 403
   })
 }
+
+test "a tenant sees the gates, doors and floors that each code opens" with scenarios {
+  with_server(() => {
+    build_site()
+    ann = new_tenant("ann")
+    (_, _, yard) = (ann.rent("u3"), ann.rent("u2"), ann.rent("yard"))
+    helper = ann.lend([yard.id])
+    at_night = ann.client.get("{ann.path}/codes")
+    expect at_night.json_at("codes.0.opens_now") == `{"gates":[],"doors":[],"floors":[]}`
+    expect at_night.json_at("codes.0.opens_in_opening_hours")
+      == `{"gates":["front"],"doors":["main"],"floors":["f2","f3"]}`
+
+    move_clock(3h)
+    by_day = ann.client.get("{ann.path}/codes")
+    expect by_day.text_at("codes.1.loan.helper") == "ann's helper"
+    expect by_day.json_at("codes.1.opens_now") == `{"gates":["front"],"doors":[],"floors":[]}`
+    expect ann.client.delete("{ann.path}/helpers/{helper.text_at("id")}").status() == 204
+    expect ann.client.get("{ann.path}/codes").int_at("codes.size") == 1
+  })
+}
