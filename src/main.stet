@@ -9,6 +9,7 @@ import ./access { Role, Tokens }
 import ./code_routes
 import ./entry_routes
 import ./helper_routes
+import ./lock_routes
 import ./notice_routes
 import ./rental_routes
 import ./site_clock
@@ -24,6 +25,7 @@ fn add_routes(edit router: http.Router<Text>) {
   notice_routes.add_routes(edit router)
   code_routes.add_routes(edit router)
   helper_routes.add_routes(edit router)
+  lock_routes.add_routes(edit router)
   router.health("/healthz", () => true)
 }
 

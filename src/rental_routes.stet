@@ -62,6 +62,10 @@ fn move_in(staff: Staff<Text>, request: Request, new: NewRental) -> Response {
       fail error.conflict("That unit is already rented.", code: "unit_taken")
     }
 
+    if state.is_overlocked(new.unit) {
+      fail error.conflict("Take that unit's overlock off first.", code: "unit_overlocked")
+    }
+
     id = tx.new_id()
     rental = Rental { tenant: new.tenant, unit: new.unit, account: Account() }
     state.rentals.insert(id, rental)

@@ -88,3 +88,17 @@ pub fn opened_by(pin: Str) -> Text {
     .filter(point => keypad().post("/points/{point}/check", body).json_at("opens") == "true")
     .join(" ")
 }
+
+pub fn report(unit: Str, is_fitted: Bool) -> Reply {
+  staff().put("/units/{unit}/overlock", json.object().put("is_fitted", is_fitted).finish())
+}
+
+// Returns the walking list, as in "add u2, remove u3".
+pub fn walking_list() -> Text {
+  reply = staff().get("/walking-list")
+  List
+    .filled_by(reply.int_at("stops.size"), i => {
+      "{reply.text_at("stops.{i}.action")} {reply.text_at("stops.{i}.unit")}"
+    })
+    .join(", ")
+}

@@ -7,10 +7,17 @@ import ./access { Role }
 import ./codes { Code, hash_pin }
 import ./entries { Posting }
 import ./hours { default_hours, Hours }
+import ./locks { LockReport }
 import ./policy { default_policy, Policy }
 import ./reach { Holding }
 import ./site { Point, Unit }
 import ./tenancy { Rental, Tenant }
+
+pub data UnitIndexes { walk_order: store.Index<Int> }
+
+pub UnitIndexes is store.Indexes<Text, Unit> {
+  fn add_keys(edit self, _name: Text, unit: Unit) { @walk_order.add(unit.walk_order) }
+}
 
 pub data TenantIndexes { token: store.Index<Text> }
 
@@ -56,11 +63,12 @@ pub type State {
   pub policy: Policy = default_policy,
   pub hours: Hours = default_hours,
   pub points: store.Table<Text, Point> = store.Table(),
-  pub units: store.Table<Text, Unit> = store.Table(),
+  pub units: store.Table<Text, Unit, store.InMemory, UnitIndexes> = store.Table(),
   pub tenants: store.Table<Text, Tenant, store.InMemory, TenantIndexes> = store.Table(),
   pub rentals: store.Table<Text, Rental, store.InMemory, RentalIndexes> = store.Table(),
   pub journal: store.Table<(Text, Int), Posting, store.InMemory, JournalIndexes> = store.Table(),
   pub codes: store.Table<(Text, Text), Code, store.InMemory, CodeIndexes> = store.Table(),
+  pub lock_reports: store.Table<Text, LockReport> = store.Table(),  // by unit
 }
 
 pub State is store.Tables
@@ -70,6 +78,10 @@ pub const database = saved_state.Database<State>.new()
 // Returns the rental that occupies this unit now.
 pub fn State.rental_of(self, unit: Str) -> Rental? {
   @rentals.find(it => it.occupied_unit, unit)?.1
+}
+
+pub fn State.is_overlocked(self, unit: Str) -> Bool {
+  @lock_reports.get(unit)?.is_fitted else false
 }
 
 pub fn State.holdings(self, tenant: Str) -> List<Holding> {
@@ -93,7 +105,7 @@ pub State is saved_state.Stored {
   }
 
   fn rules(before: State, after: State, edit tx: Tx) {
-    State { policy, hours, points, units, tenants, rentals, journal, codes } = after
+    State { policy, hours, points, units, tenants, rentals, journal, codes, lock_reports } = after
 
     is_site_unchanged = policy == before.policy
       and hours == before.hours
@@ -107,6 +119,7 @@ pub State is saved_state.Stored {
     are_records_unchanged = tenants.all_changes(before.tenants, (_, _, _) => false)
       and rentals.all_changes(before.rentals, (_, _, _) => false)
       and journal.all_changes(before.journal, (_, _, _) => false)
+      and lock_reports.all_changes(before.lock_reports, (_, _, _) => false)
     tx.guard_rule("only staff change the records", access.is_staff(tx) or are_records_unchanged)
 
     tx.guard_rule("the journal only grows", journal.all_old_rows(before.journal, _ => false))
