@@ -30,9 +30,9 @@ pub type Account {
   // The notices about the present arrears, in the order of their steps, with none skipped.
   pub readonly notices: List<ServedNotice> = [],
 
-  // The last day on which an entry found or left the account paid up. A notice that was delivered
-  // before then is spent, however late it's recorded.
-  paid_up_on: Date? = none,
+  // The last day on which an entry found or left the account paid up, or a dispute ended a notice.
+  // A notice that was delivered before then is spent, however late it's recorded.
+  fresh_start: Date? = none,
 }
 
 pub Account is store.Row
@@ -50,7 +50,7 @@ pub table Refusal    | message: Literal {
   more_than_disputed | "A ruling can't waive more than was disputed."
   out_of_order       | "Notices go in order: one for curfew, one for lockout, and then one for overlock."
   not_yet_delivered  | "A notice can't be recorded before it's delivered."
-  spent_notice       | "The rental has been paid up since that notice was delivered."
+  spent_notice       | "That notice is about arrears that have since been paid or disputed."
   not_overdue_enough | "On that day, the debt was too small or too recent for this notice."
   no_such_notice     | "That step has no notice to withdraw."
 }
@@ -102,17 +102,17 @@ pub fn Account.post(edit self, reference: Reference, entry: Entry, policy: Polic
     :charge(charge) => @bills.push(Bill { reference, cents: charge.cents, due_on: charge.due_on })
     :payment(payment) => @receipts.push(Receipt { reference, cents: payment.cents })
     :bounce(bounce) => @bounce(bounce.payment)
-    :dispute(dispute) => @open_dispute(dispute)
+    :dispute(dispute) => @open_dispute(dispute, today)
     :ruling(ruling) => @close_dispute(ruling)
     :notice(notice) => @serve(notice, policy, today)
     :withdrawal(withdrawal) => @withdraw(withdrawal.step)
   }
 
-  // Only an entry can end arrears, so this is the one place where notices are spent.
+  // Time alone never ends arrears, so notices can't outlast theirs.
   if @is_paid_up(today) { @notices.clear() }
 
   // A charge may be posted long after it was due, as when old accounts are brought in.
-  if entry is not :charge(_) and (was_paid_up or @is_paid_up(today)) { @paid_up_on = today }
+  if entry is not :charge(_) and (was_paid_up or @is_paid_up(today)) { @fresh_start = today }
 }
 
 fn Account.bounce(edit self, payment: Str) {
@@ -126,7 +126,7 @@ fn Account.find_bill(self, charge: Str) -> Int {
   @bills.find_where(bill => bill.reference == charge) else fail Refusal.unknown_charge
 }
 
-fn Account.open_dispute(edit self, dispute: Dispute) {
+fn Account.open_dispute(edit self, dispute: Dispute, today: Date) {
   at = @find_bill(dispute.charge)
   bill = @bills[at]
   if bill.disputed > 0 { fail Refusal.already_disputed }
@@ -138,7 +138,10 @@ fn Account.open_dispute(edit self, dispute: Dispute) {
   // overdue by now.
   fallen =
     @notices.find_where(notice => due_on < notice.delivered_on and @is_paid_up(notice.delivered_on))
-  if fallen is some(first) { @notices.truncate(first) }
+  if fallen is some(first) {
+    @notices.truncate(first)
+    @fresh_start = today
+  }
 }
 
 fn Account.close_dispute(edit self, ruling: Ruling) {
@@ -153,7 +156,7 @@ fn Account.serve(edit self, notice: Notice, policy: Policy, today: Date) {
   Notice { step, delivered_on } = notice
   if Int(step) != @notices.size { fail Refusal.out_of_order }
   if delivered_on > today { fail Refusal.not_yet_delivered }
-  if @paid_up_on is some(day) and delivered_on < day { fail Refusal.spent_notice }
+  if @fresh_start is some(day) and delivered_on < day { fail Refusal.spent_notice }
   if not @warrants(step, policy, delivered_on) { fail Refusal.not_overdue_enough }
   waiting_days = policy.rule_for(step).waiting_days
   @notices.push(ServedNotice { step, delivered_on, waiting_days })

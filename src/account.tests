@@ -150,6 +150,8 @@ test "notices about a disputed charge don't carry over to a newer one" {
   account.record("april", charge(10_000, due: 32), on: 30)
   account.record("dispute-1", dispute("march", 10_000), on: 40)
   expect account.overdue(day(40)) == 10_000 and account.steps_on(40) == 0
+  account.record("ruling-1", ruling("march", waived: 0), on: 41)
+  expect account.record("a", notice(:curfew, delivered: 6), on: 41) fails :spent_notice
 }
 
 test "a small dispute of a newer charge doesn't lift a step" {
