@@ -34,6 +34,7 @@ pub type Account {
   // A notice that was delivered before then is spent, however late it's recorded.
   fresh_start: Date? = none,
 }
+  claim every at, notice in @notices { Int(notice.step) == at }
 
 pub Account is store.Row
 
@@ -55,18 +56,72 @@ pub table Refusal    | message: Literal {
   no_such_notice     | "That step has no notice to withdraw."
 }
 
+// The terms that the claims use. They are kept apart from the code that they check.
+
+// What the payments fall short of the undisputed charges that were due `days` or more before `day`.
+pub spec fn Account.shortfall(self, days: Int, day: Date) -> Int {
+  @bills.sum(bill => if time.days_between(bill.due_on, day) >= days {
+    bill.cents - bill.disputed
+  } else {
+    0
+  }) - @receipts.sum(receipt => if receipt.has_bounced { 0 } else { receipt.cents })
+}
+
+pub spec fn Account.is_in_arrears(self, day: Date) -> Bool { @shortfall(1, day) > 0 }
+
+spec fn Account.net(self) -> Int {
+  @bills.sum(bill => bill.cents)
+    - @receipts.sum(receipt => if receipt.has_bounced { 0 } else { receipt.cents })
+}
+
+// The tenant is in arrears, and the notices of this step and all earlier ones have been delivered
+// and waited out.
+pub spec fn Account.has_earned(self, step: Step, day: Date) -> Bool {
+  @is_in_arrears(day) and @notices.size > Int(step) and every notice in @notices {
+    if Int(notice.step) <= Int(step) {
+      time.days_between(notice.delivered_on, day) >= notice.waiting_days + 1
+    }
+  }
+}
+
+spec fn Account.may_serve(
+  self,
+  delivered: Notice,
+  served: ServedNotice,
+  policy: Policy,
+  today: Date,
+) -> Bool {
+  rule = match delivered.step {
+    :curfew => policy.curfew
+    :lockout => policy.lockout
+    :overlock => policy.overlock
+  }
+
+  served.step == delivered.step
+    and served.delivered_on == delivered.delivered_on
+    and served.waiting_days == rule.waiting_days
+    and served.delivered_on <= today
+    and @shortfall(rule.days_overdue, served.delivered_on) >= policy.min_overdue_cents
+}
+
 fn Account.paid(self) -> Int {
   @receipts.sum(receipt => if receipt.has_bounced { 0 } else { Int(receipt.cents) })
 }
 
 // Everything that is owed, even if it's disputed or not yet due. A credit is negative.
-pub fn Account.balance(self) -> Int { @bills.sum(bill => Int(bill.cents)) - @paid() }
+pub fn Account.balance(self) -> Int {
+  claim result == @net()
+
+  @bills.sum(bill => Int(bill.cents)) - @paid()
+}
 
 pub fn Account.disputed(self) -> Int { @bills.sum(bill => Int(bill.disputed)) }
 
 // What is unpaid and undisputed of the charges that are at least `days` late on `day`. Payments go
 // to the oldest charges first.
 fn Account.late_by(self, days: Int, day: Date) -> Int {
+  claim result == max(@shortfall(days, day), 0)
+
   billed = @bills.sum(bill => {
     if time.days_between(bill.due_on, day) >= days { bill.cents - bill.disputed } else { 0 }
   })
@@ -80,6 +135,8 @@ pub fn Account.is_paid_up(self, today: Date) -> Bool { @overdue(today) == 0 }
 
 // A step includes those before it, so it waits for their notices too.
 pub fn Account.is_under(self, step: Step, today: Date) -> Bool {
+  claim result == @has_earned(step, today)
+
   Int(step) < @notices.size
     and @notices[..Int(step) + 1].all(notice => notice.has_run_out(today))
     and not @is_paid_up(today)
@@ -97,6 +154,33 @@ fn Account.warrants(self, step: Step, policy: Policy, day: Date) -> Bool {
 
 // The caller makes sure that `reference` is new to this account.
 pub fn Account.post(edit self, reference: Reference, entry: Entry, policy: Policy, today: Date) {
+  claim if fails { identical(self, old self) }
+
+  // Payment in full is never refused, and leaves no notice for any later day to act on.
+  claim if entry is :payment(payment) {
+    succeeds and if payment.cents >= (old self).shortfall(1, today) { @notices.is_empty() }
+  }
+
+  // The only way to gain a notice is for one to be delivered about a debt that warrants it.
+  claim every notice in @notices {
+    (old @notices).has(notice)
+      or (entry is :notice(delivered) and (old self).may_serve(delivered, notice, policy, today))
+  }
+
+  claim if succeeds {
+    match entry {
+      :charge(charge) => @net() == (old self).net() + charge.cents
+      :payment(payment) => @net() == (old self).net() - payment.cents
+      :bounce(bounce) => any receipt in old @receipts {
+        receipt.reference == bounce.payment
+          and not receipt.has_bounced
+          and @net() == (old self).net() + receipt.cents
+      }
+      :ruling(ruling) => @net() == (old self).net() - ruling.waived_cents
+      :dispute(_) | :notice(_) | :withdrawal(_) => @net() == (old self).net()
+    }
+  }
+
   was_paid_up = @is_paid_up(today)
   match entry {
     :charge(charge) => @bills.push(Bill { reference, cents: charge.cents, due_on: charge.due_on })
