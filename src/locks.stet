@@ -14,6 +14,17 @@ pub fn should_be_fitted(rental: Rental?, today: Date) -> Bool {
 
 // No order to fit a lock is ever stored, so a payment has none to find and cancel.
 pub fn action_for(rental: Rental?, is_fitted: Bool, today: Date) -> Action? {
+  spec is_earned = rental is some(occupant)
+    and not occupant.is_ended
+    and occupant.account.has_earned(:overlock, today)
+  claim (result == some(Action.add)) == (is_earned and not is_fitted)
+  claim (result == some(Action.remove)) == (is_fitted and not is_earned)
+
+  // A paid-up unit is never given a lock, and never left with one.
+  claim if rental is some(occupant) and not occupant.account.is_in_arrears(today) {
+    if is_fitted { result is some(:remove) } else { result is none }
+  }
+
   match (should_be_fitted(rental, today), is_fitted) {
     (true, false) => :add
     (false, true) => :remove
