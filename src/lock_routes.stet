@@ -19,11 +19,25 @@ data Stop { unit: Text, action: Action, is_urgent: Bool }
 data WalkingList is Json { stops: List<Stop> }
 
 fn stops(state: State, today: Date) -> List<Stop> {
+  // The list has each unit that needs something done, and no other.
+  claim every stop in result {
+    state.units.has(stop.unit) and state.lock_action(stop.unit, today) == some(stop.action)
+  }
+
+  claim every unit: Text {
+    if state.units.has(unit) and state.lock_action(unit, today) is not none {
+      any stop in result { stop.unit == unit }
+    }
+  }
+
   var found = List<Stop>()
   for unit in state.units.all_by(it => it.walk_order).keys() {
-    rental = state.rental_of(unit)
-    action = locks.action_for(rental, state.is_overlocked(unit), today) else continue
-    found.push(Stop { unit, action, is_urgent: locks.keeps_tenant_out(rental, today) })
+    action = state.lock_action(unit, today) else continue
+    found.push(Stop {
+      unit,
+      action,
+      is_urgent: locks.keeps_tenant_out(state.rental_of(unit), today),
+    })
   }
 
   found
@@ -39,12 +53,11 @@ data LockView { should_be_fitted: Bool, last_report: ReportView?, action: Action
 LockView is Json { writes_null = true }
 
 fn view(state: State, unit: Str, today: Date) -> LockView {
-  rental = state.rental_of(unit)
   LockView {
-    should_be_fitted: locks.should_be_fitted(rental, today),
+    should_be_fitted: locks.should_be_fitted(state.rental_of(unit), today),
     last_report: state.lock_reports.get(unit)
       .map(last => ReportView { is_fitted: last.is_fitted, seen_at: last.seen_at, by: last.by }),
-    action: locks.action_for(rental, state.is_overlocked(unit), today),
+    action: state.lock_action(unit, today),
   }
 }
 

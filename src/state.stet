@@ -1,13 +1,16 @@
 // The stored data, and the rules that every change to it follows.
+part lookups
+
 import error
+import time { Date }
 import zone { LocalTime }
 import server/saved_state { Tx }
 import server/store
 import ./access { Role }
 import ./codes { Code, hash_pin }
 import ./entries { Posting }
-import ./hours { default_hours, Hours }
-import ./locks { LockReport }
+import ./hours { default_hours, Hours, Period }
+import ./locks { Action, LockReport }
 import ./policy { default_policy, Policy }
 import ./reach { Holding }
 import ./site { Point, Unit }
@@ -74,28 +77,6 @@ pub type State {
 pub State is store.Tables
 
 pub const database = saved_state.Database<State>.new()
-
-// Returns the rental that occupies this unit now.
-pub fn State.rental_of(self, unit: Str) -> Rental? {
-  @rentals.find(it => it.occupied_unit, unit)?.1
-}
-
-pub fn State.is_overlocked(self, unit: Str) -> Bool {
-  @lock_reports.get(unit)?.is_fitted else false
-}
-
-pub fn State.holdings(self, tenant: Str) -> List<Holding> {
-  @rentals.all_with_key(it => it.tenant, tenant).to_list().map(((id, rental)) => {
-    unit = @units.get(rental.unit) else panic("units are never removed")
-    Holding { id, rental, route: unit.route }
-  })
-}
-
-pub fn State.pin_opens(self, pin: Str, point: Str, now: LocalTime) -> Bool {
-  ((tenant, _), code) = @codes.find(it => it.pin_hash, hash_pin(pin)) else return false
-  not code.is_revoked
-    and reach.open_points(@holdings(tenant), code.loan, @hours.period_at(now), now.date).has(point)
-}
 
 pub State is saved_state.Stored {
   // A tenant's token may be replaced while a request that used it is still running.

@@ -1,0 +1,87 @@
+// What the stored rows say about a unit, a tenant or a code.
+part of state
+
+// Returns the rental that occupies this unit now.
+pub fn State.rental_of(self, unit: Str) -> Rental? {
+  claim if result is some(rental) { rental.unit == unit and not rental.is_ended }
+  claim every id: Text {
+    if @rentals.row(id) is some(rental) and rental.unit == unit and not rental.is_ended {
+      result == some(rental)
+    }
+  }
+
+  @rentals.find(it => it.occupied_unit, unit)?.1
+}
+
+pub fn State.is_overlocked(self, unit: Str) -> Bool {
+  @lock_reports.get(unit)?.is_fitted else false
+}
+
+pub fn State.lock_action(self, unit: Str, today: Date) -> Action? {
+  locks.action_for(@rental_of(unit), @is_overlocked(unit), today)
+}
+
+spec fn State.is_stored(self, holding: Holding) -> Bool {
+  @rentals.row(holding.id) == some(holding.rental)
+    and @units.row(holding.rental.unit) is some(unit)
+    and unit.route == holding.route
+}
+
+pub fn State.holdings(self, tenant: Str) -> List<Holding> {
+  claim every holding in result { holding.rental.tenant == tenant and @is_stored(holding) }
+
+  claim every id: Text {
+    if @rentals.row(id) is some(rental) and rental.tenant == tenant {
+      any holding in result { holding.id == id }
+    }
+  }
+
+  @rentals.all_with_key(it => it.tenant, tenant).to_list().map(((id, rental)) => {
+    unit = @units.get(rental.unit) else panic("units are never removed")
+    Holding { id, rental, route: unit.route }
+  })
+}
+
+pub fn State.pin_opens(self, pin: Str, point: Str, now: LocalTime) -> Bool {
+  ((tenant, _), code) = @codes.find(it => it.pin_hash, hash_pin(pin)) else return false
+  @code_opens(tenant, code, point, @hours.period_at(now), now.date)
+}
+
+spec fn State.leads_to(self, point: Str, rental: Rental) -> Bool {
+  @units.row(rental.unit) is some(unit) and any name in unit.route { name == point }
+}
+
+fn State.code_opens(
+  self,
+  tenant: Str,
+  code: Code,
+  point: Str,
+  period: Period,
+  today: Date,
+) -> Bool {
+  // During opening hours, the way to each of the tenant's paid-up units is open.
+  claim every id: Text {
+    if @rentals.row(id) is some(rental)
+        and rental.tenant == tenant
+        and not rental.account.is_in_arrears(today)
+        and period is :opening
+        and not code.is_revoked
+        and reach.is_for(code.loan, id, rental, today)
+        and @leads_to(point, rental) {
+      result
+    }
+  }
+
+  // A code opens only the way to a unit that is its own tenant's, and isn't locked out.
+  claim if result {
+    not code.is_revoked and period is not :closed and any id: Text {
+      @rentals.row(id) is some(rental)
+        and rental.tenant == tenant
+        and reach.is_for(code.loan, id, rental, today)
+        and @leads_to(point, rental)
+        and not rental.account.has_earned(:lockout, today)
+    }
+  }
+
+  not code.is_revoked and reach.open_points(@holdings(tenant), code.loan, period, today).has(point)
+}
