@@ -1,4 +1,5 @@
 import server/access_test { Customer }
+import server/request_search
 import server/scenarios
 import ./samples { bounce, charge, dispute, notice, payment, ruling, withdrawal }
 import ./scene { new_tenant, build_site, owner, staff, with_server }
@@ -41,4 +42,9 @@ fn set_up_customer(name: Str) -> Customer {
 test "each route keeps tenants apart" with scenarios {
   set_time_limit(5m)
   access_test.run(with_site, set_up_customer, [:shared("/policy"), :shared("/hours")])
+}
+
+test "no sequence of requests breaks a rule or gets a 500" (seed: request_search.Seed)
+    with scenarios {
+  request_search.run(with_site, seed, set_up_customer)
 }

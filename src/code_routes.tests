@@ -1,4 +1,5 @@
 import server/scenarios { count_writes_containing, move_clock }
+import ./access { Role }
 import ./samples { charge, notice, payment }
 import ./scene { build_site, keypad, new_tenant, opened_by, owner, staff, with_server }
 
@@ -94,4 +95,15 @@ test "a tenant sees the gates, doors and floors that each code opens" with scena
     expect ann.client.delete("{ann.path}/helpers/{helper.text_at("id")}").status() == 204
     expect ann.client.get("{ann.path}/codes").int_at("codes.size") == 1
   })
+}
+
+test "a tenant who has made too many codes can still get one from staff" {
+  var state = State {}
+  var as_tenant = saved_state.fake_tx("ann", Moment.epoch(), Role.tenant.rank)
+
+  // Two fake transactions at the same moment would make the same ids.
+  var as_staff = saved_state.fake_tx("sam", Moment.epoch() + 1h, Role.staff.rank)
+  for _ in 0..1_000 { _ = issue(edit state, edit as_tenant, "ann", loan: none) }
+  expect issue(edit state, edit as_tenant, "ann", loan: none) fails error.Error { status: 409, .. }
+  expect issue(edit state, edit as_staff, "ann", loan: none).pin.size == 8
 }

@@ -105,6 +105,14 @@ pub State is saved_state.Stored {
 
     tx.guard_rule("the journal only grows", journal.all_old_rows(before.journal, _ => false))
 
+    is_journaled = rentals.all_changes(before.rentals, (id, old_rental, rental) => {
+      old_rental is none
+        or old_rental?.account == rental?.account
+        or journal.count_under(id) > before.journal.count_under(id)
+    })
+
+    tx.guard_rule("an account changes only with an entry in its journal", is_journaled)
+
     only_own_codes = codes.all_changes(before.codes, ((tenant, _), _, _) => tenant == tx.user_id)
     tx.guard_rule("a tenant changes only their own codes", access.is_staff(tx) or only_own_codes)
 

@@ -1,0 +1,102 @@
+// These break each of `State.rules` on purpose. The routes never do, so nothing else would notice
+// if a rule were weakened.
+import ./account { Account }
+import ./samples { day, payment }
+
+const posting = Posting { reference: "check-1", entry: payment(100), by: "sam", at: Moment.epoch() }
+
+// Returns whether the rules let this caller make the edit. Ann has a code and a rental, which has
+// one entry.
+fn is_allowed(user: Str, role: Role, make_edit: fn(edit State)) -> Bool {
+  var before = State {}
+  before.tenants.put("ann", Tenant { name: "Ann", token_hash: "t1" })
+  before.codes.put(("ann", "c1"), Code { pin_hash: "p1", loan: none })
+  before.rentals.put("r1", Rental { tenant: "ann", unit: "u2", account: Account() })
+  before.journal.put(("r1", 0), posting)
+
+  var after = copy before, tx = saved_state.fake_tx(user, Moment.epoch(), role.rank)
+  make_edit(edit after)
+  saved_state.run_rules(before, after, edit tx)
+  tx.broken_rule is none
+}
+
+fn pay(edit state: State) {
+  _ = state.rentals.update("r1", rental => {
+    rental.account.post("check-2", payment(100), default_policy, day(1))
+  })
+}
+
+fn journal_payment(edit state: State) {
+  state.journal.put(("r1", 1), Posting { ..posting, reference: "check-2" })
+}
+
+fn revoke_code(edit state: State) {
+  _ = state.codes.update(("ann", "c1"), code => { code.is_revoked = true })
+}
+
+fn replace_code(edit state: State) {
+  revoke_code(edit state)
+  state.codes.put(("ann", "c2"), Code { pin_hash: "p2", loan: none })
+}
+
+test "only the owner changes the site" {
+  role = each(Role.all)
+  is_owner = role is :owner
+  expect is_allowed("x", role, state => state.points.put("front", Point { kind: :gate }))
+    == is_owner
+  expect is_allowed("x", role, state => state.units.put("u2", Unit {
+    route: ["front"],
+    walk_order: 0,
+  })) == is_owner
+
+  expect is_allowed("x", role, state => { state.policy.min_overdue_cents = 1 }) == is_owner
+  expect is_allowed("x", role, state => { state.hours.extended = default_hours.opening })
+    == is_owner
+}
+
+test "only staff change the records" {
+  role = each(Role.all)
+  is_staff = role is :staff | :owner
+  report = LockReport { is_fitted: false, seen_at: Moment.epoch(), by: "ann" }
+  expect is_allowed("ann", role, state => state.lock_reports.put("u2", report)) == is_staff
+  expect is_allowed("ann", role, state => journal_payment(edit state)) == is_staff
+  expect is_allowed("ann", role, state => state.tenants.put("ann", Tenant {
+    name: "Ann",
+    token_hash: "t2",
+  })) == is_staff
+
+  expect is_allowed("ann", role, state => {
+    _ = state.rentals.update("r1", rental => { rental.is_ended = true })
+  }) == is_staff
+}
+
+test "the journal only grows" {
+  expect not is_allowed("olga", :owner, state => state.journal.remove(("r1", 0)))
+  expect not is_allowed("olga", :owner, state => state.journal.put(("r1", 0), Posting {
+    ..posting,
+    by: "olga",
+  }))
+}
+
+test "an account changes only with an entry in its journal" {
+  expect not is_allowed("sam", :staff, state => pay(edit state))
+  expect not is_allowed("sam", :staff, state => state.rentals.remove("r1"))
+  expect is_allowed("sam", :staff, state => {
+    pay(edit state)
+    journal_payment(edit state)
+  })
+}
+
+test "a tenant changes only their own codes" {
+  expect is_allowed("ann", :tenant, state => replace_code(edit state))
+  expect is_allowed("sam", :staff, state => replace_code(edit state))
+  expect not is_allowed("bo", :tenant, state => replace_code(edit state))
+}
+
+test "every tenant has a code of their own" {
+  expect not is_allowed("sam", :staff, state => revoke_code(edit state))
+  expect not is_allowed("sam", :staff, state => state.tenants.put("bo", Tenant {
+    name: "Bo",
+    token_hash: "t2",
+  }))
+}
