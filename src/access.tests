@@ -1,6 +1,8 @@
+import json
 import server/access_test { Customer }
 import server/request_search
 import server/scenarios
+import ./policy { default_policy, Policy }
 import ./samples { bounce, charge, dispute, notice, payment, ruling, withdrawal }
 import ./scene { new_tenant, build_site, owner, staff, with_server }
 
@@ -12,6 +14,8 @@ fn with_site(scene: fn()) {
 }
 
 fn set_up_customer(name: Str) -> Customer {
+  policy = Policy { ..default_policy, min_overdue_cents: 5 }
+  expect owner().put("/policy", json.encode(policy)).status() == 200
   tenant = new_tenant(name)
   expect owner().put("/units/{name}", `{"route":["front"]}`).status() == 200
   rental = tenant.rent(name)
