@@ -50,5 +50,6 @@ test "each route keeps tenants apart" with scenarios {
 
 test "no sequence of requests breaks a rule or gets a 500" (seed: request_search.Seed)
     with scenarios {
+  set_time_limit(5m)
   request_search.run(with_site, seed, set_up_customer)
 }
