@@ -21,3 +21,33 @@ SPEC.md is a brief, so these were decided here. Each takes the reading that is s
 5. The walking list has exactly the units whose lock differs from what it should be.
 6. No payment, bounce or charge is counted twice, and none is lost.
 7. No other tenant sees my account or my codes, and only staff record money, notices and locks.
+
+## Other rules
+- A charge is overdue from the day after it's due. Payments go to the oldest undisputed charges, so
+  disputing a charge that was paid frees that money for later ones.
+- Payment in full means all that is overdue on that rental. Part of it lifts nothing, even if what is
+  left is under the owner's minimum, which only decides whether a notice counts.
+- Notices are spent as soon as nothing is overdue, whether by a payment or a dispute. A dispute also
+  ends a notice if it leaves nothing owed of what was overdue when that notice was delivered.
+- A notice may be recorded after its delivery, and its wait runs from the delivery. It's refused if
+  it was delivered before the last day on which notices were spent, or on which an entry other than
+  a charge found the rental paid up.
+- A change of policy doesn't move the date of a notice that is already recorded.
+- Entries are never edited. Undo a mistaken charge by a dispute and a ruling, a mistaken payment by
+  a bounce, and a mistaken notice by a withdrawal. An entry is at most 1,000,000,000 cents.
+- Ending a rental ends its steps, its overlock and its helpers' access. Its account still takes
+  every entry but a notice, and its debt doesn't narrow access to other units.
+- Nobody can move into a unit whose last report says that it has an overlock.
+- A lock report is recorded even if that lock shouldn't be on. One whose `seen_at` is in the future,
+  or before the unit's last report, is refused. A removal is urgent if the unit has a tenant who
+  isn't locked out.
+- The site is open from 06:00 to 22:00 every day, with no extended hours, until the owner says
+  otherwise. A window whose `until` isn't after its `from` runs into the next day. There are no
+  holidays.
+- Keypads are asked only about the way in. Exits must open without the service.
+- A code is eight random digits, shown once and never reused. Wrong guesses never lock a keypad,
+  since that would keep paid-up tenants out. Replacing a tenant's code leaves their helpers' alone.
+- A tenant may have 50 helpers' codes, counting expired ones until they're taken back, each for up to
+  100 rentals. After 1,000 codes in all, only staff can make them another.
+- Points and units are named by up to 40 lower-case letters, digits and dashes. They can be changed
+  but not removed. A route has at most 64 points.
