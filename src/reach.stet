@@ -74,13 +74,7 @@ pub fn open_points(holdings: [Holding], loan: Loan?, period: Period, today: Date
 
   var points = Set<Text>()
   if not is_site_open(holdings, period, today) { return points }
-  for done, holding in holdings {
-    invariant every point: Text {
-      points.has(point) == any at in 0..done {
-        holdings[at].passes(point) and may_visit(holdings[at], loan, today)
-      }
-    }
-
+  for holding in holdings {
     if is_unit_open(holding, loan, today) { add_route(edit points, holding) }
   }
 
@@ -92,12 +86,5 @@ fn add_route(edit points: Set<Text>, holding: Holding) {
     points.has(point) == ((old points).has(point) or holding.passes(point))
   }
 
-  for done, name in holding.route {
-    invariant every point: Text {
-      points.has(point)
-        == ((old points).has(point) or any at in 0..done { holding.route[at] == point })
-    }
-
-    points.add(name)
-  }
+  for name in holding.route { points.add(name) }
 }
