@@ -31,7 +31,9 @@ SPEC.md is a brief, so these were decided here. Each takes the reading that is s
   ends a notice if it leaves nothing owed of what was overdue when that notice was delivered.
 - A notice may be recorded after its delivery, and its wait runs from the delivery. It's refused if
   it was delivered before the last day on which notices were spent, or on which an entry other than
-  a charge found the rental paid up.
+  a charge found the rental paid up. It's also refused unless the debt that it was about has been at
+  least the owner's minimum ever since the day of delivery ended. So debt that a bounce or a ruling
+  brings back is ground only for notices delivered from that day on.
 - A change of policy doesn't move the date of a notice that is already recorded.
 - Entries are never edited. Undo a mistaken charge by a dispute and a ruling, a mistaken payment by
   a bounce, and a mistaken notice by a withdrawal. An entry is at most 1,000,000,000 cents.

@@ -10,6 +10,10 @@ data Bill { reference: Text, cents: CentsOrZero, due_on: Date, disputed: CentsOr
 
 data Receipt { reference: Text, cents: Cents, has_bounced: Bool = false }
 
+// What a payment, a bounce, a dispute or a ruling added to the undisputed debt, which is negative
+// if it took some away. `due_on` is that of the charge, if it was about one.
+data Adjustment { made_on: Date, cents: Int, due_on: Date? }
+
 // A notice keeps the waiting days that it was recorded with, so that a later change of policy can't
 // bring forward the date that the tenant was told.
 pub data ServedNotice { step: Step, delivered_on: Date, waiting_days: WaitingDays }
@@ -33,6 +37,9 @@ pub type Account {
   // The last day on which an entry found or left the account paid up, or a dispute ended a notice.
   // A notice that was delivered before then is spent, however late it's recorded.
   fresh_start: Date? = none,
+
+  // These begin with the first that brought debt back, so most accounts have none.
+  adjustments: List<Adjustment> = [],
 }
   claim every at, notice in @notices { Int(notice.step) == at }
 
@@ -51,7 +58,7 @@ pub table Refusal    | message: Literal {
   more_than_disputed | "A ruling can't waive more than was disputed."
   out_of_order       | "Notices go in order: one for curfew, one for lockout, and then one for overlock."
   not_yet_delivered  | "A notice can't be recorded before it's delivered."
-  spent_notice       | "That notice is about arrears that have since been paid or disputed."
+  spent_notice       | "That notice is about arrears that were paid or disputed."
   not_overdue_enough | "On that day, the debt was too small or too recent for this notice."
   no_such_notice     | "That step has no notice to withdraw."
 }
@@ -145,11 +152,40 @@ pub fn Account.is_under(self, step: Step, today: Date) -> Bool {
 // Returns the step whose notice would count if it were delivered today.
 pub fn Account.notice_due(self, policy: Policy, today: Date) -> Step? {
   step = try Step.all.get(@notices.size)
-  if @warrants(step, policy, today) { step } else { none }
+  notice = Notice { step, delivered_on: today }
+  if @refusal_of(notice, policy, today) is none { step } else { none }
 }
 
-fn Account.warrants(self, step: Step, policy: Policy, day: Date) -> Bool {
-  @late_by(policy.rule_for(step).days_overdue, day) >= policy.min_overdue_cents
+fn Account.refusal_of(self, notice: Notice, policy: Policy, today: Date) -> Refusal? {
+  Notice { step, delivered_on } = notice
+  if Int(step) != @notices.size { return :out_of_order }
+  if delivered_on > today { return :not_yet_delivered }
+  if @fresh_start is some(day) and delivered_on < day { return :spent_notice }
+
+  days = policy.rule_for(step).days_overdue
+  late = @late_by(days, delivered_on)
+  if late < policy.min_overdue_cents { return :not_overdue_enough }
+  if late - @come_back(days, delivered_on) < policy.min_overdue_cents { return :spent_notice }
+  none
+}
+
+// How far bounces and rulings have raised the debt that was `days` late on `day`, above the lowest
+// that it has been since that day ended.
+fn Account.come_back(self, days: Int, day: Date) -> Int {
+  var cents = 0
+  for adjustment in @adjustments {
+    if adjustment.made_on <= day {
+      cents = 0
+    } else if adjustment.bears_on(days, day) {
+      cents = max(cents + adjustment.cents, 0)
+    }
+  }
+
+  cents
+}
+
+fn Adjustment.bears_on(self, days: Int, day: Date) -> Bool {
+  time.days_between(@due_on else return true, day) >= days
 }
 
 // The caller makes sure that `reference` is new to this account.
@@ -184,10 +220,10 @@ pub fn Account.post(edit self, reference: Reference, entry: Entry, policy: Polic
   was_paid_up = @is_paid_up(today)
   match entry {
     :charge(charge) => @bills.push(Bill { reference, cents: charge.cents, due_on: charge.due_on })
-    :payment(payment) => @receipts.push(Receipt { reference, cents: payment.cents })
-    :bounce(bounce) => @bounce(bounce.payment)
+    :payment(payment) => @pay(reference, payment.cents, today)
+    :bounce(bounce) => @bounce(bounce.payment, today)
     :dispute(dispute) => @open_dispute(dispute, today)
-    :ruling(ruling) => @close_dispute(ruling)
+    :ruling(ruling) => @close_dispute(ruling, today)
     :notice(notice) => @serve(notice, policy, today)
     :withdrawal(withdrawal) => @withdraw(withdrawal.step)
   }
@@ -199,11 +235,21 @@ pub fn Account.post(edit self, reference: Reference, entry: Entry, policy: Polic
   if entry is not :charge(_) and (was_paid_up or @is_paid_up(today)) { @fresh_start = today }
 }
 
-fn Account.bounce(edit self, payment: Str) {
+fn Account.note(edit self, adjustment: Adjustment) {
+  if adjustment.cents > 0 or not @adjustments.is_empty() { @adjustments.push(adjustment) }
+}
+
+fn Account.pay(edit self, reference: Str, cents: Cents, today: Date) {
+  @receipts.push(Receipt { reference, cents })
+  @note(Adjustment { made_on: today, cents: -cents, due_on: none })
+}
+
+fn Account.bounce(edit self, payment: Str, today: Date) {
   at = @receipts.find_where(receipt => receipt.reference == payment)
     else fail Refusal.unknown_payment
   if @receipts[at].has_bounced { fail Refusal.already_bounced }
   @receipts[at].has_bounced = true
+  @note(Adjustment { made_on: today, cents: @receipts[at].cents, due_on: none })
 }
 
 fn Account.find_bill(self, charge: Str) -> Int {
@@ -217,6 +263,7 @@ fn Account.open_dispute(edit self, dispute: Dispute, today: Date) {
   if dispute.cents > bill.cents { fail Refusal.more_than_charged }
   due_on = bill.due_on
   @bills[at] = Bill { ..bill, disputed: dispute.cents }
+  @note(Adjustment { made_on: today, cents: -dispute.cents, due_on })
 
   // A notice falls if this leaves nothing of the debt that it was about, even if newer charges are
   // overdue by now.
@@ -228,20 +275,19 @@ fn Account.open_dispute(edit self, dispute: Dispute, today: Date) {
   }
 }
 
-fn Account.close_dispute(edit self, ruling: Ruling) {
+fn Account.close_dispute(edit self, ruling: Ruling, today: Date) {
   at = @find_bill(ruling.charge)
   bill = @bills[at]
   if bill.disputed == 0 { fail Refusal.not_disputed }
   if ruling.waived_cents > bill.disputed { fail Refusal.more_than_disputed }
+  upheld = bill.disputed - ruling.waived_cents
+  @note(Adjustment { made_on: today, cents: upheld, due_on: bill.due_on })
   @bills[at] = Bill { ..bill, cents: bill.cents - ruling.waived_cents, disputed: 0 }
 }
 
 fn Account.serve(edit self, notice: Notice, policy: Policy, today: Date) {
+  if @refusal_of(notice, policy, today) is some(refusal) { fail refusal }
   Notice { step, delivered_on } = notice
-  if Int(step) != @notices.size { fail Refusal.out_of_order }
-  if delivered_on > today { fail Refusal.not_yet_delivered }
-  if @fresh_start is some(day) and delivered_on < day { fail Refusal.spent_notice }
-  if not @warrants(step, policy, delivered_on) { fail Refusal.not_overdue_enough }
   waiting_days = policy.rule_for(step).waiting_days
   @notices.push(ServedNotice { step, delivered_on, waiting_days })
 }

@@ -168,3 +168,48 @@ test "withdrawing a notice ends its step and the later ones" {
   expect account.steps_on(40) == 1
   expect account.record("b", withdrawal(:lockout), on: 40) fails :no_such_notice
 }
+
+// April's rent of $100 is due on day 32.
+fn with_two_rents_due() -> Account {
+  var account = with_rent_due()
+  account.record("april", charge(10_000, due: 32))
+  account
+}
+
+test "debt that comes back is no ground for a notice from before then" {
+  (relief, reversal) = each(
+    (payment(10_000), bounce("relief")),
+    (payment(9_001), bounce("relief")),  // This leaves less than the owner's minimum.
+    (dispute("march", 10_000), ruling("march", waived: 0)),
+    (dispute("march", 9_001), ruling("march", waived: 1)),
+  )
+
+  // April's rent is overdue from day 33.
+  (relieved, reversed) = each((21, 30), (21, 34), (33, 33), (33, 36))
+  var account = with_two_rents_due()
+  account.record("relief", relief, on: relieved)
+  account.record("reversal", reversal, on: reversed)
+  for delivered in 6..reversed {
+    expect account.record("a", notice(:curfew, delivered), on: 40) fails :spent_notice
+  }
+
+  expect account.record("b", notice(:curfew, delivered: reversed), on: 40) succeeds
+}
+
+test "a notice that was paid off on the day it came stays spent" {
+  var account = with_two_rents_due()
+  account.record("notice-1", notice(:curfew, delivered: 32), on: 32)
+  account.record("check-1", payment(10_000), on: 32)
+  account.record("return-1", bounce("check-1"), on: 33)
+  expect account.record("again", notice(:curfew, delivered: 32), on: 40) fails :spent_notice
+}
+
+test "a notice may be recorded late if enough was owed all along" {
+  var account = with_rent_due()
+  for round in 0..3 {
+    account.record("check-{round}", payment(9_000), on: 5 + 4 * round)
+    account.record("return-{round}", bounce("check-{round}"), on: 7 + 4 * round)
+  }
+
+  expect account.record("a", notice(:curfew, delivered: 6), on: 20) succeeds
+}

@@ -18,6 +18,9 @@ const waiting_days = [1, 3, 0]
 data Due { reference: Text, day: Int, is_disputed: Bool = false }
 data Paid { reference: Text, cents: Int }
 
+// The books as they stood just before an entry that was made on `day`.
+data Past { day: Int, dues: List<Due>, payments: List<Paid> }
+
 // A notice is the day on which it was delivered.
 data Book {
   dues: List<Due> = [],
@@ -25,6 +28,7 @@ data Book {
   notices: List<Int> = [],
   spent_before: Int = -1_000,
   is_locked: Bool = false,
+  past: List<Past> = [],
 }
 
 // Hands the money out to the charges one by one, from the oldest.
@@ -65,7 +69,9 @@ type Event =
 fn Book.apply(edit self, event: Event, reference: Str, today: Int) -> (Entry, Bool)? {
   match event {
     :bill(ago) => {
-      @dues.push(Due { reference, day: today - ago })
+      due = Due { reference, day: today - ago }
+      @dues.push(due)
+      for edit past in @past { past.dues.push(due) }
       (charge(rent, due: today - ago), true)
     }
     :pay_part | :pay_in_full => {
@@ -93,7 +99,13 @@ fn Book.apply(edit self, event: Event, reference: Str, today: Int) -> (Entry, Bo
     }
     :deliver(ago) => {
       (step, day) = (try Step.all.get(@notices.size), today - ago)
-      counts = day >= @spent_before and @unpaid(day - days_overdue[Int(step)] + 1) >= min_overdue
+      counts = day >= @spent_before
+        and @unpaid(day - days_overdue[Int(step)] + 1) >= min_overdue
+        and @past.all(past => {
+          then = Book { dues: past.dues, payments: past.payments }
+          past.day <= day or then.unpaid(day - days_overdue[Int(step)] + 1) >= min_overdue
+        })
+
       if counts { @notices.push(day) }
       (notice(step, delivered: day), counts)
     }
@@ -106,6 +118,7 @@ fn Book.apply(edit self, event: Event, reference: Str, today: Int) -> (Entry, Bo
 
 fn Book.play(edit self, rental: TestRental, event: Event, reference: Str, today: Int) {
   was_paid_up = @unpaid(today) == 0
+  @past.push(Past { day: today, dues: @dues, payments: @payments })
   (entry, is_accepted) = @apply(event, reference, today) else return
   expect rental.send(reference, entry).status() == if is_accepted { 201 } else { 409 }
   if is_accepted and event is not :bill(_) and (was_paid_up or @unpaid(today) == 0) {

@@ -1,8 +1,10 @@
 import json
-import server/scenarios { move_clock }
-import ./policy { default_policy, Policy, StepRule }
-import ./samples { charge, notice }
-import ./scene { build_site, conflict, new_tenant, owner, staff, with_server }
+import server/scenarios { kill, move_clock, start }
+import ./policy { default_policy, Policy, Step, StepRule }
+import ./samples { bounce, charge, notice, payment }
+import ./scene {
+  build_site, conflict, new_tenant, opened_by, owner, staff, walking_list, with_server,
+}
 
 test "a notice is due once the debt is old enough, until it's delivered" with scenarios {
   with_server(() => {
@@ -47,5 +49,27 @@ test "a rental that has ended is under no step, and takes no notice" with scenar
     expect staff().post("{rental.path}/end", "").json_at("steps") == "[]"
     expect staff().get("/notices-due").int_at("notices.size") == 0
     expect conflict(rental.send("notice-2", notice(:lockout, delivered: 1))) == "rental_ended"
+  })
+}
+
+test "a bounce lets in no notice from a day when nothing was overdue" with scenarios {
+  with_server(() => {
+    build_site()
+    ann = new_tenant("ann")
+    rental = ann.rent("u2")
+    rental.record("march", charge(10_000, due: 1))
+    rental.record("april", charge(10_000, due: 32))
+    move_clock(24h * 20 + 6h)
+    rental.record("check-1", payment(10_000))
+    move_clock(24h * 13)
+    rental.record("return-1", bounce("check-1"))
+    kill()
+    start([])
+
+    refusals = Step.all.map(step => conflict(rental.send(step.name, notice(step, delivered: 23))))
+    expect refusals == ["spent_notice", "out_of_order", "out_of_order"]
+    expect opened_by(ann.pin) == "front main f2" and walking_list() == ""
+    expect staff().get("/notices-due").text_at("notices.0.step") == "curfew"
+    rental.record("notice-1", notice(:curfew, delivered: 34))
   })
 }
