@@ -1,4 +1,6 @@
 // One rental's account. Nothing here reads a clock: `today` is the date at the facility.
+part account_terms
+
 import time { Date }
 import server/store
 import ./entries { Cents, CentsOrZero, Dispute, Entry, Notice, Reference, Ruling }
@@ -61,54 +63,6 @@ pub table Refusal    | message: Literal {
   spent_notice       | "That notice is about arrears that were paid or disputed."
   not_overdue_enough | "On that day, the debt was too small or too recent for this notice."
   no_such_notice     | "That step has no notice to withdraw."
-}
-
-// The terms that the claims use. They are kept apart from the code that they check.
-
-// What the payments fall short of the undisputed charges that were due `days` or more before `day`.
-pub spec fn Account.shortfall(self, days: Int, day: Date) -> Int {
-  @bills.sum(bill => if time.days_between(bill.due_on, day) >= days {
-    bill.cents - bill.disputed
-  } else {
-    0
-  }) - @receipts.sum(receipt => if receipt.has_bounced { 0 } else { receipt.cents })
-}
-
-pub spec fn Account.is_in_arrears(self, day: Date) -> Bool { @shortfall(1, day) > 0 }
-
-spec fn Account.net(self) -> Int {
-  @bills.sum(bill => bill.cents)
-    - @receipts.sum(receipt => if receipt.has_bounced { 0 } else { receipt.cents })
-}
-
-// The tenant is in arrears, and the notices of this step and all earlier ones have been delivered
-// and waited out.
-pub spec fn Account.has_earned(self, step: Step, day: Date) -> Bool {
-  @is_in_arrears(day) and @notices.size > Int(step) and every notice in @notices {
-    if Int(notice.step) <= Int(step) {
-      time.days_between(notice.delivered_on, day) >= notice.waiting_days + 1
-    }
-  }
-}
-
-spec fn Account.may_serve(
-  self,
-  delivered: Notice,
-  served: ServedNotice,
-  policy: Policy,
-  today: Date,
-) -> Bool {
-  rule = match delivered.step {
-    :curfew => policy.curfew
-    :lockout => policy.lockout
-    :overlock => policy.overlock
-  }
-
-  served.step == delivered.step
-    and served.delivered_on == delivered.delivered_on
-    and served.waiting_days == rule.waiting_days
-    and served.delivered_on <= today
-    and @shortfall(rule.days_overdue, served.delivered_on) >= policy.min_overdue_cents
 }
 
 fn Account.paid(self) -> Int {
@@ -216,6 +170,19 @@ pub fn Account.post(edit self, reference: Reference, entry: Entry, policy: Polic
       :dispute(_) | :notice(_) | :withdrawal(_) => @net() == (old self).net()
     }
   }
+
+  // Access goes by what is overdue, which moves by just the entry's amount, for debt of any age.
+  claim if succeeds {
+    every days: Int {
+      every day: Date {
+        @shortfall(days, day)
+          == (old self).shortfall(days, day) + (old self).effect_of(entry, days, day)
+      }
+    }
+  }
+
+  claim if succeeds { @has_bills_after(old self, reference, entry) }
+  claim if succeeds { @has_receipts_after(old self, reference, entry) }
 
   was_paid_up = @is_paid_up(today)
   match entry {
