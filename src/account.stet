@@ -4,7 +4,7 @@ part account_terms
 import time { Date }
 import server/store
 import ./entries { Cents, CentsOrZero, Dispute, Entry, Notice, Reference, Ruling }
-import ./policy { Policy, Step, WaitingDays }
+import ./policy { Policy, Step, StepRule, WaitingDays }
 
 // A charge as it stands now. `cents` leaves out what has been waived.
 data Bill { reference: Text, cents: CentsOrZero, due_on: Date, disputed: CentsOrZero = 0 }
@@ -105,12 +105,18 @@ pub fn Account.is_under(self, step: Step, today: Date) -> Bool {
 
 // Returns the step whose notice would count if it were delivered today.
 pub fn Account.notice_due(self, policy: Policy, today: Date) -> Step? {
+  claim every due: Step {
+    (result == some(due)) == @is_proper(Notice { step: due, delivered_on: today }, policy, today)
+  }
+
   step = try Step.all.get(@notices.size)
   notice = Notice { step, delivered_on: today }
   if @refusal_of(notice, policy, today) is none { step } else { none }
 }
 
 fn Account.refusal_of(self, notice: Notice, policy: Policy, today: Date) -> Refusal? {
+  claim (result is none) == @is_proper(notice, policy, today)
+
   Notice { step, delivered_on } = notice
   if Int(step) != @notices.size { return :out_of_order }
   if delivered_on > today { return :not_yet_delivered }
@@ -126,6 +132,8 @@ fn Account.refusal_of(self, notice: Notice, policy: Policy, today: Date) -> Refu
 // How far bounces and rulings have raised the debt that was `days` late on `day`, above the lowest
 // that it has been since that day ended.
 fn Account.come_back(self, days: Int, day: Date) -> Int {
+  claim result == rise_since(@adjustments, days, day)
+
   var cents = 0
   for adjustment in @adjustments {
     if adjustment.made_on <= day {
@@ -144,6 +152,7 @@ fn Adjustment.bears_on(self, days: Int, day: Date) -> Bool {
 
 // The caller makes sure that `reference` is new to this account.
 pub fn Account.post(edit self, reference: Reference, entry: Entry, policy: Policy, today: Date) {
+  claim succeeds == (old self).accepts(entry, policy, today)
   claim if fails { identical(self, old self) }
 
   // Payment in full is never refused, and leaves no notice for any later day to act on.
@@ -154,7 +163,9 @@ pub fn Account.post(edit self, reference: Reference, entry: Entry, policy: Polic
   // The only way to gain a notice is for one to be delivered about a debt that warrants it.
   claim every notice in @notices {
     (old @notices).has(notice)
-      or (entry is :notice(delivered) and (old self).may_serve(delivered, notice, policy, today))
+      or (entry is :notice(delivered)
+        and (old self).is_proper(delivered, policy, today)
+        and notice == as_served(delivered, policy))
   }
 
   claim if succeeds {
@@ -183,6 +194,40 @@ pub fn Account.post(edit self, reference: Reference, entry: Entry, policy: Polic
 
   claim if succeeds { @has_bills_after(old self, reference, entry) }
   claim if succeeds { @has_receipts_after(old self, reference, entry) }
+
+  // Notices end with the arrears, and not before: part of a payment lifts none.
+  claim if succeeds {
+    if @is_in_arrears(today) {
+      @has_notices_after(old self, entry, policy)
+    } else {
+      @notices.is_empty()
+    }
+  }
+
+  // Each day on which notices are spent is remembered.
+  claim if succeeds {
+    is_settled = not (old self).is_in_arrears(today) or not @is_in_arrears(today)
+    is_spent = (is_settled and entry is not :charge(_))
+      or (entry is :dispute(_) and @notices.size < old @notices.size)
+    @fresh_start == if is_spent { some(today) } else { old @fresh_start }
+  }
+
+  // Only a charge that was due by then can add to the ground for a notice of an earlier day.
+  claim if succeeds {
+    every days: Int {
+      every day: Date {
+        least = (old self).least_shortfall(days, day)
+        if day < today {
+          @least_shortfall(days, day)
+            == if entry is :charge(_) {
+              least + (old self).effect_of(entry, days, day)
+            } else {
+              min(least, @shortfall(days, day))
+            }
+        }
+      }
+    }
+  }
 
   was_paid_up = @is_paid_up(today)
   match entry {

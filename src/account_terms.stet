@@ -27,24 +27,83 @@ pub spec fn Account.has_earned(self, step: Step, day: Date) -> Bool {
   }
 }
 
-spec fn Account.may_serve(
-  self,
-  delivered: Notice,
-  served: ServedNotice,
-  policy: Policy,
-  today: Date,
-) -> Bool {
-  rule = match delivered.step {
+spec fn rise_since(adjustments: [Adjustment], days: Int, day: Date) -> Int {
+  claim result >= 0
+
+  last = adjustments.last() else return 0
+  if last.made_on <= day { return 0 }
+  earlier = rise_since(adjustments[..adjustments.size - 1], days, day)
+  if last.due_on is some(due_on) and time.days_between(due_on, day) < days { return earlier }
+  max(earlier + last.cents, 0)
+}
+
+// The lowest that `shortfall(days, day)` has been since `day` ended, as `post` claims.
+spec fn Account.least_shortfall(self, days: Int, day: Date) -> Int {
+  @shortfall(days, day) - rise_since(@adjustments, days, day)
+}
+
+spec fn rule_of(policy: Policy, step: Step) -> StepRule {
+  match step {
     :curfew => policy.curfew
     :lockout => policy.lockout
     :overlock => policy.overlock
   }
+}
 
-  served.step == delivered.step
-    and served.delivered_on == delivered.delivered_on
-    and served.waiting_days == rule.waiting_days
-    and served.delivered_on <= today
-    and @shortfall(rule.days_overdue, served.delivered_on) >= policy.min_overdue_cents
+// The notice is the next one, has been delivered and isn't spent, and its debt has been as old and
+// as large as the policy asks ever since.
+spec fn Account.is_proper(self, notice: Notice, policy: Policy, today: Date) -> Bool {
+  days = rule_of(policy, notice.step).days_overdue
+  Int(notice.step) == @notices.size
+    and notice.delivered_on <= today
+    and (if @fresh_start is some(day) { day <= notice.delivered_on })
+    and @shortfall(days, notice.delivered_on) >= policy.min_overdue_cents
+    and @least_shortfall(days, notice.delivered_on) >= policy.min_overdue_cents
+}
+
+spec fn as_served(notice: Notice, policy: Policy) -> ServedNotice {
+  ServedNotice {
+    step: notice.step,
+    delivered_on: notice.delivered_on,
+    waiting_days: rule_of(policy, notice.step).waiting_days,
+  }
+}
+
+pub spec fn Account.accepts(self, entry: Entry, policy: Policy, today: Date) -> Bool {
+  match entry {
+    :charge(_) | :payment(_) => true
+    :bounce(bounce) => @receipt_at(bounce.payment) is some(at) and not @receipts[at].has_bounced
+    :dispute(dispute) => @bill_at(dispute.charge) is some(at)
+      and @bills[at].disputed == 0
+      and dispute.cents <= @bills[at].cents
+    :ruling(ruling) => @bill_at(ruling.charge) is some(at)
+      and @bills[at].disputed > 0
+      and ruling.waived_cents <= @bills[at].disputed
+    :notice(notice) => @is_proper(notice, policy, today)
+    :withdrawal(withdrawal) => Int(withdrawal.step) < @notices.size
+  }
+}
+
+// The charge was overdue when the notice was delivered, and nothing that was overdue then is owed.
+spec fn Account.is_disputed_away(self, notice: ServedNotice, due_on: Date) -> Bool {
+  due_on < notice.delivered_on and not @is_in_arrears(notice.delivered_on)
+}
+
+// What an entry does to the notices of `was`, if it leaves the account in arrears.
+spec fn Account.has_notices_after(self, was: Account, entry: Entry, policy: Policy) -> Bool {
+  match entry {
+    :notice(notice) => @notices == was.notices + [as_served(notice, policy)]
+    :withdrawal(withdrawal) =>
+      @notices.is_prefix_of(was.notices) and @notices.size == Int(withdrawal.step)
+    :dispute(dispute) => {
+      at = was.bill_at(dispute.charge) else return false
+      due_on = was.bills[at].due_on
+      @notices.is_prefix_of(was.notices)
+        and (every kept in @notices { not @is_disputed_away(kept, due_on) })
+        and if was.notices.get(@notices.size) is some(lost) { @is_disputed_away(lost, due_on) }
+    }
+    :charge(_) | :payment(_) | :bounce(_) | :ruling(_) => @notices == was.notices
+  }
 }
 
 // A reference names the first bill or receipt that has it.
