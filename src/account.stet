@@ -1,5 +1,5 @@
 // One rental's account. Nothing here reads a clock: `today` is the date at the facility.
-part account_terms
+part account_histories, account_terms
 
 import time { Date }
 import server/store

@@ -1,0 +1,59 @@
+// Proves that no run of later entries brings a notice back. Nothing calls this code.
+part of account
+
+// An entry that staff send, which may be refused. The policy may change between any two.
+pub data Attempt { reference: Reference, entry: Entry, policy: Policy, today: Date }
+
+fn Account.attempt(edit self, attempt: Attempt) -> Bool {
+  @post(attempt.reference, attempt.entry, attempt.policy, attempt.today) catch _ { return false }
+  true
+}
+
+// If too little was overdue for a notice as its day ended, or at any time since, it's refused
+// whatever bounces or is ruled afterward. Only a charge that was due before that day can alter
+// that.
+pub fn groundless_notice_stays_refused(
+  edit account: Account,
+  between: [Attempt],
+  last: Attempt,
+) -> Bool {
+  claim result
+
+  :notice(notice) = last.entry else return true
+  days = last.policy.rule_for(notice.step).days_overdue
+  if account.late_by(days, notice.delivered_on) >= last.policy.min_overdue_cents { return true }
+
+  for attempt in between {
+    invariant account.least_shortfall(days, notice.delivered_on) < last.policy.min_overdue_cents
+
+    if attempt.today <= notice.delivered_on { return true }
+    if attempt.entry is :charge(charge) and charge.due_on < notice.delivered_on { return true }
+    _ = account.attempt(attempt)
+  }
+
+  not account.attempt(last)
+}
+
+// Once a payment or a dispute has ended the arrears or a notice, the account never gains a notice
+// that was delivered before that day.
+pub fn spent_notice_stays_spent(edit account: Account, first: Attempt, later: [Attempt]) -> Bool {
+  claim result
+
+  had = account.notices.size
+  if first.entry is not :payment(_) | :dispute(_) { return true }
+  if not account.attempt(first) { return true }
+  if account.notices.size == had and not account.is_paid_up(first.today) { return true }
+
+  kept = account.notices
+  for attempt in later {
+    invariant account.fresh_start is some(day) and day >= first.today
+    invariant every notice in account.notices {
+      kept.has(notice) or notice.delivered_on >= first.today
+    }
+
+    if attempt.today < first.today { return true }
+    _ = account.attempt(attempt)
+  }
+
+  account.notices.all(notice => kept.has(notice) or notice.delivered_on >= first.today)
+}
