@@ -1,15 +1,18 @@
 // The routes that add to a rental's journal and read it.
 import error
 import json { Json }
+import time { Date }
 import server/http { Request, Response, SignedIn, Staff }
 import server/verbs { Verbs }
 import ./access
-import ./account { Refusal }
+import ./account { Account, Refusal }
 import ./entries { Entry, Posting, Reference }
 import ./paging { Page, PageWanted }
+import ./policy { Policy }
 import ./rental_routes
 import ./site_clock
-import ./state { database }
+import ./state { database, State }
+import ./tenancy { Rental }
 
 pub fn add_routes(edit router: http.Router<Text>) {
   router.write("PUT /rentals/:rental/entries/:reference", put_entry)
@@ -23,30 +26,91 @@ fn put_entry(
   reference: Reference,
   entry: Entry,
 ) -> Response {
+  claim before record(_, id, posting, _) {
+    id == rental and posting.reference == reference and posting.entry == entry
+  }
+
   database.write(request, staff, (state, tx) => {
+    claim if succeeds { record returned _ }
+
     today = site_clock.at(tx.now).date
-    var row = error.found(state.rentals.get(rental))
-    if state.journal.find(it => it.reference, (rental, reference)) is some((_, earlier)) {
-      if earlier.entry != entry {
-        fail error.conflict("Another entry has that reference.", code: "reference_taken")
-      }
-
-      return http.json_of(200, rental_routes.view(rental, row, today))
-    }
-
-    if row.is_ended and entry is :notice(_) {
-      fail error.conflict("That rental has ended.", code: "rental_ended")
-    }
-
-    row.account.post(reference, entry, state.policy, today) catch refusal {
-      fail as_conflict(refusal)
-    }
-
-    state.rentals.put(rental, row)
     posting = Posting { reference, entry, by: tx.user_id, at: tx.now }
-    state.journal.insert((rental, state.journal.count_under(rental)), posting)
-    http.json_of(201, rental_routes.view(rental, row, today))
+    is_new = record(edit state, rental, posting, today)
+    view = rental_routes.view(rental, error.found(state.rentals.get(rental)), today)
+    http.json_of(if is_new { 201 } else { 200 }, view)
   })
+}
+
+spec fn is_taken(state: State, rental: Str, reference: Str) -> Bool {
+  any key: (Text, Int) {
+    state.journal.row(key) is some(earlier) and key.0 == rental and earlier.reference == reference
+  }
+}
+
+// Returns false if the rental already has this entry.
+fn record(edit state: State, rental: Text, posting: Posting, today: Date) -> Bool {
+  spec was = old state
+  spec is_recorded = succeeds and result
+
+  // A reference counts once. Sending its entry again succeeds, and sending another doesn't.
+  claim if not is_recorded { identical(state, was) }
+  claim every key: (Text, Int) {
+    if was.journal.row(key) is some(earlier)
+        and key.0 == rental
+        and earlier.reference == posting.reference {
+      not is_recorded and succeeds == (was.rentals.has(rental) and earlier.entry == posting.entry)
+    }
+  }
+
+  // A new entry is recorded whenever the account accepts it, but for a notice after the rental
+  // ends.
+  claim if not is_taken(was, rental, posting.reference) {
+    succeeds == is_recorded
+      and succeeds
+        == (was.rentals.row(rental) is some(row)
+          and row.account.accepts(posting.entry, was.policy, today)
+          and not (row.is_ended and posting.entry is :notice(_)))
+  }
+
+  // The rental gets the account that posting gave, and its journal the entry. Nothing else changes.
+  claim if is_recorded {
+    was.rentals.row(rental) is some(row)
+      and state.rentals.row(rental)
+        == some(Rental { ..row, account: posted(row.account, posting, was.policy, today) })
+  }
+
+  claim if is_recorded {
+    next = (rental, was.journal.count_under(rental))
+    was.journal.row(next) is none
+      and state.journal.row(next) == some(posting)
+      and state.journal.differs_only_at(was.journal, next)
+      and state.rentals.differs_only_at(was.rentals, rental)
+      and identical(state, State { ..was, rentals: state.rentals, journal: state.journal })
+  }
+
+  var row = error.found(state.rentals.get(rental))
+  if state.journal.find(it => it.reference, (rental, posting.reference)) is some((_, earlier)) {
+    if earlier.entry == posting.entry { return false }
+    fail error.conflict("Another entry has that reference.", code: "reference_taken")
+  }
+
+  if row.is_ended and posting.entry is :notice(_) {
+    fail error.conflict("That rental has ended.", code: "rental_ended")
+  }
+
+  row.account.post(posting.reference, posting.entry, state.policy, today) catch refusal {
+    fail as_conflict(refusal)
+  }
+
+  state.rentals.put(rental, row)
+  state.journal.insert((rental, state.journal.count_under(rental)), posting)
+  true
+}
+
+// Only the claims call this, since they can't call a method that edits.
+fn posted(take account: Account, posting: Posting, policy: Policy, today: Date) -> Account {
+  account.post(posting.reference, posting.entry, policy, today)
+  account
 }
 
 fn as_conflict(refusal: Refusal) -> error.Error {

@@ -32,6 +32,27 @@ test "an entry that is sent again a month later counts once" with scenarios {
   })
 }
 
+test "a reference may be used again on another rental, and moves only that account" with scenarios {
+  with_server(() => {
+    rentals = [rental_with_rent_due(), new_tenant("bo").rent("u3")]
+    for rental in rentals { rental.record("check-1", payment(4_000)) }
+    expect rentals.map(rental => staff().get(rental.path).int_at("balance_cents"))
+      == [6_000, -4_000]
+  })
+}
+
+test "an entry that is sent three times at once counts once" with scenarios {
+  with_server(() => {
+    rental = rental_with_rent_due()
+    statuses = simulate(only: [], () => {
+      tasks.map_index(3, _ => rental.send("check-1", payment(4_000)).status())
+    })
+
+    expect statuses.sorted() == [200, 200, 201]
+    expect staff().get(rental.path).int_at("balance_cents") == 6_000
+  })
+}
+
 test "the journal has each entry that was accepted, in order" with scenarios {
   with_server(() => {
     rental = rental_with_rent_due()
