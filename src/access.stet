@@ -22,6 +22,16 @@ pub type Owner = verbs.HasRole<Text, 3>
 
 pub fn is_staff(tx: Tx) -> Bool { tx.role >= Role.staff.rank }
 
+// Each change begins by testing its caller again. The router has done so already, but the proofs of
+// `State.rules` can't see that.
+pub fn check_staff(tx: Tx) {
+  if not is_staff(tx) { fail error.forbidden() }
+}
+
+pub fn check_owner(tx: Tx) {
+  if tx.role != Role.owner.rank { fail error.forbidden() }
+}
+
 // The tokens that the operator gives to those who run the facility.
 pub type Tokens { owner: config.Tokens, staff: config.Tokens, keypad: config.Tokens }
 
@@ -53,22 +63,24 @@ pub fn sign_in(tokens: Tokens, request: http.SignInRequest) -> auth.SignIn<Text>
 }
 
 // Another tenant gets 404, as if this one didn't exist.
-fn check_acts_for(caller: http.SignedIn<Text>, tenant: Str) {
-  claim succeeds == (caller.role >= 2 or (caller.role == 0 and caller.id == tenant))
+fn check_acts_for(user: Str, role: Int, tenant: Str) {
+  claim succeeds == (role >= 2 or (role == 0 and user == tenant))
 
-  is_tenant = caller.role == Role.tenant.rank and caller.id == tenant
-  if not is_tenant and caller.role < Role.staff.rank { fail error.not_found() }
+  is_tenant = role == Role.tenant.rank and user == tenant
+  if not is_tenant and role < Role.staff.rank { fail error.not_found() }
 }
 
 // Returns a rental that the caller may see.
 pub fn rental(state: State, caller: http.SignedIn<Text>, id: Str) -> Rental {
   found = error.found(state.rentals.get(id))
-  check_acts_for(caller, found.tenant)
+  check_acts_for(caller.id, caller.role, found.tenant)
   found
 }
 
 // A caller who is the tenant in the route's path, or is staff.
 pub check TenantOrStaff { pub readonly caller: http.SignedIn<Text>, pub readonly tenant: Text }
+
+pub fn TenantOrStaff.confirm(self, tx: Tx) { check_acts_for(tx.user_id, tx.role, @tenant) }
 
 pub data TenantPath { tenant: Text }
 
@@ -79,7 +91,7 @@ pub TenantOrStaff is verbs.Caller<Text> {
     given: TenantPath,
     edit _tx: verbs.NoDatabase,
   ) -> TenantOrStaff {
-    check_acts_for(by, given.tenant)
+    check_acts_for(by.id, by.role, given.tenant)
     TenantOrStaff { caller: by, tenant: given.tenant }
   }
 }

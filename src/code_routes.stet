@@ -84,6 +84,7 @@ pub fn issue(edit state: State, edit tx: Tx, tenant: Str, take loan: Loan?) -> I
 
 fn replace_own_code(admitted: TenantOrStaff, request: Request) -> Response {
   database.write(request, admitted.caller, (state, tx) => {
+    admitted.confirm(tx)
     (key, code) = error.found(state.codes.find(it => it.own, admitted.tenant))
     state.codes.put(key, Code { ..code, is_revoked: true })
     http.json_of(201, issue(edit state, edit tx, admitted.tenant, loan: none))

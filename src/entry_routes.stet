@@ -33,6 +33,7 @@ fn put_entry(
   database.write(request, staff, (state, tx) => {
     claim if succeeds { record returned _ }
 
+    access.check_staff(tx)
     today = site_clock.at(tx.now).date
     posting = Posting { reference, entry, by: tx.user_id, at: tx.now }
     is_new = record(edit state, rental, posting, today)

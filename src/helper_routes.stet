@@ -21,8 +21,9 @@ pub fn add_routes(edit router: http.Router<Text>) {
 data NewLoan is Json { helper: Name, rentals: LentRentals, last_day: Date? = none }
 
 fn lend_code(admitted: TenantOrStaff, request: Request, new: NewLoan) -> Response {
-  tenant = admitted.tenant
   database.write(request, admitted.caller, (state, tx) => {
+    admitted.confirm(tx)
+    tenant = admitted.tenant
     if not state.tenants.has(tenant) { fail error.not_found() }
     for id in new.rentals {
       rental = state.rentals.get(id) else fail error.not_found()
@@ -47,6 +48,7 @@ fn lend_code(admitted: TenantOrStaff, request: Request, new: NewLoan) -> Respons
 
 fn take_back_code(admitted: TenantOrStaff, request: Request, code: Str) -> Response {
   database.write(request, admitted.caller, (state, tx) => {
+    admitted.confirm(tx)
     lent = error.found(state.codes.get((admitted.tenant, code)))
     if lent.loan is none { fail error.not_found() }
     state.codes.put((admitted.tenant, code), Code { ..lent, is_revoked: true })

@@ -4,6 +4,7 @@ import json { Json }
 import time { Date }
 import server/http { Request, Response, Staff }
 import server/verbs { Verbs }
+import ./access
 import ./locks { Action, LockReport }
 import ./site { Label }
 import ./site_clock
@@ -75,6 +76,7 @@ data NewReport is Json { is_fitted: Bool, seen_at: Moment? = none }
 // A lock that shouldn't be on is recorded all the same, since that is how it gets taken off.
 fn report_lock(staff: Staff<Text>, request: Request, unit: Label, new: NewReport) -> Response {
   database.write(request, staff, (state, tx) => {
+    access.check_staff(tx)
     if not state.units.has(unit) { fail error.not_found() }
     if new.seen_at is some(seen_at) {
       if seen_at > tx.now { fail error.bad_request("A report can't be from the future.") }

@@ -56,6 +56,7 @@ data NewRental is Json { tenant: Text, unit: Label }
 
 fn move_in(staff: Staff<Text>, request: Request, new: NewRental) -> Response {
   database.write(request, staff, (state, tx) => {
+    access.check_staff(tx)
     if not state.tenants.has(new.tenant) { fail error.not_found("There is no such tenant.") }
     if not state.units.has(new.unit) { fail error.not_found("There is no such unit.") }
     if state.rental_of(new.unit) is not none {
@@ -80,6 +81,7 @@ fn show_rental(caller: SignedIn<Text>, request: Request, rental: Str) -> RentalV
 
 fn move_out(staff: Staff<Text>, request: Request, rental: Str) -> Response {
   database.write(request, staff, (state, tx) => {
+    access.check_staff(tx)
     var row = error.found(state.rentals.get(rental))
     row.is_ended = true
     state.rentals.put(rental, row)

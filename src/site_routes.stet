@@ -28,7 +28,8 @@ pub fn add_routes(edit router: http.Router<Text>) {
 data NewPoint is Json { kind: PointKind }
 
 fn put_point(owner: Owner, request: Request, point: Label, new: NewPoint) -> Response {
-  database.write(request, owner.caller, (state, _) => {
+  database.write(request, owner.caller, (state, tx) => {
+    access.check_owner(tx)
     state.points.put(point, Point { kind: new.kind })
     http.json_of(200, new)
   })
@@ -47,7 +48,9 @@ fn list_points(_: Staff<Text>, request: Request, wanted: PageWanted) -> Page<Poi
 data NewUnit is Json { route: Route, walk_order: Int = 0 }
 
 fn put_unit(owner: Owner, request: Request, unit: Label, new: NewUnit) -> Response {
-  database.write(request, owner.caller, (state, _) => {
+  database.write(request, owner.caller, (state, tx) => {
+    access.check_owner(tx)
+
     // A misspelled name would leave the tenant outside a door that no code opens.
     if not new.route.all(point => state.points.has(point)) {
       fail error.conflict(
@@ -74,7 +77,8 @@ fn list_units(_: Staff<Text>, request: Request, wanted: PageWanted) -> Page<Unit
 }
 
 fn put_policy(owner: Owner, request: Request, policy: Policy) -> Response {
-  database.write(request, owner.caller, (state, _) => {
+  database.write(request, owner.caller, (state, tx) => {
+    access.check_owner(tx)
     state.policy = policy
     http.json_of(200, policy)
   })
@@ -85,7 +89,8 @@ fn show_policy(_: SignedIn<Text>, request: Request) -> Policy {
 }
 
 fn put_hours(owner: Owner, request: Request, hours: Hours) -> Response {
-  database.write(request, owner.caller, (state, _) => {
+  database.write(request, owner.caller, (state, tx) => {
+    access.check_owner(tx)
     state.hours = hours
     http.json_of(200, hours)
   })

@@ -92,18 +92,23 @@ pub State is saved_state.Stored {
       and hours == before.hours
       and points.all_changes(before.points, (_, _, _) => false)
       and units.all_changes(before.units, (_, _, _) => false)
-    tx.guard_rule(
+    kept_site = tx.keeps_rule(
       "only the owner changes the site",
       tx.role == Role.owner.rank or is_site_unchanged,
     )
+    proved require kept_site
 
     are_records_unchanged = tenants.all_changes(before.tenants, (_, _, _) => false)
       and rentals.all_changes(before.rentals, (_, _, _) => false)
       and journal.all_changes(before.journal, (_, _, _) => false)
       and lock_reports.all_changes(before.lock_reports, (_, _, _) => false)
-    tx.guard_rule("only staff change the records", access.is_staff(tx) or are_records_unchanged)
+    kept_records =
+      tx.keeps_rule("only staff change the records", access.is_staff(tx) or are_records_unchanged)
+    proved require kept_records
 
-    tx.guard_rule("the journal only grows", journal.all_old_rows(before.journal, _ => false))
+    kept_journal =
+      tx.keeps_rule("the journal only grows", journal.all_old_rows(before.journal, _ => false))
+    proved require kept_journal
 
     is_journaled = rentals.all_changes(before.rentals, (id, old_rental, rental) => {
       old_rental is none
@@ -111,10 +116,14 @@ pub State is saved_state.Stored {
         or journal.count_under(id) > before.journal.count_under(id)
     })
 
-    tx.guard_rule("an account changes only with an entry in its journal", is_journaled)
+    kept_is_journaled =
+      tx.keeps_rule("an account changes only with an entry in its journal", is_journaled)
+    proved require kept_is_journaled
 
     only_own_codes = codes.all_changes(before.codes, ((tenant, _), _, _) => tenant == tx.user_id)
-    tx.guard_rule("a tenant changes only their own codes", access.is_staff(tx) or only_own_codes)
+    kept_own_codes =
+      tx.keeps_rule("a tenant changes only their own codes", access.is_staff(tx) or only_own_codes)
+    proved require kept_own_codes
 
     has_a_code = codes.all_changes(
       before.codes,

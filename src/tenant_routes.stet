@@ -26,6 +26,7 @@ data AddedTenant is Json { id: Text, name: Text, pin: Text }
 fn add_tenant(staff: Staff<Text>, request: Request, new: NewTenant) -> Response {
   token = auth.new_token()
   database.write(request, staff, (state, tx) => {
+    access.check_staff(tx)
     id = tx.new_id()
     state.tenants.insert(id, Tenant { name: new.name, token_hash: codec.hex(token.hash) })
     code = code_routes.issue(edit state, edit tx, id, loan: none)
@@ -59,7 +60,8 @@ fn show_tenant(caller: TenantOrStaff, request: Request) -> TenantView {
 
 fn replace_token(staff: Staff<Text>, request: Request, tenant: Str) -> Response {
   token = auth.new_token()
-  database.write(request, staff, (state, _) => {
+  database.write(request, staff, (state, tx) => {
+    access.check_staff(tx)
     var row = error.found(state.tenants.get(tenant))
     row.token_hash = codec.hex(token.hash)
     state.tenants.put(tenant, row)
