@@ -66,24 +66,48 @@ pub data IssuedCode { id: Text, pin: Text }
 pub IssuedCode is Json
 
 // This is the only time that a code's digits are shown.
-pub fn issue(edit state: State, edit tx: Tx, tenant: Str, take loan: Loan?) -> IssuedCode {
+pub fn issue(edit state: State, edit tx: Tx, tenant: Text, take loan: Loan?) -> IssuedCode {
+  // The digits that are shown are those of a new code of this tenant's, with just this loan.
+  claim if succeeds {
+    key = (tenant, result.id)
+    (old state).codes.row(key) is none
+      and state.codes.row(key)
+        == some(Code { pin_hash: codes.hash_pin(result.pin), loan: old loan, is_revoked: false })
+      and state.codes.differs_only_at((old state).codes, key)
+  }
+
   if not access.is_staff(tx) and state.codes.count_under(tenant) >= max_codes_per_tenant {
     fail error.conflict("You have made too many codes. Ask staff for one.", code: "too_many_codes")
   }
 
-  var pin = codes.random_pin()
-  while state.codes.find(it => it.pin_hash, codes.hash_pin(pin)) is not none {
-    pin = codes.random_pin()
-  }
-
+  pin = unused_pin(state)
   id = tx.new_id()
   state.codes.insert((tenant, id), Code { pin_hash: codes.hash_pin(pin), loan })
   tx.mark_response_secret()
   IssuedCode { id, pin }
 }
 
+fn unused_pin(state: State) -> Text {
+  claim every key: (Text, Text) {
+    if state.codes.row(key) is some(code) { code.pin_hash != codes.hash_pin(result) }
+  }
+
+  loop {
+    pin = codes.random_pin()
+    if state.codes.find(it => it.pin_hash, codes.hash_pin(pin)) is none { return pin }
+  }
+}
+
 fn replace_own_code(admitted: TenantOrStaff, request: Request) -> Response {
   database.write(request, admitted.caller, (state, tx) => {
+    // The tenant's own code is revoked, and no other.
+    claim every key: (Text, Text) {
+      if succeeds and (old state).codes.row(key) is some(was) {
+        state.codes.row(key) is some(now)
+          and now.is_revoked == (was.is_revoked or (key.0 == admitted.tenant and was.loan is none))
+      }
+    }
+
     admitted.confirm(tx)
     (key, code) = error.found(state.codes.find(it => it.own, admitted.tenant))
     state.codes.put(key, Code { ..code, is_revoked: true })

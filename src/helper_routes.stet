@@ -21,6 +21,14 @@ pub fn add_routes(edit router: http.Router<Text>) {
 data NewLoan is Json { helper: Name, rentals: LentRentals, last_day: Date? = none }
 
 fn lend_code(admitted: TenantOrStaff, request: Request, new: NewLoan) -> Response {
+  // What is lent is what was asked for.
+  claim before code_routes.issue(_, _, lender, lent) {
+    lender == admitted.tenant
+      and lent is some(loan)
+      and loan.rentals == new.rentals
+      and loan.last_day == new.last_day
+  }
+
   database.write(request, admitted.caller, (state, tx) => {
     admitted.confirm(tx)
     tenant = admitted.tenant
@@ -48,6 +56,10 @@ fn lend_code(admitted: TenantOrStaff, request: Request, new: NewLoan) -> Respons
 
 fn take_back_code(admitted: TenantOrStaff, request: Request, code: Str) -> Response {
   database.write(request, admitted.caller, (state, tx) => {
+    claim if succeeds {
+      state.codes.row((admitted.tenant, code)) is some(now) and now.is_revoked
+    }
+
     admitted.confirm(tx)
     lent = error.found(state.codes.get((admitted.tenant, code)))
     if lent.loan is none { fail error.not_found() }

@@ -7,6 +7,7 @@ import zone { LocalTime }
 import server/saved_state { Tx }
 import server/store
 import ./access { Role }
+import ./account { Account }
 import ./codes { Code, hash_pin }
 import ./entries { Posting }
 import ./hours { default_hours, Hours, Period }
@@ -120,10 +121,30 @@ pub State is saved_state.Stored {
       tx.keeps_rule("an account changes only with an entry in its journal", is_journaled)
     proved require kept_is_journaled
 
+    are_rentals_kept = rentals.all_changes(before.rentals, (_, old_rental, rental) => {
+      now = rental else return false
+      was = old_rental else return now.account == Account()
+      now.tenant == was.tenant and now.unit == was.unit and (now.is_ended or not was.is_ended)
+    })
+
+    kept_rentals = tx.keeps_rule(
+      "a rental begins with an empty account, keeps its tenant and unit, and ends for good",
+      are_rentals_kept,
+    )
+    proved require kept_rentals
+
     only_own_codes = codes.all_changes(before.codes, ((tenant, _), _, _) => tenant == tx.user_id)
     kept_own_codes =
       tx.keeps_rule("a tenant changes only their own codes", access.is_staff(tx) or only_own_codes)
     proved require kept_own_codes
+
+    are_codes_kept = codes.all_changes(before.codes, (_, old_code, code) => {
+      was = old_code else return true
+      code == Code { ..was, is_revoked: true }
+    })
+
+    kept_codes = tx.keeps_rule("a code changes only by being revoked", are_codes_kept)
+    proved require kept_codes
 
     has_a_code = codes.all_changes(
       before.codes,

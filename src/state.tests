@@ -1,19 +1,27 @@
 // These break each of `State.rules` on purpose. The routes never do, so nothing else would notice
 // if a rule were weakened.
-import ./account { Account }
+import ./codes { Loan }
 import ./samples { day, payment }
 
+const loan = Loan { helper: "Hal", rentals: ["r1"], last_day: none }
 const posting = Posting { reference: "check-1", entry: payment(100), by: "sam", at: Moment.epoch() }
 
-// Returns whether the rules let this caller make the edit. Ann has a code and a rental, which has
-// one entry.
-fn is_allowed(user: Str, role: Role, make_edit: fn(edit State)) -> Bool {
-  var before = State {}
-  before.tenants.put("ann", Tenant { name: "Ann", token_hash: "t1" })
-  before.codes.put(("ann", "c1"), Code { pin_hash: "p1", loan: none })
-  before.rentals.put("r1", Rental { tenant: "ann", unit: "u2", account: Account() })
-  before.journal.put(("r1", 0), posting)
+// Ann has a code and a rental, which has one entry. She also has a revoked code and an ended
+// rental.
+fn with_ann() -> State {
+  var state = State {}
+  state.tenants.put("ann", Tenant { name: "Ann", token_hash: "t1" })
+  state.codes.put(("ann", "c0"), Code { pin_hash: "p0", loan, is_revoked: true })
+  state.codes.put(("ann", "c1"), Code { pin_hash: "p1", loan: none })
+  state.rentals.put("r0", Rental { tenant: "ann", unit: "u3", is_ended: true, account: Account() })
+  state.rentals.put("r1", Rental { tenant: "ann", unit: "u2", account: Account() })
+  state.journal.put(("r1", 0), posting)
+  state
+}
 
+// Returns whether the rules let this caller make the edit.
+fn is_allowed(user: Str, role: Role, make_edit: fn(edit State)) -> Bool {
+  before = with_ann()
   var after = copy before, tx = saved_state.fake_tx(user, Moment.epoch(), role.rank)
   make_edit(edit after)
   saved_state.run_rules(before, after, edit tx)
@@ -99,4 +107,28 @@ test "every tenant has a code of their own" {
     name: "Bo",
     token_hash: "t2",
   }))
+}
+
+test "a code changes only by being revoked" {
+  changed = each(
+    Code { pin_hash: "p0", loan },
+    Code { pin_hash: "p9", loan, is_revoked: true },
+    Code { pin_hash: "p0", loan: none, is_revoked: true },
+  )
+
+  expect not is_allowed("olga", :owner, state => state.codes.put(("ann", "c0"), changed))
+  expect not is_allowed("olga", :owner, state => state.codes.remove(("ann", "c0")))
+}
+
+test "a rental begins with an empty account, keeps its tenant and unit, and ends for good" {
+  var rental = Rental { tenant: "ann", unit: "u3", account: Account() }
+  expect is_allowed("sam", :staff, state => state.rentals.put("r2", rental))
+  expect not is_allowed("sam", :staff, state => state.rentals.put("r0", rental))
+  expect not is_allowed("sam", :staff, state => state.rentals.put("r1", rental))
+
+  handed_on = Rental { tenant: "bo", unit: "u2", account: Account() }
+  expect not is_allowed("sam", :staff, state => state.rentals.put("r1", handed_on))
+
+  rental.account.post("check-2", payment(100), default_policy, day(1))
+  expect not is_allowed("sam", :staff, state => state.rentals.put("r2", rental))
 }
