@@ -155,5 +155,34 @@ pub State is saved_state.Stored {
         (tenant, _, _) => codes.count_by(it => it.own, tenant) == 1,
       )
     tx.guard_rule("every tenant has a code of their own", has_a_code)
+    if not tx.skips_proof {
+      proved require if before.has_own_codes() { after.has_own_codes() }
+      proved require if before.has_rented_units() { after.has_rented_units() }
+    }
   }
+}
+
+// Each tenant has a code of their own that isn't revoked.
+spec fn State.has_own_codes(self) -> Bool {
+  every tenant: Text {
+    if @tenants.row(tenant) is not none {
+      any key: (Text, Text) {
+        @codes.row(key) is some(code)
+          and key.0 == tenant
+          and code.loan is none
+          and not code.is_revoked
+      }
+    }
+  }
+}
+
+// Each rental's unit exists, so there is a way to it.
+spec fn State.has_rented_units(self) -> Bool {
+  every id: Text {
+    if @rentals.row(id) is some(rental) { @units.row(rental.unit) is not none }
+  }
+}
+
+pub proof fn new_state_is_valid() {
+  claim State {}.has_own_codes() and State {}.has_rented_units()
 }
