@@ -122,6 +122,11 @@ data Verdict is Json { opens: Bool }
 fn check_pin(_: Keypad, request: Request, point: Label, typed: Typed) -> Verdict {
   now = site_clock.now()
   database.read(request, state => {
+    claim succeeds == state.points.has(point)
+    claim if succeeds {
+      result.opens == state.should_open(codes.hash_pin(typed.pin), point, now)
+    }
+
     if not state.points.has(point) { fail error.not_found("There is no such access point.") }
     Verdict { opens: state.pin_opens(typed.pin, point, now) }
   })

@@ -17,6 +17,25 @@ test "a code opens the way to its tenant's unit, from when the site opens" with 
   })
 }
 
+test "every digit of a code counts" with scenarios {
+  with_server(() => {
+    build_site()
+    ann = new_tenant("ann")
+    _ = ann.rent("yard")
+    move_clock(3h)
+    expect opened_by(ann.pin) == "front"
+    expect opened_by("{ann.pin}0") == "" and opened_by("0{ann.pin}") == ""
+    for at in 0..8 {
+      other = if ann.pin[at] == '0' { "1" } else { "0" }
+      expect opened_by("{ann.pin[..at]}{other}{ann.pin[at + 1..]}") == ""
+    }
+  })
+}
+
+// The claims take the hash as given, and a change to it would void every stored code.
+expect codes.hash_pin("00000000")
+  == "7e071fd9b023ed8f18458a73613a0834f6220bd5cc50357ba3493c6040a9ea8c"
+
 test "opening hours follow the facility's clocks when they go forward" with scenarios {
   with_server(() => {
     build_site()

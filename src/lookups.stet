@@ -42,7 +42,56 @@ pub fn State.holdings(self, tenant: Str) -> List<Holding> {
   })
 }
 
+spec fn State.is_under_curfew(self, tenant: Str, today: Date) -> Bool {
+  any id: Text {
+    @rentals.row(id) is some(rental)
+      and rental.tenant == tenant
+      and not rental.is_ended
+      and rental.account.has_earned(:curfew, today)
+  }
+}
+
+// The point is on the way to a unit of this tenant's that the code is for, and isn't locked out.
+spec fn State.is_on_the_way(self, tenant: Str, code: Code, point: Str, today: Date) -> Bool {
+  any id: Text {
+    @rentals.row(id) is some(rental)
+      and rental.tenant == tenant
+      and reach.is_for(code.loan, id, rental, today)
+      and @leads_to(point, rental)
+      and not rental.account.has_earned(:lockout, today)
+  }
+}
+
+// What a keypad should answer, from the stored rows alone.
+pub spec fn State.should_open(self, pin_hash: Str, point: Str, now: LocalTime) -> Bool {
+  any key: (Text, Text) {
+    @codes.row(key) is some(code)
+      and code.pin_hash == pin_hash
+      and not code.is_revoked
+      and @is_on_the_way(key.0, code, point, now.date)
+      and (@hours.is_opening(now)
+        or (@hours.is_extended(now) and not @is_under_curfew(key.0, now.date)))
+  }
+}
+
 pub fn State.pin_opens(self, pin: Str, point: Str, now: LocalTime) -> Bool {
+  claim result == @should_open(hash_pin(pin), point, now)
+
+  // Whoever types their own code during opening hours gets to each of their paid-up units.
+  claim every key: (Text, Text) {
+    every id: Text {
+      if @codes.row(key) == some(Code { pin_hash: hash_pin(pin), loan: none, is_revoked: false })
+          and @rentals.row(id) is some(rental)
+          and rental.tenant == key.0
+          and not rental.is_ended
+          and not rental.account.is_in_arrears(now.date)
+          and @leads_to(point, rental)
+          and @hours.is_opening(now) {
+        result
+      }
+    }
+  }
+
   ((tenant, _), code) = @codes.find(it => it.pin_hash, hash_pin(pin)) else return false
   @code_opens(tenant, code, point, @hours.period_at(now), now.date)
 }
@@ -72,16 +121,11 @@ fn State.code_opens(
     }
   }
 
-  // A code opens only the way to a unit that is its own tenant's, and isn't locked out.
-  claim if result {
-    not code.is_revoked and period is not :closed and any id: Text {
-      @rentals.row(id) is some(rental)
-        and rental.tenant == tenant
-        and reach.is_for(code.loan, id, rental, today)
-        and @leads_to(point, rental)
-        and not rental.account.has_earned(:lockout, today)
-    }
-  }
+  // A code opens just the way to its own tenant's units that aren't locked out.
+  claim result
+    == (not code.is_revoked
+      and @is_on_the_way(tenant, code, point, today)
+      and (period is :opening or (period is :extended and not @is_under_curfew(tenant, today))))
 
   not code.is_revoked and reach.open_points(@holdings(tenant), code.loan, period, today).has(point)
 }
