@@ -19,20 +19,56 @@ pub fn add_routes(edit router: http.Router<Text>) {
 data Stop { unit: Text, action: Action, is_urgent: Bool }
 data WalkingList is Json { stops: List<Stop> }
 
-fn stops(state: State, today: Date) -> List<Stop> {
-  // The list has each unit that needs something done, and no other.
-  claim every stop in result {
-    state.units.has(stop.unit) and state.lock_action(stop.unit, today) == some(stop.action)
+// The list has each unit that needs something done, and no other.
+spec fn is_walking_list(list: [Stop], state: State, today: Date) -> Bool {
+  (every stop in list {
+    state.units.row(stop.unit) is not none
+      and state.needed_action(stop.unit, today) == some(stop.action)
+  })
+    and every unit: Text {
+      if state.units.row(unit) is not none and state.needed_action(unit, today) is not none {
+        any stop in list { stop.unit == unit }
+      }
+    }
+}
+
+spec fn is_in_order(state: State, first: Str, second: Str) -> Bool {
+  state.units.row(first) is some(earlier)
+    and state.units.row(second) is some(later)
+    and earlier.walk_order <= later.walk_order
+}
+
+fn whole_walk(state: State) -> List<Text> {
+  claim every unit: Text { result.has(unit) == (state.units.row(unit) is not none) }
+  claim every j in 0..result.size {
+    every i in 0..j { is_in_order(state, result[i], result[j]) }
   }
 
-  claim every unit: Text {
-    if state.units.has(unit) and state.lock_action(unit, today) is not none {
-      any stop in result { stop.unit == unit }
-    }
+  state.units.all_by(it => it.walk_order).keys()
+}
+
+fn stops(state: State, today: Date) -> List<Stop> {
+  claim is_walking_list(result, state, today)
+  claim every j in 0..result.size {
+    every i in 0..j { is_in_order(state, result[i].unit, result[j].unit) }
+  }
+
+  claim every stop in result {
+    stop.is_urgent
+      == (state.is_rented(stop.unit) and not state.is_unit_under(stop.unit, :lockout, today))
   }
 
   var found = List<Stop>()
-  for unit in state.units.all_by(it => it.walk_order).keys() {
+  walk = whole_walk(state)
+  for at, unit in walk {
+    invariant every stop in found {
+      every later in at..walk.size { is_in_order(state, stop.unit, walk[later]) }
+    }
+
+    invariant every j in 0..found.size {
+      every i in 0..j { is_in_order(state, found[i].unit, found[j].unit) }
+    }
+
     action = state.lock_action(unit, today) else continue
     found.push(Stop {
       unit,
@@ -46,7 +82,11 @@ fn stops(state: State, today: Date) -> List<Stop> {
 
 fn show_walking_list(_: Staff<Text>, request: Request) -> WalkingList {
   today = site_clock.today()
-  database.read(request, state => WalkingList { stops: stops(state, today) })
+  database.read(request, state => {
+    claim is_walking_list(result.stops, state, today)
+
+    WalkingList { stops: stops(state, today) }
+  })
 }
 
 data ReportView { is_fitted: Bool, seen_at: Moment, by: Text }
@@ -54,6 +94,9 @@ data LockView { should_be_fitted: Bool, last_report: ReportView?, action: Action
 LockView is Json { writes_null = true }
 
 fn view(state: State, unit: Str, today: Date) -> LockView {
+  claim result.action == state.needed_action(unit, today)
+  claim result.should_be_fitted == state.is_unit_under(unit, :overlock, today)
+
   LockView {
     should_be_fitted: locks.should_be_fitted(state.rental_of(unit), today),
     last_report: state.lock_reports.get(unit)
@@ -73,9 +116,24 @@ fn show_lock(_: Staff<Text>, request: Request, unit: Label) -> LockView {
 // `seen_at` is for a report that is sent after the walk.
 data NewReport is Json { is_fitted: Bool, seen_at: Moment? = none }
 
+spec fn is_timely(given: Moment?, last_report: LockReport?, now: Moment) -> Bool {
+  seen_at = given else return true
+  seen_at <= now and if last_report is some(last) { last.seen_at <= seen_at }
+}
+
 // A lock that shouldn't be on is recorded all the same, since that is how it gets taken off.
 fn report_lock(staff: Staff<Text>, request: Request, unit: Label, new: NewReport) -> Response {
   database.write(request, staff, (state, tx) => {
+    claim succeeds
+      == (access.is_staff(old tx)
+        and (old state).units.has(unit)
+        and is_timely(new.seen_at, (old state).lock_reports.row(unit), (old tx).now))
+    claim if succeeds {
+      state.is_reported_locked(unit) == new.is_fitted
+        and state.lock_reports.row(unit)?.seen_at == some(new.seen_at else (old tx).now)
+        and state.lock_reports.differs_only_at((old state).lock_reports, unit)
+    }
+
     access.check_staff(tx)
     if not state.units.has(unit) { fail error.not_found() }
     if new.seen_at is some(seen_at) {

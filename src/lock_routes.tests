@@ -3,7 +3,7 @@ import server/scenarios { move_clock }
 import ./policy { Step }
 import ./samples { charge, notice, payment, withdrawal }
 import ./scene {
-  build_site, conflict, new_tenant, report, staff, TestRental, walking_list, with_server,
+  build_site, conflict, new_tenant, owner, report, staff, TestRental, walking_list, with_server,
 }
 
 // The unit has had all of its notices. With the default policy, its overlock is due 11 days after
@@ -40,6 +40,18 @@ test "the list is in walking order, and has a lock that is found on an empty uni
     expect report("nowhere", is_fitted: true).status() == 404
     expect walking_list() == "add yard, remove u3, add u2"
     expect not staff().get("/walking-list").contains("true")
+  })
+}
+
+test "units that share a place in the walk are each listed once" with scenarios {
+  with_server(() => {
+    build_site()
+    for unit in ["yard", "u3", "u2"] {
+      expect owner().put("/units/{unit}", `{"route":["front"],"walk_order":-1}`).status() == 200
+      expect report(unit, is_fitted: true).status() == 200
+    }
+
+    expect walking_list() == "remove u2, remove u3, remove yard"
   })
 }
 

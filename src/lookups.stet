@@ -13,11 +13,38 @@ pub fn State.rental_of(self, unit: Str) -> Rental? {
   @rentals.find(it => it.occupied_unit, unit)?.1
 }
 
+pub spec fn State.is_reported_locked(self, unit: Str) -> Bool {
+  @lock_reports.row(unit) is some(last) and last.is_fitted
+}
+
+pub spec fn State.is_unit_under(self, unit: Str, step: Step, today: Date) -> Bool {
+  any id: Text {
+    @rentals.row(id) is some(rental)
+      and rental.unit == unit
+      and not rental.is_ended
+      and rental.account.has_earned(step, today)
+  }
+}
+
+pub spec fn State.is_rented(self, unit: Str) -> Bool {
+  any id: Text {
+    @rentals.row(id) is some(rental) and rental.unit == unit and not rental.is_ended
+  }
+}
+
+// What staff should do at this unit, from the stored rows alone.
+pub spec fn State.needed_action(self, unit: Str, today: Date) -> Action? {
+  if @is_unit_under(unit, :overlock, today) == @is_reported_locked(unit) { return none }
+  if @is_reported_locked(unit) { :remove } else { :add }
+}
+
 pub fn State.is_overlocked(self, unit: Str) -> Bool {
   @lock_reports.get(unit)?.is_fitted else false
 }
 
 pub fn State.lock_action(self, unit: Str, today: Date) -> Action? {
+  claim result == @needed_action(unit, today)
+
   locks.action_for(@rental_of(unit), @is_overlocked(unit), today)
 }
 

@@ -12,7 +12,7 @@ import ./codes { Code, hash_pin }
 import ./entries { Posting }
 import ./hours { default_hours, Hours, Period }
 import ./locks { Action, LockReport }
-import ./policy { default_policy, Policy }
+import ./policy { default_policy, Policy, Step }
 import ./reach { Holding }
 import ./site { Point, Unit }
 import ./tenancy { Rental, Tenant }
