@@ -63,7 +63,7 @@ pub fn sign_in(tokens: Tokens, request: http.SignInRequest) -> auth.SignIn<Text>
 }
 
 // Another tenant gets 404, as if this one didn't exist.
-fn check_acts_for(user: Str, role: Int, tenant: Str) {
+pub fn check_acts_for(user: Str, role: Int, tenant: Str) {
   claim succeeds == (role >= 2 or (role == 0 and user == tenant))
 
   is_tenant = role == Role.tenant.rank and user == tenant

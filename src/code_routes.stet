@@ -1,13 +1,17 @@
 // The routes for gate codes, and the one that keypads ask.
 import error
 import json { Json }
-import server/http { Request, Response }
+import time { Date }
+import zone { LocalTime }
+import server/http { Request, Response, SignedIn }
 import server/saved_state { Tx }
+import server/store
 import server/verbs { Verbs }
 import ./access { Keypad, TenantOrStaff }
 import ./codes { Code, Loan }
-import ./reach
-import ./site { Label, PointKind }
+import ./hours { Period }
+import ./reach { Holding }
+import ./site { Label, Point, PointKind }
 import ./site_clock
 import ./state { database, State }
 
@@ -22,44 +26,58 @@ pub fn add_routes(edit router: http.Router<Text>) {
   })
 }
 
-data Opened { gates: List<Text>, doors: List<Text>, floors: List<Text> }
+type Points = store.Table<Text, Point>
 
-fn group_by_kind(state: State, points: Set<Text>) -> Opened {
-  names = points.keys().sorted()
+pub data Opened { gates: List<Text>, doors: List<Text>, floors: List<Text> }
+
+fn group_by_kind(points: Points, opened: Set<Text>) -> Opened {
+  names = opened.keys().sorted()
   Opened {
-    gates: of_kind(state, names, :gate),
-    doors: of_kind(state, names, :door),
-    floors: of_kind(state, names, :floor),
+    gates: of_kind(points, names, :gate),
+    doors: of_kind(points, names, :door),
+    floors: of_kind(points, names, :floor),
   }
 }
 
-fn of_kind(state: State, names: [Text], kind: PointKind) -> List<Text> {
-  names.filter(name => state.points.get(name)?.kind == kind)
+fn of_kind(points: Points, names: [Text], kind: PointKind) -> List<Text> {
+  names.filter(name => points.get(name)?.kind == kind)
 }
 
-data CodeView { id: Text, loan: Loan?, opens_now: Opened, opens_in_opening_hours: Opened }
-data CodeList is Json { codes: List<CodeView> }
+pub data CodeView { id: Text, loan: Loan?, opens_now: Opened, opens_in_opening_hours: Opened }
+pub data CodeList { codes: List<CodeView> }
+pub CodeList is Json
 
-// The tenant's own code comes first.
 fn list_codes(admitted: TenantOrStaff, request: Request) -> CodeList {
   now = site_clock.now()
-  database.read(request, state => {
-    own = error.found(state.codes.find(it => it.own, admitted.tenant))
-    lent = state.codes.all_with_key(it => it.lent, admitted.tenant).to_list()
-    holdings = state.holdings(admitted.tenant)
-    period = state.hours.period_at(now)
-    views = ([own] + lent).map((((_, id), code)) => CodeView {
-      id,
-      loan: code.loan,
-      opens_now: group_by_kind(state, reach.open_points(holdings, code.loan, period, now.date)),
-      opens_in_opening_hours: group_by_kind(
-        state,
-        reach.open_points(holdings, code.loan, :opening, now.date),
-      ),
-    })
+  database.read(request, state => codes_reply(state, admitted.caller, admitted.tenant, now))
+}
 
-    CodeList { codes: views }
+// The tenant's own code comes first.
+pub fn codes_reply(state: State, caller: SignedIn<Text>, tenant: Str, now: LocalTime) -> CodeList {
+  access.check_acts_for(caller.id, caller.role, tenant)
+  own = error.found(state.codes.find(it => it.own, tenant))
+  period = state.hours.period_at(now)
+  view([own] + state.lent_by(tenant), state.holdings(tenant), state.points, period, now.date)
+}
+
+fn view(
+  held: [((Text, Text), Code)],
+  holdings: [Holding],
+  points: Points,
+  period: Period,
+  today: Date,
+) -> CodeList {
+  views = held.map((((_, id), code)) => CodeView {
+    id,
+    loan: code.loan,
+    opens_now: group_by_kind(points, reach.open_points(holdings, code.loan, period, today)),
+    opens_in_opening_hours: group_by_kind(
+      points,
+      reach.open_points(holdings, code.loan, :opening, today),
+    ),
   })
+
+  CodeList { codes: views }
 }
 
 pub data IssuedCode { id: Text, pin: Text }

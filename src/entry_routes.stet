@@ -118,7 +118,8 @@ fn as_conflict(refusal: Refusal) -> error.Error {
   error.conflict("{refusal.message}", code: "{refusal}")
 }
 
-data PostingView is Json { reference: Text, entry: Entry, by: Text, at: Moment }
+pub data PostingView { reference: Text, entry: Entry, by: Text, at: Moment }
+pub PostingView is Json
 
 fn list_entries(
   caller: SignedIn<Text>,
@@ -126,12 +127,30 @@ fn list_entries(
   rental: Str,
   wanted: PageWanted,
 ) -> Page<PostingView> {
-  database.read(request, state => {
-    _ = access.rental(state, caller, rental)
-    page = state.journal.all().under(rental).page(wanted.from, wanted.limit, (_, row) => {
-      PostingView { reference: row.reference, entry: row.entry, by: row.by, at: row.at }
-    })
+  database.read(request, state => entries_reply(state, caller, rental, wanted))
+}
 
-    Page { items: page.items, next: page.next }
+pub fn entries_reply(
+  state: State,
+  caller: SignedIn<Text>,
+  rental: Str,
+  wanted: PageWanted,
+) -> Page<PostingView> {
+  claim if succeeds {
+    every item in result.items {
+      any key: (Text, Int) {
+        state.journal.row(key) is some(row)
+          and key.0 == rental
+          and item
+            == PostingView { reference: row.reference, entry: row.entry, by: row.by, at: row.at }
+      }
+    }
+  }
+
+  _ = access.rental(state, caller, rental)
+  page = state.journal.all().under(rental).page(wanted.from, wanted.limit, (_, row) => {
+    PostingView { reference: row.reference, entry: row.entry, by: row.by, at: row.at }
   })
+
+  Page { items: page.items, next: page.next }
 }

@@ -48,6 +48,18 @@ pub fn State.lock_action(self, unit: Str, today: Date) -> Action? {
   locks.action_for(@rental_of(unit), @is_overlocked(unit), today)
 }
 
+pub fn State.rentals_of(self, tenant: Str) -> List<(Text, Rental)> {
+  claim every item: (Text, Rental) {
+    result.has(item) == (@rentals.row(item.0) == some(item.1) and item.1.tenant == tenant)
+  }
+
+  claim every j in 0..result.size {
+    every i in 0..j { result[i].0 < result[j].0 }
+  }
+
+  @rentals.all_with_key(it => it.tenant, tenant).to_list()
+}
+
 spec fn State.is_stored(self, holding: Holding) -> Bool {
   @rentals.row(holding.id) == some(holding.rental)
     and @units.row(holding.rental.unit) is some(unit)
@@ -63,10 +75,28 @@ pub fn State.holdings(self, tenant: Str) -> List<Holding> {
     }
   }
 
-  @rentals.all_with_key(it => it.tenant, tenant).to_list().map(((id, rental)) => {
+  @rentals_of(tenant).map(((id, rental)) => {
     unit = @units.get(rental.unit) else panic("units are never removed")
     Holding { id, rental, route: unit.route }
   })
+}
+
+// Returns the codes that this tenant has lent and not taken back.
+pub fn State.lent_by(self, tenant: Str) -> List<((Text, Text), Code)> {
+  claim every item: ((Text, Text), Code) {
+    (key, code) = item
+    result.has(item)
+      == (@codes.row(key) == some(code)
+        and key.0 == tenant
+        and code.loan is not none
+        and not code.is_revoked)
+  }
+
+  claim every j in 0..result.size {
+    every i in 0..j { result[i].0 < result[j].0 }
+  }
+
+  @codes.all_with_key(it => it.lent, tenant).to_list()
 }
 
 spec fn State.is_under_curfew(self, tenant: Str, today: Date) -> Bool {

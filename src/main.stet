@@ -11,6 +11,7 @@ import ./entry_routes
 import ./helper_routes
 import ./lock_routes
 import ./notice_routes
+import ./privacy
 import ./rental_routes
 import ./site_clock
 import ./site_routes

@@ -9,7 +9,7 @@ import ./account { Account }
 import ./policy { Step }
 import ./site { Label }
 import ./site_clock
-import ./state { database }
+import ./state { database, State }
 import ./tenancy { Rental }
 
 pub fn add_routes(edit router: http.Router<Text>) {
@@ -76,7 +76,11 @@ fn move_in(staff: Staff<Text>, request: Request, new: NewRental) -> Response {
 
 fn show_rental(caller: SignedIn<Text>, request: Request, rental: Str) -> RentalView {
   today = site_clock.today()
-  database.read(request, state => view(rental, access.rental(state, caller, rental), today))
+  database.read(request, state => rental_reply(state, caller, rental, today))
+}
+
+pub fn rental_reply(state: State, caller: SignedIn<Text>, id: Str, today: Date) -> RentalView {
+  view(id, access.rental(state, caller, id), today)
 }
 
 fn move_out(staff: Staff<Text>, request: Request, rental: Str) -> Response {

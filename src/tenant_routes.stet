@@ -2,16 +2,17 @@
 import codec
 import error
 import json { Json }
+import time { Date }
 import server/auth
-import server/http { Request, Response, Staff }
+import server/http { Request, Response, SignedIn, Staff }
 import server/verbs { Verbs }
 import ./access { TenantOrStaff }
 import ./code_routes
 import ./paging { Page, PageWanted }
 import ./rental_routes { RentalView }
 import ./site_clock
-import ./state { database }
-import ./tenancy { Name, Tenant }
+import ./state { database, State }
+import ./tenancy { Name, Rental, Tenant }
 
 pub fn add_routes(edit router: http.Router<Text>) {
   router.write("POST /tenants", add_tenant)
@@ -45,17 +46,22 @@ fn list_tenants(_: Staff<Text>, request: Request, wanted: PageWanted) -> Page<Te
   })
 }
 
-data TenantView is Json { id: Text, name: Text, rentals: List<RentalView> }
+pub data TenantView { id: Text, name: Text, rentals: List<RentalView> }
+pub TenantView is Json
 
-fn show_tenant(caller: TenantOrStaff, request: Request) -> TenantView {
+fn show_tenant(admitted: TenantOrStaff, request: Request) -> TenantView {
   today = site_clock.today()
-  database.read(request, state => {
-    tenant = error.found(state.tenants.get(caller.tenant))
-    rentals = state.rentals
-      .all_with_key(it => it.tenant, caller.tenant)
-      .map(row => rental_routes.view(row.key(), row.value(), today))
-    TenantView { id: caller.tenant, name: tenant.name, rentals }
-  })
+  database.read(request, state => tenant_reply(state, admitted.caller, admitted.tenant, today))
+}
+
+pub fn tenant_reply(state: State, caller: SignedIn<Text>, tenant: Str, today: Date) -> TenantView {
+  access.check_acts_for(caller.id, caller.role, tenant)
+  view(tenant, error.found(state.tenants.get(tenant)), state.rentals_of(tenant), today)
+}
+
+fn view(id: Str, tenant: Tenant, rentals: [(Text, Rental)], today: Date) -> TenantView {
+  views = rentals.map(((key, rental)) => rental_routes.view(key, rental, today))
+  TenantView { id, name: tenant.name, rentals: views }
 }
 
 fn replace_token(staff: Staff<Text>, request: Request, tenant: Str) -> Response {
