@@ -1,0 +1,58 @@
+// These cover what privacy.stet leaves out: signing in, the pages of a journal, and the writes.
+import server/scenarios { anonymous }
+import server/two_worlds
+import ./samples { charge, notice, payment }
+import ./scene { build_site, new_tenant, report, staff, TestTenant, with_server }
+
+// Bo has a rental, a journal and a helper of his own, where something of Ann's could show.
+fn neighbor() -> TestTenant {
+  build_site()
+  bo = new_tenant("bo")
+  rental = bo.rent("u3")
+  rental.record("rent", charge(5_000, due: 1))
+  rental.record("check-1", payment(5_000))
+  expect bo.lend([rental.id]).status() == 201
+  bo
+}
+
+test "a neighbor can't tell that Ann is behind, has had notices and is overlocked" with scenarios {
+  set_time_limit(120s)
+  two_worlds.run(with_server, worlds => {
+    (bo, ann) = (neighbor(), new_tenant("ann"))
+    rental = ann.rent("u2")
+    _ = worlds.secretly(owner: ann.client, outsiders: [bo.client, anonymous()], () => {
+      rental.record("rent", charge(10_000, due: -60))
+      rental.record("notice-1", notice(:curfew, delivered: -20))
+      rental.record("notice-2", notice(:lockout, delivered: -20))
+      rental.record("notice-3", notice(:overlock, delivered: -20))
+      report("u2", is_fitted: true)
+    })
+
+    _ = bo.lend([rental.id])
+    worlds.also_get(["/rentals/:rental/entries?limit=1"])
+  })
+}
+
+test "a neighbor can't tell that Ann has lent a code" with scenarios {
+  set_time_limit(120s)
+  two_worlds.run(with_server, worlds => {
+    (bo, ann) = (neighbor(), new_tenant("ann"))
+    rental = ann.rent("u2")
+    code = worlds.secretly(owner: ann.client, outsiders: [bo.client], () => ann.lend([rental.id]))
+    for tenant in [ann, bo] {
+      _ = bo.client.delete("{tenant.path}/helpers/{code.text_at("id")}")
+    }
+  })
+}
+
+test "a neighbor can't tell that Ann has rented a unit and left it" with scenarios {
+  set_time_limit(120s)
+  two_worlds.run(with_server, worlds => {
+    (bo, ann) = (neighbor(), new_tenant("ann"))
+    rental = worlds.secretly(owner: ann.client, outsiders: [bo.client], () => {
+      staff().post("{ann.rent("u2").path}/end", "")
+    })
+
+    _ = bo.lend([rental.text_at("id")])
+  })
+}
