@@ -1,0 +1,210 @@
+// A plain model of one rental's account. It follows README.md and NOTES.md, and calls nothing of
+// the server's.
+import random
+import ./account { Account }
+import ./entries { Entry }
+import ./policy { Policy, Step, StepRule }
+import ./samples { bounce, charge, day, dispute, notice, payment, ruling, withdrawal }
+
+// Every charge is $100, and other amounts are halves or wholes, so that they often meet exactly.
+const rent = 10_000
+
+pub table Terms | min_overdue: Int | days_overdue: [Int; 3] | waiting_days: [Int; 3] {
+  usual         | 6_000            | [1, 2, 4]              | [1, 3, 0]
+  harsh         | 1                | [1, 1, 1]              | [0, 0, 0]
+  mild          | 10_000           | [3, 2, 5]              | [4, 1, 2]
+}
+
+pub fn Terms.policy(self) -> Policy {
+  rules = List.filled_by(3, i => StepRule {
+    days_overdue: @days_overdue[i],
+    waiting_days: @waiting_days[i],
+  })
+
+  Policy {
+    min_overdue_cents: @min_overdue,
+    curfew: rules[0],
+    lockout: rules[1],
+    overlock: rules[2],
+  }
+}
+
+data Due { reference: Text, on: Int, cents: Int = rent, disputed: Int = 0 }
+data Paid { reference: Text, cents: Int }
+data Money { dues: List<Due> = [], payments: List<Paid> = [] }
+
+// Hands the money out to the charges one by one, from the oldest.
+fn Money.unpaid(self, due_before: Int) -> Int {
+  var money = @payments.sum(paid => paid.cents), unpaid = 0
+  for due in @dues.sorted_by(due => due.on) {
+    covered = min(money, due.cents - due.disputed)
+    money -= covered
+    if due.on < due_before { unpaid += due.cents - due.disputed - covered }
+  }
+
+  unpaid
+}
+
+// The money as it stood just before an entry that was made on the day `until`.
+data Past { until: Int, money: Money }
+
+data Served { delivered: Int, begins: Int }
+
+pub type Book {
+  money: Money = Money {},
+  past: List<Past> = [],
+  notices: List<Served> = [],
+  spent_before: Int = -1_000,
+}
+
+pub fn Book.new() -> Book { Book {} }
+
+pub fn Book.overdue(self, today: Int) -> Int { @money.unpaid(today) }
+
+// How many steps are in force.
+pub fn Book.steps(self, today: Int) -> Int {
+  @notices.find_where(served => today < served.begins) else @notices.size
+}
+
+pub type DaysAgo = Int where 0 <= it <= 6
+
+pub table Share | halves: Int {
+  nothing       | 0
+  half          | 1
+  whole         | 2
+}
+
+pub type Which = oldest | newest
+
+pub type Event =
+  | bill(DaysAgo)
+  | pay_part
+  | pay_in_full
+  | bounce(Which)
+  | dispute(Which, Share)
+  | waive(Share)
+  | deliver(DaysAgo)
+  | withdraw(Step)
+
+// Returns the entry that the event amounts to, if any, and whether it should be accepted.
+pub fn Book.play(
+  edit self,
+  event: Event,
+  reference: Str,
+  terms: Terms,
+  today: Int,
+) -> (Entry, Bool)? {
+  was_paid_up = @overdue(today) == 0
+  @past.push(Past { until: today, money: @money })
+  (entry, is_accepted) = try @apply(event, reference, terms, today)
+  if is_accepted and event is not :bill(_) and (was_paid_up or @overdue(today) == 0) {
+    @notices.clear()
+    @spent_before = today
+  }
+
+  (entry, is_accepted)
+}
+
+fn Book.apply(edit self, event: Event, reference: Str, terms: Terms, today: Int) -> (Entry, Bool)? {
+  match event {
+    :bill(ago) => {
+      due = Due { reference, on: today - ago }
+      @money.dues.push(due)
+      for edit past in @past { past.money.dues.push(due) }
+      (charge(rent, due: due.on), true)
+    }
+    :pay_part | :pay_in_full => {
+      cents = if event is :pay_part { rent / 2 } else { @overdue(today) }
+      if cents == 0 { return none }
+      @money.payments.push(Paid { reference, cents })
+      (payment(cents), true)
+    }
+    :bounce(which) => {
+      if @money.payments.is_empty() { return none }
+      at = if which is :oldest { 0 } else { @money.payments.size - 1 }
+      (bounce(@money.payments.remove(at).reference), true)
+    }
+    :dispute(which, share) => (try @contest(which, share, today), true)
+    :waive(share) => {
+      edit due = @money.dues.first_where(due => due.disputed > 0) else return none
+      waived = due.disputed * share.halves / 2
+      due.cents -= waived
+      due.disputed = 0
+      (ruling(due.reference, waived), true)
+    }
+    :deliver(ago) => {
+      (step, delivered) = (try Step.all.get(@notices.size), today - ago)
+      due_before = delivered - terms.days_overdue[Int(step)] + 1
+      since = @past.filter(past => past.until > delivered).map(past => past.money) + [@money]
+      counts = delivered >= @spent_before
+        and since.all(money => money.unpaid(due_before) >= terms.min_overdue)
+      begins = delivered + terms.waiting_days[Int(step)] + 1
+      if counts { @notices.push(Served { delivered, begins }) }
+      (notice(step, delivered), counts)
+    }
+    :withdraw(step) => {
+      is_served = Int(step) < @notices.size
+      @notices.truncate(Int(step))
+      (withdrawal(step), is_served)
+    }
+  }
+}
+
+fn Book.contest(edit self, which: Which, share: Share, today: Int) -> Entry? {
+  at = try match which {
+    :oldest => @money.dues.find_where(due => due.disputed == 0 and due.cents > 0)
+    :newest => @money.dues.find_last_where(due => due.disputed == 0 and due.cents > 0)
+  }
+
+  due = @money.dues[at]
+  cents = due.cents * share.halves / 2
+  if cents == 0 { return none }
+  @money.dues[at].disputed = cents
+  fallen =
+    @notices.find_where(served => due.on < served.delivered and @overdue(served.delivered) == 0)
+  if fallen is some(first) {
+    @notices.truncate(first)
+    @spent_before = today
+  }
+
+  dispute(due.reference, cents)
+}
+
+// Generated lists are mostly short, so long histories are drawn by this. It favors notices, since
+// most of those are refused.
+pub fn draw_event(edit rng: random.Rng) -> Event {
+  (which, share) = (Which.all[rng.below(2)], Share.all[rng.below(3)])
+  match rng.below(18) {
+    0..=1 => :bill(rng.below(7))
+    2..=3 => :pay_part
+    4 => :pay_in_full
+    5..=7 => :bounce(which)
+    8..=9 => :dispute(which, share)
+    10..=11 => :waive(share)
+    12 => :withdraw(Step.all[rng.below(3)])
+    else => :deliver(rng.below(7))
+  }
+}
+
+test "an account agrees with a plain model" (seed: u64) {
+  var rng = random.new(seed)
+  for _ in 0..20 {
+    var account = Account(), book = Book(), terms = Terms.usual, today = 1
+    for number in 0..40 {
+      today += rng.below(2)
+      if rng.below(8) == 0 { terms = Terms.all[rng.below(3)] }
+      reference = "entry-{number}"
+      (entry, is_accepted) = book.play(draw_event(edit rng), reference, terms, today) else continue
+      if is_accepted {
+        expect account.post(reference, entry, terms.policy(), day(today)) succeeds
+      } else {
+        expect account.post(reference, entry, terms.policy(), day(today)) fails _
+      }
+
+      for later in today..today + 6 {
+        expect account.overdue(day(later)) == book.overdue(later)
+        expect Step.all.count(step => account.is_under(step, day(later))) == book.steps(later)
+      }
+    }
+  }
+}
