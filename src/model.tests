@@ -1,40 +1,204 @@
-// Runs generated histories through the server, and compares what the keypads and the walking list
-// say with a plain model. The model follows README.md, and calls nothing of the server's.
+// Runs generated histories through the server, and compares what the keypads, the walking list and
+// the rentals say with a plain model. The model follows README.md, and calls nothing of the
+// server's.
 import json
+import random
 import server/scenarios { kill, move_clock, start }
-import ./model_book { Book, Event, Terms }
+import ./model_book { Book, draw_event, Event, Terms }
+import ./samples { day }
 import ./scene {
-  build_site, new_tenant, opened_by, owner, report, staff, TestRental, walking_list, with_server,
+  build_site, new_tenant, opened_by, owner, report, staff, TestRental, TestTenant, walking_list,
+  with_server,
 }
 
-fn play(edit book: Book, rental: TestRental, event: Event, reference: Str, today: Int) {
-  (entry, is_accepted) = book.play(event, reference, :usual, today) else return
-  expect rental.send(reference, entry).status() == if is_accepted { 201 } else { 409 }
+type Person = ann | bo
+
+// These are in walking order.
+table Unit | route: Literal {
+  yard     | "front"
+  u3       | "front main f3"
+  u2       | "front main f2"
 }
 
-// The tenant rents both, and has lent a code for u2.
-type Unit = u2 | u3
+data Lease { rental: TestRental, person: Person, unit: Unit, book: Book, is_ended: Bool = false }
 
-fn expected_points(books: [Book], units: [Unit], today: Int, is_night: Bool) -> Text {
-  if is_night and books.any(book => book.steps(today) >= 1) { return "" }
-  floors =
-    units.filter(unit => books[Int(unit)].steps(today) < 2).map(unit => unit.name.replace("u", "f"))
-  if floors.is_empty() { "" } else { "front main {floors.join(" ")}" }
+// `leases` are positions in the facility's list.
+data Helper {
+  id: Text,
+  pin: Text,
+  person: Person,
+  leases: List<Int>,
+  last_day: Int?,
+  is_taken_back: Bool = false,
 }
 
-fn expected_walk(books: [Book], locked: [Bool], today: Int) -> Text {
+// Half days are counted from 03:00 on day 1.
+data Facility {
+  tenants: List<TestTenant>,
+  leases: List<Lease> = [],
+  helpers: List<Helper> = [],
+  old_pins: List<Text> = [],
+  locked: [Bool; 3] = [false; 3],
+  terms: Terms = :usual,
+  half_days: Int = 0,
+  entries: Int = 0,
+}
+
+fn Facility.today(self) -> Int { 1 + @half_days / 2 }
+
+fn Facility.last_lease(self, unit: Unit) -> Int {
+  @leases.find_last_where(lease => lease.unit == unit) else panic("each unit begins with a lease")
+}
+
+type DaysLent = Int where 0 <= it <= 2
+
+type Move =
+  | event(Unit, Event)
+  | pass_half_a_day
+  | pass_a_day
+  | report_lock(Unit, Bool)
+  | set_policy(Terms)
+  | move_in(Person, Unit)
+  | move_out(Unit)
+  | lend(Unit, Unit, DaysLent?)
+  | take_back(Person)
+  | replace_code(Person)
+  | crash
+
+fn Facility.make(edit self, move: Move) {
+  match move {
+    :event(unit, event) => @send(@last_lease(unit), event)
+    :pass_half_a_day | :pass_a_day => {
+      halves = if move is :pass_a_day { 2 } else { 1 }
+      move_clock(12h * halves)
+      @half_days += halves
+    }
+    :report_lock(unit, is_fitted) => {
+      expect report(unit.name, is_fitted).status() == 200
+      @locked[Int(unit)] = is_fitted
+    }
+    :set_policy(terms) => {
+      expect owner().put("/policy", json.encode(terms.policy())).status() == 200
+      @terms = terms
+    }
+    :move_in(person, unit) => @move_in(person, unit)
+    :move_out(unit) => {
+      at = @last_lease(unit)
+      expect staff().post("{@leases[at].rental.path}/end", "").status() == 200
+      @leases[at].is_ended = true
+    }
+    :lend(first, second, days) => @lend([@last_lease(first), @last_lease(second)], days)
+    :take_back(person) => @take_back(person)
+    :replace_code(person) => {
+      edit tenant = @tenants[Int(person)]
+      @old_pins.push(tenant.pin)
+      tenant.pin = tenant.client.post("{tenant.path}/code", "").text_at("pin")
+    }
+    :crash => {
+      kill()
+      start([])
+    }
+  }
+}
+
+fn Facility.send(edit self, at: Int, event: Event) {
+  @entries += 1
+  reference = "entry-{@entries}"
+  var book = @leases[at].book
+  (entry, is_proper) = book.play(event, reference, @terms, @today()) else return
+  is_accepted = is_proper and not (@leases[at].is_ended and event is :deliver(_))
+  expect @leases[at].rental.send(reference, entry).status() == if is_accepted { 201 } else { 409 }
+  if is_accepted { @leases[at].book = book }
+}
+
+fn Facility.move_in(edit self, person: Person, unit: Unit) {
+  is_free = not @locked[Int(unit)] and @leases.all(lease => lease.unit != unit or lease.is_ended)
+  reply = @tenants[Int(person)].try_to_rent(unit.name)
+  expect reply.status() == if is_free { 201 } else { 409 }
+  if not is_free { return }
+  rental = TestRental { id: reply.text_at("id"), path: "/rentals/{reply.text_at("id")}" }
+  @leases.push(Lease { rental, person, unit, book: Book() })
+}
+
+// The tenant of the first lease tries to lend them all.
+fn Facility.lend(edit self, take leases: List<Int>, days: DaysLent?) {
+  (person, last_day) = (@leases[leases[0]].person, days.map(count => @today() + count))
+  reply = @tenants[Int(person)].lend(
+    leases.map(at => @leases[at].rental.id),
+    last_day.map(last => day(last)),
+  )
+  for at in leases {
+    if @leases[at].person != person or @leases[at].is_ended {
+      expect reply.status() == if @leases[at].person != person { 404 } else { 409 }
+      return
+    }
+  }
+
+  @helpers.push(Helper {
+    id: reply.text_at("id"),
+    pin: reply.text_at("pin"),
+    person,
+    leases,
+    last_day,
+  })
+}
+
+// They try to take back the oldest code that is still lent, which may be the other tenant's.
+fn Facility.take_back(edit self, person: Person) {
+  tenant = @tenants[Int(person)]
+  edit helper = @helpers.first_where(helper => not helper.is_taken_back) else return
+  helper.is_taken_back = helper.person == person
+  expect tenant.client.delete("{tenant.path}/helpers/{helper.id}").status()
+    == if helper.is_taken_back { 204 } else { 404 }
+}
+
+fn Facility.expected_points(self, person: Person, leases: [Lease]) -> Text {
+  is_night = @half_days % 2 == 0
+  has_curfew = @leases.any(
+    lease => lease.person == person and not lease.is_ended and lease.book.steps(@today()) >= 1
+  )
+  if is_night and has_curfew { return "" }
+  open = leases.filter(lease => not lease.is_ended and lease.book.steps(@today()) < 2)
+  ["front", "main", "f2", "f3"]
+    .filter(point => open.any(lease => "{lease.unit.route}".contains(point)))
+    .join(" ")
+}
+
+fn Facility.expected_walk(self) -> Text {
   var stops = List<Text>()
-  for unit in [Unit.u3, :u2] {
-    book = books[Int(unit)]
-    if book.steps(today) == 3 and not locked[Int(unit)] { stops.push("add {unit}") }
-    if book.steps(today) < 3 and locked[Int(unit)] { stops.push("remove {unit}") }
+  for unit in Unit.all {
+    lease = @leases[@last_lease(unit)]
+    is_earned = not lease.is_ended and lease.book.steps(@today()) == 3
+    if is_earned and not @locked[Int(unit)] { stops.push("add {unit}") }
+    if @locked[Int(unit)] and not is_earned { stops.push("remove {unit}") }
   }
 
   stops.join(", ")
 }
 
-fn set_up_rules() {
-  expect owner().put("/policy", json.encode(Terms.usual.policy())).status() == 200
+fn Facility.compare(self) {
+  for person in Person.all {
+    own = @leases.filter(lease => lease.person == person)
+    expect opened_by(@tenants[Int(person)].pin) == @expected_points(person, own)
+  }
+
+  for helper in @helpers {
+    is_over = helper.is_taken_back or (helper.last_day is some(last) and last < @today())
+    lent = helper.leases.map(at => @leases[at])
+    expect opened_by(helper.pin) == if is_over { "" } else { @expected_points(helper.person, lent) }
+  }
+
+  for pin in @old_pins { expect opened_by(pin) == "" }
+  expect walking_list() == @expected_walk()
+  for lease in @leases {
+    seen = @tenants[Int(lease.person)].client.get(lease.rental.path)
+    expect seen.int_at("overdue_cents") == lease.book.overdue(@today())
+    expect seen.int_at("steps.size") == if lease.is_ended { 0 } else { lease.book.steps(@today()) }
+    expect @tenants[1 - Int(lease.person)].client.get(lease.rental.path).status() == 404
+  }
+}
+
+fn open_all_night() {
   days = `"days":["mon","tue","wed","thu","fri","sat","sun"]`
   hours = `{"opening":[{`
     + days
@@ -45,62 +209,61 @@ fn set_up_rules() {
   expect owner().put("/hours", hours).status() == 200
 }
 
-type Move = event(Unit, Event) | pass_half_a_day | pass_a_day | report_lock(Unit, Bool) | crash
-type Moves = List<Move> where it.size <= 20
-
 // Chance seldom gets as far as an overlock, so each unit begins with some of its notices delivered.
 type HeadStart = Int where 0 <= it <= 3
 
-test "the server agrees with a plain model" (u2: HeadStart, u3: HeadStart, moves: Moves)
-    with scenarios {
-  set_time_limit(120s)
+// Ann begins with both units upstairs and has lent a code for u2, and Bo begins with the yard.
+fn play(head_starts: [HeadStart], moves: [Move]) {
   with_server(() => {
     build_site()
-    set_up_rules()
-    ann = new_tenant("ann")
-    rentals = [ann.rent("u2"), ann.rent("u3")]
-    helper_pin = ann.lend([rentals[0].id]).text_at("pin")
-
-    // Half days are counted from 03:00 on day 1.
-    var books = [Book(), Book()], locked = [false, false], half_days = 0
-    for at, notices in [u2, u3] {
-      play(edit books[at], rentals[at], :bill(6), "rent", today: 1)
-      for i in 0..notices {
-        play(edit books[at], rentals[at], :deliver(2), "notice-{i}", today: 1)
-      }
+    open_all_night()
+    var facility = Facility { tenants: Person.all.map(person => new_tenant(person.name)) }
+    facility.make(:set_policy(:usual))
+    for unit in Unit.all {
+      facility.make(:move_in(if unit is :yard { :bo } else { :ann }, unit))
+      facility.make(:event(unit, :bill(6)))
+      for _ in 0..head_starts[Int(unit)] { facility.make(:event(unit, :deliver(2))) }
     }
 
-    for number, move in moves {
-      match move {
-        :event(unit, event) => play(
-          edit books[Int(unit)],
-          rentals[Int(unit)],
-          event,
-          "entry-{number}",
-          1 + half_days / 2,
-        )
-        :pass_half_a_day | :pass_a_day => {
-          halves = if move is :pass_a_day { 2 } else { 1 }
-          move_clock(12h * halves)
-          half_days += halves
-        }
-        :report_lock(unit, is_fitted) => {
-          expect report(unit.name, is_fitted).status() == 200
-          locked[Int(unit)] = is_fitted
-        }
-        :crash => {
-          kill()
-          start([])
-        }
-      }
-
-      (today, is_night) = (1 + half_days / 2, half_days % 2 == 0)
-      expect opened_by(ann.pin) == expected_points(books, Unit.all, today, is_night)
-      expect opened_by(helper_pin) == expected_points(books, [:u2], today, is_night)
-      expect walking_list() == expected_walk(books, locked, today)
-      for at, rental in rentals {
-        expect staff().get(rental.path).int_at("overdue_cents") == books[at].overdue(today)
-      }
+    facility.make(:lend(:u2, :u2, none))
+    for move in moves {
+      facility.make(move)
+      facility.compare()
     }
   })
+}
+
+type Moves = List<Move> where it.size <= 20
+
+test "the server agrees with a plain model" (head_starts: [HeadStart; 3], moves: Moves)
+    with scenarios {
+  set_time_limit(120s)
+  play(head_starts, moves)
+}
+
+// This draws more entries than a generated list has, and mostly for one unit.
+fn draw_move(edit rng: random.Rng) -> Move {
+  (unit, person) = (Unit.all[rng.below(3)], Person.all[rng.below(2)])
+  match rng.below(30) {
+    0..=3 => :pass_half_a_day
+    4..=6 => :pass_a_day
+    7..=8 => :report_lock(unit, rng.below(2) == 0)
+    9 => :set_policy(Terms.all[rng.below(3)])
+    10..=11 => :move_in(person, unit)
+    12 => :move_out(unit)
+    13 => :lend(unit, unit, DaysLent.of(rng.below(4)))
+    14 => if rng.below(2) == 0 { :take_back(person) } else { :replace_code(person) }
+    15 => :crash
+    16..=18 => :event(unit, draw_event(edit rng))
+    else => :event(:u2, draw_event(edit rng))
+  }
+}
+
+test "the server agrees with a plain model over a long history" (
+  head_starts: [HeadStart; 3],
+  seed: u64,
+) with scenarios {
+  set_time_limit(120s)
+  var rng = random.new(seed)
+  play(head_starts, List.filled_by(60, _ => draw_move(edit rng)))
 }
