@@ -56,6 +56,13 @@ data NewRental is Json { tenant: Text, unit: Label }
 
 fn move_in(staff: Staff<Text>, request: Request, new: NewRental) -> Response {
   database.write(request, staff, (state, tx) => {
+    claim succeeds
+      == (access.is_staff(old tx)
+        and (old state).tenants.has(new.tenant)
+        and (old state).units.has(new.unit)
+        and not (old state).is_rented(new.unit)
+        and not (old state).is_reported_locked(new.unit))
+
     access.check_staff(tx)
     if not state.tenants.has(new.tenant) { fail error.not_found("There is no such tenant.") }
     if not state.units.has(new.unit) { fail error.not_found("There is no such unit.") }
@@ -85,6 +92,8 @@ pub fn rental_reply(state: State, caller: SignedIn<Text>, id: Str, today: Date) 
 
 fn move_out(staff: Staff<Text>, request: Request, rental: Str) -> Response {
   database.write(request, staff, (state, tx) => {
+    claim if succeeds { state.rentals.row(rental) is some(ended) and ended.is_ended }
+
     access.check_staff(tx)
     var row = error.found(state.rentals.get(rental))
     row.is_ended = true
