@@ -1,7 +1,7 @@
 # Notes
 
 ## Open questions
-SPEC.md is a brief, so these were decided here. Each takes the reading that is safer for the tenant.
+SPEC.md is a brief, so these were decided here. Most take the reading that is safer for the tenant.
 
 1. **Does a bounced payment bring back the notices that it paid off?** Here it doesn't. The debt
    returns with its first due date, but access narrows again only after new notices and new waiting
@@ -12,6 +12,9 @@ SPEC.md is a brief, so these were decided here. Each takes the reading that is s
    owner sets the days. The defaults aren't taken from any law.
 5. **Who works out the rent?** Staff or a billing system post each charge. The service adds no rent
    or fee by itself, sends no notice and moves no money.
+6. **Can a charge that is posted late be the ground for a notice from before it was posted?** Here it
+   can, so that old accounts can be brought in with their notices. This is the one reading that isn't
+   the safer for the tenant: by backdating a charge and its notices, staff can narrow access at once.
 
 ## Rules that must always hold
 1. My access narrows only after I was given the notice for that step and its waiting days are over.
@@ -28,7 +31,7 @@ SPEC.md is a brief, so these were decided here. Each takes the reading that is s
 - Payment in full means all that is overdue on that rental. Part of it lifts nothing, even if what is
   left is under the owner's minimum, which only decides whether a notice counts.
 - Notices are spent as soon as nothing is overdue, whether by a payment or a dispute. A dispute also
-  ends a notice if it leaves nothing owed of what was overdue when that notice was delivered.
+  ends a notice if it leaves nothing owed of the charges that were due before it was delivered.
 - A notice may be recorded after its delivery, and its wait runs from the delivery. It's refused if
   it was delivered before the last day on which notices were spent, or on which an entry other than
   a charge found the rental paid up. It's also refused unless the debt that it was about has been at

@@ -93,31 +93,60 @@ gets 200 and changes nothing, and sending another under that reference gets 409.
 | `withdrawal` | `step`. It takes back that notice and the later ones |
 
 ## What's proved, and what isn't
-**Proved,** for any accounts and dates:
-- A step is in force only while the unit is overdue, and the notices of that step and the earlier
-  ones have been waited out. An account gains a notice only when one is recorded as delivered, by
-  today, for a debt as old and as large as the policy asks. It keeps that policy's waiting days.
-- During opening hours, a code opens the whole way to each paid-up unit that it's meant for,
-  whatever is owed on the others.
-- A code opens nothing but the way to its own tenant's current units that aren't locked out. A
-  helper's opens only the way to those that were lent, through its last day, and a revoked one
-  opens nothing.
-- An account never refuses a payment, and a payment of all that's overdue leaves it with no notices.
-- A charge, a payment, a bounce or a waiver moves the balance by exactly its amount. No other entry
-  moves it, and one that's refused changes nothing.
-- The walking list has just the units whose lock differs from what it should be. A paid-up unit is
-  never listed for a lock, and is listed for removal if it has one.
+**Proved of an account,** for any entries, policies and dates:
+- A step is in force just when the unit is overdue, and the notices of that step and the earlier
+  ones have been waited out.
+- A notice is accepted just when it's the next one, was delivered by today and isn't spent, and its
+  debt has been as old and as large as the policy asks ever since the day of delivery ended. It keeps
+  that policy's waiting days, and an account gains a notice in no other way.
+- If too little was overdue for a notice, no bounce or ruling on a later day makes it count. Once a
+  payment or a dispute has ended the arrears or a notice, none from before that day is accepted. The
+  first leaves out a charge that's posted with an earlier due date (NOTES.md, question 6), and both
+  take it that the date never goes back.
+- An account never refuses a payment. One of all that's overdue leaves it with no notices, and a
+  smaller one lifts none. A dispute or a withdrawal ends just the notices that it should.
+- Each entry moves the balance and the overdue debt by exactly what it should. A charge keeps its
+  due date, a dispute holds back its amount until the ruling, and a payment bounces once. Each proper
+  entry is accepted, and one that's refused changes nothing.
 
-These rest on the store's library working as it says.
+**Proved of the stored rows:**
+- A keypad opens just when the digits are those of a code that isn't revoked, the point is on the
+  way to one of its tenant's current units that isn't locked out, and it's opening hours, or extended
+  hours with no curfew. A helper's code counts only for the units that were lent, through its last
+  day. So in opening hours a tenant reaches each paid-up unit, whatever is owed on the others.
+- A new code has digits that no other has had, and a helper's has the rentals and last day that were
+  asked for. Replacing a code or taking it back revokes it.
+- The walking list has just the units whose last report differs from what the lock should be, in
+  walking order, with the right ones urgent. A paid-up unit is never listed for a lock, and is listed
+  for removal if it has one. A report is stored unless it's stale or from the future.
+- Recording an entry stores the account that posting gave and one row of the journal, and nothing
+  else. If the rental already has that reference, nothing changes.
+- A tenant can be moved into a unit just when it's free and not reported as overlocked.
+- What a tenant or a keypad gets by asking for a tenant, a rental or a list of codes doesn't depend
+  on any other tenant's rows, refusals included. Another's journal is refused like one that doesn't
+  exist, and a page of a journal has only that rental's entries. This says nothing of timing.
 
-**Checked on every change:** only the owner changes the site and its rules, only staff change
-accounts and lock reports, an account changes only with an entry in its journal, the journal only
-grows, a unit has one tenant, and a tenant always has one code of their own.
+**Proved of every route,** including any added later:
+- Only the owner changes the site and its rules. Only staff change tenants, rentals, journals and
+  lock reports, or another's codes. The role is the one that signing in gave.
+- The journal only grows, and an account begins empty and changes only with an entry in its journal.
+- A rental keeps its tenant and its unit, which exists, and once ended it stays so.
+- A code changes only by being revoked, and each tenant has one of their own that isn't.
 
-**Only tested:** the local date and whether it's opening hours, finding a code by its digits,
-reading a unit's last lock report, that a proper notice is accepted and a spent one isn't, what a
-dispute does to the debt and its notices, that a payment bounces once, that a repeated entry counts
-once even across crashes, the order of the walking list, that tenants can't see each other, and the
-routes that connect all of this. The server is also compared with a plain model on generated
-histories. test/facility.py runs the built program. With 3,000 units and five years of entries, a
-keypad's check took under 10 ms and the walking list about 12 ms.
+The proofs rest on the store's library working as it says, and most cover only calls that return.
+
+**Checked on every change:** that a unit has one tenant, and a tenant no more than one code of their
+own. So are the rules for every route, but for a rental's unit existing.
+
+**Only tested:**
+- Signing in, who may read staff's lists or ask as a keypad, and reading requests and writing JSON.
+- Working out the facility's date and time, that each route uses those, and hashing a code.
+- That the owner's settings and a new rental are stored as sent, the figures in a rental's reply,
+  the lists of codes and of notices due, and that no unit is on the walking list twice.
+- That a tenant learns nothing of another by a write, or by where a journal's pages end.
+- That an entry is kept, and counts once, across crashes and races.
+
+An account and the whole server are also compared with a plain model on generated histories, with two
+tenants, three policies, part disputes, move-outs, and helpers' codes that expire or are taken back.
+test/facility.py runs the built program. With 3,000 units and five years of entries, a keypad's check
+took under 10 ms and the walking list about 12 ms.
