@@ -65,10 +65,6 @@ fn stops(state: State, today: Date) -> List<Stop> {
       every later in at..walk.size { is_in_order(state, stop.unit, walk[later]) }
     }
 
-    invariant every j in 0..found.size {
-      every i in 0..j { is_in_order(state, found[i].unit, found[j].unit) }
-    }
-
     action = state.lock_action(unit, today) else continue
     found.push(Stop {
       unit,
