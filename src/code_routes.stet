@@ -94,6 +94,12 @@ pub fn issue(edit state: State, edit tx: Tx, tenant: Text, take loan: Loan?) -> 
       and state.codes.differs_only_at((old state).codes, key)
   }
 
+  claim every key: (Text, Text) {
+    if succeeds and (old state).codes.row(key) is some(other) {
+      other.pin_hash != codes.hash_pin(result.pin)
+    }
+  }
+
   if not access.is_staff(tx) and state.codes.count_under(tenant) >= max_codes_per_tenant {
     fail error.conflict("You have made too many codes. Ask staff for one.", code: "too_many_codes")
   }
