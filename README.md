@@ -102,7 +102,8 @@ gets 200 and changes nothing, and sending another under that reference gets 409.
 - If too little was overdue for a notice, no bounce or ruling on a later day makes it count. Once a
   payment or a dispute has ended the arrears or a notice, none from before that day is accepted. The
   first leaves out a charge that's posted with an earlier due date (NOTES.md, question 6), and both
-  take it that the date never goes back.
+  take it that the date never goes back. A bounce or a ruling that was saved before accounts kept
+  `adjustments` has no date, so it counts as older than any notice.
 - An account never refuses a payment. One of all that's overdue leaves it with no notices, and a
   smaller one lifts none. A dispute or a withdrawal ends just the notices that it should.
 - Each entry moves the balance and the overdue debt by exactly what it should. A charge keeps its
