@@ -41,6 +41,14 @@ test "a reference may be used again on another rental, and moves only that accou
   })
 }
 
+test "a payment can have a reference with slashes" with scenarios {
+  with_server(() => {
+    rental = rental_with_rent_due()
+    rental.record("RCPT/2027/14", payment(10_000))
+    expect rental.send("return-1", bounce("RCPT/2027/14")).int_at("balance_cents") == 10_000
+  })
+}
+
 test "an entry that is sent three times at once counts once" with scenarios {
   with_server(() => {
     rental = rental_with_rent_due()

@@ -74,7 +74,7 @@ pub fn TestTenant.rent(self, unit: Str) -> TestRental {
 }
 
 pub fn TestRental.send(self, reference: Str, entry: Entry) -> Reply {
-  staff().put("{@path}/entries/{reference}", json.encode(entry))
+  staff().put("{@path}/entries/{reference.percent_encode()}", json.encode(entry))
 }
 
 pub fn TestRental.record(self, reference: Str, entry: Entry) {
