@@ -49,6 +49,30 @@ test "a payment can have a reference with slashes" with scenarios {
   })
 }
 
+// The entry is new the first time and a repeat the second, and the journal has it under this name.
+fn expect_recorded_as_spelled(rental: TestRental, reference: Str) {
+  rental.record(reference, payment(1))
+  expect rental.send(reference, payment(1)).status() == 200
+  journal = staff().get("{rental.path}/entries?limit=200")
+  expect journal.text_at("items.{journal.int_at("items.size") - 1}.reference") == reference
+}
+
+test "a reference may have any printable character, anywhere" with scenarios {
+  with_server(() => {
+    rental = rental_with_rent_due()
+    for byte in 32..127 {
+      mark = Char(u8(byte))
+      expect_recorded_as_spelled(rental, "{mark}{mark}a{mark}b{mark}")
+    }
+
+    for reference in ["/", "%2F", "a/b", "a%2Fb", "a//b", "a/./b", "a/../b", "№ 14/é"] {
+      expect_recorded_as_spelled(rental, reference)
+    }
+
+    expect_recorded_as_spelled(rental, "/".repeat(100))
+  })
+}
+
 test "an entry that is sent three times at once counts once" with scenarios {
   with_server(() => {
     rental = rental_with_rent_due()
