@@ -40,6 +40,8 @@ SPEC.md is a brief, so these were decided here. Most take the reading that is sa
 - A change of policy doesn't move the date of a notice that is already recorded.
 - Entries are never edited. Undo a mistaken charge by a dispute and a ruling, a mistaken payment by
   a bounce, and a mistaken notice by a withdrawal. An entry is at most 1,000,000,000 cents.
+- A reference has 1 to 100 bytes, and no control character. Neither it nor a part between its slashes
+  can be just `.` or `..`.
 - Ending a rental ends its steps, its overlock and its helpers' access. Its account still takes
   every entry but a notice, and its debt doesn't narrow access to other units.
 - Nobody can move into a unit whose last report says that it has an overlock.

@@ -79,8 +79,9 @@ with the last page's `next`.
 | tenant | `POST /tenants/:tenant/helpers` | `helper`, `rentals` and an optional `last_day`. Gives a `pin` |
 | tenant | `DELETE /tenants/:tenant/helpers/:code` | |
 
-The sender chooses an entry's reference, such as an invoice's number. Sending the same entry again
-gets 200 and changes nothing, and sending another under that reference gets 409.
+The sender chooses an entry's reference, such as an invoice's number, and percent-encodes it in the
+path, so `INV/14` is `INV%2F14`. Sending the same entry again gets 200 and changes nothing, and
+sending another under that reference gets 409.
 
 | An entry's `type` | Its other fields |
 |-|-|

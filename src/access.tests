@@ -33,7 +33,7 @@ fn set_up_customer(name: Str) -> Customer {
     staff: [owner(), staff()],
     staff_only: [
       "/points/*", "/units/*", "/tenants", "/tenants/:tenant/token", "/rentals", "/notices-due",
-      "/walking-list", "/rentals/:rental/end", "/rentals/:rental/entries/:reference",
+      "/walking-list", "/rentals/:rental/end", "/rentals/:rental/entries/:reference*",
     ],
     refused: [
       (staff(), "PUT /* except /rentals/* /units/:unit/overlock"),

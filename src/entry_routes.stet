@@ -15,7 +15,7 @@ import ./state { database, State }
 import ./tenancy { Rental }
 
 pub fn add_routes(edit router: http.Router<Text>) {
-  router.write("PUT /rentals/:rental/entries/:reference", put_entry)
+  router.write("PUT /rentals/:rental/entries/:reference*", put_entry)
   router.read("GET /rentals/:rental/entries", list_entries)
 }
 
@@ -23,19 +23,20 @@ fn put_entry(
   staff: Staff<Text>,
   request: Request,
   rental: Str,
-  reference: Reference,
+  reference: http.WithSlashes,
   entry: Entry,
 ) -> Response {
   claim before record(_, id, posting, _) {
-    id == rental and posting.reference == reference and posting.entry == entry
+    id == rental and posting.reference == reference.text and posting.entry == entry
   }
 
+  name = error.check_field("reference", Reference.of(reference.text), "must have 1 to 100 bytes")
   database.write(request, staff, (state, tx) => {
     claim if succeeds { record returned _ }
 
     access.check_staff(tx)
     today = site_clock.at(tx.now).date
-    posting = Posting { reference, entry, by: tx.user_id, at: tx.now }
+    posting = Posting { reference: name, entry, by: tx.user_id, at: tx.now }
     is_new = record(edit state, rental, posting, today)
     view = rental_routes.view(rental, error.found(state.rentals.get(rental)), today)
     http.json_of(if is_new { 201 } else { 200 }, view)

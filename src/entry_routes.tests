@@ -65,11 +65,14 @@ test "a reference may have any printable character, anywhere" with scenarios {
       expect_recorded_as_spelled(rental, "{mark}{mark}a{mark}b{mark}")
     }
 
-    for reference in ["/", "%2F", "a/b", "a%2Fb", "a//b", "a/./b", "a/../b", "№ 14/é"] {
+    for reference in ["/", "%2F", "a/b", "a%2Fb", "a//b", "№ 14/é"] {
       expect_recorded_as_spelled(rental, reference)
     }
 
     expect_recorded_as_spelled(rental, "/".repeat(100))
+    for reference in ["/".repeat(101), ".", "a/./b", "a/../b", "a\nb"] {
+      expect rental.send(reference, payment(1)).status() == 400
+    }
   })
 }
 
