@@ -1,6 +1,6 @@
 import json
 import server/scenarios { kill, move_clock, start }
-import ./policy { default_policy, Policy, Step, StepRule }
+import ./policy { DaysOverdue, default_policy, Policy, Step, StepRule, WaitingDays }
 import ./samples { bounce, charge, notice, payment }
 import ./scene {
   build_site, conflict, new_tenant, opened_by, owner, staff, walking_list, with_server,
@@ -37,6 +37,35 @@ test "a change of policy doesn't cut short a wait that has begun" with scenarios
     expect waiting.text_at("notices.0.last_waiting_day") == "2027-03-04"
     move_clock(24h)
     expect staff().get(rental.path).json_at("steps") == `["curfew"]`
+  })
+}
+
+// The same rule for each step.
+fn set_policy(days_overdue: DaysOverdue, waiting_days: WaitingDays) {
+  rule = StepRule { days_overdue, waiting_days }
+  policy = Policy { ..default_policy, curfew: rule, lockout: rule, overlock: rule }
+  expect owner().put("/policy", json.encode(policy)).status() == 200
+}
+
+test "a change of policy doesn't cut short the wait of a notice that is recorded late"
+    with scenarios {
+  with_server(() => {
+    build_site()
+    set_policy(days_overdue: 5, waiting_days: 30)
+    ann = new_tenant("ann")
+    rental = ann.rent("u2")
+    rental.record("rent", charge(10_000, due: -30))
+    expect staff().get("/notices-due").int_at("notices.0.waiting_days") == 30
+
+    // The notices reach Ann on day 1, and the receipts for them reach staff on day 6.
+    move_clock(24h * 4 + 6h)
+    set_policy(days_overdue: 5, waiting_days: 3)
+    move_clock(24h)
+    for step in Step.all { rental.record(step.name, notice(step, delivered: 1)) }
+    expect opened_by(ann.pin) == "front main f2" and walking_list() == ""
+    expect staff().get(rental.path).text_at("notices.2.last_waiting_day") == "2027-03-31"
+    move_clock(24h * 26)
+    expect opened_by(ann.pin) == "" and walking_list() == "add u2"
   })
 }
 
