@@ -4,7 +4,7 @@
 import json
 import random
 import server/scenarios { kill, move_clock, start }
-import ./model_book { Book, draw_event, Event, Terms }
+import ./model_book { Book, DaysAgo, draw_event, Event, FormerTerms, Terms }
 import ./samples { day }
 import ./scene {
   build_site, new_tenant, opened_by, owner, report, staff, TestRental, TestTenant, walking_list,
@@ -40,6 +40,7 @@ data Facility {
   old_pins: List<Text> = [],
   locked: [Bool; 3] = [false; 3],
   terms: Terms = :usual,
+  former: List<FormerTerms> = [],
   half_days: Int = 0,
   entries: Int = 0,
 }
@@ -79,6 +80,7 @@ fn Facility.make(edit self, move: Move) {
     }
     :set_policy(terms) => {
       expect owner().put("/policy", json.encode(terms.policy())).status() == 200
+      @former.push(FormerTerms { terms: @terms, until: @today() })
       @terms = terms
     }
     :move_in(person, unit) => @move_in(person, unit)
@@ -105,7 +107,7 @@ fn Facility.send(edit self, at: Int, event: Event) {
   @entries += 1
   reference = "entry-{@entries}"
   var book = @leases[at].book
-  (entry, is_proper) = book.play(event, reference, @terms, @today()) else return
+  (entry, is_proper) = book.play(event, reference, @terms, @today(), @former) else return
   is_accepted = is_proper and not (@leases[at].is_ended and event is :deliver(_))
   expect @leases[at].rental.send(reference, entry).status() == if is_accepted { 201 } else { 409 }
   if is_accepted { @leases[at].book = book }
@@ -266,4 +268,20 @@ test "the server agrees with a plain model over a long history" (
   set_time_limit(120s)
   var rng = random.new(seed)
   play(head_starts, List.filled_by(60, _ => draw_move(edit rng)))
+}
+
+// Chance seldom puts a change of policy between a notice's delivery and its recording.
+test "the server agrees with a plain model when the policy changes around a notice" (
+  changes: [(Terms, Bool); 3],
+  days_ago: [DaysAgo; 3],
+) with scenarios {
+  set_time_limit(120s)
+  var moves: List<Move> = [:pass_a_day, :pass_a_day]
+  for (terms, is_last_of_its_day) in changes {
+    moves.push(:set_policy(terms))
+    if is_last_of_its_day { moves.push(:pass_a_day) }
+  }
+
+  for ago in days_ago { moves.push(:event(:u2, :deliver(ago))) }
+  play([0, 0, 0], moves + List.filled(5, Move.pass_a_day))
 }

@@ -29,6 +29,13 @@ pub fn Terms.policy(self) -> Policy {
   }
 }
 
+fn greatest(held: [Terms], figure: fn(Terms) -> Int) -> Int {
+  held.map(terms => figure(terms)).max() else panic("there are always some terms")
+}
+
+// Terms that the owner has replaced, and the day on which they did.
+pub data FormerTerms { terms: Terms, until: Int }
+
 data Due { reference: Text, on: Int, cents: Int = rent, disputed: Int = 0 }
 data Paid { reference: Text, cents: Int }
 data Money { dues: List<Due> = [], payments: List<Paid> = [] }
@@ -93,10 +100,11 @@ pub fn Book.play(
   reference: Str,
   terms: Terms,
   today: Int,
+  former: [FormerTerms] = [],
 ) -> (Entry, Bool)? {
   was_paid_up = @overdue(today) == 0
   @past.push(Past { until: today, money: @money })
-  (entry, is_accepted) = try @apply(event, reference, terms, today)
+  (entry, is_accepted) = try @apply(event, reference, terms, today, former)
   if is_accepted and event is not :bill(_) and (was_paid_up or @overdue(today) == 0) {
     @notices.clear()
     @spent_before = today
@@ -105,7 +113,14 @@ pub fn Book.play(
   (entry, is_accepted)
 }
 
-fn Book.apply(edit self, event: Event, reference: Str, terms: Terms, today: Int) -> (Entry, Bool)? {
+fn Book.apply(
+  edit self,
+  event: Event,
+  reference: Str,
+  terms: Terms,
+  today: Int,
+  former: [FormerTerms],
+) -> (Entry, Bool)? {
   match event {
     :bill(ago) => {
       due = Due { reference, on: today - ago }
@@ -134,11 +149,14 @@ fn Book.apply(edit self, event: Event, reference: Str, terms: Terms, today: Int)
     }
     :deliver(ago) => {
       (step, delivered) = (try Step.all.get(@notices.size), today - ago)
-      due_before = delivered - terms.days_overdue[Int(step)] + 1
       since = @past.filter(past => past.until > delivered).map(past => past.money) + [@money]
+
+      // The notice has to satisfy all the terms that there have been since the day it came.
+      held = former.filter(it => it.until >= delivered).map(it => it.terms) + [terms]
+      due_before = delivered - greatest(held, it => it.days_overdue[Int(step)]) + 1
       counts = delivered >= @spent_before
-        and since.all(money => money.unpaid(due_before) >= terms.min_overdue)
-      begins = delivered + terms.waiting_days[Int(step)] + 1
+        and since.all(money => money.unpaid(due_before) >= greatest(held, it => it.min_overdue))
+      begins = delivered + greatest(held, it => it.waiting_days[Int(step)]) + 1
       if counts { @notices.push(Served { delivered, begins }) }
       (notice(step, delivered), counts)
     }
