@@ -37,7 +37,9 @@ SPEC.md is a brief, so these were decided here. Most take the reading that is sa
   a charge found the rental paid up. It's also refused unless the debt that it was about has been at
   least the owner's minimum ever since the day of delivery ended. So debt that a bounce or a ruling
   brings back is ground only for notices delivered from that day on.
-- A change of policy doesn't move the date of a notice that is already recorded.
+- A change of policy doesn't move the date of a notice that is already recorded. One that is recorded
+  later goes by the longest days and the highest minimum of all the policies since the start of its
+  day of delivery. A policy that was replaced before the facility's first entry doesn't count.
 - Entries are never edited. Undo a mistaken charge by a dispute and a ruling, a mistaken payment by
   a bounce, and a mistaken notice by a withdrawal. An entry is at most 1,000,000,000 cents.
 - A reference has 1 to 100 bytes, and no control character. Neither it nor a part between its slashes

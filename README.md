@@ -14,8 +14,9 @@ ends its steps at once.
 | `lockout` | They no longer open what leads only to this unit | 10 days overdue | 5 |
 | `overlock` | The unit goes on the walking list for a padlock | 20 days overdue | 10 |
 
-The defaults aren't taken from any law, so set the policy before you record a notice. NOTES.md has
-the finer rules and the open questions.
+The defaults aren't taken from any law, so set the policy before you record any entry. After that, a
+harsher policy applies only to notices that are delivered from the next day on. NOTES.md has the
+finer rules and the open questions.
 
 ## Running it
 
@@ -123,6 +124,8 @@ sending another under that reference gets 409.
   for removal if it has one. A report is stored unless it's stale or from the future.
 - Recording an entry stores the account that posting gave and one row of the journal, and nothing
   else. If the rental already has that reference, nothing changes.
+- However late a notice is recorded, its wait is at least that of each policy that was kept with a
+  last day on or after its delivery.
 - A tenant can be moved into a unit just when it's free and not reported as overlocked.
 - What a tenant or a keypad gets by asking for a tenant, a rental or a list of codes doesn't depend
   on any other tenant's rows, refusals included. Another's journal is refused like one that doesn't
@@ -131,6 +134,7 @@ sending another under that reference gets 409.
 **Proved of every route,** including any added later:
 - Only the owner changes the site and its rules. Only staff change tenants, rentals, journals and
   lock reports, or another's codes. The role is the one that signing in gave.
+- Once there is an entry, a policy that's replaced is kept, unchanged.
 - The journal only grows, and an account begins empty and changes only with an entry in its journal.
 - A rental keeps its tenant and its unit, which exists, and once ended it stays so.
 - A code changes only by being revoked, and each tenant has one of their own that isn't.
@@ -145,6 +149,8 @@ own. So are the rules for every route, but for a rental's unit existing.
 - Working out the facility's date and time, that each route uses those, and hashing a code.
 - That the owner's settings and a new rental are stored as sent, the figures in a rental's reply,
   the lists of codes and of notices due, and that no unit is on the walking list twice.
+- That a replaced policy gets the right last day, and that its minimum and its days overdue still
+  apply to a notice from then.
 - That a tenant learns nothing of another by a write, or by where a journal's pages end.
 - That an entry is kept, and counts once, across crashes and races.
 

@@ -204,6 +204,9 @@ pub fn Account.post(edit self, reference: Reference, entry: Entry, policy: Polic
     }
   }
 
+  // So a notice that is accepted is kept.
+  claim if succeeds and entry is :notice(_) { @is_in_arrears(today) }
+
   // Each day on which notices are spent is remembered.
   claim if succeeds {
     is_settled = not (old self).is_in_arrears(today) or not @is_in_arrears(today)

@@ -70,15 +70,17 @@ fn record(edit state: State, rental: Text, posting: Posting, today: Date) -> Boo
     succeeds == is_recorded
       and succeeds
         == (was.rentals.row(rental) is some(row)
-          and row.account.accepts(posting.entry, was.policy, today)
+          and row.account.accepts(posting.entry, policy_for(was, posting.entry), today)
           and not (row.is_ended and posting.entry is :notice(_)))
   }
 
   // The rental gets the account that posting gave, and its journal the entry. Nothing else changes.
   claim if is_recorded {
     was.rentals.row(rental) is some(row)
-      and state.rentals.row(rental)
-        == some(Rental { ..row, account: posted(row.account, posting, was.policy, today) })
+      and state.rentals.row(rental) == some(Rental {
+        ..row,
+        account: posted(row.account, posting, policy_for(was, posting.entry), today),
+      })
   }
 
   claim if is_recorded {
@@ -88,6 +90,19 @@ fn record(edit state: State, rental: Text, posting: Posting, today: Date) -> Boo
       and state.journal.differs_only_at(was.journal, next)
       and state.rentals.differs_only_at(was.rentals, rental)
       and identical(state, State { ..was, rentals: state.rentals, journal: state.journal })
+  }
+
+  // No change of policy since its delivery cuts a notice's wait short.
+  claim if is_recorded and posting.entry is :notice(notice) {
+    state.rentals.row(rental) is some(row)
+      and row.account.notices.last() is some(served)
+      and served.step == notice.step
+      and served.delivered_on == notice.delivered_on
+      and every number: Int {
+        if was.past_policies.row(number) is some(past) and notice.delivered_on <= past.last_day {
+          served.waiting_days >= past.policy.rule_for(notice.step).waiting_days
+        }
+      }
   }
 
   var row = error.found(state.rentals.get(rental))
@@ -100,13 +115,18 @@ fn record(edit state: State, rental: Text, posting: Posting, today: Date) -> Boo
     fail error.conflict("That rental has ended.", code: "rental_ended")
   }
 
-  row.account.post(posting.reference, posting.entry, state.policy, today) catch refusal {
+  policy = policy_for(state, posting.entry)
+  row.account.post(posting.reference, posting.entry, policy, today) catch refusal {
     fail as_conflict(refusal)
   }
 
   state.rentals.put(rental, row)
   state.journal.insert((rental, state.journal.count_under(rental)), posting)
   true
+}
+
+fn policy_for(state: State, entry: Entry) -> Policy {
+  if entry is :notice(notice) { state.policy_since(notice.delivered_on) } else { state.policy }
 }
 
 // Only the claims call this, since they can't call a method that edits.

@@ -1,5 +1,31 @@
-// What the stored rows say about a unit, a tenant or a code.
+// What the stored rows say about a notice, a unit, a tenant or a code.
 part of state
+
+// The policy is as mild as the present one, and as each that has been in force since `day` began.
+pub spec fn State.is_fair_since(self, day: Date, policy: Policy) -> Bool {
+  policy.is_as_mild_as(@policy) and every number: Int {
+    if @past_policies.row(number) is some(past) and day <= past.last_day {
+      policy.is_as_mild_as(past.policy)
+    }
+  }
+}
+
+// What a notice that was delivered on `day` goes by, however late it's recorded.
+pub fn State.policy_since(self, day: Date) -> Policy {
+  claim @is_fair_since(day, result)
+
+  // It's no milder than it has to be.
+  claim every other: Policy {
+    if @is_fair_since(day, other) { other.is_as_mild_as(result) }
+  }
+
+  var mildest = @policy
+  for past in @past_policies.all().values() {
+    if day <= past.last_day { mildest = mildest.softened_by(past.policy) }
+  }
+
+  mildest
+}
 
 // Returns the rental that occupies this unit now.
 pub fn State.rental_of(self, unit: Str) -> Rental? {

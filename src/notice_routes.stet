@@ -24,17 +24,18 @@ data NoticesDue is Json { notices: List<NoticeDue> }
 fn list_notices_due(_: Staff<Text>, request: Request) -> NoticesDue {
   today = site_clock.today()
   database.read(request, state => {
+    policy = state.policy_since(today)
     var notices = List<NoticeDue>()
     for row in state.rentals.all_by(it => it.occupied_unit) {
       rental = row.value()
-      step = rental.account.notice_due(state.policy, today) else continue
+      step = rental.account.notice_due(policy, today) else continue
       notices.push(NoticeDue {
         rental: row.key(),
         tenant: rental.tenant,
         unit: rental.unit,
         step,
         overdue_cents: rental.account.overdue(today),
-        waiting_days: state.policy.rule_for(step).waiting_days,
+        waiting_days: policy.rule_for(step).waiting_days,
       })
     }
 

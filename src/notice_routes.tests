@@ -40,6 +40,17 @@ test "a change of policy doesn't cut short a wait that has begun" with scenarios
   })
 }
 
+// Returns each notice's unit, step and waiting days, as in "u2 curfew 3, u3 lockout 5".
+fn notices_due() -> Text {
+  reply = staff().get("/notices-due")
+  lines = List.filled_by(reply.int_at("notices.size"), i => {
+    at = "notices.{i}"
+    "{reply.text_at("{at}.unit")} {reply.text_at("{at}.step")} {reply.int_at("{at}.waiting_days")}"
+  })
+
+  lines.join(", ")
+}
+
 // The same rule for each step.
 fn set_policy(days_overdue: DaysOverdue, waiting_days: WaitingDays) {
   rule = StepRule { days_overdue, waiting_days }
@@ -66,6 +77,38 @@ test "a change of policy doesn't cut short the wait of a notice that is recorded
     expect staff().get(rental.path).text_at("notices.2.last_waiting_day") == "2027-03-31"
     move_clock(24h * 26)
     expect opened_by(ann.pin) == "" and walking_list() == "add u2"
+  })
+}
+
+test "a harsher policy is for notices from the facility's next day, as the list of them says"
+    with scenarios {
+  with_server(() => {
+    build_site()
+    ann = new_tenant("ann")
+    (older, newer) = (ann.rent("u2"), ann.rent("u3"))
+    older.record("rent", charge(10_000, due: -30))
+    newer.record("rent", charge(10_000, due: 0))
+    move_clock(18h)  // It's 21:00 in Chicago, and already tomorrow in UTC.
+    set_policy(days_overdue: 1, waiting_days: 0)
+    expect notices_due() == "u2 curfew 3"
+    expect older.send("curfew", notice(:curfew, delivered: 1)).text_at("notices.0.last_waiting_day")
+      == "2027-03-04"
+
+    move_clock(4h)
+    expect notices_due() == "u2 lockout 0, u3 curfew 0"
+    expect conflict(newer.send("curfew", notice(:curfew, delivered: 1))) == "not_overdue_enough"
+    newer.record("curfew", notice(:curfew, delivered: 2))
+  })
+}
+
+test "an old account is brought in under the policy that was set before any entry" with scenarios {
+  with_server(() => {
+    build_site()
+    rental = new_tenant("ann").rent("u2")
+    set_policy(days_overdue: 1, waiting_days: 1)
+    rental.record("rent", charge(10_000, due: -2))
+    for step in Step.all { rental.record(step.name, notice(step, delivered: -1)) }
+    expect walking_list() == "add u2"
   })
 }
 

@@ -1,5 +1,6 @@
 // The owner's rules.
 import json { Json }
+import time { Date }
 import ./entries { Cents }
 
 // The steps by which access narrows, in order. Each needs a notice of its own.
@@ -35,5 +36,37 @@ pub fn Policy.rule_for(self, step: Step) -> StepRule {
     :curfew => @curfew
     :lockout => @lockout
     :overlock => @overlock
+  }
+}
+
+// A policy that the owner replaced, at some time on `last_day`.
+pub data PastPolicy { policy: Policy, last_day: Date }
+
+// No notice counts sooner, for less, or with a shorter wait than under `other`.
+pub spec fn Policy.is_as_mild_as(self, other: Policy) -> Bool {
+  @min_overdue_cents >= other.min_overdue_cents
+    and @curfew.is_as_mild_as(other.curfew)
+    and @lockout.is_as_mild_as(other.lockout)
+    and @overlock.is_as_mild_as(other.overlock)
+}
+
+spec fn StepRule.is_as_mild_as(self, other: StepRule) -> Bool {
+  @days_overdue >= other.days_overdue and @waiting_days >= other.waiting_days
+}
+
+// Takes each figure from whichever policy is easier on the tenant.
+pub fn Policy.softened_by(self, other: Policy) -> Policy {
+  Policy {
+    min_overdue_cents: max(@min_overdue_cents, other.min_overdue_cents),
+    curfew: @curfew.softened_by(other.curfew),
+    lockout: @lockout.softened_by(other.lockout),
+    overlock: @overlock.softened_by(other.overlock),
+  }
+}
+
+fn StepRule.softened_by(self, other: StepRule) -> StepRule {
+  StepRule {
+    days_overdue: max(@days_overdue, other.days_overdue),
+    waiting_days: max(@waiting_days, other.waiting_days),
   }
 }

@@ -6,8 +6,9 @@ import server/verbs { Verbs }
 import ./access { Owner }
 import ./hours { Hours }
 import ./paging { Page, PageWanted }
-import ./policy { Policy }
+import ./policy { PastPolicy, Policy }
 import ./site { Label, Point, PointKind, Route, Unit }
+import ./site_clock
 import ./state { database }
 
 pub fn add_routes(edit router: http.Router<Text>) {
@@ -79,6 +80,13 @@ fn list_units(_: Staff<Text>, request: Request, wanted: PageWanted) -> Page<Unit
 fn put_policy(owner: Owner, request: Request, policy: Policy) -> Response {
   database.write(request, owner.caller, (state, tx) => {
     access.check_owner(tx)
+
+    // Notices may have gone out under the old policy, unless there has never been an entry.
+    if policy != state.policy and state.journal.size() > 0 {
+      past = PastPolicy { policy: state.policy, last_day: site_clock.at(tx.now).date }
+      state.past_policies.insert(state.past_policies.size(), past)
+    }
+
     state.policy = policy
     http.json_of(200, policy)
   })

@@ -12,7 +12,7 @@ import ./codes { Code, hash_pin }
 import ./entries { Posting }
 import ./hours { default_hours, Hours, Period }
 import ./locks { Action, LockReport }
-import ./policy { default_policy, Policy, Step }
+import ./policy { default_policy, PastPolicy, Policy, Step }
 import ./reach { Holding }
 import ./site { Point, Unit }
 import ./tenancy { Rental, Tenant }
@@ -65,6 +65,7 @@ pub CodeIndexes is store.Indexes<(Text, Text), Code> {
 
 pub type State {
   pub policy: Policy = default_policy,
+  pub past_policies: store.Table<Int, PastPolicy> = store.Table(),  // numbered from 0
   pub hours: Hours = default_hours,
   pub points: store.Table<Text, Point> = store.Table(),
   pub units: store.Table<Text, Unit, store.InMemory, UnitIndexes> = store.Table(),
@@ -87,9 +88,21 @@ pub State is saved_state.Stored {
   }
 
   fn rules(before: State, after: State, edit tx: Tx) {
-    State { policy, hours, points, units, tenants, rentals, journal, codes, lock_reports } = after
+    State {
+      policy,
+      past_policies,
+      hours,
+      points,
+      units,
+      tenants,
+      rentals,
+      journal,
+      codes,
+      lock_reports,
+    } = after
 
     is_site_unchanged = policy == before.policy
+      and past_policies.all_changes(before.past_policies, (_, _, _) => false)
       and hours == before.hours
       and points.all_changes(before.points, (_, _, _) => false)
       and units.all_changes(before.units, (_, _, _) => false)
@@ -98,6 +111,13 @@ pub State is saved_state.Stored {
       tx.role == Role.owner.rank or is_site_unchanged,
     )
     proved require kept_site
+
+    are_policies_kept = past_policies.all_old_rows(before.past_policies, _ => false)
+      and (policy == before.policy
+        or before.journal.size() == 0
+        or past_policies.get(before.past_policies.size())?.policy == before.policy)
+    kept_policies = tx.keeps_rule("a policy that has been in use is kept", are_policies_kept)
+    proved require kept_policies
 
     are_records_unchanged = tenants.all_changes(before.tenants, (_, _, _) => false)
       and rentals.all_changes(before.rentals, (_, _, _) => false)

@@ -16,6 +16,7 @@ fn with_ann() -> State {
   state.rentals.put("r0", Rental { tenant: "ann", unit: "u3", is_ended: true, account: Account() })
   state.rentals.put("r1", Rental { tenant: "ann", unit: "u2", account: Account() })
   state.journal.put(("r1", 0), posting)
+  state.past_policies.put(0, PastPolicy { policy: default_policy, last_day: day(0) })
   state
 }
 
@@ -47,6 +48,10 @@ fn replace_code(edit state: State) {
   state.codes.put(("ann", "c2"), Code { pin_hash: "p2", loan: none })
 }
 
+fn keep_policy(edit state: State) {
+  state.past_policies.put(1, PastPolicy { policy: state.policy, last_day: day(1) })
+}
+
 test "only the owner changes the site" {
   role = each(Role.all)
   is_owner = role is :owner
@@ -57,9 +62,23 @@ test "only the owner changes the site" {
     walk_order: 0,
   })) == is_owner
 
-  expect is_allowed("x", role, state => { state.policy.min_overdue_cents = 1 }) == is_owner
+  expect is_allowed("x", role, state => keep_policy(edit state)) == is_owner
+  expect is_allowed("x", role, state => {
+    keep_policy(edit state)
+    state.policy.min_overdue_cents = 1
+  }) == is_owner
+
   expect is_allowed("x", role, state => { state.hours.extended = default_hours.opening })
     == is_owner
+}
+
+test "a policy that has been in use is kept" {
+  expect not is_allowed("olga", :owner, state => { state.policy.min_overdue_cents = 1 })
+  expect not is_allowed("olga", :owner, state => state.past_policies.remove(0))
+  expect not is_allowed("olga", :owner, state => {
+    state.policy.min_overdue_cents = 1
+    keep_policy(edit state)
+  })
 }
 
 test "only staff change the records" {
