@@ -126,3 +126,13 @@ test "a tenant who has made too many codes can still get one from staff" {
   expect issue(edit state, edit as_tenant, "ann", loan: none) fails error.Error { status: 409, .. }
   expect issue(edit state, edit as_staff, "ann", loan: none).pin.size == 8
 }
+
+// The claims ask only that a code be new, which a counter would meet.
+test "each of a code's eight digits takes every value" {
+  var state = State {}, tx = saved_state.fake_tx("sam", Moment.epoch(), Role.staff.rank)
+  pins = List.filled_by(400, _ => issue(edit state, edit tx, "ann", loan: none).pin)
+  expect pins.all(pin => pin.size == 8) and not pins.is_sorted()
+  for at in 0..8 {
+    expect Set.of(pins.map(pin => pin[at])) == Set.of("0123456789".bytes)
+  }
+}
