@@ -102,6 +102,8 @@ test "a report that arrives late doesn't replace a newer one" with scenarios {
       == "stale_report"
     expect staff().put(path, `{"is_fitted":false,"seen_at":"2030-01-01T00:00:00Z"}`).status() == 400
     expect walking_list() == "remove u2"
+    expect staff().get(path).json_at("last_report")
+      == `{"is_fitted":true,"seen_at":"2027-03-01T08:00:00.000Z","by":"sam"}`
   })
 }
 

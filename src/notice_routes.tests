@@ -22,6 +22,25 @@ test "a notice is due once the debt is old enough, until it's delivered" with sc
   })
 }
 
+test "a notice that is due says who owes what, and the rental then shows its dates" with scenarios {
+  with_server(() => {
+    build_site()
+    ann = new_tenant("ann")
+    rental = ann.rent("u2")
+    rental.record("february", charge(10_000, due: -27))
+    rental.record("march", charge(7_000, due: 1))
+    due = staff().get("/notices-due")
+    expect due.text_at("notices.0.tenant") == ann.id and due.text_at("notices.0.unit") == "u2"
+    expect due.int_at("notices.0.overdue_cents") == 10_000
+
+    rental.record("notice-1", notice(:curfew, delivered: -1))
+    seen = ann.client.get(rental.path)
+    expect seen.text_at("tenant") == ann.id
+    expect seen.json_at("notices")
+      == `[{"step":"curfew","delivered_on":"2027-02-27","last_waiting_day":"2027-03-02"}]`
+  })
+}
+
 test "a change of policy doesn't cut short a wait that has begun" with scenarios {
   with_server(() => {
     build_site()
