@@ -1,7 +1,7 @@
 # Notes
 
 ## Open questions
-SPEC.md is a brief, so these were decided here. Most take the reading that is safer for the tenant.
+SPEC.md is a brief, so these were decided here.
 
 1. **Does a bounced payment bring back the notices that it paid off?** Here it doesn't. The debt
    returns with its first due date, but access narrows again only after new notices and new waiting
@@ -13,8 +13,28 @@ SPEC.md is a brief, so these were decided here. Most take the reading that is sa
 5. **Who works out the rent?** Staff or a billing system post each charge. The service adds no rent
    or fee by itself, sends no notice and moves no money.
 6. **Can a charge that is posted late be the ground for a notice from before it was posted?** Here it
-   can, so that old accounts can be brought in with their notices. This is the one reading that isn't
-   the safer for the tenant: by backdating a charge and its notices, staff can narrow access at once.
+   can, so that old accounts can be brought in with their notices. But by backdating a charge and its
+   notices, staff can narrow access at once. The alternative is to let only the owner do that. To
+   bring an account in, post all of its charges before its payments, or it's found paid up today and
+   its old notices are refused for good.
+7. **Should notices end once the debt that they were about is paid?** Here they last while anything is
+   overdue. A tenant who pays the noticed rent a day after the next falls due stays locked out and
+   overlocked for rent that has had no notice. Yet a dispute of one cent of the paid rent then lifts
+   every step. The alternative is for that payment to lift them.
+8. **Should notices end when the charge that made them count is waived?** Here they stay if anything
+   that was due before their delivery is still owed, even one cent, or rent that was a day late. So
+   after undoing a mistaken charge, staff have to withdraw its notices too. The alternative is to
+   judge each notice again without that charge.
+9. **Is a bounced check that clears the second time a new payment?** Here it needs a new reference.
+   Under its old one it looks like a repeat, so it gets 200 and the tenant still owes. The alternative
+   is 409 for a repeat of a payment that has bounced.
+10. **Are there accounts from before they kept `adjustments`?** Their bounces and rulings don't stop a
+    notice from an earlier day being recorded. If there are, the dates could be rebuilt from the
+    journal. Policies that were replaced before `past_policies` was kept are gone.
+11. **Should guessing at codes be slowed or reported?** Here it's neither. Whoever steals a keypad's
+    token can try every code in about two hours, and whoever has the data folder or a backup sooner.
+12. **Can the machine's clock be trusted?** Here it is. If it runs ahead, steps begin early. If it goes
+    back over a midnight, a notice that was just paid off can be recorded again after a bounce.
 
 ## Rules that must always hold
 1. My access narrows only after I was given the notice for that step and its waiting days are over.
@@ -37,6 +57,8 @@ SPEC.md is a brief, so these were decided here. Most take the reading that is sa
   a charge found the rental paid up. It's also refused unless the debt that it was about has been at
   least the owner's minimum ever since the day of delivery ended. So debt that a bounce or a ruling
   brings back is ground only for notices delivered from that day on.
+- Notices are recorded in the order of their steps, but may have been delivered in any order. One
+  that was withdrawn can be recorded again with its first date.
 - A change of policy doesn't move the date of a notice that is already recorded. One that is recorded
   later goes by the longest days and the highest minimum of all the policies since the start of its
   day of delivery. A policy that was replaced before the facility's first entry doesn't count.
@@ -55,7 +77,8 @@ SPEC.md is a brief, so these were decided here. Most take the reading that is sa
   holidays.
 - Keypads are asked only about the way in. Exits must open without the service.
 - A code is eight random digits, shown once and never reused. Wrong guesses never lock a keypad,
-  since that would keep paid-up tenants out. Replacing a tenant's code leaves their helpers' alone.
+  since that would keep paid-up tenants out. Replacing a tenant's code leaves their helpers' alone,
+  and replacing their token leaves every code, so after a theft those have to be revoked too.
 - A tenant may have 50 helpers' codes, counting expired ones until they're taken back, each for up to
   100 rentals. After 1,000 codes in all, only staff can make them another.
 - Points and units are named by up to 40 lower-case letters, digits and dashes. They can be changed

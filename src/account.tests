@@ -213,3 +213,14 @@ test "a notice may be recorded late if enough was owed all along" {
 
   expect account.record("a", notice(:curfew, delivered: 6), on: 20) succeeds
 }
+
+test "an old account's notices can be brought in only if its charges come before its payments" {
+  var in_date_order = with_rent_due()
+  in_date_order.record("check-1", payment(10_000), on: 90)
+  in_date_order.record("april", charge(10_000, due: 32), on: 90)
+  expect in_date_order.record("a", notice(:curfew, delivered: 40), on: 90) fails :spent_notice
+
+  var charges_first = with_two_rents_due()
+  charges_first.record("check-1", payment(10_000), on: 90)
+  expect charges_first.record("a", notice(:curfew, delivered: 40), on: 90) succeeds
+}
