@@ -124,8 +124,8 @@ sending another under that reference gets 409.
   for removal if it has one. A report is stored unless it's stale or from the future.
 - Recording an entry stores the account that posting gave and one row of the journal, and nothing
   else. If the rental already has that reference, nothing changes.
-- However late a notice is recorded, its wait is at least that of each policy that was kept with a
-  last day on or after its delivery.
+- However late a notice is recorded, it waits at least as long as the present policy asks, and each
+  one that is kept from its day of delivery or later.
 - A tenant can be moved into a unit just when it's free and not reported as overlocked.
 - What a tenant or a keypad gets by asking for a tenant, a rental or a list of codes doesn't depend
   on any other tenant's rows, refusals included. Another's journal is refused like one that doesn't

@@ -98,6 +98,7 @@ fn record(edit state: State, rental: Text, posting: Posting, today: Date) -> Boo
       and row.account.notices.last() is some(served)
       and served.step == notice.step
       and served.delivered_on == notice.delivered_on
+      and served.waiting_days >= was.policy.rule_for(notice.step).waiting_days
       and every number: Int {
         if was.past_policies.row(number) is some(past) and notice.delivered_on <= past.last_day {
           served.waiting_days >= past.policy.rule_for(notice.step).waiting_days
