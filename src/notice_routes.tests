@@ -3,7 +3,7 @@ import server/scenarios { kill, move_clock, start }
 import ./policy { DaysOverdue, default_policy, Policy, Step, StepRule, WaitingDays }
 import ./samples { bounce, charge, notice, payment }
 import ./scene {
-  build_site, conflict, new_tenant, opened_by, owner, staff, walking_list, with_server,
+  build_site, conflict, new_tenant, notices_due, opened_by, owner, staff, walking_list, with_server,
 }
 
 test "a notice is due once the debt is old enough, until it's delivered" with scenarios {
@@ -57,17 +57,6 @@ test "a change of policy doesn't cut short a wait that has begun" with scenarios
     move_clock(24h)
     expect staff().get(rental.path).json_at("steps") == `["curfew"]`
   })
-}
-
-// Returns each notice's unit, step and waiting days, as in "u2 curfew 3, u3 lockout 5".
-fn notices_due() -> Text {
-  reply = staff().get("/notices-due")
-  lines = List.filled_by(reply.int_at("notices.size"), i => {
-    at = "notices.{i}"
-    "{reply.text_at("{at}.unit")} {reply.text_at("{at}.step")} {reply.int_at("{at}.waiting_days")}"
-  })
-
-  lines.join(", ")
 }
 
 // The same rule for each step.

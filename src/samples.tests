@@ -10,6 +10,10 @@ pub fn day(number: Int) -> Date {
   Date.of(2027, 3, 1)?.plus_days(number - 1) else panic("a test's day is out of range")
 }
 
+// The owner's cases begin on 1 January. March is as long, so it stands in, and April for February.
+pub fn jan(date: Int) -> Int { date }
+pub fn feb(date: Int) -> Int { 31 + date }
+
 pub fn charge(cents: Cents, due: Int) -> Entry { :charge(Charge { cents, due_on: day(due) }) }
 pub fn payment(cents: Cents) -> Entry { :payment(Payment { cents }) }
 pub fn bounce(reference: Str) -> Entry { :bounce(Bounce { payment: reference }) }

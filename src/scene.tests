@@ -2,7 +2,7 @@
 // in Chicago.
 import json
 import time { Date }
-import server/scenarios { Reply, TestClient, as_user }
+import server/scenarios { Reply, TestClient, as_user, move_clock }
 import ./entries { Entry }
 import ./main
 
@@ -14,6 +14,12 @@ pub fn with_server(scene: fn()) {
   ]
 
   scenarios.run(main.main, settings: settings, scene)
+}
+
+// Moves the clock on to about noon on the day with this number, unless it's past that already.
+pub fn go_to(day: Int) {
+  noon = (time.parse("2027-03-01T18:00:00Z") else panic("that is a time")) + 24h * (day - 1)
+  if Clock.now() < noon { move_clock(noon - Clock.now()) }
 }
 
 pub fn with_token(name: Str, token: Str) -> TestClient {
@@ -101,4 +107,15 @@ pub fn walking_list() -> Text {
       "{reply.text_at("stops.{i}.action")} {reply.text_at("stops.{i}.unit")}"
     })
     .join(", ")
+}
+
+// Returns each notice's unit, step and waiting days, as in "u2 curfew 3, u3 lockout 5".
+pub fn notices_due() -> Text {
+  reply = staff().get("/notices-due")
+  lines = List.filled_by(reply.int_at("notices.size"), i => {
+    at = "notices.{i}"
+    "{reply.text_at("{at}.unit")} {reply.text_at("{at}.step")} {reply.int_at("{at}.waiting_days")}"
+  })
+
+  lines.join(", ")
 }

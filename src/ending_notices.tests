@@ -1,0 +1,101 @@
+// The owner's cases of when a payment or a dispute ends a notice, under the default policy.
+import json
+import server/scenarios { kill, start }
+import ./policy { default_policy, Policy, Step }
+import ./samples { bounce, charge, feb, jan, notice, payment }
+import ./scene {
+  build_site, conflict, go_to, new_tenant, notices_due, opened_by, owner, staff, TestRental,
+  TestTenant, walking_list, with_server,
+}
+
+fn with_two_rents(tenant: TestTenant) -> TestRental {
+  rental = tenant.rent("u2")
+  rental.record("january", charge(10_000, due: jan(1)))
+  rental.record("february", charge(10_000, due: feb(1)))
+  rental
+}
+
+fn deliver(rental: TestRental, step: Step, on: Int) {
+  go_to(on)
+  rental.record(step.name, notice(step, delivered: on))
+}
+
+// The overlock's last waiting day is 7 February.
+fn with_usual_notices() -> TestRental {
+  build_site()
+  rental = with_two_rents(new_tenant("ann"))
+  deliver(rental, :curfew, on: jan(6))
+  deliver(rental, :lockout, on: jan(11))
+  deliver(rental, :overlock, on: jan(28))
+  rental
+}
+
+// Returns how many notices the rental has, how many steps are in force and what is overdue.
+fn standing(rental: TestRental) -> (Int, Int, Int) {
+  seen = staff().get(rental.path)
+  (seen.int_at("notices.size"), seen.int_at("steps.size"), seen.int_at("overdue_cents"))
+}
+
+test "paying the noticed rent ends the notices whose steps haven't begun" with scenarios {
+  with_server(() => {
+    build_site()
+    ann = new_tenant("ann")
+    rental = with_two_rents(ann)
+    for step in Step.all { deliver(rental, step, on: jan(28)) }
+    go_to(feb(2))
+    rental.record("check-1", payment(10_000))
+    expect standing(rental) == (1, 1, 10_000)
+
+    go_to(feb(8))
+    expect opened_by(ann.pin) == "front main f2" and walking_list() == "" and notices_due() == ""
+    go_to(feb(11))
+    expect notices_due() == "u2 lockout 5"
+  })
+}
+
+test "on its last waiting day, a payment that leaves under the minimum ends a notice"
+    with scenarios {
+  (cents, steps, walk) = each((9_001, 2, ""), (9_000, 3, "add u2"))
+  with_server(() => {
+    rental = with_usual_notices()
+    go_to(feb(7))
+    rental.record("check-1", payment(cents))
+    go_to(feb(8))
+    expect standing(rental) == (steps, steps, 20_000 - cents) and walking_list() == walk
+  })
+}
+
+test "a bounce doesn't bring back a notice that was paid in time" with scenarios {
+  with_server(() => {
+    rental = with_usual_notices()
+    go_to(feb(3))
+    rental.record("check-1", payment(10_000))
+    go_to(feb(5))
+    rental.record("return-1", bounce("check-1"))
+    expect standing(rental) == (2, 2, 20_000)
+    expect conflict(rental.send("again", notice(:overlock, delivered: jan(28)))) == "spent_notice"
+
+    rental.record("anew", notice(:overlock, delivered: feb(5)))
+    go_to(feb(15))
+    expect walking_list() == ""
+    go_to(feb(16))
+    expect walking_list() == "add u2"
+  })
+}
+
+test "a notice keeps the minimum that it was recorded with" with scenarios {
+  with_server(() => {
+    rental = with_usual_notices()
+    go_to(feb(1))
+    raised = Policy { ..default_policy, min_overdue_cents: 5_000 }
+    expect owner().put("/policy", json.encode(raised)).status() == 200
+    kill()
+    start([])
+
+    go_to(feb(3))
+    rental.record("check-1", payment(6_000))
+    expect standing(rental) == (3, 2, 14_000)
+    rental.record("check-2", payment(3_001))
+    expect standing(rental) == (2, 2, 10_999)
+  })
+}
