@@ -1,4 +1,4 @@
-// Proves that no run of later entries brings a notice back. Nothing calls this code.
+// Proves what becomes of a notice over any run of later entries. Nothing calls this code.
 part of account
 
 // An entry that staff send, which may be refused. The policy may change between any two.
@@ -56,4 +56,24 @@ pub fn spent_notice_stays_spent(edit account: Account, first: Attempt, later: [A
   }
 
   account.notices.all(notice => kept.has(notice) or notice.delivered_on >= first.today)
+}
+
+// Whatever has happened since a notice was recorded, a tenant is rid of it who pays by its last
+// waiting day what is owed of the charges from before its delivery. Newer debt makes no difference.
+pub fn notice_paid_in_time_ends(
+  edit account: Account,
+  first: Attempt,
+  between: [Attempt],
+  last: Attempt,
+) -> Bool {
+  claim result
+
+  if first.entry is not :notice(_) or not account.attempt(first) { return true }
+  served = account.notices.last() else return false
+  for attempt in between { _ = account.attempt(attempt) }
+
+  :payment(payment) = last.entry else return true
+  if last.today > served.last_waiting_day() { return true }
+  if payment.cents < account.overdue(served.delivered_on) { return true }
+  account.attempt(last) and not account.notices.has(served)
 }

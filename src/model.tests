@@ -195,6 +195,7 @@ fn Facility.compare(self) {
   for lease in @leases {
     seen = @tenants[Int(lease.person)].client.get(lease.rental.path)
     expect seen.int_at("overdue_cents") == lease.book.overdue(@today())
+    expect seen.int_at("notices.size") == lease.book.notice_count()
     expect seen.int_at("steps.size") == if lease.is_ended { 0 } else { lease.book.steps(@today()) }
     expect @tenants[1 - Int(lease.person)].client.get(lease.rental.path).status() == 404
   }

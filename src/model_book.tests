@@ -55,7 +55,7 @@ fn Money.unpaid(self, due_before: Int) -> Int {
 // The money as it stood just before an entry that was made on the day `until`.
 data Past { until: Int, money: Money }
 
-data Served { delivered: Int, begins: Int }
+data Served { delivered: Int, begins: Int, minimum: Int }
 
 pub type Book {
   money: Money = Money {},
@@ -67,6 +67,8 @@ pub type Book {
 pub fn Book.new() -> Book { Book {} }
 
 pub fn Book.overdue(self, today: Int) -> Int { @money.unpaid(today) }
+
+pub fn Book.notice_count(self) -> Int { @notices.size }
 
 // How many steps are in force.
 pub fn Book.steps(self, today: Int) -> Int {
@@ -105,12 +107,23 @@ pub fn Book.play(
   was_paid_up = @overdue(today) == 0
   @past.push(Past { until: today, money: @money })
   (entry, is_accepted) = try @apply(event, reference, terms, today, former)
+  if entry is :payment(_) | :dispute(_) {
+    waiting = @steps(today)
+    if @notices[waiting..].find_where(it => @money.unpaid(it.delivered) < it.minimum) is some(at) {
+      @spend_from(waiting + at, today)
+    }
+  }
+
   if is_accepted and event is not :bill(_) and (was_paid_up or @overdue(today) == 0) {
-    @notices.clear()
-    @spent_before = today
+    @spend_from(0, today)
   }
 
   (entry, is_accepted)
+}
+
+fn Book.spend_from(edit self, first: Int, today: Int) {
+  @notices.truncate(first)
+  @spent_before = today
 }
 
 fn Book.apply(
@@ -154,10 +167,11 @@ fn Book.apply(
       // The notice has to satisfy all the terms that there have been since the day it came.
       held = former.filter(it => it.until >= delivered).map(it => it.terms) + [terms]
       due_before = delivered - greatest(held, it => it.days_overdue[Int(step)]) + 1
-      counts = delivered >= @spent_before
-        and since.all(money => money.unpaid(due_before) >= greatest(held, it => it.min_overdue))
+      minimum = greatest(held, it => it.min_overdue)
+      counts =
+        delivered >= @spent_before and since.all(money => money.unpaid(due_before) >= minimum)
       begins = delivered + greatest(held, it => it.waiting_days[Int(step)]) + 1
-      if counts { @notices.push(Served { delivered, begins }) }
+      if counts { @notices.push(Served { delivered, begins, minimum }) }
       (notice(step, delivered), counts)
     }
     :withdraw(step) => {
@@ -180,10 +194,7 @@ fn Book.contest(edit self, which: Which, share: Share, today: Int) -> Entry? {
   @money.dues[at].disputed = cents
   fallen =
     @notices.find_where(served => due.on < served.delivered and @overdue(served.delivered) == 0)
-  if fallen is some(first) {
-    @notices.truncate(first)
-    @spent_before = today
-  }
+  if fallen is some(first) { @spend_from(first, today) }
 
   dispute(due.reference, cents)
 }
@@ -219,6 +230,7 @@ test "an account agrees with a plain model" (seed: u64) {
         expect account.post(reference, entry, terms.policy(), day(today)) fails _
       }
 
+      expect account.notices.size == book.notice_count()
       for later in today..today + 6 {
         expect account.overdue(day(later)) == book.overdue(later)
         expect Step.all.count(step => account.is_under(step, day(later))) == book.steps(later)
