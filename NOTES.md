@@ -17,10 +17,6 @@ SPEC.md is a brief, so these were decided here.
    notices, staff can narrow access at once. The alternative is to let only the owner do that. To
    bring an account in, post all of its charges before its payments, or it's found paid up today and
    its old notices are refused for good.
-7. **Should notices end once the debt that they were about is paid?** Here they last while anything is
-   overdue. A tenant who pays the noticed rent a day after the next falls due stays locked out and
-   overlocked for rent that has had no notice. Yet a dispute of one cent of the paid rent then lifts
-   every step. The alternative is for that payment to lift them.
 8. **Should notices end when the charge that made them count is waived?** Here they stay if anything
    that was due before their delivery is still owed, even one cent, or rent that was a day late. So
    after undoing a mistaken charge, staff have to withdraw its notices too. The alternative is to
@@ -44,12 +40,18 @@ SPEC.md is a brief, so these were decided here.
 5. The walking list has exactly the units whose lock differs from what it should be.
 6. No payment, bounce or charge is counted twice, and none is lost.
 7. No other tenant sees my account or my codes, and only staff record money, notices and locks.
+8. If I pay what a notice was about before its wait is over, that notice never narrows my access.
+9. Once a step has begun, no payment short of all that's overdue lifts it.
 
 ## Other rules
 - A charge is overdue from the day after it's due. Payments go to the oldest undisputed charges, so
   disputing a charge that was paid frees that money for later ones.
-- Payment in full means all that is overdue on that rental. Part of it lifts nothing, even if what is
-  left is under the owner's minimum, which only decides whether a notice counts.
+- Payment in full means all that is overdue on that rental. Part of it lifts no step that has begun,
+  even if what is left is under the owner's minimum.
+- Until a notice's step has begun, a payment or a dispute ends that notice and the later ones if it
+  leaves less than the notice's minimum unpaid and undisputed, of the charges that were due before
+  its delivery. The last waiting day is still in time, and so is a day on which the step waits for
+  an earlier one. The notice's minimum is the one that it was judged by when it was recorded.
 - Notices are spent as soon as nothing is overdue, whether by a payment or a dispute. A dispute also
   ends a notice if it leaves nothing owed of the charges that were due before it was delivered.
 - A notice may be recorded after its delivery, and its wait runs from the delivery. It's refused if

@@ -6,7 +6,7 @@ padlocks to add or remove.
 
 Access narrows in three steps. Each needs its own delivered notice, and begins at the midnight after
 that notice's waiting days, once the earlier steps have begun. Paying all that is overdue on a unit
-ends its steps at once.
+ends its steps at once. Until a notice's step has begun, paying what that notice was about ends it.
 
 | Step | What it does | Default: notice from | Default: waiting days |
 |-|-|-|-|
@@ -107,7 +107,10 @@ sending another under that reference gets 409.
   take it that the date never goes back. A bounce or a ruling that was saved before accounts kept
   `adjustments` has no date, so it counts as older than any notice.
 - An account never refuses a payment. One of all that's overdue leaves it with no notices, and a
-  smaller one lifts none. A dispute or a withdrawal ends just the notices that it should.
+  smaller one lifts no step that has begun.
+- Whoever pays by a notice's last waiting day what is owed of the charges that were due before its
+  delivery is rid of that notice, whatever else is overdue. A payment, a dispute or a withdrawal ends
+  just the notices that NOTES.md says, and no other entry ends any.
 - Each entry moves the balance and the overdue debt by exactly what it should. A charge keeps its
   due date, a dispute holds back its amount until the ruling, and a payment bounces once. Each proper
   entry is accepted, and one that's refused changes nothing.

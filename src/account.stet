@@ -16,9 +16,14 @@ data Receipt { reference: Text, cents: Cents, has_bounced: Bool = false }
 // if it took some away. `due_on` is that of the charge, if it was about one.
 data Adjustment { made_on: Date, cents: Int, due_on: Date? }
 
-// A notice keeps the waiting days that it was recorded with, so that a later change of policy can't
-// bring forward the date that the tenant was told.
-pub data ServedNotice { step: Step, delivered_on: Date, waiting_days: WaitingDays }
+// A notice keeps the figures that it was recorded with, so that a later change of policy can't
+// alter what the tenant was told.
+pub data ServedNotice {
+  step: Step,
+  delivered_on: Date,
+  waiting_days: WaitingDays,
+  minimum: Cents? = none,  // A notice that an earlier build saved has none.
+}
 
 pub fn ServedNotice.has_run_out(self, today: Date) -> Bool {
   time.days_between(@delivered_on, today) > @waiting_days
@@ -36,8 +41,8 @@ pub type Account {
   // The notices about the present arrears, in the order of their steps, with none skipped.
   pub readonly notices: List<ServedNotice> = [],
 
-  // The last day on which an entry found or left the account paid up, or a dispute ended a notice.
-  // A notice that was delivered before then is spent, however late it's recorded.
+  // The last day on which an entry found or left the account paid up, or a payment or a dispute
+  // ended a notice. One that was delivered before then is spent, however late it's recorded.
   fresh_start: Date? = none,
 
   // These begin with the first that brought debt back, so most accounts have none.
@@ -160,6 +165,13 @@ pub fn Account.post(edit self, reference: Reference, entry: Entry, policy: Polic
     succeeds and if payment.cents >= (old self).shortfall(1, today) { @notices.is_empty() }
   }
 
+  // Anything less lifts no step that has begun.
+  claim if entry is :payment(payment) and payment.cents < (old self).shortfall(1, today) {
+    every step: Step {
+      @has_earned(step, today) == (old self).has_earned(step, today)
+    }
+  }
+
   // The only way to gain a notice is for one to be delivered about a debt that warrants it.
   claim every notice in @notices {
     (old @notices).has(notice)
@@ -195,10 +207,10 @@ pub fn Account.post(edit self, reference: Reference, entry: Entry, policy: Polic
   claim if succeeds { @has_bills_after(old self, reference, entry) }
   claim if succeeds { @has_receipts_after(old self, reference, entry) }
 
-  // Notices end with the arrears, and not before: part of a payment lifts none.
+  // Notices end with the arrears, and before that only as the owner's rules say.
   claim if succeeds {
     if @is_in_arrears(today) {
-      @has_notices_after(old self, entry, policy)
+      @has_notices_after(old self, entry, policy, today)
     } else {
       @notices.is_empty()
     }
@@ -211,7 +223,7 @@ pub fn Account.post(edit self, reference: Reference, entry: Entry, policy: Polic
   claim if succeeds {
     is_settled = not (old self).is_in_arrears(today) or not @is_in_arrears(today)
     is_spent = (is_settled and entry is not :charge(_))
-      or (entry is :dispute(_) and @notices.size < old @notices.size)
+      or (entry is :payment(_) | :dispute(_) and @notices.size < old @notices.size)
     @fresh_start == if is_spent { some(today) } else { old @fresh_start }
   }
 
@@ -257,6 +269,21 @@ fn Account.note(edit self, adjustment: Adjustment) {
 fn Account.pay(edit self, reference: Str, cents: Cents, today: Date) {
   @receipts.push(Receipt { reference, cents })
   @note(Adjustment { made_on: today, cents: -cents, due_on: none })
+  if @notices.find_where(notice => @is_met(notice, today)) is some(first) {
+    @spend_from(first, today)
+  }
+}
+
+// Until its step begins, a notice is met once too little is left of what was overdue when it came.
+fn Account.is_met(self, notice: ServedNotice, today: Date) -> Bool {
+  minimum = notice.minimum else return false
+  not @is_under(notice.step, today) and @overdue(notice.delivered_on) < minimum
+}
+
+// Ends this notice and the later ones for good.
+fn Account.spend_from(edit self, first: Int, today: Date) {
+  @notices.truncate(first)
+  @fresh_start = today
 }
 
 fn Account.bounce(edit self, payment: Str, today: Date) {
@@ -282,12 +309,11 @@ fn Account.open_dispute(edit self, dispute: Dispute, today: Date) {
 
   // A notice falls if this leaves nothing of the debt that it was about, even if newer charges are
   // overdue by now.
-  fallen =
-    @notices.find_where(notice => due_on < notice.delivered_on and @is_paid_up(notice.delivered_on))
-  if fallen is some(first) {
-    @notices.truncate(first)
-    @fresh_start = today
-  }
+  fallen = @notices.find_where(notice => {
+    @is_met(notice, today) or (due_on < notice.delivered_on and @is_paid_up(notice.delivered_on))
+  })
+
+  if fallen is some(first) { @spend_from(first, today) }
 }
 
 fn Account.close_dispute(edit self, ruling: Ruling, today: Date) {
@@ -304,7 +330,12 @@ fn Account.serve(edit self, notice: Notice, policy: Policy, today: Date) {
   if @refusal_of(notice, policy, today) is some(refusal) { fail refusal }
   Notice { step, delivered_on } = notice
   waiting_days = policy.rule_for(step).waiting_days
-  @notices.push(ServedNotice { step, delivered_on, waiting_days })
+  @notices.push(ServedNotice {
+    step,
+    delivered_on,
+    waiting_days,
+    minimum: policy.min_overdue_cents,
+  })
 }
 
 fn Account.withdraw(edit self, step: Step) {

@@ -115,7 +115,7 @@ test "a step with a short wait doesn't cut an earlier step's longer one" {
   expect [14, 15, 16, 17].map(number => account.steps_on(number)) == [0, 1, 1, 3]
 }
 
-test "part of a payment lifts nothing, and the last cent lifts everything" {
+test "part of a payment lifts no step, and the last cent lifts everything" {
   var account = with_all_notices()
   account.record("april", charge(10_000, due: 40), on: 35)
   account.record("check-1", payment(9_999), on: 40)
@@ -125,6 +125,25 @@ test "part of a payment lifts nothing, and the last cent lifts everything" {
 
   // April's rent is overdue now, but has had no notice.
   expect account.overdue(day(90)) == 10_000 and account.steps_on(90) == 0
+}
+
+test "a dispute in time ends a notice if it leaves under the minimum unpaid" {
+  (cents, left) = each((1_000, 3), (1_001, 2))
+  var account = with_all_notices()
+  account.record("check-1", payment(8_000), on: 31)
+  account.record("dispute-1", dispute("march", cents), on: 31)
+  expect account.notices.size == left and account.steps_on(32) == left
+}
+
+test "a payment is in time for a step that still waits for an earlier one" {
+  policy = Policy { ..default_policy, overlock: StepRule { days_overdue: 1, waiting_days: 0 } }
+  var account = with_rent_due()
+  account.record("notice-1", notice(:curfew, delivered: 6), on: 6)
+  account.record("april", charge(10_000, due: 8), on: 8)
+  account.record("notice-2", notice(:lockout, delivered: 11), on: 11)
+  account.post("notice-3", notice(:overlock, delivered: 7), policy, day(11))
+  account.record("check-1", payment(10_000), on: 16)
+  expect account.notices.size == 2 and account.steps_on(90) == 2
 }
 
 test "after payment in full bounces, the notices begin again" {

@@ -66,6 +66,7 @@ spec fn as_served(notice: Notice, policy: Policy) -> ServedNotice {
     step: notice.step,
     delivered_on: notice.delivered_on,
     waiting_days: rule_of(policy, notice.step).waiting_days,
+    minimum: policy.min_overdue_cents,
   }
 }
 
@@ -84,25 +85,49 @@ pub spec fn Account.accepts(self, entry: Entry, policy: Policy, today: Date) -> 
   }
 }
 
+// The notice's step hasn't begun, and less than its minimum is unpaid and undisputed of the charges
+// that were due before its delivery.
+spec fn Account.is_settled_in_time(self, notice: ServedNotice, was: Account, today: Date) -> Bool {
+  notice.minimum is some(minimum)
+    and not was.has_earned(notice.step, today)
+    and @shortfall(1, notice.delivered_on) < minimum
+}
+
 // The charge was overdue when the notice was delivered, and nothing that was overdue then is owed.
 spec fn Account.is_disputed_away(self, notice: ServedNotice, due_on: Date) -> Bool {
   due_on < notice.delivered_on and not @is_in_arrears(notice.delivered_on)
 }
 
+// The payment or dispute that led from `was` to this account ends this notice.
+spec fn Account.is_ended_by(
+  self,
+  entry: Entry,
+  notice: ServedNotice,
+  was: Account,
+  today: Date,
+) -> Bool {
+  @is_settled_in_time(notice, was, today)
+    or (entry is :dispute(dispute)
+      and was.bill_at(dispute.charge) is some(at)
+      and @is_disputed_away(notice, was.bills[at].due_on))
+}
+
 // What an entry does to the notices of `was`, if it leaves the account in arrears.
-spec fn Account.has_notices_after(self, was: Account, entry: Entry, policy: Policy) -> Bool {
+spec fn Account.has_notices_after(
+  self,
+  was: Account,
+  entry: Entry,
+  policy: Policy,
+  today: Date,
+) -> Bool {
   match entry {
     :notice(notice) => @notices == was.notices + [as_served(notice, policy)]
     :withdrawal(withdrawal) =>
       @notices.is_prefix_of(was.notices) and @notices.size == Int(withdrawal.step)
-    :dispute(dispute) => {
-      at = was.bill_at(dispute.charge) else return false
-      due_on = was.bills[at].due_on
-      @notices.is_prefix_of(was.notices)
-        and (every kept in @notices { not @is_disputed_away(kept, due_on) })
-        and if was.notices.get(@notices.size) is some(lost) { @is_disputed_away(lost, due_on) }
-    }
-    :charge(_) | :payment(_) | :bounce(_) | :ruling(_) => @notices == was.notices
+    :payment(_) | :dispute(_) => @notices.is_prefix_of(was.notices)
+      and (every kept in @notices { not @is_ended_by(entry, kept, was, today) })
+      and if was.notices.get(@notices.size) is some(lost) { @is_ended_by(entry, lost, was, today) }
+    :charge(_) | :bounce(_) | :ruling(_) => @notices == was.notices
   }
 }
 
