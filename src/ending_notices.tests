@@ -2,9 +2,9 @@
 import json
 import server/scenarios { kill, start }
 import ./policy { default_policy, Policy, Step }
-import ./samples { bounce, charge, feb, jan, notice, payment }
+import ./samples { bounce, charge, dispute, feb, jan, notice, payment, ruling }
 import ./scene {
-  build_site, conflict, go_to, new_tenant, notices_due, opened_by, owner, staff, TestRental,
+  build_site, conflict, go_to, new_tenant, notices_due, opened_by, owner, report, staff, TestRental,
   TestTenant, walking_list, with_server,
 }
 
@@ -97,5 +97,55 @@ test "a notice keeps the minimum that it was recorded with" with scenarios {
     expect standing(rental) == (3, 2, 14_000)
     rental.record("check-2", payment(3_001))
     expect standing(rental) == (2, 2, 10_999)
+  })
+}
+
+test "disputing a cent of rent that was paid too late lifts no step" with scenarios {
+  with_server(() => {
+    rental = with_usual_notices()
+    go_to(feb(8))
+    rental.record("check-1", payment(10_000))
+    expect standing(rental) == (3, 3, 10_000)
+    go_to(feb(9))
+    rental.record("dispute-1", dispute("january", 1))
+    expect standing(rental) == (3, 3, 9_999)
+    rental.record("check-2", payment(9_999))
+    expect standing(rental) == (0, 0, 0)
+  })
+}
+
+test "disputing the fee that made the notices count ends every step" with scenarios {
+  with_server(() => {
+    build_site()
+    rental = new_tenant("ann").rent("u2")
+    rental.record("fee", charge(5_000, due: jan(10)))
+    rental.record("february", charge(10_000, due: feb(1)))
+    for step in Step.all { deliver(rental, step, on: feb(2)) }
+    go_to(feb(13))
+    expect standing(rental) == (3, 3, 15_000)
+    expect report("u2", is_fitted: true).status() == 200
+
+    rental.record("dispute-1", dispute("fee", 5_000))
+    expect standing(rental) == (0, 0, 10_000) and notices_due() == "u2 curfew 3"
+    expect staff().get("/walking-list").json_at("stops")
+      == `[{"unit":"u2","action":"remove","is_urgent":true}]`
+  })
+}
+
+test "a dispute that was rejected doesn't count toward the next" with scenarios {
+  (cents, steps) = each((9_000, 3), (9_001, 0))
+  with_server(() => {
+    rental = with_usual_notices()
+    go_to(feb(10))
+    rental.record("dispute-1", dispute("january", 5_000))
+    go_to(feb(11))
+    rental.record("ruling-1", ruling("january", waived: 0))
+    expect standing(rental) == (3, 3, 20_000)
+    kill()
+    start([])
+
+    go_to(feb(12))
+    rental.record("dispute-2", dispute("january", cents))
+    expect standing(rental) == (steps, steps, 20_000 - cents)
   })
 }
