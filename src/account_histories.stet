@@ -77,3 +77,25 @@ pub fn notice_paid_in_time_ends(
   if payment.cents < account.overdue(served.delivered_on) { return true }
   account.attempt(last) and not account.notices.has(served)
 }
+
+// For as long as a notice stands, it would still have counted when it was recorded if its charges
+// had already been disputed and waived as they are now.
+pub fn standing_notice_would_have_counted(
+  edit account: Account,
+  first: Attempt,
+  later: [Attempt],
+) -> Bool {
+  claim result
+
+  :notice(notice) = first.entry else return true
+  was = account
+  if not account.attempt(first) { return true }
+
+  for attempt in later {
+    _ = account.attempt(attempt)
+    if account.notices.size <= Int(notice.step) { return true }
+  }
+
+  var in_hindsight = Account { ..was, bills: copy account.bills[..was.bills.size] }
+  in_hindsight.attempt(first)
+}

@@ -55,7 +55,16 @@ fn Money.unpaid(self, due_before: Int) -> Int {
 // The money as it stood just before an entry that was made on the day `until`.
 data Past { until: Int, money: Money }
 
-data Served { delivered: Int, begins: Int, minimum: Int }
+// A charge that was late enough for a notice, and what has been contested of it since the notice
+// was recorded.
+data Basis { reference: Text, waived: Int = 0, disputed: Int = 0 }
+
+// `debt` is what made the notice count.
+data Served { delivered: Int, begins: Int, minimum: Int, debt: Int, bases: List<Basis> }
+
+fn Served.is_baseless(self) -> Bool {
+  @debt - @bases.sum(basis => basis.waived + basis.disputed) < @minimum
+}
 
 pub type Book {
   money: Money = Money {},
@@ -158,6 +167,14 @@ fn Book.apply(
       waived = due.disputed * share.halves / 2
       due.cents -= waived
       due.disputed = 0
+      for edit served in @notices {
+        edit basis = served.bases.first_where(it => it.reference == due.reference) else continue
+
+        // What was in dispute when the notice was recorded was never part of its debt.
+        if basis.disputed > 0 { basis.waived += waived }
+        basis.disputed = 0
+      }
+
       (ruling(due.reference, waived), true)
     }
     :deliver(ago) => {
@@ -168,10 +185,16 @@ fn Book.apply(
       held = former.filter(it => it.until >= delivered).map(it => it.terms) + [terms]
       due_before = delivered - greatest(held, it => it.days_overdue[Int(step)]) + 1
       minimum = greatest(held, it => it.min_overdue)
-      counts =
-        delivered >= @spent_before and since.all(money => money.unpaid(due_before) >= minimum)
+      debt = since.map(money => money.unpaid(due_before)).min() else panic("there is today's")
+      counts = delivered >= @spent_before and debt >= minimum
+      bases = @money.dues
+        .filter(due => due.on < due_before)
+        .map(due => Basis { reference: due.reference })
       begins = delivered + greatest(held, it => it.waiting_days[Int(step)]) + 1
-      if counts { @notices.push(Served { delivered, begins, minimum }) }
+      if counts {
+        @notices.push(Served { delivered, begins, minimum, debt, bases })
+      }
+
       (notice(step, delivered), counts)
     }
     :withdraw(step) => {
@@ -192,9 +215,12 @@ fn Book.contest(edit self, which: Which, share: Share, today: Int) -> Entry? {
   cents = due.cents * share.halves / 2
   if cents == 0 { return none }
   @money.dues[at].disputed = cents
-  fallen =
-    @notices.find_where(served => due.on < served.delivered and @overdue(served.delivered) == 0)
-  if fallen is some(first) { @spend_from(first, today) }
+  for edit served in @notices {
+    edit basis = served.bases.first_where(it => it.reference == due.reference) else continue
+    basis.disputed = cents
+  }
+
+  if @notices.find_where(it => it.is_baseless()) is some(first) { @spend_from(first, today) }
 
   dispute(due.reference, cents)
 }
