@@ -17,10 +17,6 @@ SPEC.md is a brief, so these were decided here.
    notices, staff can narrow access at once. The alternative is to let only the owner do that. To
    bring an account in, post all of its charges before its payments, or it's found paid up today and
    its old notices are refused for good.
-8. **Should notices end when the charge that made them count is waived?** Here they stay if anything
-   that was due before their delivery is still owed, even one cent, or rent that was a day late. So
-   after undoing a mistaken charge, staff have to withdraw its notices too. The alternative is to
-   judge each notice again without that charge.
 9. **Is a bounced check that clears the second time a new payment?** Here it needs a new reference.
    Under its old one it looks like a repeat, so it gets 200 and the tenant still owes. The alternative
    is 409 for a repeat of a payment that has bounced.
@@ -41,7 +37,9 @@ SPEC.md is a brief, so these were decided here.
 6. No payment, bounce or charge is counted twice, and none is lost.
 7. No other tenant sees my account or my codes, and only staff record money, notices and locks.
 8. If I pay what a notice was about before its wait is over, that notice never narrows my access.
-9. Once a step has begun, no payment short of all that's overdue lifts it.
+9. No step rests on a notice that wouldn't have counted without what has since been disputed or
+   waived.
+10. Once a step has begun, no payment short of all that's overdue lifts it.
 
 ## Other rules
 - A charge is overdue from the day after it's due. Payments go to the oldest undisputed charges, so
@@ -52,8 +50,14 @@ SPEC.md is a brief, so these were decided here.
   leaves less than the notice's minimum unpaid and undisputed, of the charges that were due before
   its delivery. The last waiting day is still in time, and so is a day on which the step waits for
   an earlier one. The notice's minimum is the one that it was judged by when it was recorded.
-- Notices are spent as soon as nothing is overdue, whether by a payment or a dispute. A dispute also
-  ends a notice if it leaves nothing owed of the charges that were due before it was delivered.
+- After a dispute, each notice is judged again, whether or not its step has begun. Take the debt that
+  made it count when it was recorded: the least that had been late enough for it since its day of
+  delivery ended. Take off whatever has since come into dispute, and still is or was waived, of the
+  charges that were then late enough, paid or not. If less than the notice's minimum is left, it
+  ends, with the later ones. In this sum, later payments don't come off, and charges posted later
+  don't add.
+- All notices end as soon as nothing is overdue. One that a payment or a dispute ends is spent, so no
+  bounce or ruling brings it back.
 - A notice may be recorded after its delivery, and its wait runs from the delivery. It's refused if
   it was delivered before the last day on which notices were spent, or on which an entry other than
   a charge found the rental paid up. It's also refused unless the debt that it was about has been at

@@ -7,6 +7,7 @@ padlocks to add or remove.
 Access narrows in three steps. Each needs its own delivered notice, and begins at the midnight after
 that notice's waiting days, once the earlier steps have begun. Paying all that is overdue on a unit
 ends its steps at once. Until a notice's step has begun, paying what that notice was about ends it.
+Disputing the debt that made a notice count ends it at any time.
 
 | Step | What it does | Default: notice from | Default: waiting days |
 |-|-|-|-|
@@ -48,6 +49,11 @@ an overlock and back:
     call $STAFF PUT $entries/check-1042 '{"type":"payment","cents":9500}'
     call $STAFF GET /walking-list                                 # remove a1, urgently
     call $KEYPAD POST /points/front/check '{"pin":"'$(echo $ann | field pin)'"}'  # opens, 06:00 to 22:00
+
+**Upgrading.** Back up the data first, since an earlier build refuses it afterward. A notice that
+was recorded before notices kept their debt and their minimum stays under the earlier rules: only
+payment of all that's overdue ends it, or a dispute that leaves nothing owed of the charges that were
+due before its delivery. The later notices end with it.
 
 ## Routes
 Callers send `Authorization: Bearer TOKEN`. Staff may also do what a keypad or any tenant may, and
@@ -110,7 +116,12 @@ sending another under that reference gets 409.
   smaller one lifts no step that has begun.
 - Whoever pays by a notice's last waiting day what is owed of the charges that were due before its
   delivery is rid of that notice, whatever else is overdue. A payment, a dispute or a withdrawal ends
-  just the notices that NOTES.md says, and no other entry ends any.
+  just the notices that NOTES.md says, and no other entry ends any. In judging a notice again, the
+  amounts come from the account's list of disputes, to which each dispute adds its own, and from
+  which a ruling takes what it upholds.
+- A notice that still stands would have counted when it was recorded, even if its charges had already
+  been disputed and waived as they are now. This and paying in time leave out the notices that an
+  earlier build saved.
 - Each entry moves the balance and the overdue debt by exactly what it should. A charge keeps its
   due date, a dispute holds back its amount until the ruling, and a payment bounces once. Each proper
   entry is accepted, and one that's refused changes nothing.

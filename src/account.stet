@@ -4,7 +4,7 @@ part account_histories, account_terms
 import time { Date }
 import server/store
 import ./entries { Cents, CentsOrZero, Dispute, Entry, Notice, Reference, Ruling }
-import ./policy { Policy, Step, StepRule, WaitingDays }
+import ./policy { DaysOverdue, Policy, Step, StepRule, WaitingDays }
 
 // A charge as it stands now. `cents` leaves out what has been waived.
 data Bill { reference: Text, cents: CentsOrZero, due_on: Date, disputed: CentsOrZero = 0 }
@@ -16,13 +16,27 @@ data Receipt { reference: Text, cents: Cents, has_bounced: Bool = false }
 // if it took some away. `due_on` is that of the charge, if it was about one.
 data Adjustment { made_on: Date, cents: Int, due_on: Date? }
 
+// A dispute of the bill at position `bill`. `cents` is what it holds back while it's open, and
+// after its ruling, what was waived.
+data Objection { bill: Int, due_on: Date, cents: Int }
+
+// Why a notice counted: `cents` had been `days_overdue` days late ever since its delivery, and that
+// was at least `minimum`. The counts are the account's when the notice was recorded.
+pub data Ground {
+  cents: Int,
+  days_overdue: DaysOverdue,
+  minimum: Cents,
+  bill_count: Size,
+  objection_count: Size,
+}
+
 // A notice keeps the figures that it was recorded with, so that a later change of policy can't
 // alter what the tenant was told.
 pub data ServedNotice {
   step: Step,
   delivered_on: Date,
   waiting_days: WaitingDays,
-  minimum: Cents? = none,  // A notice that an earlier build saved has none.
+  ground: Ground? = none,  // A notice that an earlier build saved has none.
 }
 
 pub fn ServedNotice.has_run_out(self, today: Date) -> Bool {
@@ -47,8 +61,14 @@ pub type Account {
 
   // These begin with the first that brought debt back, so most accounts have none.
   adjustments: List<Adjustment> = [],
+
+  // In the order in which they were opened. Those that an earlier build recorded aren't here.
+  objections: List<Objection> = [],
 }
   claim every at, notice in @notices { Int(notice.step) == at }
+  claim every objection in @objections {
+    0 <= objection.bill < @bills.size and @bills[objection.bill].due_on == objection.due_on
+  }
 
 pub Account is store.Row
 
@@ -103,9 +123,11 @@ pub fn Account.is_paid_up(self, today: Date) -> Bool { @overdue(today) == 0 }
 pub fn Account.is_under(self, step: Step, today: Date) -> Bool {
   claim result == @has_earned(step, today)
 
-  Int(step) < @notices.size
-    and @notices[..Int(step) + 1].all(notice => notice.has_run_out(today))
-    and not @is_paid_up(today)
+  @has_waited_out(step, today) and not @is_paid_up(today)
+}
+
+fn Account.has_waited_out(self, step: Step, today: Date) -> Bool {
+  Int(step) < @notices.size and @notices[..Int(step) + 1].all(notice => notice.has_run_out(today))
 }
 
 // Returns the step whose notice would count if it were delivered today.
@@ -177,7 +199,7 @@ pub fn Account.post(edit self, reference: Reference, entry: Entry, policy: Polic
     (old @notices).has(notice)
       or (entry is :notice(delivered)
         and (old self).is_proper(delivered, policy, today)
-        and notice == as_served(delivered, policy))
+        and (old self).is_served_as(notice, delivered, policy))
   }
 
   claim if succeeds {
@@ -206,6 +228,7 @@ pub fn Account.post(edit self, reference: Reference, entry: Entry, policy: Polic
 
   claim if succeeds { @has_bills_after(old self, reference, entry) }
   claim if succeeds { @has_receipts_after(old self, reference, entry) }
+  claim if succeeds { @has_objections_after(old self, entry) }
 
   // Notices end with the arrears, and before that only as the owner's rules say.
   claim if succeeds {
@@ -267,6 +290,8 @@ fn Account.note(edit self, adjustment: Adjustment) {
 }
 
 fn Account.pay(edit self, reference: Str, cents: Cents, today: Date) {
+  claim @has_ended_notices(old self, none, today)
+
   @receipts.push(Receipt { reference, cents })
   @note(Adjustment { made_on: today, cents: -cents, due_on: none })
   if @notices.find_where(notice => @is_met(notice, today)) is some(first) {
@@ -276,8 +301,28 @@ fn Account.pay(edit self, reference: Str, cents: Cents, today: Date) {
 
 // Until its step begins, a notice is met once too little is left of what was overdue when it came.
 fn Account.is_met(self, notice: ServedNotice, today: Date) -> Bool {
-  minimum = notice.minimum else return false
-  not @is_under(notice.step, today) and @overdue(notice.delivered_on) < minimum
+  claim result == @is_settled_in_time(notice, self, today)
+
+  ground = notice.ground else return false
+  not @has_waited_out(notice.step, today) and @overdue(notice.delivered_on) < ground.minimum
+}
+
+// Whether the disputes since a notice was recorded leave too little of the debt that made it count.
+// `due_on` is that of the charge that has just been disputed.
+fn Account.is_undermined(self, notice: ServedNotice, due_on: Date) -> Bool {
+  claim result == @is_disputed_away(notice, due_on)
+
+  // Without a ground, a notice falls only when nothing is left from before its delivery.
+  ground =
+    notice.ground else return due_on < notice.delivered_on and @is_paid_up(notice.delivered_on)
+
+  contested = @objections[ground.objection_count..].sum(objection => {
+    was_late_enough = objection.bill < ground.bill_count
+      and time.days_between(objection.due_on, notice.delivered_on) >= ground.days_overdue
+    if was_late_enough { objection.cents } else { 0 }
+  })
+
+  ground.cents - contested < ground.minimum
 }
 
 // Ends this notice and the later ones for good.
@@ -299,6 +344,11 @@ fn Account.find_bill(self, charge: Str) -> Int {
 }
 
 fn Account.open_dispute(edit self, dispute: Dispute, today: Date) {
+  claim if succeeds {
+    (old self).bill_at(dispute.charge) is some(at)
+      and @has_ended_notices(old self, (old @bills)[at].due_on, today)
+  }
+
   at = @find_bill(dispute.charge)
   bill = @bills[at]
   if bill.disputed > 0 { fail Refusal.already_disputed }
@@ -306,13 +356,9 @@ fn Account.open_dispute(edit self, dispute: Dispute, today: Date) {
   due_on = bill.due_on
   @bills[at] = Bill { ..bill, disputed: dispute.cents }
   @note(Adjustment { made_on: today, cents: -dispute.cents, due_on })
+  @objections.push(Objection { bill: at, due_on, cents: dispute.cents })
 
-  // A notice falls if this leaves nothing of the debt that it was about, even if newer charges are
-  // overdue by now.
-  fallen = @notices.find_where(notice => {
-    @is_met(notice, today) or (due_on < notice.delivered_on and @is_paid_up(notice.delivered_on))
-  })
-
+  fallen = @notices.find_where(notice => @is_met(notice, today) or @is_undermined(notice, due_on))
   if fallen is some(first) { @spend_from(first, today) }
 }
 
@@ -324,18 +370,24 @@ fn Account.close_dispute(edit self, ruling: Ruling, today: Date) {
   upheld = bill.disputed - ruling.waived_cents
   @note(Adjustment { made_on: today, cents: upheld, due_on: bill.due_on })
   @bills[at] = Bill { ..bill, cents: bill.cents - ruling.waived_cents, disputed: 0 }
+  if @objections.find_last_where(objection => objection.bill == at) is some(open) {
+    @objections[open].cents -= upheld
+  }
 }
 
 fn Account.serve(edit self, notice: Notice, policy: Policy, today: Date) {
   if @refusal_of(notice, policy, today) is some(refusal) { fail refusal }
   Notice { step, delivered_on } = notice
-  waiting_days = policy.rule_for(step).waiting_days
-  @notices.push(ServedNotice {
-    step,
-    delivered_on,
-    waiting_days,
+  StepRule { days_overdue, waiting_days } = policy.rule_for(step)
+  ground = Ground {
+    cents: @late_by(days_overdue, delivered_on) - @come_back(days_overdue, delivered_on),
+    days_overdue,
     minimum: policy.min_overdue_cents,
-  })
+    bill_count: @bills.size,
+    objection_count: @objections.size,
+  }
+
+  @notices.push(ServedNotice { step, delivered_on, waiting_days, ground })
 }
 
 fn Account.withdraw(edit self, step: Step) {

@@ -181,6 +181,81 @@ test "a small dispute of a newer charge doesn't lift a step" {
   expect account.steps_on(40) == 3
 }
 
+test "what was waived since a notice counts toward a later dispute" {
+  (cents, steps) = each((4_000, 3), (4_001, 0))
+  var account = with_all_notices()
+  account.record("dispute-1", dispute("march", 7_000), on: 40)
+  account.record("ruling-1", ruling("march", waived: 5_000), on: 41)
+  account.record("dispute-2", dispute("march", cents), on: 42)
+  expect account.steps_on(42) == steps
+}
+
+test "a dispute that was open when a notice was recorded doesn't come off its debt again" {
+  (waived, (cents, steps)) = (each(0, 5_000), each((4_000, 1), (4_001, 0)))
+  var account = with_rent_due()
+  account.record("dispute-1", dispute("march", 5_000), on: 2)
+  account.record("notice-1", notice(:curfew, delivered: 6), on: 6)
+  account.record("ruling-1", ruling("march", waived), on: 20)
+  account.record("dispute-2", dispute("march", cents), on: 21)
+  expect account.steps_on(21) == steps
+}
+
+test "each notice is judged again by the charges that were late enough for it" {
+  var account = with_rent_due()
+  account.record("fee", charge(5_000, due: 12))
+  for step in Step.all {
+    account.record(step.name, notice(step, delivered: 22), on: 22)
+  }
+
+  account.record("dispute-1", dispute("march", 10_000), on: 40)
+  expect account.steps_on(40) == 2
+}
+
+test "a charge that is posted after a notice neither props it up nor brings it down" {
+  (disputed, steps) = each(("march", 0), ("february", 3))
+  var account = with_all_notices()
+  account.record("february", charge(10_000, due: -27), on: 40)
+  account.record("dispute-1", dispute(disputed, 10_000), on: 40)
+  expect account.steps_on(40) == steps
+}
+
+test "a charge that is posted late, but was due before a notice, has to be paid too" {
+  var account = with_all_notices()
+  account.record("fee", charge(1_000, due: 15), on: 25)
+  account.record("check-1", payment(10_000), on: 25)
+  expect account.notices.size == 3
+}
+
+test "disputing a charge that was paid before a notice comes off its debt" {
+  var account = with_rent_due()
+  account.record("february", charge(10_000, due: -27))
+  account.record("check-1", payment(10_000))
+  account.record("notice-1", notice(:curfew, delivered: 6), on: 6)
+  account.record("dispute-1", dispute("february", 9_001), on: 20)
+  expect account.overdue(day(20)) == 999 and account.steps_on(20) == 0
+}
+
+test "debt that came back after a notice's delivery isn't part of what made it count" {
+  var account = with_rent_due()
+  account.record("check-1", payment(8_000), on: 2)
+  account.record("return-1", bounce("check-1"), on: 7)
+  account.record("notice-1", notice(:curfew, delivered: 6), on: 8)
+  account.record("dispute-1", dispute("march", 1_001), on: 20)
+  expect account.steps_on(20) == 0
+}
+
+test "a notice that an earlier build saved keeps that build's rules" {
+  var account = with_all_notices()
+  account.notices = account.notices.map(served => ServedNotice { ..served, ground: none })
+  account.record("april", charge(10_000, due: 25), on: 25)
+  account.record("dispute-1", dispute("march", 9_999), on: 30)
+  account.record("ruling-1", ruling("march", waived: 0), on: 30)
+  account.record("check-1", payment(10_000), on: 30)
+  expect account.steps_on(32) == 3
+  account.record("dispute-2", dispute("march", 1), on: 32)
+  expect account.steps_on(32) == 0
+}
+
 test "withdrawing a notice ends its step and the later ones" {
   var account = with_all_notices()
   account.record("a", withdrawal(:lockout), on: 40)

@@ -91,11 +91,97 @@ pub fn standing_notice_would_have_counted(
   was = account
   if not account.attempt(first) { return true }
 
+  served = account.notices.last() else return false
+  ground = served.ground else return false
   for attempt in later {
-    _ = account.attempt(attempt)
+    invariant account.notices.get(Int(notice.step)) == some(served)
+    invariant account.holds(ground)
+    invariant left_of(ground, notice.delivered_on, account.objections) >= ground.minimum
+    invariant account.margin(ground, notice.delivered_on) >= was.margin(ground, notice.delivered_on)
+
+    spec before = account
+    if account.attempt(attempt) {
+      proof margin_never_falls(before, account, attempt, ground, notice.delivered_on)
+    }
+
     if account.notices.size <= Int(notice.step) { return true }
   }
 
   var in_hindsight = Account { ..was, bills: copy account.bills[..was.bills.size] }
   in_hindsight.attempt(first)
+}
+
+spec fn Account.holds(self, ground: Ground) -> Bool {
+  ground.bill_count <= @bills.size and ground.objection_count <= @objections.size
+}
+
+// How far the undisputed part of a notice's charges exceeds what is counted as left of its debt.
+spec fn Account.margin(self, ground: Ground, delivered_on: Date) -> Int {
+  @bills[..min(ground.bill_count, @bills.size)].sum(bill => {
+    if time.days_between(bill.due_on, delivered_on) >= ground.days_overdue {
+      bill.cents - bill.disputed
+    } else {
+      0
+    }
+  }) - left_of(ground, delivered_on, @objections)
+}
+
+// Whatever an entry takes off a notice's charges comes off its debt, and only a dispute takes any.
+proof fn margin_never_falls(
+  was: Account,
+  now: Account,
+  attempt: Attempt,
+  ground: Ground,
+  day: Date,
+) {
+  require was.holds(ground)
+  require was.accepts(attempt.entry, attempt.policy, attempt.today)
+  require now.has_bills_after(was, attempt.reference, attempt.entry)
+  require now.has_objections_after(was, attempt.entry)
+  claim now.holds(ground)
+  claim now.margin(ground, day) >= was.margin(ground, day)
+  claim if attempt.entry is not :dispute(_) {
+    left_of(ground, day, now.objections) >= left_of(ground, day, was.objections)
+  }
+
+  count = ground.bill_count
+  first = ground.objection_count
+  match attempt.entry {
+    :charge(_) => prove now.bills[..count] == was.bills[..count]
+    :dispute(dispute) => {
+      at = was.bill_at(dispute.charge) else return
+      prove now.bills[..count]
+        == if at < count {
+          was.bills[..count].with_item_at(at, now.bills[at])
+        } else {
+          was.bills[..count]
+        }
+
+      prove now.objections[first..]
+        == was.objections[first..] + [now.objections[was.objections.size]]
+      prove now.margin(ground, day) >= was.margin(ground, day)
+    }
+    :ruling(ruling) => {
+      at = was.bill_at(ruling.charge) else return
+      prove now.bills[..count]
+        == if at < count {
+          was.bills[..count].with_item_at(at, now.bills[at])
+        } else {
+          was.bills[..count]
+        }
+
+      if was.objections.find_last_where(objection => objection.bill == at) is some(last) {
+        prove was.objections[last].due_on == was.bills[at].due_on
+        prove now.objections[first..]
+          == if last >= first {
+            was.objections[first..].with_item_at(last - first, now.objections[last])
+          } else {
+            was.objections[first..]
+          }
+      }
+
+      prove now.margin(ground, day) >= was.margin(ground, day)
+    }
+    :payment(_) | :bounce(_) | :notice(_) | :withdrawal(_) => {}
+  }
 }

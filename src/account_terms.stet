@@ -20,7 +20,11 @@ spec fn Account.net(self) -> Int {
 // The tenant is in arrears, and the notices of this step and all earlier ones have been delivered
 // and waited out.
 pub spec fn Account.has_earned(self, step: Step, day: Date) -> Bool {
-  @is_in_arrears(day) and @notices.size > Int(step) and every notice in @notices {
+  @is_in_arrears(day) and @is_wait_over(step, day)
+}
+
+spec fn Account.is_wait_over(self, step: Step, day: Date) -> Bool {
+  @notices.size > Int(step) and every notice in @notices {
     if Int(notice.step) <= Int(step) {
       time.days_between(notice.delivered_on, day) >= notice.waiting_days + 1
     }
@@ -61,13 +65,18 @@ spec fn Account.is_proper(self, notice: Notice, policy: Policy, today: Date) -> 
     and @least_shortfall(days, notice.delivered_on) >= policy.min_overdue_cents
 }
 
-spec fn as_served(notice: Notice, policy: Policy) -> ServedNotice {
-  ServedNotice {
-    step: notice.step,
-    delivered_on: notice.delivered_on,
-    waiting_days: rule_of(policy, notice.step).waiting_days,
-    minimum: policy.min_overdue_cents,
-  }
+// `served` is what this account keeps of a notice that it accepts.
+spec fn Account.is_served_as(self, served: ServedNotice, notice: Notice, policy: Policy) -> Bool {
+  rule = rule_of(policy, notice.step)
+  served.step == notice.step
+    and served.delivered_on == notice.delivered_on
+    and served.waiting_days == rule.waiting_days
+    and served.ground is some(ground)
+    and ground.cents == @least_shortfall(rule.days_overdue, notice.delivered_on)
+    and ground.days_overdue == rule.days_overdue
+    and ground.minimum == policy.min_overdue_cents
+    and ground.bill_count == @bills.size
+    and ground.objection_count == @objections.size
 }
 
 pub spec fn Account.accepts(self, entry: Entry, policy: Policy, today: Date) -> Bool {
@@ -88,28 +97,50 @@ pub spec fn Account.accepts(self, entry: Entry, policy: Policy, today: Date) -> 
 // The notice's step hasn't begun, and less than its minimum is unpaid and undisputed of the charges
 // that were due before its delivery.
 spec fn Account.is_settled_in_time(self, notice: ServedNotice, was: Account, today: Date) -> Bool {
-  notice.minimum is some(minimum)
-    and not was.has_earned(notice.step, today)
-    and @shortfall(1, notice.delivered_on) < minimum
+  notice.ground is some(ground)
+    and not was.is_wait_over(notice.step, today)
+    and @shortfall(1, notice.delivered_on) < ground.minimum
 }
 
-// The charge was overdue when the notice was delivered, and nothing that was overdue then is owed.
+// The debt that made a notice count, less what the disputes since it was recorded hold back or have
+// had waived, of the charges that were then late enough for it.
+spec fn left_of(ground: Ground, delivered_on: Date, objections: [Objection]) -> Int {
+  ground.cents - objections[min(ground.objection_count, objections.size)..].sum(objection => {
+    if objection.bill < ground.bill_count
+        and time.days_between(objection.due_on, delivered_on) >= ground.days_overdue {
+      objection.cents
+    } else {
+      0
+    }
+  })
+}
+
+// A notice with no ground goes by the earlier rule: the disputed charge was overdue when it was
+// delivered, and nothing that was overdue then is owed.
 spec fn Account.is_disputed_away(self, notice: ServedNotice, due_on: Date) -> Bool {
-  due_on < notice.delivered_on and not @is_in_arrears(notice.delivered_on)
+  match notice.ground {
+    some(ground) => left_of(ground, notice.delivered_on, @objections) < ground.minimum
+    none => due_on < notice.delivered_on and not @is_in_arrears(notice.delivered_on)
+  }
 }
 
-// The payment or dispute that led from `was` to this account ends this notice.
-spec fn Account.is_ended_by(
+// `disputed` is the due date of the charge, if the entry that followed `was` is a dispute.
+spec fn Account.is_ended(
   self,
-  entry: Entry,
   notice: ServedNotice,
   was: Account,
+  disputed: Date?,
   today: Date,
 ) -> Bool {
   @is_settled_in_time(notice, was, today)
-    or (entry is :dispute(dispute)
-      and was.bill_at(dispute.charge) is some(at)
-      and @is_disputed_away(notice, was.bills[at].due_on))
+    or (disputed is some(due_on) and @is_disputed_away(notice, due_on))
+}
+
+// The notices are those of `was`, up to the first that a payment or a dispute has just ended.
+spec fn Account.has_ended_notices(self, was: Account, disputed: Date?, today: Date) -> Bool {
+  @notices.is_prefix_of(was.notices)
+    and (every kept in @notices { not @is_ended(kept, was, disputed, today) })
+    and if was.notices.get(@notices.size) is some(lost) { @is_ended(lost, was, disputed, today) }
 }
 
 // What an entry does to the notices of `was`, if it leaves the account in arrears.
@@ -121,12 +152,14 @@ spec fn Account.has_notices_after(
   today: Date,
 ) -> Bool {
   match entry {
-    :notice(notice) => @notices == was.notices + [as_served(notice, policy)]
+    :notice(notice) => @notices.last() is some(served)
+      and @notices == was.notices + [served]
+      and was.is_served_as(served, notice, policy)
     :withdrawal(withdrawal) =>
       @notices.is_prefix_of(was.notices) and @notices.size == Int(withdrawal.step)
-    :payment(_) | :dispute(_) => @notices.is_prefix_of(was.notices)
-      and (every kept in @notices { not @is_ended_by(entry, kept, was, today) })
-      and if was.notices.get(@notices.size) is some(lost) { @is_ended_by(entry, lost, was, today) }
+    :payment(_) => @has_ended_notices(was, none, today)
+    :dispute(dispute) => was.bill_at(dispute.charge) is some(at)
+      and @has_ended_notices(was, was.bills[at].due_on, today)
     :charge(_) | :bounce(_) | :ruling(_) => @notices == was.notices
   }
 }
@@ -186,5 +219,26 @@ spec fn Account.has_receipts_after(self, was: Account, reference: Reference, ent
       and @receipts
         == was.receipts.with_item_at(at, Receipt { ..was.receipts[at], has_bounced: true })
     :charge(_) | :dispute(_) | :ruling(_) | :notice(_) | :withdrawal(_) => @receipts == was.receipts
+  }
+}
+
+// A dispute adds an objection, and its ruling takes what it doesn't waive off that charge's last.
+spec fn Account.has_objections_after(self, was: Account, entry: Entry) -> Bool {
+  match entry {
+    :dispute(dispute) => was.bill_at(dispute.charge) is some(at)
+      and @objections
+        == was.objections
+          + [Objection { bill: at, due_on: was.bills[at].due_on, cents: dispute.cents }]
+    :ruling(ruling) => {
+      at = was.bill_at(ruling.charge) else return false
+      last = was.objections.find_last_where(objection => objection.bill == at)
+        else return @objections == was.objections
+      before = was.objections[last]
+      after = @objections.get(last) else return false
+      @objections == was.objections.with_item_at(last, Objection { ..before, cents: after.cents })
+        and after.cents == before.cents - was.bills[at].disputed + ruling.waived_cents
+    }
+    :charge(_) | :payment(_) | :bounce(_) | :notice(_) | :withdrawal(_) =>
+      @objections == was.objections
   }
 }
