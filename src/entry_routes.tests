@@ -1,7 +1,8 @@
+import json
 import tasks
 import server/scenarios { move_clock }
-import ./samples { bounce, charge, dispute, payment, ruling }
-import ./scene { build_site, conflict, new_tenant, staff, TestRental, with_server }
+import ./samples { bounce, charge, dispute, feb, jan, payment, ruling }
+import ./scene { build_site, conflict, go_to, new_tenant, staff, TestRental, with_server }
 
 // Ann owes $100 for u2, due on the scene's first day.
 fn rental_with_rent_due() -> TestRental {
@@ -29,6 +30,36 @@ test "an entry that is sent again a month later counts once" with scenarios {
     expect rental.send("check-1", payment(4_000)).status() == 200
     expect conflict(rental.send("check-1", payment(5_000))) == "reference_taken"
     expect staff().get(rental.path).int_at("balance_cents") == 6_000
+  })
+}
+
+test "a payment that is sent again after it bounced is refused, and counts under a new reference"
+    with scenarios {
+  with_server(() => {
+    build_site()
+    ann = new_tenant("ann")
+    rental = ann.rent("u2")
+    rental.record("january", charge(10_000, due: jan(1)))
+    rental.record("february", charge(10_000, due: feb(1)))
+    go_to(jan(2))
+    rental.record("check-7", payment(10_000))
+    expect rental.send("check-7", payment(10_000)).status() == 200
+    go_to(jan(5))
+    rental.record("return-7", bounce("check-7"))
+
+    go_to(jan(8))
+    journal = staff().get("{rental.path}/entries").body
+    refusal = rental.send("check-7", payment(10_000))
+    expect conflict(refusal) == "payment_bounced" and refusal.contains("new reference")
+    expect conflict(rental.send("check-7", payment(9_999))) == "reference_taken"
+    expect staff().get("{rental.path}/entries").body == journal
+    expect staff().get(rental.path).int_at("overdue_cents") == 10_000
+    expect ann.client.put("{rental.path}/entries/check-7", json.encode(payment(10_000))).status()
+      == 403
+    expect rental.send("return-7", bounce("check-7")).status() == 200
+
+    rental.record("check-7b", payment(10_000))
+    expect staff().get(rental.path).int_at("overdue_cents") == 0
   })
 }
 
