@@ -4,6 +4,7 @@
 import json
 import random
 import server/scenarios { kill, move_clock, start }
+import ./entries { Entry }
 import ./model_book { Book, DaysAgo, draw_event, Event, FormerTerms, Terms }
 import ./samples { day }
 import ./scene {
@@ -20,7 +21,14 @@ table Unit | route: Literal {
   u2       | "front main f2"
 }
 
-data Lease { rental: TestRental, person: Person, unit: Unit, book: Book, is_ended: Bool = false }
+data Lease {
+  rental: TestRental,
+  person: Person,
+  unit: Unit,
+  book: Book,
+  accepted: List<(Text, Entry)> = [],
+  is_ended: Bool = false,
+}
 
 // `leases` are positions in the facility's list.
 data Helper {
@@ -55,6 +63,7 @@ type DaysLent = Int where 0 <= it <= 2
 
 type Move =
   | event(Unit, Event)
+  | send_again(Unit)
   | pass_half_a_day
   | pass_a_day
   | report_lock(Unit, Bool)
@@ -69,6 +78,7 @@ type Move =
 fn Facility.make(edit self, move: Move) {
   match move {
     :event(unit, event) => @send(@last_lease(unit), event)
+    :send_again(unit) => @leases[@last_lease(unit)].send_again()
     :pass_half_a_day | :pass_a_day => {
       halves = if move is :pass_a_day { 2 } else { 1 }
       move_clock(12h * halves)
@@ -110,7 +120,17 @@ fn Facility.send(edit self, at: Int, event: Event) {
   (entry, is_proper) = book.play(event, reference, @terms, @today(), @former) else return
   is_accepted = is_proper and not (@leases[at].is_ended and event is :deliver(_))
   expect @leases[at].rental.send(reference, entry).status() == if is_accepted { 201 } else { 409 }
-  if is_accepted { @leases[at].book = book }
+  if not is_accepted { return }
+  @leases[at].book = book
+  @leases[at].accepted.push((reference, entry))
+}
+
+// No repeat changes anything, so a payment's may get 200 only while the tenant has that money.
+fn Lease.send_again(self) {
+  for (reference, entry) in @accepted {
+    is_lost = entry is :payment(_) and not @book.is_credited(reference)
+    expect @rental.send(reference, entry).status() == if is_lost { 409 } else { 200 }
+  }
 }
 
 fn Facility.move_in(edit self, person: Person, unit: Unit) {
@@ -247,7 +267,7 @@ test "the server agrees with a plain model" (head_starts: [HeadStart; 3], moves:
 // This draws more entries than a generated list has, and mostly for one unit.
 fn draw_move(edit rng: random.Rng) -> Move {
   (unit, person) = (Unit.all[rng.below(3)], Person.all[rng.below(2)])
-  match rng.below(30) {
+  match rng.below(32) {
     0..=3 => :pass_half_a_day
     4..=6 => :pass_a_day
     7..=8 => :report_lock(unit, rng.below(2) == 0)
@@ -258,6 +278,7 @@ fn draw_move(edit rng: random.Rng) -> Move {
     14 => if rng.below(2) == 0 { :take_back(person) } else { :replace_code(person) }
     15 => :crash
     16..=18 => :event(unit, draw_event(edit rng))
+    19..=20 => :send_again(:u2)
     else => :event(:u2, draw_event(edit rng))
   }
 }

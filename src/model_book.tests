@@ -77,6 +77,10 @@ pub fn Book.new() -> Book { Book {} }
 
 pub fn Book.overdue(self, today: Int) -> Int { @money.unpaid(today) }
 
+pub fn Book.is_credited(self, reference: Str) -> Bool {
+  @money.payments.any(paid => paid.reference == reference)
+}
+
 pub fn Book.notice_count(self) -> Int { @notices.size }
 
 // How many steps are in force.
