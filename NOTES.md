@@ -17,9 +17,6 @@ SPEC.md is a brief, so these were decided here.
    notices, staff can narrow access at once. The alternative is to let only the owner do that. To
    bring an account in, post all of its charges before its payments, or it's found paid up today and
    its old notices are refused for good.
-9. **Is a bounced check that clears the second time a new payment?** Here it needs a new reference.
-   Under its old one it looks like a repeat, so it gets 200 and the tenant still owes. The alternative
-   is 409 for a repeat of a payment that has bounced.
 10. **Are there accounts from before they kept `adjustments`?** Their bounces and rulings don't stop a
     notice from an earlier day being recorded. If there are, the dates could be rebuilt from the
     journal. Policies that were replaced before `past_policies` was kept are gone.

@@ -88,7 +88,8 @@ with the last page's `next`.
 
 The sender chooses an entry's reference, such as an invoice's number, and percent-encodes it in the
 path, so `INV/14` is `INV%2F14`. Sending the same entry again gets 200 and changes nothing, and
-sending another under that reference gets 409.
+sending another under that reference gets 409 `reference_taken`. But a payment that has bounced gets
+409 `payment_bounced`, so a check that clears the second time needs a new reference.
 
 | An entry's `type` | Its other fields |
 |-|-|
@@ -137,7 +138,8 @@ sending another under that reference gets 409.
   walking order, with the right ones urgent. A paid-up unit is never listed for a lock, and is listed
   for removal if it has one. A report is stored unless it's stale or from the future.
 - Recording an entry stores the account that posting gave and one row of the journal, and nothing
-  else. If the rental already has that reference, nothing changes.
+  else. If the rental already has that reference, nothing changes, and the entry is refused just
+  when it's a different one, or a payment that the account has as bounced.
 - However late a notice is recorded, it waits at least as long as the present policy asks, and each
   one that is kept from its day of delivery or later.
 - A tenant can be moved into a unit just when it's free and not reported as overlocked.

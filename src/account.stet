@@ -103,6 +103,10 @@ pub fn Account.balance(self) -> Int {
 
 pub fn Account.disputed(self) -> Int { @bills.sum(bill => Int(bill.disputed)) }
 
+pub fn Account.has_bounced(self, payment: Str) -> Bool {
+  @receipts.any(receipt => receipt.reference == payment and receipt.has_bounced)
+}
+
 // What is unpaid and undisputed of the charges that are at least `days` late on `day`. Payments go
 // to the oldest charges first.
 fn Account.late_by(self, days: Int, day: Date) -> Int {

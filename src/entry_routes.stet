@@ -31,7 +31,7 @@ fn put_entry(
   }
 
   name = error.check_field("reference", Reference.of(reference.text), "must have 1 to 100 bytes")
-  database.write(request, staff, (state, tx) => {
+  response = database.write(request, staff, (state, tx) => {
     claim if succeeds { record returned _ }
 
     access.check_staff(tx)
@@ -41,6 +41,26 @@ fn put_entry(
     view = rental_routes.view(rental, error.found(state.rentals.get(rental)), today)
     http.json_of(if is_new { 201 } else { 200 }, view)
   })
+
+  // A request that repeats an idempotency key gets its first reply, and never reaches `record`.
+  if response.is_repeat {
+    database.read(
+      request,
+      state => check_not_bounced(error.found(state.rentals.get(rental)), name, entry),
+    )
+  }
+
+  response
+}
+
+// A repeat adds no money, so it mustn't look like success when a check clears the second time.
+fn check_not_bounced(rental: Rental, reference: Str, repeated: Entry) {
+  if repeated is :payment(_) and rental.account.has_bounced(reference) {
+    fail error.conflict(
+      "That payment has bounced. If it has cleared since, send it under a new reference.",
+      code: "payment_bounced",
+    )
+  }
 }
 
 spec fn is_taken(state: State, rental: Str, reference: Str) -> Bool {
@@ -54,13 +74,18 @@ fn record(edit state: State, rental: Text, posting: Posting, today: Date) -> Boo
   spec was = old state
   spec is_recorded = succeeds and result
 
-  // A reference counts once. Sending its entry again succeeds, and sending another doesn't.
+  // A reference counts once. Sending its entry again succeeds, unless that's a payment that has
+  // bounced, and sending another doesn't.
   claim if not is_recorded { identical(state, was) }
   claim every key: (Text, Int) {
     if was.journal.row(key) is some(earlier)
         and key.0 == rental
         and earlier.reference == posting.reference {
-      not is_recorded and succeeds == (was.rentals.has(rental) and earlier.entry == posting.entry)
+      not is_recorded
+        and succeeds
+          == (was.rentals.row(rental) is some(row)
+            and earlier.entry == posting.entry
+            and not (posting.entry is :payment(_) and row.account.has_bounced(posting.reference)))
     }
   }
 
@@ -108,8 +133,12 @@ fn record(edit state: State, rental: Text, posting: Posting, today: Date) -> Boo
 
   var row = error.found(state.rentals.get(rental))
   if state.journal.find(it => it.reference, (rental, posting.reference)) is some((_, earlier)) {
-    if earlier.entry == posting.entry { return false }
-    fail error.conflict("Another entry has that reference.", code: "reference_taken")
+    if earlier.entry != posting.entry {
+      fail error.conflict("Another entry has that reference.", code: "reference_taken")
+    }
+
+    check_not_bounced(row, posting.reference, posting.entry)
+    return false
   }
 
   if row.is_ended and posting.entry is :notice(_) {

@@ -63,6 +63,17 @@ test "a payment that is sent again after it bounced is refused, and counts under
   })
 }
 
+test "an idempotency key doesn't hide that a payment has bounced" with scenarios {
+  with_server(() => {
+    rental = rental_with_rent_due()
+    sender = staff().with_header("idempotency-key", "check-7")
+    (path, body) = ("{rental.path}/entries/check-7", json.encode(payment(10_000)))
+    for _ in 0..2 { expect sender.put(path, body).status() == 201 }
+    rental.record("return-7", bounce("check-7"))
+    expect conflict(sender.put(path, body)) == "payment_bounced"
+  })
+}
+
 test "a reference may be used again on another rental, and moves only that account" with scenarios {
   with_server(() => {
     rentals = [rental_with_rent_due(), new_tenant("bo").rent("u3")]
@@ -127,7 +138,8 @@ test "the journal has each entry that was accepted, in order" with scenarios {
     rental.record("return-1", bounce("check-1"))
 
     // Sending a bounced payment again doesn't bring it back.
-    expect rental.send("check-1", payment(10_000)).int_at("balance_cents") == 10_000
+    expect conflict(rental.send("check-1", payment(10_000))) == "payment_bounced"
+    expect staff().get(rental.path).int_at("balance_cents") == 10_000
     journal = staff().get("{rental.path}/entries")
     expect journal.int_at("items.size") == 3 and journal.text_at("items.2.by") == "sam"
     expect journal.json_at("items.2.entry") == `{"type":"bounce","payment":"check-1"}`
