@@ -1,29 +1,14 @@
 # Notes
 
 ## Open questions
-SPEC.md is a brief, so these were decided here.
-
-1. **Does a bounced payment bring back the notices that it paid off?** Here it doesn't. The debt
-   returns with its first due date, but access narrows again only after new notices and new waiting
-   days. So a bad check buys a tenant one more round. The same goes for a dispute that is rejected.
-2. **What does a dispute hold up?** Only the disputed amount, which isn't overdue until it's ruled on.
-3. **Does credit on one unit pay for another?** No. Each rental has its own account.
-4. **What are the steps, and how long is the wait?** Here they are curfew, lockout and overlock. The
-   owner sets the days. The defaults aren't taken from any law.
-5. **Who works out the rent?** Staff or a billing system post each charge. The service adds no rent
-   or fee by itself, sends no notice and moves no money.
-6. **Can a charge that is posted late be the ground for a notice from before it was posted?** Here it
-   can, so that old accounts can be brought in with their notices. But by backdating a charge and its
-   notices, staff can narrow access at once. The alternative is to let only the owner do that. To
-   bring an account in, post all of its charges before its payments, or it's found paid up today and
-   its old notices are refused for good.
-10. **Are there accounts from before they kept `adjustments`?** Their bounces and rulings don't stop a
-    notice from an earlier day being recorded. If there are, the dates could be rebuilt from the
-    journal. Policies that were replaced before `past_policies` was kept are gone.
-11. **Should guessing at codes be slowed or reported?** Here it's neither. Whoever steals a keypad's
-    token can try every code in about two hours, and whoever has the data folder or a backup sooner.
-12. **Can the machine's clock be trusted?** Here it is. If it runs ahead, steps begin early. If it goes
-    back over a midnight, a notice that was just paid off can be recorded again after a bounce.
+1. **Is a charge that is posted after a notice, but was due before its delivery, part of what the
+   notice was about?** Here it is when a payment is judged, since the owner's rule counts all the
+   charges that were due before the delivery. So a tenant who pays just the sum that the notice named
+   still gets its step, if staff have since backdated a charge of at least the minimum. The
+   alternative is to leave such a charge out, as judging a notice again after a dispute does.
+2. **Does waiving a dispute that was already open when a notice was recorded come off its debt?** Here
+   it doesn't, since that amount was never in the debt, and a later dispute of one cent could
+   otherwise lift every step. If it's rejected and then disputed anew, it does come off.
 
 ## Rules that must always hold
 1. My access narrows only after I was given the notice for that step and its waiting days are over.
@@ -39,6 +24,10 @@ SPEC.md is a brief, so these were decided here.
 10. Once a step has begun, no payment short of all that's overdue lifts it.
 
 ## Other rules
+- Staff or a billing system post each charge. The service adds no rent or fee by itself, sends no
+  notice and moves no money.
+- Each rental has its own account, so credit on one unit doesn't pay for another.
+- A dispute holds up only the disputed amount, which isn't overdue until it's ruled on.
 - A charge is overdue from the day after it's due. Payments go to the oldest undisputed charges, so
   disputing a charge that was paid frees that money for later ones.
 - Payment in full means all that is overdue on that rental. Part of it lifts no step that has begun,
@@ -54,17 +43,23 @@ SPEC.md is a brief, so these were decided here.
   ends, with the later ones. In this sum, later payments don't come off, and charges posted later
   don't add.
 - All notices end as soon as nothing is overdue. One that a payment or a dispute ends is spent, so no
-  bounce or ruling brings it back.
+  bounce or ruling brings it back. The debt returns with its first due date, but that step needs a
+  new notice and new waiting days. So a bad check or a rejected dispute buys a tenant one more round.
 - A notice may be recorded after its delivery, and its wait runs from the delivery. It's refused if
   it was delivered before the last day on which notices were spent, or on which an entry other than
   a charge found the rental paid up. It's also refused unless the debt that it was about has been at
   least the owner's minimum ever since the day of delivery ended. So debt that a bounce or a ruling
   brings back is ground only for notices delivered from that day on.
+- A charge that is posted late can be the ground for a notice from before it was posted, so that old
+  accounts can be brought in with their notices. So by backdating a charge and its notices, staff can
+  narrow access at once. To bring an account in, post all of its charges before its payments, or it's
+  found paid up today and its old notices are refused for good.
 - Notices are recorded in the order of their steps, but may have been delivered in any order. One
   that was withdrawn can be recorded again with its first date.
 - A change of policy doesn't move the date of a notice that is already recorded. One that is recorded
   later goes by the longest days and the highest minimum of all the policies since the start of its
-  day of delivery. A policy that was replaced before the facility's first entry doesn't count.
+  day of delivery. A policy that was replaced before the facility's first entry doesn't count, and
+  nor does one that was replaced before `past_policies` was kept.
 - Entries are never edited. Undo a mistaken charge by a dispute and a ruling, a mistaken payment by
   a bounce, and a mistaken notice by a withdrawal. An entry is at most 1,000,000,000 cents.
 - A reference has 1 to 100 bytes, and no control character. Neither it nor a part between its slashes
@@ -82,6 +77,10 @@ SPEC.md is a brief, so these were decided here.
 - A code is eight random digits, shown once and never reused. Wrong guesses never lock a keypad,
   since that would keep paid-up tenants out. Replacing a tenant's code leaves their helpers' alone,
   and replacing their token leaves every code, so after a theft those have to be revoked too.
+- Guessing at codes is neither slowed nor reported. Whoever steals a keypad's token can try every
+  code in about two hours, and whoever has the data folder or a backup sooner.
+- The machine's clock is trusted. If it runs ahead, steps begin early. If it goes back over a
+  midnight, a notice that was just paid off can be recorded again after a bounce.
 - A tenant may have 50 helpers' codes, counting expired ones until they're taken back, each for up to
   100 rentals. After 1,000 codes in all, only staff can make them another.
 - Points and units are named by up to 40 lower-case letters, digits and dashes. They can be changed

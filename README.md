@@ -107,12 +107,11 @@ sending another under that reference gets 409 `reference_taken`. But a payment t
   ones have been waited out.
 - A notice is accepted just when it's the next one, was delivered by today and isn't spent, and its
   debt has been as old and as large as the policy asks ever since the day of delivery ended. It keeps
-  that policy's waiting days, and an account gains a notice in no other way.
+  that policy's waiting days and minimum, and that debt. An account gains a notice in no other way.
 - If too little was overdue for a notice, no bounce or ruling on a later day makes it count. Once a
   payment or a dispute has ended the arrears or a notice, none from before that day is accepted. The
-  first leaves out a charge that's posted with an earlier due date (NOTES.md, question 6), and both
-  take it that the date never goes back. A bounce or a ruling that was saved before accounts kept
-  `adjustments` has no date, so it counts as older than any notice.
+  first leaves out a charge that's posted with an earlier due date (see NOTES.md), and both take it
+  that the date never goes back.
 - An account never refuses a payment. One of all that's overdue leaves it with no notices, and a
   smaller one lifts no step that has begun.
 - Whoever pays by a notice's last waiting day what is owed of the charges that were due before its
@@ -168,9 +167,12 @@ own. So are the rules for every route, but for a rental's unit existing.
 - That a replaced policy gets the right last day, and that its minimum and its days overdue still
   apply to a notice from then.
 - That a tenant learns nothing of another by a write, or by where a journal's pages end.
+- That a ruling finds its own dispute in the account's list, so that nothing comes off a notice's debt
+  but what was disputed since.
+- That a bounced payment is also refused when its request repeats an `idempotency-key`.
 - That an entry is kept, and counts once, across crashes and races.
 
 An account and the whole server are also compared with a plain model on generated histories, with two
-tenants, three policies, part disputes, move-outs, and helpers' codes that expire or are taken back.
+tenants, three policies, part disputes, repeats, move-outs, and helpers' codes that expire or are taken back.
 test/facility.py runs the built program. With 3,000 units and five years of entries, a keypad's check
 took under 10 ms and the walking list about 12 ms.
