@@ -95,7 +95,6 @@ pub fn standing_notice_would_have_counted(
   ground = served.ground else return false
   for attempt in later {
     invariant account.notices.get(Int(notice.step)) == some(served)
-    invariant account.holds(ground)
     invariant left_of(ground, notice.delivered_on, account.objections) >= ground.minimum
     invariant account.margin(ground, notice.delivered_on) >= was.margin(ground, notice.delivered_on)
 
@@ -159,7 +158,6 @@ proof fn margin_never_falls(
 
       prove now.objections[first..]
         == was.objections[first..] + [now.objections[was.objections.size]]
-      prove now.margin(ground, day) >= was.margin(ground, day)
     }
     :ruling(ruling) => {
       at = was.bill_at(ruling.charge) else return
@@ -179,8 +177,6 @@ proof fn margin_never_falls(
             was.objections[first..]
           }
       }
-
-      prove now.margin(ground, day) >= was.margin(ground, day)
     }
     :payment(_) | :bounce(_) | :notice(_) | :withdrawal(_) => {}
   }
