@@ -115,10 +115,10 @@ sending another under that reference gets 409 `reference_taken`. But a payment t
 - An account never refuses a payment. One of all that's overdue leaves it with no notices, and a
   smaller one lifts no step that has begun.
 - Whoever pays by a notice's last waiting day what is owed of the charges that were due before its
-  delivery is rid of that notice, whatever else is overdue. A payment, a dispute or a withdrawal ends
-  just the notices that NOTES.md says, and no other entry ends any. In judging a notice again, the
-  amounts come from the account's list of disputes, to which each dispute adds its own, and from
-  which a ruling takes what it upholds.
+  delivery is rid of that notice, whatever else is overdue. While anything is, a payment, a dispute or
+  a withdrawal ends just the notices that NOTES.md says, and no other entry ends any. In judging a
+  notice again, the amounts come from the account's list of disputes, to which each dispute adds its
+  own, and from which a ruling takes what it upholds.
 - A notice that still stands would have counted when it was recorded, even if its charges had already
   been disputed and waived as they are now. This and paying in time leave out the notices that an
   earlier build saved.
@@ -138,7 +138,7 @@ sending another under that reference gets 409 `reference_taken`. But a payment t
   for removal if it has one. A report is stored unless it's stale or from the future.
 - Recording an entry stores the account that posting gave and one row of the journal, and nothing
   else. If the rental already has that reference, nothing changes, and the entry is refused just
-  when it's a different one, or a payment that the account has as bounced.
+  when it's a different one, or a payment that has bounced.
 - However late a notice is recorded, it waits at least as long as the present policy asks, and each
   one that is kept from its day of delivery or later.
 - A tenant can be moved into a unit just when it's free and not reported as overlocked.
@@ -173,6 +173,6 @@ own. So are the rules for every route, but for a rental's unit existing.
 - That an entry is kept, and counts once, across crashes and races.
 
 An account and the whole server are also compared with a plain model on generated histories, with two
-tenants, three policies, part disputes, repeats, move-outs, and helpers' codes that expire or are taken back.
-test/facility.py runs the built program. With 3,000 units and five years of entries, a keypad's check
-took under 10 ms and the walking list about 12 ms.
+tenants, three policies, part disputes, repeats, move-outs, and helpers' codes that expire or are
+taken back. test/facility.py runs the built program. With 3,000 units and five years of entries, a
+keypad's check took under 10 ms and the walking list about 12 ms.

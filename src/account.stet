@@ -234,6 +234,15 @@ pub fn Account.post(edit self, reference: Reference, entry: Entry, policy: Polic
   claim if succeeds { @has_receipts_after(old self, reference, entry) }
   claim if succeeds { @has_objections_after(old self, entry) }
 
+  // A payment counts as bounced just from its bounce on.
+  claim if succeeds {
+    every payment: Text {
+      @has_bounced(payment)
+        == ((old self).has_bounced(payment)
+          or (entry is :bounce(bounce) and bounce.payment == payment))
+    }
+  }
+
   // Notices end with the arrears, and before that only as the owner's rules say.
   claim if succeeds {
     if @is_in_arrears(today) {
