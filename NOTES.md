@@ -1,14 +1,13 @@
 # Notes
 
 ## Open questions
-1. **Is a charge that is posted after a notice, but was due before its delivery, part of what the
-   notice was about?** Here it is when a payment is judged, since the owner's rule counts all the
-   charges that were due before the delivery. So a tenant who pays just the sum that the notice named
-   still gets its step, if staff have since backdated a charge of at least the minimum. The
-   alternative is to leave such a charge out, as judging a notice again after a dispute does.
-2. **Does waiving a dispute that was already open when a notice was recorded come off its debt?** Here
-   it doesn't, since that amount was never in the debt, and a later dispute of one cent could
-   otherwise lift every step. If it's rejected and then disputed anew, it does come off.
+1. **Does a rent that staff have been posting by hand count as having begun?** Here it doesn't, since
+   the service can't tell such a rent from any other charge. So a rental's first terms need no 30
+   days' notice, and a `from` in a month that was billed by hand bills that month again.
+2. **What if staff used one of billing's references before `auto/` was reserved?** Here, a charge
+   under it is taken to be that month's rent or fee, whatever its amount. Billing doesn't charge it
+   again, and such a rent draws no fee. If it's any other entry, billing adds `/2` to its own
+   reference, or the next number that is free.
 
 ## Rules that must always hold
 1. My access narrows only after I was given the notice for that step and its waiting days are over.
@@ -22,10 +21,29 @@
 9. No step rests on a notice that wouldn't have counted without what has since been disputed or
    waived.
 10. Once a step has begun, no payment short of all that's overdue lifts it.
+11. Each month's rent is charged exactly once and draws at most one late fee, however often the
+    service stops or starts.
+12. If I pay all that's due before a rent's fee day, and no payment bounces and no dispute is
+    rejected, that rent draws no fee.
+13. Once my rent has begun, it never goes up less than 30 days after the change was made.
 
 ## Other rules
-- Staff or a billing system post each charge. The service adds no rent or fee by itself, sends no
-  notice and moves no money.
+- The service bills the rent and late fees of each rental that has rent terms. Staff post every other
+  charge. It sends no notice and moves no money.
+- Setting the rent first posts what is due under the old terms, so a rent that is due today keeps its
+  amount. An ended rental is refused before a backdated `from`, and that before short notice.
+- A rent is raised if it would be more than was last set for that month. So a cut can't be taken back
+  within 30 days of its rent, but a raise that was already set can be made smaller.
+- A rent draws its fee at the first billing that finds its days passed since its posting, and more of
+  it unpaid and undisputed than the fee. In this sum, payments go first to the undisputed charges
+  that were both posted and due before that rent. So after a bounce or a ruling, a rent of any age
+  can draw its fee, at the next midnight or start.
+- A waived fee isn't charged again, and waiving a rent leaves its fee. Ending a rental posts the rent
+  that is due, but no fee, and no part month is refunded.
+- If billing can't save, as on a full disk, the service still starts and answers, so that the gates
+  open. Billing is tried again at least once a minute.
+- Under `auto/`, only an entry that the rental already has can be sent again. Any other gets
+  `reserved_reference`, even if that reference is taken.
 - Each rental has its own account, so credit on one unit doesn't pay for another.
 - A dispute holds up only the disputed amount, which isn't overdue until it's ruled on.
 - A charge is overdue from the day after it's due. Payments go to the oldest undisputed charges, so
@@ -34,14 +52,17 @@
   even if what is left is under the owner's minimum.
 - Until a notice's step has begun, a payment or a dispute ends that notice and the later ones if it
   leaves less than the notice's minimum unpaid and undisputed, of the charges that were due before
-  its delivery. The last waiting day is still in time, and so is a day on which the step waits for
-  an earlier one. The notice's minimum is the one that it was judged by when it was recorded.
+  its delivery. A charge that was posted after the notice was recorded is left out, whatever its due
+  date, and gets none of the money. The last waiting day is still in time, and so is a day on which
+  the step waits for an earlier one. The notice's minimum is the one that it was judged by when it
+  was recorded.
 - After a dispute, each notice is judged again, whether or not its step has begun. Take the debt that
   made it count when it was recorded: the least that had been late enough for it since its day of
-  delivery ended. Take off whatever has since come into dispute, and still is or was waived, of the
-  charges that were then late enough, paid or not. If less than the notice's minimum is left, it
-  ends, with the later ones. In this sum, later payments don't come off, and charges posted later
-  don't add.
+  delivery ended. For each charge that was then late enough, paid or not, take off the fall in its
+  undisputed amount since the notice was recorded. So what was already in dispute never comes off,
+  even if it's rejected and disputed anew. If less than the notice's minimum is left, it ends, with
+  the later ones. In this sum, later payments don't come off, and neither a charge that was posted
+  later nor one whose undisputed amount has risen adds anything.
 - All notices end as soon as nothing is overdue. One that a payment or a dispute ends is spent, so no
   bounce or ruling brings it back. The debt returns with its first due date, but that step needs a
   new notice and new waiting days. So a bad check or a rejected dispute buys a tenant one more round.
@@ -79,8 +100,9 @@
   and replacing their token leaves every code, so after a theft those have to be revoked too.
 - Guessing at codes is neither slowed nor reported. Whoever steals a keypad's token can try every
   code in about two hours, and whoever has the data folder or a backup sooner.
-- The machine's clock is trusted. If it runs ahead, steps begin early. If it goes back over a
-  midnight, a notice that was just paid off can be recorded again after a bounce.
+- The machine's clock is trusted. If it runs ahead, steps begin early, and rents and fees are posted
+  early and stay posted. If it goes back over a midnight, a notice that was just paid off can be
+  recorded again after a bounce.
 - A tenant may have 50 helpers' codes, counting expired ones until they're taken back, each for up to
   100 rentals. After 1,000 codes in all, only staff can make them another.
 - Points and units are named by up to 40 lower-case letters, digits and dashes. They can be changed
