@@ -313,11 +313,23 @@ fn Account.pay(edit self, reference: Str, cents: Cents, today: Date) {
 }
 
 // Until its step begins, a notice is met once too little is left of what was overdue when it came.
+// Charges that were posted after it was recorded get none of the money.
 fn Account.is_met(self, notice: ServedNotice, today: Date) -> Bool {
   claim result == @is_settled_in_time(notice, self, today)
 
   ground = notice.ground else return false
-  not @has_waited_out(notice.step, today) and @overdue(notice.delivered_on) < ground.minimum
+  not @has_waited_out(notice.step, today)
+    and @owed_before(ground.bill_count, notice.delivered_on) < ground.minimum
+}
+
+// What the payments fall short of the undisputed charges that are among the first `count` and were
+// due before `day`. It's negative if there is money left over.
+fn Account.owed_before(self, count: Size, day: Date) -> Int {
+  claim result == @shortfall_of_first(count, day)
+
+  billed =
+    @bills[..count].sum(bill => if bill.due_on < day { bill.cents - bill.disputed } else { 0 })
+  billed - @paid()
 }
 
 // Whether the disputes since a notice was recorded leave too little of the debt that made it count.

@@ -219,11 +219,20 @@ test "a charge that is posted after a notice neither props it up nor brings it d
   expect account.steps_on(40) == steps
 }
 
-test "a charge that is posted late, but was due before a notice, has to be paid too" {
+test "a charge that is posted after a notice needn't be paid to meet it, and gets none of the money" {
+  (due, (cents, left)) = (each(-27, 15), each((9_001, 2), (9_000, 3)))
   var account = with_all_notices()
-  account.record("fee", charge(1_000, due: 15), on: 25)
-  account.record("check-1", payment(10_000), on: 25)
-  expect account.notices.size == 3
+  account.record("fee", charge(1_000, due), on: 25)
+  account.record("check-1", payment(cents), on: 25)
+  expect account.notices.size == left
+}
+
+test "a charge that is posted between a notice's delivery and its recording has to be paid too" {
+  var account = with_rent_due()
+  account.record("fee", charge(1_000, due: 5), on: 7)
+  account.record("notice-1", notice(:curfew, delivered: 6), on: 8)
+  account.record("check-1", payment(10_000), on: 8)
+  expect account.notices.size == 1
 }
 
 test "disputing a charge that was paid before a notice comes off its debt" {

@@ -59,7 +59,8 @@ pub fn spent_notice_stays_spent(edit account: Account, first: Attempt, later: [A
 }
 
 // Whatever has happened since a notice was recorded, a tenant is rid of it who pays by its last
-// waiting day what is owed of the charges from before its delivery. Newer debt makes no difference.
+// waiting day what is owed of the charges from before its delivery. Newer debt makes no difference,
+// and nor does a charge that was posted since, whatever its due date.
 pub fn notice_paid_in_time_ends(
   edit account: Account,
   first: Attempt,
@@ -68,13 +69,15 @@ pub fn notice_paid_in_time_ends(
 ) -> Bool {
   claim result
 
+  posted = account.bills.size
   if first.entry is not :notice(_) or not account.attempt(first) { return true }
   served = account.notices.last() else return false
   for attempt in between { _ = account.attempt(attempt) }
 
   :payment(payment) = last.entry else return true
   if last.today > served.last_waiting_day() { return true }
-  if payment.cents < account.overdue(served.delivered_on) { return true }
+  noticed = Account { ..Account(), bills: copy account.bills[..posted], receipts: account.receipts }
+  if payment.cents < noticed.overdue(served.delivered_on) { return true }
   account.attempt(last) and not account.notices.has(served)
 }
 

@@ -10,6 +10,15 @@ pub spec fn Account.shortfall(self, days: Int, day: Date) -> Int {
   }) - @receipts.sum(receipt => if receipt.has_bounced { 0 } else { receipt.cents })
 }
 
+// The same for the charges that were due before `day`, if only the first `count` had been posted.
+spec fn Account.shortfall_of_first(self, count: Int, day: Date) -> Int {
+  @bills[..count.clamp(0, @bills.size)].sum(bill => if bill.due_on < day {
+    bill.cents - bill.disputed
+  } else {
+    0
+  }) - @receipts.sum(receipt => if receipt.has_bounced { 0 } else { receipt.cents })
+}
+
 pub spec fn Account.is_in_arrears(self, day: Date) -> Bool { @shortfall(1, day) > 0 }
 
 spec fn Account.net(self) -> Int {
@@ -95,11 +104,11 @@ pub spec fn Account.accepts(self, entry: Entry, policy: Policy, today: Date) -> 
 }
 
 // The notice's step hasn't begun, and less than its minimum is unpaid and undisputed of the charges
-// that were due before its delivery.
+// that were posted before it was recorded and due before its delivery.
 spec fn Account.is_settled_in_time(self, notice: ServedNotice, was: Account, today: Date) -> Bool {
   notice.ground is some(ground)
     and not was.is_wait_over(notice.step, today)
-    and @shortfall(1, notice.delivered_on) < ground.minimum
+    and @shortfall_of_first(ground.bill_count, notice.delivered_on) < ground.minimum
 }
 
 // The debt that made a notice count, less what the disputes since it was recorded hold back or have

@@ -149,3 +149,20 @@ test "a dispute that was rejected doesn't count toward the next" with scenarios 
     expect standing(rental) == (steps, steps, 20_000 - cents)
   })
 }
+
+test "paying what the notices named ends them, though a charge has been backdated since"
+    with scenarios {
+  with_server(() => {
+    build_site()
+    rental = new_tenant("ann").rent("u2")
+    rental.record("january", charge(10_000, due: jan(1)))
+    deliver(rental, :curfew, on: jan(11))
+    deliver(rental, :lockout, on: jan(11))
+    go_to(jan(12))
+    rental.record("fee", charge(2_000, due: jan(6)))
+    rental.record("check-1", payment(10_000))
+    expect standing(rental) == (0, 0, 2_000)
+    go_to(jan(17))
+    expect standing(rental) == (0, 0, 2_000)
+  })
+}

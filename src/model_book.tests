@@ -59,8 +59,20 @@ data Past { until: Int, money: Money }
 // was recorded.
 data Basis { reference: Text, waived: Int = 0, disputed: Int = 0 }
 
-// `debt` is what made the notice count.
-data Served { delivered: Int, begins: Int, minimum: Int, debt: Int, bases: List<Basis> }
+// `debt` is what made the notice count, and `known` has the charges that had been posted.
+data Served {
+  delivered: Int,
+  begins: Int,
+  minimum: Int,
+  debt: Int,
+  bases: List<Basis>,
+  known: List<Text>,
+}
+
+fn Served.is_met(self, money: Money) -> Bool {
+  dues = money.dues.filter(due => @known.has(due.reference))
+  Money { ..money, dues }.unpaid(@delivered) < @minimum
+}
 
 fn Served.is_baseless(self) -> Bool {
   @debt - @bases.sum(basis => basis.waived + basis.disputed) < @minimum
@@ -122,7 +134,7 @@ pub fn Book.play(
   (entry, is_accepted) = try @apply(event, reference, terms, today, former)
   if entry is :payment(_) | :dispute(_) {
     waiting = @steps(today)
-    if @notices[waiting..].find_where(it => @money.unpaid(it.delivered) < it.minimum) is some(at) {
+    if @notices[waiting..].find_where(it => it.is_met(@money)) is some(at) {
       @spend_from(waiting + at, today)
     }
   }
@@ -196,7 +208,8 @@ fn Book.apply(
         .map(due => Basis { reference: due.reference })
       begins = delivered + greatest(held, it => it.waiting_days[Int(step)]) + 1
       if counts {
-        @notices.push(Served { delivered, begins, minimum, debt, bases })
+        known = @money.dues.map(due => due.reference)
+        @notices.push(Served { delivered, begins, minimum, debt, bases, known })
       }
 
       (notice(step, delivered), counts)
