@@ -53,7 +53,9 @@ an overlock and back:
 **Upgrading.** Back up the data first, since an earlier build refuses it afterward. A notice that
 was recorded before notices kept their debt and their minimum stays under the earlier rules: only
 payment of all that's overdue ends it, or a dispute that leaves nothing owed of the charges that were
-due before its delivery. The later notices end with it.
+due before its delivery. The later notices end with it. Any other saved notice keeps what was left of
+its debt. So if a dispute that was open when it was recorded had been rejected by the upgrade,
+disputing that amount anew still comes off.
 
 ## Routes
 Callers send `Authorization: Bearer TOKEN`. Staff may also do what a keypad or any tenant may, and
@@ -107,7 +109,8 @@ sending another under that reference gets 409 `reference_taken`. But a payment t
   ones have been waited out.
 - A notice is accepted just when it's the next one, was delivered by today and isn't spent, and its
   debt has been as old and as large as the policy asks ever since the day of delivery ended. It keeps
-  that policy's waiting days and minimum, and that debt. An account gains a notice in no other way.
+  that policy's waiting days and minimum, that debt, and each charge's undisputed amount. An account
+  gains a notice in no other way.
 - If too little was overdue for a notice, no bounce or ruling on a later day makes it count. Once a
   payment or a dispute has ended the arrears or a notice, none from before that day is accepted. The
   first leaves out a charge that's posted with an earlier due date (see NOTES.md), and both take it
@@ -115,10 +118,9 @@ sending another under that reference gets 409 `reference_taken`. But a payment t
 - An account never refuses a payment. One of all that's overdue leaves it with no notices, and a
   smaller one lifts no step that has begun.
 - Whoever pays by a notice's last waiting day what is owed of the charges that were due before its
-  delivery is rid of that notice, whatever else is overdue. While anything is, a payment, a dispute or
-  a withdrawal ends just the notices that NOTES.md says, and no other entry ends any. In judging a
-  notice again, the amounts come from the account's list of disputes, to which each dispute adds its
-  own, and from which a ruling takes what it upholds.
+  delivery is rid of that notice, whatever else is overdue or has been posted since it was recorded.
+  While anything is overdue, a payment, a dispute or a withdrawal ends just the notices that NOTES.md
+  says, and no other entry ends any.
 - A notice that still stands would have counted when it was recorded, even if its charges had already
   been disputed and waived as they are now. This and paying in time leave out the notices that an
   earlier build saved.
@@ -167,8 +169,7 @@ own. So are the rules for every route, but for a rental's unit existing.
 - That a replaced policy gets the right last day, and that its minimum and its days overdue still
   apply to a notice from then.
 - That a tenant learns nothing of another by a write, or by where a journal's pages end.
-- That a ruling finds its own dispute in the account's list, so that nothing comes off a notice's debt
-  but what was disputed since.
+- That a notice that an earlier build saved keeps what was left of its debt.
 - That a bounced payment is also refused when its request repeats an `idempotency-key`.
 - That an entry is kept, and counts once, across crashes and races.
 

@@ -1,5 +1,5 @@
 // One rental's account. Nothing here reads a clock: `today` is the date at the facility.
-part account_histories, account_terms
+part account_histories, account_terms, account_upgrade
 
 import time { Date }
 import server/store
@@ -16,18 +16,15 @@ data Receipt { reference: Text, cents: Cents, has_bounced: Bool = false }
 // if it took some away. `due_on` is that of the charge, if it was about one.
 data Adjustment { made_on: Date, cents: Int, due_on: Date? }
 
-// A dispute of the bill at position `bill`. `cents` is what it holds back while it's open, and
-// after its ruling, what was waived.
-data Objection { bill: Int, due_on: Date, cents: Int }
-
 // Why a notice counted: `cents` had been `days_overdue` days late ever since its delivery, and that
-// was at least `minimum`. The counts are the account's when the notice was recorded.
+// was at least `minimum`.
 pub data Ground {
   cents: Int,
   days_overdue: DaysOverdue,
   minimum: Cents,
-  bill_count: Size,
-  objection_count: Size,
+
+  // For each bill that the account had when the notice was recorded, its undisputed amount then.
+  undisputed: List<Int>,
 }
 
 // A notice keeps the figures that it was recorded with, so that a later change of policy can't
@@ -61,16 +58,13 @@ pub type Account {
 
   // These begin with the first that brought debt back, so most accounts have none.
   adjustments: List<Adjustment> = [],
-
-  // In the order in which they were opened. Those that an earlier build recorded aren't here.
-  objections: List<Objection> = [],
 }
   claim every at, notice in @notices { Int(notice.step) == at }
-  claim every objection in @objections {
-    0 <= objection.bill < @bills.size and @bills[objection.bill].due_on == objection.due_on
-  }
 
-pub Account is store.Row
+pub Account is store.Row {
+  version = 2
+  fn upgrade(take old: AccountV1) -> Account { old.upgraded() }
+}
 
 pub fn Account.new() -> Account { Account {} }
 
@@ -232,7 +226,6 @@ pub fn Account.post(edit self, reference: Reference, entry: Entry, policy: Polic
 
   claim if succeeds { @has_bills_after(old self, reference, entry) }
   claim if succeeds { @has_receipts_after(old self, reference, entry) }
-  claim if succeeds { @has_objections_after(old self, entry) }
 
   // A payment counts as bounced just from its bounce on.
   claim if succeeds {
@@ -319,7 +312,7 @@ fn Account.is_met(self, notice: ServedNotice, today: Date) -> Bool {
 
   ground = notice.ground else return false
   not @has_waited_out(notice.step, today)
-    and @owed_before(ground.bill_count, notice.delivered_on) < ground.minimum
+    and @owed_before(ground.undisputed.size, notice.delivered_on) < ground.minimum
 }
 
 // What the payments fall short of the undisputed charges that are among the first `count` and were
@@ -341,13 +334,15 @@ fn Account.is_undermined(self, notice: ServedNotice, due_on: Date) -> Bool {
   ground =
     notice.ground else return due_on < notice.delivered_on and @is_paid_up(notice.delivered_on)
 
-  contested = @objections[ground.objection_count..].sum(objection => {
-    was_late_enough = objection.bill < ground.bill_count
-      and time.days_between(objection.due_on, notice.delivered_on) >= ground.days_overdue
-    if was_late_enough { objection.cents } else { 0 }
-  })
+  var fall = 0
+  for at, was in ground.undisputed {
+    bill = @bills[at]
+    if time.days_between(bill.due_on, notice.delivered_on) >= ground.days_overdue {
+      fall += max(was - (bill.cents - bill.disputed), 0)
+    }
+  }
 
-  ground.cents - contested < ground.minimum
+  ground.cents - fall < ground.minimum
 }
 
 // Ends this notice and the later ones for good.
@@ -381,7 +376,6 @@ fn Account.open_dispute(edit self, dispute: Dispute, today: Date) {
   due_on = bill.due_on
   @bills[at] = Bill { ..bill, disputed: dispute.cents }
   @note(Adjustment { made_on: today, cents: -dispute.cents, due_on })
-  @objections.push(Objection { bill: at, due_on, cents: dispute.cents })
 
   fallen = @notices.find_where(notice => @is_met(notice, today) or @is_undermined(notice, due_on))
   if fallen is some(first) { @spend_from(first, today) }
@@ -395,9 +389,6 @@ fn Account.close_dispute(edit self, ruling: Ruling, today: Date) {
   upheld = bill.disputed - ruling.waived_cents
   @note(Adjustment { made_on: today, cents: upheld, due_on: bill.due_on })
   @bills[at] = Bill { ..bill, cents: bill.cents - ruling.waived_cents, disputed: 0 }
-  if @objections.find_last_where(objection => objection.bill == at) is some(open) {
-    @objections[open].cents -= upheld
-  }
 }
 
 fn Account.serve(edit self, notice: Notice, policy: Policy, today: Date) {
@@ -408,8 +399,7 @@ fn Account.serve(edit self, notice: Notice, policy: Policy, today: Date) {
     cents: @late_by(days_overdue, delivered_on) - @come_back(days_overdue, delivered_on),
     days_overdue,
     minimum: policy.min_overdue_cents,
-    bill_count: @bills.size,
-    objection_count: @objections.size,
+    undisputed: @bills.map(bill => bill.cents - bill.disputed),
   }
 
   @notices.push(ServedNotice { step, delivered_on, waiting_days, ground })

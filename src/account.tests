@@ -190,14 +190,52 @@ test "what was waived since a notice counts toward a later dispute" {
   expect account.steps_on(42) == steps
 }
 
-test "a dispute that was open when a notice was recorded doesn't come off its debt again" {
-  (waived, (cents, steps)) = (each(0, 5_000), each((4_000, 1), (4_001, 0)))
+test "what was in dispute when a notice was recorded never comes off its debt" {
+  (waived, (fall, steps)) = (each(0, 2_000, 5_000), each((4_000, 1), (4_001, 0)))
   var account = with_rent_due()
   account.record("dispute-1", dispute("march", 5_000), on: 2)
   account.record("notice-1", notice(:curfew, delivered: 6), on: 6)
   account.record("ruling-1", ruling("march", waived), on: 20)
-  account.record("dispute-2", dispute("march", cents), on: 21)
+  account.record("dispute-2", dispute("march", 5_000 - waived + fall), on: 21)
   expect account.steps_on(21) == steps
+}
+
+test "a rejected dispute of one charge doesn't make up for a new dispute of another" {
+  var account = with_rent_due()
+  account.record("damage", charge(10_000, due: 1))
+  account.record("dispute-1", dispute("damage", 10_000), on: 2)
+  account.record("notice-1", notice(:curfew, delivered: 6), on: 6)
+  account.record("ruling-1", ruling("damage", waived: 0), on: 20)
+  account.record("dispute-2", dispute("march", 9_001), on: 21)
+  expect account.overdue(day(21)) == 10_999 and account.steps_on(21) == 0
+}
+
+// Of March's rent, $10 was waived before the notice, and $50 since. A fee was posted since too.
+test "an upgraded notice has as much of its debt left as it had" {
+  (cents, steps) = each((3_000, 1), (3_001, 0))
+  ground = GroundV1 {
+    cents: 9_000,
+    days_overdue: 5,
+    minimum: 1_000,
+    bill_count: 1,
+    objection_count: 1,
+  }
+
+  var account = AccountV1 {
+    bills: [
+      Bill { reference: "march", cents: 4_000, due_on: day(1) },
+      Bill { reference: "fee", cents: 2_000, due_on: day(1), disputed: 500 },
+    ],
+    notices: [ServedNoticeV1 { step: :curfew, delivered_on: day(6), waiting_days: 3, ground }],
+    objections: [
+      Objection { bill: 0, due_on: day(1), cents: 1_000 },
+      Objection { bill: 0, due_on: day(1), cents: 5_000 },
+      Objection { bill: 1, due_on: day(1), cents: 500 },
+    ],
+  }.upgraded()
+
+  account.record("dispute-4", dispute("march", cents), on: 20)
+  expect account.steps_on(20) == steps
 }
 
 test "each notice is judged again by the charges that were late enough for it" {

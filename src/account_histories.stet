@@ -72,13 +72,23 @@ pub fn notice_paid_in_time_ends(
   posted = account.bills.size
   if first.entry is not :notice(_) or not account.attempt(first) { return true }
   served = account.notices.last() else return false
-  for attempt in between { _ = account.attempt(attempt) }
+  for attempt in between {
+    invariant posted <= account.bills.size
+
+    _ = account.attempt(attempt)
+  }
 
   :payment(payment) = last.entry else return true
   if last.today > served.last_waiting_day() { return true }
   noticed = Account { ..Account(), bills: copy account.bills[..posted], receipts: account.receipts }
   if payment.cents < noticed.overdue(served.delivered_on) { return true }
-  account.attempt(last) and not account.notices.has(served)
+  prove account.shortfall_of_first(posted, served.delivered_on)
+    == noticed.shortfall(1, served.delivered_on)
+  spec before = account
+  if not account.attempt(last) { return false }
+  prove account.bills == before.bills
+  prove account.shortfall_of_first(posted, served.delivered_on) <= 0
+  not account.notices.has(served)
 }
 
 // For as long as a notice stands, it would still have counted when it was recorded if its charges
@@ -94,93 +104,40 @@ pub fn standing_notice_would_have_counted(
   was = account
   if not account.attempt(first) { return true }
 
-  served = account.notices.last() else return false
+  served = copy (account.notices.last() else return false)
   ground = served.ground else return false
   for attempt in later {
     invariant account.notices.get(Int(notice.step)) == some(served)
-    invariant left_of(ground, notice.delivered_on, account.objections) >= ground.minimum
-    invariant account.margin(ground, notice.delivered_on) >= was.margin(ground, notice.delivered_on)
+    invariant was.bills.size <= account.bills.size
+    invariant every at, bill in was.bills { account.bills[at].due_on == bill.due_on }
+    invariant left_of(ground, notice.delivered_on, account.bills) >= ground.minimum
 
-    spec before = account
-    if account.attempt(attempt) {
-      proof margin_never_falls(before, account, attempt, ground, notice.delivered_on)
-    }
-
+    _ = account.attempt(attempt)
     if account.notices.size <= Int(notice.step) { return true }
   }
 
   var in_hindsight = Account { ..was, bills: copy account.bills[..was.bills.size] }
+  proof fall_is_all_that_is_lost(was.bills, in_hindsight.bills, ground, notice.delivered_on)
   in_hindsight.attempt(first)
 }
 
-spec fn Account.holds(self, ground: Ground) -> Bool {
-  ground.bill_count <= @bills.size and ground.objection_count <= @objections.size
+spec fn late_enough(bills: [Bill], ground: Ground, day: Date) -> Int {
+  bills.sum(bill => if time.days_between(bill.due_on, day) >= ground.days_overdue {
+    bill.cents - bill.disputed
+  } else {
+    0
+  })
 }
 
-// How far the undisputed part of a notice's charges exceeds what is counted as left of its debt.
-spec fn Account.margin(self, ground: Ground, delivered_on: Date) -> Int {
-  @bills[..min(ground.bill_count, @bills.size)].sum(bill => {
-    if time.days_between(bill.due_on, delivered_on) >= ground.days_overdue {
-      bill.cents - bill.disputed
-    } else {
-      0
-    }
-  }) - left_of(ground, delivered_on, @objections)
-}
-
-// Whatever an entry takes off a notice's charges comes off its debt, and only a dispute takes any.
-proof fn margin_never_falls(
-  was: Account,
-  now: Account,
-  attempt: Attempt,
-  ground: Ground,
-  day: Date,
-) {
-  require was.holds(ground)
-  require was.accepts(attempt.entry, attempt.policy, attempt.today)
-  require now.has_bills_after(was, attempt.reference, attempt.entry)
-  require now.has_objections_after(was, attempt.entry)
-  claim now.holds(ground)
-  claim now.margin(ground, day) >= was.margin(ground, day)
-  claim if attempt.entry is not :dispute(_) {
-    left_of(ground, day, now.objections) >= left_of(ground, day, was.objections)
+// Whatever has come off a notice's charges is counted against its debt.
+proof fn fall_is_all_that_is_lost(was: [Bill], now: [Bill], ground: Ground, day: Date) {
+  require was.size == now.size and was.size <= ground.undisputed.size
+  require every at, bill in was {
+    now[at].due_on == bill.due_on and ground.undisputed[at] == bill.cents - bill.disputed
   }
 
-  count = ground.bill_count
-  first = ground.objection_count
-  match attempt.entry {
-    :charge(_) => prove now.bills[..count] == was.bills[..count]
-    :dispute(dispute) => {
-      at = was.bill_at(dispute.charge) else return
-      prove now.bills[..count]
-        == if at < count {
-          was.bills[..count].with_item_at(at, now.bills[at])
-        } else {
-          was.bills[..count]
-        }
+  claim late_enough(now, ground, day) >= late_enough(was, ground, day) - fall_in(now, ground, day)
 
-      prove now.objections[first..]
-        == was.objections[first..] + [now.objections[was.objections.size]]
-    }
-    :ruling(ruling) => {
-      at = was.bill_at(ruling.charge) else return
-      prove now.bills[..count]
-        == if at < count {
-          was.bills[..count].with_item_at(at, now.bills[at])
-        } else {
-          was.bills[..count]
-        }
-
-      if was.objections.find_last_where(objection => objection.bill == at) is some(last) {
-        prove was.objections[last].due_on == was.bills[at].due_on
-        prove now.objections[first..]
-          == if last >= first {
-            was.objections[first..].with_item_at(last - first, now.objections[last])
-          } else {
-            was.objections[first..]
-          }
-      }
-    }
-    :payment(_) | :bounce(_) | :notice(_) | :withdrawal(_) => {}
-  }
+  if was.is_empty() { return }
+  fall_is_all_that_is_lost(was[..was.size - 1], now[..now.size - 1], ground, day)
 }

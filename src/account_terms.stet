@@ -84,8 +84,8 @@ spec fn Account.is_served_as(self, served: ServedNotice, notice: Notice, policy:
     and ground.cents == @least_shortfall(rule.days_overdue, notice.delivered_on)
     and ground.days_overdue == rule.days_overdue
     and ground.minimum == policy.min_overdue_cents
-    and ground.bill_count == @bills.size
-    and ground.objection_count == @objections.size
+    and ground.undisputed.size == @bills.size
+    and every at, bill in @bills { ground.undisputed[at] == bill.cents - bill.disputed }
 }
 
 pub spec fn Account.accepts(self, entry: Entry, policy: Policy, today: Date) -> Bool {
@@ -108,27 +108,28 @@ pub spec fn Account.accepts(self, entry: Entry, policy: Policy, today: Date) -> 
 spec fn Account.is_settled_in_time(self, notice: ServedNotice, was: Account, today: Date) -> Bool {
   notice.ground is some(ground)
     and not was.is_wait_over(notice.step, today)
-    and @shortfall_of_first(ground.bill_count, notice.delivered_on) < ground.minimum
+    and @shortfall_of_first(ground.undisputed.size, notice.delivered_on) < ground.minimum
 }
 
-// The debt that made a notice count, less what the disputes since it was recorded hold back or have
-// had waived, of the charges that were then late enough for it.
-spec fn left_of(ground: Ground, delivered_on: Date, objections: [Objection]) -> Int {
-  ground.cents - objections[min(ground.objection_count, objections.size)..].sum(objection => {
-    if objection.bill < ground.bill_count
-        and time.days_between(objection.due_on, delivered_on) >= ground.days_overdue {
-      objection.cents
-    } else {
-      0
-    }
-  })
+// The debt that made a notice count, less the fall since it was recorded in the undisputed amount
+// of each charge that was then late enough for it.
+spec fn left_of(ground: Ground, delivered_on: Date, bills: [Bill]) -> Int {
+  ground.cents - fall_in(bills[..min(ground.undisputed.size, bills.size)], ground, delivered_on)
+}
+
+spec fn fall_in(bills: [Bill], ground: Ground, delivered_on: Date) -> Int {
+  last = bills.last() else return 0
+  earlier = fall_in(bills[..bills.size - 1], ground, delivered_on)
+  was = ground.undisputed.get(bills.size - 1) else return earlier
+  if time.days_between(last.due_on, delivered_on) < ground.days_overdue { return earlier }
+  earlier + max(was - (last.cents - last.disputed), 0)
 }
 
 // A notice with no ground goes by the earlier rule: the disputed charge was overdue when it was
 // delivered, and nothing that was overdue then is owed.
 spec fn Account.is_disputed_away(self, notice: ServedNotice, due_on: Date) -> Bool {
   match notice.ground {
-    some(ground) => left_of(ground, notice.delivered_on, @objections) < ground.minimum
+    some(ground) => left_of(ground, notice.delivered_on, @bills) < ground.minimum
     none => due_on < notice.delivered_on and not @is_in_arrears(notice.delivered_on)
   }
 }
@@ -228,26 +229,5 @@ spec fn Account.has_receipts_after(self, was: Account, reference: Reference, ent
       and @receipts
         == was.receipts.with_item_at(at, Receipt { ..was.receipts[at], has_bounced: true })
     :charge(_) | :dispute(_) | :ruling(_) | :notice(_) | :withdrawal(_) => @receipts == was.receipts
-  }
-}
-
-// A dispute adds an objection, and its ruling takes what it doesn't waive off that charge's last.
-spec fn Account.has_objections_after(self, was: Account, entry: Entry) -> Bool {
-  match entry {
-    :dispute(dispute) => was.bill_at(dispute.charge) is some(at)
-      and @objections
-        == was.objections
-          + [Objection { bill: at, due_on: was.bills[at].due_on, cents: dispute.cents }]
-    :ruling(ruling) => {
-      at = was.bill_at(ruling.charge) else return false
-      last = was.objections.find_last_where(objection => objection.bill == at)
-        else return @objections == was.objections
-      before = was.objections[last]
-      after = @objections.get(last) else return false
-      @objections == was.objections.with_item_at(last, Objection { ..before, cents: after.cents })
-        and after.cents == before.cents - was.bills[at].disputed + ruling.waived_cents
-    }
-    :charge(_) | :payment(_) | :bounce(_) | :notice(_) | :withdrawal(_) =>
-      @objections == was.objections
   }
 }

@@ -166,3 +166,21 @@ test "paying what the notices named ends them, though a charge has been backdate
     expect standing(rental) == (0, 0, 2_000)
   })
 }
+
+test "disputing anew what was in dispute before the notices lifts no step" with scenarios {
+  with_server(() => {
+    build_site()
+    rental = new_tenant("ann").rent("u2")
+    for reference in ["january", "damage"] { rental.record(reference, charge(10_000, due: jan(1))) }
+    go_to(jan(2))
+    rental.record("dispute-1", dispute("damage", 10_000))
+    for step in Step.all { deliver(rental, step, on: jan(21)) }
+    kill()
+    start([])
+
+    go_to(feb(2))
+    rental.record("ruling-1", ruling("damage", waived: 0))
+    rental.record("dispute-2", dispute("damage", 10_000))
+    expect standing(rental) == (3, 3, 10_000)
+  })
+}

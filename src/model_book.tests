@@ -55,9 +55,8 @@ fn Money.unpaid(self, due_before: Int) -> Int {
 // The money as it stood just before an entry that was made on the day `until`.
 data Past { until: Int, money: Money }
 
-// A charge that was late enough for a notice, and what has been contested of it since the notice
-// was recorded.
-data Basis { reference: Text, waived: Int = 0, disputed: Int = 0 }
+// A charge that was late enough for a notice, and its undisputed amount when that was recorded.
+data Basis { reference: Text, undisputed: Int }
 
 // `debt` is what made the notice count, and `known` has the charges that had been posted.
 data Served {
@@ -74,8 +73,13 @@ fn Served.is_met(self, money: Money) -> Bool {
   Money { ..money, dues }.unpaid(@delivered) < @minimum
 }
 
-fn Served.is_baseless(self) -> Bool {
-  @debt - @bases.sum(basis => basis.waived + basis.disputed) < @minimum
+fn Served.is_baseless(self, money: Money) -> Bool {
+  falls = @bases.map(basis => {
+    due = money.dues.first_where(it => it.reference == basis.reference) else panic("charges stay")
+    basis.undisputed - (due.cents - due.disputed)
+  })
+
+  @debt - falls.filter(fall => fall > 0).sum() < @minimum
 }
 
 pub type Book {
@@ -183,14 +187,6 @@ fn Book.apply(
       waived = due.disputed * share.halves / 2
       due.cents -= waived
       due.disputed = 0
-      for edit served in @notices {
-        edit basis = served.bases.first_where(it => it.reference == due.reference) else continue
-
-        // What was in dispute when the notice was recorded was never part of its debt.
-        if basis.disputed > 0 { basis.waived += waived }
-        basis.disputed = 0
-      }
-
       (ruling(due.reference, waived), true)
     }
     :deliver(ago) => {
@@ -205,7 +201,7 @@ fn Book.apply(
       counts = delivered >= @spent_before and debt >= minimum
       bases = @money.dues
         .filter(due => due.on < due_before)
-        .map(due => Basis { reference: due.reference })
+        .map(due => Basis { reference: due.reference, undisputed: due.cents - due.disputed })
       begins = delivered + greatest(held, it => it.waiting_days[Int(step)]) + 1
       if counts {
         known = @money.dues.map(due => due.reference)
@@ -232,12 +228,7 @@ fn Book.contest(edit self, which: Which, share: Share, today: Int) -> Entry? {
   cents = due.cents * share.halves / 2
   if cents == 0 { return none }
   @money.dues[at].disputed = cents
-  for edit served in @notices {
-    edit basis = served.bases.first_where(it => it.reference == due.reference) else continue
-    basis.disputed = cents
-  }
-
-  if @notices.find_where(it => it.is_baseless()) is some(first) { @spend_from(first, today) }
+  if @notices.find_where(it => it.is_baseless(@money)) is some(first) { @spend_from(first, today) }
 
   dispute(due.reference, cents)
 }
