@@ -91,7 +91,8 @@ with the last page's `next`.
 The sender chooses an entry's reference, such as an invoice's number, and percent-encodes it in the
 path, so `INV/14` is `INV%2F14`. Sending the same entry again gets 200 and changes nothing, and
 sending another under that reference gets 409 `reference_taken`. But a payment that has bounced gets
-409 `payment_bounced`, so a check that clears the second time needs a new reference.
+409 `payment_bounced`, so a check that clears the second time needs a new reference. A new entry under
+`auto/` gets 409 `reserved_reference`.
 
 | An entry's `type` | Its other fields |
 |-|-|

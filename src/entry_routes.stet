@@ -89,13 +89,14 @@ fn record(edit state: State, rental: Text, posting: Posting, today: Date) -> Boo
     }
   }
 
-  // A new entry is recorded whenever the account accepts it, but for a notice after the rental
-  // ends.
+  // A new entry is recorded whenever the account accepts it, but for one under auto/, and a notice
+  // after the rental ends.
   claim if not is_taken(was, rental, posting.reference) {
     succeeds == is_recorded
       and succeeds
         == (was.rentals.row(rental) is some(row)
           and row.account.accepts(posting.entry, policy_for(was, posting.entry), today)
+          and not posting.reference.starts_with("auto/")
           and not (row.is_ended and posting.entry is :notice(_)))
   }
 
@@ -132,13 +133,18 @@ fn record(edit state: State, rental: Text, posting: Posting, today: Date) -> Boo
   }
 
   var row = error.found(state.rentals.get(rental))
-  if state.journal.find(it => it.reference, (rental, posting.reference)) is some((_, earlier)) {
-    if earlier.entry != posting.entry {
-      fail error.conflict("Another entry has that reference.", code: "reference_taken")
-    }
-
+  earlier = state.journal.find(it => it.reference, (rental, posting.reference))?.1.entry
+  if earlier == some(posting.entry) {
     check_not_bounced(row, posting.reference, posting.entry)
     return false
+  }
+
+  if entries.is_reserved(posting.reference) {
+    fail error.conflict("References under auto/ are kept for billing.", code: "reserved_reference")
+  }
+
+  if earlier is not none {
+    fail error.conflict("Another entry has that reference.", code: "reference_taken")
   }
 
   if row.is_ended and posting.entry is :notice(_) {

@@ -2,7 +2,7 @@ import json
 import tasks
 import server/scenarios { move_clock }
 import ./samples { bounce, charge, dispute, feb, jan, payment, ruling }
-import ./scene { build_site, conflict, go_to, new_tenant, staff, TestRental, with_server }
+import ./scene { build_site, conflict, go_to, new_tenant, owner, staff, TestRental, with_server }
 
 // Ann owes $100 for u2, due on the scene's first day.
 fn rental_with_rent_due() -> TestRental {
@@ -88,6 +88,22 @@ test "a payment can have a reference with slashes" with scenarios {
     rental = rental_with_rent_due()
     rental.record("RCPT/2027/14", payment(10_000))
     expect rental.send("return-1", bounce("RCPT/2027/14")).int_at("balance_cents") == 10_000
+  })
+}
+
+test "nobody can send a new entry under auto/" with scenarios {
+  with_server(() => {
+    rental = rental_with_rent_due()
+    for reference in ["auto/rent/2027-06", "auto/late/2027-06", "auto/"] {
+      for entry in [payment(100), charge(100, due: 1), dispute("march", 100)] {
+        expect conflict(rental.send(reference, entry)) == "reserved_reference"
+      }
+    }
+
+    expect conflict(owner().put("{rental.path}/entries/auto%2F1", json.encode(payment(1))))
+      == "reserved_reference"
+    for reference in ["auto", "autopay/1", "check/auto/1"] { rental.record(reference, payment(1)) }
+    expect staff().get(rental.path).int_at("balance_cents") == 9_997
   })
 }
 
