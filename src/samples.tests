@@ -14,6 +14,11 @@ pub fn day(number: Int) -> Date {
 pub fn jan(date: Int) -> Int { date }
 pub fn feb(date: Int) -> Int { 31 + date }
 
+// A date in 2027, for the tests that need the real lengths of the months.
+pub fn date(month: Int, day_of_month: Int) -> Date {
+  Date.of(2027, month, day_of_month) else panic("a test's date doesn't exist")
+}
+
 pub fn charge(cents: Cents, due: Int) -> Entry { :charge(Charge { cents, due_on: day(due) }) }
 pub fn payment(cents: Cents) -> Entry { :payment(Payment { cents }) }
 pub fn bounce(reference: Str) -> Entry { :bounce(Bounce { payment: reference }) }

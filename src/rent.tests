@@ -1,0 +1,67 @@
+import ./samples { date }
+
+fn rate(cents: Cents, from: Date) -> Rate { Rate { cents, from } }
+
+// Rent of $100 that began on this day, and has been posted once.
+fn begun_on(first_due: Date) -> Rent {
+  var rent = Rent(rate(10_000, first_due))
+  rent.mark_posted()
+  rent
+}
+
+fn Rent.coming(self, count: Int) -> List<Charge> {
+  List.filled_by(count, i => @of_month(@months_posted + i) else panic("the calendar has ended"))
+}
+
+fn Rent.coming_cents(self, count: Int) -> List<Int> { @coming(count).map(rent => Int(rent.cents)) }
+
+test "rent is due on its day of each month, or the last day of a shorter one" {
+  expect Rent(rate(1, date(12, 31))).coming(5).map(rent => "{rent.due_on}").join(" ")
+    == "2027-12-31 2028-01-31 2028-02-29 2028-03-31 2028-04-30"
+}
+
+test "no rent comes after the end of the calendar" {
+  var rent = begun_on(Date.of(9999, 12, 1) else panic("that is a date"))
+  expect rent.next() is none
+  expect rent.set(rate(20_000, date(1, 1)), today: date(1, 1)) succeeds
+}
+
+test "until a rent has been posted, new terms replace the old without notice" {
+  var rent = Rent(rate(1_000, date(1, 15)))
+  expect rent.set(rate(10_000, date(1, 9)), today: date(1, 10)) fails :backdated_rent
+  rent.set(rate(10_000, date(1, 31)), today: date(1, 10))
+  expect rent.next() == Charge { cents: 10_000, due_on: date(1, 31) }
+}
+
+test "after that the due day is fixed, and a rate replaces those that would have come later" {
+  var rent = begun_on(date(1, 1))
+  rent.set(rate(11_000, date(2, 15)), today: date(1, 1))
+  rent.set(rate(13_000, date(5, 1)), today: date(1, 1))
+  expect rent.coming_cents(5) == [10_000, 11_000, 11_000, 13_000, 13_000]
+  rent.set(rate(12_000, date(4, 1)), today: date(1, 1))
+  expect rent.coming_cents(5) == [10_000, 11_000, 12_000, 12_000, 12_000]
+  expect rent.coming(5).all(it => it.due_on.day == 1)
+}
+
+test "a raise needs 30 days' notice of its first rent, whatever its from" {
+  from = each(date(1, 3), date(2, 1))
+  var rent = begun_on(date(1, 1))
+  expect rent.set(rate(10_001, from), today: date(1, 3)) fails :short_notice
+  expect rent.set(rate(10_000, from), today: date(1, 3)) succeeds
+  expect rent.set(rate(10_001, from), today: date(1, 2)) succeeds
+}
+
+test "two rents can be due within 30 days" {
+  var rent = begun_on(date(1, 1))
+  expect rent.set(rate(10_001, date(2, 2)), today: date(1, 31)) fails :short_notice
+  rent.set(rate(5_000, date(3, 1)), today: date(1, 31))
+  expect rent.set(rate(6_000, date(2, 1)), today: date(1, 31)) fails :short_notice
+}
+
+test "at short notice a raise can be made smaller, but a cut can't be taken back" {
+  var rent = begun_on(date(1, 1))
+  rent.set(rate(12_000, date(2, 1)), today: date(1, 1))
+  rent.set(rate(11_000, date(2, 1)), today: date(1, 31))
+  expect rent.set(rate(12_000, date(2, 1)), today: date(1, 31)) fails :short_notice
+  expect rent.coming_cents(2) == [11_000, 11_000]
+}
