@@ -3,7 +3,7 @@ import server/access_test { Customer }
 import server/request_search
 import server/scenarios
 import ./policy { default_policy, Policy }
-import ./samples { bounce, charge, dispute, notice, payment, ruling, withdrawal }
+import ./samples { bounce, charge, day, dispute, notice, payment, ruling, withdrawal }
 import ./scene { new_tenant, build_site, owner, staff, with_server }
 
 fn with_site(scene: fn()) {
@@ -27,6 +27,7 @@ fn set_up_customer(name: Str) -> Customer {
   rental.record("{name}-notice-1", notice(:curfew, delivered: 1))
   rental.record("{name}-notice-2", notice(:lockout, delivered: 1))
   rental.record("{name}-withdrawal", withdrawal(:lockout))
+  expect rental.set_rent(10_000, day(1)).status() == 200
   expect tenant.lend([rental.id]).status() == 201
   Customer {
     people: [tenant.client],
@@ -34,6 +35,7 @@ fn set_up_customer(name: Str) -> Customer {
     staff_only: [
       "/points/*", "/units/*", "/tenants", "/tenants/:tenant/token", "/rentals", "/notices-due",
       "/walking-list", "/rentals/:rental/end", "/rentals/:rental/entries/:reference*",
+      "/rentals/:rental/rent",
     ],
     refused: [
       (staff(), "PUT /* except /rentals/* /units/:unit/overlock"),

@@ -10,6 +10,9 @@ pub type Reference = Text where 1 <= it.size <= 100, "must have 1 to 100 bytes"
 // These references are kept for the charges that the service posts by itself.
 pub fn is_reserved(reference: Str) -> Bool { reference.starts_with("auto/") }
 
+// The journal says that those charges are by this name.
+pub const biller = "billing"
+
 pub const max_cents = 1_000_000_000
 pub type Cents = Int where 1 <= it <= max_cents
 pub type CentsOrZero = Int where 0 <= it <= max_cents

@@ -1,4 +1,4 @@
-// The routes for moving into a unit and out of it.
+// The routes for moving into a unit and out of it, and for setting its rent.
 import error
 import json { Json }
 import time { Date }
@@ -6,7 +6,10 @@ import server/http { Request, Response, SignedIn, Staff }
 import server/verbs { Verbs }
 import ./access
 import ./account { Account }
+import ./billing
+import ./entries { Charge }
 import ./policy { Step }
+import ./rent { Rate, Rent }
 import ./site { Label }
 import ./site_clock
 import ./state { database, State }
@@ -16,6 +19,7 @@ pub fn add_routes(edit router: http.Router<Text>) {
   router.write("POST /rentals", move_in)
   router.read("GET /rentals/:rental", show_rental)
   router.write("POST /rentals/:rental/end", move_out)
+  router.write("PUT /rentals/:rental/rent", put_rent)
 }
 
 pub data NoticeView { step: Step, delivered_on: Date, last_waiting_day: Date }
@@ -30,9 +34,10 @@ pub data RentalView {
   overdue_cents: Int,
   notices: List<NoticeView>,
   steps: List<Step>,  // those that are in force today
+  next_rent: Charge?,
 }
 
-pub RentalView is Json
+pub RentalView is Json { writes_null = true }
 
 pub fn view(id: Str, rental: Rental, today: Date) -> RentalView {
   RentalView {
@@ -49,6 +54,7 @@ pub fn view(id: Str, rental: Rental, today: Date) -> RentalView {
       last_waiting_day: notice.last_waiting_day(),
     }),
     steps: Step.all.filter(step => rental.is_under(step, today)),
+    next_rent: rental.next_rent(),
   }
 }
 
@@ -95,9 +101,39 @@ fn move_out(staff: Staff<Text>, request: Request, rental: Str) -> Response {
     claim if succeeds { state.rentals.row(rental) is some(ended) and ended.is_ended }
 
     access.check_staff(tx)
+    today = site_clock.at(tx.now).date
+    billing.post_rents(edit state, rental, today, tx.now)
     var row = error.found(state.rentals.get(rental))
     row.is_ended = true
     state.rentals.put(rental, row)
-    http.json_of(200, view(rental, row, site_clock.at(tx.now).date))
+    http.json_of(200, view(rental, row, today))
   })
+}
+
+fn put_rent(staff: Staff<Text>, request: Request, rental: Str, rate: Rate) -> Response {
+  database.write(request, staff, (state, tx) => {
+    access.check_staff(tx)
+    today = site_clock.at(tx.now).date
+
+    // A rent that has fallen due keeps its terms, even if billing hasn't got to it yet.
+    billing.post_rents(edit state, rental, today, tx.now)
+    set_rent(edit state, rental, rate, today)
+    billing.post_rents(edit state, rental, today, tx.now)
+    http.json_of(200, view(rental, error.found(state.rentals.get(rental)), today))
+  })
+}
+
+fn set_rent(edit state: State, id: Text, rate: Rate, today: Date) {
+  var row = error.found(state.rentals.get(id))
+  if row.is_ended {
+    fail error.conflict("That rental has ended.", code: "rental_ended")
+  }
+
+  var terms = row.rent else Rent(rate)
+  terms.set(rate, today) catch refusal {
+    fail error.conflict("{refusal.message}", code: "{refusal}")
+  }
+
+  row.rent = terms
+  state.rentals.put(id, row)
 }

@@ -87,6 +87,38 @@ pub fn TestRental.record(self, reference: Str, entry: Entry) {
   expect @send(reference, entry).status() == 201
 }
 
+pub fn TestRental.set_rent(self, cents: Int, from: Date) -> Reply {
+  staff().put("{@path}/rent", json.object().put("cents", cents).put("from", "{from}").finish())
+}
+
+pub fn TestRental.end(self) -> Reply { staff().post("{@path}/end", "") }
+
+// Returns what the journal has by billing, as in "auto/rent/2027-01 10000 2027-01-31".
+pub fn TestRental.billed(self) -> List<Text> {
+  journal = staff().get("{@path}/entries?limit=200")
+  expect journal.json_at("next") == "null"
+  List
+    .filled_by(journal.int_at("items.size"), i => "items.{i}")
+    .filter(at => journal.text_at("{at}.by") == "billing")
+    .map(at => {
+      (cents, due_on) = (journal.int_at("{at}.entry.cents"), journal.text_at("{at}.entry.due_on"))
+      "{journal.text_at("{at}.reference")} {cents} {due_on}"
+    })
+}
+
+// Sets the clock to noon on this day, which is 13:00 in summer.
+pub fn set_clock(today: Date) { move_clock(today.start_of_day() + 18h - Clock.now()) }
+
+// Begins a scene on this day, with a new rental of Ann's.
+pub fn with_rental_on(today: Date, scene: fn(TestTenant, TestRental)) {
+  with_server(() => {
+    set_clock(today)
+    build_site()
+    ann = new_tenant("ann")
+    scene(ann, ann.rent("u2"))
+  })
+}
+
 // Types the code at every keypad, and returns the names of those that open.
 pub fn opened_by(pin: Str) -> Text {
   body = json.object().put("pin", pin).finish()

@@ -1,7 +1,9 @@
 // Tenants, and what they rent.
 import time { Date }
 import ./account { Account }
+import ./entries { Charge }
 import ./policy { Step }
+import ./rent { Rent }
 
 pub type Name = Text where not it.is_blank() and it.size <= 200, "must have 1 to 200 bytes"
 
@@ -9,8 +11,19 @@ pub type Name = Text where not it.is_blank() and it.size <= 200, "must have 1 to
 pub data Tenant { name: Name, token_hash: Text }
 
 // One tenant's hire of one unit. It's kept after it has ended, since money may still be owed.
-pub data Rental { tenant: Text, unit: Text, is_ended: Bool = false, account: Account }
+pub data Rental {
+  tenant: Text,
+  unit: Text,
+  is_ended: Bool = false,
+  account: Account,
+  rent: Rent? = none,
+}
 
 pub fn Rental.is_under(self, step: Step, today: Date) -> Bool {
   not @is_ended and @account.is_under(step, today)
+}
+
+// Returns the first rent that hasn't been posted, if one is coming.
+pub fn Rental.next_rent(self) -> Charge? {
+  if @is_ended { none } else { (try @rent).next() }
 }

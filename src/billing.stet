@@ -1,0 +1,43 @@
+// Posts the charges that nobody has to send.
+import error
+import time { Date }
+import ./account { Account }
+import ./entries { Charge, Posting }
+import ./state { State }
+
+// Posts each of this rental's rents that is due by `today`, oldest first.
+pub fn post_rents(edit state: State, id: Text, today: Date, now: Moment) {
+  while post_next_rent(edit state, id, today, now) {}
+}
+
+// Returns false if no rent is due.
+fn post_next_rent(edit state: State, id: Text, today: Date, now: Moment) -> Bool {
+  var rental = error.found(state.rentals.get(id))
+  charge = rental.next_rent() else return false
+  if charge.due_on > today { return false }
+
+  edit rent = rental.rent else panic("a rent is coming")
+  name = "auto/rent/{charge.due_on.year_month()}"
+  post(edit state, id, edit rental.account, name, charge, today, now)
+  rent.mark_posted()
+  state.rentals.put(id, rental)
+  true
+}
+
+// Adds a charge to the journal of rental `id` and to its account, which the caller has to store.
+fn post(
+  edit state: State,
+  id: Text,
+  edit account: Account,
+  reference: Text,
+  charge: Charge,
+  today: Date,
+  now: Moment,
+) {
+  posting = Posting { reference, entry: :charge(charge), by: entries.biller, at: now }
+  account.post(posting.reference, posting.entry, state.policy, today) catch _ {
+    panic("an account never refuses a charge")
+  }
+
+  state.journal.insert((id, state.journal.count_under(id)), posting)
+}
