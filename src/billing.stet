@@ -2,7 +2,7 @@
 import error
 import time { Date }
 import ./account { Account }
-import ./entries { Charge, Posting }
+import ./entries { Charge, Posting, Reference }
 import ./state { State }
 
 // Posts each of this rental's rents that is due by `today`, oldest first.
@@ -25,19 +25,33 @@ fn post_next_rent(edit state: State, id: Text, today: Date, now: Moment) -> Bool
 }
 
 // Adds a charge to the journal of rental `id` and to its account, which the caller has to store.
+// It does nothing if the rental already has a charge of this name.
 fn post(
   edit state: State,
   id: Text,
   edit account: Account,
-  reference: Text,
+  name: Str,
   charge: Charge,
   today: Date,
   now: Moment,
 ) {
+  reference = reference_for(state, id, name) else return
   posting = Posting { reference, entry: :charge(charge), by: entries.biller, at: now }
   account.post(posting.reference, posting.entry, state.policy, today) catch _ {
     panic("an account never refuses a charge")
   }
 
   state.journal.insert((id, state.journal.count_under(id)), posting)
+}
+
+// Staff may have used `name` before it was reserved. Returns none if that was for a charge.
+fn reference_for(state: State, id: Text, name: Str) -> Reference? {
+  var reference: Reference = name, number = 1
+  while state.journal.find(it => it.reference, (id, reference)) is some((_, earlier)) {
+    if earlier.entry is :charge(_) { return none }
+    number += 1
+    reference = "{name}/{number}"
+  }
+
+  reference
 }
