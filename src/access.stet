@@ -22,10 +22,17 @@ pub type Owner = verbs.HasRole<Text, 3>
 
 pub fn is_staff(tx: Tx) -> Bool { tx.role >= Role.staff.rank }
 
+// Billing's changes are the only ones that have no caller.
+pub fn is_billing(tx: Tx) -> Bool { tx.user_id == "" and tx.role == 0 }
+
 // Each change begins by testing its caller again. The router has done so already, but the proofs of
 // `State.rules` can't see that.
 pub fn check_staff(tx: Tx) {
   if not is_staff(tx) { fail error.forbidden() }
+}
+
+pub fn check_billing(tx: Tx) {
+  if not is_billing(tx) { fail error.forbidden() }
 }
 
 pub fn check_owner(tx: Tx) {

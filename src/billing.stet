@@ -1,9 +1,49 @@
 // Posts the charges that nobody has to send.
 import error
+import tasks
 import time { Date }
+import server/rules
+import ./access
 import ./account { Account }
 import ./entries { Charge, Posting, Reference }
-import ./state { State }
+import ./site_clock
+import ./state { database, State }
+
+// Changes that overlap share a sync of the disk.
+const rentals_at_once = 64
+
+// Runs billing at once, and again whenever the facility's date changes. If that fails, the router
+// starts this again. It isn't a `jobs.daily`, which would bill every rental in one change.
+pub fn run_daily() {
+  loop {
+    billed_on = site_clock.today()
+    run()
+    while site_clock.today() == billed_on {
+      if tasks.sleep(1s) is not :woke { return }
+    }
+  }
+}
+
+// Each rental is billed in a change of its own, so one that fails holds up no other, and a run that
+// is cut short can simply be made again.
+pub fn run() {
+  ids = database.state().rentals.all_by(it => it.occupied_unit).keys()
+  failures = tasks.map(ids, max_tasks: rentals_at_once, id => try_to_bill(id))
+  for failure in failures {
+    if failure is some(e) { fail e }
+  }
+}
+
+fn try_to_bill(id: Text) -> error.Error? {
+  database.change(rules.no_caller(), (state, tx) => {
+    access.check_billing(tx)
+    post_rents(edit state, id, site_clock.at(tx.now).date, tx.now)
+  }) catch e {
+    return e
+  }
+
+  none
+}
 
 // Posts each of this rental's rents that is due by `today`, oldest first.
 pub fn post_rents(edit state: State, id: Text, today: Date, now: Moment) {

@@ -6,6 +6,7 @@ import server/config
 import server/http
 import server/saved_state
 import ./access { Role, Tokens }
+import ./billing
 import ./code_routes
 import ./entry_routes
 import ./helper_routes
@@ -27,6 +28,7 @@ fn add_routes(edit router: http.Router<Text>) {
   code_routes.add_routes(edit router)
   helper_routes.add_routes(edit router)
   lock_routes.add_routes(edit router)
+  router.background(() => billing.run_daily())
   router.health("/healthz", () => true)
 }
 
@@ -41,6 +43,9 @@ pub fn main() {
   // The settings are checked first, since opening the data may upgrade it, which can't be undone.
   http_config.validate(host)
   with settings.Given = settings.give(time_zone), saved_state.Store = database.open() {
+    // The gates have to open even if the disk is full. `run_daily` tries again.
+    billing.run() catch e { Log.line("billing failed at the start: {e}") }
+
     cores.each(config.core_count(port), _ => {
       http.serve(
         host,

@@ -1,9 +1,12 @@
 // The owner's cases of billing the rent. They keep their real dates, in 2027.
-import server/scenarios { move_clock }
+import tasks
+import server/scenarios { kill, move_clock, set_disk_fault, start, wait }
 import ./samples { date, payment }
-import ./scene { conflict, staff, TestRental, with_rental_on }
+import ./scene {
+  conflict, new_tenant, opened_by, run_until, set_clock, staff, TestRental, with_rental_on,
+}
 
-test "until it has begun the rent can be replaced, and nothing is owed" with scenarios {
+test "the rent can be replaced until it begins, and is then billed once a month" with scenarios {
   with_rental_on(date(1, 10), (ann, rental) => {
     expect ann.client.get(rental.path).json_at("next_rent") == "null"
     expect rental.set_rent(1_000, date(1, 15)).status() == 200
@@ -11,6 +14,19 @@ test "until it has begun the rent can be replaced, and nothing is owed" with sce
     expect reply.status() == 200 and reply.int_at("balance_cents") == 0
     expect reply.json_at("next_rent") == `{"cents":10000,"due_on":"2027-01-31"}`
     expect ann.client.get(ann.path).json_at("rentals.0") == reply.body
+
+    run_until(date(3, 31))
+    for restarts in 0..=2 {
+      if restarts > 0 { start([]) }
+      expect rental.billed() == [
+        "auto/rent/2027-01 10000 2027-01-31",
+        "auto/rent/2027-02 10000 2027-02-28",
+        "auto/rent/2027-03 10000 2027-03-31",
+      ]
+
+      expect rental.owed() == (30_000, 20_000)
+      expect staff().get(rental.path).text_at("next_rent.due_on") == "2027-04-30"
+    }
   })
 }
 
@@ -56,5 +72,65 @@ test "setting the rent or ending the rental first posts what is due under the ol
     reply = if is_ending { rental.end() } else { rental.set_rent(9_000, date(1, 2)) }
     expect reply.int_at("balance_cents") == 10_000
     expect rental.billed() == ["auto/rent/2027-01 10000 2027-01-02"]
+  })
+}
+
+test "rent is posted within a minute after the facility's midnight, and not before" with scenarios {
+  // The clocks go forward on 14 March, and back on 7 November.
+  (eve, due_on, midnight) = each((date(3, 14), date(3, 15), 5h), (date(11, 7), date(11, 8), 6h))
+
+  with_rental_on(eve, (_, rental) => {
+    expect rental.set_rent(10_000, due_on).status() == 200
+    move_clock(due_on.start_of_day() + midnight - 10s - Clock.now())
+    wait(9s)
+    expect rental.owed() == (0, 0)
+    wait(60s)
+    expect rental.owed() == (10_000, 0)
+  })
+}
+
+test "on a full disk the gates still open, and billing catches up once there is room"
+    with scenarios {
+  with_rental_on(date(1, 1), (ann, rental) => {
+    expect rental.set_rent(10_000, date(1, 1)).status() == 200
+    kill()
+    set_clock(date(2, 1))
+    set_disk_fault(:full)
+    start([])
+    wait(5m)
+    expect opened_by(ann.pin) == "front main f2" and rental.owed() == (10_000, 10_000)
+
+    set_disk_fault(:ok)
+    wait(61s)
+    expect rental.owed() == (20_000, 10_000)
+  })
+}
+
+test "whatever fails, and whatever staff do at midnight, each month is charged once"
+    with scenarios {
+  set_time_limit(120s)
+  with_rental_on(date(1, 1), (_, first) => {
+    rentals = [first, new_tenant("bo").rent("u3")]
+    for rental in rentals { expect rental.set_rent(10_000, date(1, 1)).status() == 200 }
+    simulate(() => {
+      set_clock(date(3, 1))
+      wait(1s)
+      _ = tasks.all(
+        () => first.set_rent(10_000, date(3, 1)),
+        () => first.send("check-1", payment(1)),
+        () => start([]),
+      )
+    })
+
+    wait(61s)
+    for rental in rentals {
+      expect rental.billed() == [
+        "auto/rent/2027-01 10000 2027-01-01",
+        "auto/rent/2027-02 10000 2027-02-01",
+        "auto/rent/2027-03 10000 2027-03-01",
+      ]
+    }
+
+    expect first.send("check-1", payment(1)).int_at("balance_cents") == 29_999
   })
 }

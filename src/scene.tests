@@ -2,7 +2,7 @@
 // in Chicago.
 import json
 import time { Date }
-import server/scenarios { Reply, TestClient, as_user, move_clock }
+import server/scenarios { Reply, TestClient, as_user, move_clock, wait }
 import ./entries { Entry }
 import ./main
 
@@ -93,6 +93,12 @@ pub fn TestRental.set_rent(self, cents: Int, from: Date) -> Reply {
 
 pub fn TestRental.end(self) -> Reply { staff().post("{@path}/end", "") }
 
+// Returns the balance, and how much of it is overdue.
+pub fn TestRental.owed(self) -> (Int, Int) {
+  seen = staff().get(@path)
+  (seen.int_at("balance_cents"), seen.int_at("overdue_cents"))
+}
+
 // Returns what the journal has by billing, as in "auto/rent/2027-01 10000 2027-01-31".
 pub fn TestRental.billed(self) -> List<Text> {
   journal = staff().get("{@path}/entries?limit=200")
@@ -108,6 +114,14 @@ pub fn TestRental.billed(self) -> List<Text> {
 
 // Sets the clock to noon on this day, which is 13:00 in summer.
 pub fn set_clock(today: Date) { move_clock(today.start_of_day() + 18h - Clock.now()) }
+
+// Lets the service run through each midnight until this day.
+pub fn run_until(last: Date) {
+  while Clock.now() < last.start_of_day() + 6h {
+    move_clock(24h)
+    wait(2s)
+  }
+}
 
 // Begins a scene on this day, with a new rental of Ann's.
 pub fn with_rental_on(today: Date, scene: fn(TestTenant, TestRental)) {

@@ -119,12 +119,22 @@ pub State is saved_state.Stored {
     kept_policies = tx.keeps_rule("a policy that has been in use is kept", are_policies_kept)
     proved require kept_policies
 
-    are_records_unchanged = tenants.all_changes(before.tenants, (_, _, _) => false)
-      and rentals.all_changes(before.rentals, (_, _, _) => false)
+    are_accounts_unchanged = rentals.all_changes(before.rentals, (_, _, _) => false)
       and journal.all_changes(before.journal, (_, _, _) => false)
+    is_only_billed = rentals.all_changes(before.rentals, (_, old_rental, rental) => {
+      old_rental is some(was) and rental is some(now) and not was.is_ended and not now.is_ended
+    })
+      and journal.all_changes(before.journal, (_, _, posting) => {
+        posting is some(row) and row.entry is :charge(_) and row.by == entries.biller
+      })
+
+    are_records_kept = tenants.all_changes(before.tenants, (_, _, _) => false)
       and lock_reports.all_changes(before.lock_reports, (_, _, _) => false)
-    kept_records =
-      tx.keeps_rule("only staff change the records", access.is_staff(tx) or are_records_unchanged)
+      and (are_accounts_unchanged or (access.is_billing(tx) and is_only_billed))
+    kept_records = tx.keeps_rule(
+      "only staff change the records, but billing may charge a current rental",
+      access.is_staff(tx) or are_records_kept,
+    )
     proved require kept_records
 
     kept_journal =

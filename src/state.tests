@@ -1,7 +1,7 @@
 // These break each of `State.rules` on purpose. The routes never do, so nothing else would notice
 // if a rule were weakened.
 import ./codes { Loan }
-import ./samples { day, payment }
+import ./samples { charge, day, payment }
 
 const loan = Loan { helper: "Hal", rentals: ["r1"], last_day: none }
 const posting = Posting { reference: "check-1", entry: payment(100), by: "sam", at: Moment.epoch() }
@@ -37,6 +37,14 @@ fn pay(edit state: State) {
 
 fn journal_payment(edit state: State) {
   state.journal.put(("r1", 1), Posting { ..posting, reference: "check-2" })
+}
+
+fn enter(edit state: State, id: Text, row: Posting) {
+  _ = state.rentals.update(id, rental => {
+    rental.account.post(row.reference, row.entry, default_policy, day(1))
+  })
+
+  state.journal.put((id, state.journal.count_under(id)), row)
 }
 
 fn revoke_code(edit state: State) {
@@ -95,6 +103,35 @@ test "only staff change the records" {
   expect is_allowed("ann", role, state => {
     _ = state.rentals.update("r1", rental => { rental.is_ended = true })
   }) == is_staff
+}
+
+test "billing may charge a current rental, and change no other record" {
+  rent = Posting {
+    ..posting,
+    reference: "auto/rent/2027-03",
+    entry: charge(100, due: 1),
+    by: "billing",
+  }
+
+  expect is_allowed("", :tenant, state => enter(edit state, "r1", rent))
+  expect not is_allowed("ann", :tenant, state => enter(edit state, "r1", rent))
+  expect not is_allowed("", :keypad, state => enter(edit state, "r1", rent))
+  expect not is_allowed("", :tenant, state => enter(edit state, "r0", rent))
+  for other in [Posting { ..rent, by: "sam" }, Posting { ..rent, entry: payment(100) }] {
+    expect not is_allowed("", :tenant, state => enter(edit state, "r1", other))
+  }
+
+  expect not is_allowed("", :tenant, state => {
+    _ = state.rentals.update("r1", rental => { rental.is_ended = true })
+  })
+
+  expect not is_allowed("", :tenant, state => {
+    state.rentals.put("r2", Rental { tenant: "ann", unit: "u3", account: Account() })
+  })
+
+  expect not is_allowed("", :tenant, state => {
+    state.lock_reports.put("u2", LockReport { is_fitted: false, seen_at: Moment.epoch(), by: "" })
+  })
 }
 
 test "the journal only grows" {
