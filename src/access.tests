@@ -47,7 +47,11 @@ fn set_up_customer(name: Str) -> Customer {
 // This finds each route by itself, including any that is added later.
 test "each route keeps tenants apart" with scenarios {
   set_time_limit(5m)
-  access_test.run(with_site, set_up_customer, [:shared("/policy"), :shared("/hours")])
+  access_test.run(with_site, set_up_customer, [
+    :shared("/policy"),
+    :shared("/late-fee"),
+    :shared("/hours"),
+  ])
 }
 
 test "no sequence of requests breaks a rule or gets a 500" (seed: request_search.Seed)

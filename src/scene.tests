@@ -43,6 +43,10 @@ pub fn build_site() {
 
 fn add_unit(unit: Str, body: Str) { expect owner().put("/units/{unit}", body).status() == 200 }
 
+pub fn set_late_fee(cents: Int, days: Int) -> Reply {
+  owner().put("/late-fee", json.object().put("cents", cents).put("days_overdue", days).finish())
+}
+
 // Returns the code of a 409, and fails the test for any other reply.
 pub fn conflict(reply: Reply) -> Text {
   expect reply.status() == 409

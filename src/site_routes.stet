@@ -5,6 +5,7 @@ import server/http { Request, Response, SignedIn, Staff }
 import server/verbs { Verbs }
 import ./access { Owner }
 import ./hours { Hours }
+import ./late_fee { LateFee }
 import ./paging { Page, PageWanted }
 import ./policy { PastPolicy, Policy }
 import ./site { Label, Point, PointKind, Route, Unit }
@@ -20,6 +21,10 @@ pub fn add_routes(edit router: http.Router<Text>) {
   // allow(mass-assignment): the owner sets every field of the policy.
   router.write("PUT /policy", put_policy)
   router.read("GET /policy", show_policy)
+
+  // allow(mass-assignment): the owner sets all of the fee's terms.
+  router.write("PUT /late-fee", put_late_fee)
+  router.read("GET /late-fee", show_late_fee)
 
   // allow(mass-assignment): the owner sets all of the hours.
   router.write("PUT /hours", put_hours)
@@ -94,6 +99,18 @@ fn put_policy(owner: Owner, request: Request, policy: Policy) -> Response {
 
 fn show_policy(_: SignedIn<Text>, request: Request) -> Policy {
   database.read(request, state => state.policy)
+}
+
+fn put_late_fee(owner: Owner, request: Request, late_fee: LateFee) -> Response {
+  database.write(request, owner.caller, (state, tx) => {
+    access.check_owner(tx)
+    state.late_fee = late_fee
+    http.json_of(200, late_fee)
+  })
+}
+
+fn show_late_fee(_: SignedIn<Text>, request: Request) -> LateFee {
+  database.read(request, state => state.late_fee)
 }
 
 fn put_hours(owner: Owner, request: Request, hours: Hours) -> Response {

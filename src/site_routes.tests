@@ -1,7 +1,7 @@
 import json
 import server/scenarios { anonymous }
 import ./policy { default_policy, StepRule }
-import ./scene { build_site, conflict, new_tenant, owner, staff, with_server }
+import ./scene { build_site, conflict, keypad, new_tenant, owner, set_late_fee, staff, with_server }
 
 test "only the owner adds an access point" with scenarios {
   with_server(() => {
@@ -46,6 +46,32 @@ test "the owner sets the policy, and tenants can read it" with scenarios {
     expect owner().put("/policy", body).status() == 200
     expect owner().put("/policy", body.replace(":14", ":-1")).status() == 400
     expect new_tenant("ann").client.get("/policy").body == body
+  })
+}
+
+test "the owner sets the late fee, and whoever may read the policy can read it" with scenarios {
+  with_server(() => {
+    expect staff().get("/late-fee").body == `{"cents":0,"days_overdue":5}`
+    body = `{"cents":2000,"days_overdue":7}`
+    expect staff().put("/late-fee", body).status() == 403
+    expect owner().put("/late-fee", body).status() == 200
+    for reader in [new_tenant("ann").client, keypad()] {
+      expect reader.get("/late-fee").body == body
+    }
+
+    expect anonymous().get("/late-fee").status() == 401
+  })
+}
+
+test "the late fee has a charge's limit, and its days have the policy's" with scenarios {
+  with_server(() => {
+    for (cents, days) in [(-1, 5), (1_000_000_001, 5), (2_000, 0), (2_000, 3_651)] {
+      expect set_late_fee(cents, days).status() == 400
+    }
+
+    for (cents, days) in [(0, 1), (1_000_000_000, 3_650)] {
+      expect set_late_fee(cents, days).status() == 200
+    }
   })
 }
 

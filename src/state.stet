@@ -11,6 +11,7 @@ import ./account { Account }
 import ./codes { Code, hash_pin }
 import ./entries { Posting }
 import ./hours { default_hours, Hours, Period }
+import ./late_fee { default_late_fee, LateFee }
 import ./locks { Action, LockReport }
 import ./policy { default_policy, PastPolicy, Policy, Step }
 import ./reach { Holding }
@@ -66,6 +67,7 @@ pub CodeIndexes is store.Indexes<(Text, Text), Code> {
 pub type State {
   pub policy: Policy = default_policy,
   pub past_policies: store.Table<Int, PastPolicy> = store.Table(),  // numbered from 0
+  pub late_fee: LateFee = default_late_fee,
   pub hours: Hours = default_hours,
   pub points: store.Table<Text, Point> = store.Table(),
   pub units: store.Table<Text, Unit, store.InMemory, UnitIndexes> = store.Table(),
@@ -91,6 +93,7 @@ pub State is saved_state.Stored {
     State {
       policy,
       past_policies,
+      late_fee,
       hours,
       points,
       units,
@@ -103,6 +106,7 @@ pub State is saved_state.Stored {
 
     is_site_unchanged = policy == before.policy
       and past_policies.all_changes(before.past_policies, (_, _, _) => false)
+      and late_fee == before.late_fee
       and hours == before.hours
       and points.all_changes(before.points, (_, _, _) => false)
       and units.all_changes(before.units, (_, _, _) => false)

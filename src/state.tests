@@ -76,6 +76,7 @@ test "only the owner changes the site" {
     state.policy.min_overdue_cents = 1
   }) == is_owner
 
+  expect is_allowed("x", role, state => { state.late_fee.cents = 1 }) == is_owner
   expect is_allowed("x", role, state => { state.hours.extended = default_hours.opening })
     == is_owner
 }
