@@ -115,6 +115,16 @@ fn Account.late_by(self, days: Int, day: Date) -> Int {
 
 pub fn Account.overdue(self, today: Date) -> Int { @late_by(1, today) }
 
+pub fn Account.bill_count(self) -> Size { @bills.size }
+
+// What is unpaid and undisputed of the bill at this position, if payments go first to the bills
+// that were both posted and due before it, and then to it.
+pub fn Account.unpaid_of(self, at: Size) -> Int {
+  bill = @bills[at]
+  left_over = max(-@owed_before(at, bill.due_on), 0)
+  max(bill.cents - bill.disputed - left_over, 0)
+}
+
 pub fn Account.is_paid_up(self, today: Date) -> Bool { @overdue(today) == 0 }
 
 // A step includes those before it, so it waits for their notices too.

@@ -5,7 +5,8 @@ import time { Date }
 import server/rules
 import ./access
 import ./account { Account }
-import ./entries { Charge, Posting, Reference }
+import ./entries { Cents, Charge, Posting, Reference }
+import ./late_fee { PendingFee }
 import ./site_clock
 import ./state { database, State }
 
@@ -37,7 +38,9 @@ pub fn run() {
 fn try_to_bill(id: Text) -> error.Error? {
   database.change(rules.no_caller(), (state, tx) => {
     access.check_billing(tx)
-    post_rents(edit state, id, site_clock.at(tx.now).date, tx.now)
+    today = site_clock.at(tx.now).date
+    post_rents(edit state, id, today, tx.now)
+    post_fees(edit state, id, today, tx.now)
   }) catch e {
     return e
   }
@@ -58,14 +61,39 @@ fn post_next_rent(edit state: State, id: Text, today: Date, now: Moment) -> Bool
 
   edit rent = rental.rent else panic("a rent is coming")
   name = "auto/rent/{charge.due_on.year_month()}"
-  post(edit state, id, edit rental.account, name, charge, today, now)
-  rent.mark_posted()
+  rent_bill = rental.account.bill_count()
+  is_posted = post(edit state, id, edit rental.account, name, charge, today, now)
+  fee = Cents.of(state.late_fee.cents).map(cents => PendingFee {
+    cents,
+    days_overdue: state.late_fee.days_overdue,
+    rent_bill,
+    rent_due_on: charge.due_on,
+    rent_posted_on: today,
+  })
+
+  rent.mark_posted(if is_posted { fee } else { none })
   state.rentals.put(id, rental)
   true
 }
 
+fn post_fees(edit state: State, id: Text, today: Date, now: Moment) {
+  var rental = error.found(state.rentals.get(id))
+  if rental.is_ended { return }
+  edit rent = rental.rent else return
+  drawn = rent.draw_fees(rental.account, today)
+  if drawn.is_empty() { return }
+
+  for fee in drawn {
+    name = "auto/late/{fee.rent_due_on.year_month()}"
+    charge = Charge { cents: fee.cents, due_on: today }
+    _ = post(edit state, id, edit rental.account, name, charge, today, now)
+  }
+
+  state.rentals.put(id, rental)
+}
+
 // Adds a charge to the journal of rental `id` and to its account, which the caller has to store.
-// It does nothing if the rental already has a charge of this name.
+// Returns false, and does nothing, if the rental already has a charge of this name.
 fn post(
   edit state: State,
   id: Text,
@@ -74,14 +102,15 @@ fn post(
   charge: Charge,
   today: Date,
   now: Moment,
-) {
-  reference = reference_for(state, id, name) else return
+) -> Bool {
+  reference = reference_for(state, id, name) else return false
   posting = Posting { reference, entry: :charge(charge), by: entries.biller, at: now }
   account.post(posting.reference, posting.entry, state.policy, today) catch _ {
     panic("an account never refuses a charge")
   }
 
   state.journal.insert((id, state.journal.count_under(id)), posting)
+  true
 }
 
 // Staff may have used `name` before it was reserved. Returns none if that was for a charge.

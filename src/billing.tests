@@ -1,21 +1,26 @@
-// These begin with entries that only an earlier build would have accepted.
 import ./entries { Entry }
+import ./late_fee { LateFee }
 import ./policy { default_policy }
 import ./rent { Rate, Rent }
 import ./samples { charge, day, payment }
 import ./tenancy { Rental }
 
-// The rental has these entries, and rent of $100 from day 1.
+// The rental has these entries, and rent of $100 from day 1. The late fee is $20 after 5 days.
 fn with_entries(sent: [(Str, Entry)]) -> State {
-  var state = State {}, account = Account()
-  for at, (reference, entry) in sent {
-    account.post(reference, entry, default_policy, day(0))
-    state.journal.put(("r1", at), Posting { reference, entry, by: "sam", at: Moment.epoch() })
-  }
-
+  var state = State { late_fee: LateFee { cents: 2_000, days_overdue: 5 } }
   rent = Rent(Rate { cents: 10_000, from: day(1) })
-  state.rentals.put("r1", Rental { tenant: "ann", unit: "u2", account, rent })
+  state.rentals.put("r1", Rental { tenant: "ann", unit: "u2", account: Account(), rent })
+  for (reference, entry) in sent { add_entry(edit state, reference, entry) }
   state
+}
+
+fn add_entry(edit state: State, reference: Str, entry: Entry) {
+  _ = state.rentals.update("r1", rental => {
+    rental.account.post(reference, entry, default_policy, day(1))
+  })
+
+  posting = Posting { reference, entry, by: "sam", at: Moment.epoch() }
+  state.journal.put(("r1", state.journal.size()), posting)
 }
 
 fn billed(state: State) -> List<Text> {
@@ -24,6 +29,7 @@ fn billed(state: State) -> List<Text> {
 
 fn balance(state: State) -> Int? { state.rentals.get("r1")?.account.balance() }
 
+// Only an earlier build accepted such entries.
 test "a month that staff charged under billing's reference isn't charged again" {
   var state = with_entries([("auto/rent/2027-03", charge(9_000, due: 1))])
   post_rents(edit state, "r1", day(32), Moment.epoch())
@@ -34,4 +40,45 @@ test "a month is still charged if other entries have its reference" {
   var state = with_entries([("auto/rent/2027-03", payment(1)), ("auto/rent/2027-03/2", payment(1))])
   for _ in 0..2 { post_rents(edit state, "r1", day(1), Moment.epoch()) }
   expect billed(state) == ["auto/rent/2027-03/3"] and balance(state) == 9_998
+}
+
+test "a rent that staff charged draws no fee, and nor does one whose fee they charged" {
+  var state = with_entries([
+    ("auto/rent/2027-03", charge(10_000, due: 1)),
+    ("auto/late/2027-04", charge(500, due: 1)),
+  ])
+
+  post_rents(edit state, "r1", day(62), Moment.epoch())
+  post_fees(edit state, "r1", day(67), Moment.epoch())
+  expect billed(state) == ["auto/rent/2027-04", "auto/rent/2027-05", "auto/late/2027-05"]
+}
+
+test "a charge takes the money before a rent just if it was both posted and due before it" {
+  (is_posted_first, due) = (each(true, false), each(0, 1, 2))
+  damage = charge(10_000, due)
+  var state = with_entries([("check-1", payment(10_000))])
+  if is_posted_first { add_entry(edit state, "damage", damage) }
+  post_rents(edit state, "r1", day(1), Moment.epoch())
+  if not is_posted_first { add_entry(edit state, "damage", damage) }
+  post_fees(edit state, "r1", day(6), Moment.epoch())
+  expect billed(state).has("auto/late/2027-03") == (is_posted_first and due == 0)
+}
+
+test "a rent that is no more than the fee draws none, whatever else is owed" {
+  (fee, is_drawn) = each((9_999, true), (10_000, false))
+  var state = with_entries([("damage", charge(50_000, due: 0))])
+  state.late_fee.cents = fee
+  post_rents(edit state, "r1", day(1), Moment.epoch())
+  post_fees(edit state, "r1", day(6), Moment.epoch())
+  expect billed(state).has("auto/late/2027-03") == is_drawn
+}
+
+// Billing lists the rentals before it makes their changes.
+test "a rental that ends while billing runs gets no rent or fee" {
+  var state = with_entries([])
+  post_rents(edit state, "r1", day(1), Moment.epoch())
+  _ = state.rentals.update("r1", rental => { rental.is_ended = true })
+  post_rents(edit state, "r1", day(32), Moment.epoch())
+  post_fees(edit state, "r1", day(32), Moment.epoch())
+  expect billed(state) == ["auto/rent/2027-03"]
 }

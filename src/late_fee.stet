@@ -1,9 +1,26 @@
 // The fee that a rent draws if it's left unpaid.
 import json { Json }
-import ./entries { CentsOrZero }
+import time { Date }
+import ./account { Account }
+import ./entries { Cents, CentsOrZero }
 import ./policy { DaysOverdue }
 
 // The days are counted from the rent's posting. With 0 cents there is no fee.
 pub data LateFee is Json { cents: CentsOrZero, days_overdue: DaysOverdue }
 
 pub const default_late_fee = LateFee { cents: 0, days_overdue: 5 }
+
+// A fee that a rent hasn't drawn, on the terms that were in force when the rent was posted. It's
+// kept after the rent is paid, since the payment may bounce.
+pub data PendingFee {
+  cents: Cents,
+  days_overdue: DaysOverdue,
+  rent_bill: Size,  // the rent's position in the account
+  rent_due_on: Date,
+  rent_posted_on: Date,
+}
+
+pub fn PendingFee.is_drawn(self, account: Account, today: Date) -> Bool {
+  time.days_between(@rent_posted_on, today) >= @days_overdue
+    and account.unpaid_of(@rent_bill) > @cents
+}

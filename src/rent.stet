@@ -2,7 +2,9 @@
 import json { Json }
 import time { Date }
 import server/store
+import ./account { Account }
 import ./entries { Cents, Charge }
+import ./late_fee { PendingFee }
 
 const notice_days = 30
 
@@ -14,6 +16,7 @@ pub type Rent {
   pub readonly first: Rate,
   changes: List<Rate> = [],  // The last one that has begun by a due date applies.
   pub readonly months_posted: Size = 0,
+  pub readonly pending_fees: List<PendingFee> = [],
 }
 
 pub Rent is store.Row
@@ -36,7 +39,17 @@ pub fn Rent.of_month(self, month: Int) -> Charge? {
 
 pub fn Rent.next(self) -> Charge? { @of_month(@months_posted) }
 
-pub fn Rent.mark_posted(edit self) { @months_posted += 1 }
+pub fn Rent.mark_posted(edit self, fee: PendingFee? = none) {
+  @months_posted += 1
+  if fee is some(pending) { @pending_fees.push(pending) }
+}
+
+// Returns the fees that have to be posted today, oldest rent first. They are no longer pending.
+pub fn Rent.draw_fees(edit self, account: Account, today: Date) -> List<PendingFee> {
+  drawn = @pending_fees.filter(fee => fee.is_drawn(account, today))
+  @pending_fees.retain(fee => not drawn.has(fee))
+  drawn
+}
 
 pub fn Rent.set(edit self, rate: Rate, today: Date) {
   if rate.from < today { fail Refusal.backdated_rent }
