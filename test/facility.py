@@ -40,17 +40,26 @@ def timed(role, method, path, body=None):
     return reply
 
 
-def start():
+def start(zone="UTC"):
     settings = {f"{role.upper()}_TOKENS": f"{role}:{token}" for role, token in TOKENS.items()}
     with open("server.log", "a") as log:
         server = subprocess.Popen(
             [os.environ["PROGRAM"]],
-            env={**os.environ, **settings, "TIME_ZONE": "UTC"},
+            env={**os.environ, **settings, "TIME_ZONE": zone},
             stdout=subprocess.PIPE,
             stderr=log,
         )
     assert server.stdout.readline(), open("server.log").read()
     vars(connections).clear()
+    return server
+
+
+def restart(server, zone="UTC"):
+    server.kill()
+    server.wait()
+    began = time.monotonic()
+    server = start(zone)
+    print(f"{(time.monotonic() - began) * 1000:8.1f} ms  start in {zone}")
     return server
 
 
@@ -100,9 +109,7 @@ try:
     for _ in range(50):
         call("staff", "POST", f"/tenants/{chain['id']}/helpers", loan)
 
-    server.kill()
-    server.wait()
-    server = start()
+    server = restart(server)
 
     overdue = [{"unit": f"u{n}", "action": "add", "is_urgent": False} for n in range(UNITS) if is_overdue(n)]
     assert timed("staff", "GET", "/walking-list")["stops"] == overdue
@@ -117,6 +124,24 @@ try:
         record(rental, f"check-{month}", type="payment", cents=10**9)
     assert opens(pin)
     assert len(call("staff", "GET", "/walking-list")["stops"]) == len(overdue) - 1
+
+    # Two zones that are a day apart stand in for a night with the server down. It's not about to
+    # be midnight in them.
+    now = datetime.datetime.now(datetime.timezone.utc)
+    hours_behind = 10 if 10 <= now.hour < 12 else 12
+    eve = (now - datetime.timedelta(hours=hours_behind)).date()
+    server = restart(server, f"Etc/GMT+{hours_behind}")
+    call("owner", "PUT", "/late-fee", {"cents": 2000, "days_overdue": 1})
+    owed = []
+    for number, (rental, _) in enumerate(units):
+        terms = {"cents": 10**9, "from": str(eve + datetime.timedelta(number % 2))}
+        before = call("staff", "GET", f"/rentals/{rental}")["balance_cents"]
+        call("staff", "PUT", f"/rentals/{rental}/rent", terms)
+        owed.append(before + 10**9 + (0 if number % 2 else 2000))
+    for _ in range(2):
+        server = restart(server, f"Etc/GMT-{24 - hours_behind}")
+        for (rental, _), cents in reversed(list(zip(units, owed))):
+            assert call("staff", "GET", f"/rentals/{rental}")["balance_cents"] == cents
 
     server.terminate()
     assert server.wait(10) == 0

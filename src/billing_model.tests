@@ -1,0 +1,174 @@
+// Runs generated histories of one rental through the server, and compares what it bills with a
+// plain model. The model follows README.md and NOTES.md, and calls nothing of the server's.
+import random
+import time { Date }
+import server/scenarios { kill, start }
+import ./entries { Charge }
+import ./samples { bounce, date, dispute, payment, ruling }
+import ./scene { conflict, run_until, set_clock, set_late_fee, staff, TestRental, with_rental_on }
+
+// Only a rent has a `fee`, until it draws it.
+data Due {
+  reference: Text,
+  on: Date,
+  cents: Int,
+  disputed: Int = 0,
+  fee: Int = 0,
+  fee_day: Date? = none,
+}
+
+// `calendar` has each unposted rent for the next five years.
+data Ledger {
+  today: Date,
+  fee: Int = 0,
+  fee_days: Int = 5,
+  calendar: List<(Date, Int)> = [],
+  has_begun: Bool = false,
+  is_ended: Bool = false,
+  dues: List<Due> = [],
+  payments: List<(Text, Int)> = [],
+  billed: List<Text> = [],
+}
+
+fn Ledger.in_days(self, days: Int) -> Date { @today.plus_days(days) else panic("it's in range") }
+
+fn Ledger.add(edit self, due: Due) {
+  @billed.push("{due.reference} {due.cents} {due.on}")
+  @dues.push(due)
+}
+
+fn Ledger.post_rents(edit self) {
+  while @calendar.first() is some((on, cents)) and on <= @today {
+    reference = "auto/rent/{on.year}-{on.month.zero_pad(2)}"
+    @add(Due { reference, on, cents, fee: @fee, fee_day: @in_days(@fee_days) })
+    _ = @calendar.remove(0)
+    @has_begun = true
+  }
+}
+
+fn Ledger.bill(edit self) {
+  if @is_ended { return }
+  @post_rents()
+  for at in 0..@dues.size {
+    rent = copy @dues[at]
+    if rent.fee == 0 or (rent.fee_day is some(fee_day) and @today < fee_day) { continue }
+    var money = @payments.sum(paid => paid.1)
+    for due in @dues[..at] {
+      if due.on < rent.on { money -= min(money, due.cents - due.disputed) }
+    }
+
+    if rent.cents - rent.disputed - money > rent.fee {
+      @dues[at].fee = 0
+      @add(Due { reference: rent.reference.replace("rent", "late"), on: @today, cents: rent.fee })
+    }
+  }
+}
+
+// Returns the refusal's code, if there is one.
+fn Ledger.set_rent(edit self, cents: Int, from: Date) -> Text? {
+  if @is_ended { return "rental_ended" }
+  if from < @today { return "backdated_rent" }
+  if not @has_begun {
+    @calendar = from.through(@in_days(5 * 365))
+      .filter(on => on.day == min(from.day, on.year_month().last_day().day))
+      .map(on => (on, cents))
+  } else if @calendar.any(((on, was)) => from <= on < @in_days(30) and was < cents) {
+    return "short_notice"
+  }
+
+  @calendar = @calendar.map(((on, was)) => (on, if on >= from { cents } else { was }))
+  @post_rents()
+  none
+}
+
+// Amounts are whole multiples of $20, so that they often meet exactly.
+fn draw_cents(edit rng: random.Rng) -> Int { 2_000 * (1 + rng.below(5)) }
+
+fn Ledger.send_entry(edit self, rental: TestRental, reference: Str, edit rng: random.Rng) {
+  cents = draw_cents(edit rng)
+  match rng.below(8) {
+    0 => {
+      due_on = @in_days(rng.below(60) - 30)
+      rental.record(reference, :charge(Charge { cents, due_on }))
+      @dues.push(Due { reference, on: due_on, cents })
+    }
+    1 => if not @payments.is_empty() {
+      rental.record(reference, bounce(@payments.remove(rng.below(@payments.size)).0))
+    }
+    2 => if edit @dues.last_where(due => due.disputed == 0 and due.cents > 0) is some(due) {
+      due.disputed = min(cents, due.cents)
+      rental.record(reference, dispute(due.reference, due.disputed))
+    }
+    3 => if edit @dues.first_where(due => due.disputed > 0) is some(due) {
+      waived = due.disputed * rng.below(2)
+      rental.record(reference, ruling(due.reference, waived))
+      due.cents -= waived
+      due.disputed = 0
+    }
+    else => {
+      rental.record(reference, payment(cents))
+      @payments.push((reference, cents))
+    }
+  }
+}
+
+fn Ledger.make_move(edit self, rental: TestRental, reference: Str, edit rng: random.Rng) {
+  match rng.below(100) {
+    0..=14 => for _ in 0..=rng.below(6) {
+      @today = @in_days(1)
+      run_until(@today)
+      @bill()
+    }
+    15..=29 => {
+      kill()
+      @today = @in_days(if rng.below(4) == 0 { 0 } else { rng.below(45) })
+      set_clock(@today)
+      start([])
+      @bill()
+    }
+    30..=44 => {
+      (cents, from) =
+        (draw_cents(edit rng), @in_days(rng.below(if @has_begun { 45 } else { 6 }) - 1))
+      reply = rental.set_rent(cents, from)
+      match @set_rent(cents, from) {
+        some(code) => expect conflict(reply) == code
+        none => expect reply.status() == 200
+      }
+    }
+    45..=52 => {
+      @fee = 2_000 * rng.below(3)
+      @fee_days = 1 + rng.below(8)
+      expect set_late_fee(@fee, @fee_days).status() == 200
+    }
+    53 => {
+      expect rental.end().status() == 200
+      @is_ended = true
+      @calendar.clear()
+    }
+    else => @send_entry(rental, reference, edit rng)
+  }
+}
+
+fn Ledger.compare(self, rental: TestRental) {
+  expect rental.billed() == @billed
+  seen = staff().get(rental.path)
+  expect seen.int_at("balance_cents") == @dues.sum(due => due.cents) - @payments.sum(paid => paid.1)
+  match @calendar.first() {
+    some((on, cents)) =>
+      expect seen.text_at("next_rent.due_on") == "{on}" and seen.int_at("next_rent.cents") == cents
+    none => expect seen.json_at("next_rent") == "null"
+  }
+}
+
+// It begins near the end of a month, so that some rents are due on a day that February lacks.
+test "billing agrees with a plain model" (seed: u64) with scenarios {
+  set_time_limit(120s)
+  with_rental_on(date(12, 27), (_, rental) => {
+    var rng = random.new(seed), ledger = Ledger { today: date(12, 27), fee: 2_000 }
+    expect set_late_fee(ledger.fee, ledger.fee_days).status() == 200
+    for number in 0..50 {
+      ledger.make_move(rental, "entry-{number}", edit rng)
+      ledger.compare(rental)
+    }
+  })
+}
