@@ -3,7 +3,7 @@ part account_histories, account_terms, account_upgrade
 
 import time { Date }
 import server/store
-import ./entries { Cents, CentsOrZero, Dispute, Entry, Notice, Reference, Ruling }
+import ./entries { Cents, CentsOrZero, Charge, Dispute, Entry, Notice, Reference, Ruling }
 import ./policy { DaysOverdue, Policy, Step, StepRule, WaitingDays }
 
 // A charge as it stands now. `cents` leaves out what has been waived.
@@ -120,6 +120,8 @@ pub fn Account.bill_count(self) -> Size { @bills.size }
 // What is unpaid and undisputed of the bill at this position, if payments go first to the bills
 // that were both posted and due before it, and then to it.
 pub fn Account.unpaid_of(self, at: Size) -> Int {
+  claim result == @unpaid_part(at)
+
   bill = @bills[at]
   left_over = max(-@owed_before(at, bill.due_on), 0)
   max(bill.cents - bill.disputed - left_over, 0)

@@ -141,3 +141,65 @@ proof fn fall_is_all_that_is_lost(was: [Bill], now: [Bill], ground: Ground, day:
   if was.is_empty() { return }
   fall_is_all_that_is_lost(was[..was.size - 1], now[..now.size - 1], ground, day)
 }
+
+// Once all that is due before some day has been paid or disputed, no part of a charge that was due
+// before then counts as unpaid again, until a payment bounces or a dispute is rejected. That holds
+// whatever is charged later, so a rent that is paid before its fee day draws no fee.
+pub fn paid_charge_stays_paid(
+  edit account: Account,
+  at: Size,
+  day: Date,
+  later: [Attempt],
+) -> Bool {
+  claim result
+
+  due_on = account.bills.get(at)?.due_on else return true
+  if due_on >= day or not account.is_paid_up(day) { return true }
+
+  proof share_is_within_arrears(account.bills, at, day)
+  for attempt in later {
+    invariant at < account.bills.size and account.bills[at].due_on == due_on
+    invariant account.shortfall_of_first(at, due_on)
+        + account.bills[at].cents
+        - account.bills[at].disputed
+      <= 0
+
+    if attempt.entry is :bounce(_) { return true }
+    if attempt.entry is :ruling(ruling)
+        and account.bills.find_where(bill => bill.reference == ruling.charge) is some(ruled)
+        and ruling.waived_cents < account.bills[ruled].disputed {
+      return true
+    }
+
+    spec before = account
+    if account.attempt(attempt) {
+      proof billed_never_rises(before.bills[..at], account.bills[..at], due_on)
+    }
+  }
+
+  account.unpaid_of(at) == 0
+}
+
+spec fn billed_before(bills: [Bill], day: Date) -> Int {
+  bills.sum(bill => if bill.due_on < day { bill.cents - bill.disputed } else { 0 })
+}
+
+proof fn share_is_within_arrears(bills: [Bill], at: Int, day: Date) {
+  require 0 <= at < bills.size and bills[at].due_on < day
+  claim billed_before(bills[..at], bills[at].due_on) + bills[at].cents - bills[at].disputed
+    <= billed_before(bills, day)
+
+  prove bills == bills[..at] + [bills[at]] + bills[at + 1..]
+}
+
+proof fn billed_never_rises(was: [Bill], now: [Bill], day: Date) {
+  require was.size == now.size and every at, bill in was {
+    now[at].due_on == bill.due_on and now[at].cents - now[at].disputed <= bill.cents - bill.disputed
+  }
+
+  claim billed_before(now, day) <= billed_before(was, day)
+
+  if not was.is_empty() {
+    billed_never_rises(was[..was.size - 1], now[..now.size - 1], day)
+  }
+}

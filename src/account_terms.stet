@@ -19,6 +19,13 @@ spec fn Account.shortfall_of_first(self, count: Int, day: Date) -> Int {
   }) - @receipts.sum(receipt => if receipt.has_bounced { 0 } else { receipt.cents })
 }
 
+// What the bill at this position adds to the debt on those that were posted and due before it.
+pub spec fn Account.unpaid_part(self, at: Int) -> Int {
+  bill = @bills.get(at) else return 0
+  earlier = @shortfall_of_first(at, bill.due_on)
+  max(earlier + bill.cents - bill.disputed, 0) - max(earlier, 0)
+}
+
 pub spec fn Account.is_in_arrears(self, day: Date) -> Bool { @shortfall(1, day) > 0 }
 
 spec fn Account.net(self) -> Int {
@@ -200,6 +207,11 @@ spec fn Account.effect_of(self, entry: Entry, days: Int, day: Date) -> Int {
     }
     :notice(_) | :withdrawal(_) => 0
   }
+}
+
+// The account has this one charge more than `was`, and the same payments.
+pub spec fn Account.has_gained(self, was: Account, reference: Reference, charge: Charge) -> Bool {
+  @has_bills_after(was, reference, :charge(charge)) and @receipts == was.receipts
 }
 
 // The bills are those of `was`, with just what this entry does to them.

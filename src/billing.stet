@@ -9,6 +9,7 @@ import ./entries { Cents, Charge, Posting, Reference }
 import ./late_fee { PendingFee }
 import ./site_clock
 import ./state { database, State }
+import ./tenancy { Rental }
 
 // Changes that overlap share a sync of the disk.
 const rentals_at_once = 64
@@ -50,19 +51,63 @@ fn try_to_bill(id: Text) -> error.Error? {
 
 // Posts each of this rental's rents that is due by `today`, oldest first.
 pub fn post_rents(edit state: State, id: Text, today: Date, now: Moment) {
-  while post_next_rent(edit state, id, today, now) {}
+  spec was = old state
+  claim if succeeds { is_only_charged(state, was, id) }
+  claim if succeeds { due_rent(state, id, today) is none }
+  claim if due_rent(was, id, today) is none { identical(state, was) }
+
+  while post_next_rent(edit state, id, today, now) {
+    invariant if was.rentals.has(id) { is_only_charged(state, was, id) }
+    invariant if due_rent(was, id, today) is none { identical(state, was) }
+  }
 }
 
 // Returns false if no rent is due.
 fn post_next_rent(edit state: State, id: Text, today: Date, now: Moment) -> Bool {
+  spec was = old state
+  claim succeeds == was.rentals.has(id)
+  claim if succeeds { is_only_charged(state, was, id) }
+  claim (succeeds and result) == (due_rent(was, id, today) is not none)
+  claim if due_rent(was, id, today) is none { identical(state, was) }
+
+  // The month is counted just as its rent is charged, and it keeps the present fee.
+  claim if due_rent(was, id, today) is some(charge) {
+    was.rentals.row(id) is some(before)
+      and state.rentals.row(id) is some(after)
+      and before.rent is some(old_rent)
+      and after.rent is some(rent)
+      and rent.months_posted == old_rent.months_posted + 1
+      and rent.has_terms_of(old_rent)
+      and match reference_for(was, id, rent_name(charge.due_on)) {
+        some(reference) => is_posted(state, was, id, reference, charge, now)
+          and after.account.has_gained(before.account, reference, charge)
+          and if was.late_fee.cents == 0 {
+            rent.pending_fees == old_rent.pending_fees
+          } else {
+            rent.pending_fees
+              == old_rent.pending_fees + [
+                PendingFee {
+                  cents: was.late_fee.cents,
+                  days_overdue: was.late_fee.days_overdue,
+                  rent_bill: before.account.bill_count(),
+                  rent_due_on: charge.due_on,
+                  rent_posted_on: today,
+                },
+              ]
+          }
+        none => after.account == before.account
+          and rent.pending_fees == old_rent.pending_fees
+          and identical(state.journal, was.journal)
+      }
+  }
+
   var rental = error.found(state.rentals.get(id))
   charge = rental.next_rent() else return false
   if charge.due_on > today { return false }
 
   edit rent = rental.rent else panic("a rent is coming")
-  name = "auto/rent/{charge.due_on.year_month()}"
   rent_bill = rental.account.bill_count()
-  is_posted = post(edit state, id, edit rental.account, name, charge, today, now)
+  is_new = post(edit state, id, edit rental.account, rent_name(charge.due_on), charge, today, now)
   fee = Cents.of(state.late_fee.cents).map(cents => PendingFee {
     cents,
     days_overdue: state.late_fee.days_overdue,
@@ -71,12 +116,38 @@ fn post_next_rent(edit state: State, id: Text, today: Date, now: Moment) -> Bool
     rent_posted_on: today,
   })
 
-  rent.mark_posted(if is_posted { fee } else { none })
+  rent.mark_posted(if is_new { fee } else { none })
   state.rentals.put(id, rental)
   true
 }
 
 fn post_fees(edit state: State, id: Text, today: Date, now: Moment) {
+  spec was = old state
+  claim if succeeds { is_only_charged(state, was, id) }
+  claim if was.rentals.row(id)?.is_ended == true { identical(state, was) }
+
+  // Nothing is charged but a pending fee that is drawn today, while the rental lasts.
+  claim before post(name: name, charge: charge) {
+    was.rentals.row(id) is some(row)
+      and not row.is_ended
+      and row.rent is some(terms)
+      and any fee in terms.pending_fees {
+        fee.is_earned(row.account, today)
+          and name == fee_name(fee.rent_due_on)
+          and charge == Charge { cents: fee.cents, due_on: today }
+      }
+  }
+
+  // Those stop being pending, and the others stay so.
+  claim if was.rentals.row(id) is some(row) and not row.is_ended and row.rent is some(terms) {
+    state.rentals.row(id)?.rent is some(left)
+      and left.months_posted == terms.months_posted
+      and left.has_terms_of(terms)
+      and every fee in terms.pending_fees {
+        left.pending_fees.has(fee) == not fee.is_earned(row.account, today)
+      }
+  }
+
   var rental = error.found(state.rentals.get(id))
   if rental.is_ended { return }
   edit rent = rental.rent else return
@@ -84,13 +155,19 @@ fn post_fees(edit state: State, id: Text, today: Date, now: Moment) {
   if drawn.is_empty() { return }
 
   for fee in drawn {
-    name = "auto/late/{fee.rent_due_on.year_month()}"
+    invariant has_only_new_charges(state, was, id)
+    invariant was.rentals.row(id)?.account == rental.account
+      or entry_count(state, id) > entry_count(was, id)
+
     charge = Charge { cents: fee.cents, due_on: today }
-    _ = post(edit state, id, edit rental.account, name, charge, today, now)
+    _ = post(edit state, id, edit rental.account, fee_name(fee.rent_due_on), charge, today, now)
   }
 
   state.rentals.put(id, rental)
 }
+
+fn rent_name(due_on: Date) -> Text { "auto/rent/{due_on.year_month()}" }
+fn fee_name(rent_due_on: Date) -> Text { "auto/late/{rent_due_on.year_month()}" }
 
 // Adds a charge to the journal of rental `id` and to its account, which the caller has to store.
 // Returns false, and does nothing, if the rental already has a charge of this name.
@@ -103,6 +180,8 @@ fn post(
   today: Date,
   now: Moment,
 ) -> Bool {
+  claim entry_count(state, id) == entry_count(old state, id) + if result { 1 } else { 0 }
+
   reference = reference_for(state, id, name) else return false
   posting = Posting { reference, entry: :charge(charge), by: entries.biller, at: now }
   account.post(posting.reference, posting.entry, state.policy, today) catch _ {
@@ -115,12 +194,75 @@ fn post(
 
 // Staff may have used `name` before it was reserved. Returns none if that was for a charge.
 fn reference_for(state: State, id: Text, name: Str) -> Reference? {
+  claim if not state.has_reference(id, name) { result == name }
+  claim if result is some(free) { not state.has_reference(id, free) }
+  claim every key: (Text, Int) {
+    if state.journal.row(key) is some(row)
+        and key.0 == id
+        and row.reference == name
+        and row.entry is :charge(_) {
+      result is none
+    }
+  }
+
   var reference: Reference = name, number = 1
   while state.journal.find(it => it.reference, (id, reference)) is some((_, earlier)) {
+    invariant if number > 1 {
+      state.journal.find(it => it.reference, (id, name)) is some((_, first))
+        and first.entry is not :charge(_)
+    } else {
+      number == 1 and reference == name
+    }
+
     if earlier.entry is :charge(_) { return none }
     number += 1
     reference = "{name}/{number}"
   }
 
   reference
+}
+
+spec fn due_rent(state: State, id: Text, today: Date) -> Charge? {
+  rental = try state.rentals.row(id)
+  rent = try rental.rent
+  next = try rent.of_month(rent.months_posted)
+  if rental.is_ended or next.due_on > today { none } else { next }
+}
+
+spec fn entry_count(state: State, id: Text) -> Int { state.journal.count_in(:under(id)) }
+
+// The journal is that of `was` with this one charge more.
+spec fn is_posted(
+  state: State,
+  was: State,
+  id: Text,
+  reference: Reference,
+  charge: Charge,
+  now: Moment,
+) -> Bool {
+  next = (id, entry_count(was, id))
+  was.journal.row(next) is none
+    and state.journal.row(next)
+      == Posting { reference, entry: :charge(charge), by: "billing", at: now }
+    and state.journal.differs_only_at(was.journal, next)
+}
+
+// Of the rental's row only the account and the rent differ, and the account only with the journal.
+spec fn is_only_charged(state: State, was: State, id: Text) -> Bool {
+  was.rentals.row(id) is some(before)
+    and state.rentals.row(id) is some(after)
+    and after == Rental { ..before, account: after.account, rent: after.rent }
+    and state.rentals.differs_only_at(was.rentals, id)
+    and has_only_new_charges(state, was, id)
+    and (entry_count(state, id) > entry_count(was, id) or after.account == before.account)
+}
+
+spec fn has_only_new_charges(state: State, was: State, id: Text) -> Bool {
+  entry_count(state, id) >= entry_count(was, id) and every key: (Text, Int) {
+    state.journal.row(key) == was.journal.row(key)
+      or (was.journal.row(key) is none
+        and state.journal.row(key) is some(row)
+        and row.entry is :charge(_)
+        and row.by == "billing")
+  }
 }

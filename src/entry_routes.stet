@@ -63,12 +63,6 @@ fn check_not_bounced(rental: Rental, reference: Str, repeated: Entry) {
   }
 }
 
-spec fn is_taken(state: State, rental: Str, reference: Str) -> Bool {
-  any key: (Text, Int) {
-    state.journal.row(key) is some(earlier) and key.0 == rental and earlier.reference == reference
-  }
-}
-
 // Returns false if the rental already has this entry.
 fn record(edit state: State, rental: Text, posting: Posting, today: Date) -> Bool {
   spec was = old state
@@ -91,7 +85,7 @@ fn record(edit state: State, rental: Text, posting: Posting, today: Date) -> Boo
 
   // A new entry is recorded whenever the account accepts it, but for one under auto/, and a notice
   // after the rental ends.
-  claim if not is_taken(was, rental, posting.reference) {
+  claim if not was.has_reference(rental, posting.reference) {
     succeeds == is_recorded
       and succeeds
         == (was.rentals.row(rental) is some(row)

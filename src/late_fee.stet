@@ -20,7 +20,14 @@ pub data PendingFee {
   rent_posted_on: Date,
 }
 
+pub spec fn PendingFee.is_earned(self, account: Account, today: Date) -> Bool {
+  today.day_number() >= @rent_posted_on.day_number() + @days_overdue
+    and account.unpaid_part(@rent_bill) > @cents
+}
+
 pub fn PendingFee.is_drawn(self, account: Account, today: Date) -> Bool {
+  claim result == @is_earned(account, today)
+
   time.days_between(@rent_posted_on, today) >= @days_overdue
     and account.unpaid_of(@rent_bill) > @cents
 }

@@ -27,6 +27,12 @@ pub fn State.policy_since(self, day: Date) -> Policy {
   mildest
 }
 
+pub spec fn State.has_reference(self, rental: Str, reference: Str) -> Bool {
+  any key: (Text, Int) {
+    @journal.row(key) is some(earlier) and key.0 == rental and earlier.reference == reference
+  }
+}
+
 // Returns the rental that occupies this unit now.
 pub fn State.rental_of(self, unit: Str) -> Rental? {
   claim if result is some(rental) { rental.unit == unit and not rental.is_ended }

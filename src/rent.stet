@@ -29,12 +29,26 @@ pub table Refusal | message: Literal {
   short_notice    | "That would raise a rent that is due in fewer than 30 days."
 }
 
+pub spec fn month_number(date: Date) -> Int { date.year * 12 + date.month }
+
 // Each due date is counted from the first, so a short month doesn't move the later ones. The
 // calendar ends with the year 9999.
 pub fn Rent.of_month(self, month: Int) -> Charge? {
+  claim (result is not none) == (1 <= month_number(@first.from) + month <= 120_000)
+  claim if result is some(rent) {
+    month_number(rent.due_on) == month_number(@first.from) + month
+      and rent.due_on.day == min(@first.from.day, rent.due_on.with_day(31).day)
+  }
+
+  claim if @changes.is_empty() and result is some(rent) { rent.cents == @first.cents }
+
   due_on = try @first.from.plus_months(month)
   cents = @changes.last_where(change => change.from <= due_on)?.cents else @first.cents
   Charge { cents, due_on }
+}
+
+pub spec fn Rent.has_terms_of(self, other: Rent) -> Bool {
+  @first == other.first and @changes == other.changes
 }
 
 pub fn Rent.next(self) -> Charge? { @of_month(@months_posted) }
@@ -46,12 +60,47 @@ pub fn Rent.mark_posted(edit self, fee: PendingFee? = none) {
 
 // Returns the fees that have to be posted today, oldest rent first. They are no longer pending.
 pub fn Rent.draw_fees(edit self, account: Account, today: Date) -> List<PendingFee> {
+  claim result == (old @pending_fees).filter(fee => fee.is_earned(account, today))
+  claim every fee: PendingFee {
+    @pending_fees.has(fee) == ((old @pending_fees).has(fee) and not result.has(fee))
+  }
+
+  claim identical(self, Rent { ..old self, pending_fees: @pending_fees })
+
   drawn = @pending_fees.filter(fee => fee.is_drawn(account, today))
   @pending_fees.retain(fee => not drawn.has(fee))
   drawn
 }
 
 pub fn Rent.set(edit self, rate: Rate, today: Date) {
+  spec was = old self
+  spec has_begun = was.months_posted > 0
+
+  claim if fails { identical(self, was) }
+  claim succeeds == (rate.from >= today and not (has_begun and was.would_rise_soon(rate, today)))
+  claim if succeeds and not has_begun { self == Rent(rate) }
+
+  // Once the rent has begun, only amounts change, and just those of the rents from that day on.
+  claim if has_begun { identical(self, Rent { ..was, changes: @changes }) }
+  claim if succeeds and has_begun {
+    every month: Size {
+      if was.of_month(month) is some(rent) {
+        @of_month(month)
+          == if rent.due_on >= rate.from { Charge { ..rent, cents: rate.cents } } else { rent }
+      }
+    }
+  }
+
+  // Whatever is asked for, no rent of the next 30 days goes up.
+  claim every month: Size {
+    if has_begun
+        and month >= was.months_posted
+        and was.of_month(month) is some(rent)
+        and time.days_between(today, rent.due_on) < 30 {
+      @of_month(month) is some(now) and now.due_on == rent.due_on and now.cents <= rent.cents
+    }
+  }
+
   if rate.from < today { fail Refusal.backdated_rent }
   if @months_posted == 0 {
     self = Rent(rate)
@@ -63,7 +112,19 @@ pub fn Rent.set(edit self, rate: Rate, today: Date) {
   @changes.push(rate)
 }
 
+spec fn Rent.would_rise_soon(self, rate: Rate, today: Date) -> Bool {
+  any month: Size {
+    month >= @months_posted
+      and @of_month(month) is some(rent)
+      and rent.due_on >= rate.from
+      and time.days_between(today, rent.due_on) < 30
+      and rent.cents < rate.cents
+  }
+}
+
 fn Rent.is_short_notice(self, rate: Rate, today: Date) -> Bool {
+  claim result == @would_rise_soon(rate, today)
+
   var month = @months_posted
   while @of_month(month) is some(rent) and time.days_between(today, rent.due_on) < notice_days {
     if rent.due_on >= rate.from and rent.cents < rate.cents { return true }
