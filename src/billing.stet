@@ -252,6 +252,7 @@ spec fn is_only_charged(state: State, was: State, id: Text) -> Bool {
   was.rentals.row(id) is some(before)
     and state.rentals.row(id) is some(after)
     and after == Rental { ..before, account: after.account, rent: after.rent }
+    and after.keeps_months_of(before)
     and state.rentals.differs_only_at(was.rentals, id)
     and has_only_new_charges(state, was, id)
     and (entry_count(state, id) > entry_count(was, id) or after.account == before.account)

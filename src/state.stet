@@ -167,6 +167,17 @@ pub State is saved_state.Stored {
     )
     proved require kept_rentals
 
+    are_months_kept = rentals.all_changes(before.rentals, (_, old_rental, rental) => {
+      was = old_rental else return true
+      rental is some(now) and now.keeps_months_of(was)
+    })
+
+    kept_months = tx.keeps_rule(
+      "a rent that has begun keeps its due day, and a month that was posted stays so",
+      are_months_kept,
+    )
+    proved require kept_months
+
     only_own_codes = codes.all_changes(before.codes, ((tenant, _), _, _) => tenant == tx.user_id)
     kept_own_codes =
       tx.keeps_rule("a tenant changes only their own codes", access.is_staff(tx) or only_own_codes)

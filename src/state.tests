@@ -1,19 +1,34 @@
 // These break each of `State.rules` on purpose. The routes never do, so nothing else would notice
 // if a rule were weakened.
 import ./codes { Loan }
+import ./rent { Rate, Rent }
 import ./samples { charge, day, payment }
 
 const loan = Loan { helper: "Hal", rentals: ["r1"], last_day: none }
 const posting = Posting { reference: "check-1", entry: payment(100), by: "sam", at: Moment.epoch() }
 
+fn rent_from(first_due: Int, months_posted: Int) -> Rent {
+  var rent = Rent(Rate { cents: 100, from: day(first_due) })
+  for _ in 0..months_posted { rent.mark_posted() }
+  rent
+}
+
 // Ann has a code and a rental, which has one entry. She also has a revoked code and an ended
-// rental.
+// rental, whose rent was posted twice.
 fn with_ann() -> State {
   var state = State {}
   state.tenants.put("ann", Tenant { name: "Ann", token_hash: "t1" })
   state.codes.put(("ann", "c0"), Code { pin_hash: "p0", loan, is_revoked: true })
   state.codes.put(("ann", "c1"), Code { pin_hash: "p1", loan: none })
-  state.rentals.put("r0", Rental { tenant: "ann", unit: "u3", is_ended: true, account: Account() })
+  rent = rent_from(1, months_posted: 2)
+  state.rentals.put("r0", Rental {
+    tenant: "ann",
+    unit: "u3",
+    is_ended: true,
+    account: Account(),
+    rent,
+  })
+
   state.rentals.put("r1", Rental { tenant: "ann", unit: "u2", account: Account() })
   state.journal.put(("r1", 0), posting)
   state.past_policies.put(0, PastPolicy { policy: default_policy, last_day: day(0) })
@@ -180,7 +195,11 @@ test "a code changes only by being revoked" {
 test "a rental begins with an empty account, keeps its tenant and unit, and ends for good" {
   var rental = Rental { tenant: "ann", unit: "u3", account: Account() }
   expect is_allowed("sam", :staff, state => state.rentals.put("r2", rental))
-  expect not is_allowed("sam", :staff, state => state.rentals.put("r0", rental))
+  expect not is_allowed("sam", :staff, state => state.rentals.put("r0", Rental {
+    ..rental,
+    rent: rent_from(1, months_posted: 2),
+  }))
+
   expect not is_allowed("sam", :staff, state => state.rentals.put("r1", rental))
 
   handed_on = Rental { tenant: "bo", unit: "u2", account: Account() }
@@ -188,4 +207,17 @@ test "a rental begins with an empty account, keeps its tenant and unit, and ends
 
   rental.account.post("check-2", payment(100), default_policy, day(1))
   expect not is_allowed("sam", :staff, state => state.rentals.put("r2", rental))
+}
+
+test "a rent that has begun keeps its due day, and a month that was posted stays so" {
+  (rent, is_kept) = each<(Rent?, Bool)>(
+    (rent_from(1, months_posted: 3), true),
+    (rent_from(1, months_posted: 1), false),
+    (rent_from(2, months_posted: 2), false),
+    (none, false),
+  )
+
+  expect is_allowed("sam", :staff, state => {
+    _ = state.rentals.update("r0", rental => { rental.rent = rent })
+  }) == is_kept
 }

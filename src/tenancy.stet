@@ -23,6 +23,14 @@ pub fn Rental.is_under(self, step: Step, today: Date) -> Bool {
   not @is_ended and @account.is_under(step, today)
 }
 
+// Whether no month that `was` had posted could be posted again.
+pub fn Rental.keeps_months_of(self, was: Rental) -> Bool {
+  earlier = was.rent else return true
+  now = @rent else return false
+  earlier.months_posted == 0
+    or (now.first == earlier.first and now.months_posted >= earlier.months_posted)
+}
+
 // Returns the first rent that hasn't been posted, if one is coming.
 pub fn Rental.next_rent(self) -> Charge? {
   if @is_ended { none } else { (try @rent).next() }
