@@ -1,8 +1,8 @@
 # Storage Gate and Overlocks
 
-An HTTP service for one self-storage facility. It keeps an account for each rented unit, tells the
-keypads which codes open which gates, doors and elevator floors, and gives staff a walking list of
-padlocks to add or remove.
+An HTTP service for one self-storage facility. It keeps an account for each rented unit, bills its
+rent and late fees, tells the keypads which codes open which gates, doors and elevator floors, and
+gives staff a walking list of padlocks to add or remove.
 
 Access narrows in three steps. Each needs its own delivered notice, and begins at the midnight after
 that notice's waiting days, once the earlier steps have begun. Paying all that is overdue on a unit
@@ -18,6 +18,23 @@ Disputing the debt that made a notice count ends it at any time.
 The defaults aren't taken from any law, so set the policy before you record any entry. After that, a
 harsher policy applies only to notices that are delivered from the next day on. NOTES.md has the
 finer rules and the open questions.
+
+## Billing
+Once staff have set a rental's rent, it's due on `from`, and then on that day of each month, or the
+last day of a shorter one. Until a rent has been posted, setting it again replaces the terms. After
+that the due day is fixed, and a call sets the amount of each unposted rent that is due on or after
+its `from`. It gets 409 `short_notice` if it would raise a rent that is due in fewer than 30 days,
+`backdated_rent` if `from` has passed, and `rental_ended` if the rental has. If staff have already
+posted this month's rent by hand, begin with next month's.
+
+There is no late fee until the owner sets one. Each rent keeps the fee that was in force when it was
+posted. It draws that fee once, if more than the fee is unpaid and undisputed when its days have
+passed since the posting, or at a later billing. A fee is due on the day it's posted.
+
+Billing runs when the service starts, before it answers anyone, and just after each midnight. It
+posts the rents that have fallen due, oldest first, and then the fees. They are ordinary charges by
+`billing`, under references such as `auto/rent/2027-01` and `auto/late/2027-01`, after the rent's
+month. Setting the rent or ending a rental also posts the rent that is due by that day.
 
 ## Running it
 
@@ -68,11 +85,13 @@ with the last page's `next`.
 | owner | `PUT /points/:point` | `kind`: `gate`, `door` or `floor` |
 | owner | `PUT /units/:unit` | `route`: every point on the way to it, and `walk_order` |
 | owner | `PUT /policy` | `min_overdue_cents`, and for each step `{"days_overdue":5,"waiting_days":3}` |
+| owner | `PUT /late-fee` | `cents`, which is 0 for no fee, and `days_overdue` |
 | owner | `PUT /hours` | `opening` and `extended`: lists of `{"days":["mon"],"from":"06:00","until":"22:00"}` |
 | staff | `GET /points`\*, `/units`\*, `/tenants`\* | |
 | staff | `POST /tenants` | `name`. Gives the tenant's `token` and `pin`, this once |
 | staff | `POST /tenants/:tenant/token` | Replaces the token |
 | staff | `POST /rentals` | `tenant`, `unit` |
+| staff | `PUT /rentals/:rental/rent` | `cents`, `from` |
 | staff | `POST /rentals/:rental/end` | |
 | staff | `PUT /rentals/:rental/entries/:reference` | An entry (below) |
 | staff | `GET /notices-due` | The notices that would count if delivered today |
@@ -80,8 +99,8 @@ with the last page's `next`.
 | staff | `GET /units/:unit/overlock` | What to do at this door now. Ask just before fitting a lock |
 | staff | `PUT /units/:unit/overlock` | `is_fitted`, and `seen_at` if it's reported later |
 | keypad | `POST /points/:point/check` | `pin`. Gives `{"opens":true}` or `false` |
-| tenant | `GET /policy`, `/hours` | |
-| tenant | `GET /tenants/:tenant`, `/rentals/:rental` | Balances, notices and the steps in force |
+| tenant | `GET /policy`, `/late-fee`, `/hours` | |
+| tenant | `GET /tenants/:tenant`, `/rentals/:rental` | Balances, notices, the steps in force and `next_rent` |
 | tenant | `GET /rentals/:rental/entries`\* | The journal |
 | tenant | `GET /tenants/:tenant/codes` | The gates, doors and floors that each code opens |
 | tenant | `POST /tenants/:tenant/code` | Replaces their own code, and gives its `pin` |
@@ -129,6 +148,19 @@ sending another under that reference gets 409 `reference_taken`. But a payment t
   due date, a dispute holds back its amount until the ruling, and a payment bounces once. Each proper
   entry is accepted, and one that's refused changes nothing.
 
+**Proved of billing:**
+- There is one rent for each month from the first, on the right day. Setting the rent is refused just
+  when it's backdated or a raise at short notice. Once the rent has begun, it changes just the
+  amounts from its `from` on, and no unposted rent of the next 30 days goes up.
+- Posting a rental's rents leaves none due. Each month is counted in the same change that adds its
+  charge to the journal and the account, with the fee that is then in force. The exception is a
+  reference that staff used before `auto/` was reserved (see NOTES.md).
+- A fee is charged only while the rental lasts, and only if it's one that a rent has kept, its days
+  have passed and more than it is unpaid. It's then no longer kept, and the others stay so. Billing
+  never adds a charge under a reference that the rental already has for one.
+- Once all that is due before some day is paid, no charge from before then counts as unpaid for a
+  fee, whatever is charged later, until a payment bounces or a dispute is rejected.
+
 **Proved of the stored rows:**
 - A keypad opens just when the digits are those of a code that isn't revoked, the point is on the
   way to one of its tenant's current units that isn't locked out, and it's opening hours, or extended
@@ -141,7 +173,7 @@ sending another under that reference gets 409 `reference_taken`. But a payment t
   for removal if it has one. A report is stored unless it's stale or from the future.
 - Recording an entry stores the account that posting gave and one row of the journal, and nothing
   else. If the rental already has that reference, nothing changes, and the entry is refused just
-  when it's a different one, or a payment that has bounced.
+  when it's a different one, or a payment that has bounced. No new one is accepted under `auto/`.
 - However late a notice is recorded, it waits at least as long as the present policy asks, and each
   one that is kept from its day of delivery or later.
 - A tenant can be moved into a unit just when it's free and not reported as overlocked.
@@ -151,10 +183,13 @@ sending another under that reference gets 409 `reference_taken`. But a payment t
 
 **Proved of every route,** including any added later:
 - Only the owner changes the site and its rules. Only staff change tenants, rentals, journals and
-  lock reports, or another's codes. The role is the one that signing in gave.
+  lock reports, or another's codes. The role is the one that signing in gave. The exception is
+  billing, which has no caller. It changes no rental that has ended, and adds only charges of its own
+  to a journal.
 - Once there is an entry, a policy that's replaced is kept, unchanged.
 - The journal only grows, and an account begins empty and changes only with an entry in its journal.
 - A rental keeps its tenant and its unit, which exists, and once ended it stays so.
+- A rent that has begun keeps its first due date, and its count of posted months never falls.
 - A code changes only by being revoked, and each tenant has one of their own that isn't.
 
 The proofs rest on the store's library working as it says, and most cover only calls that return.
@@ -172,9 +207,13 @@ own. So are the rules for every route, but for a rental's unit existing.
 - That a tenant learns nothing of another by a write, or by where a journal's pages end.
 - That a notice that an earlier build saved keeps what was left of its debt.
 - That a bounced payment is also refused when its request repeats an `idempotency-key`.
-- That an entry is kept, and counts once, across crashes and races.
+- That an entry is kept, and counts once, across crashes and races, and so does each month's rent.
+- That billing runs when it should, reaches every rental and catches up after a full disk. Also the
+  spelling of its references, that a fee that is drawn reaches the journal, and that the route for
+  setting the rent stores the new terms and refuses an ended rental.
 
 An account and the whole server are also compared with a plain model on generated histories, with two
 tenants, three policies, part disputes, repeats, move-outs, and helpers' codes that expire or are
-taken back. test/facility.py runs the built program. With 3,000 units and five years of entries, a
-keypad's check took under 10 ms and the walking list about 12 ms.
+taken back. Billing has a model of its own, with stops, bounces, disputes and changes of rent and fee.
+test/facility.py runs the built program. With 3,000 units and five years of entries, a keypad's check
+took under 10 ms, the walking list about 15 ms, and a start that billed every unit half a second.
