@@ -188,8 +188,6 @@ proof fn share_is_within_arrears(bills: [Bill], at: Int, day: Date) {
   require 0 <= at < bills.size and bills[at].due_on < day
   claim billed_before(bills[..at], bills[at].due_on) + bills[at].cents - bills[at].disputed
     <= billed_before(bills, day)
-
-  prove bills == bills[..at] + [bills[at]] + bills[at + 1..]
 }
 
 proof fn billed_never_rises(was: [Bill], now: [Bill], day: Date) {
