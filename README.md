@@ -71,7 +71,7 @@ an overlock and back:
 was recorded before notices kept their debt and their minimum stays under the earlier rules: only
 payment of all that's overdue ends it, or a dispute that leaves nothing owed of the charges that were
 due before its delivery. The later notices end with it. Any other saved notice keeps what was left of
-its debt. So if a dispute that was open when it was recorded had been rejected by the upgrade,
+its debt. So if a dispute that was open when it was recorded was rejected before the upgrade,
 disputing that amount anew still comes off.
 
 ## Routes
@@ -149,9 +149,9 @@ sending another under that reference gets 409 `reference_taken`. But a payment t
   entry is accepted, and one that's refused changes nothing.
 
 **Proved of billing:**
-- There is one rent for each month from the first, on the right day. Setting the rent is refused just
-  when it's backdated or a raise at short notice. Once the rent has begun, it changes just the
-  amounts from its `from` on, and no unposted rent of the next 30 days goes up.
+- There is one rent for each month from the first, on the right day. A current rental's new terms are
+  refused just when they're backdated or a raise at short notice. Once the rent has begun, they
+  change just the amounts from their `from` on, and no unposted rent of the next 30 days goes up.
 - Posting a rental's rents leaves none due. Each month is counted in the same change that adds its
   charge to the journal and the account, with the fee that is then in force. The exception is a
   reference that staff used before `auto/` was reserved (see NOTES.md).
