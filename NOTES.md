@@ -1,13 +1,10 @@
 # Notes
 
 ## Open questions
-1. **Does a rent that staff have been posting by hand count as having begun?** Here it doesn't, since
-   the service can't tell such a rent from any other charge. So a rental's first terms need no 30
-   days' notice, and a `from` in a month that was billed by hand bills that month again.
-2. **What if staff used one of billing's references before `auto/` was reserved?** Here, a charge
-   under it is taken to be that month's rent or fee, whatever its amount. Billing doesn't charge it
-   again, and such a rent draws no fee. If it's any other entry, billing adds `/2` to its own
-   reference, or the next number that is free.
+1. **May moving the due day raise a rent at short notice?** The ticket charges the amount that is set
+   for the new date, whatever it is. That can break rule 13, so here such a move gets 409
+   `short_notice` (see below). That includes a move past the `from` of a raise that was announced long
+   ago, since that month's rent would go up. The same move works once that month's rent is posted.
 
 ## Rules that must always hold
 1. My access narrows only after I was given the notice for that step and its waiting days are over.
@@ -26,14 +23,30 @@
 12. If I pay all that's due before a rent's fee day, and no payment bounces and no dispute is
     rejected, that rent draws no fee.
 13. Once my rent has begun, it never goes up less than 30 days after the change was made.
+14. However often my due day is moved, no month is skipped or billed twice.
+15. A rent that has been posted keeps its due date and its fee day.
 
 ## Other rules
 - The service bills the rent and late fees of each rental that has rent terms. Staff post every other
   charge. It sends no notice and moves no money.
+- A rent that staff posted by hand doesn't count as begun. So a rental's first terms need no 30 days'
+  notice, and a `from` in a month that was billed by hand bills that month again.
+- If staff used one of billing's references before `auto/` was reserved, a charge under it stands for
+  that month's rent or fee, whatever its amount. Billing doesn't charge it again, and such a rent
+  draws no fee. If it's any other entry, billing adds `/2` to its own reference, or the next number
+  that is free.
 - Setting the rent first posts what is due under the old terms, so a rent that is due today keeps its
   amount. An ended rental is refused before a backdated `from`, and that before short notice.
 - A rent is raised if it would be more than was last set for that month. So a cut can't be taken back
   within 30 days of its rent, but a raise that was already set can be made smaller.
+- Moving the due day keeps each unposted rent in its own month, so two rents can be a day apart, or
+  two months. The first refusal that applies is given, of `rental_ended`, `rent_not_begun`,
+  `backdated_rent` and `short_notice`.
+- A move gets `short_notice` if it would raise a rent that is then due in fewer than 30 days, or make
+  a raised rent due fewer than 30 days after it was raised, whether by new terms or by a move.
+- A raise that was saved before due days could be moved has no date. It's taken to have been made as
+  late as it could have been, so the first rent at that amount can be brought forward only to a day
+  that is 30 days off. If its `from` is a due date, that goes for the next rent too.
 - A rent draws its fee at the first billing that finds its days passed since its posting, and more of
   it unpaid and undisputed than the fee. In this sum, payments go first to the undisputed charges
   that were both posted and due before that rent. So after a bounce or a ruling, a rent of any age
