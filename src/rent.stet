@@ -11,44 +11,51 @@ const notice_days = 30
 // The amount of each rent that is due on or after `from`.
 pub data Rate is Json { cents: Cents, from: Date }
 
+pub type DueDay = Int where 1 <= it <= 31
+
 // Months are numbered from 0, whose rent is due on `first.from`.
 pub type Rent {
   pub readonly first: Rate,
   changes: List<Rate> = [],  // The last one that has begun by a due date applies.
   pub readonly months_posted: Size = 0,
   pub readonly pending_fees: List<PendingFee> = [],
+  moved_to: DueDay? = none,
 }
 
 pub Rent is store.Row
 
 pub fn Rent.new(first: Rate) -> Rent { Rent { first } }
 
-// Why the rent can't be set.
+// Why the rent can't be set, or its due day moved.
 pub table Refusal | message: Literal {
+  rent_not_begun  | "No rent has been posted yet, so set its terms again."
   backdated_rent  | "The rent can't be set from a day that has passed."
   short_notice    | "That would raise a rent that is due in fewer than 30 days."
 }
 
 pub spec fn month_number(date: Date) -> Int { date.year * 12 + date.month }
 
-// Each due date is counted from the first, so a short month doesn't move the later ones. The
+pub fn Rent.due_day(self) -> DueDay { @moved_to else @first.from.day }
+
+// Each month is counted from the first, so neither a short month nor a new due day moves a rent to
+// another. This goes by the present terms, which a rent that was posted may not have had. The
 // calendar ends with the year 9999.
 pub fn Rent.of_month(self, month: Int) -> Charge? {
   claim (result is not none) == (1 <= month_number(@first.from) + month <= 120_000)
   claim if result is some(rent) {
     month_number(rent.due_on) == month_number(@first.from) + month
-      and rent.due_on.day == min(@first.from.day, rent.due_on.with_day(31).day)
+      and rent.due_on.day == min(@due_day(), rent.due_on.with_day(31).day)
   }
 
   claim if @changes.is_empty() and result is some(rent) { rent.cents == @first.cents }
 
-  due_on = try @first.from.plus_months(month)
+  due_on = (try @first.from.plus_months(month)).with_day(@due_day())
   cents = @changes.last_where(change => change.from <= due_on)?.cents else @first.cents
   Charge { cents, due_on }
 }
 
 pub spec fn Rent.has_terms_of(self, other: Rent) -> Bool {
-  @first == other.first and @changes == other.changes
+  @first == other.first and @changes == other.changes and @moved_to == other.moved_to
 }
 
 pub fn Rent.next(self) -> Charge? { @of_month(@months_posted) }
@@ -110,6 +117,15 @@ pub fn Rent.set(edit self, rate: Rate, today: Date) {
   if @is_short_notice(rate, today) { fail Refusal.short_notice }
   @changes.retain(change => change.from < rate.from)
   @changes.push(rate)
+}
+
+pub fn Rent.move_due_day(edit self, day: DueDay, today: Date) {
+  if @months_posted == 0 { fail Refusal.rent_not_begun }
+  if day == @due_day() { return }
+
+  moved = Rent { ..self, moved_to: day }
+  if moved.next() is some(rent) and rent.due_on < today { fail Refusal.backdated_rent }
+  self = moved
 }
 
 spec fn Rent.would_rise_soon(self, rate: Rate, today: Date) -> Bool {

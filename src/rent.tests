@@ -15,8 +15,12 @@ fn Rent.coming(self, count: Int) -> List<Charge> {
 
 fn Rent.coming_cents(self, count: Int) -> List<Int> { @coming(count).map(rent => Int(rent.cents)) }
 
+fn Rent.coming_dates(self, count: Int) -> Text {
+  @coming(count).map(rent => "{rent.due_on}").join(" ")
+}
+
 test "rent is due on its day of each month, or the last day of a shorter one" {
-  expect Rent(rate(1, date(12, 31))).coming(5).map(rent => "{rent.due_on}").join(" ")
+  expect Rent(rate(1, date(12, 31))).coming_dates(5)
     == "2027-12-31 2028-01-31 2028-02-29 2028-03-31 2028-04-30"
 }
 
@@ -24,6 +28,7 @@ test "no rent comes after the end of the calendar" {
   var rent = begun_on(Date.of(9999, 12, 1) else panic("that is a date"))
   expect rent.next() is none
   expect rent.set(rate(20_000, date(1, 1)), today: date(1, 1)) succeeds
+  expect rent.move_due_day(31, today: date(1, 1)) succeeds
 }
 
 test "until a rent has been posted, new terms replace the old without notice" {
@@ -33,7 +38,7 @@ test "until a rent has been posted, new terms replace the old without notice" {
   expect rent.next() == Charge { cents: 10_000, due_on: date(1, 31) }
 }
 
-test "after that the due day is fixed, and a rate replaces those that would have come later" {
+test "after that new terms keep the due day, and a rate replaces those that would have come later" {
   var rent = begun_on(date(1, 1))
   rent.set(rate(11_000, date(2, 15)), today: date(1, 1))
   rent.set(rate(13_000, date(5, 1)), today: date(1, 1))
@@ -64,4 +69,31 @@ test "at short notice a raise can be made smaller, but a cut can't be taken back
   rent.set(rate(11_000, date(2, 1)), today: date(1, 31))
   expect rent.set(rate(12_000, date(2, 1)), today: date(1, 31)) fails :short_notice
   expect rent.coming_cents(2) == [11_000, 11_000]
+}
+
+test "a moved rent stays in its own month, however often it's moved" {
+  var rent = begun_on(date(1, 15))
+  rent.move_due_day(31, today: date(1, 15))
+  expect rent.coming_dates(3) == "2027-02-28 2027-03-31 2027-04-30"
+  rent.move_due_day(1, today: date(1, 15))
+  expect rent.coming_dates(3) == "2027-02-01 2027-03-01 2027-04-01"
+}
+
+test "the due day is moved only once the rent has begun, and not to a day that has passed" {
+  var rent = Rent(rate(10_000, date(1, 20)))
+  expect rent.move_due_day(each(20, 25), today: date(1, 19)) fails :rent_not_begun
+  rent.mark_posted()
+  expect rent.move_due_day(20, today: date(2, 10)) succeeds
+  expect rent.move_due_day(9, today: date(2, 10)) fails :backdated_rent
+  expect rent == begun_on(date(1, 20))
+  rent.move_due_day(10, today: date(2, 10))
+  expect rent.coming_dates(1) == "2027-02-10"
+}
+
+test "a moved rent has the amount that is set for its new date" {
+  (day, cents) = each((9, 10_000), (10, 9_000))
+  var rent = begun_on(date(1, 1))
+  rent.set(rate(9_000, date(2, 10)), today: date(1, 1))
+  rent.move_due_day(day, today: date(1, 31))
+  expect rent.coming_cents(2) == [cents, 9_000]
 }

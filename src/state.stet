@@ -173,7 +173,7 @@ pub State is saved_state.Stored {
     })
 
     kept_months = tx.keeps_rule(
-      "a rent that has begun keeps its due day, and a month that was posted stays so",
+      "a rent that has begun keeps its first due date, and a month that was posted stays so",
       are_months_kept,
     )
     proved require kept_months

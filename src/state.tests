@@ -209,7 +209,7 @@ test "a rental begins with an empty account, keeps its tenant and unit, and ends
   expect not is_allowed("sam", :staff, state => state.rentals.put("r2", rental))
 }
 
-test "a rent that has begun keeps its due day, and a month that was posted stays so" {
+test "a rent that has begun keeps its first due date, and a month that was posted stays so" {
   (rent, is_kept) = each<(Rent?, Bool)>(
     (rent_from(1, months_posted: 3), true),
     (rent_from(1, months_posted: 1), false),
