@@ -13,6 +13,9 @@ pub data Rate is Json { cents: Cents, from: Date }
 
 pub type DueDay = Int where 1 <= it <= 31
 
+// This month's rent was `old_cents` until `made_on`.
+data Raise { month: Size, old_cents: Cents, made_on: Date }
+
 // Months are numbered from 0, whose rent is due on `first.from`.
 pub type Rent {
   pub readonly first: Rate,
@@ -20,6 +23,7 @@ pub type Rent {
   pub readonly months_posted: Size = 0,
   pub readonly pending_fees: List<PendingFee> = [],
   moved_to: DueDay? = none,
+  raises: List<Raise> = [],  // those that a move could still leave with too little notice
 }
 
 pub Rent is store.Row
@@ -88,7 +92,10 @@ pub fn Rent.set(edit self, rate: Rate, today: Date) {
   claim if succeeds and not has_begun { self == Rent(rate) }
 
   // Once the rent has begun, only amounts change, and just those of the rents from that day on.
-  claim if has_begun { identical(self, Rent { ..was, changes: @changes }) }
+  claim if has_begun {
+    identical(self, Rent { ..was, changes: @changes, raises: @raises })
+  }
+
   claim if succeeds and has_begun {
     every month: Size {
       if was.of_month(month) is some(rent) {
@@ -115,17 +122,45 @@ pub fn Rent.set(edit self, rate: Rate, today: Date) {
   }
 
   if @is_short_notice(rate, today) { fail Refusal.short_notice }
+  before = copy self
   @changes.retain(change => change.from < rate.from)
   @changes.push(rate)
+  @note_raises(before, today)
 }
 
 pub fn Rent.move_due_day(edit self, day: DueDay, today: Date) {
   if @months_posted == 0 { fail Refusal.rent_not_begun }
   if day == @due_day() { return }
 
-  moved = Rent { ..self, moved_to: day }
+  var moved = Rent { ..self, moved_to: day }
   if moved.next() is some(rent) and rent.due_on < today { fail Refusal.backdated_rent }
+  moved.note_raises(self, today)
+  if moved.raises.any(raise => moved.is_too_soon_after(raise)) { fail Refusal.short_notice }
   self = moved
+}
+
+// Notes each rent that is more than it was `before`. That isn't needed for a month that begins
+// after the notice is over, since no rent is moved out of its month.
+fn Rent.note_raises(edit self, before: Rent, today: Date) {
+  var month = @months_posted
+  @raises.retain(raise => raise.month >= month)
+  while before.of_month(month) is some(was) and is_within_notice(today, was.due_on.with_day(1)) {
+    if @of_month(month) is some(rent) and rent.cents > was.cents {
+      @raises.push(Raise { month, old_cents: was.cents, made_on: today })
+    }
+
+    month += 1
+  }
+}
+
+fn Rent.is_too_soon_after(self, raise: Raise) -> Bool {
+  @of_month(raise.month) is some(rent)
+    and rent.cents > raise.old_cents
+    and is_within_notice(raise.made_on, rent.due_on)
+}
+
+fn is_within_notice(given_on: Date, date: Date) -> Bool {
+  time.days_between(given_on, date) < notice_days
 }
 
 spec fn Rent.would_rise_soon(self, rate: Rate, today: Date) -> Bool {
@@ -142,7 +177,7 @@ fn Rent.is_short_notice(self, rate: Rate, today: Date) -> Bool {
   claim result == @would_rise_soon(rate, today)
 
   var month = @months_posted
-  while @of_month(month) is some(rent) and time.days_between(today, rent.due_on) < notice_days {
+  while @of_month(month) is some(rent) and is_within_notice(today, rent.due_on) {
     if rent.due_on >= rate.from and rent.cents < rate.cents { return true }
     month += 1
   }

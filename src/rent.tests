@@ -97,3 +97,57 @@ test "a moved rent has the amount that is set for its new date" {
   rent.move_due_day(day, today: date(1, 31))
   expect rent.coming_cents(2) == [cents, 9_000]
 }
+
+test "a move past a raise's from needs 30 days' notice of that rent" {
+  set_on = each(date(1, 1), date(1, 16))
+  var rent = begun_on(date(1, 1))
+  rent.set(rate(12_000, date(2, 10)), today: set_on)
+  expect rent.move_due_day(14, today: date(1, 16)) fails :short_notice
+  expect rent.move_due_day(9, today: date(1, 16)) succeeds
+  rent.move_due_day(15, today: date(1, 16))
+  expect rent.next() == Charge { cents: 12_000, due_on: date(2, 15) }
+
+  // It was the move that raised February's rent, so the days are counted from that.
+  expect rent.move_due_day(14, today: date(1, 17)) fails :short_notice
+}
+
+test "a move can't take a cut back at short notice" {
+  var rent = begun_on(date(1, 15))
+  rent.set(rate(9_000, date(2, 10)), today: date(1, 15))
+  expect rent.move_due_day(9, today: date(1, 20)) fails :short_notice
+  expect rent.move_due_day(10, today: date(1, 20)) succeeds
+}
+
+test "a raised rent can be brought forward to 30 days after the raise, and no further" {
+  today = each(date(1, 20), date(2, 18))
+  var rent = begun_on(date(1, 20))
+  rent.set(rate(12_000, date(2, 1)), today: date(1, 20))
+  expect rent.move_due_day(18, today) fails :short_notice
+  rent.move_due_day(19, today)
+  expect rent.next() == Charge { cents: 12_000, due_on: date(2, 19) }
+}
+
+test "a raise that is made smaller keeps its date, and one that is taken back is no bar" {
+  var rent = begun_on(date(1, 20))
+  rent.set(rate(12_000, date(2, 1)), today: date(1, 20))
+  rent.set(rate(11_000, date(2, 5)), today: date(2, 5))
+  expect rent.move_due_day(18, today: date(2, 5)) fails :short_notice
+  expect rent.move_due_day(19, today: date(2, 5)) succeeds
+  rent.set(rate(10_000, date(2, 5)), today: date(2, 5))
+  expect rent.move_due_day(5, today: date(2, 5)) succeeds
+}
+
+test "a move is held to the notice of the rent after the next one too" {
+  var rent = begun_on(date(1, 31))
+  rent.set(rate(12_000, date(3, 1)), today: date(1, 31))
+  expect rent.move_due_day(1, today: date(1, 31)) fails :short_notice
+  expect rent.move_due_day(2, today: date(1, 31)) succeeds
+}
+
+test "a raise is forgotten once its rent has been posted" {
+  var rent = begun_on(date(1, 20))
+  rent.set(rate(12_000, date(2, 1)), today: date(1, 20))
+  rent.mark_posted()
+  rent.move_due_day(1, today: date(2, 20))
+  expect rent.next() == Charge { cents: 12_000, due_on: date(3, 1) } and rent.raises.is_empty()
+}
