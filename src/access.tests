@@ -28,6 +28,7 @@ fn set_up_customer(name: Str) -> Customer {
   rental.record("{name}-notice-2", notice(:lockout, delivered: 1))
   rental.record("{name}-withdrawal", withdrawal(:lockout))
   expect rental.set_rent(10_000, day(1)).status() == 200
+  expect rental.move_due_day(15).status() == 200
   expect tenant.lend([rental.id]).status() == 201
   Customer {
     people: [tenant.client],
@@ -35,7 +36,7 @@ fn set_up_customer(name: Str) -> Customer {
     staff_only: [
       "/points/*", "/units/*", "/tenants", "/tenants/:tenant/token", "/rentals", "/notices-due",
       "/walking-list", "/rentals/:rental/end", "/rentals/:rental/entries/:reference*",
-      "/rentals/:rental/rent",
+      "/rentals/:rental/rent", "/rentals/:rental/due-day",
     ],
     refused: [
       (staff(), "PUT /* except /rentals/* /units/:unit/overlock"),

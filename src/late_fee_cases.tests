@@ -2,16 +2,7 @@
 import server/scenarios { kill, send_sigterm, start, wait }
 import ./samples { bounce, date, dispute, payment, ruling }
 import ./scene {
-  conflict, notices_due, run_until, set_clock, set_late_fee, staff, TestRental, TestTenant,
-  with_rental_on,
-}
-
-fn on_usual_terms(scene: fn(TestTenant, TestRental)) {
-  with_rental_on(date(1, 1), (ann, rental) => {
-    expect set_late_fee(2_000, days: 5).status() == 200
-    expect rental.set_rent(10_000, date(1, 1)).int_at("balance_cents") == 10_000
-    scene(ann, rental)
-  })
+  conflict, notices_due, on_usual_terms, run_until, set_clock, set_late_fee, staff, TestRental,
 }
 
 fn fees(rental: TestRental) -> List<Text> {

@@ -1,4 +1,4 @@
-// The routes for moving into a unit and out of it, and for setting its rent.
+// The routes for moving into a unit and out of it, and for setting its rent and its due day.
 import error
 import json { Json }
 import time { Date }
@@ -9,7 +9,7 @@ import ./account { Account }
 import ./billing
 import ./entries { Charge }
 import ./policy { Step }
-import ./rent { Rate, Rent }
+import ./rent { DueDay, Rate, Refusal, Rent }
 import ./site { Label }
 import ./site_clock
 import ./state { database, State }
@@ -20,6 +20,7 @@ pub fn add_routes(edit router: http.Router<Text>) {
   router.read("GET /rentals/:rental", show_rental)
   router.write("POST /rentals/:rental/end", move_out)
   router.write("PUT /rentals/:rental/rent", put_rent)
+  router.write("PUT /rentals/:rental/due-day", put_due_day)
 }
 
 pub data NoticeView { step: Step, delivered_on: Date, last_waiting_day: Date }
@@ -124,16 +125,41 @@ fn put_rent(staff: Staff<Text>, request: Request, rental: Str, rate: Rate) -> Re
 }
 
 fn set_rent(edit state: State, id: Text, rate: Rate, today: Date) {
-  var row = error.found(state.rentals.get(id))
+  var row = current_rental(state, id), terms = row.rent else Rent(rate)
+  terms.set(rate, today) catch refusal { fail as_conflict(refusal) }
+  row.rent = terms
+  state.rentals.put(id, row)
+}
+
+data NewDueDay is Json { day: DueDay }
+
+fn put_due_day(staff: Staff<Text>, request: Request, rental: Str, new: NewDueDay) -> Response {
+  database.write(request, staff, (state, tx) => {
+    access.check_staff(tx)
+    today = site_clock.at(tx.now).date
+    billing.post_rents(edit state, rental, today, tx.now)
+    move_due_day(edit state, rental, new.day, today)
+    billing.post_rents(edit state, rental, today, tx.now)
+    http.json_of(200, view(rental, error.found(state.rentals.get(rental)), today))
+  })
+}
+
+fn move_due_day(edit state: State, id: Text, day: DueDay, today: Date) {
+  var row = current_rental(state, id)
+  edit terms = row.rent else fail as_conflict(:rent_not_begun)
+  terms.move_due_day(day, today) catch refusal { fail as_conflict(refusal) }
+  state.rentals.put(id, row)
+}
+
+fn current_rental(state: State, id: Text) -> Rental {
+  row = error.found(state.rentals.get(id))
   if row.is_ended {
     fail error.conflict("That rental has ended.", code: "rental_ended")
   }
 
-  var terms = row.rent else Rent(rate)
-  terms.set(rate, today) catch refusal {
-    fail error.conflict("{refusal.message}", code: "{refusal}")
-  }
+  row
+}
 
-  row.rent = terms
-  state.rentals.put(id, row)
+fn as_conflict(refusal: Refusal) -> error.Error {
+  error.conflict("{refusal.message}", code: "{refusal}")
 }

@@ -5,6 +5,7 @@ import time { Date }
 import server/scenarios { Reply, TestClient, as_user, move_clock, wait }
 import ./entries { Entry }
 import ./main
+import ./samples { date }
 
 pub fn with_server(scene: fn()) {
   settings = [
@@ -95,6 +96,10 @@ pub fn TestRental.set_rent(self, cents: Int, from: Date) -> Reply {
   staff().put("{@path}/rent", json.object().put("cents", cents).put("from", "{from}").finish())
 }
 
+pub fn TestRental.move_due_day(self, day: Int) -> Reply {
+  staff().put("{@path}/due-day", json.object().put("day", day).finish())
+}
+
 pub fn TestRental.end(self) -> Reply { staff().post("{@path}/end", "") }
 
 // Returns the balance, and how much of it is overdue.
@@ -134,6 +139,14 @@ pub fn with_rental_on(today: Date, scene: fn(TestTenant, TestRental)) {
     build_site()
     ann = new_tenant("ann")
     scene(ann, ann.rent("u2"))
+  })
+}
+
+pub fn on_usual_terms(scene: fn(TestTenant, TestRental)) {
+  with_rental_on(date(1, 1), (ann, rental) => {
+    expect set_late_fee(2_000, days: 5).status() == 200
+    expect rental.set_rent(10_000, date(1, 1)).int_at("balance_cents") == 10_000
+    scene(ann, rental)
   })
 }
 
