@@ -44,9 +44,9 @@
   `backdated_rent` and `short_notice`.
 - A move gets `short_notice` if it would raise a rent that is then due in fewer than 30 days, or make
   a raised rent due fewer than 30 days after it was raised, whether by new terms or by a move.
-- A raise that was saved before due days could be moved has no date. It's taken to have been made as
-  late as it could have been, so the first rent at that amount can be brought forward only to a day
-  that is 30 days off. If its `from` is a due date, that goes for the next rent too.
+- A raise that was saved before due days could be moved has no date. If it leaves a rent higher than
+  the month before's, it's taken to have been made 30 days before that rent, or on the day that the
+  terms are next set or moved, if that is sooner.
 - A rent draws its fee at the first billing that finds its days passed since its posting, and more of
   it unpaid and undisputed than the fee. In this sum, payments go first to the undisputed charges
   that were both posted and due before that rent. So after a bounce or a ruling, a rent of any age

@@ -166,6 +166,12 @@ fn post_fees(edit state: State, id: Text, today: Date, now: Moment) {
   state.rentals.put(id, rental)
 }
 
+// Returns the amount that this rental was charged as the rent of `due_on`'s month, if it has been.
+pub fn posted_rent(state: State, id: Text, due_on: Date) -> Cents? {
+  (_, posting) = try state.journal.find(it => it.reference, (id, rent_name(due_on)))
+  if posting.entry is :charge(charge) { charge.cents } else { none }
+}
+
 fn rent_name(due_on: Date) -> Text { "auto/rent/{due_on.year_month()}" }
 fn fee_name(rent_due_on: Date) -> Text { "auto/late/{rent_due_on.year_month()}" }
 

@@ -82,3 +82,10 @@ test "a rental that ends while billing runs gets no rent or fee" {
   post_fees(edit state, "r1", day(32), Moment.epoch())
   expect billed(state) == ["auto/rent/2027-03"]
 }
+
+test "a month's posted rent is the charge under its reference" {
+  var state = with_entries([("auto/rent/2027-03", charge(9_000, due: 1))])
+  post_rents(edit state, "r1", day(32), Moment.epoch())
+  expect posted_rent(state, "r1", day(15)) == 9_000 and posted_rent(state, "r1", day(32)) == 10_000
+  expect posted_rent(state, "r1", day(62)) is none
+}

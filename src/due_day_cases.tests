@@ -2,7 +2,8 @@
 import server/scenarios { move_clock, Reply, start }
 import ./samples { date, payment }
 import ./scene {
-  conflict, new_tenant, notices_due, on_usual_terms, run_until, staff, TestRental, with_rental_on,
+  conflict, new_tenant, notices_due, on_usual_terms, run_until, set_clock, staff, TestRental,
+  with_rental_on, with_server,
 }
 
 // Returns the next rent in a rental's reply, as in "10000 2027-02-15".
@@ -144,5 +145,40 @@ test "a move doesn't cut short a raise's notice, even after a restart" with scen
     for day in [10, 18] { expect conflict(rental.move_due_day(day)) == "short_notice" }
     expect next_rent(staff().get(rental.path)) == "12000 2027-02-20"
     expect next_rent(rental.move_due_day(19)) == "12000 2027-02-19"
+  })
+}
+
+// The build before this feature saved these on 1 March. Each of its two rentals has rent of 10,000
+// from 31 January, posted twice. That day, the second's was raised to 12,000 from 10 March.
+const old_files = embed "../test/before_due_days/"
+
+fn with_old_data(scene: fn(TestRental, TestRental)) {
+  paths = old_files.map(((name, _)) => "data/{name}")
+  with_server(List.filled_by(paths.size, at => (paths[at][..], old_files[at].1[..])), () => {
+    set_clock(date(3, 1))
+    scene(
+      old_rental("06666167d3d64827908b66913572b000"),
+      old_rental("06666167d418b0e1f6351de375e18764"),
+    )
+  })
+}
+
+fn old_rental(id: Str) -> TestRental { TestRental { id, path: "/rentals/{id}" } }
+
+test "a rent that an earlier build saved can be moved" with scenarios {
+  with_old_data((rental, _) => {
+    expect next_rent(staff().get(rental.path)) == "10000 2027-03-31"
+    expect next_rent(rental.move_due_day(15)) == "10000 2027-03-15"
+    expect rental.billed()
+      == ["auto/rent/2027-01 10000 2027-01-31", "auto/rent/2027-02 10000 2027-02-28"]
+  })
+}
+
+test "a raise that an earlier build saved keeps its notice" with scenarios {
+  is_made_smaller = each(false, true)
+  with_old_data((_, raised) => {
+    if is_made_smaller { expect raised.set_rent(11_000, date(3, 10)).status() == 200 }
+    for day in [10, 30] { expect conflict(raised.move_due_day(day)) == "short_notice" }
+    expect next_rent(raised.move_due_day(9)) == "10000 2027-03-09"
   })
 }

@@ -23,12 +23,13 @@ pub type Rent {
   pub readonly months_posted: Size = 0,
   pub readonly pending_fees: List<PendingFee> = [],
   moved_to: DueDay? = none,
-  raises: List<Raise> = [],  // those that a move could still leave with too little notice
+  raises: List<Raise> = [],         // those that a move could still leave with too little notice
+  has_undated_raises: Bool = true,  // It's true of a rent that was saved before `raises` was.
 }
 
 pub Rent is store.Row
 
-pub fn Rent.new(first: Rate) -> Rent { Rent { first } }
+pub fn Rent.new(first: Rate) -> Rent { Rent { first, has_undated_raises: false } }
 
 // Why the rent can't be set, or its due day moved.
 pub table Refusal | message: Literal {
@@ -147,6 +148,27 @@ fn Rent.note_raises(edit self, before: Rent, today: Date) {
   while before.of_month(month) is some(was) and is_within_notice(today, was.due_on.with_day(1)) {
     if @of_month(month) is some(rent) and rent.cents > was.cents {
       @raises.push(Raise { month, old_cents: was.cents, made_on: today })
+    }
+
+    month += 1
+  }
+}
+
+// Call this before changing a saved rent. If an earlier build left a rent higher than the month
+// before's, this takes it to have been raised as late as it could have been. `posted_cents` gives
+// the amount that was posted for a due date, which the terms may no longer show.
+pub fn Rent.date_old_raises(edit self, today: Date, posted_cents: fn(Date) -> Cents?) {
+  if not @has_undated_raises { return }
+  @has_undated_raises = false
+  if @changes.is_empty() { return }
+
+  var month = @months_posted
+  while @of_month(month) is some(rent) and is_within_notice(today, rent.due_on.with_day(1)) {
+    previous = @of_month(month - 1) else panic("a rent changes only once it has begun")
+    old_cents = posted_cents(previous.due_on) else previous.cents
+    if rent.cents > old_cents {
+      latest = rent.due_on.plus_days(-notice_days) else panic("no rent is due in the year 0")
+      @raises.push(Raise { month, old_cents, made_on: min(today, latest) })
     }
 
     month += 1

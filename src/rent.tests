@@ -151,3 +151,28 @@ test "a raise is forgotten once its rent has been posted" {
   rent.move_due_day(1, today: date(2, 20))
   expect rent.next() == Charge { cents: 12_000, due_on: date(3, 1) } and rent.raises.is_empty()
 }
+
+// The rent is due on the 20th. An earlier build saved this change, and posted January's at
+// `posted`.
+fn saved_with(change: Rate, posted: Cents, today: Date) -> Rent {
+  var rent = Rent { first: rate(10_000, date(1, 20)), changes: [change], months_posted: 1 }
+  rent.date_old_raises(today, due_on => if due_on == date(1, 20) { posted } else { none })
+  rent
+}
+
+test "an undated raise is taken to have been made 30 days before its rent, or today if that's sooner" {
+  (today, first_day) = each((date(1, 20), 19), (date(1, 21), 20), (date(2, 10), 20))
+  var rent = saved_with(rate(12_000, date(2, 1)), posted: 10_000, today)
+  expect rent.move_due_day(first_day - 1, today) fails :short_notice
+  for day in [25, first_day] { expect rent.move_due_day(day, today) succeeds }
+}
+
+test "an undated change is a raise just if its rent is more than the last one that was posted" {
+  (cents, posted) = (each(9_000, 10_000, 12_000), each(9_000, 10_000, 12_000))
+  var rent = saved_with(rate(cents, date(1, 20)), posted, today: date(1, 25))
+  if cents > posted {
+    expect rent.move_due_day(5, today: date(1, 25)) fails :short_notice
+  } else {
+    expect rent.move_due_day(5, today: date(1, 25)) succeeds
+  }
+}

@@ -126,6 +126,7 @@ fn put_rent(staff: Staff<Text>, request: Request, rental: Str, rate: Rate) -> Re
 
 fn set_rent(edit state: State, id: Text, rate: Rate, today: Date) {
   var row = current_rental(state, id), terms = row.rent else Rent(rate)
+  terms.date_old_raises(today, due_on => billing.posted_rent(state, id, due_on))
   terms.set(rate, today) catch refusal { fail as_conflict(refusal) }
   row.rent = terms
   state.rentals.put(id, row)
@@ -147,6 +148,7 @@ fn put_due_day(staff: Staff<Text>, request: Request, rental: Str, new: NewDueDay
 fn move_due_day(edit state: State, id: Text, day: DueDay, today: Date) {
   var row = current_rental(state, id)
   edit terms = row.rent else fail as_conflict(:rent_not_begun)
+  terms.date_old_raises(today, due_on => billing.posted_rent(state, id, due_on))
   terms.move_due_day(day, today) catch refusal { fail as_conflict(refusal) }
   state.rentals.put(id, row)
 }
