@@ -2,9 +2,10 @@
 // plain model. The model follows README.md and NOTES.md, and calls nothing of the server's.
 import random
 import time { Date }
-import server/scenarios { kill, start }
+import server/scenarios { kill, Reply, start }
 import ./entries { Charge }
 import ./samples { bounce, date, dispute, payment, ruling }
+import ./rent { Rate, Refusal, Rent }
 import ./scene { conflict, run_until, set_clock, set_late_fee, staff, TestRental, with_rental_on }
 
 // Only a rent has a `fee`, until it draws it.
@@ -17,12 +18,17 @@ data Due {
   fee_day: Date? = none,
 }
 
-// `calendar` has each unposted rent for the next five years.
+// `prices` has the amount that is set for each day of the next five years, from the first month
+// that isn't posted, and `calendar` each of those months' rents. `replaced` has the earlier
+// calendars since the rent began, each with its last day.
 data Ledger {
   today: Date,
   fee: Int = 0,
   fee_days: Int = 5,
+  prices: List<(Date, Int)> = [],
+  due_day: Int = 0,
   calendar: List<(Date, Int)> = [],
+  replaced: List<(Date, List<(Date, Int)>)> = [],
   has_begun: Bool = false,
   is_ended: Bool = false,
   dues: List<Due> = [],
@@ -42,6 +48,7 @@ fn Ledger.post_rents(edit self) {
     reference = "auto/rent/{on.year}-{on.month.zero_pad(2)}"
     @add(Due { reference, on, cents, fee: @fee, fee_day: @in_days(@fee_days) })
     _ = @calendar.remove(0)
+    @prices.retain(((date, _)) => date > on.year_month().last_day())
     @has_begun = true
   }
 }
@@ -69,16 +76,52 @@ fn Ledger.set_rent(edit self, cents: Int, from: Date) -> Text? {
   if @is_ended { return "rental_ended" }
   if from < @today { return "backdated_rent" }
   if not @has_begun {
-    @calendar = from.through(@in_days(5 * 365))
-      .filter(on => on.day == min(from.day, on.year_month().last_day().day))
-      .map(on => (on, cents))
+    @prices = from.through(@in_days(5 * 365)).map(on => (on, cents))
+    @due_day = from.day
   } else if @calendar.any(((on, was)) => from <= on < @in_days(30) and was < cents) {
     return "short_notice"
   }
 
-  @calendar = @calendar.map(((on, was)) => (on, if on >= from { cents } else { was }))
-  @post_rents()
+  @prices = @prices.map(((on, was)) => (on, if on >= from { cents } else { was }))
+  @replace_calendar()
   none
+}
+
+fn Ledger.move_due_day(edit self, day: Int) -> Text? {
+  if @is_ended { return "rental_ended" }
+  if not @has_begun { return "rent_not_begun" }
+  rents = @rents_on(day)
+  if rents[0].0 < @today { return "backdated_rent" }
+
+  // No rent is more than the tenant could have expected of that month in the 30 days before it.
+  for (last_day, calendar) in @replaced + [(@today, @calendar)] {
+    for (on, cents) in rents.filter(((on, _)) => time.days_between(last_day, on) < 30) {
+      if calendar.any(((was_on, was)) => was_on.year_month() == on.year_month() and was < cents) {
+        return "short_notice"
+      }
+    }
+  }
+
+  @due_day = day
+  @replace_calendar()
+  none
+}
+
+fn Ledger.rents_on(self, day: Int) -> List<(Date, Int)> {
+  @prices.filter(((on, _)) => on.day == min(day, on.year_month().last_day().day))
+}
+
+fn Ledger.replace_calendar(edit self) {
+  if @has_begun { @replaced.push((@today, @calendar)) }
+  @calendar = @rents_on(@due_day)
+  @post_rents()
+}
+
+fn expect_reply(reply: Reply, refusal: Text?) {
+  match refusal {
+    some(code) => expect conflict(reply) == code
+    none => expect reply.status() == 200
+  }
 }
 
 // Amounts are whole multiples of $20, so that they often meet exactly.
@@ -113,7 +156,7 @@ fn Ledger.send_entry(edit self, rental: TestRental, reference: Str, edit rng: ra
 }
 
 fn Ledger.make_move(edit self, rental: TestRental, reference: Str, edit rng: random.Rng) {
-  match rng.below(100) {
+  match rng.below(120) {
     0..=14 => for _ in 0..=rng.below(6) {
       @today = @in_days(1)
       run_until(@today)
@@ -129,11 +172,7 @@ fn Ledger.make_move(edit self, rental: TestRental, reference: Str, edit rng: ran
     30..=44 => {
       (cents, from) =
         (draw_cents(edit rng), @in_days(rng.below(if @has_begun { 45 } else { 6 }) - 1))
-      reply = rental.set_rent(cents, from)
-      match @set_rent(cents, from) {
-        some(code) => expect conflict(reply) == code
-        none => expect reply.status() == 200
-      }
+      expect_reply(rental.set_rent(cents, from), @set_rent(cents, from))
     }
     45..=52 => {
       @fee = 2_000 * rng.below(3)
@@ -144,6 +183,10 @@ fn Ledger.make_move(edit self, rental: TestRental, reference: Str, edit rng: ran
       expect rental.end().status() == 200
       @is_ended = true
       @calendar.clear()
+    }
+    54..=73 => {
+      day = 1 + rng.below(31)
+      expect_reply(rental.move_due_day(day), @move_due_day(day))
     }
     else => @send_entry(rental, reference, edit rng)
   }
@@ -166,9 +209,42 @@ test "billing agrees with a plain model" (seed: u64) with scenarios {
   with_rental_on(date(12, 27), (_, rental) => {
     var rng = random.new(seed), ledger = Ledger { today: date(12, 27), fee: 2_000 }
     expect set_late_fee(ledger.fee, ledger.fee_days).status() == 200
-    for number in 0..50 {
+    for number in 0..60 {
       ledger.make_move(rental, "entry-{number}", edit rng)
       ledger.compare(rental)
     }
   })
+}
+
+// A raise and a move seldom meet above, so this makes many of just those, without the server.
+test "new terms and moves agree with the plain model" (seed: u64) {
+  var rng = random.new(seed), ledger = Ledger { today: date(12, 1 + rng.below(31)) }
+  var rent = Rent(Rate { cents: 6_000, from: ledger.today })
+  expect ledger.set_rent(6_000, ledger.today) is none
+  rent.mark_posted()
+  for _ in 0..100 {
+    match rng.below(4) {
+      0 => {
+        ledger.today = ledger.in_days(rng.below(10))
+        ledger.post_rents()
+      }
+      1 => {
+        rate = Rate { cents: draw_cents(edit rng), from: ledger.in_days(rng.below(45)) }
+        expect refusal_of(() => rent.set(rate, ledger.today))
+          == ledger.set_rent(rate.cents, rate.from)
+      }
+      else => {
+        day = 1 + rng.below(31)
+        expect refusal_of(() => rent.move_due_day(day, ledger.today)) == ledger.move_due_day(day)
+      }
+    }
+
+    while rent.next() is some(next) and next.due_on <= ledger.today { rent.mark_posted() }
+    expect rent.next().map(next => (next.due_on, Int(next.cents))) == ledger.calendar.first()
+  }
+}
+
+fn refusal_of(change: fn() fails Refusal) -> Text? {
+  change() catch refusal { return "{refusal}" }
+  none
 }

@@ -1,5 +1,6 @@
 // The owner's cases of moving a due day. They keep their real dates, in 2027.
-import server/scenarios { move_clock, Reply, start }
+import tasks
+import server/scenarios { move_clock, Reply, start, wait }
 import ./samples { date, payment }
 import ./scene {
   conflict, new_tenant, notices_due, on_usual_terms, run_until, set_clock, staff, TestRental,
@@ -145,6 +146,24 @@ test "a move doesn't cut short a raise's notice, even after a restart" with scen
     for day in [10, 18] { expect conflict(rental.move_due_day(day)) == "short_notice" }
     expect next_rent(staff().get(rental.path)) == "12000 2027-02-20"
     expect next_rent(rental.move_due_day(19)) == "12000 2027-02-19"
+  })
+}
+
+test "whatever fails, moves that race with billing and each other charge each month once"
+    with scenarios {
+  set_time_limit(120s)
+  with_rental_on(date(1, 20), (_, rental) => {
+    expect rental.set_rent(10_000, date(1, 20)).status() == 200
+    simulate(() => {
+      set_clock(date(2, 20))
+      _ = tasks.all(() => rental.move_due_day(25), () => rental.move_due_day(1), () => wait(2s))
+    })
+
+    wait(61s)
+    expect next_rent(rental.move_due_day(15)) == "10000 2027-03-15"
+    expect rental.billed()
+      == ["auto/rent/2027-01 10000 2027-01-20", "auto/rent/2027-02 10000 2027-02-20"]
+    expect rental.owed().0 == 20_000
   })
 }
 

@@ -143,6 +143,15 @@ try:
         for (rental, _), cents in reversed(list(zip(units, owed))):
             assert call("staff", "GET", f"/rentals/{rental}")["balance_cents"] == cents
 
+    # Every rent has been posted by now, so each can be moved, and no move charges it again.
+    for (rental, _), cents in zip(units, owed):
+        assert call("staff", "PUT", f"/rentals/{rental}/due-day", {"day": 31})["balance_cents"] == cents
+    server = restart(server, f"Etc/GMT-{24 - hours_behind}")
+    for rental, _ in units:
+        due_on = call("staff", "GET", f"/rentals/{rental}")["next_rent"]["due_on"]
+        assert (datetime.date.fromisoformat(due_on) + datetime.timedelta(1)).day == 1
+    timed("staff", "PUT", f"/rentals/{units[0][0]}/due-day", {"day": 15})
+
     server.terminate()
     assert server.wait(10) == 0
 finally:
