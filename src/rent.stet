@@ -116,6 +116,8 @@ pub fn Rent.set(edit self, rate: Rate, today: Date) {
     }
   }
 
+  claim if has_begun { @keeps_notice_of(was, today) }
+
   if rate.from < today { fail Refusal.backdated_rent }
   if @months_posted == 0 {
     self = Rent(rate)
@@ -130,6 +132,21 @@ pub fn Rent.set(edit self, rate: Rate, today: Date) {
 }
 
 pub fn Rent.move_due_day(edit self, day: DueDay, today: Date) {
+  spec was = old self
+  spec wanted = Rent { ..was, moved_to: day }
+
+  claim if fails or day == was.due_day() { identical(self, was) }
+  claim succeeds
+    == (was.months_posted > 0
+      and (day == was.due_day()
+        or not (wanted.has_rent_before(today) or wanted.rises_too_soon(was, today))))
+
+  // No month is skipped or posted again, and the rates and the pending fees stay as they were.
+  claim identical(self, Rent { ..was, moved_to: @moved_to, raises: @raises })
+  claim if succeeds { @due_day() == day }
+
+  claim @keeps_notice_of(was, today)
+
   if @months_posted == 0 { fail Refusal.rent_not_begun }
   if day == @due_day() { return }
 
@@ -140,12 +157,81 @@ pub fn Rent.move_due_day(edit self, day: DueDay, today: Date) {
   self = moved
 }
 
+spec fn Rent.has_rent_before(self, today: Date) -> Bool {
+  @of_month(@months_posted) is some(rent) and rent.due_on < today
+}
+
+// Whether a rent is due fewer than 30 days after it was raised, either today or earlier.
+spec fn Rent.rises_too_soon(self, was: Rent, today: Date) -> Bool {
+  (any month: Size {
+    month >= @months_posted
+      and was.of_month(month) is some(rent)
+      and @exceeds(month, rent.cents, today)
+  })
+    or any raise in @raises {
+      raise.month >= @months_posted and @exceeds(raise.month, raise.old_cents, raise.made_on)
+    }
+}
+
+// Whether this month's rent is more than `cents`, and is due fewer than 30 days after `date`.
+spec fn Rent.exceeds(self, month: Size, cents: Int, date: Date) -> Bool {
+  @of_month(month) is some(rent)
+    and rent.cents > cents
+    and time.days_between(date, rent.due_on) < 30
+}
+
+// The tenant saw on `seen_on` that this month's rent was `cents`. Any more is due at least 30 days
+// later, and either its month begins after those or a raise is on record to keep it there.
+spec fn Rent.honors(self, month: Size, cents: Int, seen_on: Date) -> Bool {
+  rent = @of_month(month) else return true
+  rent.cents <= cents
+    or (time.days_between(seen_on, rent.due_on) >= 30
+      and (time.days_between(seen_on, rent.due_on.with_day(1)) >= 30 or any raise in @raises {
+        raise.month == month
+          and raise.old_cents <= cents
+          and time.days_between(seen_on, raise.made_on) >= 0
+      }))
+}
+
+// Terms honor what they show, and each change claims this. So no series of changes brings a rent
+// above what the tenant saw for it in the 30 days before it's due.
+spec fn Rent.keeps_notice_of(self, was: Rent, today: Date) -> Bool {
+  every month: Size, cents: Int, seen_on: Date {
+    if month >= was.months_posted
+        and time.days_between(seen_on, today) >= 0
+        and was.honors(month, cents, seen_on) {
+      @honors(month, cents, seen_on)
+    }
+  }
+}
+
 // Notes each rent that is more than it was `before`. That isn't needed for a month that begins
 // after the notice is over, since no rent is moved out of its month.
 fn Rent.note_raises(edit self, before: Rent, today: Date) {
+  claim identical(self, Rent { ..old self, raises: @raises })
+  claim every raise: Raise {
+    @raises.has(raise)
+      == (raise.month >= @months_posted
+        and ((old @raises).has(raise) or (old self).makes(raise, before, today)))
+  }
+
+  claim @has_raises_since(before, today)
+
   var month = @months_posted
   @raises.retain(raise => raise.month >= month)
   while before.of_month(month) is some(was) and is_within_notice(today, was.due_on.with_day(1)) {
+    invariant month >= @months_posted and identical(self, Rent { ..old self, raises: @raises })
+    invariant every raise: Raise {
+      @raises.has(raise)
+        == (raise.month >= @months_posted
+          and ((old @raises).has(raise)
+            or (raise.month < month and (old self).makes(raise, before, today))))
+    }
+
+    invariant every earlier: Size {
+      if @months_posted <= earlier < month { @has_raise_of(earlier, before, today) }
+    }
+
     if @of_month(month) is some(rent) and rent.cents > was.cents {
       @raises.push(Raise { month, old_cents: was.cents, made_on: today })
     }
@@ -154,10 +240,34 @@ fn Rent.note_raises(edit self, before: Rent, today: Date) {
   }
 }
 
+spec fn Rent.makes(self, raise: Raise, before: Rent, today: Date) -> Bool {
+  before.of_month(raise.month) is some(was)
+    and @of_month(raise.month) is some(rent)
+    and rent.cents > was.cents
+    and time.days_between(today, was.due_on.with_day(1)) < 30
+    and raise.old_cents == was.cents
+    and raise.made_on == today
+}
+
+spec fn Rent.has_raises_since(self, before: Rent, today: Date) -> Bool {
+  every month: Size {
+    if month >= @months_posted { @has_raise_of(month, before, today) }
+  }
+}
+
+spec fn Rent.has_raise_of(self, month: Size, before: Rent, today: Date) -> Bool {
+  was = before.of_month(month) else return true
+  raise = Raise { month, old_cents: was.cents, made_on: today }
+  not @makes(raise, before, today) or @raises.has(raise)
+}
+
 // Call this before changing a saved rent. If an earlier build left a rent higher than the month
 // before's, this takes it to have been raised as late as it could have been. `posted_cents` gives
 // the amount that was posted for a due date, which the terms may no longer show.
 pub fn Rent.date_old_raises(edit self, today: Date, posted_cents: fn(Date) -> Cents?) {
+  claim identical(self, Rent { ..old self, raises: @raises, has_undated_raises: false })
+  claim if not old @has_undated_raises { identical(self, old self) }
+
   if not @has_undated_raises { return }
   @has_undated_raises = false
   if @changes.is_empty() { return }

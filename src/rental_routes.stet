@@ -146,6 +146,24 @@ fn put_due_day(staff: Staff<Text>, request: Request, rental: Str, new: NewDueDay
 }
 
 fn move_due_day(edit state: State, id: Text, day: DueDay, today: Date) {
+  spec was = old state
+
+  // What has been posted stays as it is: the journal, the account and each rent's pending fee.
+  claim identical(state, State { ..was, rentals: state.rentals })
+  claim state.rentals.differs_only_at(was.rentals, id)
+  claim if succeeds {
+    was.rentals.row(id) is some(before)
+      and state.rentals.row(id) is some(after)
+      and not before.is_ended
+      and after == Rental { ..before, rent: after.rent }
+      and before.rent is some(old_rent)
+      and after.rent is some(rent)
+      and rent.due_day() == day
+      and rent.first == old_rent.first
+      and rent.months_posted == old_rent.months_posted
+      and rent.pending_fees == old_rent.pending_fees
+  }
+
   var row = current_rental(state, id)
   edit terms = row.rent else fail as_conflict(:rent_not_begun)
   terms.date_old_raises(today, due_on => billing.posted_rent(state, id, due_on))
