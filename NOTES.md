@@ -4,7 +4,7 @@
 1. **May moving the due day raise a rent at short notice?** The ticket charges the amount that is set
    for the new date, whatever it is. That can break rule 13, so here such a move gets 409
    `short_notice` (see below). That includes a move past the `from` of a raise that was announced long
-   ago, since that month's rent would go up. The same move works once that month's rent is posted.
+   ago, since that month's rent would go up. Staff can try again once that rent is posted.
 
 ## Rules that must always hold
 1. My access narrows only after I was given the notice for that step and its waiting days are over.

@@ -22,10 +22,15 @@ finer rules and the open questions.
 ## Billing
 Once staff have set a rental's rent, it's due on `from`, and then on that day of each month, or the
 last day of a shorter one. Until a rent has been posted, setting it again replaces the terms. After
-that the due day is fixed, and a call sets the amount of each unposted rent that is due on or after
+that a call keeps the due day, and sets the amount of each unposted rent that is due on or after
 its `from`. It gets 409 `short_notice` if it would raise a rent that is due in fewer than 30 days,
 `backdated_rent` if `from` has passed, and `rental_ended` if the rental has. If staff have already
 posted this month's rent by hand, begin with next month's.
+
+Once a rent has been posted, staff can move the due day. Each unposted rent is then due on that day of
+its own month, at the amount that is set for that date, and nothing is prorated. A move gets 409
+`rental_ended`, `rent_not_begun`, `backdated_rent` if it would put the next rent before today, or
+`short_notice` if it would leave a rent with fewer than 30 days' notice of a raise.
 
 There is no late fee until the owner sets one. Each rent keeps the fee that was in force when it was
 posted. It draws that fee once, if more than the fee is unpaid and undisputed when its days have
@@ -34,7 +39,8 @@ passed since the posting, or at a later billing. A fee is due on the day it's po
 Billing runs when the service starts, before it answers anyone, and just after each midnight. It
 posts the rents that have fallen due, oldest first, and then the fees. They are ordinary charges by
 `billing`, under references such as `auto/rent/2027-01` and `auto/late/2027-01`, after the rent's
-month. Setting the rent or ending a rental also posts the rent that is due by that day.
+month. Setting the rent, moving its due day or ending a rental also posts the rent that is due by that
+day.
 
 ## Running it
 
@@ -72,7 +78,8 @@ was recorded before notices kept their debt and their minimum stays under the ea
 payment of all that's overdue ends it, or a dispute that leaves nothing owed of the charges that were
 due before its delivery. The later notices end with it. Any other saved notice keeps what was left of
 its debt. So if a dispute that was open when it was recorded was rejected before the upgrade,
-disputing that amount anew still comes off.
+disputing that amount anew still comes off. A raise that was saved before due days could be moved has
+no date, so a move that brings its first rent forward may get `short_notice` needlessly.
 
 ## Routes
 Callers send `Authorization: Bearer TOKEN`. Staff may also do what a keypad or any tenant may, and
@@ -92,6 +99,7 @@ with the last page's `next`.
 | staff | `POST /tenants/:tenant/token` | Replaces the token |
 | staff | `POST /rentals` | `tenant`, `unit` |
 | staff | `PUT /rentals/:rental/rent` | `cents`, `from` |
+| staff | `PUT /rentals/:rental/due-day` | `day`, from 1 to 31 |
 | staff | `POST /rentals/:rental/end` | |
 | staff | `PUT /rentals/:rental/entries/:reference` | An entry (below) |
 | staff | `GET /notices-due` | The notices that would count if delivered today |
@@ -152,6 +160,13 @@ sending another under that reference gets 409 `reference_taken`. But a payment t
 - There is one rent for each month from the first, on the right day. A current rental's new terms are
   refused just when they're backdated or a raise at short notice. Once the rent has begun, they
   change just the amounts from their `from` on, and no unposted rent of the next 30 days goes up.
+- A move of the due day keeps each unposted rent in its own month, and the count of posted months. It
+  leaves the journal, the account and the pending fees alone, so a posted rent keeps its due date and
+  its fee day. A current rental's terms refuse it just when the rent hasn't begun, or a new day would
+  put the next rent before today or cut short a raise's notice.
+- Once the rent has begun, new terms and moves each keep this true: a month's rent is no more than it
+  was set at on any of the 29 days before it's due. That leaves out what was set under an earlier
+  build, and takes it that the date never goes back.
 - Posting a rental's rents leaves none due. Each month is counted in the same change that adds its
   charge to the journal and the account, with the fee that is then in force. The exception is a
   reference that staff used before `auto/` was reserved (see NOTES.md).
@@ -206,6 +221,9 @@ own. So are the rules for every route, but for a rental's unit existing.
   apply to a notice from then.
 - That a tenant learns nothing of another by a write, or by where a journal's pages end.
 - That a notice that an earlier build saved keeps what was left of its debt.
+- That a raise that an earlier build saved keeps its notice when the due day is moved.
+- That a moved rent has the amount that is set for its new date, that the route posts what is due
+  before and after the move and saves the dates of raises, and which code a refused move gets.
 - That a bounced payment is also refused when its request repeats an `idempotency-key`.
 - That an entry is kept, and counts once, across crashes and races, and so does each month's rent.
 - That billing runs when it should, reaches every rental and catches up after a full disk. Also the
@@ -214,6 +232,7 @@ own. So are the rules for every route, but for a rental's unit existing.
 
 An account and the whole server are also compared with a plain model on generated histories, with two
 tenants, three policies, part disputes, repeats, move-outs, and helpers' codes that expire or are
-taken back. Billing has a model of its own, with stops, bounces, disputes and changes of rent and fee.
+taken back. Billing has a model of its own, with stops, bounces, disputes, changes of rent and fee,
+and moves of the due day.
 test/facility.py runs the built program. With 3,000 units and five years of entries, a keypad's check
 took under 10 ms, the walking list about 15 ms, and a start that billed every unit half a second.
