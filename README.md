@@ -162,7 +162,7 @@ sending another under that reference gets 409 `reference_taken`. But a payment t
   change just the amounts from their `from` on, and no unposted rent of the next 30 days goes up.
 - A move of the due day keeps each unposted rent in its own month, and the count of posted months. It
   leaves the journal, the account and the pending fees alone, so a posted rent keeps its due date and
-  its fee day. A current rental's terms refuse it just when the rent hasn't begun, or a new day would
+  its fee day. A current rental's move is refused just when the rent hasn't begun, or a new day would
   put the next rent before today or cut short a raise's notice.
 - Once the rent has begun, new terms and moves each keep this true: a month's rent is no more than it
   was set at on any of the 29 days before it's due. That leaves out what was set under an earlier
