@@ -132,6 +132,8 @@ sending another under that reference gets 409 `reference_taken`. But a payment t
 | `withdrawal` | `step`. It takes back that notice and the later ones |
 
 ## What's proved, and what isn't
+Throughout, a payment or a dispute counts from when staff record it.
+
 **Proved of an account,** for any entries, policies and dates:
 - A step is in force just when the unit is overdue, and the notices of that step and the earlier
   ones have been waited out.
@@ -139,10 +141,10 @@ sending another under that reference gets 409 `reference_taken`. But a payment t
   debt has been as old and as large as the policy asks ever since the day of delivery ended. It keeps
   that policy's waiting days and minimum, that debt, and each charge's undisputed amount. An account
   gains a notice in no other way.
-- If too little was overdue for a notice, no bounce or ruling on a later day makes it count. Once a
-  payment or a dispute has ended the arrears or a notice, none from before that day is accepted. The
-  first leaves out a charge that's posted with an earlier due date (see NOTES.md), and both take it
-  that the date never goes back.
+- If too little was overdue for a notice, no bounce or ruling on a later day makes it count. A
+  backdated charge can (see NOTES.md).
+- Once a payment or a dispute has ended the arrears or a notice, no notice that was delivered before
+  that day is accepted.
 - An account never refuses a payment. One of all that's overdue leaves it with no notices, and a
   smaller one lifts no step that has begun.
 - Whoever pays by a notice's last waiting day what is owed of the charges that were due before its
@@ -150,29 +152,30 @@ sending another under that reference gets 409 `reference_taken`. But a payment t
   While anything is overdue, a payment, a dispute or a withdrawal ends just the notices that NOTES.md
   says, and no other entry ends any.
 - A notice that still stands would have counted when it was recorded, even if its charges had already
-  been disputed and waived as they are now. This and paying in time leave out the notices that an
-  earlier build saved.
+  been disputed and waived as they are now.
 - Each entry moves the balance and the overdue debt by exactly what it should. A charge keeps its
   due date, a dispute holds back its amount until the ruling, and a payment bounces once. Each proper
   entry is accepted, and one that's refused changes nothing.
 
 **Proved of billing:**
-- There is one rent for each month from the first, on the right day. A current rental's new terms are
-  refused just when they're backdated or a raise at short notice. Once the rent has begun, they
-  change just the amounts from their `from` on, and no unposted rent of the next 30 days goes up.
-- A move of the due day keeps each unposted rent in its own month, and the count of posted months. It
-  leaves the journal, the account and the pending fees alone, so a posted rent keeps its due date and
-  its fee day. A current rental's move is refused just when the rent hasn't begun, or a new day would
-  put the next rent before today or cut short a raise's notice.
-- Once the rent has begun, new terms and moves each keep this true: a month's rent is no more than it
-  was set at on any of the 29 days before it's due. That leaves out what was set under an earlier
-  build, and takes it that the date never goes back.
+- There is one rent for each month from the first, on the due day or the last day of a shorter month.
+  That the due day begins as the day of `from` is only tested.
+- A current rental's new terms are refused just when they're backdated or a raise at short notice.
+  Once the rent has begun, they change just the amounts from their `from` on, and no unposted rent of
+  the next 30 days goes up.
+- A move of the due day skips no month and repeats none. It leaves the journal, the account and the
+  pending fees alone, so a posted rent keeps its due date and its fee day.
+- A move is refused if the rent hasn't begun, or if it would put the next rent before today.
+- Once the rent has begun, neither new terms nor a move raises a month's rent with fewer than 30 days'
+  notice. This goes by the saved dates of recent raises. It's only tested that those stay saved when
+  a rent is posted, and that no move is refused needlessly.
 - Posting a rental's rents leaves none due. Each month is counted in the same change that adds its
-  charge to the journal and the account, with the fee that is then in force. The exception is a
-  reference that staff used before `auto/` was reserved (see NOTES.md).
-- A fee is charged only while the rental lasts, and only if it's one that a rent has kept, its days
-  have passed and more than it is unpaid. It's then no longer kept, and the others stay so. Billing
-  never adds a charge under a reference that the rental already has for one.
+  charge to the journal and the account, with the fee that is then in force. But a month isn't charged
+  if its reference already has a charge (see NOTES.md), and it's only tested that each month's
+  reference is different.
+- A rent draws only the fee that it was posted with, at most once, and only while the rental lasts.
+  The fee's days must have passed, and more of the rent must be unpaid than the fee. Billing never
+  adds a second charge under one reference.
 - Once all that is due before some day is paid, no charge from before then counts as unpaid for a
   fee, whatever is charged later, until a payment bounces or a dispute is rejected.
 
@@ -186,11 +189,11 @@ sending another under that reference gets 409 `reference_taken`. But a payment t
 - The walking list has just the units whose last report differs from what the lock should be, in
   walking order, with the right ones urgent. A paid-up unit is never listed for a lock, and is listed
   for removal if it has one. A report is stored unless it's stale or from the future.
-- Recording an entry stores the account that posting gave and one row of the journal, and nothing
-  else. If the rental already has that reference, nothing changes, and the entry is refused just
-  when it's a different one, or a payment that has bounced. No new one is accepted under `auto/`.
-- However late a notice is recorded, it waits at least as long as the present policy asks, and each
-  one that is kept from its day of delivery or later.
+- Recording an entry applies it to the account and adds it to the journal, and changes nothing else.
+  If the rental already has that reference, nothing changes, and the entry is refused just when it's
+  a different one, or a payment that has bounced. No new one is accepted under `auto/`.
+- However late a notice is recorded, its wait is at least that of the policy then in force, and of
+  each earlier policy that is on record for its day of delivery or later.
 - A tenant can be moved into a unit just when it's free and not reported as overlocked.
 - What a tenant or a keypad gets by asking for a tenant, a rental or a list of codes doesn't depend
   on any other tenant's rows, refusals included. Another's journal is refused like one that doesn't
@@ -198,22 +201,26 @@ sending another under that reference gets 409 `reference_taken`. But a payment t
 
 **Proved of every route,** including any added later:
 - Only the owner changes the site and its rules. Only staff change tenants, rentals, journals and
-  lock reports, or another's codes. The role is the one that signing in gave. The exception is
-  billing, which has no caller. It changes no rental that has ended, and adds only charges of its own
-  to a journal.
+  lock reports, or another's codes. The one exception is billing, which changes no rental that has
+  ended, and adds only charges of its own to a journal.
 - Once there is an entry, a policy that's replaced is kept, unchanged.
 - The journal only grows, and an account begins empty and changes only with an entry in its journal.
 - A rental keeps its tenant and its unit, which exists, and once ended it stays so.
 - A rent that has begun keeps its first due date, and its count of posted months never falls.
 - A code changes only by being revoked, and each tenant has one of their own that isn't.
 
-The proofs rest on the store's library working as it says, and most cover only calls that return.
+The proofs take it that the store's library works as it says, and that the date never goes back. Most
+say nothing of a call that crashes or never ends. Those on paying a notice in time, on a notice that
+still stands and on 30 days' notice leave out notices and raises that an earlier build saved.
 
-**Checked on every change:** that a unit has one tenant, and a tenant no more than one code of their
-own. So are the rules for every route, but for a rental's unit existing.
+**Checked on every change:** that a unit has at most one tenant, and a tenant at most one code of
+their own. The rules under "Proved of every route" are checked too, except that a rental's unit exists.
 
 **Only tested:**
-- Signing in, who may read staff's lists or ask as a keypad, and reading requests and writing JSON.
+- Signing in and the role that it gives, which roles count as staff, who may read staff's lists or ask
+  as a keypad, and reading requests and writing JSON.
+- That the routes send the proved answers unchanged. This matters for keeping one tenant's records
+  from another, and for the walking list's order and urgency.
 - Working out the facility's date and time, that each route uses those, and hashing a code.
 - That the owner's settings and a new rental are stored as sent, the figures in a rental's reply,
   the lists of codes and of notices due, and that no unit is on the walking list twice.
@@ -221,14 +228,15 @@ own. So are the rules for every route, but for a rental's unit existing.
   apply to a notice from then.
 - That a tenant learns nothing of another by a write, or by where a journal's pages end.
 - That a notice that an earlier build saved keeps what was left of its debt.
-- That a raise that an earlier build saved keeps its notice when the due day is moved.
+- That a raise that an earlier build saved keeps its notice when the due day is moved. One that leaves
+  the rent no higher than the month before's, as when a cut is taken back, doesn't keep it.
 - That a moved rent has the amount that is set for its new date, that the route posts what is due
   before and after the move and saves the dates of raises, and which code a refused move gets.
 - That a bounced payment is also refused when its request repeats an `idempotency-key`.
 - That an entry is kept, and counts once, across crashes and races, and so does each month's rent.
-- That billing runs when it should, reaches every rental and catches up after a full disk. Also the
-  spelling of its references, that a fee that is drawn reaches the journal, and that the route for
-  setting the rent stores the new terms and refuses an ended rental.
+- That billing runs when it should, reaches every rental, catches up after a full disk, and adds each
+  fee that is drawn to the journal and the account.
+- That the route for setting the rent stores the new terms, and refuses an ended rental.
 
 An account and the whole server are also compared with a plain model on generated histories, with two
 tenants, three policies, part disputes, repeats, move-outs, and helpers' codes that expire or are
