@@ -51,3 +51,60 @@ another round of notices, one cent keeps a step that has begun, and guesses at c
 
 The open question in NOTES.md is still open. On 20 February, with a raise from 10 March that was
 announced on 1 January, a move to the 15th is refused.
+
+## 2027-01-09, a second review, at 7ef3120
+**No bug found.** I looked where the review above didn't. Item 1 below comes closest to one.
+
+### What I tried
+All of it was on the built program. A tracer moved its clock and made its disk calls fail.
+- **A full or failing disk:** full while running, after a stop and after a kill, a failed sync, and a
+  log that can't be written. The gates still opened, no payment that was answered was lost, and billing
+  caught up once there was room.
+- **Midnight:** the clock running through it in five zones, and catching up on nine years of rent for
+  1,000 rentals, which took under two seconds.
+- **Two and a half years of 40 rentals,** with random moves, new rents, payments, bounces, notices and
+  about 900 kills, some while starting. No month was skipped or repeated, no fee or raise came early,
+  and each day the doors and the walking list agreed with the notices.
+- **Upgrades** of 600 rentals from each of four earlier builds: 48 kills in or around the first start,
+  a full disk, and an `idempotency-key` from before. Nothing was lost. With no room at all, two of them
+  wouldn't start until there was some, and said so. 78 copies of a folder in use each opened complete.
+- **One large caller:** a tenant with 3,000 rentals, an account with 8,000 entries, a flood of reads
+  during a keypad's check, and 100,000 idempotency keys in 64 MB of memory.
+- **Odd values across a restart:** bad UTF-8, references that look like paths, the years 0 and 9999,
+  the ends of `walk_order`'s range, and misspelled fields.
+
+### For the owner to decide
+I saw each of these happen. Rent is $100 from 1 January, and any fee is $20 after 5 days.
+
+1. **She pays the sum that the notices were about, in time, and is overlocked anyway.** There is no
+   fee, and January's rent is all in dispute. On 21 February the three notices are delivered, for
+   February's $100. The dispute is rejected on the 22nd, and she pays $100 on the 23rd. She is locked
+   out on the 27th and listed for a padlock on 4 March, though no notice was about January's rent. The
+   same happens if January's check bounces on the 22nd. Her money goes to the oldest charge, and your
+   rule for meeting a notice counts every charge that was due before it, so I don't call this a bug.
+   But rule 8 in NOTES.md and the top of README.md promise otherwise, as a tenant would read them.
+   Should debt that comes back after a notice be left out of it? If not, rule 8 needs the exception
+   that rule 12 has.
+2. **Ending a rental can't be undone, and strands its credit.** She has paid through June. On 10 January
+   staff send `POST /rentals/:rental/end` with `{"on":"2027-06-30"}`. The body is ignored, they get
+   200, and her code stops at once. Moved in again, she draws a fee on 6 February and is due a notice,
+   while $500 sits on the ended rental. No entry refunds or moves a credit. Should an end with a body
+   be refused, as other unknown fields are, and should there be an entry for a refund?
+3. **A payment that is recorded on the wrong rental lifts its steps for good.** A unit is under all
+   three steps, and another tenant's $120 is put on it and bounced at once, as NOTES.md says to. The
+   debt is back, but the notices are gone, and each has to be delivered and waited out again.
+4. **A wrong clock does lasting harm that NOTES.md doesn't list.** A payment in full that is recorded
+   while the clock is a year ahead blocks that rental's notices until that date. Four months overdue,
+   it's missing from `/notices-due`, and a notice gets `spent_notice`. While the clock is a year behind,
+   an overlocked tenant's code opens, her padlock is listed for urgent removal, and posting a charge
+   ends her notices for good.
+5. **A slip in the owner's settings outlasts its correction.** A curfew wait of 300 days, put right at
+   once, still applies to a notice delivered that day, and holds up the later steps too. A fee of $90
+   that is then set to 0 is still drawn by the rent that was posted meanwhile, while `GET /late-fee`
+   tells the tenant 0. No route shows the fee that a rent will draw.
+6. **On a full disk, payment in full doesn't restore her code.** Once the store's reserve is used up,
+   the payment gets 507 and she stays locked out. Replacing a stolen code or taking back a helper's
+   gets 507 too, and no rent is posted. `/healthz` says `ok` throughout.
+
+The time zone rules are built into the program, so a change in the law needs a new build. README.md
+doesn't say so. The open question in NOTES.md is still open.
