@@ -1,11 +1,13 @@
 // The owner's cases of when a payment or a dispute ends a notice, under the default policy.
 import json
+import time { Date }
 import server/scenarios { kill, start }
+import ./entries { Notice }
 import ./policy { default_policy, Policy, Step }
-import ./samples { bounce, charge, dispute, feb, jan, notice, payment, ruling }
+import ./samples { bounce, charge, date, dispute, feb, jan, notice, payment, ruling }
 import ./scene {
-  build_site, conflict, go_to, new_tenant, notices_due, opened_by, owner, report, staff, TestRental,
-  TestTenant, walking_list, with_server,
+  build_site, conflict, go_to, new_tenant, notices_due, opened_by, owner, report, run_until, staff,
+  TestRental, TestTenant, walking_list, with_server, with_usual_rent,
 }
 
 fn with_two_rents(tenant: TestTenant) -> TestRental {
@@ -182,5 +184,70 @@ test "disputing anew what was in dispute before the notices lifts no step" with 
     rental.record("ruling-1", ruling("damage", waived: 0))
     rental.record("dispute-2", dispute("damage", 10_000))
     expect standing(rental) == (3, 3, 10_000)
+  })
+}
+
+// The cases from here on are billed by the service, so they keep their real dates, in 2027.
+fn record_all_notices(rental: TestRental, delivered_on: Date) {
+  for step in Step.all {
+    rental.record(step.name, :notice(Notice { step, delivered_on }))
+  }
+}
+
+test "paying the noticed sum ends the notices, though an older dispute was rejected since"
+    with scenarios {
+  (cents, steps, walk) = each((10_000, 0, ""), (9_001, 0, ""), (9_000, 3, "add u2"))
+  with_usual_rent((_, rental) => {
+    run_until(date(1, 2))
+    rental.record("dispute-1", dispute("auto/rent/2027-01", 10_000))
+    run_until(date(2, 21))
+    record_all_notices(rental, delivered_on: date(2, 21))
+    run_until(date(2, 22))
+    rental.record("ruling-1", ruling("auto/rent/2027-01", waived: 0))
+    run_until(date(2, 23))
+    rental.record("check-1", payment(cents))
+    expect standing(rental) == (steps, 0, 20_000 - cents)
+    expect notices_due() == if steps == 0 { "u2 curfew 3" } else { "" }
+
+    run_until(date(3, 4))
+    expect standing(rental) == (steps, steps, 30_000 - cents) and walking_list() == walk
+  })
+}
+
+test "paying the noticed sum ends the waiting notices, though an older check has bounced since"
+    with scenarios {
+  is_recorded_late = each(false, true)
+  with_usual_rent((_, rental) => {
+    rental.record("check-1", payment(10_000))
+    run_until(date(2, 21))
+    if not is_recorded_late { record_all_notices(rental, delivered_on: date(2, 21)) }
+    run_until(date(2, 22))
+    rental.record("return-1", bounce("check-1"))
+    run_until(date(2, 23))
+    if is_recorded_late { record_all_notices(rental, delivered_on: date(2, 21)) }
+    kill()
+    start([])
+
+    run_until(date(2, 25))
+    rental.record("check-2", payment(10_000))
+    expect standing(rental) == (1, 1, 10_000)
+    run_until(date(3, 4))
+    expect standing(rental) == (1, 1, 20_000) and notices_due() == "u2 lockout 5"
+  })
+}
+
+test "a payment toward a notice doesn't count once it has bounced" with scenarios {
+  with_usual_rent((_, rental) => {
+    rental.record("check-1", payment(10_000))
+    run_until(date(2, 21))
+    record_all_notices(rental, delivered_on: date(2, 21))
+    run_until(date(2, 22))
+    rental.record("check-2", payment(5_000))
+    run_until(date(2, 23))
+    rental.record("return-2", bounce("check-2"))
+    run_until(date(2, 24))
+    rental.record("check-3", payment(5_000))
+    run_until(date(3, 4))
+    expect standing(rental) == (3, 3, 15_000)
   })
 }

@@ -150,6 +150,14 @@ pub fn on_usual_terms(scene: fn(TestTenant, TestRental)) {
   })
 }
 
+// The same rent, with no late fee.
+pub fn with_usual_rent(scene: fn(TestTenant, TestRental)) {
+  with_rental_on(date(1, 1), (ann, rental) => {
+    expect rental.set_rent(10_000, date(1, 1)).int_at("balance_cents") == 10_000
+    scene(ann, rental)
+  })
+}
+
 // Types the code at every keypad, and returns the names of those that open.
 pub fn opened_by(pin: Str) -> Text {
   body = json.object().put("pin", pin).finish()
