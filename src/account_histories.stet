@@ -91,6 +91,32 @@ pub fn notice_paid_in_time_ends(
   not account.notices.has(served)
 }
 
+// She is also rid of it once her payments since its recording, less those that bounced, come to
+// what was then owed of those charges. That holds whatever older debt has come back meanwhile.
+pub fn noticed_sum_is_enough(
+  edit account: Account,
+  first: Attempt,
+  between: [Attempt],
+  last: Attempt,
+) -> Bool {
+  claim result
+
+  :notice(notice) = first.entry else return true
+  (noticed, earlier) = (account.overdue(notice.delivered_on), account.receipts.size)
+  if not account.attempt(first) { return true }
+  served = copy (account.notices.last() else return false)
+  for attempt in between {
+    invariant earlier <= account.receipts.size
+
+    _ = account.attempt(attempt)
+  }
+
+  if last.entry is not :payment(_) or last.today > served.last_waiting_day() { return true }
+  if not account.attempt(last) { return false }
+  paid = account.receipts[earlier..].sum(it => if it.has_bounced { 0 } else { Int(it.cents) })
+  paid < noticed or not account.notices.has(served)
+}
+
 // For as long as a notice stands, it would still have counted when it was recorded if its charges
 // had already been disputed and waived as they are now.
 pub fn standing_notice_would_have_counted(

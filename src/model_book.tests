@@ -55,32 +55,41 @@ fn Money.unpaid(self, due_before: Int) -> Int {
 // The money as it stood just before an entry that was made on the day `until`.
 data Past { until: Int, money: Money }
 
-// A charge that was late enough for a notice, and its undisputed amount when that was recorded.
+// Some of an account's charges, each with its undisputed amount when a notice was recorded, and the
+// least that had been unpaid of them since its delivery.
+data Debt { cents: Int, bases: List<Basis> }
 data Basis { reference: Text, undisputed: Int }
 
-// `debt` is what made the notice count, and `known` has the charges that had been posted.
-data Served {
-  delivered: Int,
-  begins: Int,
-  minimum: Int,
-  debt: Int,
-  bases: List<Basis>,
-  known: List<Text>,
+// `since` has the money as it has stood since the delivery, and ends with the present.
+fn Debt.new(since: [Money], due_before: Int) -> Debt {
+  now = since.last() else panic("there is today's")
+  Debt {
+    cents: since.map(money => money.unpaid(due_before)).min() else panic("there is today's"),
+    bases: now.dues
+      .filter(due => due.on < due_before)
+      .map(due => Basis { reference: due.reference, undisputed: due.cents - due.disputed }),
+  }
 }
 
-fn Served.is_met(self, money: Money) -> Bool {
-  dues = money.dues.filter(due => @known.has(due.reference))
-  Money { ..money, dues }.unpaid(@delivered) < @minimum
-}
-
-fn Served.is_baseless(self, money: Money) -> Bool {
+fn Debt.left(self, money: Money) -> Int {
   falls = @bases.map(basis => {
     due = money.dues.first_where(it => it.reference == basis.reference) else panic("charges stay")
     basis.undisputed - (due.cents - due.disputed)
   })
 
-  @debt - falls.filter(fall => fall > 0).sum() < @minimum
+  @cents - falls.filter(fall => fall > 0).sum()
 }
+
+// `late` is what made the notice count, and `overdue` all that it was about. `earlier` has the
+// payments from before it was recorded.
+data Served { begins: Int, minimum: Int, late: Debt, overdue: Debt, earlier: List<Paid> }
+
+fn Served.is_met(self, money: Money) -> Bool {
+  paid = money.payments.filter(it => not @earlier.has(it)).sum(it => it.cents)
+  @overdue.left(money) - paid < @minimum
+}
+
+fn Served.is_baseless(self, money: Money) -> Bool { @late.left(money) < @minimum }
 
 pub type Book {
   money: Money = Money {},
@@ -197,15 +206,11 @@ fn Book.apply(
       held = former.filter(it => it.until >= delivered).map(it => it.terms) + [terms]
       due_before = delivered - greatest(held, it => it.days_overdue[Int(step)]) + 1
       minimum = greatest(held, it => it.min_overdue)
-      debt = since.map(money => money.unpaid(due_before)).min() else panic("there is today's")
-      counts = delivered >= @spent_before and debt >= minimum
-      bases = @money.dues
-        .filter(due => due.on < due_before)
-        .map(due => Basis { reference: due.reference, undisputed: due.cents - due.disputed })
+      (late, overdue) = (Debt(since, due_before), Debt(since, due_before: delivered))
+      counts = delivered >= @spent_before and late.cents >= minimum
       begins = delivered + greatest(held, it => it.waiting_days[Int(step)]) + 1
       if counts {
-        known = @money.dues.map(due => due.reference)
-        @notices.push(Served { delivered, begins, minimum, debt, bases, known })
+        @notices.push(Served { begins, minimum, late, overdue, earlier: @money.payments })
       }
 
       (notice(step, delivered), counts)
