@@ -14,7 +14,8 @@
 5. The walking list has exactly the units whose lock differs from what it should be.
 6. No payment, bounce or charge is counted twice, and none is lost.
 7. No other tenant sees my account or my codes, and only staff record money, notices and locks.
-8. If I pay what a notice was about before its wait is over, that notice never narrows my access.
+8. If I pay what a notice was about before its wait is over, that notice never narrows my access,
+   whatever older debt comes back. README.md gives the limit for a notice that is recorded late.
 9. No step rests on a notice that wouldn't have counted without what has since been disputed or
    waived.
 10. Once a step has begun, no payment short of all that's overdue lifts it.
@@ -64,9 +65,11 @@
 - Payment in full means all that is overdue on that rental. Part of it lifts no step that has begun,
   even if what is left is under the owner's minimum.
 - Until a notice's step has begun, a payment or a dispute ends that notice and the later ones if it
-  leaves less than the notice's minimum unpaid and undisputed, of the charges that were due before
-  its delivery. A charge that was posted after the notice was recorded is left out, whatever its due
-  date, and gets none of the money. The last waiting day is still in time, and so is a day on which
+  leaves less than the notice's minimum by this sum. Of the charges that were due before its delivery,
+  take the least that was unpaid and undisputed at its recording, or earlier since its day of delivery
+  ended. Take off the payments since its recording that haven't bounced, and the fall since then in
+  each of those charges' undisputed amounts. A charge that was posted after the notice was recorded is
+  left out, whatever its due date. The last waiting day is still in time, and so is a day on which
   the step waits for an earlier one. The notice's minimum is the one that it was judged by when it
   was recorded.
 - After a dispute, each notice is judged again, whether or not its step has begun. Take the debt that

@@ -6,8 +6,8 @@ gives staff a walking list of padlocks to add or remove.
 
 Access narrows in three steps. Each needs its own delivered notice, and begins at the midnight after
 that notice's waiting days, once the earlier steps have begun. Paying all that is overdue on a unit
-ends its steps at once. Until a notice's step has begun, paying what that notice was about ends it.
-Disputing the debt that made a notice count ends it at any time.
+ends its steps at once. Until a notice's step has begun, paying what that notice was about ends it,
+even if older debt has come back since. Disputing the debt that made a notice count ends it at any time.
 
 | Step | What it does | Default: notice from | Default: waiting days |
 |-|-|-|-|
@@ -41,6 +41,12 @@ posts the rents that have fallen due, oldest first, and then the fees. They are 
 `billing`, under references such as `auto/rent/2027-01` and `auto/late/2027-01`, after the rent's
 month. Setting the rent, moving its due day or ending a rental also posts the rent that is due by that
 day.
+
+## Limits
+- **Record a notice on the day it's delivered.** A payment from before its recording counts only as
+  far as it lowered the least that was owed since that day ended. So if an older check bounces, and
+  she then pays the noticed sum, and the notice is recorded after both, it stands. Debt that comes
+  back on the day of delivery, before the notice is recorded, is part of its sum.
 
 ## Running it
 
@@ -78,7 +84,9 @@ was recorded before notices kept their debt and their minimum stays under the ea
 payment of all that's overdue ends it, or a dispute that leaves nothing owed of the charges that were
 due before its delivery. The later notices end with it. Any other saved notice keeps what was left of
 its debt. So if a dispute that was open when it was recorded was rejected before the upgrade,
-disputing that amount anew still comes off. A raise that was saved before due days could be moved has
+disputing that amount anew still comes off. A notice that was saved before notices kept the sum that
+they were about is met in time only once less than its minimum is owed of all the charges from before
+its delivery, including debt that has come back. A raise that was saved before due days could be moved has
 no date, so a move that brings its first rent forward may get `short_notice` needlessly.
 
 ## Routes
@@ -139,8 +147,8 @@ Throughout, a payment or a dispute counts from when staff record it.
   ones have been waited out.
 - A notice is accepted just when it's the next one, was delivered by today and isn't spent, and its
   debt has been as old and as large as the policy asks ever since the day of delivery ended. It keeps
-  that policy's waiting days and minimum, that debt, and each charge's undisputed amount. An account
-  gains a notice in no other way.
+  that policy's waiting days and minimum, that debt, the sum that it's about, and each charge's
+  undisputed amount. An account gains a notice in no other way.
 - If too little was overdue for a notice, no bounce or ruling on a later day makes it count. A
   backdated charge can (see NOTES.md).
 - Once a payment or a dispute has ended the arrears or a notice, no notice that was delivered before
@@ -149,6 +157,8 @@ Throughout, a payment or a dispute counts from when staff record it.
   smaller one lifts no step that has begun.
 - Whoever pays by a notice's last waiting day what is owed of the charges that were due before its
   delivery is rid of that notice, whatever else is overdue or has been posted since it was recorded.
+  So is whoever has by then, since its recording, made payments that haven't bounced of what was then
+  owed of those charges, whatever older debt has come back.
   While anything is overdue, a payment, a dispute or a withdrawal ends just the notices that NOTES.md
   says, and no other entry ends any.
 - A notice that still stands would have counted when it was recorded, even if its charges had already

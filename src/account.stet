@@ -16,6 +16,10 @@ data Receipt { reference: Text, cents: Cents, has_bounced: Bool = false }
 // if it took some away. `due_on` is that of the charge, if it was about one.
 data Adjustment { made_on: Date, cents: Int, due_on: Date? }
 
+// What a notice was about: `cents` of the charges that were due before its delivery had been unpaid
+// and undisputed ever since. The account had `receipt_count` payments when it was recorded.
+pub data Demand { cents: Int, receipt_count: Size }
+
 // Why a notice counted: `cents` had been `days_overdue` days late ever since its delivery, and that
 // was at least `minimum`.
 pub data Ground {
@@ -25,6 +29,7 @@ pub data Ground {
 
   // For each bill that the account had when the notice was recorded, its undisputed amount then.
   undisputed: List<Int>,
+  demand: Demand? = none,  // A notice that an earlier build saved has none.
 }
 
 // A notice keeps the figures that it was recorded with, so that a later change of policy can't
@@ -84,9 +89,11 @@ pub table Refusal    | message: Literal {
   no_such_notice     | "That step has no notice to withdraw."
 }
 
-fn Account.paid(self) -> Int {
-  @receipts.sum(receipt => if receipt.has_bounced { 0 } else { Int(receipt.cents) })
+fn Receipt.credit(self) -> Int {
+  if @has_bounced { 0 } else { @cents }
 }
+
+fn Account.paid(self) -> Int { @receipts.sum(receipt => receipt.credit()) }
 
 // Everything that is owed, even if it's disputed or not yet due. A credit is negative.
 pub fn Account.balance(self) -> Int {
@@ -181,6 +188,11 @@ fn Account.come_back(self, days: Int, day: Date) -> Int {
   }
 
   cents
+}
+
+// The lowest that `late_by(days, day)` has been since that day ended, if that's above 0.
+fn Account.least_late_by(self, days: Int, day: Date) -> Int {
+  @late_by(days, day) - @come_back(days, day)
 }
 
 fn Adjustment.bears_on(self, days: Int, day: Date) -> Bool {
@@ -317,14 +329,39 @@ fn Account.pay(edit self, reference: Str, cents: Cents, today: Date) {
   }
 }
 
-// Until its step begins, a notice is met once too little is left of what was overdue when it came.
-// Charges that were posted after it was recorded get none of the money.
+// Until its step begins, a notice is met once too little is left of what it was about.
 fn Account.is_met(self, notice: ServedNotice, today: Date) -> Bool {
   claim result == @is_settled_in_time(notice, self, today)
 
   ground = notice.ground else return false
   not @has_waited_out(notice.step, today)
-    and @owed_before(ground.undisputed.size, notice.delivered_on) < ground.minimum
+    and @left_to_pay(ground, notice.delivered_on) < ground.minimum
+}
+
+// This starts from the notice's own sum, so that no debt that has been posted or has come back
+// since it was recorded gets any of the money.
+fn Account.left_to_pay(self, ground: Ground, delivered_on: Date) -> Int {
+  claim result == @unmet_part(ground, delivered_on)
+
+  demand = ground.demand else return @owed_before(ground.undisputed.size, delivered_on)
+  paid_since = @receipts[demand.receipt_count..].sum(receipt => receipt.credit())
+  demand.cents - paid_since - @fall_since(ground, 1, delivered_on)
+}
+
+// How far the undisputed amounts have fallen since a notice was recorded, of the charges that were
+// at least `days` late on `day`.
+fn Account.fall_since(self, ground: Ground, days: Int, day: Date) -> Int {
+  claim result == fall_in(@bills_known_to(ground), ground, days, day)
+
+  var fall = 0
+  for at, was in ground.undisputed {
+    bill = @bills[at]
+    if time.days_between(bill.due_on, day) >= days {
+      fall += max(was - (bill.cents - bill.disputed), 0)
+    }
+  }
+
+  fall
 }
 
 // What the payments fall short of the undisputed charges that are among the first `count` and were
@@ -346,15 +383,7 @@ fn Account.is_undermined(self, notice: ServedNotice, due_on: Date) -> Bool {
   ground =
     notice.ground else return due_on < notice.delivered_on and @is_paid_up(notice.delivered_on)
 
-  var fall = 0
-  for at, was in ground.undisputed {
-    bill = @bills[at]
-    if time.days_between(bill.due_on, notice.delivered_on) >= ground.days_overdue {
-      fall += max(was - (bill.cents - bill.disputed), 0)
-    }
-  }
-
-  ground.cents - fall < ground.minimum
+  ground.cents - @fall_since(ground, ground.days_overdue, notice.delivered_on) < ground.minimum
 }
 
 // Ends this notice and the later ones for good.
@@ -408,10 +437,11 @@ fn Account.serve(edit self, notice: Notice, policy: Policy, today: Date) {
   Notice { step, delivered_on } = notice
   StepRule { days_overdue, waiting_days } = policy.rule_for(step)
   ground = Ground {
-    cents: @late_by(days_overdue, delivered_on) - @come_back(days_overdue, delivered_on),
+    cents: @least_late_by(days_overdue, delivered_on),
     days_overdue,
     minimum: policy.min_overdue_cents,
     undisputed: @bills.map(bill => bill.cents - bill.disputed),
+    demand: Demand { cents: @least_late_by(1, delivered_on), receipt_count: @receipts.size },
   }
 
   @notices.push(ServedNotice { step, delivered_on, waiting_days, ground })

@@ -291,6 +291,38 @@ test "debt that came back after a notice's delivery isn't part of what made it c
   expect account.steps_on(20) == 0
 }
 
+test "a payment before a notice is recorded counts only as far as it lowers the least that was owed" {
+  (paid_on, bounced_on, left) = each((7, 8, 0), (8, 7, 1))
+  var account = with_rent_due()
+  account.record("february", charge(10_000, due: -27))
+  account.record("check-1", payment(10_000))
+  for on in 7..=8 {
+    if on == paid_on { account.record("check-2", payment(5_000), on) }
+    if on == bounced_on { account.record("return-1", bounce("check-1"), on) }
+  }
+
+  account.record("notice-1", notice(:curfew, delivered: 6), on: 8)
+  account.record("check-3", payment(5_000), on: 9)
+  expect account.notices.size == left
+}
+
+test "a notice that was saved without its demand is met only once older debt is paid too" {
+  var account = with_rent_due()
+  account.record("february", charge(10_000, due: -27))
+  account.record("check-1", payment(10_000))
+  account.record("notice-1", notice(:curfew, delivered: 6), on: 6)
+  account.notices = account.notices.map(served => ServedNotice {
+    ..served,
+    ground: served.ground.map(ground => Ground { ..ground, demand: none }),
+  })
+
+  account.record("return-1", bounce("check-1"), on: 7)
+  account.record("check-2", payment(19_000), on: 8)
+  expect account.notices.size == 1
+  account.record("check-3", payment(1), on: 8)
+  expect account.notices.is_empty()
+}
+
 test "a notice that an earlier build saved keeps that build's rules" {
   var account = with_all_notices()
   account.notices = account.notices.map(served => ServedNotice { ..served, ground: none })

@@ -69,11 +69,13 @@ pub fn notice_paid_in_time_ends(
 ) -> Bool {
   claim result
 
+  spec was = account
   posted = account.bills.size
   if first.entry is not :notice(_) or not account.attempt(first) { return true }
-  served = account.notices.last() else return false
+  served = copy (account.notices.last() else return false)
+  ground = served.ground else return false
   for attempt in between {
-    invariant posted <= account.bills.size
+    invariant account.comes_after(was)
 
     _ = account.attempt(attempt)
   }
@@ -88,7 +90,29 @@ pub fn notice_paid_in_time_ends(
   if not account.attempt(last) { return false }
   prove account.bills == before.bills
   prove account.shortfall_of_first(posted, served.delivered_on) <= 0
+  proof unmet_part_is_owed(was, account, ground, served.delivered_on)
   not account.notices.has(served)
+}
+
+// It has the charges and payments of `was`, and no bounce has been undone.
+spec fn Account.comes_after(self, was: Account) -> Bool {
+  was.bills.size <= @bills.size
+    and was.receipts.size <= @receipts.size
+    and (every at, bill in was.bills { @bills[at].due_on == bill.due_on })
+    and cleared(@receipts[..was.receipts.size]) <= cleared(was.receipts)
+}
+
+// A notice never asks for more than is owed of its charges.
+proof fn unmet_part_is_owed(was: Account, now: Account, ground: Ground, day: Date) {
+  require now.comes_after(was) and ground.undisputed.size == was.bills.size
+  require every at, bill in was.bills { ground.undisputed[at] == bill.cents - bill.disputed }
+  require ground.demand is some(demand)
+    and demand.cents <= was.shortfall(1, day)
+    and demand.receipt_count == was.receipts.size
+
+  claim now.unmet_part(ground, day) <= now.shortfall_of_first(was.bills.size, day)
+
+  fall_is_all_that_is_lost(was.bills, now.bills[..was.bills.size], ground, 1, day)
 }
 
 // She is also rid of it once her payments since its recording, less those that bounced, come to
@@ -136,19 +160,21 @@ pub fn standing_notice_would_have_counted(
     invariant account.notices.get(Int(notice.step)) == some(served)
     invariant was.bills.size <= account.bills.size
     invariant every at, bill in was.bills { account.bills[at].due_on == bill.due_on }
-    invariant left_of(ground, notice.delivered_on, account.bills) >= ground.minimum
+    invariant account.left_of(ground, notice.delivered_on) >= ground.minimum
 
     _ = account.attempt(attempt)
     if account.notices.size <= Int(notice.step) { return true }
   }
 
   var in_hindsight = Account { ..was, bills: copy account.bills[..was.bills.size] }
-  proof fall_is_all_that_is_lost(was.bills, in_hindsight.bills, ground, notice.delivered_on)
+  proof fall_is_all_that_is_lost(
+    was.bills, in_hindsight.bills, ground, ground.days_overdue, notice.delivered_on,
+  )
   in_hindsight.attempt(first)
 }
 
-spec fn late_enough(bills: [Bill], ground: Ground, day: Date) -> Int {
-  bills.sum(bill => if time.days_between(bill.due_on, day) >= ground.days_overdue {
+spec fn late_enough(bills: [Bill], days: Int, day: Date) -> Int {
+  bills.sum(bill => if time.days_between(bill.due_on, day) >= days {
     bill.cents - bill.disputed
   } else {
     0
@@ -156,16 +182,16 @@ spec fn late_enough(bills: [Bill], ground: Ground, day: Date) -> Int {
 }
 
 // Whatever has come off a notice's charges is counted against its debt.
-proof fn fall_is_all_that_is_lost(was: [Bill], now: [Bill], ground: Ground, day: Date) {
+proof fn fall_is_all_that_is_lost(was: [Bill], now: [Bill], ground: Ground, days: Int, day: Date) {
   require was.size == now.size and was.size <= ground.undisputed.size
   require every at, bill in was {
     now[at].due_on == bill.due_on and ground.undisputed[at] == bill.cents - bill.disputed
   }
 
-  claim late_enough(now, ground, day) >= late_enough(was, ground, day) - fall_in(now, ground, day)
+  claim late_enough(now, days, day) >= late_enough(was, days, day) - fall_in(now, ground, days, day)
 
   if was.is_empty() { return }
-  fall_is_all_that_is_lost(was[..was.size - 1], now[..now.size - 1], ground, day)
+  fall_is_all_that_is_lost(was[..was.size - 1], now[..now.size - 1], ground, days, day)
 }
 
 // Once all that is due before some day has been paid or disputed, no part of a charge that was due

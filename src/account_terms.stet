@@ -91,6 +91,9 @@ spec fn Account.is_served_as(self, served: ServedNotice, notice: Notice, policy:
     and ground.cents == @least_shortfall(rule.days_overdue, notice.delivered_on)
     and ground.days_overdue == rule.days_overdue
     and ground.minimum == policy.min_overdue_cents
+    and ground.demand is some(demand)
+    and demand.cents == @least_shortfall(1, notice.delivered_on)
+    and demand.receipt_count == @receipts.size
     and ground.undisputed.size == @bills.size
     and every at, bill in @bills { ground.undisputed[at] == bill.cents - bill.disputed }
 }
@@ -110,25 +113,46 @@ pub spec fn Account.accepts(self, entry: Entry, policy: Policy, today: Date) -> 
   }
 }
 
-// The notice's step hasn't begun, and less than its minimum is unpaid and undisputed of the charges
-// that were posted before it was recorded and due before its delivery.
+// The notice's step hasn't begun, and less than its minimum is left of what it was about.
 spec fn Account.is_settled_in_time(self, notice: ServedNotice, was: Account, today: Date) -> Bool {
   notice.ground is some(ground)
     and not was.is_wait_over(notice.step, today)
-    and @shortfall_of_first(ground.undisputed.size, notice.delivered_on) < ground.minimum
+    and @unmet_part(ground, notice.delivered_on) < ground.minimum
+}
+
+// What a notice was about, less what has been paid and disputed of it since it was recorded. One
+// with no demand goes by the earlier rule: what is now unpaid and undisputed of the charges that
+// were posted before it was recorded and due before its delivery.
+spec fn Account.unmet_part(self, ground: Ground, delivered_on: Date) -> Int {
+  match ground.demand {
+    some(demand) => demand.cents
+      - cleared(@receipts[min(demand.receipt_count, @receipts.size)..])
+      - fall_in(@bills_known_to(ground), ground, 1, delivered_on)
+    none => @shortfall_of_first(ground.undisputed.size, delivered_on)
+  }
+}
+
+spec fn cleared(receipts: [Receipt]) -> Int {
+  receipts.sum(receipt => if receipt.has_bounced { 0 } else { receipt.cents })
+}
+
+spec fn Account.bills_known_to(self, ground: Ground) -> [Bill] {
+  @bills[..min(ground.undisputed.size, @bills.size)]
 }
 
 // The debt that made a notice count, less the fall since it was recorded in the undisputed amount
 // of each charge that was then late enough for it.
-spec fn left_of(ground: Ground, delivered_on: Date, bills: [Bill]) -> Int {
-  ground.cents - fall_in(bills[..min(ground.undisputed.size, bills.size)], ground, delivered_on)
+spec fn Account.left_of(self, ground: Ground, delivered_on: Date) -> Int {
+  ground.cents - fall_in(@bills_known_to(ground), ground, ground.days_overdue, delivered_on)
 }
 
-spec fn fall_in(bills: [Bill], ground: Ground, delivered_on: Date) -> Int {
+spec fn fall_in(bills: [Bill], ground: Ground, days: Int, day: Date) -> Int {
+  claim result >= 0
+
   last = bills.last() else return 0
-  earlier = fall_in(bills[..bills.size - 1], ground, delivered_on)
+  earlier = fall_in(bills[..bills.size - 1], ground, days, day)
   was = ground.undisputed.get(bills.size - 1) else return earlier
-  if time.days_between(last.due_on, delivered_on) < ground.days_overdue { return earlier }
+  if time.days_between(last.due_on, day) < days { return earlier }
   earlier + max(was - (last.cents - last.disputed), 0)
 }
 
@@ -136,7 +160,7 @@ spec fn fall_in(bills: [Bill], ground: Ground, delivered_on: Date) -> Int {
 // delivered, and nothing that was overdue then is owed.
 spec fn Account.is_disputed_away(self, notice: ServedNotice, due_on: Date) -> Bool {
   match notice.ground {
-    some(ground) => left_of(ground, notice.delivered_on, @bills) < ground.minimum
+    some(ground) => @left_of(ground, notice.delivered_on) < ground.minimum
     none => due_on < notice.delivered_on and not @is_in_arrears(notice.delivered_on)
   }
 }
