@@ -6,8 +6,8 @@ import ./entries { Notice }
 import ./policy { default_policy, Policy, Step }
 import ./samples { bounce, charge, date, dispute, feb, jan, notice, payment, ruling }
 import ./scene {
-  build_site, conflict, go_to, new_tenant, notices_due, opened_by, owner, report, run_until, staff,
-  TestRental, TestTenant, walking_list, with_server, with_usual_rent,
+  build_site, conflict, go_to, new_tenant, notices_due, on_usual_terms, opened_by, owner, report,
+  run_until, staff, TestRental, TestTenant, walking_list, with_server, with_usual_rent,
 }
 
 fn with_two_rents(tenant: TestTenant) -> TestRental {
@@ -249,5 +249,48 @@ test "a payment toward a notice doesn't count once it has bounced" with scenario
     rental.record("check-3", payment(5_000))
     run_until(date(3, 4))
     expect standing(rental) == (3, 3, 15_000)
+  })
+}
+
+test "disputing a rent ends the notices that would stand on its fee alone" with scenarios {
+  on_usual_terms((_, rental) => {
+    run_until(date(1, 26))
+    record_all_notices(rental, delivered_on: date(1, 26))
+    kill()
+    start([])
+
+    run_until(date(1, 28))
+    rental.record("dispute-1", dispute("auto/rent/2027-01", 10_000))
+    expect standing(rental) == (0, 0, 2_000)
+    rental.record("ruling-1", ruling("auto/rent/2027-01", waived: 10_000))
+    expect standing(rental) == (0, 0, 2_000) and notices_due() == "u2 curfew 3"
+
+    run_until(date(2, 6))
+    expect standing(rental) == (0, 0, 12_000) and walking_list() == "" and rental.owed().0 == 14_000
+  })
+}
+
+test "a fee comes off a notice's debt once its rent is no more than the fee" with scenarios {
+  (cents, steps) = each((8_000, 0), (7_999, 3))
+  on_usual_terms((_, rental) => {
+    run_until(date(1, 2))
+    rental.record("check-1", payment(1_500))
+    run_until(date(1, 26))
+    record_all_notices(rental, delivered_on: date(1, 26))
+    run_until(date(2, 7))
+    rental.record("dispute-1", dispute("auto/rent/2027-01", cents))
+    expect standing(rental) == (steps, steps, 22_500 - cents)
+  })
+}
+
+test "a fee stays in a notice's debt if its rent was already in dispute" with scenarios {
+  on_usual_terms((_, rental) => {
+    run_until(date(1, 7))
+    rental.record("dispute-1", dispute("auto/rent/2027-01", 10_000))
+    run_until(date(1, 26))
+    record_all_notices(rental, delivered_on: date(1, 26))
+    run_until(date(1, 28))
+    rental.record("dispute-2", dispute("auto/late/2027-01", 1))
+    expect standing(rental) == (3, 0, 1_999)
   })
 }
