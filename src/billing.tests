@@ -1,8 +1,9 @@
+import random
 import ./entries { Entry }
 import ./late_fee { LateFee }
-import ./policy { default_policy }
+import ./policy { default_policy, Step }
 import ./rent { Rate, Rent }
-import ./samples { charge, day, payment }
+import ./samples { charge, day, dispute, notice, payment, ruling }
 import ./tenancy { Rental }
 
 // The rental has these entries, and rent of $100 from day 1. The late fee is $20 after 5 days.
@@ -14,9 +15,9 @@ fn with_entries(sent: [(Str, Entry)]) -> State {
   state
 }
 
-fn add_entry(edit state: State, reference: Str, entry: Entry) {
+fn add_entry(edit state: State, reference: Str, entry: Entry, on: Int = 1) {
   _ = state.rentals.update("r1", rental => {
-    rental.account.post(reference, entry, default_policy, day(1))
+    rental.account.post(reference, entry, default_policy, day(on))
   })
 
   posting = Posting { reference, entry, by: "sam", at: Moment.epoch() }
@@ -88,4 +89,67 @@ test "a month's posted rent is the charge under its reference" {
   post_rents(edit state, "r1", day(32), Moment.epoch())
   expect posted_rent(state, "r1", day(15)) == 9_000 and posted_rent(state, "r1", day(32)) == 10_000
   expect posted_rent(state, "r1", day(62)) is none
+}
+
+fn account_of(state: State) -> Account { state.rentals.get("r1")?.account else panic("it's there") }
+
+// What is disputed of one month's rent, and whether that is then waived.
+data Relief { due: Int, cents: Cents, is_waived: Bool }
+
+fn Relief.grant(self, edit state: State, on: Int) {
+  rent = rent_name(day(@due))
+  add_entry(edit state, "dispute-{@due}", dispute(rent, @cents), on)
+  if @is_waived {
+    add_entry(edit state, "ruling-{@due}", ruling(rent, waived: @cents), on)
+  }
+}
+
+// Bills three months with this fee, and then records the payment and each notice that counts.
+fn with_notices_on(today: Int, fee: Cents, paid: Cents, from_the_start: [Relief]) -> State {
+  var state = with_entries([])
+  state.late_fee.cents = fee
+  for on in 1..=today {
+    post_rents(edit state, "r1", day(on), Moment.epoch())
+    post_fees(edit state, "r1", day(on), Moment.epoch())
+    for relief in from_the_start {
+      if relief.due == on { relief.grant(edit state, on) }
+    }
+  }
+
+  add_entry(edit state, "check-1", payment(paid), today)
+  while account_of(state).notice_due(default_policy, day(today)) is some(step) {
+    add_entry(edit state, step.name, notice(step, delivered: today), today)
+  }
+
+  state
+}
+
+// Amounts are multiples of $20, or a cent less, so that they often meet exactly.
+fn draw_cents(edit rng: random.Rng, up_to: Int) -> Cents {
+  2_000 * (1 + rng.below(up_to / 2_000)) - rng.below(2)
+}
+
+test "disputing rents leaves just the notices that there would be if that had come before any fee" (
+  seed: u64,
+) {
+  var rng = random.new(seed)
+  (today, fee) = (62 + rng.below(30), draw_cents(edit rng, up_to: 8_000))
+  paid = draw_cents(edit rng, up_to: 20_000)
+  var reliefs = List<Relief>()
+  for due in [1, 32, 62] {
+    relief = Relief {
+      due,
+      cents: draw_cents(edit rng, up_to: 10_000),
+      is_waived: rng.below(2) == 0,
+    }
+
+    if rng.below(4) > 0 { reliefs.push(relief) }
+  }
+
+  var state = with_notices_on(today, fee, paid, from_the_start: [])
+  rng.shuffle(edit reliefs)
+  granted_on = today + rng.below(15)
+  for relief in reliefs { relief.grant(edit state, granted_on) }
+  in_hindsight = with_notices_on(today, fee, paid, from_the_start: reliefs)
+  expect account_of(state).notices.size == account_of(in_hindsight).notices.size
 }
