@@ -79,6 +79,9 @@
   even if it's rejected and disputed anew. If less than the notice's minimum is left, it ends, with
   the later ones. In this sum, later payments don't come off, and neither a charge that was posted
   later nor one whose undisputed amount has risen adds anything.
+- In that sum, a late fee comes off whole if, since the notice was recorded, its rent's undisputed
+  amount has fallen from more than that fee to no more. This goes by the fee as billing charged it,
+  even if it has been paid or partly waived. The fee stays owed until staff waive it.
 - All notices end as soon as nothing is overdue. One that a payment or a dispute ends is spent, so no
   bounce or ruling brings it back. The debt returns with its first due date, but that step needs a
   new notice and new waiting days. So a bad check or a rejected dispute buys a tenant one more round.

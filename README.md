@@ -7,7 +7,8 @@ gives staff a walking list of padlocks to add or remove.
 Access narrows in three steps. Each needs its own delivered notice, and begins at the midnight after
 that notice's waiting days, once the earlier steps have begun. Paying all that is overdue on a unit
 ends its steps at once. Until a notice's step has begun, paying what that notice was about ends it,
-even if older debt has come back since. Disputing the debt that made a notice count ends it at any time.
+even if older debt has come back since. Disputing the debt that made a notice count ends it
+at any time, and a late fee comes off that debt once its rent has been disputed down to the fee or less.
 
 | Step | What it does | Default: notice from | Default: waiting days |
 |-|-|-|-|
@@ -47,6 +48,9 @@ day.
   far as it lowered the least that was owed since that day ended. So if an older check bounces, and
   she then pays the noticed sum, and the notice is recorded after both, it stands. Debt that comes
   back on the day of delivery, before the notice is recorded, is part of its sum.
+- **To clear a rent, waive its fee too.** The fee stays owed, and can be the ground for a new notice.
+  It also stays in a notice's debt if staff posted it by hand, or if its rent was already that low when
+  the notice was recorded. And it's always part of the sum that has to be paid to meet a notice in time.
 
 ## Running it
 
@@ -86,7 +90,8 @@ due before its delivery. The later notices end with it. Any other saved notice k
 its debt. So if a dispute that was open when it was recorded was rejected before the upgrade,
 disputing that amount anew still comes off. A notice that was saved before notices kept the sum that
 they were about is met in time only once less than its minimum is owed of all the charges from before
-its delivery, including debt that has come back. A raise that was saved before due days could be moved has
+its delivery, including debt that has come back. A late fee that was posted before fees were linked to
+their rents doesn't come off a notice's debt with its rent, so dispute it too. A raise that was saved before due days could be moved has
 no date, so a move that brings its first rent forward may get `short_notice` needlessly.
 
 ## Routes
@@ -162,7 +167,8 @@ Throughout, a payment or a dispute counts from when staff record it.
   While anything is overdue, a payment, a dispute or a withdrawal ends just the notices that NOTES.md
   says, and no other entry ends any.
 - A notice that still stands would have counted when it was recorded, even if its charges had already
-  been disputed and waived as they are now.
+  been disputed and waived as they are now, and without the fee on any rent that has since fallen from
+  more than that fee to no more.
 - Each entry moves the balance and the overdue debt by exactly what it should. A charge keeps its
   due date, a dispute holds back its amount until the ruling, and a payment bounces once. Each proper
   entry is accepted, and one that's refused changes nothing.
@@ -245,7 +251,7 @@ their own. The rules under "Proved of every route" are checked too, except that 
 - That a bounced payment is also refused when its request repeats an `idempotency-key`.
 - That an entry is kept, and counts once, across crashes and races, and so does each month's rent.
 - That billing runs when it should, reaches every rental, catches up after a full disk, and adds each
-  fee that is drawn to the journal and the account.
+  fee that is drawn to the journal and the account, linked to its rent.
 - That the route for setting the rent stores the new terms, and refuses an ended rental.
 
 An account and the whole server are also compared with a plain model on generated histories, with two

@@ -6,9 +6,22 @@ import server/store
 import ./entries { Cents, CentsOrZero, Charge, Dispute, Entry, Notice, Reference, Ruling }
 import ./policy { DaysOverdue, Policy, Step, StepRule, WaitingDays }
 
+// The position of the rent that drew a late fee, and what that fee was before any of it was waived.
+data FeeOrigin { rent_bill: Size, fee: Cents }
+
 // A charge as it stands now. `cents` leaves out what has been waived.
-data Bill { reference: Text, cents: CentsOrZero, due_on: Date, disputed: CentsOrZero = 0 }
-  where disputed <= cents
+data Bill {
+  reference: Text,
+  cents: CentsOrZero,
+  due_on: Date,
+  disputed: CentsOrZero = 0,
+  origin: FeeOrigin? = none,  // Only a late fee has one, unless an earlier build posted it.
+} where disputed <= cents
+
+fn Bill.new(reference: Str, charge: Charge, drawn_by: Size?) -> Bill {
+  origin = drawn_by.map(rent_bill => FeeOrigin { rent_bill, fee: charge.cents })
+  Bill { reference, cents: charge.cents, due_on: charge.due_on, origin }
+}
 
 data Receipt { reference: Text, cents: Cents, has_bounced: Bool = false }
 
@@ -199,8 +212,16 @@ fn Adjustment.bears_on(self, days: Int, day: Date) -> Bool {
   time.days_between(@due_on else return true, day) >= days
 }
 
-// The caller makes sure that `reference` is new to this account.
-pub fn Account.post(edit self, reference: Reference, entry: Entry, policy: Policy, today: Date) {
+// The caller makes sure that `reference` is new to this account. If the entry is a late fee,
+// `drawn_by` is the position of its rent.
+pub fn Account.post(
+  edit self,
+  reference: Reference,
+  entry: Entry,
+  policy: Policy,
+  today: Date,
+  drawn_by: Size? = none,
+) {
   claim succeeds == (old self).accepts(entry, policy, today)
   claim if fails { identical(self, old self) }
 
@@ -248,7 +269,7 @@ pub fn Account.post(edit self, reference: Reference, entry: Entry, policy: Polic
     }
   }
 
-  claim if succeeds { @has_bills_after(old self, reference, entry) }
+  claim if succeeds { @has_bills_after(old self, reference, entry, drawn_by) }
   claim if succeeds { @has_receipts_after(old self, reference, entry) }
 
   // A payment counts as bounced just from its bounce on.
@@ -299,7 +320,7 @@ pub fn Account.post(edit self, reference: Reference, entry: Entry, policy: Polic
 
   was_paid_up = @is_paid_up(today)
   match entry {
-    :charge(charge) => @bills.push(Bill { reference, cents: charge.cents, due_on: charge.due_on })
+    :charge(charge) => @bills.push(Bill(reference, charge, drawn_by))
     :payment(payment) => @pay(reference, payment.cents, today)
     :bounce(bounce) => @bounce(bounce.payment, today)
     :dispute(dispute) => @open_dispute(dispute, today)
@@ -345,17 +366,17 @@ fn Account.left_to_pay(self, ground: Ground, delivered_on: Date) -> Int {
 
   demand = ground.demand else return @owed_before(ground.undisputed.size, delivered_on)
   paid_since = @receipts[demand.receipt_count..].sum(receipt => receipt.credit())
-  demand.cents - paid_since - @fall_since(ground, 1, delivered_on)
+  demand.cents - paid_since - ground.fall_to(@bills, 1, delivered_on)
 }
 
 // How far the undisputed amounts have fallen since a notice was recorded, of the charges that were
 // at least `days` late on `day`.
-fn Account.fall_since(self, ground: Ground, days: Int, day: Date) -> Int {
-  claim result == fall_in(@bills_known_to(ground), ground, days, day)
+fn Ground.fall_to(self, bills: [Bill], days: Int, day: Date) -> Int {
+  claim result == fall_in(known_to(self, bills), self, days, day)
 
   var fall = 0
-  for at, was in ground.undisputed {
-    bill = @bills[at]
+  for at, was in @undisputed {
+    bill = bills[at]
     if time.days_between(bill.due_on, day) >= days {
       fall += max(was - (bill.cents - bill.disputed), 0)
     }
@@ -383,7 +404,21 @@ fn Account.is_undermined(self, notice: ServedNotice, due_on: Date) -> Bool {
   ground =
     notice.ground else return due_on < notice.delivered_on and @is_paid_up(notice.delivered_on)
 
-  ground.cents - @fall_since(ground, ground.days_overdue, notice.delivered_on) < ground.minimum
+  bills = @bills_to_judge(ground)
+  ground.cents - ground.fall_to(bills, ground.days_overdue, notice.delivered_on) < ground.minimum
+}
+
+// Returns the bills that a notice was recorded with, as they stand now, but with a late fee all in
+// dispute if its rent has since fallen too low to draw it.
+fn Account.bills_to_judge(self, ground: Ground) -> List<Bill> {
+  claim result == @in_hindsight(ground)
+
+  @bills[..ground.undisputed.size].map(bill => {
+    FeeOrigin { rent_bill, fee } = bill.origin else return bill
+    rent = @bills[rent_bill]
+    has_fallen = rent.cents - rent.disputed <= fee < ground.undisputed[rent_bill]
+    if has_fallen { Bill { ..bill, disputed: bill.cents } } else { bill }
+  })
 }
 
 // Ends this notice and the later ones for good.

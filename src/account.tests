@@ -238,6 +238,18 @@ test "an upgraded notice has as much of its debt left as it had" {
   expect account.steps_on(20) == steps
 }
 
+test "a fee goes with its rent by the amount that was charged, and staff's own charges never do" {
+  (drawn_by, steps) = each<(Size?, Int)>((0, 0), (none, 1))
+  var account = with_rent_due()
+  account.post("fee", charge(5_000, due: 6), default_policy, day(6), drawn_by)
+  account.record("dispute-1", dispute("fee", 2_000), on: 7)
+  account.record("ruling-1", ruling("fee", waived: 2_000), on: 7)
+  account.record("check-1", payment(5_000), on: 7)
+  account.record("notice-1", notice(:curfew, delivered: 11), on: 11)
+  account.record("dispute-2", dispute("march", 5_000), on: 20)
+  expect account.overdue(day(20)) == 3_000 and account.steps_on(20) == steps
+}
+
 test "each notice is judged again by the charges that were late enough for it" {
   var account = with_rent_due()
   account.record("fee", charge(5_000, due: 12))

@@ -1,11 +1,21 @@
 // Proves what becomes of a notice over any run of later entries. Nothing calls this code.
 part of account
 
-// An entry that staff send, which may be refused. The policy may change between any two.
-pub data Attempt { reference: Reference, entry: Entry, policy: Policy, today: Date }
+// An entry that staff send or billing posts, which may be refused. The policy may change between
+// any two.
+pub data Attempt {
+  reference: Reference,
+  entry: Entry,
+  policy: Policy,
+  today: Date,
+  drawn_by: Size?,
+}
 
 fn Account.attempt(edit self, attempt: Attempt) -> Bool {
-  @post(attempt.reference, attempt.entry, attempt.policy, attempt.today) catch _ { return false }
+  @post(attempt.reference, attempt.entry, attempt.policy, attempt.today, attempt.drawn_by) catch _ {
+    return false
+  }
+
   true
 }
 
@@ -142,7 +152,8 @@ pub fn noticed_sum_is_enough(
 }
 
 // For as long as a notice stands, it would still have counted when it was recorded if its charges
-// had already been disputed and waived as they are now.
+// had already been disputed and waived as they are now, and without the fee on any rent that has
+// fallen too low for it since.
 pub fn standing_notice_would_have_counted(
   edit account: Account,
   first: Attempt,
@@ -166,7 +177,7 @@ pub fn standing_notice_would_have_counted(
     if account.notices.size <= Int(notice.step) { return true }
   }
 
-  var in_hindsight = Account { ..was, bills: copy account.bills[..was.bills.size] }
+  var in_hindsight = Account { ..was, bills: account.bills_to_judge(ground) }
   proof fall_is_all_that_is_lost(
     was.bills, in_hindsight.bills, ground, ground.days_overdue, notice.delivered_on,
   )

@@ -127,7 +127,7 @@ spec fn Account.unmet_part(self, ground: Ground, delivered_on: Date) -> Int {
   match ground.demand {
     some(demand) => demand.cents
       - cleared(@receipts[min(demand.receipt_count, @receipts.size)..])
-      - fall_in(@bills_known_to(ground), ground, 1, delivered_on)
+      - fall_in(known_to(ground, @bills), ground, 1, delivered_on)
     none => @shortfall_of_first(ground.undisputed.size, delivered_on)
   }
 }
@@ -136,14 +136,31 @@ spec fn cleared(receipts: [Receipt]) -> Int {
   receipts.sum(receipt => if receipt.has_bounced { 0 } else { receipt.cents })
 }
 
-spec fn Account.bills_known_to(self, ground: Ground) -> [Bill] {
-  @bills[..min(ground.undisputed.size, @bills.size)]
+spec fn known_to(ground: Ground, bills: [Bill]) -> [Bill] {
+  bills[..min(ground.undisputed.size, bills.size)]
+}
+
+// The bill is a late fee, and since the notice was recorded, its rent's undisputed amount has
+// fallen from more than that fee to no more.
+spec fn Account.has_lost_its_rent(self, bill: Bill, ground: Ground) -> Bool {
+  bill.origin is some(origin)
+    and ground.undisputed.get(origin.rent_bill) is some(was)
+    and @bills.get(origin.rent_bill) is some(rent)
+    and was > origin.fee
+    and rent.cents - rent.disputed <= origin.fee
+}
+
+// A notice's charges as they are now, with nothing left undisputed of such a fee.
+spec fn Account.in_hindsight(self, ground: Ground) -> [Bill] {
+  known_to(ground, @bills).map(bill => {
+    if @has_lost_its_rent(bill, ground) { Bill { ..bill, disputed: bill.cents } } else { bill }
+  })
 }
 
 // The debt that made a notice count, less the fall since it was recorded in the undisputed amount
-// of each charge that was then late enough for it.
+// of each charge that was then late enough for it. A fee that has lost its rent comes off whole.
 spec fn Account.left_of(self, ground: Ground, delivered_on: Date) -> Int {
-  ground.cents - fall_in(@bills_known_to(ground), ground, ground.days_overdue, delivered_on)
+  ground.cents - fall_in(@in_hindsight(ground), ground, ground.days_overdue, delivered_on)
 }
 
 spec fn fall_in(bills: [Bill], ground: Ground, days: Int, day: Date) -> Int {
@@ -235,14 +252,28 @@ spec fn Account.effect_of(self, entry: Entry, days: Int, day: Date) -> Int {
 
 // The account has this one charge more than `was`, and the same payments.
 pub spec fn Account.has_gained(self, was: Account, reference: Reference, charge: Charge) -> Bool {
-  @has_bills_after(was, reference, :charge(charge)) and @receipts == was.receipts
+  @has_bills_after(was, reference, :charge(charge), none) and @receipts == was.receipts
 }
 
 // The bills are those of `was`, with just what this entry does to them.
-spec fn Account.has_bills_after(self, was: Account, reference: Reference, entry: Entry) -> Bool {
+spec fn Account.has_bills_after(
+  self,
+  was: Account,
+  reference: Reference,
+  entry: Entry,
+  drawn_by: Size?,
+) -> Bool {
   match entry {
     :charge(charge) => @bills
-      == was.bills + [Bill { reference, cents: charge.cents, due_on: charge.due_on, disputed: 0 }]
+      == was.bills + [
+        Bill {
+          reference,
+          cents: charge.cents,
+          due_on: charge.due_on,
+          disputed: 0,
+          origin: drawn_by.map(rent_bill => FeeOrigin { rent_bill, fee: charge.cents }),
+        },
+      ]
     :dispute(dispute) => was.bill_at(dispute.charge) is some(at)
       and dispute.cents <= was.bills[at].cents
       and @bills == was.bills.with_item_at(at, Bill { ..was.bills[at], disputed: dispute.cents })

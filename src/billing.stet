@@ -127,7 +127,7 @@ fn post_fees(edit state: State, id: Text, today: Date, now: Moment) {
   claim if was.rentals.row(id)?.is_ended == true { identical(state, was) }
 
   // Nothing is charged but a pending fee that is drawn today, while the rental lasts.
-  claim before post(name: name, charge: charge) {
+  claim before post(name: name, charge: charge, drawn_by: drawn_by) {
     was.rentals.row(id) is some(row)
       and not row.is_ended
       and row.rent is some(terms)
@@ -135,6 +135,7 @@ fn post_fees(edit state: State, id: Text, today: Date, now: Moment) {
         fee.is_earned(row.account, today)
           and name == fee_name(fee.rent_due_on)
           and charge == Charge { cents: fee.cents, due_on: today }
+          and drawn_by == fee.rent_bill
       }
   }
 
@@ -159,8 +160,8 @@ fn post_fees(edit state: State, id: Text, today: Date, now: Moment) {
     invariant was.rentals.row(id)?.account == rental.account
       or entry_count(state, id) > entry_count(was, id)
 
-    charge = Charge { cents: fee.cents, due_on: today }
-    _ = post(edit state, id, edit rental.account, fee_name(fee.rent_due_on), charge, today, now)
+    (name, charge) = (fee_name(fee.rent_due_on), Charge { cents: fee.cents, due_on: today })
+    _ = post(edit state, id, edit rental.account, name, charge, today, now, drawn_by: fee.rent_bill)
   }
 
   state.rentals.put(id, rental)
@@ -185,12 +186,13 @@ fn post(
   charge: Charge,
   today: Date,
   now: Moment,
+  drawn_by: Size? = none,
 ) -> Bool {
   claim entry_count(state, id) == entry_count(old state, id) + if result { 1 } else { 0 }
 
   reference = reference_for(state, id, name) else return false
   posting = Posting { reference, entry: :charge(charge), by: entries.biller, at: now }
-  account.post(posting.reference, posting.entry, state.policy, today) catch _ {
+  account.post(posting.reference, posting.entry, state.policy, today, drawn_by) catch _ {
     panic("an account never refuses a charge")
   }
 

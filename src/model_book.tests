@@ -6,8 +6,9 @@ import ./entries { Entry }
 import ./policy { Policy, Step, StepRule }
 import ./samples { bounce, charge, day, dispute, notice, payment, ruling, withdrawal }
 
-// Every charge is $100, and other amounts are halves or wholes, so that they often meet exactly.
+// Every rent is $100, and other amounts are halves or wholes, so that they often meet exactly.
 const rent = 10_000
+const fee = 5_000
 
 pub table Terms | min_overdue: Int | days_overdue: [Int; 3] | waiting_days: [Int; 3] {
   usual         | 6_000            | [1, 2, 4]              | [1, 3, 0]
@@ -36,7 +37,9 @@ fn greatest(held: [Terms], figure: fn(Terms) -> Int) -> Int {
 // Terms that the owner has replaced, and the day on which they did.
 pub data FormerTerms { terms: Terms, until: Int }
 
-data Due { reference: Text, on: Int, cents: Int = rent, disputed: Int = 0 }
+// A late fee has the reference of its rent.
+data Due { reference: Text, on: Int, cents: Int = rent, disputed: Int = 0, fee_on: Text? = none }
+
 data Paid { reference: Text, cents: Int }
 data Money { dues: List<Due> = [], payments: List<Paid> = [] }
 
@@ -50,6 +53,11 @@ fn Money.unpaid(self, due_before: Int) -> Int {
   }
 
   unpaid
+}
+
+fn Money.undisputed(self, reference: Str) -> Int {
+  due = @dues.first_where(it => it.reference == reference) else panic("charges stay")
+  due.cents - due.disputed
 }
 
 // The money as it stood just before an entry that was made on the day `until`.
@@ -72,11 +80,7 @@ fn Debt.new(since: [Money], due_before: Int) -> Debt {
 }
 
 fn Debt.left(self, money: Money) -> Int {
-  falls = @bases.map(basis => {
-    due = money.dues.first_where(it => it.reference == basis.reference) else panic("charges stay")
-    basis.undisputed - (due.cents - due.disputed)
-  })
-
+  falls = @bases.map(basis => basis.undisputed - money.undisputed(basis.reference))
   @cents - falls.filter(fall => fall > 0).sum()
 }
 
@@ -89,7 +93,14 @@ fn Served.is_met(self, money: Money) -> Bool {
   @overdue.left(money) - paid < @minimum
 }
 
-fn Served.is_baseless(self, money: Money) -> Bool { @late.left(money) < @minimum }
+fn Served.is_baseless(self, take money: Money) -> Bool {
+  fallen = @late.bases.filter(it => it.undisputed > fee and money.undisputed(it.reference) <= fee)
+  for edit due in money.dues {
+    if fallen.any(it => due.fee_on == it.reference) { due.disputed = due.cents }
+  }
+
+  @late.left(money) < @minimum
+}
 
 pub type Book {
   money: Money = Money {},
@@ -159,6 +170,21 @@ pub fn Book.play(
   (entry, is_accepted)
 }
 
+fn Book.add(edit self, due: Due) {
+  @money.dues.push(due)
+  for edit past in @past { past.money.dues.push(due) }
+}
+
+// Adds a late fee if the last charge is a rent, and returns it with that rent's position. It isn't
+// an event, since staff can't send one.
+fn Book.add_fee(edit self, reference: Str) -> (Entry, Size)? {
+  last = copy try @money.dues.last()
+  if last.fee_on is not none { return none }
+  at = @money.dues.size - 1
+  @add(Due { reference, on: last.on + 1, cents: fee, fee_on: last.reference })
+  (charge(fee, due: last.on + 1), at)
+}
+
 fn Book.spend_from(edit self, first: Int, today: Int) {
   @notices.truncate(first)
   @spent_before = today
@@ -175,8 +201,7 @@ fn Book.apply(
   match event {
     :bill(ago) => {
       due = Due { reference, on: today - ago }
-      @money.dues.push(due)
-      for edit past in @past { past.money.dues.push(due) }
+      @add(due)
       (charge(rent, due: due.on), true)
     }
     :pay_part | :pay_in_full => {
@@ -262,6 +287,10 @@ test "an account agrees with a plain model" (seed: u64) {
       today += rng.below(2)
       if rng.below(8) == 0 { terms = Terms.all[rng.below(3)] }
       reference = "entry-{number}"
+      if rng.below(4) == 0 and book.add_fee("fee-{number}") is some((late_fee, drawn_by)) {
+        account.post("fee-{number}", late_fee, terms.policy(), day(today), drawn_by)
+      }
+
       (entry, is_accepted) = book.play(draw_event(edit rng), reference, terms, today) else continue
       if is_accepted {
         expect account.post(reference, entry, terms.policy(), day(today)) succeeds
