@@ -1,4 +1,5 @@
 // The owner's cases of billing with a late fee. They keep their real dates, in 2027.
+import time { Date }
 import server/scenarios { kill, send_sigterm, start, wait }
 import ./samples { bounce, date, dispute, payment, ruling }
 import ./scene {
@@ -138,5 +139,72 @@ test "an ended rental owes the rent that was due by its last day, and no fee" wi
     run_until(date(3, 10))
     expect rental.owed().0 == balance and staff().get(rental.path).json_at("next_rent") == "null"
     expect conflict(rental.set_rent(10_000, date(4, 1))) == "rental_ended"
+  })
+}
+
+fn pay_on(rental: TestRental, on: Date, cents: Int = 10_000) {
+  run_until(on)
+  rental.record("check-{on}", payment(cents))
+}
+
+// January's and February's rents are paid late, and their fees aren't paid.
+fn with_two_late_rents(scene: fn(TestRental)) {
+  on_usual_terms((_, rental) => {
+    for month in 1..=2 { pay_on(rental, date(month, 10)) }
+    scene(rental)
+  })
+}
+
+test "two late rents draw two fees, though those are never paid" with scenarios {
+  with_two_late_rents(rental => {
+    for month in 3..=12 { pay_on(rental, date(month, 1)) }
+    run_until(date(12, 10))
+    expect fees(rental)
+      == ["auto/late/2027-01 2000 2027-01-06", "auto/late/2027-02 2000 2027-02-06"]
+    expect rental.owed().0 == 4_000
+  })
+}
+
+test "money goes to a rent before older debt just if it's paid between its posting and its fee day"
+    with scenarios {
+  (cents, on, is_drawn) = each(
+    (8_000, date(3, 5), false),
+    (7_999, date(3, 5), true),
+    (10_000, date(3, 6), true),
+    (10_000, date(2, 28), true),
+  )
+
+  with_two_late_rents(rental => {
+    pay_on(rental, on, cents)
+    kill()
+    start([])
+    run_until(date(3, 7))
+    expect fees(rental)[2..] == if is_drawn { ["auto/late/2027-03 2000 2027-03-06"] } else { [] }
+  })
+}
+
+test "a rent that was paid in time draws its fee once that payment bounces" with scenarios {
+  with_two_late_rents(rental => {
+    pay_on(rental, date(3, 1))
+    run_until(date(3, 10))
+    rental.record("return-1", bounce("check-2027-03-01"))
+    run_until(date(3, 11))
+    expect fees(rental)[2..] == ["auto/late/2027-03 2000 2027-03-11"] and rental.owed().0 == 16_000
+  })
+}
+
+test "a tenant who stays a month behind draws one fee, and is still overdue" with scenarios {
+  on_usual_terms((_, rental) => {
+    for month in 2..=3 { pay_on(rental, date(month, 1)) }
+    run_until(date(3, 6))
+    expect fees(rental) == ["auto/late/2027-01 2000 2027-01-06"]
+    expect rental.owed().1 == 12_000 and notices_due() == "u2 curfew 3"
+  })
+}
+
+test "a tenant who is late every month draws a fee every month" with scenarios {
+  on_usual_terms((_, rental) => {
+    for month in 1..=6 { pay_on(rental, date(month, 10), 12_000) }
+    expect fees(rental).size == 6 and rental.owed().0 == 0
   })
 }
