@@ -4,6 +4,7 @@ part account_histories, account_terms, account_upgrade
 import time { Date }
 import server/store
 import ./entries { Cents, CentsOrZero, Charge, Dispute, Entry, Notice, Reference, Ruling }
+import ./late_fee { PendingFee }
 import ./policy { DaysOverdue, Policy, Step, StepRule, WaitingDays }
 
 // The position of the rent that drew a late fee, and what that fee was before any of it was waived.

@@ -1,4 +1,4 @@
-// Proves what becomes of a notice over any run of later entries. Nothing calls this code.
+// Proves what becomes of a notice or a rent over any run of later entries. Nothing calls this code.
 part of account
 
 // An entry that staff send or billing posts, which may be refused. The policy may change between
@@ -147,7 +147,7 @@ pub fn noticed_sum_is_enough(
 
   if last.entry is not :payment(_) or last.today > served.last_waiting_day() { return true }
   if not account.attempt(last) { return false }
-  paid = account.receipts[earlier..].sum(it => if it.has_bounced { 0 } else { Int(it.cents) })
+  paid = account.receipts[earlier..].sum(receipt => receipt.credit())
   paid < noticed or not account.notices.has(served)
 }
 
@@ -263,4 +263,28 @@ proof fn billed_never_rises(was: [Bill], now: [Bill], day: Date) {
   if not was.is_empty() {
     billed_never_rises(was[..was.size - 1], now[..now.size - 1], day)
   }
+}
+
+// A rent draws no fee if its amount is paid between its posting and its fee day, in any number of
+// payments that don't bounce. That holds whatever else is owed, or is charged or comes back later.
+pub fn rent_paid_in_time_draws_no_fee(
+  edit account: Account,
+  fee: PendingFee,
+  in_time: [Attempt],
+  later: [Attempt],
+  today: Date,
+) -> Bool {
+  claim result
+
+  rent = account.bills.get(fee.rent_bill)?.cents else return true
+  first = account.receipts.size
+  for attempt in in_time {
+    if time.days_between(fee.rent_posted_on, attempt.today) >= fee.days_overdue { return true }
+    _ = account.attempt(attempt)
+  }
+
+  end = account.receipts.size
+  for attempt in later { _ = account.attempt(attempt) }
+  paid = account.receipts[first..end].sum(receipt => receipt.credit())
+  paid < rent or not fee.is_drawn(account, today)
 }

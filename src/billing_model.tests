@@ -8,7 +8,8 @@ import ./samples { bounce, date, dispute, payment, ruling }
 import ./rent { Rate, Refusal, Rent }
 import ./scene { conflict, run_until, set_clock, set_late_fee, staff, TestRental, with_rental_on }
 
-// Only a rent has a `fee`, until it draws it.
+// Only a rent has a `fee`, until it draws it. `paid_in_time` names the payments that were made
+// between its posting and its fee day.
 data Due {
   reference: Text,
   on: Date,
@@ -16,6 +17,7 @@ data Due {
   disputed: Int = 0,
   fee: Int = 0,
   fee_day: Date? = none,
+  paid_in_time: List<Text> = [],
 }
 
 // `prices` has the amount that is set for each day of the next five years, from the first month
@@ -59,6 +61,9 @@ fn Ledger.bill(edit self) {
   for at in 0..@dues.size {
     rent = copy @dues[at]
     if rent.fee == 0 or (rent.fee_day is some(fee_day) and @today < fee_day) { continue }
+    in_time = @payments.filter(paid => rent.paid_in_time.has(paid.0)).sum(paid => paid.1)
+    if rent.cents - rent.disputed - in_time <= rent.fee { continue }
+
     var money = @payments.sum(paid => paid.1)
     for due in @dues[..at] {
       if due.on < rent.on { money -= min(money, due.cents - due.disputed) }
@@ -151,6 +156,9 @@ fn Ledger.send_entry(edit self, rental: TestRental, reference: Str, edit rng: ra
     else => {
       rental.record(reference, payment(cents))
       @payments.push((reference, cents))
+      for edit due in @dues {
+        if due.fee_day is some(fee_day) and @today < fee_day { due.paid_in_time.push(reference) }
+      }
     }
   }
 }
