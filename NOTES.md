@@ -26,6 +26,8 @@
 13. Once my rent has begun, it never goes up less than 30 days after the change was made.
 14. However often my due day is moved, no month is skipped or billed twice.
 15. A rent that has been posted keeps its due date and its fee day.
+16. If I pay a rent's amount between its posting and its fee day, and that doesn't bounce, it draws no
+    fee, whatever else I owe.
 
 ## Other rules
 - The service bills the rent and late fees of each rental that has rent terms. Staff post every other
@@ -48,10 +50,13 @@
 - A raise that was saved before due days could be moved has no date. If it leaves a rent higher than
   the month before's, it's taken to have been made 30 days before that rent, or on the day that the
   terms are next set or moved, if that is sooner.
-- A rent draws its fee at the first billing that finds its days passed since its posting, and more of
-  it unpaid and undisputed than the fee. In this sum, payments go first to the undisputed charges
-  that were both posted and due before that rent. So after a bounce or a ruling, a rent of any age
-  can draw its fee, at the next midnight or start.
+- A rent draws no fee while its undisputed amount, less the unbounced payments recorded after its
+  posting and before its fee day, is no more than the fee. If two rents are waiting for their fee days
+  at once, a payment counts in this way for each. What is overdue doesn't go by this sum.
+- Otherwise a rent draws its fee at the first billing that finds its days passed since its posting, and
+  more of it unpaid and undisputed than the fee. In this sum, payments go first to the undisputed
+  charges that were both posted and due before that rent. So after a bounce or a ruling, a rent of any
+  age can draw its fee, at the next midnight or start.
 - A waived fee isn't charged again, and waiving a rent leaves its fee. Ending a rental posts the rent
   that is due, but no fee, and no part month is refunded.
 - If billing can't save, as on a full disk, the service still starts and answers, so that the gates

@@ -35,7 +35,8 @@ its own month, at the amount that is set for that date, and nothing is prorated.
 
 There is no late fee until the owner sets one. Each rent keeps the fee that was in force when it was
 posted. It draws that fee once, if more than the fee is unpaid and undisputed when its days have
-passed since the posting, or at a later billing. A fee is due on the day it's posted.
+passed since the posting, or at a later billing. For this, what is paid between the rent's posting and
+its fee day goes to that rent, whatever else is owed. A fee is due on the day it's posted.
 
 Billing runs when the service starts, before it answers anyone, and just after each midnight. It
 posts the rents that have fallen due, oldest first, and then the fees. They are ordinary charges by
@@ -51,6 +52,8 @@ day.
 - **To clear a rent, waive its fee too.** The fee stays owed, and can be the ground for a new notice.
   It also stays in a notice's debt if staff posted it by hand, or if its rent was already that low when
   the notice was recorded. And it's always part of the sum that has to be paid to meet a notice in time.
+- **Money that is paid before a rent is posted goes to older debt first.** So a tenant who owes two
+  fees, and pays just the rent a day early, draws another.
 
 ## Running it
 
@@ -91,7 +94,8 @@ its debt. So if a dispute that was open when it was recorded was rejected before
 disputing that amount anew still comes off. A notice that was saved before notices kept the sum that
 they were about is met in time only once less than its minimum is owed of all the charges from before
 its delivery, including debt that has come back. A late fee that was posted before fees were linked to
-their rents doesn't come off a notice's debt with its rent, so dispute it too. A raise that was saved before due days could be moved has
+their rents doesn't come off a notice's debt with its rent, so dispute it too. A payment that was
+saved before payments kept their date goes to older debt first, even if it was in time for a rent. A raise that was saved before due days could be moved has
 no date, so a move that brings its first rent forward may get `short_notice` needlessly.
 
 ## Routes
@@ -190,8 +194,10 @@ Throughout, a payment or a dispute counts from when staff record it.
   if its reference already has a charge (see NOTES.md), and it's only tested that each month's
   reference is different.
 - A rent draws only the fee that it was posted with, at most once, and only while the rental lasts.
-  The fee's days must have passed, and more of the rent must be unpaid than the fee. Billing never
-  adds a second charge under one reference.
+  The fee's days must have passed, and more of the rent must be unpaid than the fee, by both of the
+  sums in NOTES.md. Billing never adds a second charge under one reference.
+- A rent draws no fee if its amount is paid between its posting and its fee day, in payments that don't
+  bounce, whatever else is owed.
 - Once all that is due before some day is paid, no charge from before then counts as unpaid for a
   fee, whatever is charged later, until a payment bounces or a dispute is rejected.
 

@@ -24,7 +24,15 @@ fn Bill.new(reference: Str, charge: Charge, drawn_by: Size?) -> Bill {
   Bill { reference, cents: charge.cents, due_on: charge.due_on, origin }
 }
 
-data Receipt { reference: Text, cents: Cents, has_bounced: Bool = false }
+data Receipt {
+  reference: Text,
+  cents: Cents,
+  has_bounced: Bool = false,
+  recorded: Recorded? = none,  // A payment that an earlier build saved has none.
+}
+
+// The day on which a payment was recorded, and how many bills the account then had.
+data Recorded { on: Date, bill_count: Size }
 
 // What a payment, a bounce, a dispute or a ruling added to the undisputed debt, which is negative
 // if it took some away. `due_on` is that of the charge, if it was about one.
@@ -146,6 +154,19 @@ pub fn Account.unpaid_of(self, at: Size) -> Int {
   bill = @bills[at]
   left_over = max(-@owed_before(at, bill.due_on), 0)
   max(bill.cents - bill.disputed - left_over, 0)
+}
+
+// The undisputed amount of the bill at this position, less the payments that were recorded after it
+// was posted, and before `days` had passed since `day`. No older debt gets any of those.
+pub fn Account.unpaid_in_time(self, at: Size, days: Int, day: Date) -> Int {
+  claim result == @missed_part(at, days, day)
+
+  paid = @receipts.sum(receipt => {
+    Recorded { on, bill_count } = receipt.recorded else return 0
+    if bill_count > at and time.days_between(day, on) < days { receipt.credit() } else { 0 }
+  })
+
+  @bills[at].cents - @bills[at].disputed - paid
 }
 
 pub fn Account.is_paid_up(self, today: Date) -> Bool { @overdue(today) == 0 }
@@ -271,7 +292,7 @@ pub fn Account.post(
   }
 
   claim if succeeds { @has_bills_after(old self, reference, entry, drawn_by) }
-  claim if succeeds { @has_receipts_after(old self, reference, entry) }
+  claim if succeeds { @has_receipts_after(old self, reference, entry, today) }
 
   // A payment counts as bounced just from its bounce on.
   claim if succeeds {
@@ -344,7 +365,8 @@ fn Account.note(edit self, adjustment: Adjustment) {
 fn Account.pay(edit self, reference: Str, cents: Cents, today: Date) {
   claim @has_ended_notices(old self, none, today)
 
-  @receipts.push(Receipt { reference, cents })
+  recorded = Recorded { on: today, bill_count: @bills.size }
+  @receipts.push(Receipt { reference, cents, recorded })
   @note(Adjustment { made_on: today, cents: -cents, due_on: none })
   if @notices.find_where(notice => @is_met(notice, today)) is some(first) {
     @spend_from(first, today)

@@ -279,12 +279,43 @@ pub fn rent_paid_in_time_draws_no_fee(
   rent = account.bills.get(fee.rent_bill)?.cents else return true
   first = account.receipts.size
   for attempt in in_time {
+    invariant account.is_paying_for(fee, rent, first, account.receipts.size)
+
     if time.days_between(fee.rent_posted_on, attempt.today) >= fee.days_overdue { return true }
     _ = account.attempt(attempt)
   }
 
   end = account.receipts.size
-  for attempt in later { _ = account.attempt(attempt) }
+  for attempt in later {
+    invariant account.is_paying_for(fee, rent, first, end)
+
+    _ = account.attempt(attempt)
+  }
+
+  proof run_is_cleared_in_time(account.receipts, first, end, fee)
   paid = account.receipts[first..end].sum(receipt => receipt.credit())
   paid < rent or not fee.is_drawn(account, today)
+}
+
+// The fee's rent is at most `rent`, and the payments from `first` to `end` were in time for it.
+spec fn Account.is_paying_for(self, fee: PendingFee, rent: Int, first: Int, end: Int) -> Bool {
+  @bills.get(fee.rent_bill) is some(bill)
+    and bill.cents <= rent
+    and are_in_time(@receipts, first, end, fee)
+}
+
+spec fn are_in_time(receipts: [Receipt], first: Int, end: Int, fee: PendingFee) -> Bool {
+  0 <= first <= end <= receipts.size and every at in first..end {
+    receipts[at].is_in_time(fee.rent_bill, fee.days_overdue, fee.rent_posted_on)
+  }
+}
+
+proof fn run_is_cleared_in_time(receipts: [Receipt], first: Int, end: Int, fee: PendingFee) {
+  require are_in_time(receipts, first, end, fee)
+  claim cleared(receipts[first..end])
+    <= cleared_in_time(receipts, fee.rent_bill, fee.days_overdue, fee.rent_posted_on)
+
+  if first < end {
+    run_is_cleared_in_time(receipts[..receipts.size - 1], first, min(end, receipts.size - 1), fee)
+  }
 }

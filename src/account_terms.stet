@@ -26,6 +26,27 @@ pub spec fn Account.unpaid_part(self, at: Int) -> Int {
   max(earlier + bill.cents - bill.disputed, 0) - max(earlier, 0)
 }
 
+// What is left of that bill if it gets all the payments that were in time for it.
+pub spec fn Account.missed_part(self, at: Int, days: Int, day: Date) -> Int {
+  bill = @bills.get(at) else return 0
+  bill.cents - bill.disputed - cleared_in_time(@receipts, at, days, day)
+}
+
+spec fn cleared_in_time(receipts: [Receipt], at: Int, days: Int, day: Date) -> Int {
+  receipts.sum(receipt => if receipt.is_in_time(at, days, day) and not receipt.has_bounced {
+    receipt.cents
+  } else {
+    0
+  })
+}
+
+// It was recorded after the bill at this position, and before `days` had passed since `day`.
+spec fn Receipt.is_in_time(self, at: Int, days: Int, day: Date) -> Bool {
+  @recorded is some(recorded)
+    and at < recorded.bill_count
+    and time.days_between(day, recorded.on) < days
+}
+
 pub spec fn Account.is_in_arrears(self, day: Date) -> Bool { @shortfall(1, day) > 0 }
 
 spec fn Account.net(self) -> Int {
@@ -288,10 +309,23 @@ spec fn Account.has_bills_after(
   }
 }
 
-spec fn Account.has_receipts_after(self, was: Account, reference: Reference, entry: Entry) -> Bool {
+spec fn Account.has_receipts_after(
+  self,
+  was: Account,
+  reference: Reference,
+  entry: Entry,
+  today: Date,
+) -> Bool {
   match entry {
-    :payment(payment) =>
-      @receipts == was.receipts + [Receipt { reference, cents: payment.cents, has_bounced: false }]
+    :payment(payment) => @receipts
+      == was.receipts + [
+        Receipt {
+          reference,
+          cents: payment.cents,
+          has_bounced: false,
+          recorded: Recorded { on: today, bill_count: was.bills.size },
+        },
+      ]
     :bounce(bounce) => was.receipt_at(bounce.payment) is some(at)
       and @receipts
         == was.receipts.with_item_at(at, Receipt { ..was.receipts[at], has_bounced: true })

@@ -65,6 +65,24 @@ test "a charge takes the money before a rent just if it was both posted and due 
   expect billed(state).has("auto/late/2027-03") == (is_posted_first and due == 0)
 }
 
+test "a payment on the day that a rent is posted goes to it first just if it's recorded after it" {
+  is_paid_first = each(true, false)
+  var state = with_entries([("damage", charge(50_000, due: 0))])
+  if is_paid_first { add_entry(edit state, "check-1", payment(10_000)) }
+  post_rents(edit state, "r1", day(1), Moment.epoch())
+  if not is_paid_first { add_entry(edit state, "check-1", payment(10_000)) }
+  post_fees(edit state, "r1", day(6), Moment.epoch())
+  expect billed(state).has("auto/late/2027-03") == is_paid_first
+}
+
+test "a payment is in time for each rent that is waiting for its fee day" {
+  var state = with_entries([])
+  post_rents(edit state, "r1", day(32), Moment.epoch())
+  add_entry(edit state, "check-1", payment(10_000), on: 36)
+  post_fees(edit state, "r1", day(37), Moment.epoch())
+  expect billed(state) == ["auto/rent/2027-03", "auto/rent/2027-04"] and balance(state) == 10_000
+}
+
 test "a rent that is no more than the fee draws none, whatever else is owed" {
   (fee, is_drawn) = each((9_999, true), (10_000, false))
   var state = with_entries([("damage", charge(50_000, due: 0))])

@@ -23,6 +23,7 @@ pub data PendingFee {
 pub spec fn PendingFee.is_earned(self, account: Account, today: Date) -> Bool {
   today.day_number() >= @rent_posted_on.day_number() + @days_overdue
     and account.unpaid_part(@rent_bill) > @cents
+    and account.missed_part(@rent_bill, @days_overdue, @rent_posted_on) > @cents
 }
 
 pub fn PendingFee.is_drawn(self, account: Account, today: Date) -> Bool {
@@ -30,4 +31,5 @@ pub fn PendingFee.is_drawn(self, account: Account, today: Date) -> Bool {
 
   time.days_between(@rent_posted_on, today) >= @days_overdue
     and account.unpaid_of(@rent_bill) > @cents
+    and account.unpaid_in_time(@rent_bill, @days_overdue, @rent_posted_on) > @cents
 }
