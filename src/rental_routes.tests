@@ -1,6 +1,9 @@
 import tasks
 import server/scenarios
-import ./scene { build_site, conflict, new_tenant, staff, with_server }
+import ./samples { date, payment }
+import ./scene {
+  build_site, conflict, new_tenant, opened_by, run_until, staff, with_server, with_usual_rent,
+}
 
 test "a unit is free again once its rental has ended" with scenarios {
   with_server(() => {
@@ -33,5 +36,21 @@ test "of two tenants who move into one unit at once, only one gets it" with scen
     statuses =
       simulate(only: [], () => tasks.map_index(2, i => tenants[i].try_to_rent("u2").status()))
     expect statuses.sorted() == [201, 409]
+  })
+}
+
+test "a rental isn't ended by a request that names a day" with scenarios {
+  plain_body = each("", "\{}")
+  with_usual_rent((ann, rental) => {
+    rental.record("check-1", payment(60_000))
+    run_until(date(1, 10))
+    expect staff().post("{rental.path}/end", `{"on":"2027-06-30"}`).status() == 400
+    expect staff().post("{rental.path}/end?on=2027-06-30", "").status() == 400
+    expect staff().post("{ann.path}/code", `{"pin":"12345678"}`).status() == 400
+    expect staff().get(rental.path).json_at("is_ended") == "false"
+    expect opened_by(ann.pin) == "front main f2"
+
+    reply = staff().post("{rental.path}/end", plain_body)
+    expect reply.status() == 200 and reply.json_at("is_ended") == "true"
   })
 }
