@@ -117,7 +117,7 @@ with the last page's `next`.
 | staff | `POST /rentals` | `tenant`, `unit` |
 | staff | `PUT /rentals/:rental/rent` | `cents`, `from` |
 | staff | `PUT /rentals/:rental/due-day` | `day`, from 1 to 31 |
-| staff | `POST /rentals/:rental/end` | |
+| staff | `POST /rentals/:rental/end` | Ends it today, for good |
 | staff | `PUT /rentals/:rental/entries/:reference` | An entry (below) |
 | staff | `GET /notices-due` | The notices that would count if delivered today |
 | staff | `GET /walking-list` | The locks to `add` or `remove`, in walking order |
@@ -131,6 +131,9 @@ with the last page's `next`.
 | tenant | `POST /tenants/:tenant/code` | Replaces their own code, and gives its `pin` |
 | tenant | `POST /tenants/:tenant/helpers` | `helper`, `rentals` and an optional `last_day`. Gives a `pin` |
 | tenant | `DELETE /tenants/:tenant/helpers/:code` | |
+
+Ending a rental, replacing a token or a code, and taking back a helper's code act at once, and take no
+input. Each gets 400 and changes nothing if it's sent with a query, or a body other than `{}`.
 
 The sender chooses an entry's reference, such as an invoice's number, and percent-encodes it in the
 path, so `INV/14` is `INV%2F14`. Sending the same entry again gets 200 and changes nothing, and
@@ -258,6 +261,7 @@ their own. The rules under "Proved of every route" are checked too, except that 
 - That an entry is kept, and counts once, across crashes and races, and so does each month's rent.
 - That billing runs when it should, reaches every rental, catches up after a full disk, and adds each
   fee that is drawn to the journal and the account, linked to its rent.
+- That no route that writes acts on a body that it doesn't understand, or on a query alone.
 - That the route for setting the rent stores the new terms, and refuses an ended rental.
 
 An account and the whole server are also compared with a plain model on generated histories, with two

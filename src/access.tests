@@ -4,7 +4,7 @@ import server/request_search
 import server/scenarios
 import ./policy { default_policy, Policy }
 import ./samples { bounce, charge, day, dispute, notice, payment, ruling, withdrawal }
-import ./scene { new_tenant, build_site, owner, staff, with_server }
+import ./scene { new_tenant, build_site, owner, staff, with_server, with_token }
 
 fn with_site(scene: fn()) {
   with_server(() => {
@@ -16,8 +16,13 @@ fn with_site(scene: fn()) {
 fn set_up_customer(name: Str) -> Customer {
   policy = Policy { ..default_policy, min_overdue_cents: 5 }
   expect owner().put("/policy", json.encode(policy)).status() == 200
-  tenant = new_tenant(name)
+  var tenant = new_tenant(name)
+  tenant.client = with_token(name, staff().post("{tenant.path}/token", "").text_at("token"))
+  expect tenant.client.post("{tenant.path}/code", "").status() == 201
   expect owner().put("/units/{name}", `{"route":["front"]}`).status() == 200
+  former = tenant.rent(name)
+  former.record("{name}-deposit", payment(10))
+  expect former.end().status() == 200
   rental = tenant.rent(name)
   rental.record("{name}-rent", charge(10_000, due: -60))
   rental.record("{name}-check", payment(10))
@@ -29,6 +34,8 @@ fn set_up_customer(name: Str) -> Customer {
   rental.record("{name}-withdrawal", withdrawal(:lockout))
   expect rental.set_rent(10_000, day(1)).status() == 200
   expect rental.move_due_day(15).status() == 200
+  lent = tenant.lend([rental.id]).text_at("id")
+  expect tenant.client.delete("{tenant.path}/helpers/{lent}").status() == 204
   expect tenant.lend([rental.id]).status() == 201
   Customer {
     people: [tenant.client],

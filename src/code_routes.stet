@@ -14,6 +14,7 @@ import ./reach { Holding }
 import ./site { Label, Point, PointKind }
 import ./site_clock
 import ./state { database, State }
+import ./stray_input
 
 // Codes are never deleted, so this limits what a tenant can store. Staff aren't held to it.
 const max_codes_per_tenant = 1_000
@@ -122,7 +123,8 @@ fn unused_pin(state: State) -> Text {
   }
 }
 
-fn replace_own_code(admitted: TenantOrStaff, request: Request) -> Response {
+fn replace_own_code(admitted: TenantOrStaff, request: Request, body: http.Body) -> Response {
+  stray_input.refuse(request, body)
   database.write(request, admitted.caller, (state, tx) => {
     // The tenant's own code is revoked, and no other.
     claim every key: (Text, Text) {

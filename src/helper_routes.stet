@@ -9,6 +9,7 @@ import ./code_routes
 import ./codes { Code, LentRentals, Loan }
 import ./site_clock
 import ./state { database }
+import ./stray_input
 import ./tenancy { Name }
 
 const max_helpers_per_tenant = 50
@@ -54,7 +55,13 @@ fn lend_code(admitted: TenantOrStaff, request: Request, new: NewLoan) -> Respons
   })
 }
 
-fn take_back_code(admitted: TenantOrStaff, request: Request, code: Str) -> Response {
+fn take_back_code(
+  admitted: TenantOrStaff,
+  request: Request,
+  code: Str,
+  body: http.Body,
+) -> Response {
+  stray_input.refuse(request, body)
   database.write(request, admitted.caller, (state, tx) => {
     claim if succeeds {
       state.codes.row((admitted.tenant, code)) is some(now) and now.is_revoked

@@ -15,6 +15,15 @@ fn neighbor() -> TestTenant {
   bo
 }
 
+// The test makes up a body for each write, so it can't find these requests by itself.
+fn try_writes_with_no_body(bo: TestTenant, ann: TestTenant) {
+  lent = bo.client.get("{bo.path}/codes").text_at("codes.1.id")
+  for tenant in [ann, bo] {
+    _ = bo.client.delete("{tenant.path}/helpers/{lent}")
+    _ = bo.client.post("{tenant.path}/code", "")
+  }
+}
+
 test "a neighbor can't tell that Ann is behind, has had notices and is overlocked" with scenarios {
   set_time_limit(120s)
   two_worlds.run(with_server, worlds => {
@@ -29,6 +38,7 @@ test "a neighbor can't tell that Ann is behind, has had notices and is overlocke
     })
 
     _ = bo.lend([rental.id])
+    try_writes_with_no_body(bo, ann)
     worlds.also_get(["/rentals/:rental/entries?limit=1"])
   })
 }
@@ -42,6 +52,8 @@ test "a neighbor can't tell that Ann has lent a code" with scenarios {
     for tenant in [ann, bo] {
       _ = bo.client.delete("{tenant.path}/helpers/{code.text_at("id")}")
     }
+
+    try_writes_with_no_body(bo, ann)
   })
 }
 
@@ -54,5 +66,6 @@ test "a neighbor can't tell that Ann has rented a unit and left it" with scenari
     })
 
     _ = bo.lend([rental.text_at("id")])
+    try_writes_with_no_body(bo, ann)
   })
 }

@@ -13,6 +13,7 @@ import ./rent { DueDay, Rate, Refusal, Rent }
 import ./site { Label }
 import ./site_clock
 import ./state { database, State }
+import ./stray_input
 import ./tenancy { Rental }
 
 pub fn add_routes(edit router: http.Router<Text>) {
@@ -97,7 +98,8 @@ pub fn rental_reply(state: State, caller: SignedIn<Text>, id: Str, today: Date) 
   view(id, access.rental(state, caller, id), today)
 }
 
-fn move_out(staff: Staff<Text>, request: Request, rental: Str) -> Response {
+fn move_out(staff: Staff<Text>, request: Request, rental: Str, body: http.Body) -> Response {
+  stray_input.refuse(request, body)
   database.write(request, staff, (state, tx) => {
     claim if succeeds { state.rentals.row(rental) is some(ended) and ended.is_ended }
 

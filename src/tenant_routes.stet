@@ -12,6 +12,7 @@ import ./paging { Page, PageWanted }
 import ./rental_routes { RentalView }
 import ./site_clock
 import ./state { database, State }
+import ./stray_input
 import ./tenancy { Name, Rental, Tenant }
 
 pub fn add_routes(edit router: http.Router<Text>) {
@@ -64,7 +65,8 @@ fn view(id: Str, tenant: Tenant, rentals: [(Text, Rental)], today: Date) -> Tena
   TenantView { id, name: tenant.name, rentals: views }
 }
 
-fn replace_token(staff: Staff<Text>, request: Request, tenant: Str) -> Response {
+fn replace_token(staff: Staff<Text>, request: Request, tenant: Str, body: http.Body) -> Response {
+  stray_input.refuse(request, body)
   token = auth.new_token()
   database.write(request, staff, (state, tx) => {
     access.check_staff(tx)
