@@ -1,5 +1,6 @@
 // The owner's cases of moving a due day. They keep their real dates, in 2027.
 import tasks
+import time { Date }
 import server/scenarios { move_clock, Reply, start, wait }
 import ./samples { date, payment }
 import ./scene {
@@ -172,13 +173,21 @@ test "whatever fails, moves that race with billing and each other charge each mo
 const old_files = embed "../test/before_due_days/"
 
 fn with_old_data(scene: fn(TestRental, TestRental)) {
-  paths = old_files.map(((name, _)) => "data/{name}")
-  with_server(List.filled_by(paths.size, at => (paths[at][..], old_files[at].1[..])), () => {
-    set_clock(date(3, 1))
+  open_on(date(3, 1), old_files, () => {
     scene(
       old_rental("06666167d3d64827908b66913572b000"),
       old_rental("06666167d418b0e1f6351de375e18764"),
     )
+  })
+}
+
+fn open_on(today: Date, files: [(Str, [u8])], scene: fn()) {
+  paths = files.map(((name, _)) => "data/{name}")
+  saved = List.filled_by(paths.size, at => (paths[at][..], files[at].1[..]))
+  with_server(saved, autostart: false, () => {
+    set_clock(today)
+    start([])
+    scene()
   })
 }
 
@@ -199,5 +208,21 @@ test "a raise that an earlier build saved keeps its notice" with scenarios {
     if is_made_smaller { expect raised.set_rent(11_000, date(3, 10)).status() == 200 }
     for day in [10, 30] { expect conflict(raised.move_due_day(day)) == "short_notice" }
     expect next_rent(raised.move_due_day(9)) == "10000 2027-03-09"
+  })
+}
+
+// The same build saved these on 9 January. Each of its two rentals has rent of 10,000 from that
+// day. The first's was then cut to 8,000 from 10 January, and raised to 9,900 from the same day.
+const files_with_cut = embed "../test/cut_taken_back/"
+
+test "a cut that an earlier build took back keeps its notice" with scenarios {
+  open_on(date(1, 9), files_with_cut, () => {
+    raised = old_rental("0664a249e771001c595c5cb97979929d")
+    expect conflict(raised.move_due_day(1)) == "short_notice"
+    expect next_rent(staff().get(raised.path)) == "9900 2027-02-09"
+    expect next_rent(raised.move_due_day(15)) == "9900 2027-02-15"
+
+    unchanged = old_rental("0664a249e78488fb8dde0632b0098829")
+    expect next_rent(unchanged.move_due_day(1)) == "10000 2027-02-01"
   })
 }

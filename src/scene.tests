@@ -7,14 +7,14 @@ import ./entries { Entry }
 import ./main
 import ./samples { date }
 
-pub fn with_server(files: [(Str, [u8])] = [], scene: fn()) {
+pub fn with_server(files: [(Str, [u8])] = [], autostart: Bool = true, scene: fn()) {
   settings = [
     "TIME_ZONE=America/Chicago", "OWNER_TOKENS=olga:owner-token-for-tests",
     "KEYPAD_TOKENS=panel:keypad-token-for-tests",
     "STAFF_TOKENS=sam:staff-token-for-tests",
   ]
 
-  scenarios.run(main.main, settings: settings, files: files, scene)
+  scenarios.run(main.main, autostart, settings: settings, files: files, scene)
 }
 
 // Moves the clock on to about noon on the day with this number, unless it's past that already.

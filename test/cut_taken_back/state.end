@@ -1,0 +1,2 @@
+
+2840701866 5625 14 2 3835
