@@ -268,6 +268,18 @@ pub fn Rent.date_old_raises(edit self, today: Date, posted_cents: fn(Date) -> Ce
   claim identical(self, Rent { ..old self, raises: @raises, has_undated_raises: false })
   claim if not old @has_undated_raises { identical(self, old self) }
 
+  // The earlier build made each change by its `from`, and with 30 days' notice of any raise. So
+  // whatever it may have shown for a month in the last 30 days, that notice is on record.
+  claim every month: Size, cents: Cents, seen_on: Date {
+    if old @has_undated_raises
+        and month >= @months_posted
+        and 0 <= time.days_between(seen_on, today) < 30
+        and (any change in @changes { seen_on <= change.from })
+        and not @exceeds(month, cents, seen_on) {
+      @honors(month, cents, seen_on)
+    }
+  }
+
   if not @has_undated_raises { return }
   @has_undated_raises = false
   if @changes.is_empty() { return }

@@ -1,3 +1,4 @@
+import random
 import ./samples { date }
 
 fn rate(cents: Cents, from: Date) -> Rate { Rate { cents, from } }
@@ -174,5 +175,46 @@ test "an undated change is a raise just if its rent is more than the last one th
     expect rent.move_due_day(5, today: date(1, 25)) fails :short_notice
   } else {
     expect rent.move_due_day(5, today: date(1, 25)) succeeds
+  }
+}
+
+fn is_accepted(change: fn() fails Refusal) -> Bool {
+  change() catch _ { return false }
+  true
+}
+
+// `known` has the date of every raise. `saved` loses those at the upgrade, before any move is made.
+test "after an upgrade, no move is accepted that the true dates of the raises would refuse" (
+  seed: u64,
+) {
+  var rng = random.new(seed), today = date(1, 1 + rng.below(31))
+  var known = begun_on(today), saved = begun_on(today), posted = Map.of_pairs([(today, 10_000)])
+  upgraded_at = rng.below(12)
+  for turn in 0..20 {
+    today = today.plus_days(rng.below(2) * rng.below(12)) else panic("it's in range")
+    while known.next() is some(next) and next.due_on <= today {
+      posted[next.due_on] = next.cents
+      known.mark_posted()
+      saved.mark_posted()
+    }
+
+    if turn <= upgraded_at {
+      saved = Rent { ..known, raises: [], has_undated_raises: true }
+    }
+
+    var changed = copy saved
+    changed.date_old_raises(today, due_on => Cents.of(try posted.get(due_on)))
+    if turn < upgraded_at or rng.below(4) == 0 {
+      from = today.plus_days(rng.below(2) * rng.below(45)) else panic("it's in range")
+      terms = rate(2_000 * (1 + rng.below(6)), from)
+      if not is_accepted(() => changed.set(terms, today)) { continue }
+      expect known.set(terms, today) succeeds
+    } else {
+      day = 1 + rng.below(31)
+      if not is_accepted(() => changed.move_due_day(day, today)) { continue }
+      expect known.move_due_day(day, today) succeeds
+    }
+
+    saved = changed
   }
 }
