@@ -49,7 +49,9 @@
   a raised rent due fewer than 30 days after it was raised, whether by new terms or by a move.
 - A raise that was saved before due days could be moved has no date. If it leaves a rent higher than
   the month before's, it's taken to have been made 30 days before that rent, or on the day that the
-  terms are next set or moved, if that is sooner.
+  terms are next set or moved, if that is sooner. If that version changed a begun rent with a `from`
+  that isn't 30 days past on that day, each unposted rent also counts as raised, from one cent, and is
+  dated in the same way.
 - A rent draws no fee while its undisputed amount, less the unbounced payments recorded after its
   posting and before its fee day, is no more than the fee. If two rents are waiting for their fee days
   at once, a payment counts in this way for each. What is overdue doesn't go by this sum.

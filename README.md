@@ -86,17 +86,23 @@ an overlock and back:
     call $STAFF GET /walking-list                                 # remove a1, urgently
     call $KEYPAD POST /points/front/check '{"pin":"'$(echo $ann | field pin)'"}'  # opens, 06:00 to 22:00
 
-**Upgrading.** Back up the data first, since an earlier build refuses it afterward. A notice that
-was recorded before notices kept their debt and their minimum stays under the earlier rules: only
-payment of all that's overdue ends it, or a dispute that leaves nothing owed of the charges that were
-due before its delivery. The later notices end with it. Any other saved notice keeps what was left of
-its debt. So if a dispute that was open when it was recorded was rejected before the upgrade,
-disputing that amount anew still comes off. A notice that was saved before notices kept the sum that
-they were about is met in time only once less than its minimum is owed of all the charges from before
-its delivery, including debt that has come back. A late fee that was posted before fees were linked to
-their rents doesn't come off a notice's debt with its rent, so dispute it too. A payment that was
-saved before payments kept their date goes to older debt first, even if it was in time for a rent. A raise that was saved before due days could be moved has
-no date, so a move that brings its first rent forward may get `short_notice` needlessly.
+**Upgrading.** Back up the data first, since an earlier build refuses it afterward. What an earlier
+build saved may lack what a newer rule needs:
+- A notice from before notices kept their debt and their minimum stays under the earlier rules: only
+  payment of all that's overdue ends it, or a dispute that leaves nothing owed of the charges that
+  were due before its delivery. The later notices end with it.
+- Any other saved notice keeps what was left of its debt. So if a dispute that was open when it was
+  recorded was rejected before the upgrade, disputing that amount anew still comes off.
+- A notice from before notices kept the sum that they were about is met in time only once less than
+  its minimum is owed of all the charges from before its delivery, including debt that has come back.
+- A late fee from before fees were linked to their rents doesn't come off a notice's debt with its
+  rent, so dispute it too.
+- A payment from before payments kept their date goes to older debt first, even if it was in time for
+  a rent. So a rent that was posted by then may still draw its fee.
+- A raise from before due days could be moved has no date, and may have left no trace. So if that
+  version changed a begun rent, a move that brings a rent forward may get `short_notice` needlessly,
+  even after a cut. But if a later version, from before this rule, has since set that rental's terms
+  or moved its day, a raise that left the rent no higher than the month before's has lost its notice.
 
 ## Routes
 Callers send `Authorization: Bearer TOKEN`. Staff may also do what a keypad or any tenant may, and
@@ -192,6 +198,8 @@ Throughout, a payment or a dispute counts from when staff record it.
 - Once the rent has begun, neither new terms nor a move raises a month's rent with fewer than 30 days'
   notice. This goes by the saved dates of recent raises. It's only tested that those stay saved when
   a rent is posted, and that no move is refused needlessly.
+- If the version before movable due days changed a rent with a `from` that isn't yet 30 days past,
+  dating its raises puts on record the notice of any raise that it could have made.
 - Posting a rental's rents leaves none due. Each month is counted in the same change that adds its
   charge to the journal and the account, with the fee that is then in force. But a month isn't charged
   if its reference already has a charge (see NOTES.md), and it's only tested that each month's
@@ -235,8 +243,9 @@ Throughout, a payment or a dispute counts from when staff record it.
 - A code changes only by being revoked, and each tenant has one of their own that isn't.
 
 The proofs take it that the store's library works as it says, and that the date never goes back. Most
-say nothing of a call that crashes or never ends. Those on paying a notice in time, on a notice that
-still stands and on 30 days' notice leave out notices and raises that an earlier build saved.
+say nothing of a call that crashes or never ends. Those on paying in time and on a notice that still
+stands leave out the notices, fees and payments that an earlier build saved. The one on 30 days' notice
+covers such a build's raises only as far as they were dated.
 
 **Checked on every change:** that a unit has at most one tenant, and a tenant at most one code of
 their own. The rules under "Proved of every route" are checked too, except that a rental's unit exists.
@@ -253,8 +262,8 @@ their own. The rules under "Proved of every route" are checked too, except that 
   apply to a notice from then.
 - That a tenant learns nothing of another by a write, or by where a journal's pages end.
 - That a notice that an earlier build saved keeps what was left of its debt.
-- That a raise that an earlier build saved keeps its notice when the due day is moved. One that leaves
-  the rent no higher than the month before's, as when a cut is taken back, doesn't keep it.
+- That the routes date the raises that an earlier build saved before they change a rent, and that one
+  whose `from` is 30 days past is found by comparing its rent with the month before's.
 - That a moved rent has the amount that is set for its new date, that the route posts what is due
   before and after the move and saves the dates of raises, and which code a refused move gets.
 - That a bounced payment is also refused when its request repeats an `idempotency-key`.

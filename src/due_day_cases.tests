@@ -206,8 +206,10 @@ test "a raise that an earlier build saved keeps its notice" with scenarios {
   is_made_smaller = each(false, true)
   with_old_data((_, raised) => {
     if is_made_smaller { expect raised.set_rent(11_000, date(3, 10)).status() == 200 }
-    for day in [10, 30] { expect conflict(raised.move_due_day(day)) == "short_notice" }
-    expect next_rent(raised.move_due_day(9)) == "10000 2027-03-09"
+    for day in [9, 10, 30] { expect conflict(raised.move_due_day(day)) == "short_notice" }
+    run_until(date(4, 9))
+    expect next_rent(raised.move_due_day(29))
+      == "{if is_made_smaller { 11_000 } else { 12_000 }} 2027-04-29"
   })
 }
 

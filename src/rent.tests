@@ -168,14 +168,17 @@ test "an undated raise is taken to have been made 30 days before its rent, or to
   for day in [25, first_day] { expect rent.move_due_day(day, today) succeeds }
 }
 
-test "an undated change is a raise just if its rent is more than the last one that was posted" {
+test "an undated change is a raise for 30 days from its from, and then just if the rent has gone up" {
   (cents, posted) = (each(9_000, 10_000, 12_000), each(9_000, 10_000, 12_000))
-  var rent = saved_with(rate(cents, date(1, 20)), posted, today: date(1, 25))
-  if cents > posted {
-    expect rent.move_due_day(5, today: date(1, 25)) fails :short_notice
+  today = each(date(1, 25), date(2, 18), date(2, 19))
+  var rent = saved_with(rate(cents, date(1, 20)), posted, today)
+  if today < date(2, 19) or cents > posted {
+    expect rent.move_due_day(if today.month == 1 { 5 } else { 19 }, today) fails :short_notice
   } else {
-    expect rent.move_due_day(5, today: date(1, 25)) succeeds
+    expect rent.move_due_day(19, today) succeeds
   }
+
+  expect rent.move_due_day(21, today) succeeds
 }
 
 fn is_accepted(change: fn() fails Refusal) -> Bool {
