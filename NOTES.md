@@ -1,10 +1,9 @@
 # Notes
 
 ## Open questions
-1. **May moving the due day raise a rent at short notice?** The ticket charges the amount that is set
-   for the new date, whatever it is. That can break rule 13, so here such a move gets 409
-   `short_notice` (see below). That includes a move past the `from` of a raise that was announced long
-   ago, since that month's rent would go up. Staff can try again once that rent is posted.
+1. **Should a fee whose rent is disputed away also come off the sum that meets a notice in time?** The
+   ticket takes it off only when a notice is judged again, and so does the program. So a tenant who
+   disputes $80 of a $100 rent, and pays the other $20 in time, is still overlocked for its $20 fee.
 
 ## Rules that must always hold
 1. My access narrows only after I was given the notice for that step and its waiting days are over.
@@ -46,7 +45,9 @@
   two months. The first refusal that applies is given, of `rental_ended`, `rent_not_begun`,
   `backdated_rent` and `short_notice`.
 - A move gets `short_notice` if it would raise a rent that is then due in fewer than 30 days, or make
-  a raised rent due fewer than 30 days after it was raised, whether by new terms or by a move.
+  a raised rent due fewer than 30 days after it was raised, whether by new terms or by a move. That
+  includes a move past the `from` of a raise that was announced long ago. Staff can try again once that
+  rent is posted.
 - A raise that was saved before due days could be moved has no date. If it leaves a rent higher than
   the month before's, it's taken to have been made 30 days before that rent, or on the day that the
   terms are next set or moved, if that is sooner. If that version changed a begun rent with a `from`

@@ -7,8 +7,8 @@ gives staff a walking list of padlocks to add or remove.
 Access narrows in three steps. Each needs its own delivered notice, and begins at the midnight after
 that notice's waiting days, once the earlier steps have begun. Paying all that is overdue on a unit
 ends its steps at once. Until a notice's step has begun, paying what that notice was about ends it,
-even if older debt has come back since. Disputing the debt that made a notice count ends it
-at any time, and a late fee comes off that debt once its rent has been disputed down to the fee or less.
+even if older debt has come back since. Disputing the debt that made a notice count ends it at any
+time, and a late fee comes off that debt once its rent has been disputed down to the fee or less.
 
 | Step | What it does | Default: notice from | Default: waiting days |
 |-|-|-|-|
@@ -18,7 +18,7 @@ at any time, and a late fee comes off that debt once its rent has been disputed 
 
 The defaults aren't taken from any law, so set the policy before you record any entry. After that, a
 harsher policy applies only to notices that are delivered from the next day on. NOTES.md has the
-finer rules and the open questions.
+finer rules and any open questions.
 
 ## Billing
 Once staff have set a rental's rent, it's due on `from`, and then on that day of each month, or the
@@ -54,6 +54,23 @@ day.
   the notice was recorded. And it's always part of the sum that has to be paid to meet a notice in time.
 - **Money that is paid before a rent is posted goes to older debt first.** So a tenant who owes two
   fees, and pays just the rent a day early, draws another.
+- **A write that takes a body ignores any query,** so send such things as `last_day` in the body.
+
+The owner has also accepted the other limits in REVIEWS.md:
+- A payment counts from when staff record it, and can't be given a date.
+- A rental's first terms can bill a month that was billed by hand, at any amount.
+- A withdrawn notice or a settled dispute that is sent again under its reference gets 200, and does
+  nothing.
+- No entry refunds a credit or moves it to another rental, even once its own has ended.
+- A payment that is put on the wrong rental can end its notices, and a bounce doesn't bring them back.
+- A slip in the policy or the late fee still applies to that day's notices and to rents posted
+  meanwhile, after it's put right. No route shows the fee that a rent will draw.
+- A wrong clock does lasting harm. While it's ahead, rents are posted for good, and a payment in full
+  blocks notices until that date. While it's behind, steps are lifted, and an entry can end the notices.
+- Once a full disk has used up the store's reserve, a payment gets 507 and restores no code, and no
+  code can be replaced, though `/healthz` says `ok`.
+- If a data file is cut short after a crash, the service starts without the entries that were lost.
+- The rules of the time zones are built in, so a change in the law needs a new build.
 
 ## Running it
 

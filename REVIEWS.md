@@ -1,4 +1,7 @@
 # Reviews
+The owner has since ruled on all of this. Items 1, 3 and 4 of the first review are fixed, and so are
+item 1 of the second and the ignored body in its item 2. The question about moving a due day is settled
+as the program had it. The rest stay, and README.md lists them as limits.
 
 ## 2027-01-09, at 1914a9a
 **No bug found.**
