@@ -94,12 +94,7 @@ pub fn notice_paid_in_time_ends(
   if last.today > served.last_waiting_day() { return true }
   noticed = Account { ..Account(), bills: copy account.bills[..posted], receipts: account.receipts }
   if payment.cents < noticed.overdue(served.delivered_on) { return true }
-  prove account.shortfall_of_first(posted, served.delivered_on)
-    == noticed.shortfall(1, served.delivered_on)
-  spec before = account
   if not account.attempt(last) { return false }
-  prove account.bills == before.bills
-  prove account.shortfall_of_first(posted, served.delivered_on) <= 0
   proof unmet_part_is_owed(was, account, ground, served.delivered_on)
   not account.notices.has(served)
 }

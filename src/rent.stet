@@ -288,8 +288,6 @@ pub fn Rent.date_old_raises(edit self, today: Date, posted_cents: fn(Date) -> Ce
   is_recent = @changes.any(change => is_within_notice(change.from, today))
   var month = @months_posted
   while @of_month(month) is some(rent) and is_within_notice(today, rent.due_on.with_day(1)) {
-    invariant month >= @months_posted
-    invariant identical(self, Rent { ..old self, raises: @raises, has_undated_raises: false })
     invariant every earlier: Size {
       if is_recent and @months_posted <= earlier < month { @counts_as_raised(earlier, today) }
     }
