@@ -293,6 +293,7 @@ their own. The rules under "Proved of every route" are checked too, except that 
 An account and the whole server are also compared with a plain model on generated histories, with two
 tenants, three policies, part disputes, repeats, move-outs, and helpers' codes that expire or are
 taken back. Billing has a model of its own, with stops, bounces, disputes, changes of rent and fee,
-and moves of the due day.
+and moves of the due day. Disputes of billed rents are compared with the same disputes made before any
+fee, and moves after an upgrade with the true dates of the raises.
 test/facility.py runs the built program. With 3,000 units and five years of entries, a keypad's check
 took under 10 ms, the walking list about 15 ms, and a start that billed every unit half a second.
