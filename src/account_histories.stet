@@ -168,8 +168,19 @@ pub fn standing_notice_would_have_counted(
     invariant every at, bill in was.bills { account.bills[at].due_on == bill.due_on }
     invariant account.left_of(ground, notice.delivered_on) >= ground.minimum
 
+    spec before = account
     _ = account.attempt(attempt)
     if account.notices.size <= Int(notice.step) { return true }
+
+    // A notice is judged again at each dispute, and no other entry takes anything off its debt.
+    if attempt.entry is not :dispute(_) {
+      proof fall_never_grows(
+        before.in_hindsight(ground),
+        account.in_hindsight(ground),
+        ground,
+        notice.delivered_on,
+      )
+    }
   }
 
   var in_hindsight = Account { ..was, bills: account.bills_to_judge(ground) }
@@ -177,6 +188,19 @@ pub fn standing_notice_would_have_counted(
     was.bills, in_hindsight.bills, ground, ground.days_overdue, notice.delivered_on,
   )
   in_hindsight.attempt(first)
+}
+
+proof fn fall_never_grows(was: [Bill], now: [Bill], ground: Ground, day: Date) {
+  require was.size == now.size and every at, bill in was {
+    now[at].due_on == bill.due_on and now[at].cents - now[at].disputed >= bill.cents - bill.disputed
+  }
+
+  claim fall_in(now, ground, ground.days_overdue, day)
+    <= fall_in(was, ground, ground.days_overdue, day)
+
+  if not was.is_empty() {
+    fall_never_grows(was[..was.size - 1], now[..now.size - 1], ground, day)
+  }
 }
 
 spec fn late_enough(bills: [Bill], days: Int, day: Date) -> Int {
