@@ -2,7 +2,8 @@
 
 An HTTP service for one self-storage facility. It keeps an account for each rented unit, bills its
 rent and late fees, tells the keypads which codes open which gates, doors and elevator floors, and
-gives staff a walking list of padlocks to add or remove.
+gives staff a walking list of padlocks to add or remove. It sends no notice and moves no money. Staff
+record those, and every charge other than the rent and its late fee.
 
 Access narrows in three steps. Each needs its own delivered notice, and begins at the midnight after
 that notice's waiting days, once the earlier steps have begun. Paying all that is overdue on a unit
@@ -18,7 +19,7 @@ time, and a late fee comes off that debt once its rent has been disputed down to
 
 The defaults aren't taken from any law, so set the policy before you record any entry. After that, a
 harsher policy applies only to notices that are delivered from the next day on. NOTES.md has the
-finer rules and any open questions.
+finer rules.
 
 ## Billing
 Once staff have set a rental's rent, it's due on `from`, and then on that day of each month, or the
@@ -43,34 +44,6 @@ posts the rents that have fallen due, oldest first, and then the fees. They are 
 `billing`, under references such as `auto/rent/2027-01` and `auto/late/2027-01`, after the rent's
 month. Setting the rent, moving its due day or ending a rental also posts the rent that is due by that
 day.
-
-## Limits
-- **Record a notice on the day it's delivered.** A payment from before its recording counts only as
-  far as it lowered the least that was owed since that day ended. So if an older check bounces, and
-  she then pays the noticed sum, and the notice is recorded after both, it stands. Debt that comes
-  back on the day of delivery, before the notice is recorded, is part of its sum.
-- **To clear a rent, waive its fee too.** The fee stays owed, and can be the ground for a new notice.
-  It also stays in a notice's debt if staff posted it by hand, or if its rent was already that low when
-  the notice was recorded. And it's always part of the sum that has to be paid to meet a notice in time.
-- **Money that is paid before a rent is posted goes to older debt first.** So a tenant who owes two
-  fees, and pays just the rent a day early, draws another.
-- **A write that takes a body ignores any query,** so send such things as `last_day` in the body.
-
-The owner has also accepted the other limits in REVIEWS.md:
-- A payment counts from when staff record it, and can't be given a date.
-- A rental's first terms can bill a month that was billed by hand, at any amount.
-- A withdrawn notice or a settled dispute that is sent again under its reference gets 200, and does
-  nothing.
-- No entry refunds a credit or moves it to another rental, even once its own has ended.
-- A payment that is put on the wrong rental can end its notices, and a bounce doesn't bring them back.
-- A slip in the policy or the late fee still applies to that day's notices and to rents posted
-  meanwhile, after it's put right. No route shows the fee that a rent will draw.
-- A wrong clock does lasting harm. While it's ahead, rents are posted for good, and a payment in full
-  blocks notices until that date. While it's behind, steps are lifted, and an entry can end the notices.
-- Once a full disk has used up the store's reserve, a payment gets 507 and restores no code, and no
-  code can be replaced, though `/healthz` says `ok`.
-- If a data file is cut short after a crash, the service starts without the entries that were lost.
-- The rules of the time zones are built in, so a change in the law needs a new build.
 
 ## Running it
 
@@ -103,23 +76,9 @@ an overlock and back:
     call $STAFF GET /walking-list                                 # remove a1, urgently
     call $KEYPAD POST /points/front/check '{"pin":"'$(echo $ann | field pin)'"}'  # opens, 06:00 to 22:00
 
-**Upgrading.** Back up the data first, since an earlier build refuses it afterward. What an earlier
-build saved may lack what a newer rule needs:
-- A notice from before notices kept their debt and their minimum stays under the earlier rules: only
-  payment of all that's overdue ends it, or a dispute that leaves nothing owed of the charges that
-  were due before its delivery. The later notices end with it.
-- Any other saved notice keeps what was left of its debt. So if a dispute that was open when it was
-  recorded was rejected before the upgrade, disputing that amount anew still comes off.
-- A notice from before notices kept the sum that they were about is met in time only once less than
-  its minimum is owed of all the charges from before its delivery, including debt that has come back.
-- A late fee from before fees were linked to their rents doesn't come off a notice's debt with its
-  rent, so dispute it too.
-- A payment from before payments kept their date goes to older debt first, even if it was in time for
-  a rent. So a rent that was posted by then may still draw its fee.
-- A raise from before due days could be moved has no date, and may have left no trace. So if that
-  version changed a begun rent, a move that brings a rent forward may get `short_notice` needlessly,
-  even after a cut. But if a later version, from before this rule, has since set that rental's terms
-  or moved its day, a raise that left the rent no higher than the month before's has lost its notice.
+**Upgrading.** Back up the data first, since an earlier build refuses it afterward, and leave some room
+on the disk, since the first start may need it. The last of the limits below are about what earlier
+builds saved.
 
 ## Routes
 Callers send `Authorization: Bearer TOKEN`. Staff may also do what a keypad or any tenant may, and
@@ -174,6 +133,63 @@ sending another under that reference gets 409 `reference_taken`. But a payment t
 | `notice` | `step`, `delivered_on` |
 | `withdrawal` | `step`. It takes back that notice and the later ones |
 
+## Limits
+- **A payment counts from when staff record it,** and can't be given a date. So if the service is down
+  over a fee day, the fee is posted as it starts, before staff can record a payment that came in time.
+- **Record a notice on the day it's delivered.** A payment from before its recording counts only as
+  far as it lowered the least that was owed since that day ended. So if an older check bounces, and
+  the tenant then pays the noticed sum, and the notice is recorded after both, it stands. Debt that
+  comes back on the day of delivery, before the notice is recorded, is part of its sum.
+- **One overdue cent keeps a step that has begun,** though it's under the owner's minimum.
+- **A bad check or a rejected dispute buys a tenant one more round of notices.** In the same way, a
+  payment that is put on the wrong rental can end its notices, and a bounce doesn't bring them back.
+- **Staff can narrow access at once,** by backdating a charge and its notices.
+- **To clear a rent, waive its fee too.** The fee stays owed, and can be the ground for a new notice.
+  It also stays in a notice's debt if staff posted it by hand, or if its rent was already that low when
+  the notice was recorded.
+- **A fee is always part of the sum that meets a notice in time,** even if its rent is disputed away. So
+  a tenant who disputes $80 of a $100 rent, and pays the other $20 in time, is still overlocked for
+  its $20 fee.
+- **Money that is paid before a rent is posted goes to older debt first.** So a tenant who owes two
+  fees, and pays just the rent a day early, draws another.
+- **A rent that staff posted by hand doesn't count as begun.** So a rental's first terms need no 30
+  days' notice, and can bill that month again, at any amount.
+- **A slip in the policy or the late fee outlasts its correction.** It still applies to that day's
+  notices, and to the rents that were posted meanwhile. No route shows the fee that a rent will draw.
+- **No entry refunds a credit or moves it to another rental,** even once its own has ended.
+- **A withdrawn notice or a settled dispute can't be made again under its old reference.** Sending it
+  gets 200, and does nothing.
+- **A write that takes a body ignores any query,** so send such things as `last_day` in the body.
+- **Guessing at codes is neither slowed nor reported,** and never locks a keypad, since that would keep
+  paid-up tenants out. Whoever steals a keypad's token can try every code in about two hours, and
+  whoever has the data folder or a backup sooner.
+- **A wrong clock does lasting harm.** While it's ahead, steps begin early, rents and fees are posted
+  early and stay until they're waived, and a payment in full blocks notices until that date. While it's
+  behind, steps are lifted, and an entry can end the notices. If it goes back over a midnight, a notice
+  that was just paid off can be recorded again after a bounce.
+- **The rules of the time zones are built in,** so a change in the law needs a new build.
+- **A full disk stops every write, once the store's reserve is used up.** A payment then gets 507 and
+  restores no code, no code can be replaced or taken back, and no rent is posted, though `/healthz`
+  says `ok`.
+- **A data file that is cut short after a crash loses entries,** and the service starts without them.
+  After a clean stop, the same damage keeps it from starting.
+- **A notice from before notices kept their debt and their minimum** stays under the earlier rules: only
+  payment of all that's overdue ends it, or a dispute that leaves nothing owed of the charges that
+  were due before its delivery. The later notices end with it.
+- **Any other notice that an earlier build saved** keeps what was left of its debt. So if a dispute that
+  was open when it was recorded was rejected before the upgrade, disputing that amount anew still comes
+  off.
+- **A notice from before notices kept the sum that they were about** is met in time only once less than
+  its minimum is owed of all the charges from before its delivery, including debt that has come back.
+- **A late fee from before fees were linked to their rents** doesn't come off a notice's debt with its
+  rent, so dispute it too.
+- **A payment from before payments kept their date** goes to older debt first, even if it was in time
+  for a rent. So a rent that was posted by then may still draw its fee.
+- **A raise from before due days could be moved** has no date, and may have left no trace. So if that
+  version changed a begun rent, a move that brings a rent forward may get `short_notice` needlessly,
+  even after a cut. But if a later version, from before this rule, has since set that rental's terms
+  or moved its day, a raise that left the rent no higher than the month before's has lost its notice.
+
 ## What's proved, and what isn't
 Throughout, a payment or a dispute counts from when staff record it.
 
@@ -185,7 +201,7 @@ Throughout, a payment or a dispute counts from when staff record it.
   that policy's waiting days and minimum, that debt, the sum that it's about, and each charge's
   undisputed amount. An account gains a notice in no other way.
 - If too little was overdue for a notice, no bounce or ruling on a later day makes it count. A
-  backdated charge can (see NOTES.md).
+  backdated charge can (see the limits).
 - Once a payment or a dispute has ended the arrears or a notice, no notice that was delivered before
   that day is accepted.
 - An account never refuses a payment. One of all that's overdue leaves it with no notices, and a
