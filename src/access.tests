@@ -3,7 +3,7 @@ import server/access_test { Customer }
 import server/request_search
 import server/scenarios
 import ./policy { default_policy, Policy }
-import ./samples { bounce, charge, day, dispute, notice, payment, ruling, withdrawal }
+import ./samples { bounce, charge, date, dispute, notice, payment, ruling, withdrawal }
 import ./scene { new_tenant, build_site, owner, staff, with_server, with_token }
 
 fn with_site(scene: fn()) {
@@ -24,15 +24,15 @@ fn set_up_customer(name: Str) -> Customer {
   former.record("{name}-deposit", payment(10))
   expect former.end().status() == 200
   rental = tenant.rent(name)
-  rental.record("{name}-rent", charge(10_000, due: -60))
+  rental.record("{name}-rent", charge(10_000, due: date(1, 1)))
   rental.record("{name}-check", payment(10))
   rental.record("{name}-return", bounce("{name}-check"))
   rental.record("{name}-dispute", dispute("{name}-rent", 10))
   rental.record("{name}-ruling", ruling("{name}-rent", waived: 0))
-  rental.record("{name}-notice-1", notice(:curfew, delivered: 1))
-  rental.record("{name}-notice-2", notice(:lockout, delivered: 1))
+  rental.record("{name}-notice-1", notice(:curfew, delivered: date(3, 1)))
+  rental.record("{name}-notice-2", notice(:lockout, delivered: date(3, 1)))
   rental.record("{name}-withdrawal", withdrawal(:lockout))
-  expect rental.set_rent(10_000, day(1)).status() == 200
+  expect rental.set_rent(10_000, date(3, 1)).status() == 200
   expect rental.move_due_day(15).status() == 200
   lent = tenant.lend([rental.id]).text_at("id")
   expect tenant.client.delete("{tenant.path}/helpers/{lent}").status() == 204

@@ -3,8 +3,7 @@
 import random
 import time { Date }
 import server/scenarios { kill, Reply, start }
-import ./entries { Charge }
-import ./samples { bounce, date, dispute, payment, ruling }
+import ./samples { bounce, charge, date, days_after, dispute, payment, ruling }
 import ./rent { Rate, Refusal, Rent }
 import ./scene { conflict, run_until, set_clock, set_late_fee, staff, TestRental, with_rental_on }
 
@@ -38,7 +37,7 @@ data Ledger {
   billed: List<Text> = [],
 }
 
-fn Ledger.in_days(self, days: Int) -> Date { @today.plus_days(days) else panic("it's in range") }
+fn Ledger.in_days(self, days: Int) -> Date { days_after(@today, days) }
 
 fn Ledger.add(edit self, due: Due) {
   @billed.push("{due.reference} {due.cents} {due.on}")
@@ -137,7 +136,7 @@ fn Ledger.send_entry(edit self, rental: TestRental, reference: Str, edit rng: ra
   match rng.below(8) {
     0 => {
       due_on = @in_days(rng.below(60) - 30)
-      rental.record(reference, :charge(Charge { cents, due_on }))
+      rental.record(reference, charge(cents, due_on))
       @dues.push(Due { reference, on: due_on, cents })
     }
     1 => if not @payments.is_empty() {

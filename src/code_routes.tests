@@ -1,6 +1,6 @@
 import server/scenarios { count_writes_containing, move_clock }
 import ./access { Role }
-import ./samples { charge, notice, payment }
+import ./samples { charge, date, notice, payment }
 import ./scene { build_site, keypad, new_tenant, opened_by, owner, staff, with_server }
 
 test "a code opens the way to its tenant's unit, from when the site opens" with scenarios {
@@ -56,9 +56,9 @@ test "access narrows notice by notice, and payment in full restores it at once" 
     expect owner().put("/hours", hours).status() == 200
     ann = new_tenant("ann")
     (late, _) = (ann.rent("u2"), ann.rent("u3"))
-    late.record("rent", charge(10_000, due: -30))
-    late.record("notice-1", notice(:curfew, delivered: 1))
-    late.record("notice-2", notice(:lockout, delivered: 1))
+    late.record("rent", charge(10_000, due: date(1, 29)))
+    late.record("notice-1", notice(:curfew, delivered: date(3, 1)))
+    late.record("notice-2", notice(:lockout, delivered: date(3, 1)))
 
     move_clock(24h * 3)  // 03:00 on Thursday, the curfew's last waiting day
     expect opened_by(ann.pin) == "front main f2 f3"

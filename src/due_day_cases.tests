@@ -1,4 +1,4 @@
-// The owner's cases of moving a due day. They keep their real dates, in 2027.
+// The owner's cases of moving a due day.
 import tasks
 import time { Date }
 import server/scenarios { move_clock, Reply, start, wait }

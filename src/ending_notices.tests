@@ -2,34 +2,35 @@
 import json
 import time { Date }
 import server/scenarios { kill, start }
-import ./entries { Notice }
 import ./policy { default_policy, Policy, Step }
-import ./samples { bounce, charge, date, dispute, feb, jan, notice, payment, ruling }
+import ./samples { bounce, charge, date, dispute, notice, payment, ruling }
 import ./scene {
-  build_site, conflict, go_to, new_tenant, notices_due, on_usual_terms, opened_by, owner, report,
-  run_until, staff, TestRental, TestTenant, walking_list, with_server, with_usual_rent,
+  conflict, notices_due, on_usual_terms, opened_by, owner, report, run_until, set_clock, staff,
+  TestRental, TestTenant, walking_list, with_rental_on, with_usual_rent,
 }
 
-fn with_two_rents(tenant: TestTenant) -> TestRental {
-  rental = tenant.rent("u2")
-  rental.record("january", charge(10_000, due: jan(1)))
-  rental.record("february", charge(10_000, due: feb(1)))
-  rental
+// Staff post these by hand, so there is no billing to wait for.
+fn with_two_rents(scene: fn(TestTenant, TestRental)) {
+  with_rental_on(date(1, 1), (ann, rental) => {
+    rental.record("january", charge(10_000, due: date(1, 1)))
+    rental.record("february", charge(10_000, due: date(2, 1)))
+    scene(ann, rental)
+  })
 }
 
-fn deliver(rental: TestRental, step: Step, on: Int) {
-  go_to(on)
+fn deliver(rental: TestRental, step: Step, on: Date) {
+  set_clock(on)
   rental.record(step.name, notice(step, delivered: on))
 }
 
 // The overlock's last waiting day is 7 February.
-fn with_usual_notices() -> TestRental {
-  build_site()
-  rental = with_two_rents(new_tenant("ann"))
-  deliver(rental, :curfew, on: jan(6))
-  deliver(rental, :lockout, on: jan(11))
-  deliver(rental, :overlock, on: jan(28))
-  rental
+fn with_usual_notices(scene: fn(TestRental)) {
+  with_two_rents((_, rental) => {
+    deliver(rental, :curfew, on: date(1, 6))
+    deliver(rental, :lockout, on: date(1, 11))
+    deliver(rental, :overlock, on: date(1, 28))
+    scene(rental)
+  })
 }
 
 // Returns how many notices the rental has, how many steps are in force and what is overdue.
@@ -39,18 +40,15 @@ fn standing(rental: TestRental) -> (Int, Int, Int) {
 }
 
 test "paying the noticed rent ends the notices whose steps haven't begun" with scenarios {
-  with_server(() => {
-    build_site()
-    ann = new_tenant("ann")
-    rental = with_two_rents(ann)
-    for step in Step.all { deliver(rental, step, on: jan(28)) }
-    go_to(feb(2))
+  with_two_rents((ann, rental) => {
+    for step in Step.all { deliver(rental, step, on: date(1, 28)) }
+    set_clock(date(2, 2))
     rental.record("check-1", payment(10_000))
     expect standing(rental) == (1, 1, 10_000)
 
-    go_to(feb(8))
+    set_clock(date(2, 8))
     expect opened_by(ann.pin) == "front main f2" and walking_list() == "" and notices_due() == ""
-    go_to(feb(11))
+    set_clock(date(2, 11))
     expect notices_due() == "u2 lockout 5"
   })
 }
@@ -58,43 +56,41 @@ test "paying the noticed rent ends the notices whose steps haven't begun" with s
 test "on its last waiting day, a payment that leaves under the minimum ends a notice"
     with scenarios {
   (cents, steps, walk) = each((9_001, 2, ""), (9_000, 3, "add u2"))
-  with_server(() => {
-    rental = with_usual_notices()
-    go_to(feb(7))
+  with_usual_notices(rental => {
+    set_clock(date(2, 7))
     rental.record("check-1", payment(cents))
-    go_to(feb(8))
+    set_clock(date(2, 8))
     expect standing(rental) == (steps, steps, 20_000 - cents) and walking_list() == walk
   })
 }
 
 test "a bounce doesn't bring back a notice that was paid in time" with scenarios {
-  with_server(() => {
-    rental = with_usual_notices()
-    go_to(feb(3))
+  with_usual_notices(rental => {
+    set_clock(date(2, 3))
     rental.record("check-1", payment(10_000))
-    go_to(feb(5))
+    set_clock(date(2, 5))
     rental.record("return-1", bounce("check-1"))
     expect standing(rental) == (2, 2, 20_000)
-    expect conflict(rental.send("again", notice(:overlock, delivered: jan(28)))) == "spent_notice"
+    expect conflict(rental.send("again", notice(:overlock, delivered: date(1, 28))))
+      == "spent_notice"
 
-    rental.record("anew", notice(:overlock, delivered: feb(5)))
-    go_to(feb(15))
+    rental.record("anew", notice(:overlock, delivered: date(2, 5)))
+    set_clock(date(2, 15))
     expect walking_list() == ""
-    go_to(feb(16))
+    set_clock(date(2, 16))
     expect walking_list() == "add u2"
   })
 }
 
 test "a notice keeps the minimum that it was recorded with" with scenarios {
-  with_server(() => {
-    rental = with_usual_notices()
-    go_to(feb(1))
+  with_usual_notices(rental => {
+    set_clock(date(2, 1))
     raised = Policy { ..default_policy, min_overdue_cents: 5_000 }
     expect owner().put("/policy", json.encode(raised)).status() == 200
     kill()
     start([])
 
-    go_to(feb(3))
+    set_clock(date(2, 3))
     rental.record("check-1", payment(6_000))
     expect standing(rental) == (3, 2, 14_000)
     rental.record("check-2", payment(3_001))
@@ -103,12 +99,11 @@ test "a notice keeps the minimum that it was recorded with" with scenarios {
 }
 
 test "disputing a cent of rent that was paid too late lifts no step" with scenarios {
-  with_server(() => {
-    rental = with_usual_notices()
-    go_to(feb(8))
+  with_usual_notices(rental => {
+    set_clock(date(2, 8))
     rental.record("check-1", payment(10_000))
     expect standing(rental) == (3, 3, 10_000)
-    go_to(feb(9))
+    set_clock(date(2, 9))
     rental.record("dispute-1", dispute("january", 1))
     expect standing(rental) == (3, 3, 9_999)
     rental.record("check-2", payment(9_999))
@@ -117,13 +112,11 @@ test "disputing a cent of rent that was paid too late lifts no step" with scenar
 }
 
 test "disputing the fee that made the notices count ends every step" with scenarios {
-  with_server(() => {
-    build_site()
-    rental = new_tenant("ann").rent("u2")
-    rental.record("fee", charge(5_000, due: jan(10)))
-    rental.record("february", charge(10_000, due: feb(1)))
-    for step in Step.all { deliver(rental, step, on: feb(2)) }
-    go_to(feb(13))
+  with_rental_on(date(1, 1), (_, rental) => {
+    rental.record("fee", charge(5_000, due: date(1, 10)))
+    rental.record("february", charge(10_000, due: date(2, 1)))
+    for step in Step.all { deliver(rental, step, on: date(2, 2)) }
+    set_clock(date(2, 13))
     expect standing(rental) == (3, 3, 15_000)
     expect report("u2", is_fitted: true).status() == 200
 
@@ -136,17 +129,16 @@ test "disputing the fee that made the notices count ends every step" with scenar
 
 test "a dispute that was rejected doesn't count toward the next" with scenarios {
   (cents, steps) = each((9_000, 3), (9_001, 0))
-  with_server(() => {
-    rental = with_usual_notices()
-    go_to(feb(10))
+  with_usual_notices(rental => {
+    set_clock(date(2, 10))
     rental.record("dispute-1", dispute("january", 5_000))
-    go_to(feb(11))
+    set_clock(date(2, 11))
     rental.record("ruling-1", ruling("january", waived: 0))
     expect standing(rental) == (3, 3, 20_000)
     kill()
     start([])
 
-    go_to(feb(12))
+    set_clock(date(2, 12))
     rental.record("dispute-2", dispute("january", cents))
     expect standing(rental) == (steps, steps, 20_000 - cents)
   })
@@ -154,44 +146,40 @@ test "a dispute that was rejected doesn't count toward the next" with scenarios 
 
 test "paying what the notices named ends them, though a charge has been backdated since"
     with scenarios {
-  with_server(() => {
-    build_site()
-    rental = new_tenant("ann").rent("u2")
-    rental.record("january", charge(10_000, due: jan(1)))
-    deliver(rental, :curfew, on: jan(11))
-    deliver(rental, :lockout, on: jan(11))
-    go_to(jan(12))
-    rental.record("fee", charge(2_000, due: jan(6)))
+  with_rental_on(date(1, 1), (_, rental) => {
+    rental.record("january", charge(10_000, due: date(1, 1)))
+    deliver(rental, :curfew, on: date(1, 11))
+    deliver(rental, :lockout, on: date(1, 11))
+    set_clock(date(1, 12))
+    rental.record("fee", charge(2_000, due: date(1, 6)))
     rental.record("check-1", payment(10_000))
     expect standing(rental) == (0, 0, 2_000)
-    go_to(jan(17))
+    set_clock(date(1, 17))
     expect standing(rental) == (0, 0, 2_000)
   })
 }
 
 test "disputing anew what was in dispute before the notices lifts no step" with scenarios {
-  with_server(() => {
-    build_site()
-    rental = new_tenant("ann").rent("u2")
-    for reference in ["january", "damage"] { rental.record(reference, charge(10_000, due: jan(1))) }
-    go_to(jan(2))
+  with_rental_on(date(1, 1), (_, rental) => {
+    for reference in ["january", "damage"] {
+      rental.record(reference, charge(10_000, due: date(1, 1)))
+    }
+
+    set_clock(date(1, 2))
     rental.record("dispute-1", dispute("damage", 10_000))
-    for step in Step.all { deliver(rental, step, on: jan(21)) }
+    for step in Step.all { deliver(rental, step, on: date(1, 21)) }
     kill()
     start([])
 
-    go_to(feb(2))
+    set_clock(date(2, 2))
     rental.record("ruling-1", ruling("damage", waived: 0))
     rental.record("dispute-2", dispute("damage", 10_000))
     expect standing(rental) == (3, 3, 10_000)
   })
 }
 
-// The cases from here on are billed by the service, so they keep their real dates, in 2027.
 fn record_all_notices(rental: TestRental, delivered_on: Date) {
-  for step in Step.all {
-    rental.record(step.name, :notice(Notice { step, delivered_on }))
-  }
+  for step in Step.all { rental.record(step.name, notice(step, delivered_on)) }
 }
 
 test "paying the noticed sum ends the notices, though an older dispute was rejected since"

@@ -1,14 +1,17 @@
 import json
 import tasks
 import server/scenarios { move_clock }
-import ./samples { bounce, charge, dispute, feb, jan, payment, ruling }
-import ./scene { build_site, conflict, go_to, new_tenant, owner, staff, TestRental, with_server }
+import ./samples { bounce, charge, date, dispute, payment, ruling }
+import ./scene {
+  build_site, conflict, new_tenant, owner, set_clock, staff, TestRental, with_rental_on,
+  with_server,
+}
 
 // Ann owes $100 for u2, due on the scene's first day.
 fn rental_with_rent_due() -> TestRental {
   build_site()
   rental = new_tenant("ann").rent("u2")
-  rental.record("march", charge(10_000, due: 1))
+  rental.record("march", charge(10_000, due: date(3, 1)))
   rental
 }
 
@@ -35,19 +38,16 @@ test "an entry that is sent again a month later counts once" with scenarios {
 
 test "a payment that is sent again after it bounced is refused, and counts under a new reference"
     with scenarios {
-  with_server(() => {
-    build_site()
-    ann = new_tenant("ann")
-    rental = ann.rent("u2")
-    rental.record("january", charge(10_000, due: jan(1)))
-    rental.record("february", charge(10_000, due: feb(1)))
-    go_to(jan(2))
+  with_rental_on(date(1, 1), (ann, rental) => {
+    rental.record("january", charge(10_000, due: date(1, 1)))
+    rental.record("february", charge(10_000, due: date(2, 1)))
+    set_clock(date(1, 2))
     rental.record("check-7", payment(10_000))
     expect rental.send("check-7", payment(10_000)).status() == 200
-    go_to(jan(5))
+    set_clock(date(1, 5))
     rental.record("return-7", bounce("check-7"))
 
-    go_to(jan(8))
+    set_clock(date(1, 8))
     journal = staff().get("{rental.path}/entries").body
     refusal = rental.send("check-7", payment(10_000))
     expect conflict(refusal) == "payment_bounced" and refusal.contains("new reference")
@@ -95,7 +95,7 @@ test "nobody can send a new entry under auto/" with scenarios {
   with_server(() => {
     rental = rental_with_rent_due()
     for reference in ["auto/rent/2027-06", "auto/late/2027-06", "auto/"] {
-      for entry in [payment(100), charge(100, due: 1), dispute("march", 100)] {
+      for entry in [payment(100), charge(100, due: date(3, 1)), dispute("march", 100)] {
         expect conflict(rental.send(reference, entry)) == "reserved_reference"
       }
     }

@@ -1,5 +1,5 @@
 import server/scenarios { move_clock }
-import ./samples { day }
+import ./samples { date }
 import ./scene { build_site, conflict, new_tenant, opened_by, staff, with_server }
 
 test "a helper's code opens the lent unit's route until it's taken back" with scenarios {
@@ -21,8 +21,8 @@ test "a helper's code works through its last day" with scenarios {
     build_site()
     ann = new_tenant("ann")
     rental = ann.rent("yard")
-    expect ann.lend([rental.id], last_day: day(0)).status() == 400
-    pin = ann.lend([rental.id], last_day: day(1)).text_at("pin")
+    expect ann.lend([rental.id], last_day: date(2, 28)).status() == 400
+    pin = ann.lend([rental.id], last_day: date(3, 1)).text_at("pin")
     move_clock(18h)
     expect opened_by(pin) == "front"
     move_clock(24h)

@@ -1,9 +1,9 @@
-import ./samples { day }
+import ./samples { date }
 
-// Day 1 is a Monday.
-fn period(hours: Str, number: Int, clock: Str) -> Period {
+// 1 March is a Monday.
+fn period(hours: Str, day_in_march: Int, clock: Str) -> Period {
   time_of_day = TimeOfDay.parse(clock) else panic("a test's time is misspelled")
-  json.decode<Hours>(hours).period_at(LocalTime { date: day(number), time: time_of_day })
+  json.decode<Hours>(hours).period_at(LocalTime { date: date(3, day_in_march), time: time_of_day })
 }
 
 test "a window includes its start and not its end, on its own days" {

@@ -1,4 +1,4 @@
-// The owner's cases of billing with a late fee. They keep their real dates, in 2027.
+// The owner's cases of billing with a late fee.
 import time { Date }
 import server/scenarios { kill, send_sigterm, start, wait }
 import ./samples { bounce, date, dispute, payment, ruling }

@@ -1,16 +1,17 @@
 import tasks
+import time { Date }
 import server/scenarios { move_clock }
 import ./policy { Step }
-import ./samples { charge, notice, payment, withdrawal }
+import ./samples { charge, date, notice, payment, withdrawal }
 import ./scene {
   build_site, conflict, new_tenant, owner, report, staff, TestRental, walking_list, with_server,
 }
 
 // The unit has had all of its notices. With the default policy, its overlock is due 11 days after
 // they were `delivered`.
-fn in_arrears(unit: Str, delivered: Int = -20) -> TestRental {
+fn in_arrears(unit: Str, delivered: Date = date(2, 8)) -> TestRental {
   rental = new_tenant("tenant-of-{unit}").rent(unit)
-  rental.record("rent", charge(10_000, due: -60))
+  rental.record("rent", charge(10_000, due: date(1, 1)))
   for step in Step.all { rental.record(step.name, notice(step, delivered)) }
   rental
 }
@@ -18,7 +19,7 @@ fn in_arrears(unit: Str, delivered: Int = -20) -> TestRental {
 test "an overlock is listed from the day after its wait until it's reported" with scenarios {
   with_server(() => {
     build_site()
-    _ = in_arrears("u2", delivered: 1)
+    _ = in_arrears("u2", delivered: date(3, 1))
     move_clock(24h * 10)
     expect walking_list() == ""
     move_clock(24h)

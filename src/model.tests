@@ -5,8 +5,7 @@ import json
 import random
 import server/scenarios { kill, move_clock, start }
 import ./entries { Entry }
-import ./model_book { Book, DaysAgo, draw_event, Event, FormerTerms, Terms }
-import ./samples { day }
+import ./model_book { Book, date_of, DaysAgo, draw_event, Event, FormerTerms, Terms }
 import ./scene {
   build_site, new_tenant, opened_by, owner, report, staff, TestRental, TestTenant, walking_list,
   with_server,
@@ -147,7 +146,7 @@ fn Facility.lend(edit self, take leases: List<Int>, days: DaysLent?) {
   (person, last_day) = (@leases[leases[0]].person, days.map(count => @today() + count))
   reply = @tenants[Int(person)].lend(
     leases.map(at => @leases[at].rental.id),
-    last_day.map(last => day(last)),
+    last_day.map(last => date_of(last)),
   )
   for at in leases {
     if @leases[at].person != person or @leases[at].is_ended {

@@ -1,10 +1,15 @@
 // A plain model of one rental's account. It follows README.md and NOTES.md, and calls nothing of
 // the server's.
 import random
+import time { Date }
 import ./account { Account }
 import ./entries { Entry }
 import ./policy { Policy, Step, StepRule }
-import ./samples { bounce, charge, day, dispute, notice, payment, ruling, withdrawal }
+import ./samples { bounce, charge, date, days_after, dispute, notice, payment, ruling, withdrawal }
+
+// The model counts days, so that it shares no date arithmetic with the server. Its day 1 is the one
+// on which a scene begins.
+pub fn date_of(day: Int) -> Date { days_after(date(3, 1), day - 1) }
 
 // Every rent is $100, and other amounts are halves or wholes, so that they often meet exactly.
 const rent = 10_000
@@ -182,7 +187,7 @@ fn Book.add_fee(edit self, reference: Str) -> (Entry, Size)? {
   if last.fee_on is not none { return none }
   at = @money.dues.size - 1
   @add(Due { reference, on: last.on + 1, cents: fee, fee_on: last.reference })
-  (charge(fee, due: last.on + 1), at)
+  (charge(fee, due: date_of(last.on + 1)), at)
 }
 
 fn Book.spend_from(edit self, first: Int, today: Int) {
@@ -202,7 +207,7 @@ fn Book.apply(
     :bill(ago) => {
       due = Due { reference, on: today - ago }
       @add(due)
-      (charge(rent, due: due.on), true)
+      (charge(rent, due: date_of(due.on)), true)
     }
     :pay_part | :pay_in_full => {
       cents = if event is :pay_part { rent / 2 } else { @overdue(today) }
@@ -238,7 +243,7 @@ fn Book.apply(
         @notices.push(Served { begins, minimum, late, overdue, earlier: @money.payments })
       }
 
-      (notice(step, delivered), counts)
+      (notice(step, date_of(delivered)), counts)
     }
     :withdraw(step) => {
       is_served = Int(step) < @notices.size
@@ -288,20 +293,20 @@ test "an account agrees with a plain model" (seed: u64) {
       if rng.below(8) == 0 { terms = Terms.all[rng.below(3)] }
       reference = "entry-{number}"
       if rng.below(4) == 0 and book.add_fee("fee-{number}") is some((late_fee, drawn_by)) {
-        account.post("fee-{number}", late_fee, terms.policy(), day(today), drawn_by)
+        account.post("fee-{number}", late_fee, terms.policy(), date_of(today), drawn_by)
       }
 
       (entry, is_accepted) = book.play(draw_event(edit rng), reference, terms, today) else continue
       if is_accepted {
-        expect account.post(reference, entry, terms.policy(), day(today)) succeeds
+        expect account.post(reference, entry, terms.policy(), date_of(today)) succeeds
       } else {
-        expect account.post(reference, entry, terms.policy(), day(today)) fails _
+        expect account.post(reference, entry, terms.policy(), date_of(today)) fails _
       }
 
       expect account.notices.size == book.notice_count()
       for later in today..today + 6 {
-        expect account.overdue(day(later)) == book.overdue(later)
-        expect Step.all.count(step => account.is_under(step, day(later))) == book.steps(later)
+        expect account.overdue(date_of(later)) == book.overdue(later)
+        expect Step.all.count(step => account.is_under(step, date_of(later))) == book.steps(later)
       }
     }
   }

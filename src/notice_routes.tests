@@ -1,7 +1,7 @@
 import json
 import server/scenarios { kill, move_clock, start }
 import ./policy { DaysOverdue, default_policy, Policy, Step, StepRule, WaitingDays }
-import ./samples { bounce, charge, notice, payment }
+import ./samples { bounce, charge, date, notice, payment }
 import ./scene {
   build_site, conflict, new_tenant, notices_due, opened_by, owner, staff, walking_list, with_server,
 }
@@ -10,14 +10,14 @@ test "a notice is due once the debt is old enough, until it's delivered" with sc
   with_server(() => {
     build_site()
     rental = new_tenant("ann").rent("u2")
-    rental.record("rent", charge(10_000, due: -3))
+    rental.record("rent", charge(10_000, due: date(2, 25)))
     expect staff().get("/notices-due").int_at("notices.size") == 0
 
     move_clock(24h)
     due = staff().get("/notices-due")
     expect due.text_at("notices.0.rental") == rental.id
       and due.text_at("notices.0.step") == "curfew"
-    rental.record("notice-1", notice(:curfew, delivered: 2))
+    rental.record("notice-1", notice(:curfew, delivered: date(3, 2)))
     expect staff().get("/notices-due").int_at("notices.size") == 0
   })
 }
@@ -27,13 +27,13 @@ test "a notice that is due says who owes what, and the rental then shows its dat
     build_site()
     ann = new_tenant("ann")
     rental = ann.rent("u2")
-    rental.record("february", charge(10_000, due: -27))
-    rental.record("march", charge(7_000, due: 1))
+    rental.record("february", charge(10_000, due: date(2, 1)))
+    rental.record("march", charge(7_000, due: date(3, 1)))
     due = staff().get("/notices-due")
     expect due.text_at("notices.0.tenant") == ann.id and due.text_at("notices.0.unit") == "u2"
     expect due.int_at("notices.0.overdue_cents") == 10_000
 
-    rental.record("notice-1", notice(:curfew, delivered: -1))
+    rental.record("notice-1", notice(:curfew, delivered: date(2, 27)))
     seen = ann.client.get(rental.path)
     expect seen.text_at("tenant") == ann.id
     expect seen.json_at("notices")
@@ -45,8 +45,8 @@ test "a change of policy doesn't cut short a wait that has begun" with scenarios
   with_server(() => {
     build_site()
     rental = new_tenant("ann").rent("u2")
-    rental.record("rent", charge(10_000, due: -30))
-    rental.record("notice-1", notice(:curfew, delivered: 1))
+    rental.record("rent", charge(10_000, due: date(1, 29)))
+    rental.record("notice-1", notice(:curfew, delivered: date(3, 1)))
     harsher = Policy { ..default_policy, curfew: StepRule { days_overdue: 1, waiting_days: 0 } }
     expect owner().put("/policy", json.encode(harsher)).status() == 200
 
@@ -73,14 +73,17 @@ test "a change of policy doesn't cut short the wait of a notice that is recorded
     set_policy(days_overdue: 5, waiting_days: 30)
     ann = new_tenant("ann")
     rental = ann.rent("u2")
-    rental.record("rent", charge(10_000, due: -30))
+    rental.record("rent", charge(10_000, due: date(1, 29)))
     expect staff().get("/notices-due").int_at("notices.0.waiting_days") == 30
 
-    // The notices reach Ann on day 1, and the receipts for them reach staff on day 6.
+    // The notices reach Ann on 1 March, and the receipts for them reach staff on the 6th.
     move_clock(24h * 4 + 6h)
     set_policy(days_overdue: 5, waiting_days: 3)
     move_clock(24h)
-    for step in Step.all { rental.record(step.name, notice(step, delivered: 1)) }
+    for step in Step.all {
+      rental.record(step.name, notice(step, delivered: date(3, 1)))
+    }
+
     expect opened_by(ann.pin) == "front main f2" and walking_list() == ""
     expect staff().get(rental.path).text_at("notices.2.last_waiting_day") == "2027-03-31"
     move_clock(24h * 26)
@@ -94,18 +97,20 @@ test "a harsher policy is for notices from the facility's next day, as the list 
     build_site()
     ann = new_tenant("ann")
     (older, newer) = (ann.rent("u2"), ann.rent("u3"))
-    older.record("rent", charge(10_000, due: -30))
-    newer.record("rent", charge(10_000, due: 0))
+    older.record("rent", charge(10_000, due: date(1, 29)))
+    newer.record("rent", charge(10_000, due: date(2, 28)))
     move_clock(18h)  // It's 21:00 in Chicago, and already tomorrow in UTC.
     set_policy(days_overdue: 1, waiting_days: 0)
     expect notices_due() == "u2 curfew 3"
-    expect older.send("curfew", notice(:curfew, delivered: 1)).text_at("notices.0.last_waiting_day")
+    expect older.send("curfew", notice(:curfew, delivered: date(3, 1)))
+        .text_at("notices.0.last_waiting_day")
       == "2027-03-04"
 
     move_clock(4h)
     expect notices_due() == "u2 lockout 0, u3 curfew 0"
-    expect conflict(newer.send("curfew", notice(:curfew, delivered: 1))) == "not_overdue_enough"
-    newer.record("curfew", notice(:curfew, delivered: 2))
+    expect conflict(newer.send("curfew", notice(:curfew, delivered: date(3, 1))))
+      == "not_overdue_enough"
+    newer.record("curfew", notice(:curfew, delivered: date(3, 2)))
   })
 }
 
@@ -114,8 +119,11 @@ test "an old account is brought in under the policy that was set before any entr
     build_site()
     rental = new_tenant("ann").rent("u2")
     set_policy(days_overdue: 1, waiting_days: 1)
-    rental.record("rent", charge(10_000, due: -2))
-    for step in Step.all { rental.record(step.name, notice(step, delivered: -1)) }
+    rental.record("rent", charge(10_000, due: date(2, 26)))
+    for step in Step.all {
+      rental.record(step.name, notice(step, delivered: date(2, 27)))
+    }
+
     expect walking_list() == "add u2"
   })
 }
@@ -124,11 +132,12 @@ test "a rental that has ended is under no step, and takes no notice" with scenar
   with_server(() => {
     build_site()
     rental = new_tenant("ann").rent("u2")
-    rental.record("rent", charge(10_000, due: -30))
-    rental.record("notice-1", notice(:curfew, delivered: -20))
+    rental.record("rent", charge(10_000, due: date(1, 29)))
+    rental.record("notice-1", notice(:curfew, delivered: date(2, 8)))
     expect staff().post("{rental.path}/end", "").json_at("steps") == "[]"
     expect staff().get("/notices-due").int_at("notices.size") == 0
-    expect conflict(rental.send("notice-2", notice(:lockout, delivered: 1))) == "rental_ended"
+    expect conflict(rental.send("notice-2", notice(:lockout, delivered: date(3, 1))))
+      == "rental_ended"
   })
 }
 
@@ -137,8 +146,8 @@ test "a bounce lets in no notice from a day when nothing was overdue" with scena
     build_site()
     ann = new_tenant("ann")
     rental = ann.rent("u2")
-    rental.record("march", charge(10_000, due: 1))
-    rental.record("april", charge(10_000, due: 32))
+    rental.record("march", charge(10_000, due: date(3, 1)))
+    rental.record("april", charge(10_000, due: date(4, 1)))
     move_clock(24h * 20 + 6h)
     rental.record("check-1", payment(10_000))
     move_clock(24h * 13)
@@ -146,10 +155,11 @@ test "a bounce lets in no notice from a day when nothing was overdue" with scena
     kill()
     start([])
 
-    refusals = Step.all.map(step => conflict(rental.send(step.name, notice(step, delivered: 23))))
+    refusals =
+      Step.all.map(step => conflict(rental.send(step.name, notice(step, delivered: date(3, 23)))))
     expect refusals == ["spent_notice", "out_of_order", "out_of_order"]
     expect opened_by(ann.pin) == "front main f2" and walking_list() == ""
     expect staff().get("/notices-due").text_at("notices.0.step") == "curfew"
-    rental.record("notice-1", notice(:curfew, delivered: 34))
+    rental.record("notice-1", notice(:curfew, delivered: date(4, 3)))
   })
 }

@@ -1,7 +1,7 @@
 // These cover what privacy.stet leaves out: signing in, the pages of a journal, and the writes.
 import server/scenarios { anonymous }
 import server/two_worlds
-import ./samples { charge, notice, payment }
+import ./samples { charge, date, notice, payment }
 import ./scene { build_site, new_tenant, report, staff, TestTenant, with_server }
 
 // Bo has a rental, a journal and a helper of his own, where something of Ann's could show.
@@ -9,7 +9,7 @@ fn neighbor() -> TestTenant {
   build_site()
   bo = new_tenant("bo")
   rental = bo.rent("u3")
-  rental.record("rent", charge(5_000, due: 1))
+  rental.record("rent", charge(5_000, due: date(3, 1)))
   rental.record("check-1", payment(5_000))
   expect bo.lend([rental.id]).status() == 201
   bo
@@ -30,10 +30,10 @@ test "a neighbor can't tell that Ann is behind, has had notices and is overlocke
     (bo, ann) = (neighbor(), new_tenant("ann"))
     rental = ann.rent("u2")
     _ = worlds.secretly(owner: ann.client, outsiders: [bo.client, anonymous()], () => {
-      rental.record("rent", charge(10_000, due: -60))
-      rental.record("notice-1", notice(:curfew, delivered: -20))
-      rental.record("notice-2", notice(:lockout, delivered: -20))
-      rental.record("notice-3", notice(:overlock, delivered: -20))
+      rental.record("rent", charge(10_000, due: date(1, 1)))
+      rental.record("notice-1", notice(:curfew, delivered: date(2, 8)))
+      rental.record("notice-2", notice(:lockout, delivered: date(2, 8)))
+      rental.record("notice-3", notice(:overlock, delivered: date(2, 8)))
       report("u2", is_fitted: true)
     })
 

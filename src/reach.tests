@@ -1,16 +1,16 @@
 import ./account { Account }
 import ./policy { default_policy, Step }
-import ./samples { charge, day, notice }
+import ./samples { charge, date, notice }
 
-// A rental whose first `steps` steps are in force on day 1.
+// A rental whose first `steps` steps are in force on 1 March.
 fn holding(unit: Str, route: Route, steps: Int) -> Holding {
   var account = Account()
   if steps > 0 {
-    account.post("rent", charge(10_000, due: -60), default_policy, day(1))
+    account.post("rent", charge(10_000, due: date(1, 1)), default_policy, date(3, 1))
   }
 
   for step in Step.all.first_items(steps) {
-    account.post(step.name, notice(step, delivered: -30), default_policy, day(1))
+    account.post(step.name, notice(step, delivered: date(1, 29)), default_policy, date(3, 1))
   }
 
   Holding { id: unit, rental: Rental { tenant: "ann", unit, account }, route }
@@ -21,7 +21,7 @@ fn u3(steps: Int) -> Holding { holding("u3", ["front", "main", "f3"], steps) }
 fn yard(steps: Int) -> Holding { holding("yard", ["front"], steps) }
 
 fn opened(holdings: [Holding], period: Period, loan: Loan? = none) -> Text {
-  open_points(holdings, loan, period, day(1)).keys().sorted().join(" ")
+  open_points(holdings, loan, period, date(3, 1)).keys().sorted().join(" ")
 }
 
 test "a tenant who is under no step comes in whenever the site isn't closed" {

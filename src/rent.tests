@@ -1,5 +1,5 @@
 import random
-import ./samples { date }
+import ./samples { date, days_after }
 
 fn rate(cents: Cents, from: Date) -> Rate { Rate { cents, from } }
 
@@ -194,7 +194,7 @@ test "after an upgrade, no move is accepted that the true dates of the raises wo
   var known = begun_on(today), saved = begun_on(today), posted = Map.of_pairs([(today, 10_000)])
   upgraded_at = rng.below(12)
   for turn in 0..20 {
-    today = today.plus_days(rng.below(2) * rng.below(12)) else panic("it's in range")
+    today = days_after(today, rng.below(2) * rng.below(12))
     while known.next() is some(next) and next.due_on <= today {
       posted[next.due_on] = next.cents
       known.mark_posted()
@@ -208,7 +208,7 @@ test "after an upgrade, no move is accepted that the true dates of the raises wo
     var changed = copy saved
     changed.date_old_raises(today, due_on => Cents.of(try posted.get(due_on)))
     if turn < upgraded_at or rng.below(4) == 0 {
-      from = today.plus_days(rng.below(2) * rng.below(45)) else panic("it's in range")
+      from = days_after(today, rng.below(2) * rng.below(45))
       terms = rate(2_000 * (1 + rng.below(6)), from)
       if not is_accepted(() => changed.set(terms, today)) { continue }
       expect known.set(terms, today) succeeds

@@ -1,4 +1,4 @@
-// The owner's cases of billing the rent. They keep their real dates, in 2027.
+// The owner's cases of billing the rent.
 import tasks
 import server/scenarios { kill, move_clock, set_disk_fault, start, wait }
 import ./samples { date, payment }

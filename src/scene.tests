@@ -17,12 +17,6 @@ pub fn with_server(files: [(Str, [u8])] = [], autostart: Bool = true, scene: fn(
   scenarios.run(main.main, autostart, settings: settings, files: files, scene)
 }
 
-// Moves the clock on to about noon on the day with this number, unless it's past that already.
-pub fn go_to(day: Int) {
-  noon = (time.parse("2027-03-01T18:00:00Z") else panic("that is a time")) + 24h * (day - 1)
-  if Clock.now() < noon { move_clock(noon - Clock.now()) }
-}
-
 pub fn with_token(name: Str, token: Str) -> TestClient {
   as_user(name).with_header("authorization", "Bearer {token}")
 }

@@ -2,13 +2,13 @@
 // if a rule were weakened.
 import ./codes { Loan }
 import ./rent { Rate, Rent }
-import ./samples { charge, day, payment }
+import ./samples { charge, date, payment }
 
 const loan = Loan { helper: "Hal", rentals: ["r1"], last_day: none }
 const posting = Posting { reference: "check-1", entry: payment(100), by: "sam", at: Moment.epoch() }
 
-fn rent_from(first_due: Int, months_posted: Int) -> Rent {
-  var rent = Rent(Rate { cents: 100, from: day(first_due) })
+fn rent_from(first_due: Date, months_posted: Int) -> Rent {
+  var rent = Rent(Rate { cents: 100, from: first_due })
   for _ in 0..months_posted { rent.mark_posted() }
   rent
 }
@@ -20,7 +20,7 @@ fn with_ann() -> State {
   state.tenants.put("ann", Tenant { name: "Ann", token_hash: "t1" })
   state.codes.put(("ann", "c0"), Code { pin_hash: "p0", loan, is_revoked: true })
   state.codes.put(("ann", "c1"), Code { pin_hash: "p1", loan: none })
-  rent = rent_from(1, months_posted: 2)
+  rent = rent_from(date(3, 1), months_posted: 2)
   state.rentals.put("r0", Rental {
     tenant: "ann",
     unit: "u3",
@@ -31,7 +31,7 @@ fn with_ann() -> State {
 
   state.rentals.put("r1", Rental { tenant: "ann", unit: "u2", account: Account() })
   state.journal.put(("r1", 0), posting)
-  state.past_policies.put(0, PastPolicy { policy: default_policy, last_day: day(0) })
+  state.past_policies.put(0, PastPolicy { policy: default_policy, last_day: date(2, 28) })
   state
 }
 
@@ -46,7 +46,7 @@ fn is_allowed(user: Str, role: Role, make_edit: fn(edit State)) -> Bool {
 
 fn pay(edit state: State) {
   _ = state.rentals.update("r1", rental => {
-    rental.account.post("check-2", payment(100), default_policy, day(1))
+    rental.account.post("check-2", payment(100), default_policy, date(3, 1))
   })
 }
 
@@ -56,7 +56,7 @@ fn journal_payment(edit state: State) {
 
 fn enter(edit state: State, id: Text, row: Posting) {
   _ = state.rentals.update(id, rental => {
-    rental.account.post(row.reference, row.entry, default_policy, day(1))
+    rental.account.post(row.reference, row.entry, default_policy, date(3, 1))
   })
 
   state.journal.put((id, state.journal.count_under(id)), row)
@@ -72,7 +72,7 @@ fn replace_code(edit state: State) {
 }
 
 fn keep_policy(edit state: State) {
-  state.past_policies.put(1, PastPolicy { policy: state.policy, last_day: day(1) })
+  state.past_policies.put(1, PastPolicy { policy: state.policy, last_day: date(3, 1) })
 }
 
 test "only the owner changes the site" {
@@ -125,7 +125,7 @@ test "billing may charge a current rental, and change no other record" {
   rent = Posting {
     ..posting,
     reference: "auto/rent/2027-03",
-    entry: charge(100, due: 1),
+    entry: charge(100, due: date(3, 1)),
     by: "billing",
   }
 
@@ -197,7 +197,7 @@ test "a rental begins with an empty account, keeps its tenant and unit, and ends
   expect is_allowed("sam", :staff, state => state.rentals.put("r2", rental))
   expect not is_allowed("sam", :staff, state => state.rentals.put("r0", Rental {
     ..rental,
-    rent: rent_from(1, months_posted: 2),
+    rent: rent_from(date(3, 1), months_posted: 2),
   }))
 
   expect not is_allowed("sam", :staff, state => state.rentals.put("r1", rental))
@@ -205,15 +205,15 @@ test "a rental begins with an empty account, keeps its tenant and unit, and ends
   handed_on = Rental { tenant: "bo", unit: "u2", account: Account() }
   expect not is_allowed("sam", :staff, state => state.rentals.put("r1", handed_on))
 
-  rental.account.post("check-2", payment(100), default_policy, day(1))
+  rental.account.post("check-2", payment(100), default_policy, date(3, 1))
   expect not is_allowed("sam", :staff, state => state.rentals.put("r2", rental))
 }
 
 test "a rent that has begun keeps its first due date, and a month that was posted stays so" {
   (rent, is_kept) = each<(Rent?, Bool)>(
-    (rent_from(1, months_posted: 3), true),
-    (rent_from(1, months_posted: 1), false),
-    (rent_from(2, months_posted: 2), false),
+    (rent_from(date(3, 1), months_posted: 3), true),
+    (rent_from(date(3, 1), months_posted: 1), false),
+    (rent_from(date(3, 2), months_posted: 2), false),
     (none, false),
   )
 
