@@ -5,7 +5,9 @@ import time { Date }
 import server/scenarios { kill, Reply, start }
 import ./samples { bounce, charge, date, days_after, dispute, payment, ruling }
 import ./rent { Rate, Refusal, Rent }
-import ./scene { conflict, run_until, set_clock, set_late_fee, staff, TestRental, with_rental_on }
+import ./scene {
+  bill_nightly_until, conflict, jump_clock_to, set_late_fee, staff, TestRental, with_rental_on,
+}
 
 // Only a rent has a `fee`, until it draws it. `paid_in_time` names the payments that were made
 // between its posting and its fee day.
@@ -166,13 +168,13 @@ fn Ledger.make_move(edit self, rental: TestRental, reference: Str, edit rng: ran
   match rng.below(120) {
     0..=14 => for _ in 0..=rng.below(6) {
       @today = @in_days(1)
-      run_until(@today)
+      bill_nightly_until(@today)
       @bill()
     }
     15..=29 => {
       kill()
       @today = @in_days(if rng.below(4) == 0 { 0 } else { rng.below(45) })
-      set_clock(@today)
+      jump_clock_to(@today)
       start([])
       @bill()
     }

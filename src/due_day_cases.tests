@@ -4,8 +4,8 @@ import time { Date }
 import server/scenarios { move_clock, Reply, start, wait }
 import ./samples { date, payment }
 import ./scene {
-  conflict, new_tenant, notices_due, on_usual_terms, run_until, set_clock, staff, TestRental,
-  with_rental_on, with_server,
+  bill_nightly_until, conflict, jump_clock_to, new_tenant, notices_due, staff, TestRental,
+  with_rent_and_fee, with_rental_on, with_server,
 }
 
 // Returns the next rent in a rental's reply, as in "10000 2027-02-15".
@@ -15,29 +15,29 @@ fn next_rent(reply: Reply) -> Text {
 }
 
 test "a moved rent is posted on its new day, and its fee is counted from then" with scenarios {
-  on_usual_terms((_, rental) => {
+  with_rent_and_fee((_, rental) => {
     rental.record("check-1", payment(10_000))
-    run_until(date(1, 10))
+    bill_nightly_until(date(1, 10))
     reply = rental.move_due_day(15)
     expect next_rent(reply) == "10000 2027-02-15" and reply.body == staff().get(rental.path).body
-    run_until(date(1, 12))
+    bill_nightly_until(date(1, 12))
     start([])
 
-    run_until(date(2, 14))
+    bill_nightly_until(date(2, 14))
     expect rental.owed() == (0, 0)
-    run_until(date(2, 15))
+    bill_nightly_until(date(2, 15))
     expect rental.billed()[1..] == ["auto/rent/2027-02 10000 2027-02-15"]
-    run_until(date(2, 20))
+    bill_nightly_until(date(2, 20))
     expect rental.billed()[2..] == ["auto/late/2027-02 2000 2027-02-20"]
     expect rental.owed().0 == 12_000
   })
 }
 
 test "a rent that has been posted keeps its due date and its fee day" with scenarios {
-  on_usual_terms((_, rental) => {
-    run_until(date(1, 3))
+  with_rent_and_fee((_, rental) => {
+    bill_nightly_until(date(1, 3))
     expect rental.move_due_day(15).status() == 200
-    run_until(date(1, 6))
+    bill_nightly_until(date(1, 6))
     expect rental.billed()
       == ["auto/rent/2027-01 10000 2027-01-01", "auto/late/2027-01 2000 2027-01-06"]
     expect rental.owed() == (12_000, 10_000) and notices_due() == "u2 curfew 3"
@@ -45,18 +45,18 @@ test "a rent that has been posted keeps its due date and its fee day" with scena
 }
 
 test "moving to the end of the month and back skips no month" with scenarios {
-  on_usual_terms((_, rental) => {
+  with_rent_and_fee((_, rental) => {
     rental.record("check-1", payment(60_000))
-    run_until(date(1, 10))
+    bill_nightly_until(date(1, 10))
     expect rental.move_due_day(31).status() == 200
-    run_until(date(3, 1))
+    bill_nightly_until(date(3, 1))
     before = staff().get(rental.path).body
     reply = rental.move_due_day(31)
     expect reply.status() == 200 and reply.body == before
 
-    run_until(date(4, 30))
+    bill_nightly_until(date(4, 30))
     expect next_rent(rental.move_due_day(1)) == "10000 2027-05-01"
-    run_until(date(5, 1))
+    bill_nightly_until(date(5, 1))
     expect rental.billed() == [
       "auto/rent/2027-01 10000 2027-01-01",
       "auto/rent/2027-02 10000 2027-02-28",
@@ -72,27 +72,27 @@ test "moving to the end of the month and back skips no month" with scenarios {
 test "a move to today posts the rent at once, and one to yesterday is refused" with scenarios {
   with_rental_on(date(1, 20), (_, rental) => {
     expect rental.set_rent(10_000, date(1, 20)).status() == 200
-    run_until(date(2, 10))
+    bill_nightly_until(date(2, 10))
     expect conflict(rental.move_due_day(9)) == "backdated_rent"
     expect next_rent(staff().get(rental.path)) == "10000 2027-02-20"
 
     expect next_rent(rental.move_due_day(10)) == "10000 2027-03-10"
     expect rental.billed()[1..] == ["auto/rent/2027-02 10000 2027-02-10"]
     expect rental.owed() == (20_000, 10_000)
-    run_until(date(2, 20))
+    bill_nightly_until(date(2, 20))
     expect rental.owed().0 == 20_000
   })
 }
 
 test "new amounts go by the moved dates" with scenarios {
-  on_usual_terms((_, rental) => {
+  with_rent_and_fee((_, rental) => {
     rental.record("check-1", payment(60_000))
-    run_until(date(1, 2))
+    bill_nightly_until(date(1, 2))
     expect rental.set_rent(9_000, date(3, 10)).status() == 200
-    run_until(date(1, 10))
+    bill_nightly_until(date(1, 10))
     expect rental.move_due_day(15).status() == 200
 
-    run_until(date(3, 16))
+    bill_nightly_until(date(3, 16))
     expect rental.billed()[1..]
       == ["auto/rent/2027-02 10000 2027-02-15", "auto/rent/2027-03 9000 2027-03-15"]
     expect next_rent(rental.set_rent(8_000, date(3, 20))) == "8000 2027-04-15"
@@ -113,7 +113,7 @@ test "a due day is moved only between a rental's first rent and its end" with sc
 }
 
 test "a move needs a day of the month, staff and a current rental" with scenarios {
-  on_usual_terms((ann, rental) => {
+  with_rent_and_fee((ann, rental) => {
     path = "{rental.path}/due-day"
     for day in ["0", "32", "1.5", "-1", `"15"`, "null"] {
       expect staff().put(path, "\{\"day\":{day}}").status() == 400
@@ -141,7 +141,7 @@ test "a move doesn't cut short a raise's notice, even after a restart" with scen
   with_rental_on(date(1, 20), (_, rental) => {
     expect rental.set_rent(10_000, date(1, 20)).status() == 200
     expect rental.set_rent(12_000, date(2, 1)).status() == 200
-    run_until(date(2, 10))
+    bill_nightly_until(date(2, 10))
     start([])
     expect conflict(rental.move_due_day(9)) == "backdated_rent"
     for day in [10, 18] { expect conflict(rental.move_due_day(day)) == "short_notice" }
@@ -156,7 +156,7 @@ test "whatever fails, moves that race with billing and each other charge each mo
   with_rental_on(date(1, 20), (_, rental) => {
     expect rental.set_rent(10_000, date(1, 20)).status() == 200
     simulate(() => {
-      set_clock(date(2, 20))
+      jump_clock_to(date(2, 20))
       _ = tasks.all(() => rental.move_due_day(25), () => rental.move_due_day(1), () => wait(2s))
     })
 
@@ -185,7 +185,7 @@ fn open_on(today: Date, files: [(Str, [u8])], scene: fn()) {
   paths = files.map(((name, _)) => "data/{name}")
   saved = List.filled_by(paths.size, at => (paths[at][..], files[at].1[..]))
   with_server(saved, autostart: false, () => {
-    set_clock(today)
+    jump_clock_to(today)
     start([])
     scene()
   })
@@ -207,7 +207,7 @@ test "a raise that an earlier build saved keeps its notice" with scenarios {
   with_old_data((_, raised) => {
     if is_made_smaller { expect raised.set_rent(11_000, date(3, 10)).status() == 200 }
     for day in [9, 10, 30] { expect conflict(raised.move_due_day(day)) == "short_notice" }
-    run_until(date(4, 9))
+    bill_nightly_until(date(4, 9))
     expect next_rent(raised.move_due_day(29))
       == "{if is_made_smaller { 11_000 } else { 12_000 }} 2027-04-29"
   })

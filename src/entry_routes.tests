@@ -3,7 +3,7 @@ import tasks
 import server/scenarios { move_clock }
 import ./samples { bounce, charge, date, dispute, payment, ruling }
 import ./scene {
-  build_site, conflict, new_tenant, owner, set_clock, staff, TestRental, with_rental_on,
+  build_site, conflict, jump_clock_to, new_tenant, owner, staff, TestRental, with_rental_on,
   with_server,
 }
 
@@ -41,13 +41,13 @@ test "a payment that is sent again after it bounced is refused, and counts under
   with_rental_on(date(1, 1), (ann, rental) => {
     rental.record("january", charge(10_000, due: date(1, 1)))
     rental.record("february", charge(10_000, due: date(2, 1)))
-    set_clock(date(1, 2))
+    jump_clock_to(date(1, 2))
     rental.record("check-7", payment(10_000))
     expect rental.send("check-7", payment(10_000)).status() == 200
-    set_clock(date(1, 5))
+    jump_clock_to(date(1, 5))
     rental.record("return-7", bounce("check-7"))
 
-    set_clock(date(1, 8))
+    jump_clock_to(date(1, 8))
     journal = staff().get("{rental.path}/entries").body
     refusal = rental.send("check-7", payment(10_000))
     expect conflict(refusal) == "payment_bounced" and refusal.contains("new reference")

@@ -3,7 +3,8 @@ import tasks
 import server/scenarios { kill, move_clock, set_disk_fault, start, wait }
 import ./samples { date, payment }
 import ./scene {
-  conflict, new_tenant, opened_by, run_until, set_clock, staff, TestRental, with_rental_on,
+  bill_nightly_until, conflict, jump_clock_to, new_tenant, opened_by, staff, TestRental,
+  with_rental_on,
 }
 
 test "the rent can be replaced until it begins, and is then billed once a month" with scenarios {
@@ -15,7 +16,7 @@ test "the rent can be replaced until it begins, and is then billed once a month"
     expect reply.json_at("next_rent") == `{"cents":10000,"due_on":"2027-01-31"}`
     expect ann.client.get(ann.path).json_at("rentals.0") == reply.body
 
-    run_until(date(3, 31))
+    bill_nightly_until(date(3, 31))
     for restarts in 0..=2 {
       if restarts > 0 { start([]) }
       expect rental.billed() == [
@@ -94,7 +95,7 @@ test "on a full disk the gates still open, and billing catches up once there is 
   with_rental_on(date(1, 1), (ann, rental) => {
     expect rental.set_rent(10_000, date(1, 1)).status() == 200
     kill()
-    set_clock(date(2, 1))
+    jump_clock_to(date(2, 1))
     set_disk_fault(:full)
     start([])
     wait(5m)
@@ -113,7 +114,7 @@ test "whatever fails, and whatever staff do at midnight, each month is charged o
     rentals = [first, new_tenant("bo").rent("u3")]
     for rental in rentals { expect rental.set_rent(10_000, date(1, 1)).status() == 200 }
     simulate(() => {
-      set_clock(date(3, 1))
+      jump_clock_to(date(3, 1))
       wait(1s)
       _ = tasks.all(
         () => first.set_rent(10_000, date(3, 1)),

@@ -2,7 +2,8 @@ import tasks
 import server/scenarios
 import ./samples { date, payment }
 import ./scene {
-  build_site, conflict, new_tenant, opened_by, run_until, staff, with_server, with_usual_rent,
+  bill_nightly_until, build_site, conflict, new_tenant, opened_by, staff, with_rent_and_no_fee,
+  with_server,
 }
 
 test "a unit is free again once its rental has ended" with scenarios {
@@ -41,9 +42,9 @@ test "of two tenants who move into one unit at once, only one gets it" with scen
 
 test "a rental isn't ended by a request that names a day" with scenarios {
   plain_body = each("", "\{}")
-  with_usual_rent((ann, rental) => {
+  with_rent_and_no_fee((ann, rental) => {
     rental.record("check-1", payment(60_000))
-    run_until(date(1, 10))
+    bill_nightly_until(date(1, 10))
     expect staff().post("{rental.path}/end", `{"on":"2027-06-30"}`).status() == 400
     expect staff().post("{rental.path}/end?on=2027-06-30", "").status() == 400
     expect staff().post("{ann.path}/code", `{"pin":"12345678"}`).status() == 400

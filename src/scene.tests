@@ -115,11 +115,12 @@ pub fn TestRental.billed(self) -> List<Text> {
     })
 }
 
-// Sets the clock to noon on this day, which is 13:00 in summer.
-pub fn set_clock(today: Date) { move_clock(today.start_of_day() + 18h - Clock.now()) }
+// Sets the clock to noon on this day, which is 13:00 in summer. Billing doesn't run for the
+// midnights between, and takes up to 2 s to notice the new date.
+pub fn jump_clock_to(today: Date) { move_clock(today.start_of_day() + 18h - Clock.now()) }
 
-// Lets the service run through each midnight until this day.
-pub fn run_until(last: Date) {
+// Moves the clock on to this day, and lets billing run after each midnight on the way.
+pub fn bill_nightly_until(last: Date) {
   while Clock.now() < last.start_of_day() + 6h {
     move_clock(24h)
     wait(2s)
@@ -129,14 +130,15 @@ pub fn run_until(last: Date) {
 // Begins a scene on this day, with a new rental of Ann's.
 pub fn with_rental_on(today: Date, scene: fn(TestTenant, TestRental)) {
   with_server(() => {
-    set_clock(today)
+    jump_clock_to(today)
     build_site()
     ann = new_tenant("ann")
     scene(ann, ann.rent("u2"))
   })
 }
 
-pub fn on_usual_terms(scene: fn(TestTenant, TestRental)) {
+// It's 1 January, and the rent is $100 from today. The late fee is $20 after 5 days.
+pub fn with_rent_and_fee(scene: fn(TestTenant, TestRental)) {
   with_rental_on(date(1, 1), (ann, rental) => {
     expect set_late_fee(2_000, days: 5).status() == 200
     expect rental.set_rent(10_000, date(1, 1)).int_at("balance_cents") == 10_000
@@ -145,7 +147,7 @@ pub fn on_usual_terms(scene: fn(TestTenant, TestRental)) {
 }
 
 // The same rent, with no late fee.
-pub fn with_usual_rent(scene: fn(TestTenant, TestRental)) {
+pub fn with_rent_and_no_fee(scene: fn(TestTenant, TestRental)) {
   with_rental_on(date(1, 1), (ann, rental) => {
     expect rental.set_rent(10_000, date(1, 1)).int_at("balance_cents") == 10_000
     scene(ann, rental)
