@@ -5,6 +5,15 @@ fn Account.record(edit self, reference: Str, entry: Entry, on: Date = date(3, 1)
   @post(reference, entry, default_policy, on)
 }
 
+// Without `on`, it's recorded on the day that it's delivered.
+fn Account.record_notice(edit self, step: Step, delivered: Date, on: Date? = none) {
+  @record(step.name, notice(step, delivered), on else delivered)
+}
+
+fn Account.record_all_notices(edit self, delivered: Date, policy: Policy = default_policy) {
+  for step in Step.all { @post(step.name, notice(step, delivered), policy, delivered) }
+}
+
 fn Account.steps_on(self, today: Date) -> Int { Step.all.count(step => @is_under(step, today)) }
 
 // March's rent of $100 is due on the 1st.
@@ -71,9 +80,9 @@ test "no more is disputed or waived than was charged" {
 // Each notice is delivered on the first day that the default policy allows.
 fn with_all_notices() -> Account {
   var account = with_rent_due()
-  account.record("notice-1", notice(:curfew, delivered: date(3, 6)), on: date(3, 6))
-  account.record("notice-2", notice(:lockout, delivered: date(3, 11)), on: date(3, 11))
-  account.record("notice-3", notice(:overlock, delivered: date(3, 21)), on: date(3, 21))
+  account.record_notice(:curfew, delivered: date(3, 6))
+  account.record_notice(:lockout, delivered: date(3, 11))
+  account.record_notice(:overlock, delivered: date(3, 21))
   account
 }
 
@@ -91,27 +100,19 @@ test "a notice is refused if it's early, out of order or not yet delivered" {
   var account = with_rent_due()
   expect account.notice_due(default_policy, date(3, 5)) is none
   expect account.notice_due(default_policy, date(3, 6)) == :curfew
-  expect account.record(
-    "a",
-    notice(:curfew, delivered: date(3, 5)),
+  expect account.record_notice(
+    :curfew,
+    delivered: date(3, 5),
     on: date(3, 30),
   ) fails :not_overdue_enough
-  expect account.record(
-    "b",
-    notice(:lockout, delivered: date(3, 30)),
-    on: date(3, 30),
-  ) fails :out_of_order
-  expect account.record(
-    "c",
-    notice(:curfew, delivered: date(3, 31)),
+  expect account.record_notice(:lockout, delivered: date(3, 30)) fails :out_of_order
+  expect account.record_notice(
+    :curfew,
+    delivered: date(3, 31),
     on: date(3, 30),
   ) fails :not_yet_delivered
-  account.record("d", notice(:curfew, delivered: date(3, 30)), on: date(3, 30))
-  expect account.record(
-    "e",
-    notice(:curfew, delivered: date(3, 6)),
-    on: date(3, 30),
-  ) fails :out_of_order
+  account.record_notice(:curfew, delivered: date(3, 30))
+  expect account.record_notice(:curfew, delivered: date(3, 6), on: date(3, 30)) fails :out_of_order
 }
 
 test "a debt under the owner's minimum gets no notice" {
@@ -119,20 +120,13 @@ test "a debt under the owner's minimum gets no notice" {
   account.record("check-1", payment(9_000))
   expect account.notice_due(default_policy, date(3, 30)) == :curfew
   account.record("check-2", payment(1))
-  expect account.record(
-    "a",
-    notice(:curfew, delivered: date(3, 30)),
-    on: date(3, 30),
-  ) fails :not_overdue_enough
+  expect account.record_notice(:curfew, delivered: date(3, 30)) fails :not_overdue_enough
 }
 
 test "a step with a short wait doesn't cut an earlier step's longer one" {
   policy = Policy { ..default_policy, overlock: StepRule { days_overdue: 1, waiting_days: 0 } }
   var account = with_rent_due()
-  for step in Step.all {
-    account.post(step.name, notice(step, delivered: date(3, 11)), policy, date(3, 11))
-  }
-
+  account.record_all_notices(delivered: date(3, 11), policy: policy)
   expect [14, 15, 16, 17].map(day => account.steps_on(date(3, day))) == [0, 1, 1, 3]
 }
 
@@ -159,9 +153,9 @@ test "a dispute in time ends a notice if it leaves under the minimum unpaid" {
 test "a payment is in time for a step that still waits for an earlier one" {
   policy = Policy { ..default_policy, overlock: StepRule { days_overdue: 1, waiting_days: 0 } }
   var account = with_rent_due()
-  account.record("notice-1", notice(:curfew, delivered: date(3, 6)), on: date(3, 6))
+  account.record_notice(:curfew, delivered: date(3, 6))
   account.record("april", charge(10_000, due: date(3, 8)), on: date(3, 8))
-  account.record("notice-2", notice(:lockout, delivered: date(3, 11)), on: date(3, 11))
+  account.record_notice(:lockout, delivered: date(3, 11))
   account.post("notice-3", notice(:overlock, delivered: date(3, 7)), policy, date(3, 11))
   account.record("check-1", payment(10_000), on: date(3, 16))
   expect account.notices.size == 2 and account.steps_on(date(5, 29)) == 2
@@ -173,8 +167,8 @@ test "after payment in full bounces, the notices begin again" {
   account.record("check-1", payment(10_000), on: date(4, 9))
   account.record("return-1", bounce("check-1"), on: date(4, 14))
   expect account.steps_on(date(5, 29)) == 0
-  expect account.record("a", notice(:curfew, delivered), on: date(4, 15)) fails :spent_notice
-  account.record("b", notice(:curfew, delivered: date(4, 14)), on: date(4, 15))
+  expect account.record_notice(:curfew, delivered, on: date(4, 15)) fails :spent_notice
+  account.record_notice(:curfew, delivered: date(4, 14), on: date(4, 15))
   expect account.steps_on(date(4, 17)) == 0 and account.steps_on(date(4, 18)) == 1
 }
 
@@ -192,11 +186,7 @@ test "notices about a disputed charge don't carry over to a newer one" {
   account.record("dispute-1", dispute("march", 10_000), on: date(4, 9))
   expect account.overdue(date(4, 9)) == 10_000 and account.steps_on(date(4, 9)) == 0
   account.record("ruling-1", ruling("march", waived: 0), on: date(4, 10))
-  expect account.record(
-    "a",
-    notice(:curfew, delivered: date(3, 6)),
-    on: date(4, 10),
-  ) fails :spent_notice
+  expect account.record_notice(:curfew, delivered: date(3, 6), on: date(4, 10)) fails :spent_notice
 }
 
 test "a small dispute of a newer charge doesn't lift a step" {
@@ -220,7 +210,7 @@ test "what was in dispute when a notice was recorded never comes off its debt" {
   (waived, (fall, steps)) = (each(0, 2_000, 5_000), each((4_000, 1), (4_001, 0)))
   var account = with_rent_due()
   account.record("dispute-1", dispute("march", 5_000), on: date(3, 2))
-  account.record("notice-1", notice(:curfew, delivered: date(3, 6)), on: date(3, 6))
+  account.record_notice(:curfew, delivered: date(3, 6))
   account.record("ruling-1", ruling("march", waived), on: date(3, 20))
   account.record("dispute-2", dispute("march", 5_000 - waived + fall), on: date(3, 21))
   expect account.steps_on(date(3, 21)) == steps
@@ -230,7 +220,7 @@ test "a rejected dispute of one charge doesn't make up for a new dispute of anot
   var account = with_rent_due()
   account.record("damage", charge(10_000, due: date(3, 1)))
   account.record("dispute-1", dispute("damage", 10_000), on: date(3, 2))
-  account.record("notice-1", notice(:curfew, delivered: date(3, 6)), on: date(3, 6))
+  account.record_notice(:curfew, delivered: date(3, 6))
   account.record("ruling-1", ruling("damage", waived: 0), on: date(3, 20))
   account.record("dispute-2", dispute("march", 9_001), on: date(3, 21))
   expect account.overdue(date(3, 21)) == 10_999 and account.steps_on(date(3, 21)) == 0
@@ -271,7 +261,7 @@ test "a fee goes with its rent by the amount that was charged, and staff's own c
   account.record("dispute-1", dispute("fee", 2_000), on: date(3, 7))
   account.record("ruling-1", ruling("fee", waived: 2_000), on: date(3, 7))
   account.record("check-1", payment(5_000), on: date(3, 7))
-  account.record("notice-1", notice(:curfew, delivered: date(3, 11)), on: date(3, 11))
+  account.record_notice(:curfew, delivered: date(3, 11))
   account.record("dispute-2", dispute("march", 5_000), on: date(3, 20))
   expect account.overdue(date(3, 20)) == 3_000 and account.steps_on(date(3, 20)) == steps
 }
@@ -279,10 +269,7 @@ test "a fee goes with its rent by the amount that was charged, and staff's own c
 test "each notice is judged again by the charges that were late enough for it" {
   var account = with_rent_due()
   account.record("fee", charge(5_000, due: date(3, 12)))
-  for step in Step.all {
-    account.record(step.name, notice(step, delivered: date(3, 22)), on: date(3, 22))
-  }
-
+  account.record_all_notices(delivered: date(3, 22))
   account.record("dispute-1", dispute("march", 10_000), on: date(4, 9))
   expect account.steps_on(date(4, 9)) == 2
 }
@@ -306,7 +293,7 @@ test "a charge that is posted after a notice needn't be paid to meet it, and get
 test "a charge that is posted between a notice's delivery and its recording has to be paid too" {
   var account = with_rent_due()
   account.record("fee", charge(1_000, due: date(3, 5)), on: date(3, 7))
-  account.record("notice-1", notice(:curfew, delivered: date(3, 6)), on: date(3, 8))
+  account.record_notice(:curfew, delivered: date(3, 6), on: date(3, 8))
   account.record("check-1", payment(10_000), on: date(3, 8))
   expect account.notices.size == 1
 }
@@ -315,7 +302,7 @@ test "disputing a charge that was paid before a notice comes off its debt" {
   var account = with_rent_due()
   account.record("february", charge(10_000, due: date(2, 1)))
   account.record("check-1", payment(10_000))
-  account.record("notice-1", notice(:curfew, delivered: date(3, 6)), on: date(3, 6))
+  account.record_notice(:curfew, delivered: date(3, 6))
   account.record("dispute-1", dispute("february", 9_001), on: date(3, 20))
   expect account.overdue(date(3, 20)) == 999 and account.steps_on(date(3, 20)) == 0
 }
@@ -324,7 +311,7 @@ test "debt that came back after a notice's delivery isn't part of what made it c
   var account = with_rent_due()
   account.record("check-1", payment(8_000), on: date(3, 2))
   account.record("return-1", bounce("check-1"), on: date(3, 7))
-  account.record("notice-1", notice(:curfew, delivered: date(3, 6)), on: date(3, 8))
+  account.record_notice(:curfew, delivered: date(3, 6), on: date(3, 8))
   account.record("dispute-1", dispute("march", 1_001), on: date(3, 20))
   expect account.steps_on(date(3, 20)) == 0
 }
@@ -339,7 +326,7 @@ test "a payment before a notice is recorded counts only as far as it lowers the 
     if on == bounced_on { account.record("return-1", bounce("check-1"), on) }
   }
 
-  account.record("notice-1", notice(:curfew, delivered: date(3, 6)), on: date(3, 8))
+  account.record_notice(:curfew, delivered: date(3, 6), on: date(3, 8))
   account.record("check-3", payment(5_000), on: date(3, 9))
   expect account.notices.size == left
 }
@@ -348,7 +335,7 @@ test "a notice that was saved without its demand is met only once older debt is 
   var account = with_rent_due()
   account.record("february", charge(10_000, due: date(2, 1)))
   account.record("check-1", payment(10_000))
-  account.record("notice-1", notice(:curfew, delivered: date(3, 6)), on: date(3, 6))
+  account.record_notice(:curfew, delivered: date(3, 6))
   account.notices = account.notices.map(served => ServedNotice {
     ..served,
     ground: served.ground.map(ground => Ground { ..ground, demand: none }),
@@ -407,22 +394,18 @@ test "debt that comes back is no ground for a notice from before then" {
   account.record("relief", relief, on: relieved)
   account.record("reversal", reversal, on: reversed)
   for delivered in date(3, 6).through(days_after(reversed, -1)) {
-    expect account.record("a", notice(:curfew, delivered), on: date(4, 9)) fails :spent_notice
+    expect account.record_notice(:curfew, delivered, on: date(4, 9)) fails :spent_notice
   }
 
-  expect account.record("b", notice(:curfew, delivered: reversed), on: date(4, 9)) succeeds
+  expect account.record_notice(:curfew, delivered: reversed, on: date(4, 9)) succeeds
 }
 
 test "a notice that was paid off on the day it came stays spent" {
   var account = with_two_rents_due()
-  account.record("notice-1", notice(:curfew, delivered: date(4, 1)), on: date(4, 1))
+  account.record_notice(:curfew, delivered: date(4, 1))
   account.record("check-1", payment(10_000), on: date(4, 1))
   account.record("return-1", bounce("check-1"), on: date(4, 2))
-  expect account.record(
-    "again",
-    notice(:curfew, delivered: date(4, 1)),
-    on: date(4, 9),
-  ) fails :spent_notice
+  expect account.record_notice(:curfew, delivered: date(4, 1), on: date(4, 9)) fails :spent_notice
 }
 
 test "a notice may be recorded late if enough was owed all along" {
@@ -432,7 +415,7 @@ test "a notice may be recorded late if enough was owed all along" {
     account.record("return-{round}", bounce("check-{round}"), on: date(3, 7 + 4 * round))
   }
 
-  expect account.record("a", notice(:curfew, delivered: date(3, 6)), on: date(3, 20)) succeeds
+  expect account.record_notice(:curfew, delivered: date(3, 6), on: date(3, 20)) succeeds
 }
 
 test "an old account's notices can be brought in only if its charges come before its payments" {

@@ -3,8 +3,8 @@
 import random
 import time { Date }
 import server/scenarios { kill, Reply, start }
-import ./samples { bounce, charge, date, days_after, dispute, payment, ruling }
-import ./rent { Rate, Refusal, Rent }
+import ./samples { bounce, charge, date, days_after, dispute, payment, refusal_of, ruling }
+import ./rent { Rate, Rent }
 import ./scene {
   bill_nightly_until, conflict, jump_clock_to, set_late_fee, staff, TestRental, with_rental_on,
 }
@@ -251,9 +251,4 @@ test "new terms and moves agree with the plain model" (seed: u64) {
     while rent.next() is some(next) and next.due_on <= ledger.today { rent.mark_posted() }
     expect rent.next().map(next => (next.due_on, Int(next.cents))) == ledger.calendar.first()
   }
-}
-
-fn refusal_of(change: fn() fails Refusal) -> Text? {
-  change() catch refusal { return "{refusal}" }
-  none
 }

@@ -1,7 +1,7 @@
 import server/scenarios { count_writes_containing, move_clock }
 import ./access { Role }
 import ./samples { charge, date, notice, payment }
-import ./scene { build_site, keypad, new_tenant, opened_by, owner, staff, with_server }
+import ./scene { build_site, keypad, new_tenant, opened_by, owner, with_server }
 
 test "a code opens the way to its tenant's unit, from when the site opens" with scenarios {
   with_server(() => {
@@ -12,7 +12,7 @@ test "a code opens the way to its tenant's unit, from when the site opens" with 
     move_clock(3h)
     expect opened_by(ann.pin) == "front main f2"
     expect opened_by(each("", "1234")) == ""
-    expect staff().post("{rental.path}/end", "").status() == 200
+    expect rental.end().status() == 200
     expect opened_by(ann.pin) == ""
   })
 }

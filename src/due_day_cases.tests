@@ -1,17 +1,11 @@
 // The owner's cases of moving a due day.
 import tasks
 import time { Date }
-import server/scenarios { move_clock, Reply, start, wait }
+import server/scenarios { move_clock, start, wait }
 import ./samples { date, payment }
 import ./scene {
-  bill_nightly_until, conflict, jump_clock_to, new_tenant, notices_due, staff, TestRental,
-  with_rent_and_fee, with_rental_on, with_server,
-}
-
-// Returns the next rent in a rental's reply, as in "10000 2027-02-15".
-fn next_rent(reply: Reply) -> Text {
-  expect reply.status() == 200
-  "{reply.int_at("next_rent.cents")} {reply.text_at("next_rent.due_on")}"
+  bill_nightly_until, conflict, jump_clock_to, new_tenant, next_rent, notices_due, staff,
+  TestRental, with_rent_and_fee, with_rental_on, with_server,
 }
 
 test "a moved rent is posted on its new day, and its fee is counted from then" with scenarios {
@@ -121,7 +115,7 @@ test "a move needs a day of the month, staff and a current rental" with scenario
 
     expect staff().put(path, `{}`).status() == 400
     expect ann.client.put(path, `{"day":15}`).status() == 403
-    expect TestRental { id: "none", path: "/rentals/none" }.move_due_day(15).status() == 404
+    expect TestRental("none").move_due_day(15).status() == 404
     expect rental.end().status() == 200
     expect conflict(rental.move_due_day(1)) == "rental_ended"
   })
@@ -175,8 +169,8 @@ const old_files = embed "../test/before_due_days/"
 fn with_old_data(scene: fn(TestRental, TestRental)) {
   open_on(date(3, 1), old_files, () => {
     scene(
-      old_rental("06666167d3d64827908b66913572b000"),
-      old_rental("06666167d418b0e1f6351de375e18764"),
+      TestRental("06666167d3d64827908b66913572b000"),
+      TestRental("06666167d418b0e1f6351de375e18764"),
     )
   })
 }
@@ -190,8 +184,6 @@ fn open_on(today: Date, files: [(Str, [u8])], scene: fn()) {
     scene()
   })
 }
-
-fn old_rental(id: Str) -> TestRental { TestRental { id, path: "/rentals/{id}" } }
 
 test "a rent that an earlier build saved can be moved" with scenarios {
   with_old_data((rental, _) => {
@@ -219,12 +211,12 @@ const files_with_cut = embed "../test/cut_taken_back/"
 
 test "a cut that an earlier build took back keeps its notice" with scenarios {
   open_on(date(1, 9), files_with_cut, () => {
-    raised = old_rental("0664a249e771001c595c5cb97979929d")
+    raised = TestRental("0664a249e771001c595c5cb97979929d")
     expect conflict(raised.move_due_day(1)) == "short_notice"
     expect next_rent(staff().get(raised.path)) == "9900 2027-02-09"
     expect next_rent(raised.move_due_day(15)) == "9900 2027-02-15"
 
-    unchanged = old_rental("0664a249e78488fb8dde0632b0098829")
+    unchanged = TestRental("0664a249e78488fb8dde0632b0098829")
     expect next_rent(unchanged.move_due_day(1)) == "10000 2027-02-01"
   })
 }

@@ -33,18 +33,13 @@ fn with_usual_notices(scene: fn(TestRental)) {
   })
 }
 
-// Returns how many notices the rental has, how many steps are in force and what is overdue.
-fn standing(rental: TestRental) -> (Int, Int, Int) {
-  seen = staff().get(rental.path)
-  (seen.int_at("notices.size"), seen.int_at("steps.size"), seen.int_at("overdue_cents"))
-}
-
 test "paying the noticed rent ends the notices whose steps haven't begun" with scenarios {
   with_two_rents((ann, rental) => {
-    for step in Step.all { deliver(rental, step, on: date(1, 28)) }
+    jump_clock_to(date(1, 28))
+    rental.record_all_notices(delivered: date(1, 28))
     jump_clock_to(date(2, 2))
     rental.record("check-1", payment(10_000))
-    expect standing(rental) == (1, 1, 10_000)
+    expect rental.standing() == (1, 1, 10_000)
 
     jump_clock_to(date(2, 8))
     expect opened_by(ann.pin) == "front main f2" and walking_list() == "" and notices_due() == ""
@@ -60,7 +55,7 @@ test "on its last waiting day, a payment that leaves under the minimum ends a no
     jump_clock_to(date(2, 7))
     rental.record("check-1", payment(cents))
     jump_clock_to(date(2, 8))
-    expect standing(rental) == (steps, steps, 20_000 - cents) and walking_list() == walk
+    expect rental.standing() == (steps, steps, 20_000 - cents) and walking_list() == walk
   })
 }
 
@@ -70,7 +65,7 @@ test "a bounce doesn't bring back a notice that was paid in time" with scenarios
     rental.record("check-1", payment(10_000))
     jump_clock_to(date(2, 5))
     rental.record("return-1", bounce("check-1"))
-    expect standing(rental) == (2, 2, 20_000)
+    expect rental.standing() == (2, 2, 20_000)
     expect conflict(rental.send("again", notice(:overlock, delivered: date(1, 28))))
       == "spent_notice"
 
@@ -92,9 +87,9 @@ test "a notice keeps the minimum that it was recorded with" with scenarios {
 
     jump_clock_to(date(2, 3))
     rental.record("check-1", payment(6_000))
-    expect standing(rental) == (3, 2, 14_000)
+    expect rental.standing() == (3, 2, 14_000)
     rental.record("check-2", payment(3_001))
-    expect standing(rental) == (2, 2, 10_999)
+    expect rental.standing() == (2, 2, 10_999)
   })
 }
 
@@ -102,12 +97,12 @@ test "disputing a cent of rent that was paid too late lifts no step" with scenar
   with_usual_notices(rental => {
     jump_clock_to(date(2, 8))
     rental.record("check-1", payment(10_000))
-    expect standing(rental) == (3, 3, 10_000)
+    expect rental.standing() == (3, 3, 10_000)
     jump_clock_to(date(2, 9))
     rental.record("dispute-1", dispute("january", 1))
-    expect standing(rental) == (3, 3, 9_999)
+    expect rental.standing() == (3, 3, 9_999)
     rental.record("check-2", payment(9_999))
-    expect standing(rental) == (0, 0, 0)
+    expect rental.standing() == (0, 0, 0)
   })
 }
 
@@ -115,13 +110,14 @@ test "disputing the fee that made the notices count ends every step" with scenar
   with_rental_on(date(1, 1), (_, rental) => {
     rental.record("fee", charge(5_000, due: date(1, 10)))
     rental.record("february", charge(10_000, due: date(2, 1)))
-    for step in Step.all { deliver(rental, step, on: date(2, 2)) }
+    jump_clock_to(date(2, 2))
+    rental.record_all_notices(delivered: date(2, 2))
     jump_clock_to(date(2, 13))
-    expect standing(rental) == (3, 3, 15_000)
+    expect rental.standing() == (3, 3, 15_000)
     expect report("u2", is_fitted: true).status() == 200
 
     rental.record("dispute-1", dispute("fee", 5_000))
-    expect standing(rental) == (0, 0, 10_000) and notices_due() == "u2 curfew 3"
+    expect rental.standing() == (0, 0, 10_000) and notices_due() == "u2 curfew 3"
     expect staff().get("/walking-list").json_at("stops")
       == `[{"unit":"u2","action":"remove","is_urgent":true}]`
   })
@@ -134,13 +130,13 @@ test "a dispute that was rejected doesn't count toward the next" with scenarios 
     rental.record("dispute-1", dispute("january", 5_000))
     jump_clock_to(date(2, 11))
     rental.record("ruling-1", ruling("january", waived: 0))
-    expect standing(rental) == (3, 3, 20_000)
+    expect rental.standing() == (3, 3, 20_000)
     kill()
     start([])
 
     jump_clock_to(date(2, 12))
     rental.record("dispute-2", dispute("january", cents))
-    expect standing(rental) == (steps, steps, 20_000 - cents)
+    expect rental.standing() == (steps, steps, 20_000 - cents)
   })
 }
 
@@ -153,9 +149,9 @@ test "paying what the notices named ends them, though a charge has been backdate
     jump_clock_to(date(1, 12))
     rental.record("fee", charge(2_000, due: date(1, 6)))
     rental.record("check-1", payment(10_000))
-    expect standing(rental) == (0, 0, 2_000)
+    expect rental.standing() == (0, 0, 2_000)
     jump_clock_to(date(1, 17))
-    expect standing(rental) == (0, 0, 2_000)
+    expect rental.standing() == (0, 0, 2_000)
   })
 }
 
@@ -167,19 +163,16 @@ test "disputing anew what was in dispute before the notices lifts no step" with 
 
     jump_clock_to(date(1, 2))
     rental.record("dispute-1", dispute("damage", 10_000))
-    for step in Step.all { deliver(rental, step, on: date(1, 21)) }
+    jump_clock_to(date(1, 21))
+    rental.record_all_notices(delivered: date(1, 21))
     kill()
     start([])
 
     jump_clock_to(date(2, 2))
     rental.record("ruling-1", ruling("damage", waived: 0))
     rental.record("dispute-2", dispute("damage", 10_000))
-    expect standing(rental) == (3, 3, 10_000)
+    expect rental.standing() == (3, 3, 10_000)
   })
-}
-
-fn record_all_notices(rental: TestRental, delivered_on: Date) {
-  for step in Step.all { rental.record(step.name, notice(step, delivered_on)) }
 }
 
 test "paying the noticed sum ends the notices, though an older dispute was rejected since"
@@ -189,16 +182,16 @@ test "paying the noticed sum ends the notices, though an older dispute was rejec
     bill_nightly_until(date(1, 2))
     rental.record("dispute-1", dispute("auto/rent/2027-01", 10_000))
     bill_nightly_until(date(2, 21))
-    record_all_notices(rental, delivered_on: date(2, 21))
+    rental.record_all_notices(delivered: date(2, 21))
     bill_nightly_until(date(2, 22))
     rental.record("ruling-1", ruling("auto/rent/2027-01", waived: 0))
     bill_nightly_until(date(2, 23))
     rental.record("check-1", payment(cents))
-    expect standing(rental) == (steps, 0, 20_000 - cents)
+    expect rental.standing() == (steps, 0, 20_000 - cents)
     expect notices_due() == if steps == 0 { "u2 curfew 3" } else { "" }
 
     bill_nightly_until(date(3, 4))
-    expect standing(rental) == (steps, steps, 30_000 - cents) and walking_list() == walk
+    expect rental.standing() == (steps, steps, 30_000 - cents) and walking_list() == walk
   })
 }
 
@@ -208,19 +201,19 @@ test "paying the noticed sum ends the waiting notices, though an older check has
   with_rent_and_no_fee((_, rental) => {
     rental.record("check-1", payment(10_000))
     bill_nightly_until(date(2, 21))
-    if not is_recorded_late { record_all_notices(rental, delivered_on: date(2, 21)) }
+    if not is_recorded_late { rental.record_all_notices(delivered: date(2, 21)) }
     bill_nightly_until(date(2, 22))
     rental.record("return-1", bounce("check-1"))
     bill_nightly_until(date(2, 23))
-    if is_recorded_late { record_all_notices(rental, delivered_on: date(2, 21)) }
+    if is_recorded_late { rental.record_all_notices(delivered: date(2, 21)) }
     kill()
     start([])
 
     bill_nightly_until(date(2, 25))
     rental.record("check-2", payment(10_000))
-    expect standing(rental) == (1, 1, 10_000)
+    expect rental.standing() == (1, 1, 10_000)
     bill_nightly_until(date(3, 4))
-    expect standing(rental) == (1, 1, 20_000) and notices_due() == "u2 lockout 5"
+    expect rental.standing() == (1, 1, 20_000) and notices_due() == "u2 lockout 5"
   })
 }
 
@@ -228,7 +221,7 @@ test "a payment toward a notice doesn't count once it has bounced" with scenario
   with_rent_and_no_fee((_, rental) => {
     rental.record("check-1", payment(10_000))
     bill_nightly_until(date(2, 21))
-    record_all_notices(rental, delivered_on: date(2, 21))
+    rental.record_all_notices(delivered: date(2, 21))
     bill_nightly_until(date(2, 22))
     rental.record("check-2", payment(5_000))
     bill_nightly_until(date(2, 23))
@@ -236,25 +229,27 @@ test "a payment toward a notice doesn't count once it has bounced" with scenario
     bill_nightly_until(date(2, 24))
     rental.record("check-3", payment(5_000))
     bill_nightly_until(date(3, 4))
-    expect standing(rental) == (3, 3, 15_000)
+    expect rental.standing() == (3, 3, 15_000)
   })
 }
 
 test "disputing a rent ends the notices that would stand on its fee alone" with scenarios {
   with_rent_and_fee((_, rental) => {
     bill_nightly_until(date(1, 26))
-    record_all_notices(rental, delivered_on: date(1, 26))
+    rental.record_all_notices(delivered: date(1, 26))
     kill()
     start([])
 
     bill_nightly_until(date(1, 28))
     rental.record("dispute-1", dispute("auto/rent/2027-01", 10_000))
-    expect standing(rental) == (0, 0, 2_000)
+    expect rental.standing() == (0, 0, 2_000)
     rental.record("ruling-1", ruling("auto/rent/2027-01", waived: 10_000))
-    expect standing(rental) == (0, 0, 2_000) and notices_due() == "u2 curfew 3"
+    expect rental.standing() == (0, 0, 2_000) and notices_due() == "u2 curfew 3"
 
     bill_nightly_until(date(2, 6))
-    expect standing(rental) == (0, 0, 12_000) and walking_list() == "" and rental.owed().0 == 14_000
+    expect rental.standing() == (0, 0, 12_000)
+      and walking_list() == ""
+      and rental.owed().0 == 14_000
   })
 }
 
@@ -264,10 +259,10 @@ test "a fee comes off a notice's debt once its rent is no more than the fee" wit
     bill_nightly_until(date(1, 2))
     rental.record("check-1", payment(1_500))
     bill_nightly_until(date(1, 26))
-    record_all_notices(rental, delivered_on: date(1, 26))
+    rental.record_all_notices(delivered: date(1, 26))
     bill_nightly_until(date(2, 7))
     rental.record("dispute-1", dispute("auto/rent/2027-01", cents))
-    expect standing(rental) == (steps, steps, 22_500 - cents)
+    expect rental.standing() == (steps, steps, 22_500 - cents)
   })
 }
 
@@ -276,9 +271,9 @@ test "a fee stays in a notice's debt if its rent was already in dispute" with sc
     bill_nightly_until(date(1, 7))
     rental.record("dispute-1", dispute("auto/rent/2027-01", 10_000))
     bill_nightly_until(date(1, 26))
-    record_all_notices(rental, delivered_on: date(1, 26))
+    rental.record_all_notices(delivered: date(1, 26))
     bill_nightly_until(date(1, 28))
     rental.record("dispute-2", dispute("auto/late/2027-01", 1))
-    expect standing(rental) == (3, 0, 1_999)
+    expect rental.standing() == (3, 0, 1_999)
   })
 }

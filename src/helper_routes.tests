@@ -1,6 +1,6 @@
 import server/scenarios { move_clock }
 import ./samples { date }
-import ./scene { build_site, conflict, new_tenant, opened_by, staff, with_server }
+import ./scene { build_site, conflict, new_tenant, opened_by, with_server }
 
 test "a helper's code opens the lent unit's route until it's taken back" with scenarios {
   with_server(() => {
@@ -37,7 +37,7 @@ test "a loan ends with its rental, even if the tenant takes the same unit again"
     ann = new_tenant("ann")
     rental = ann.rent("u2")
     pin = ann.lend([rental.id]).text_at("pin")
-    expect staff().post("{rental.path}/end", "").status() == 200
+    expect rental.end().status() == 200
     _ = ann.rent("u2")
     expect opened_by(pin) == ""
     expect conflict(ann.lend([rental.id])) == "rental_ended"

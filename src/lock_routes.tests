@@ -1,8 +1,7 @@
 import tasks
 import time { Date }
 import server/scenarios { move_clock }
-import ./policy { Step }
-import ./samples { charge, date, notice, payment, withdrawal }
+import ./samples { charge, date, payment, withdrawal }
 import ./scene {
   build_site, conflict, new_tenant, owner, report, staff, TestRental, walking_list, with_server,
 }
@@ -12,7 +11,7 @@ import ./scene {
 fn in_arrears(unit: Str, delivered: Date = date(2, 8)) -> TestRental {
   rental = new_tenant("tenant-of-{unit}").rent(unit)
   rental.record("rent", charge(10_000, due: date(1, 1)))
-  for step in Step.all { rental.record(step.name, notice(step, delivered)) }
+  rental.record_all_notices(delivered)
   rental
 }
 
@@ -113,7 +112,7 @@ test "nobody moves in behind the last tenant's overlock" with scenarios {
     build_site()
     rental = in_arrears("u2")
     expect report("u2", is_fitted: true).status() == 200
-    expect staff().post("{rental.path}/end", "").status() == 200
+    expect rental.end().status() == 200
     expect walking_list() == "remove u2"
     bo = new_tenant("bo")
     expect conflict(bo.try_to_rent("u2")) == "unit_overlocked"

@@ -7,7 +7,7 @@ import server/scenarios { kill, move_clock, start }
 import ./entries { Entry }
 import ./model_book { Book, date_of, DaysAgo, draw_event, Event, FormerTerms, Terms }
 import ./scene {
-  build_site, new_tenant, opened_by, owner, report, staff, TestRental, TestTenant, walking_list,
+  build_site, new_tenant, opened_by, owner, report, TestRental, TestTenant, walking_list,
   with_server,
 }
 
@@ -95,7 +95,7 @@ fn Facility.make(edit self, move: Move) {
     :move_in(person, unit) => @move_in(person, unit)
     :move_out(unit) => {
       at = @last_lease(unit)
-      expect staff().post("{@leases[at].rental.path}/end", "").status() == 200
+      expect @leases[at].rental.end().status() == 200
       @leases[at].is_ended = true
     }
     :lend(first, second, days) => @lend([@last_lease(first), @last_lease(second)], days)
@@ -137,7 +137,7 @@ fn Facility.move_in(edit self, person: Person, unit: Unit) {
   reply = @tenants[Int(person)].try_to_rent(unit.name)
   expect reply.status() == if is_free { 201 } else { 409 }
   if not is_free { return }
-  rental = TestRental { id: reply.text_at("id"), path: "/rentals/{reply.text_at("id")}" }
+  rental = TestRental(reply.text_at("id"))
   @leases.push(Lease { rental, person, unit, book: Book() })
 }
 

@@ -80,9 +80,7 @@ test "a change of policy doesn't cut short the wait of a notice that is recorded
     move_clock(24h * 4 + 6h)
     set_policy(days_overdue: 5, waiting_days: 3)
     move_clock(24h)
-    for step in Step.all {
-      rental.record(step.name, notice(step, delivered: date(3, 1)))
-    }
+    rental.record_all_notices(delivered: date(3, 1))
 
     expect opened_by(ann.pin) == "front main f2" and walking_list() == ""
     expect staff().get(rental.path).text_at("notices.2.last_waiting_day") == "2027-03-31"
@@ -120,9 +118,7 @@ test "an old account is brought in under the policy that was set before any entr
     rental = new_tenant("ann").rent("u2")
     set_policy(days_overdue: 1, waiting_days: 1)
     rental.record("rent", charge(10_000, due: date(2, 26)))
-    for step in Step.all {
-      rental.record(step.name, notice(step, delivered: date(2, 27)))
-    }
+    rental.record_all_notices(delivered: date(2, 27))
 
     expect walking_list() == "add u2"
   })
@@ -134,7 +130,7 @@ test "a rental that has ended is under no step, and takes no notice" with scenar
     rental = new_tenant("ann").rent("u2")
     rental.record("rent", charge(10_000, due: date(1, 29)))
     rental.record("notice-1", notice(:curfew, delivered: date(2, 8)))
-    expect staff().post("{rental.path}/end", "").json_at("steps") == "[]"
+    expect rental.end().json_at("steps") == "[]"
     expect staff().get("/notices-due").int_at("notices.size") == 0
     expect conflict(rental.send("notice-2", notice(:lockout, delivered: date(3, 1))))
       == "rental_ended"

@@ -1,8 +1,8 @@
 // These cover what privacy.stet leaves out: signing in, the pages of a journal, and the writes.
 import server/scenarios { anonymous }
 import server/two_worlds
-import ./samples { charge, date, notice, payment }
-import ./scene { build_site, new_tenant, report, staff, TestTenant, with_server }
+import ./samples { charge, date, payment }
+import ./scene { build_site, new_tenant, report, TestTenant, with_server }
 
 // Bo has a rental, a journal and a helper of his own, where something of Ann's could show.
 fn neighbor() -> TestTenant {
@@ -31,9 +31,7 @@ test "a neighbor can't tell that Ann is behind, has had notices and is overlocke
     rental = ann.rent("u2")
     _ = worlds.secretly(owner: ann.client, outsiders: [bo.client, anonymous()], () => {
       rental.record("rent", charge(10_000, due: date(1, 1)))
-      rental.record("notice-1", notice(:curfew, delivered: date(2, 8)))
-      rental.record("notice-2", notice(:lockout, delivered: date(2, 8)))
-      rental.record("notice-3", notice(:overlock, delivered: date(2, 8)))
+      rental.record_all_notices(delivered: date(2, 8))
       report("u2", is_fitted: true)
     })
 
@@ -61,9 +59,8 @@ test "a neighbor can't tell that Ann has rented a unit and left it" with scenari
   set_time_limit(120s)
   two_worlds.run(with_server, worlds => {
     (bo, ann) = (neighbor(), new_tenant("ann"))
-    rental = worlds.secretly(owner: ann.client, outsiders: [bo.client], () => {
-      staff().post("{ann.rent("u2").path}/end", "")
-    })
+    rental =
+      worlds.secretly(owner: ann.client, outsiders: [bo.client], () => { ann.rent("u2").end() })
 
     _ = bo.lend([rental.text_at("id")])
     try_writes_with_no_body(bo, ann)

@@ -1,5 +1,5 @@
 import random
-import ./samples { date, days_after }
+import ./samples { date, days_after, refusal_of }
 
 fn rate(cents: Cents, from: Date) -> Rate { Rate { cents, from } }
 
@@ -181,11 +181,6 @@ test "an undated change is a raise for 30 days from its from, and then just if t
   expect rent.move_due_day(21, today) succeeds
 }
 
-fn is_accepted(change: fn() fails Refusal) -> Bool {
-  change() catch _ { return false }
-  true
-}
-
 // `known` has the date of every raise. `saved` loses those at the upgrade, before any move is made.
 test "after an upgrade, no move is accepted that the true dates of the raises would refuse" (
   seed: u64,
@@ -210,11 +205,11 @@ test "after an upgrade, no move is accepted that the true dates of the raises wo
     if turn < upgraded_at or rng.below(4) == 0 {
       from = days_after(today, rng.below(2) * rng.below(45))
       terms = rate(2_000 * (1 + rng.below(6)), from)
-      if not is_accepted(() => changed.set(terms, today)) { continue }
+      if refusal_of(() => changed.set(terms, today)) is not none { continue }
       expect known.set(terms, today) succeeds
     } else {
       day = 1 + rng.below(31)
-      if not is_accepted(() => changed.move_due_day(day, today)) { continue }
+      if refusal_of(() => changed.move_due_day(day, today)) is not none { continue }
       expect known.move_due_day(day, today) succeeds
     }
 

@@ -49,7 +49,7 @@ test "the rent has a charge's limits, and needs a rental" with scenarios {
     for cents in [0, 1_000_000_001] { expect rental.set_rent(cents, date(1, 1)).status() == 400 }
     expect staff().put("{rental.path}/rent", `{"cents":1}`).status() == 400
     expect rental.set_rent(1_000_000_000, date(1, 1)).status() == 200
-    expect TestRental { id: "none", path: "/rentals/none" }.set_rent(1, date(1, 1)).status() == 404
+    expect TestRental("none").set_rent(1, date(1, 1)).status() == 404
   })
 }
 

@@ -12,7 +12,7 @@ test "a unit is free again once its rental has ended" with scenarios {
     (ann, bo) = (new_tenant("ann"), new_tenant("bo"))
     rental = ann.rent("u2")
     expect conflict(bo.try_to_rent("u2")) == "unit_taken"
-    expect staff().post("{rental.path}/end", "").json_at("is_ended") == "true"
+    expect rental.end().json_at("is_ended") == "true"
     expect bo.try_to_rent("u2").status() == 201
     expect bo.try_to_rent("nowhere").status() == 404
   })

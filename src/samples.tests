@@ -1,9 +1,10 @@
-// Short ways to write dates and entries in the tests that need no server.
+// Short ways to write dates, entries and refusals in tests.
 import time { Date }
 import ./entries {
   Bounce, Cents, CentsOrZero, Charge, Dispute, Entry, Notice, Payment, Ruling, Withdrawal,
 }
 import ./policy { Step }
+import ./rent { Refusal }
 
 // A date in 2027.
 pub fn date(month: Int, day_of_month: Int) -> Date {
@@ -31,3 +32,9 @@ pub fn notice(step: Step, delivered: Date) -> Entry {
 }
 
 pub fn withdrawal(step: Step) -> Entry { :withdrawal(Withdrawal { step }) }
+
+// Returns the code of the refusal, if a change to a rent gets one.
+pub fn refusal_of(change: fn() fails Refusal) -> Text? {
+  change() catch refusal { return "{refusal}" }
+  none
+}

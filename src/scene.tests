@@ -5,7 +5,8 @@ import time { Date }
 import server/scenarios { Reply, TestClient, as_user, move_clock, wait }
 import ./entries { Entry }
 import ./main
-import ./samples { date }
+import ./policy { Step }
+import ./samples { date, notice }
 
 pub fn with_server(files: [(Str, [u8])] = [], autostart: Bool = true, scene: fn()) {
   settings = [
@@ -73,9 +74,10 @@ pub fn TestTenant.lend(self, take rentals: List<Text>, last_day: Date? = none) -
 
 pub data TestRental { id: Text, path: Text }
 
+pub fn TestRental.new(id: Str) -> TestRental { TestRental { id, path: "/rentals/{id}" } }
+
 pub fn TestTenant.rent(self, unit: Str) -> TestRental {
-  id = @try_to_rent(unit).text_at("id")
-  TestRental { id, path: "/rentals/{id}" }
+  TestRental(@try_to_rent(unit).text_at("id"))
 }
 
 pub fn TestRental.send(self, reference: Str, entry: Entry) -> Reply {
@@ -84,6 +86,10 @@ pub fn TestRental.send(self, reference: Str, entry: Entry) -> Reply {
 
 pub fn TestRental.record(self, reference: Str, entry: Entry) {
   expect @send(reference, entry).status() == 201
+}
+
+pub fn TestRental.record_all_notices(self, delivered: Date) {
+  for step in Step.all { @record(step.name, notice(step, delivered)) }
 }
 
 pub fn TestRental.set_rent(self, cents: Int, from: Date) -> Reply {
@@ -100,6 +106,18 @@ pub fn TestRental.end(self) -> Reply { staff().post("{@path}/end", "") }
 pub fn TestRental.owed(self) -> (Int, Int) {
   seen = staff().get(@path)
   (seen.int_at("balance_cents"), seen.int_at("overdue_cents"))
+}
+
+// Returns how many notices the rental has, how many steps are in force and what is overdue.
+pub fn TestRental.standing(self) -> (Int, Int, Int) {
+  seen = staff().get(@path)
+  (seen.int_at("notices.size"), seen.int_at("steps.size"), seen.int_at("overdue_cents"))
+}
+
+// Returns the next rent in a rental's reply, as in "10000 2027-02-15".
+pub fn next_rent(reply: Reply) -> Text {
+  expect reply.status() == 200
+  "{reply.int_at("next_rent.cents")} {reply.text_at("next_rent.due_on")}"
 }
 
 // Returns what the journal has by billing, as in "auto/rent/2027-01 10000 2027-01-31".

@@ -1,5 +1,4 @@
 import server/scenarios { move_clock }
-import ./policy { Step }
 import ./samples { charge, date, notice }
 import ./scene {
   build_site, conflict, new_tenant, opened_by, report, staff, walking_list, with_server,
@@ -17,7 +16,7 @@ test "every route goes by the facility's date" with scenarios {
     // Today is the last waiting day for u2's lockout, and for u3's overlock.
     for (rental, delivered) in [(u2, date(2, 24)), (u3, date(2, 19))] {
       rental.record("rent", charge(10_000, due: date(1, 1)))
-      for step in Step.all { rental.record(step.name, notice(step, delivered)) }
+      rental.record_all_notices(delivered)
     }
 
     expect opened_by(ann.pin) == "front main f2"
