@@ -1,5 +1,5 @@
 // One rental's account. Nothing here reads a clock: `today` is the date at the facility.
-part account_histories, account_terms, account_upgrade
+part account_histories, account_terms, earlier/accounts
 
 import time { Date }
 import server/store

@@ -30,30 +30,6 @@ fn billed(state: State) -> List<Text> {
 
 fn balance(state: State) -> Int? { state.rentals.get("r1")?.account.balance() }
 
-// Only an earlier build accepted such entries.
-test "a month that staff charged under billing's reference isn't charged again" {
-  var state = with_entries([("auto/rent/2027-03", charge(9_000, due: date(3, 1)))])
-  post_rents(edit state, "r1", date(4, 1), Moment.epoch())
-  expect billed(state) == ["auto/rent/2027-04"] and balance(state) == 19_000
-}
-
-test "a month is still charged if other entries have its reference" {
-  var state = with_entries([("auto/rent/2027-03", payment(1)), ("auto/rent/2027-03/2", payment(1))])
-  for _ in 0..2 { post_rents(edit state, "r1", date(3, 1), Moment.epoch()) }
-  expect billed(state) == ["auto/rent/2027-03/3"] and balance(state) == 9_998
-}
-
-test "a rent that staff charged draws no fee, and nor does one whose fee they charged" {
-  var state = with_entries([
-    ("auto/rent/2027-03", charge(10_000, due: date(3, 1))),
-    ("auto/late/2027-04", charge(500, due: date(3, 1))),
-  ])
-
-  post_rents(edit state, "r1", date(5, 1), Moment.epoch())
-  post_fees(edit state, "r1", date(5, 6), Moment.epoch())
-  expect billed(state) == ["auto/rent/2027-04", "auto/rent/2027-05", "auto/late/2027-05"]
-}
-
 test "a charge takes the money before a rent just if it was both posted and due before it" {
   (is_posted_first, due) = (each(true, false), each(date(2, 28), date(3, 1), date(3, 2)))
   damage = charge(10_000, due)
@@ -100,14 +76,6 @@ test "a rental that ends while billing runs gets no rent or fee" {
   post_rents(edit state, "r1", date(4, 1), Moment.epoch())
   post_fees(edit state, "r1", date(4, 1), Moment.epoch())
   expect billed(state) == ["auto/rent/2027-03"]
-}
-
-test "a month's posted rent is the charge under its reference" {
-  var state = with_entries([("auto/rent/2027-03", charge(9_000, due: date(3, 1)))])
-  post_rents(edit state, "r1", date(4, 1), Moment.epoch())
-  expect posted_rent(state, "r1", date(3, 15)) == 9_000
-    and posted_rent(state, "r1", date(4, 1)) == 10_000
-  expect posted_rent(state, "r1", date(5, 1)) is none
 }
 
 fn account_of(state: State) -> Account { state.rentals.get("r1")?.account else panic("it's there") }

@@ -1,11 +1,10 @@
 // The owner's cases of moving a due day.
 import tasks
-import time { Date }
 import server/scenarios { move_clock, start, wait }
 import ./samples { date, payment }
 import ./scene {
   bill_nightly_until, conflict, jump_clock_to, new_tenant, next_rent, notices_due, staff,
-  TestRental, with_rent_and_fee, with_rental_on, with_server,
+  TestRental, with_rent_and_fee, with_rental_on,
 }
 
 test "a moved rent is posted on its new day, and its fee is counted from then" with scenarios {
@@ -159,64 +158,5 @@ test "whatever fails, moves that race with billing and each other charge each mo
     expect rental.billed()
       == ["auto/rent/2027-01 10000 2027-01-20", "auto/rent/2027-02 10000 2027-02-20"]
     expect rental.owed().0 == 20_000
-  })
-}
-
-// The build before this feature saved these on 1 March. Each of its two rentals has rent of 10,000
-// from 31 January, posted twice. That day, the second's was raised to 12,000 from 10 March.
-const old_files = embed "../test/before_due_days/"
-
-fn with_old_data(scene: fn(TestRental, TestRental)) {
-  open_on(date(3, 1), old_files, () => {
-    scene(
-      TestRental("06666167d3d64827908b66913572b000"),
-      TestRental("06666167d418b0e1f6351de375e18764"),
-    )
-  })
-}
-
-fn open_on(today: Date, files: [(Str, [u8])], scene: fn()) {
-  paths = files.map(((name, _)) => "data/{name}")
-  saved = List.filled_by(paths.size, at => (paths[at][..], files[at].1[..]))
-  with_server(saved, autostart: false, () => {
-    jump_clock_to(today)
-    start([])
-    scene()
-  })
-}
-
-test "a rent that an earlier build saved can be moved" with scenarios {
-  with_old_data((rental, _) => {
-    expect next_rent(staff().get(rental.path)) == "10000 2027-03-31"
-    expect next_rent(rental.move_due_day(15)) == "10000 2027-03-15"
-    expect rental.billed()
-      == ["auto/rent/2027-01 10000 2027-01-31", "auto/rent/2027-02 10000 2027-02-28"]
-  })
-}
-
-test "a raise that an earlier build saved keeps its notice" with scenarios {
-  is_made_smaller = each(false, true)
-  with_old_data((_, raised) => {
-    if is_made_smaller { expect raised.set_rent(11_000, date(3, 10)).status() == 200 }
-    for day in [9, 10, 30] { expect conflict(raised.move_due_day(day)) == "short_notice" }
-    bill_nightly_until(date(4, 9))
-    expect next_rent(raised.move_due_day(29))
-      == "{if is_made_smaller { 11_000 } else { 12_000 }} 2027-04-29"
-  })
-}
-
-// The same build saved these on 9 January. Each of its two rentals has rent of 10,000 from that
-// day. The first's was then cut to 8,000 from 10 January, and raised to 9,900 from the same day.
-const files_with_cut = embed "../test/cut_taken_back/"
-
-test "a cut that an earlier build took back keeps its notice" with scenarios {
-  open_on(date(1, 9), files_with_cut, () => {
-    raised = TestRental("0664a249e771001c595c5cb97979929d")
-    expect conflict(raised.move_due_day(1)) == "short_notice"
-    expect next_rent(staff().get(raised.path)) == "9900 2027-02-09"
-    expect next_rent(raised.move_due_day(15)) == "9900 2027-02-15"
-
-    unchanged = TestRental("0664a249e78488fb8dde0632b0098829")
-    expect next_rent(unchanged.move_due_day(1)) == "10000 2027-02-01"
   })
 }
