@@ -1,4 +1,4 @@
-// The owner's cases of when a payment or a dispute ends a notice, under the default policy.
+// When a payment or a dispute ends a notice, through the server and under the default policy.
 import json
 import time { Date }
 import server/scenarios { kill, start }

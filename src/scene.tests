@@ -133,6 +133,10 @@ pub fn TestRental.billed(self) -> List<Text> {
     })
 }
 
+pub fn TestRental.billed_fees(self) -> List<Text> {
+  @billed().filter(line => line.starts_with("auto/late/"))
+}
+
 // Sets the clock to noon on this day, which is 13:00 in summer. Billing doesn't run for the
 // midnights between, and takes up to 2 s to notice the new date.
 pub fn jump_clock_to(today: Date) { move_clock(today.start_of_day() + 18h - Clock.now()) }

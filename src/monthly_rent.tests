@@ -1,10 +1,10 @@
-// The owner's cases of billing the rent.
+// Setting the rent, and billing it each month, through the server.
 import tasks
-import server/scenarios { kill, move_clock, set_disk_fault, start, wait }
+import server/scenarios { kill, move_clock, send_sigterm, set_disk_fault, start, wait }
 import ./samples { date, payment }
 import ./scene {
   bill_nightly_until, conflict, jump_clock_to, new_tenant, opened_by, staff, TestRental,
-  with_rental_on,
+  with_rent_and_fee, with_rental_on,
 }
 
 test "the rent can be replaced until it begins, and is then billed once a month" with scenarios {
@@ -53,6 +53,32 @@ test "the rent has a charge's limits, and needs a rental" with scenarios {
   })
 }
 
+test "a raise is refused from 29 days before its first rent" with scenarios {
+  (today, status) = each((date(3, 2), 200), (date(3, 3), 409))
+  with_rent_and_fee((_, rental) => {
+    rental.record("check-1", payment(60_000))
+    bill_nightly_until(today)
+    expect rental.set_rent(12_000, date(4, 1)).status() == status
+  })
+}
+
+test "a raise applies from the first rent on or after its from" with scenarios {
+  with_rent_and_fee((ann, rental) => {
+    rental.record("check-1", payment(60_000))
+    bill_nightly_until(date(3, 3))
+    expect conflict(rental.set_rent(12_000, date(4, 1))) == "short_notice"
+    expect conflict(rental.set_rent(9_000, date(3, 2))) == "backdated_rent"
+    expect rental.set_rent(12_000, date(4, 2)).json_at("next_rent")
+      == `{"cents":10000,"due_on":"2027-04-01"}`
+    bill_nightly_until(date(5, 1))
+    expect rental.billed()[4..] == ["auto/rent/2027-05 12000 2027-05-01"]
+    expect rental.owed() == (-8_000, 0)
+
+    expect ann.client.put("{rental.path}/rent", `{"cents":1,"from":"2027-06-01"}`).status() == 403
+    expect conflict(rental.send("auto/rent/2027-06", payment(100))) == "reserved_reference"
+  })
+}
+
 test "ending a rental stops its rent" with scenarios {
   with_rental_on(date(1, 1), (_, rental) => {
     expect rental.set_rent(10_000, date(1, 1)).status() == 200
@@ -60,6 +86,18 @@ test "ending a rental stops its rent" with scenarios {
     move_clock(24h * 31)
     expect rental.end().int_at("balance_cents") == 10_000
     expect conflict(rental.set_rent(10_000, date(1, 1))) == "rental_ended"
+  })
+}
+
+test "an ended rental owes the rent that was due by its last day, and no fee" with scenarios {
+  (last_day, balance) = each((date(1, 31), 0), (date(2, 1), 10_000))
+  with_rent_and_fee((_, rental) => {
+    rental.record("check-1", payment(10_000))
+    bill_nightly_until(last_day)
+    expect rental.end().status() == 200
+    bill_nightly_until(date(3, 10))
+    expect rental.owed().0 == balance and staff().get(rental.path).json_at("next_rent") == "null"
+    expect conflict(rental.set_rent(10_000, date(4, 1))) == "rental_ended"
   })
 }
 
@@ -87,6 +125,27 @@ test "rent is posted within a minute after the facility's midnight, and not befo
     expect rental.owed() == (0, 0)
     wait(60s)
     expect rental.owed() == (10_000, 0)
+  })
+}
+
+test "rents that were missed while the service was stopped get their days from the start"
+    with scenarios {
+  with_rent_and_fee((_, rental) => {
+    rental.record("check-1", payment(10_000))
+    bill_nightly_until(date(1, 20))
+    send_sigterm()
+    jump_clock_to(date(3, 10))
+    start([])
+    first = staff().get(rental.path)
+    expect first.int_at("overdue_cents") == 20_000 and first.int_at("balance_cents") == 20_000
+    expect first.json_at("notices") == "[]" and first.json_at("steps") == "[]"
+    expect rental.billed()[1..]
+      == ["auto/rent/2027-02 10000 2027-02-01", "auto/rent/2027-03 10000 2027-03-01"]
+
+    bill_nightly_until(date(3, 14))
+    expect rental.billed_fees() == []
+    bill_nightly_until(date(3, 15))
+    expect rental.billed_fees().size == 2 and rental.owed().0 == 24_000
   })
 }
 

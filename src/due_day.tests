@@ -1,4 +1,4 @@
-// The owner's cases of moving a due day.
+// Moving a due day, through the server.
 import tasks
 import server/scenarios { move_clock, start, wait }
 import ./samples { date, payment }
