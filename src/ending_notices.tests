@@ -277,3 +277,20 @@ test "a fee stays in a notice's debt if its rent was already in dispute" with sc
     expect rental.standing() == (3, 0, 1_999)
   })
 }
+
+test "a fee whose rent is disputed away is still part of what meets a notice in time"
+    with scenarios {
+  (cents, steps) = each((3_001, 0), (3_000, 3), (2_000, 3))
+  with_rent_and_fee((_, rental) => {
+    bill_nightly_until(date(1, 26))
+    rental.record_all_notices(delivered: date(1, 26))
+    bill_nightly_until(date(1, 27))
+    rental.record("dispute-1", dispute("auto/rent/2027-01", 8_000))
+    bill_nightly_until(date(1, 28))
+    rental.record("check-1", payment(cents))
+    expect rental.standing() == (steps, 0, 4_000 - cents)
+
+    bill_nightly_until(date(2, 6))
+    expect rental.standing() == (steps, steps, 14_000 - cents)
+  })
+}

@@ -3,8 +3,8 @@ import tasks
 import server/scenarios { move_clock }
 import ./samples { bounce, charge, date, dispute, payment, ruling }
 import ./scene {
-  build_site, conflict, jump_clock_to, new_tenant, owner, staff, TestRental, with_rental_on,
-  with_server,
+  bill_nightly_until, build_site, conflict, jump_clock_to, new_tenant, owner, staff, TestRental,
+  with_rent_and_no_fee, with_rental_on, with_server,
 }
 
 // Ann owes $100 for u2, due on the scene's first day.
@@ -168,6 +168,21 @@ test "a rental shows what is disputed until it's ruled on" with scenarios {
     expect rental.send("dispute-1", dispute("march", 2_500)).int_at("disputed_cents") == 2_500
     ruled = rental.send("ruling-1", ruling("march", waived: 2_000))
     expect ruled.int_at("disputed_cents") == 0 and ruled.int_at("balance_cents") == 8_000
+  })
+}
+
+test "a settled dispute that is sent again under its reference does nothing" with scenarios {
+  with_rent_and_no_fee((_, rental) => {
+    all_of_it = dispute("auto/rent/2027-01", 10_000)
+    bill_nightly_until(date(1, 2))
+    rental.record("dispute-1", all_of_it)
+    bill_nightly_until(date(1, 3))
+    rental.record("ruling-1", ruling("auto/rent/2027-01", waived: 0))
+
+    bill_nightly_until(date(1, 4))
+    expect rental.send("dispute-1", all_of_it).status() == 200
+    seen = staff().get(rental.path)
+    expect seen.int_at("disputed_cents") == 0 and seen.int_at("overdue_cents") == 10_000
   })
 }
 

@@ -1,6 +1,10 @@
+import json
 import server/scenarios { move_clock }
 import ./samples { date }
-import ./scene { build_site, conflict, new_tenant, opened_by, with_server }
+import ./scene {
+  bill_nightly_until, build_site, conflict, new_tenant, opened_by, staff, with_rental_on,
+  with_server,
+}
 
 test "a helper's code opens the lent unit's route until it's taken back" with scenarios {
   with_server(() => {
@@ -63,5 +67,29 @@ test "a tenant has at most 50 helpers at a time" with scenarios {
     expect conflict(ann.lend([rental.id])) == "too_many_helpers"
     expect ann.client.delete("{ann.path}/helpers/{ids[0]}").status() == 204
     expect ann.lend([rental.id]).status() == 201
+  })
+}
+
+test "expired codes count toward the 50 until they're taken back" with scenarios {
+  with_rental_on(date(1, 1), (ann, rental) => {
+    codes = List.filled_by(50, _ => ann.lend([rental.id], last_day: date(1, 1)))
+    bill_nightly_until(date(1, 2))
+    for code in codes { expect opened_by(code.text_at("pin")) == "" }
+    expect conflict(ann.lend([rental.id])) == "too_many_helpers"
+    expect ann.client.delete("{ann.path}/helpers/{codes[0].text_at("id")}").status() == 204
+    expect ann.lend([rental.id]).status() == 201
+  })
+}
+
+test "a last day in the query is ignored, and a new token leaves every code" with scenarios {
+  with_rental_on(date(1, 1), (ann, rental) => {
+    body = json.object().put("helper", "Hal").put("rentals", [rental.id]).finish()
+    lent = ann.client.post("{ann.path}/helpers?last_day=2027-01-01", body)
+    expect lent.status() == 201
+    bill_nightly_until(date(1, 2))
+    expect opened_by(lent.text_at("pin")) == "front main f2"
+
+    expect staff().post("{ann.path}/token", "").status() == 200
+    for pin in [ann.pin, lent.text_at("pin")] { expect opened_by(pin) == "front main f2" }
   })
 }

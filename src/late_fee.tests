@@ -1,7 +1,9 @@
 // When a rent draws its late fee, through the server.
 import server/scenarios { kill, start, wait }
 import ./samples { bounce, date, dispute, payment, ruling }
-import ./scene { bill_nightly_until, notices_due, set_late_fee, TestRental, with_rent_and_fee }
+import ./scene {
+  bill_nightly_until, notices_due, set_late_fee, TestRental, with_rent_and_fee, with_rental_on,
+}
 
 test "unpaid rent draws a fee on its fifth day, which isn't charged again once it's waived"
     with scenarios {
@@ -73,6 +75,19 @@ test "a disputed rent draws its fee after the ruling, on the terms that it was p
     expect rental.billed_fees()
       == ["auto/late/2027-01 2000 2027-01-16", "auto/late/2027-02 3000 2027-02-06"]
     expect rental.owed().0 == 25_000
+  })
+}
+
+test "a rent draws the fee that it was posted with, though that has since been set to 0"
+    with scenarios {
+  with_rental_on(date(1, 1), (_, rental) => {
+    expect set_late_fee(9_000, days: 5).status() == 200
+    expect rental.set_rent(10_000, date(1, 1)).status() == 200
+    expect set_late_fee(0, days: 5).status() == 200
+    bill_nightly_until(date(1, 6))
+    expect rental.owed().0 == 19_000
+    bill_nightly_until(date(2, 6))
+    expect rental.owed().0 == 29_000
   })
 }
 

@@ -1,9 +1,9 @@
 // Setting the rent, and billing it each month, through the server.
 import tasks
 import server/scenarios { kill, move_clock, send_sigterm, set_disk_fault, start, wait }
-import ./samples { date, payment }
+import ./samples { charge, date, payment }
 import ./scene {
-  bill_nightly_until, conflict, jump_clock_to, new_tenant, opened_by, staff, TestRental,
+  bill_nightly_until, conflict, jump_clock_to, new_tenant, next_rent, opened_by, staff, TestRental,
   with_rent_and_fee, with_rental_on,
 }
 
@@ -41,6 +41,15 @@ test "rent from today is posted at once, and just once" with scenarios {
     expect rental.billed() == ["auto/rent/2027-01 10000 2027-01-10"]
     expect conflict(rental.send("auto/rent/2027-01", payment(1))) == "reserved_reference"
     expect conflict(rental.set_rent(9_000, date(1, 9))) == "backdated_rent"
+  })
+}
+
+test "first terms bill a month that staff have charged by hand, at any amount" with scenarios {
+  with_rental_on(date(1, 1), (_, rental) => {
+    rental.record("january", charge(10_000, due: date(1, 1)))
+    bill_nightly_until(date(1, 9))
+    expect next_rent(rental.set_rent(15_000, date(1, 9))) == "15000 2027-02-09"
+    expect rental.owed() == (25_000, 10_000)
   })
 }
 

@@ -1,9 +1,10 @@
 import json
 import server/scenarios { kill, move_clock, start }
 import ./policy { DaysOverdue, default_policy, Policy, Step, StepRule, WaitingDays }
-import ./samples { bounce, charge, date, notice, payment }
+import ./samples { bounce, charge, date, notice, payment, withdrawal }
 import ./scene {
-  build_site, conflict, new_tenant, notices_due, opened_by, owner, staff, walking_list, with_server,
+  bill_nightly_until, build_site, conflict, new_tenant, notices_due, opened_by, owner, staff,
+  walking_list, with_rent_and_no_fee, with_server,
 }
 
 test "a notice is due once the debt is old enough, until it's delivered" with scenarios {
@@ -157,5 +158,21 @@ test "a bounce lets in no notice from a day when nothing was overdue" with scena
     expect opened_by(ann.pin) == "front main f2" and walking_list() == ""
     expect staff().get("/notices-due").text_at("notices.0.step") == "curfew"
     rental.record("notice-1", notice(:curfew, delivered: date(4, 3)))
+  })
+}
+
+test "a withdrawn notice can be recorded again with its first date, but only under a new reference"
+    with scenarios {
+  with_rent_and_no_fee((_, rental) => {
+    curfew = notice(:curfew, delivered: date(1, 11))
+    bill_nightly_until(date(1, 11))
+    rental.record("notice-1", curfew)
+    bill_nightly_until(date(1, 12))
+    rental.record("mistake", withdrawal(:curfew))
+
+    expect rental.send("notice-1", curfew).status() == 200
+    expect staff().get(rental.path).json_at("notices") == "[]"
+    rental.record("notice-2", curfew)
+    expect staff().get(rental.path).text_at("notices.0.last_waiting_day") == "2027-01-14"
   })
 }

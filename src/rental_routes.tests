@@ -2,8 +2,8 @@ import tasks
 import server/scenarios
 import ./samples { date, payment }
 import ./scene {
-  bill_nightly_until, build_site, conflict, new_tenant, opened_by, staff, with_rent_and_no_fee,
-  with_server,
+  bill_nightly_until, build_site, conflict, new_tenant, notices_due, opened_by, staff,
+  with_rent_and_no_fee, with_server,
 }
 
 test "a unit is free again once its rental has ended" with scenarios {
@@ -53,5 +53,20 @@ test "a rental isn't ended by a request that names a day" with scenarios {
 
     reply = staff().post("{rental.path}/end", plain_body)
     expect reply.status() == 200 and reply.json_at("is_ended") == "true"
+  })
+}
+
+test "a credit stays on an ended rental, though the tenant takes the same unit again"
+    with scenarios {
+  with_rent_and_no_fee((ann, former) => {
+    former.record("check-1", payment(60_000))
+    bill_nightly_until(date(1, 10))
+    expect former.end().status() == 200
+    rental = ann.rent("u2")
+    expect rental.set_rent(10_000, date(1, 10)).status() == 200
+
+    bill_nightly_until(date(1, 15))
+    expect rental.owed() == (10_000, 10_000) and notices_due() == "u2 curfew 3"
+    expect former.owed() == (-50_000, 0)
   })
 }
