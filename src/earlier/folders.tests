@@ -1,7 +1,8 @@
 // Runs the server on data folders that earlier builds saved. They are in test/.
 import time { Date }
 import server/scenarios { start }
-import ../samples { date }
+import ../entries { Entry }
+import ../samples { bounce, charge, date, dispute, payment }
 import ../scene {
   bill_nightly_until, conflict, jump_clock_to, next_rent, staff, TestRental, with_server,
 }
@@ -64,4 +65,53 @@ test "a cut that an earlier build took back keeps its notice" with scenarios {
     unchanged = TestRental("0664a249e78488fb8dde0632b0098829")
     expect next_rent(unchanged.move_due_day(1)) == "10000 2027-02-01"
   })
+}
+
+// Three builds saved these in turn on 9 January, and each added a rental: one from before notices
+// kept any figures, one from before they kept their demand, and one from after. Each rental was
+// charged 10,000 for "november", 10,000 for "december", and 5,000 for "damage", due on 7 January.
+// It then paid 10,000 as "check-1", and had its curfew notice that day.
+const three_kinds_of_notice = embed "../../test/three_kinds_of_notice/"
+
+// Records the entries on each rental, and expects this many notices on each, oldest build first.
+fn expect_notices_after(today: Date, entries: [Entry], counts: [Int]) {
+  rentals = [
+    TestRental("0664a2de1e1d38a0038c4136b4e7ab14"),
+    TestRental("0664a2de1edca03ea66c7082d573eb91"),
+    TestRental("0664a2de1fa3d8b711c6cebdb5641547"),
+  ]
+
+  open_on(today, three_kinds_of_notice, () => {
+    for number, entry in entries {
+      for rental in rentals { rental.record("entry-{number}", entry) }
+      start([])
+    }
+
+    expect rentals.map(rental => rental.standing().0) == counts
+  })
+}
+
+test "a saved notice is met in time by the rule of the build that recorded it" with scenarios {
+  (cents, counts) =
+    each((14_000, [1, 1, 1]), (14_001, [1, 1, 0]), (24_000, [1, 1, 0]), (24_001, [1, 0, 0]))
+  expect_notices_after(date(1, 12), [bounce("check-1"), payment(cents)], counts)
+}
+
+test "a dispute in time meets a saved notice, unless that kept no figures" with scenarios {
+  (cents, counts) = each((4_000, [1, 1, 1]), (4_001, [1, 0, 0]))
+  expect_notices_after(date(1, 12), [payment(10_000), dispute("damage", cents)], counts)
+}
+
+test "a saved notice is judged again by the rule of the build that recorded it" with scenarios {
+  (disputes, counts) = each<(List<Entry>, List<Int>)>(
+    ([dispute("damage", 5_000), dispute("december", 9_000)], [1, 1, 1]),
+    ([dispute("damage", 5_000), dispute("december", 9_999)], [1, 0, 0]),
+    ([dispute("damage", 5_000), dispute("december", 10_000)], [0, 0, 0]),
+    ([payment(15_000), dispute("november", 1)], [0, 1, 1]),
+
+    // The first entry is the charge below, which was due after the notice's delivery.
+    ([payment(15_000), dispute("entry-0", 1)], [1, 1, 1]),
+  )
+
+  expect_notices_after(date(1, 13), [charge(10_000, due: date(1, 10))] + disputes, counts)
 }

@@ -1,0 +1,2 @@
+
+1040789468 15233 29 2 3388
