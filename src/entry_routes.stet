@@ -141,10 +141,7 @@ fn record(edit state: State, rental: Text, posting: Posting, today: Date) -> Boo
     fail error.conflict("Another entry has that reference.", code: "reference_taken")
   }
 
-  if row.is_ended and posting.entry is :notice(_) {
-    fail error.conflict("That rental has ended.", code: "rental_ended")
-  }
-
+  if posting.entry is :notice(_) { row.check_not_ended() }
   policy = policy_for(state, posting.entry)
   row.account.post(posting.reference, posting.entry, policy, today) catch refusal {
     fail as_conflict(refusal)

@@ -37,9 +37,7 @@ fn lend_code(admitted: TenantOrStaff, request: Request, new: NewLoan) -> Respons
     for id in new.rentals {
       rental = state.rentals.get(id) else fail error.not_found()
       if rental.tenant != tenant { fail error.not_found() }
-      if rental.is_ended {
-        fail error.conflict("That rental has ended.", code: "rental_ended")
-      }
+      rental.check_not_ended()
     }
 
     loan = Loan { helper: new.helper, rentals: new.rentals, last_day: new.last_day }

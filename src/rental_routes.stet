@@ -175,10 +175,7 @@ fn move_due_day(edit state: State, id: Text, day: DueDay, today: Date) {
 
 fn current_rental(state: State, id: Text) -> Rental {
   row = error.found(state.rentals.get(id))
-  if row.is_ended {
-    fail error.conflict("That rental has ended.", code: "rental_ended")
-  }
-
+  row.check_not_ended()
   row
 }
 

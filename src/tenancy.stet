@@ -1,4 +1,5 @@
 // Tenants, and what they rent.
+import error
 import time { Date }
 import ./account { Account }
 import ./entries { Charge }
@@ -17,6 +18,12 @@ pub data Rental {
   is_ended: Bool = false,
   account: Account,
   rent: Rent? = none,
+}
+
+pub fn Rental.check_not_ended(self) {
+  if @is_ended {
+    fail error.conflict("That rental has ended.", code: "rental_ended")
+  }
 }
 
 pub fn Rental.is_under(self, step: Step, today: Date) -> Bool {
