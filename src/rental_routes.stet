@@ -114,46 +114,45 @@ fn move_out(staff: Staff<Text>, request: Request, rental: Str, body: http.Body) 
 }
 
 fn put_rent(staff: Staff<Text>, request: Request, rental: Str, rate: Rate) -> Response {
-  database.write(request, staff, (state, tx) => {
-    access.check_staff(tx)
-    today = site_clock.at(tx.now).date
-
-    // A rent that has fallen due keeps its terms, even if billing hasn't got to it yet.
-    billing.post_rents(edit state, rental, today, tx.now)
-    set_rent(edit state, rental, rate, today)
-    billing.post_rents(edit state, rental, today, tx.now)
-    http.json_of(200, view(rental, error.found(state.rentals.get(rental)), today))
-  })
-}
-
-fn set_rent(edit state: State, id: Text, rate: Rate, today: Date) {
-  var row = current_rental(state, id), terms = row.rent else Rent(rate)
-  terms.date_old_raises(today, due_on => billing.posted_rent(state, id, due_on))
-  terms.set(rate, today) catch refusal { fail as_conflict(refusal) }
-  row.rent = terms
-  state.rentals.put(id, row)
+  write_rent_change(staff, request, rental, :terms(rate))
 }
 
 data NewDueDay is Json { day: DueDay }
 
 fn put_due_day(staff: Staff<Text>, request: Request, rental: Str, new: NewDueDay) -> Response {
+  write_rent_change(staff, request, rental, :due_day(new.day))
+}
+
+type RentChange = terms(Rate) | due_day(DueDay)
+
+fn write_rent_change(
+  staff: Staff<Text>,
+  request: Request,
+  id: Str,
+  change: RentChange,
+) -> Response {
   database.write(request, staff, (state, tx) => {
     access.check_staff(tx)
     today = site_clock.at(tx.now).date
-    billing.post_rents(edit state, rental, today, tx.now)
-    move_due_day(edit state, rental, new.day, today)
-    billing.post_rents(edit state, rental, today, tx.now)
-    http.json_of(200, view(rental, error.found(state.rentals.get(rental)), today))
+
+    // A rent that has fallen due keeps its amount and its day, even if billing hasn't got to it
+    // yet.
+    billing.post_rents(edit state, id, today, tx.now)
+    change_rent(edit state, id, change, today)
+
+    // The change may have made a rent due today, and billing won't run again until midnight.
+    billing.post_rents(edit state, id, today, tx.now)
+    http.json_of(200, view(id, error.found(state.rentals.get(id)), today))
   })
 }
 
-fn move_due_day(edit state: State, id: Text, day: DueDay, today: Date) {
+fn change_rent(edit state: State, id: Text, change: RentChange, today: Date) {
   spec was = old state
 
   // What has been posted stays as it is: the journal, the account and each rent's pending fee.
   claim identical(state, State { ..was, rentals: state.rentals })
   claim state.rentals.differs_only_at(was.rentals, id)
-  claim if succeeds {
+  claim if succeeds and change is :due_day(day) {
     was.rentals.row(id) is some(before)
       and state.rentals.row(id) is some(after)
       and not before.is_ended
@@ -166,17 +165,21 @@ fn move_due_day(edit state: State, id: Text, day: DueDay, today: Date) {
       and rent.pending_fees == old_rent.pending_fees
   }
 
-  var row = current_rental(state, id)
-  edit terms = row.rent else fail as_conflict(:rent_not_begun)
-  terms.date_old_raises(today, due_on => billing.posted_rent(state, id, due_on))
-  terms.move_due_day(day, today) catch refusal { fail as_conflict(refusal) }
-  state.rentals.put(id, row)
-}
-
-fn current_rental(state: State, id: Text) -> Rental {
-  row = error.found(state.rentals.get(id))
+  var row = error.found(state.rentals.get(id))
   row.check_not_ended()
-  row
+  var terms = row.rent else match change {
+    :terms(rate) => Rent(rate)
+    :due_day(_) => fail as_conflict(:rent_not_begun)
+  }
+
+  terms.date_old_raises(today, due_on => billing.posted_rent(state, id, due_on))
+  match change {
+    :terms(rate) => terms.set(rate, today) catch refusal { fail as_conflict(refusal) }
+    :due_day(day) => terms.move_due_day(day, today) catch refusal { fail as_conflict(refusal) }
+  }
+
+  row.rent = terms
+  state.rentals.put(id, row)
 }
 
 fn as_conflict(refusal: Refusal) -> error.Error {
