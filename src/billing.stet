@@ -103,13 +103,13 @@ fn post_next_rent(edit state: State, id: Text, today: Date, now: Moment) -> Bool
       }
   }
 
-  var rental = error.found(state.rentals.get(id))
-  charge = rental.next_rent() else return false
+  (next, rent_bill) =
+    error.found(state.rentals.read(id, it => (it.next_rent(), it.account.bill_count())))
+  charge = next else return false
   if charge.due_on > today { return false }
 
-  edit rent = rental.rent else panic("a rent is coming")
-  rent_bill = rental.account.bill_count()
-  is_new = post(edit state, id, edit rental.account, rent_name(charge.due_on), charge, today, now)
+  is_new =
+    add_charge(edit state, id, AutoCharge { name: rent_name(charge.due_on), charge }, today, now)
   fee = Cents.of(state.late_fee.cents).map(cents => PendingFee {
     cents,
     days_overdue: state.late_fee.days_overdue,
@@ -118,6 +118,8 @@ fn post_next_rent(edit state: State, id: Text, today: Date, now: Moment) -> Bool
     rent_posted_on: today,
   })
 
+  var rental = error.found(state.rentals.get(id))
+  edit rent = rental.rent else panic("a rent has just fallen due")
   rent.mark_posted(if is_new { fee } else { none })
   state.rentals.put(id, rental)
   true
@@ -129,15 +131,15 @@ fn post_fees(edit state: State, id: Text, today: Date, now: Moment) {
   claim if was.rentals.row(id)?.is_ended == true { identical(state, was) }
 
   // Nothing is charged but a pending fee that is drawn today, while the rental lasts.
-  claim before post(name: name, charge: charge, drawn_by: drawn_by) {
+  claim before add_charge(auto: auto) {
     was.rentals.row(id) is some(row)
       and not row.is_ended
       and row.rent is some(terms)
       and any fee in terms.pending_fees {
         fee.is_earned(row.account, today)
-          and name == fee_name(fee.rent_due_on)
-          and charge == Charge { cents: fee.cents, due_on: today }
-          and drawn_by == fee.rent_bill
+          and auto.name == fee_name(fee.rent_due_on)
+          and auto.charge == Charge { cents: fee.cents, due_on: today }
+          and auto.drawn_by == fee.rent_bill
       }
   }
 
@@ -157,41 +159,37 @@ fn post_fees(edit state: State, id: Text, today: Date, now: Moment) {
   drawn = rent.draw_fees(rental.account, today)
   if drawn.is_empty() { return }
 
-  for fee in drawn {
-    invariant has_only_new_charges(state, was, id)
-    invariant was.rentals.row(id)?.account == rental.account
-      or entry_count(state, id) > entry_count(was, id)
-
-    (name, charge) = (fee_name(fee.rent_due_on), Charge { cents: fee.cents, due_on: today })
-    _ = post(edit state, id, edit rental.account, name, charge, today, now, drawn_by: fee.rent_bill)
-  }
-
   state.rentals.put(id, rental)
+  spec rent_left = state.rentals.row(id)?.rent
+  for fee in drawn {
+    invariant is_only_charged(state, was, id) and state.rentals.row(id)?.rent == rent_left
+
+    charge = Charge { cents: fee.cents, due_on: today }
+    auto = AutoCharge { name: fee_name(fee.rent_due_on), charge, drawn_by: fee.rent_bill }
+    _ = add_charge(edit state, id, auto, today, now)
+  }
 }
 
 fn rent_name(due_on: Date) -> Text { "auto/rent/{due_on.year_month()}" }
 fn fee_name(rent_due_on: Date) -> Text { "auto/late/{rent_due_on.year_month()}" }
 
-// Adds a charge to the journal of rental `id` and to its account, which the caller has to store.
-// Returns false, and does nothing, if the rental already has a charge of this name.
-fn post(
-  edit state: State,
-  id: Text,
-  edit account: Account,
-  name: Str,
-  charge: Charge,
-  today: Date,
-  now: Moment,
-  drawn_by: Size? = none,
-) -> Bool {
+// `name` is the reference that it should have. If it's a late fee, `drawn_by` is its rent's
+// position.
+data AutoCharge { name: Text, charge: Charge, drawn_by: Size? = none }
+
+// Adds a charge to the rental's account and its journal. Returns false, and does nothing, if the
+// rental already has a charge of this name.
+fn add_charge(edit state: State, id: Text, auto: AutoCharge, today: Date, now: Moment) -> Bool {
   claim entry_count(state, id) == entry_count(old state, id) + if result { 1 } else { 0 }
 
-  reference = reference_for(state, id, name) else return false
-  posting = Posting { reference, entry: :charge(charge), by: entries.biller, at: now }
-  account.post(posting.reference, posting.entry, state.policy, today, drawn_by) catch _ {
+  reference = reference_for(state, id, auto.name) else return false
+  posting = Posting { reference, entry: :charge(auto.charge), by: entries.biller, at: now }
+  var rental = state.rentals.get(id) else panic("the caller has found the rental")
+  rental.account.post(reference, posting.entry, state.policy, today, auto.drawn_by) catch _ {
     panic("an account never refuses a charge")
   }
 
+  state.rentals.put(id, rental)
   state.journal.insert((id, state.journal.count_under(id)), posting)
   true
 }
