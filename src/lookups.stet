@@ -166,13 +166,17 @@ pub spec fn State.should_open(self, pin_hash: Str, point: Str, now: LocalTime) -
 pub fn State.pin_opens(self, pin: Str, point: Str, now: LocalTime) -> Bool {
   claim result == @should_open(hash_pin(pin), point, now)
 
-  // Whoever types their own code during opening hours gets to each of their paid-up units.
+  // The promise in SPEC.md, which holds however the steps are worked out: during opening hours, a
+  // code opens the way to each paid-up unit that it's for.
   claim every key: (Text, Text) {
     every id: Text {
-      if @codes.row(key) == some(Code { pin_hash: hash_pin(pin), loan: none, is_revoked: false })
+      if @codes.row(key) is some(typed)
+          and typed.pin_hash == hash_pin(pin)
+          and not typed.is_revoked
           and @rentals.row(id) is some(rental)
           and rental.tenant == key.0
           and not rental.is_ended
+          and (typed.loan is none or reach.is_for(typed.loan, id, rental, now.date))
           and not rental.account.is_in_arrears(now.date)
           and @leads_to(point, rental)
           and @hours.is_opening(now) {
@@ -197,19 +201,6 @@ fn State.code_opens(
   period: Period,
   today: Date,
 ) -> Bool {
-  // During opening hours, the way to each of the tenant's paid-up units is open.
-  claim every id: Text {
-    if @rentals.row(id) is some(rental)
-        and rental.tenant == tenant
-        and not rental.account.is_in_arrears(today)
-        and period is :opening
-        and not code.is_revoked
-        and reach.is_for(code.loan, id, rental, today)
-        and @leads_to(point, rental) {
-      result
-    }
-  }
-
   // A code opens just the way to its own tenant's units that aren't locked out.
   claim result
     == (not code.is_revoked
