@@ -1,5 +1,6 @@
-// One rental's account. Nothing here reads a clock: `today` is the date at the facility.
-part account_histories, account_terms, earlier/accounts
+// One rental's account: its charges, its payments, and how an entry is posted to it. Nothing here
+// or in its parts reads a clock: `today` is the date at the facility.
+part account_fees, account_notices, account_histories, account_terms, earlier/accounts
 
 import time { Date }
 import server/store
@@ -33,44 +34,6 @@ data Receipt {
 
 // The day on which a payment was recorded, and how many bills the account then had.
 data Recorded { on: Date, bill_count: Size }
-
-// What a payment, a bounce, a dispute or a ruling added to the undisputed debt, which is negative
-// if it took some away. `due_on` is that of the charge, if it was about one.
-data Adjustment { made_on: Date, cents: Int, due_on: Date? }
-
-// What a notice was about: `cents` of the charges that were due before its delivery had been unpaid
-// and undisputed ever since. The account had `receipt_count` payments when it was recorded.
-pub data Demand { cents: Int, receipt_count: Size }
-
-// Why a notice counted: `cents` had been `days_overdue` days late ever since its delivery, and that
-// was at least `minimum`.
-pub data Ground {
-  cents: Int,
-  days_overdue: DaysOverdue,
-  minimum: Cents,
-
-  // For each bill that the account had when the notice was recorded, its undisputed amount then.
-  undisputed: List<Int>,
-  demand: Demand? = none,  // A notice that an earlier build saved has none.
-}
-
-// A notice keeps the figures that it was recorded with, so that a later change of policy can't
-// alter what the tenant was told.
-pub data ServedNotice {
-  step: Step,
-  delivered_on: Date,
-  waiting_days: WaitingDays,
-  ground: Ground? = none,  // A notice that an earlier build saved has none.
-}
-
-pub fn ServedNotice.has_run_out(self, today: Date) -> Bool {
-  time.days_between(@delivered_on, today) > @waiting_days
-}
-
-pub fn ServedNotice.last_waiting_day(self) -> Date {
-  @delivered_on.plus_days(@waiting_days)
-    else panic("a notice is delivered long before the year 9999")
-}
 
 pub type Account {
   bills: List<Bill> = [],
@@ -142,97 +105,19 @@ fn Account.late_by(self, days: Int, day: Date) -> Int {
   max(billed - @paid(), 0)
 }
 
+// What the payments fall short of the undisputed charges that are among the first `count` and were
+// due before `day`. It's negative if there is money left over.
+fn Account.owed_before(self, count: Size, day: Date) -> Int {
+  claim result == @shortfall_of_first(count, day)
+
+  billed =
+    @bills[..count].sum(bill => if bill.due_on < day { bill.cents - bill.disputed } else { 0 })
+  billed - @paid()
+}
+
 pub fn Account.overdue(self, today: Date) -> Int { @late_by(1, today) }
 
-pub fn Account.bill_count(self) -> Size { @bills.size }
-
-// What is unpaid and undisputed of the bill at this position, if payments go first to the bills
-// that were both posted and due before it, and then to it.
-pub fn Account.unpaid_of(self, at: Size) -> Int {
-  claim result == @unpaid_part(at)
-
-  bill = @bills[at]
-  left_over = max(-@owed_before(at, bill.due_on), 0)
-  max(bill.cents - bill.disputed - left_over, 0)
-}
-
-// The undisputed amount of the bill at this position, less the payments that were recorded after it
-// was posted, and before `days` had passed since `day`. No older debt gets any of those.
-pub fn Account.unpaid_in_time(self, at: Size, days: Int, day: Date) -> Int {
-  claim result == @missed_part(at, days, day)
-
-  paid = @receipts.sum(receipt => {
-    Recorded { on, bill_count } = receipt.recorded else return 0
-    if bill_count > at and time.days_between(day, on) < days { receipt.credit() } else { 0 }
-  })
-
-  @bills[at].cents - @bills[at].disputed - paid
-}
-
 pub fn Account.is_paid_up(self, today: Date) -> Bool { @overdue(today) == 0 }
-
-// A step includes those before it, so it waits for their notices too.
-pub fn Account.is_under(self, step: Step, today: Date) -> Bool {
-  claim result == @has_earned(step, today)
-
-  @has_waited_out(step, today) and not @is_paid_up(today)
-}
-
-fn Account.has_waited_out(self, step: Step, today: Date) -> Bool {
-  Int(step) < @notices.size and @notices[..Int(step) + 1].all(notice => notice.has_run_out(today))
-}
-
-// Returns the step whose notice would count if it were delivered today.
-pub fn Account.notice_due(self, policy: Policy, today: Date) -> Step? {
-  claim every due: Step {
-    (result == some(due)) == @is_proper(Notice { step: due, delivered_on: today }, policy, today)
-  }
-
-  step = try Step.all.get(@notices.size)
-  notice = Notice { step, delivered_on: today }
-  if @refusal_of(notice, policy, today) is none { step } else { none }
-}
-
-fn Account.refusal_of(self, notice: Notice, policy: Policy, today: Date) -> Refusal? {
-  claim (result is none) == @is_proper(notice, policy, today)
-
-  Notice { step, delivered_on } = notice
-  if Int(step) != @notices.size { return :out_of_order }
-  if delivered_on > today { return :not_yet_delivered }
-  if @fresh_start is some(day) and delivered_on < day { return :spent_notice }
-
-  days = policy.rule_for(step).days_overdue
-  late = @late_by(days, delivered_on)
-  if late < policy.min_overdue_cents { return :not_overdue_enough }
-  if late - @come_back(days, delivered_on) < policy.min_overdue_cents { return :spent_notice }
-  none
-}
-
-// How far bounces and rulings have raised the debt that was `days` late on `day`, above the lowest
-// that it has been since that day ended.
-fn Account.come_back(self, days: Int, day: Date) -> Int {
-  claim result == rise_since(@adjustments, days, day)
-
-  var cents = 0
-  for adjustment in @adjustments {
-    if adjustment.made_on <= day {
-      cents = 0
-    } else if adjustment.bears_on(days, day) {
-      cents = max(cents + adjustment.cents, 0)
-    }
-  }
-
-  cents
-}
-
-// The lowest that `late_by(days, day)` has been since that day ended, if that's above 0.
-fn Account.least_late_by(self, days: Int, day: Date) -> Int {
-  @late_by(days, day) - @come_back(days, day)
-}
-
-fn Adjustment.bears_on(self, days: Int, day: Date) -> Bool {
-  time.days_between(@due_on else return true, day) >= days
-}
 
 // The caller makes sure that `reference` is new to this account. If the entry is a late fee,
 // `drawn_by` is the position of its rent.
@@ -358,10 +243,6 @@ pub fn Account.post(
   if entry is not :charge(_) and (was_paid_up or @is_paid_up(today)) { @fresh_start = today }
 }
 
-fn Account.note(edit self, adjustment: Adjustment) {
-  if adjustment.cents > 0 or not @adjustments.is_empty() { @adjustments.push(adjustment) }
-}
-
 fn Account.pay(edit self, reference: Str, cents: Cents, today: Date) {
   claim @has_ended_notices(old self, none, today)
 
@@ -371,83 +252,6 @@ fn Account.pay(edit self, reference: Str, cents: Cents, today: Date) {
   if @notices.find_where(notice => @is_met(notice, today)) is some(first) {
     @spend_from(first, today)
   }
-}
-
-// Until its step begins, a notice is met once too little is left of what it was about.
-fn Account.is_met(self, notice: ServedNotice, today: Date) -> Bool {
-  claim result == @is_settled_in_time(notice, self, today)
-
-  ground = notice.ground else return false
-  not @has_waited_out(notice.step, today)
-    and @left_to_pay(ground, notice.delivered_on) < ground.minimum
-}
-
-// This starts from the notice's own sum, so that no debt that has been posted or has come back
-// since it was recorded gets any of the money.
-fn Account.left_to_pay(self, ground: Ground, delivered_on: Date) -> Int {
-  claim result == @unmet_part(ground, delivered_on)
-
-  demand = ground.demand else return @owed_before(ground.undisputed.size, delivered_on)
-  paid_since = @receipts[demand.receipt_count..].sum(receipt => receipt.credit())
-  demand.cents - paid_since - ground.fall_to(@bills, 1, delivered_on)
-}
-
-// How far the undisputed amounts have fallen since a notice was recorded, of the charges that were
-// at least `days` late on `day`.
-fn Ground.fall_to(self, bills: [Bill], days: Int, day: Date) -> Int {
-  claim result == fall_in(known_to(self, bills), self, days, day)
-
-  var fall = 0
-  for at, was in @undisputed {
-    bill = bills[at]
-    if time.days_between(bill.due_on, day) >= days {
-      fall += max(was - (bill.cents - bill.disputed), 0)
-    }
-  }
-
-  fall
-}
-
-// What the payments fall short of the undisputed charges that are among the first `count` and were
-// due before `day`. It's negative if there is money left over.
-fn Account.owed_before(self, count: Size, day: Date) -> Int {
-  claim result == @shortfall_of_first(count, day)
-
-  billed =
-    @bills[..count].sum(bill => if bill.due_on < day { bill.cents - bill.disputed } else { 0 })
-  billed - @paid()
-}
-
-// Whether the disputes since a notice was recorded leave too little of the debt that made it count.
-// `due_on` is that of the charge that has just been disputed.
-fn Account.is_undermined(self, notice: ServedNotice, due_on: Date) -> Bool {
-  claim result == @is_disputed_away(notice, due_on)
-
-  // Without a ground, a notice falls only when nothing is left from before its delivery.
-  ground =
-    notice.ground else return due_on < notice.delivered_on and @is_paid_up(notice.delivered_on)
-
-  bills = @bills_to_judge(ground)
-  ground.cents - ground.fall_to(bills, ground.days_overdue, notice.delivered_on) < ground.minimum
-}
-
-// Returns the bills that a notice was recorded with, as they stand now, but with a late fee all in
-// dispute if its rent has since fallen too low to draw it.
-fn Account.bills_to_judge(self, ground: Ground) -> List<Bill> {
-  claim result == @in_hindsight(ground)
-
-  @bills[..ground.undisputed.size].map(bill => {
-    FeeOrigin { rent_bill, fee } = bill.origin else return bill
-    rent = @bills[rent_bill]
-    has_fallen = rent.cents - rent.disputed <= fee < ground.undisputed[rent_bill]
-    if has_fallen { Bill { ..bill, disputed: bill.cents } } else { bill }
-  })
-}
-
-// Ends this notice and the later ones for good.
-fn Account.spend_from(edit self, first: Int, today: Date) {
-  @notices.truncate(first)
-  @fresh_start = today
 }
 
 fn Account.bounce(edit self, payment: Str, today: Date) {
@@ -488,24 +292,4 @@ fn Account.close_dispute(edit self, ruling: Ruling, today: Date) {
   upheld = bill.disputed - ruling.waived_cents
   @note(Adjustment { made_on: today, cents: upheld, due_on: bill.due_on })
   @bills[at] = Bill { ..bill, cents: bill.cents - ruling.waived_cents, disputed: 0 }
-}
-
-fn Account.serve(edit self, notice: Notice, policy: Policy, today: Date) {
-  if @refusal_of(notice, policy, today) is some(refusal) { fail refusal }
-  Notice { step, delivered_on } = notice
-  StepRule { days_overdue, waiting_days } = policy.rule_for(step)
-  ground = Ground {
-    cents: @least_late_by(days_overdue, delivered_on),
-    days_overdue,
-    minimum: policy.min_overdue_cents,
-    undisputed: @bills.map(bill => bill.cents - bill.disputed),
-    demand: Demand { cents: @least_late_by(1, delivered_on), receipt_count: @receipts.size },
-  }
-
-  @notices.push(ServedNotice { step, delivered_on, waiting_days, ground })
-}
-
-fn Account.withdraw(edit self, step: Step) {
-  if Int(step) >= @notices.size { fail Refusal.no_such_notice }
-  @notices.truncate(Int(step))
 }
