@@ -82,7 +82,7 @@ fn Account.paid(self) -> Int { @receipts.sum(receipt => receipt.credit()) }
 
 // Everything that is owed, even if it's disputed or not yet due. A credit is negative.
 pub fn Account.balance(self) -> Int {
-  claim result == @net()
+  claim result == @balance_spec()
 
   @bills.sum(bill => Int(bill.cents)) - @paid()
 }
@@ -107,8 +107,8 @@ fn Account.late_by(self, days: Int, day: Date) -> Int {
 
 // What the payments fall short of the undisputed charges that are among the first `count` and were
 // due before `day`. It's negative if there is money left over.
-fn Account.owed_before(self, count: Size, day: Date) -> Int {
-  claim result == @shortfall_of_first(count, day)
+fn Account.owed_of_first_bills(self, count: Size, day: Date) -> Int {
+  claim result == @owed_of_first_bills_spec(count, day)
 
   billed =
     @bills[..count].sum(bill => if bill.due_on < day { bill.cents - bill.disputed } else { 0 })
@@ -154,15 +154,15 @@ pub fn Account.post(
 
   claim if succeeds {
     match entry {
-      :charge(charge) => @net() == (old self).net() + charge.cents
-      :payment(payment) => @net() == (old self).net() - payment.cents
+      :charge(charge) => @balance_spec() == (old self).balance_spec() + charge.cents
+      :payment(payment) => @balance_spec() == (old self).balance_spec() - payment.cents
       :bounce(bounce) => any receipt in old @receipts {
         receipt.reference == bounce.payment
           and not receipt.has_bounced
-          and @net() == (old self).net() + receipt.cents
+          and @balance_spec() == (old self).balance_spec() + receipt.cents
       }
-      :ruling(ruling) => @net() == (old self).net() - ruling.waived_cents
-      :dispute(_) | :notice(_) | :withdrawal(_) => @net() == (old self).net()
+      :ruling(ruling) => @balance_spec() == (old self).balance_spec() - ruling.waived_cents
+      :dispute(_) | :notice(_) | :withdrawal(_) => @balance_spec() == (old self).balance_spec()
     }
   }
 

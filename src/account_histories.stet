@@ -95,7 +95,7 @@ pub fn notice_paid_in_time_ends(
   noticed = Account { ..Account(), bills: copy account.bills[..posted], receipts: account.receipts }
   if payment.cents < noticed.overdue(served.delivered_on) { return true }
   if not account.attempt(last) { return false }
-  proof unmet_part_is_owed(was, account, ground, served.delivered_on)
+  proof demand_left_is_owed(was, account, ground, served.delivered_on)
   not account.notices.has(served)
 }
 
@@ -108,14 +108,15 @@ spec fn Account.comes_after(self, was: Account) -> Bool {
 }
 
 // A notice never asks for more than is owed of its charges.
-proof fn unmet_part_is_owed(was: Account, now: Account, ground: Ground, day: Date) {
+proof fn demand_left_is_owed(was: Account, now: Account, ground: Ground, day: Date) {
   require now.comes_after(was) and ground.undisputed.size == was.bills.size
   require every at, bill in was.bills { ground.undisputed[at] == bill.cents - bill.disputed }
   require ground.demand is some(demand)
     and demand.cents <= was.shortfall(1, day)
     and demand.receipt_count == was.receipts.size
 
-  claim now.unmet_part(ground, day) <= now.shortfall_of_first(was.bills.size, day)
+  claim now.notice_demand_left_spec(ground, day)
+    <= now.owed_of_first_bills_spec(was.bills.size, day)
 
   fall_is_all_that_is_lost(was.bills, now.bills[..was.bills.size], ground, 1, day)
 }
@@ -166,7 +167,7 @@ pub fn standing_notice_would_have_counted(
     invariant account.notices.get(Int(notice.step)) == some(served)
     invariant was.bills.size <= account.bills.size
     invariant every at, bill in was.bills { account.bills[at].due_on == bill.due_on }
-    invariant account.left_of(ground, notice.delivered_on) >= ground.minimum
+    invariant account.notice_ground_left_spec(ground, notice.delivered_on) >= ground.minimum
 
     spec before = account
     _ = account.attempt(attempt)
@@ -175,8 +176,8 @@ pub fn standing_notice_would_have_counted(
     // A notice is judged again at each dispute, and no other entry takes anything off its debt.
     if attempt.entry is not :dispute(_) {
       proof fall_never_grows(
-        before.in_hindsight(ground),
-        account.in_hindsight(ground),
+        before.bills_to_judge_spec(ground),
+        account.bills_to_judge_spec(ground),
         ground,
         notice.delivered_on,
       )
@@ -195,20 +196,12 @@ proof fn fall_never_grows(was: [Bill], now: [Bill], ground: Ground, day: Date) {
     now[at].due_on == bill.due_on and now[at].cents - now[at].disputed >= bill.cents - bill.disputed
   }
 
-  claim fall_in(now, ground, ground.days_overdue, day)
-    <= fall_in(was, ground, ground.days_overdue, day)
+  claim fall_spec(now, ground, ground.days_overdue, day)
+    <= fall_spec(was, ground, ground.days_overdue, day)
 
   if not was.is_empty() {
     fall_never_grows(was[..was.size - 1], now[..now.size - 1], ground, day)
   }
-}
-
-spec fn late_enough(bills: [Bill], days: Int, day: Date) -> Int {
-  bills.sum(bill => if time.days_between(bill.due_on, day) >= days {
-    bill.cents - bill.disputed
-  } else {
-    0
-  })
 }
 
 // Whatever has come off a notice's charges is counted against its debt.
@@ -218,7 +211,8 @@ proof fn fall_is_all_that_is_lost(was: [Bill], now: [Bill], ground: Ground, days
     now[at].due_on == bill.due_on and ground.undisputed[at] == bill.cents - bill.disputed
   }
 
-  claim late_enough(now, days, day) >= late_enough(was, days, day) - fall_in(now, ground, days, day)
+  claim billed_late(now, days, day)
+    >= billed_late(was, days, day) - fall_spec(now, ground, days, day)
 
   if was.is_empty() { return }
   fall_is_all_that_is_lost(was[..was.size - 1], now[..now.size - 1], ground, days, day)
@@ -241,7 +235,7 @@ pub fn paid_charge_stays_paid(
   proof share_is_within_arrears(account.bills, at, day)
   for attempt in later {
     invariant at < account.bills.size and account.bills[at].due_on == due_on
-    invariant account.shortfall_of_first(at, due_on)
+    invariant account.owed_of_first_bills_spec(at, due_on)
         + account.bills[at].cents
         - account.bills[at].disputed
       <= 0
@@ -259,17 +253,13 @@ pub fn paid_charge_stays_paid(
     }
   }
 
-  account.unpaid_of(at) == 0
-}
-
-spec fn billed_before(bills: [Bill], day: Date) -> Int {
-  bills.sum(bill => if bill.due_on < day { bill.cents - bill.disputed } else { 0 })
+  account.fee_rent_unpaid_oldest_first(at) == 0
 }
 
 proof fn share_is_within_arrears(bills: [Bill], at: Int, day: Date) {
   require 0 <= at < bills.size and bills[at].due_on < day
-  claim billed_before(bills[..at], bills[at].due_on) + bills[at].cents - bills[at].disputed
-    <= billed_before(bills, day)
+  claim billed_late(bills[..at], 1, bills[at].due_on) + bills[at].cents - bills[at].disputed
+    <= billed_late(bills, 1, day)
 }
 
 proof fn billed_never_rises(was: [Bill], now: [Bill], day: Date) {
@@ -277,7 +267,7 @@ proof fn billed_never_rises(was: [Bill], now: [Bill], day: Date) {
     now[at].due_on == bill.due_on and now[at].cents - now[at].disputed <= bill.cents - bill.disputed
   }
 
-  claim billed_before(now, day) <= billed_before(was, day)
+  claim billed_late(now, 1, day) <= billed_late(was, 1, day)
 
   if not was.is_empty() {
     billed_never_rises(was[..was.size - 1], now[..now.size - 1], day)

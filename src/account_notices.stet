@@ -103,7 +103,7 @@ fn Account.note(edit self, adjustment: Adjustment) {
 // How far bounces and rulings have raised the debt that was `days` late on `day`, above the lowest
 // that it has been since that day ended.
 fn Account.come_back(self, days: Int, day: Date) -> Int {
-  claim result == rise_since(@adjustments, days, day)
+  claim result == come_back_spec(@adjustments, days, day)
 
   var cents = 0
   for adjustment in @adjustments {
@@ -128,27 +128,27 @@ fn Adjustment.bears_on(self, days: Int, day: Date) -> Bool {
 
 // Until its step begins, a notice is met once too little is left of what it was about.
 fn Account.is_met(self, notice: ServedNotice, today: Date) -> Bool {
-  claim result == @is_settled_in_time(notice, self, today)
+  claim result == @is_met_spec(notice, self, today)
 
   ground = notice.ground else return false
   not @has_waited_out(notice.step, today)
-    and @left_to_pay(ground, notice.delivered_on) < ground.minimum
+    and @notice_demand_left(ground, notice.delivered_on) < ground.minimum
 }
 
 // This starts from the notice's own sum, so that no debt that has been posted or has come back
 // since it was recorded gets any of the money.
-fn Account.left_to_pay(self, ground: Ground, delivered_on: Date) -> Int {
-  claim result == @unmet_part(ground, delivered_on)
+fn Account.notice_demand_left(self, ground: Ground, delivered_on: Date) -> Int {
+  claim result == @notice_demand_left_spec(ground, delivered_on)
 
-  demand = ground.demand else return @owed_before(ground.undisputed.size, delivered_on)
+  demand = ground.demand else return @owed_of_first_bills(ground.undisputed.size, delivered_on)
   paid_since = @receipts[demand.receipt_count..].sum(receipt => receipt.credit())
-  demand.cents - paid_since - ground.fall_to(@bills, 1, delivered_on)
+  demand.cents - paid_since - ground.fall(@bills, 1, delivered_on)
 }
 
 // How far the undisputed amounts have fallen since a notice was recorded, of the charges that were
 // at least `days` late on `day`.
-fn Ground.fall_to(self, bills: [Bill], days: Int, day: Date) -> Int {
-  claim result == fall_in(known_to(self, bills), self, days, day)
+fn Ground.fall(self, bills: [Bill], days: Int, day: Date) -> Int {
+  claim result == fall_spec(known_to(self, bills), self, days, day)
 
   var fall = 0
   for at, was in @undisputed {
@@ -164,20 +164,25 @@ fn Ground.fall_to(self, bills: [Bill], days: Int, day: Date) -> Int {
 // Whether the disputes since a notice was recorded leave too little of the debt that made it count.
 // `due_on` is that of the charge that has just been disputed.
 fn Account.is_undermined(self, notice: ServedNotice, due_on: Date) -> Bool {
-  claim result == @is_disputed_away(notice, due_on)
+  claim result == @is_undermined_spec(notice, due_on)
 
   // Without a ground, a notice falls only when nothing is left from before its delivery.
   ground =
     notice.ground else return due_on < notice.delivered_on and @is_paid_up(notice.delivered_on)
 
-  bills = @bills_to_judge(ground)
-  ground.cents - ground.fall_to(bills, ground.days_overdue, notice.delivered_on) < ground.minimum
+  @notice_ground_left(ground, notice.delivered_on) < ground.minimum
+}
+
+fn Account.notice_ground_left(self, ground: Ground, delivered_on: Date) -> Int {
+  claim result == @notice_ground_left_spec(ground, delivered_on)
+
+  ground.cents - ground.fall(@bills_to_judge(ground), ground.days_overdue, delivered_on)
 }
 
 // Returns the bills that a notice was recorded with, as they stand now, but with a late fee all in
 // dispute if its rent has since fallen too low to draw it.
 fn Account.bills_to_judge(self, ground: Ground) -> List<Bill> {
-  claim result == @in_hindsight(ground)
+  claim result == @bills_to_judge_spec(ground)
 
   @bills[..ground.undisputed.size].map(bill => {
     FeeOrigin { rent_bill, fee } = bill.origin else return bill

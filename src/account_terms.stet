@@ -1,33 +1,48 @@
-// The terms that the claims use. They are kept apart from the code that they check.
+// The terms that the claims use. They are kept apart from the code that they check, so that one
+// slip can't change both. A term whose name ends in `_spec` checks the function with the rest of
+// its name.
 part of account
 
-// What the payments fall short of the undisputed charges that were due `days` or more before `day`.
-pub spec fn Account.shortfall(self, days: Int, day: Date) -> Int {
-  @bills.sum(bill => if time.days_between(bill.due_on, day) >= days {
+// --- Balances ---
+
+// The undisputed amount of the charges that were due `days` or more before `day`.
+spec fn billed_late(bills: [Bill], days: Int, day: Date) -> Int {
+  bills.sum(bill => if time.days_between(bill.due_on, day) >= days {
     bill.cents - bill.disputed
   } else {
     0
-  }) - @receipts.sum(receipt => if receipt.has_bounced { 0 } else { receipt.cents })
+  })
+}
+
+spec fn cleared(receipts: [Receipt]) -> Int {
+  receipts.sum(receipt => if receipt.has_bounced { 0 } else { receipt.cents })
+}
+
+// What the payments fall short of those charges. It checks `late_by`.
+pub spec fn Account.shortfall(self, days: Int, day: Date) -> Int {
+  billed_late(@bills, days, day) - cleared(@receipts)
 }
 
 // The same for the charges that were due before `day`, if only the first `count` had been posted.
-spec fn Account.shortfall_of_first(self, count: Int, day: Date) -> Int {
-  @bills[..count.clamp(0, @bills.size)].sum(bill => if bill.due_on < day {
-    bill.cents - bill.disputed
-  } else {
-    0
-  }) - @receipts.sum(receipt => if receipt.has_bounced { 0 } else { receipt.cents })
+spec fn Account.owed_of_first_bills_spec(self, count: Int, day: Date) -> Int {
+  billed_late(@bills[..count.clamp(0, @bills.size)], 1, day) - cleared(@receipts)
 }
 
+pub spec fn Account.is_in_arrears(self, day: Date) -> Bool { @shortfall(1, day) > 0 }
+
+spec fn Account.balance_spec(self) -> Int { @bills.sum(bill => bill.cents) - cleared(@receipts) }
+
+// --- Late fees ---
+
 // What the bill at this position adds to the debt on those that were posted and due before it.
-pub spec fn Account.unpaid_part(self, at: Int) -> Int {
+pub spec fn Account.fee_rent_unpaid_oldest_first_spec(self, at: Int) -> Int {
   bill = @bills.get(at) else return 0
-  earlier = @shortfall_of_first(at, bill.due_on)
+  earlier = @owed_of_first_bills_spec(at, bill.due_on)
   max(earlier + bill.cents - bill.disputed, 0) - max(earlier, 0)
 }
 
 // What is left of that bill if it gets all the payments that were in time for it.
-pub spec fn Account.missed_part(self, at: Int, days: Int, day: Date) -> Int {
+pub spec fn Account.fee_rent_unpaid_in_time_spec(self, at: Int, days: Int, day: Date) -> Int {
   bill = @bills.get(at) else return 0
   bill.cents - bill.disputed - cleared_in_time(@receipts, at, days, day)
 }
@@ -47,15 +62,10 @@ spec fn Receipt.is_in_time(self, at: Int, days: Int, day: Date) -> Bool {
     and time.days_between(day, recorded.on) < days
 }
 
-pub spec fn Account.is_in_arrears(self, day: Date) -> Bool { @shortfall(1, day) > 0 }
-
-spec fn Account.net(self) -> Int {
-  @bills.sum(bill => bill.cents)
-    - @receipts.sum(receipt => if receipt.has_bounced { 0 } else { receipt.cents })
-}
+// --- Notices ---
 
 // The tenant is in arrears, and the notices of this step and all earlier ones have been delivered
-// and waited out.
+// and waited out. It checks `is_under`.
 pub spec fn Account.has_earned(self, step: Step, day: Date) -> Bool {
   @is_in_arrears(day) and @is_wait_over(step, day)
 }
@@ -68,19 +78,19 @@ spec fn Account.is_wait_over(self, step: Step, day: Date) -> Bool {
   }
 }
 
-spec fn rise_since(adjustments: [Adjustment], days: Int, day: Date) -> Int {
+spec fn come_back_spec(adjustments: [Adjustment], days: Int, day: Date) -> Int {
   claim result >= 0
 
   last = adjustments.last() else return 0
   if last.made_on <= day { return 0 }
-  earlier = rise_since(adjustments[..adjustments.size - 1], days, day)
+  earlier = come_back_spec(adjustments[..adjustments.size - 1], days, day)
   if last.due_on is some(due_on) and time.days_between(due_on, day) < days { return earlier }
   max(earlier + last.cents, 0)
 }
 
 // The lowest that `shortfall(days, day)` has been since `day` ended, as `post` claims.
 spec fn Account.least_shortfall(self, days: Int, day: Date) -> Int {
-  @shortfall(days, day) - rise_since(@adjustments, days, day)
+  @shortfall(days, day) - come_back_spec(@adjustments, days, day)
 }
 
 spec fn rule_of(policy: Policy, step: Step) -> StepRule {
@@ -92,7 +102,7 @@ spec fn rule_of(policy: Policy, step: Step) -> StepRule {
 }
 
 // The notice is the next one, has been delivered and isn't spent, and its debt has been as old and
-// as large as the policy asks ever since.
+// as large as the policy asks ever since. It checks `refusal_of`.
 spec fn Account.is_proper(self, notice: Notice, policy: Policy, today: Date) -> Bool {
   days = rule_of(policy, notice.step).days_overdue
   Int(notice.step) == @notices.size
@@ -119,42 +129,23 @@ spec fn Account.is_served_as(self, served: ServedNotice, notice: Notice, policy:
     and every at, bill in @bills { ground.undisputed[at] == bill.cents - bill.disputed }
 }
 
-pub spec fn Account.accepts(self, entry: Entry, policy: Policy, today: Date) -> Bool {
-  match entry {
-    :charge(_) | :payment(_) => true
-    :bounce(bounce) => @receipt_at(bounce.payment) is some(at) and not @receipts[at].has_bounced
-    :dispute(dispute) => @bill_at(dispute.charge) is some(at)
-      and @bills[at].disputed == 0
-      and dispute.cents <= @bills[at].cents
-    :ruling(ruling) => @bill_at(ruling.charge) is some(at)
-      and @bills[at].disputed > 0
-      and ruling.waived_cents <= @bills[at].disputed
-    :notice(notice) => @is_proper(notice, policy, today)
-    :withdrawal(withdrawal) => Int(withdrawal.step) < @notices.size
-  }
-}
-
 // The notice's step hasn't begun, and less than its minimum is left of what it was about.
-spec fn Account.is_settled_in_time(self, notice: ServedNotice, was: Account, today: Date) -> Bool {
+spec fn Account.is_met_spec(self, notice: ServedNotice, was: Account, today: Date) -> Bool {
   notice.ground is some(ground)
     and not was.is_wait_over(notice.step, today)
-    and @unmet_part(ground, notice.delivered_on) < ground.minimum
+    and @notice_demand_left_spec(ground, notice.delivered_on) < ground.minimum
 }
 
 // What a notice was about, less what has been paid and disputed of it since it was recorded. One
 // with no demand goes by the earlier rule: what is now unpaid and undisputed of the charges that
 // were posted before it was recorded and due before its delivery.
-spec fn Account.unmet_part(self, ground: Ground, delivered_on: Date) -> Int {
+spec fn Account.notice_demand_left_spec(self, ground: Ground, delivered_on: Date) -> Int {
   match ground.demand {
     some(demand) => demand.cents
       - cleared(@receipts[min(demand.receipt_count, @receipts.size)..])
-      - fall_in(known_to(ground, @bills), ground, 1, delivered_on)
-    none => @shortfall_of_first(ground.undisputed.size, delivered_on)
+      - fall_spec(known_to(ground, @bills), ground, 1, delivered_on)
+    none => @owed_of_first_bills_spec(ground.undisputed.size, delivered_on)
   }
-}
-
-spec fn cleared(receipts: [Receipt]) -> Int {
-  receipts.sum(receipt => if receipt.has_bounced { 0 } else { receipt.cents })
 }
 
 spec fn known_to(ground: Ground, bills: [Bill]) -> [Bill] {
@@ -172,7 +163,7 @@ spec fn Account.has_lost_its_rent(self, bill: Bill, ground: Ground) -> Bool {
 }
 
 // A notice's charges as they are now, with nothing left undisputed of such a fee.
-spec fn Account.in_hindsight(self, ground: Ground) -> [Bill] {
+spec fn Account.bills_to_judge_spec(self, ground: Ground) -> [Bill] {
   known_to(ground, @bills).map(bill => {
     if @has_lost_its_rent(bill, ground) { Bill { ..bill, disputed: bill.cents } } else { bill }
   })
@@ -180,15 +171,15 @@ spec fn Account.in_hindsight(self, ground: Ground) -> [Bill] {
 
 // The debt that made a notice count, less the fall since it was recorded in the undisputed amount
 // of each charge that was then late enough for it. A fee that has lost its rent comes off whole.
-spec fn Account.left_of(self, ground: Ground, delivered_on: Date) -> Int {
-  ground.cents - fall_in(@in_hindsight(ground), ground, ground.days_overdue, delivered_on)
+spec fn Account.notice_ground_left_spec(self, ground: Ground, delivered_on: Date) -> Int {
+  ground.cents - fall_spec(@bills_to_judge_spec(ground), ground, ground.days_overdue, delivered_on)
 }
 
-spec fn fall_in(bills: [Bill], ground: Ground, days: Int, day: Date) -> Int {
+spec fn fall_spec(bills: [Bill], ground: Ground, days: Int, day: Date) -> Int {
   claim result >= 0
 
   last = bills.last() else return 0
-  earlier = fall_in(bills[..bills.size - 1], ground, days, day)
+  earlier = fall_spec(bills[..bills.size - 1], ground, days, day)
   was = ground.undisputed.get(bills.size - 1) else return earlier
   if time.days_between(last.due_on, day) < days { return earlier }
   earlier + max(was - (last.cents - last.disputed), 0)
@@ -196,9 +187,9 @@ spec fn fall_in(bills: [Bill], ground: Ground, days: Int, day: Date) -> Int {
 
 // A notice with no ground goes by the earlier rule: the disputed charge was overdue when it was
 // delivered, and nothing that was overdue then is owed.
-spec fn Account.is_disputed_away(self, notice: ServedNotice, due_on: Date) -> Bool {
+spec fn Account.is_undermined_spec(self, notice: ServedNotice, due_on: Date) -> Bool {
   match notice.ground {
-    some(ground) => @left_of(ground, notice.delivered_on) < ground.minimum
+    some(ground) => @notice_ground_left_spec(ground, notice.delivered_on) < ground.minimum
     none => due_on < notice.delivered_on and not @is_in_arrears(notice.delivered_on)
   }
 }
@@ -211,8 +202,8 @@ spec fn Account.is_ended(
   disputed: Date?,
   today: Date,
 ) -> Bool {
-  @is_settled_in_time(notice, was, today)
-    or (disputed is some(due_on) and @is_disputed_away(notice, due_on))
+  @is_met_spec(notice, was, today)
+    or (disputed is some(due_on) and @is_undermined_spec(notice, due_on))
 }
 
 // The notices are those of `was`, up to the first that a payment or a dispute has just ended.
@@ -220,6 +211,23 @@ spec fn Account.has_ended_notices(self, was: Account, disputed: Date?, today: Da
   @notices.is_prefix_of(was.notices)
     and (every kept in @notices { not @is_ended(kept, was, disputed, today) })
     and if was.notices.get(@notices.size) is some(lost) { @is_ended(lost, was, disputed, today) }
+}
+
+// --- Posting an entry ---
+
+pub spec fn Account.accepts(self, entry: Entry, policy: Policy, today: Date) -> Bool {
+  match entry {
+    :charge(_) | :payment(_) => true
+    :bounce(bounce) => @receipt_at(bounce.payment) is some(at) and not @receipts[at].has_bounced
+    :dispute(dispute) => @bill_at(dispute.charge) is some(at)
+      and @bills[at].disputed == 0
+      and dispute.cents <= @bills[at].cents
+    :ruling(ruling) => @bill_at(ruling.charge) is some(at)
+      and @bills[at].disputed > 0
+      and ruling.waived_cents <= @bills[at].disputed
+    :notice(notice) => @is_proper(notice, policy, today)
+    :withdrawal(withdrawal) => Int(withdrawal.step) < @notices.size
+  }
 }
 
 // What an entry does to the notices of `was`, if it leaves the account in arrears.

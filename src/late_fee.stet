@@ -22,14 +22,14 @@ pub data PendingFee {
 
 pub spec fn PendingFee.is_earned(self, account: Account, today: Date) -> Bool {
   today.day_number() >= @rent_posted_on.day_number() + @days_overdue
-    and account.unpaid_part(@rent_bill) > @cents
-    and account.missed_part(@rent_bill, @days_overdue, @rent_posted_on) > @cents
+    and account.fee_rent_unpaid_oldest_first_spec(@rent_bill) > @cents
+    and account.fee_rent_unpaid_in_time_spec(@rent_bill, @days_overdue, @rent_posted_on) > @cents
 }
 
 pub fn PendingFee.is_drawn(self, account: Account, today: Date) -> Bool {
   claim result == @is_earned(account, today)
 
   time.days_between(@rent_posted_on, today) >= @days_overdue
-    and account.unpaid_of(@rent_bill) > @cents
-    and account.unpaid_in_time(@rent_bill, @days_overdue, @rent_posted_on) > @cents
+    and account.fee_rent_unpaid_oldest_first(@rent_bill) > @cents
+    and account.fee_rent_unpaid_in_time(@rent_bill, @days_overdue, @rent_posted_on) > @cents
 }
