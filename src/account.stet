@@ -236,6 +236,8 @@ pub fn Account.post(
     :withdrawal(withdrawal) => @withdraw(withdrawal.step)
   }
 
+  if entry is :payment(_) | :dispute(_) { @spend_notices_ended_by(entry, today) }
+
   // Time alone never ends arrears, so notices can't outlast theirs.
   if @is_paid_up(today) { @notices.clear() }
 
@@ -244,14 +246,9 @@ pub fn Account.post(
 }
 
 fn Account.pay(edit self, reference: Str, cents: Cents, today: Date) {
-  claim @has_ended_notices(old self, none, today)
-
   recorded = Recorded { on: today, bill_count: @bills.size }
   @receipts.push(Receipt { reference, cents, recorded })
   @note(Adjustment { made_on: today, cents: -cents, due_on: none })
-  if @notices.find_where(notice => @is_met(notice, today)) is some(first) {
-    @spend_from(first, today)
-  }
 }
 
 fn Account.bounce(edit self, payment: Str, today: Date) {
@@ -267,21 +264,12 @@ fn Account.find_bill(self, charge: Str) -> Int {
 }
 
 fn Account.open_dispute(edit self, dispute: Dispute, today: Date) {
-  claim if succeeds {
-    (old self).bill_at(dispute.charge) is some(at)
-      and @has_ended_notices(old self, (old @bills)[at].due_on, today)
-  }
-
   at = @find_bill(dispute.charge)
   bill = @bills[at]
   if bill.disputed > 0 { fail Refusal.already_disputed }
   if dispute.cents > bill.cents { fail Refusal.more_than_charged }
-  due_on = bill.due_on
+  @note(Adjustment { made_on: today, cents: -dispute.cents, due_on: bill.due_on })
   @bills[at] = Bill { ..bill, disputed: dispute.cents }
-  @note(Adjustment { made_on: today, cents: -dispute.cents, due_on })
-
-  fallen = @notices.find_where(notice => @is_met(notice, today) or @is_undermined(notice, due_on))
-  if fallen is some(first) { @spend_from(first, today) }
 }
 
 fn Account.close_dispute(edit self, ruling: Ruling, today: Date) {

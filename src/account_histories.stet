@@ -83,7 +83,7 @@ pub fn notice_paid_in_time_ends(
   posted = account.bills.size
   if first.entry is not :notice(_) or not account.attempt(first) { return true }
   served = copy (account.notices.last() else return false)
-  ground = served.ground else return false
+  figures = served.figures() else return false
   for attempt in between {
     invariant account.comes_after(was)
 
@@ -95,7 +95,7 @@ pub fn notice_paid_in_time_ends(
   noticed = Account { ..Account(), bills: copy account.bills[..posted], receipts: account.receipts }
   if payment.cents < noticed.overdue(served.delivered_on) { return true }
   if not account.attempt(last) { return false }
-  proof demand_left_is_owed(was, account, ground, served.delivered_on)
+  proof demand_left_is_owed(was, account, figures, served.delivered_on)
   not account.notices.has(served)
 }
 
@@ -108,17 +108,16 @@ spec fn Account.comes_after(self, was: Account) -> Bool {
 }
 
 // A notice never asks for more than is owed of its charges.
-proof fn demand_left_is_owed(was: Account, now: Account, ground: Ground, day: Date) {
-  require now.comes_after(was) and ground.undisputed.size == was.bills.size
-  require every at, bill in was.bills { ground.undisputed[at] == bill.cents - bill.disputed }
-  require ground.demand is some(demand)
-    and demand.cents <= was.shortfall(1, day)
-    and demand.receipt_count == was.receipts.size
+proof fn demand_left_is_owed(was: Account, now: Account, figures: Figures, day: Date) {
+  require now.comes_after(was) and figures.undisputed.size == was.bills.size
+  require every at, bill in was.bills { figures.undisputed[at] == bill.cents - bill.disputed }
+  require figures.demand.cents <= was.shortfall(1, day) and figures.demand.days_late == 1
+  require figures.receipt_count == was.receipts.size
 
-  claim now.notice_demand_left_spec(ground, day)
+  claim now.notice_demand_left_spec(figures, day)
     <= now.owed_of_first_bills_spec(was.bills.size, day)
 
-  fall_is_all_that_is_lost(was.bills, now.bills[..was.bills.size], ground, 1, day)
+  fall_is_all_that_is_lost(was.bills, now.bills[..was.bills.size], figures.undisputed, 1, day)
 }
 
 // She is also rid of it once her payments since its recording, less those that bounced, come to
@@ -162,12 +161,13 @@ pub fn standing_notice_would_have_counted(
   if not account.attempt(first) { return true }
 
   served = copy (account.notices.last() else return false)
-  ground = served.ground else return false
+  figures = served.figures() else return false
+  Figures { ground, minimum, undisputed, .. } = figures
   for attempt in later {
     invariant account.notices.get(Int(notice.step)) == some(served)
     invariant was.bills.size <= account.bills.size
     invariant every at, bill in was.bills { account.bills[at].due_on == bill.due_on }
-    invariant account.notice_ground_left_spec(ground, notice.delivered_on) >= ground.minimum
+    invariant account.notice_ground_left_spec(ground, undisputed, notice.delivered_on) >= minimum
 
     spec before = account
     _ = account.attempt(attempt)
@@ -176,46 +176,52 @@ pub fn standing_notice_would_have_counted(
     // A notice is judged again at each dispute, and no other entry takes anything off its debt.
     if attempt.entry is not :dispute(_) {
       proof fall_never_grows(
-        before.bills_to_judge_spec(ground),
-        account.bills_to_judge_spec(ground),
-        ground,
+        before.bills_to_judge_spec(undisputed),
+        account.bills_to_judge_spec(undisputed),
+        undisputed,
+        ground.days_late,
         notice.delivered_on,
       )
     }
   }
 
-  var in_hindsight = Account { ..was, bills: account.bills_to_judge(ground) }
+  var in_hindsight = Account { ..was, bills: account.bills_to_judge(undisputed) }
   proof fall_is_all_that_is_lost(
-    was.bills, in_hindsight.bills, ground, ground.days_overdue, notice.delivered_on,
+    was.bills, in_hindsight.bills, undisputed, ground.days_late, notice.delivered_on,
   )
   in_hindsight.attempt(first)
 }
 
-proof fn fall_never_grows(was: [Bill], now: [Bill], ground: Ground, day: Date) {
+proof fn fall_never_grows(was: [Bill], now: [Bill], undisputed: [Int], days: Int, day: Date) {
   require was.size == now.size and every at, bill in was {
     now[at].due_on == bill.due_on and now[at].cents - now[at].disputed >= bill.cents - bill.disputed
   }
 
-  claim fall_spec(now, ground, ground.days_overdue, day)
-    <= fall_spec(was, ground, ground.days_overdue, day)
+  claim fall_spec(now, undisputed, days, day) <= fall_spec(was, undisputed, days, day)
 
   if not was.is_empty() {
-    fall_never_grows(was[..was.size - 1], now[..now.size - 1], ground, day)
+    fall_never_grows(was[..was.size - 1], now[..now.size - 1], undisputed, days, day)
   }
 }
 
 // Whatever has come off a notice's charges is counted against its debt.
-proof fn fall_is_all_that_is_lost(was: [Bill], now: [Bill], ground: Ground, days: Int, day: Date) {
-  require was.size == now.size and was.size <= ground.undisputed.size
+proof fn fall_is_all_that_is_lost(
+  was: [Bill],
+  now: [Bill],
+  undisputed: [Int],
+  days: Int,
+  day: Date,
+) {
+  require was.size == now.size and was.size <= undisputed.size
   require every at, bill in was {
-    now[at].due_on == bill.due_on and ground.undisputed[at] == bill.cents - bill.disputed
+    now[at].due_on == bill.due_on and undisputed[at] == bill.cents - bill.disputed
   }
 
   claim billed_late(now, days, day)
-    >= billed_late(was, days, day) - fall_spec(now, ground, days, day)
+    >= billed_late(was, days, day) - fall_spec(now, undisputed, days, day)
 
   if was.is_empty() { return }
-  fall_is_all_that_is_lost(was[..was.size - 1], now[..now.size - 1], ground, days, day)
+  fall_is_all_that_is_lost(was[..was.size - 1], now[..now.size - 1], undisputed, days, day)
 }
 
 // Once all that is due before some day has been paid or disputed, no part of a charge that was due

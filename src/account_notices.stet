@@ -1,20 +1,17 @@
 // When a notice counts, when its step begins, and what ends it.
 part of account
 
-// What a notice was about: `cents` of the charges that were due before its delivery had been unpaid
-// and undisputed ever since. The account had `receipt_count` payments when it was recorded.
-pub data Demand { cents: Int, receipt_count: Size }
+// The least that had been unpaid and undisputed, ever since a notice's day of delivery ended, of
+// the charges that were at least `days_late` days late on that day.
+data Debt { cents: Int, days_late: DaysOverdue }
 
-// Why a notice counted: `cents` had been `days_overdue` days late ever since its delivery, and that
-// was at least `minimum`.
-pub data Ground {
-  cents: Int,
-  days_overdue: DaysOverdue,
+// How the account stood when a notice was recorded.
+data Figures {
+  ground: Debt,  // Why it counted: the debt that was late enough for its step.
+  demand: Debt,  // What it was about: all that was overdue.
   minimum: Cents,
-
-  // For each bill that the account had when the notice was recorded, its undisputed amount then.
-  undisputed: List<Int>,
-  demand: Demand? = none,  // A notice that an earlier build saved has none.
+  undisputed: [Int],  // of each bill that the account had
+  receipt_count: Size,
 }
 
 // A notice keeps the figures that it was recorded with, so that a later change of policy can't
@@ -23,8 +20,10 @@ pub data ServedNotice {
   step: Step,
   delivered_on: Date,
   waiting_days: WaitingDays,
-  ground: Ground? = none,  // A notice that an earlier build saved has none.
+  saved: SavedFigures? = none,  // Read this by `figures`.
 }
+
+pub ServedNotice is store.Row { saved as "ground" }
 
 pub fn ServedNotice.has_run_out(self, today: Date) -> Bool {
   time.days_between(@delivered_on, today) > @waiting_days
@@ -34,6 +33,8 @@ pub fn ServedNotice.last_waiting_day(self) -> Date {
   @delivered_on.plus_days(@waiting_days)
     else panic("a notice is delivered long before the year 9999")
 }
+
+// --- When a step begins ---
 
 // A step includes those before it, so it waits for their notices too.
 pub fn Account.is_under(self, step: Step, today: Date) -> Bool {
@@ -45,6 +46,8 @@ pub fn Account.is_under(self, step: Step, today: Date) -> Bool {
 fn Account.has_waited_out(self, step: Step, today: Date) -> Bool {
   Int(step) < @notices.size and @notices[..Int(step) + 1].all(notice => notice.has_run_out(today))
 }
+
+// --- Recording a notice ---
 
 // Returns the step whose notice would count if it were delivered today.
 pub fn Account.notice_due(self, policy: Policy, today: Date) -> Step? {
@@ -76,20 +79,20 @@ fn Account.serve(edit self, notice: Notice, policy: Policy, today: Date) {
   if @refusal_of(notice, policy, today) is some(refusal) { fail refusal }
   Notice { step, delivered_on } = notice
   StepRule { days_overdue, waiting_days } = policy.rule_for(step)
-  ground = Ground {
-    cents: @least_late_by(days_overdue, delivered_on),
-    days_overdue,
+  undisputed = @bills.map(bill => bill.cents - bill.disputed)
+  figures = Figures {
+    ground: @debt(days_overdue, delivered_on),
+    demand: @debt(1, delivered_on),
     minimum: policy.min_overdue_cents,
-    undisputed: @bills.map(bill => bill.cents - bill.disputed),
-    demand: Demand { cents: @least_late_by(1, delivered_on), receipt_count: @receipts.size },
+    undisputed,
+    receipt_count: @receipts.size,
   }
 
-  @notices.push(ServedNotice { step, delivered_on, waiting_days, ground })
+  @notices.push(ServedNotice { step, delivered_on, waiting_days, saved: figures.to_save() })
 }
 
-fn Account.withdraw(edit self, step: Step) {
-  if Int(step) >= @notices.size { fail Refusal.no_such_notice }
-  @notices.truncate(Int(step))
+fn Account.debt(self, days_late: DaysOverdue, delivered_on: Date) -> Debt {
+  Debt { cents: @late_by(days_late, delivered_on) - @come_back(days_late, delivered_on), days_late }
 }
 
 // What a payment, a bounce, a dispute or a ruling added to the undisputed debt, which is negative
@@ -117,43 +120,65 @@ fn Account.come_back(self, days: Int, day: Date) -> Int {
   cents
 }
 
-// The lowest that `late_by(days, day)` has been since that day ended, if that's above 0.
-fn Account.least_late_by(self, days: Int, day: Date) -> Int {
-  @late_by(days, day) - @come_back(days, day)
-}
-
 fn Adjustment.bears_on(self, days: Int, day: Date) -> Bool {
   time.days_between(@due_on else return true, day) >= days
 }
 
-// Until its step begins, a notice is met once too little is left of what it was about.
-fn Account.is_met(self, notice: ServedNotice, today: Date) -> Bool {
-  claim result == @is_met_spec(notice, self, today)
+// --- What ends a notice ---
 
-  ground = notice.ground else return false
-  not @has_waited_out(notice.step, today)
-    and @notice_demand_left(ground, notice.delivered_on) < ground.minimum
+fn Account.withdraw(edit self, step: Step) {
+  if Int(step) >= @notices.size { fail Refusal.no_such_notice }
+  @notices.truncate(Int(step))
+}
+
+// Call this once a payment or a dispute has been applied. The first notice that it ends is spent
+// for good, and so are the later ones.
+fn Account.spend_notices_ended_by(edit self, relief: Entry, today: Date) {
+  claim @has_ended_notices(old self, relief, today)
+
+  first = @notices.find_where(notice => @is_ended(notice, relief, today)) else return
+  @notices.truncate(first)
+  @fresh_start = today
+}
+
+// Until its step begins, a notice is met once too little is left of its demand. At any time, a
+// dispute undermines it if too little is left of its ground.
+fn Account.is_ended(self, notice: ServedNotice, relief: Entry, today: Date) -> Bool {
+  claim result == @is_ended_spec(notice, self, relief, today)
+
+  figures = notice.figures() else return @is_ended_by_earlier_rules(notice, relief, today)
+  Figures { ground, minimum, undisputed, .. } = figures
+  is_met = not @has_waited_out(notice.step, today)
+    and @notice_demand_left(figures, notice.delivered_on) < minimum
+  if is_met { return true }
+  relief is :dispute(_) and @notice_ground_left(ground, undisputed, notice.delivered_on) < minimum
 }
 
 // This starts from the notice's own sum, so that no debt that has been posted or has come back
 // since it was recorded gets any of the money.
-fn Account.notice_demand_left(self, ground: Ground, delivered_on: Date) -> Int {
-  claim result == @notice_demand_left_spec(ground, delivered_on)
+fn Account.notice_demand_left(self, figures: Figures, delivered_on: Date) -> Int {
+  claim result == @notice_demand_left_spec(figures, delivered_on)
 
-  demand = ground.demand else return @owed_of_first_bills(ground.undisputed.size, delivered_on)
-  paid_since = @receipts[demand.receipt_count..].sum(receipt => receipt.credit())
-  demand.cents - paid_since - ground.fall(@bills, 1, delivered_on)
+  Figures { demand, undisputed, receipt_count, .. } = figures
+  paid_since = @receipts[receipt_count..].sum(receipt => receipt.credit())
+  demand.cents - paid_since - demand.fall(undisputed, @bills, delivered_on)
 }
 
-// How far the undisputed amounts have fallen since a notice was recorded, of the charges that were
-// at least `days` late on `day`.
-fn Ground.fall(self, bills: [Bill], days: Int, day: Date) -> Int {
-  claim result == fall_spec(known_to(self, bills), self, days, day)
+// Only disputes come off this, and payments don't.
+fn Account.notice_ground_left(self, ground: Debt, undisputed: [Int], delivered_on: Date) -> Int {
+  claim result == @notice_ground_left_spec(ground, undisputed, delivered_on)
+
+  ground.cents - ground.fall(undisputed, @bills_to_judge(undisputed), delivered_on)
+}
+
+// How far this debt's charges have fallen from the `undisputed` amounts that its notice kept.
+fn Debt.fall(self, undisputed: [Int], bills: [Bill], delivered_on: Date) -> Int {
+  claim result == fall_spec(known_to(undisputed, bills), undisputed, @days_late, delivered_on)
 
   var fall = 0
-  for at, was in @undisputed {
+  for at, was in undisputed {
     bill = bills[at]
-    if time.days_between(bill.due_on, day) >= days {
+    if time.days_between(bill.due_on, delivered_on) >= @days_late {
       fall += max(was - (bill.cents - bill.disputed), 0)
     }
   }
@@ -161,39 +186,15 @@ fn Ground.fall(self, bills: [Bill], days: Int, day: Date) -> Int {
   fall
 }
 
-// Whether the disputes since a notice was recorded leave too little of the debt that made it count.
-// `due_on` is that of the charge that has just been disputed.
-fn Account.is_undermined(self, notice: ServedNotice, due_on: Date) -> Bool {
-  claim result == @is_undermined_spec(notice, due_on)
-
-  // Without a ground, a notice falls only when nothing is left from before its delivery.
-  ground =
-    notice.ground else return due_on < notice.delivered_on and @is_paid_up(notice.delivered_on)
-
-  @notice_ground_left(ground, notice.delivered_on) < ground.minimum
-}
-
-fn Account.notice_ground_left(self, ground: Ground, delivered_on: Date) -> Int {
-  claim result == @notice_ground_left_spec(ground, delivered_on)
-
-  ground.cents - ground.fall(@bills_to_judge(ground), ground.days_overdue, delivered_on)
-}
-
 // Returns the bills that a notice was recorded with, as they stand now, but with a late fee all in
 // dispute if its rent has since fallen too low to draw it.
-fn Account.bills_to_judge(self, ground: Ground) -> List<Bill> {
-  claim result == @bills_to_judge_spec(ground)
+fn Account.bills_to_judge(self, undisputed: [Int]) -> List<Bill> {
+  claim result == @bills_to_judge_spec(undisputed)
 
-  @bills[..ground.undisputed.size].map(bill => {
+  @bills[..undisputed.size].map(bill => {
     FeeOrigin { rent_bill, fee } = bill.origin else return bill
     rent = @bills[rent_bill]
-    has_fallen = rent.cents - rent.disputed <= fee < ground.undisputed[rent_bill]
+    has_fallen = rent.cents - rent.disputed <= fee < undisputed[rent_bill]
     if has_fallen { Bill { ..bill, disputed: bill.cents } } else { bill }
   })
-}
-
-// Ends this notice and the later ones for good.
-fn Account.spend_from(edit self, first: Int, today: Date) {
-  @notices.truncate(first)
-  @fresh_start = today
 }

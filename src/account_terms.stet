@@ -118,99 +118,90 @@ spec fn Account.is_served_as(self, served: ServedNotice, notice: Notice, policy:
   served.step == notice.step
     and served.delivered_on == notice.delivered_on
     and served.waiting_days == rule.waiting_days
-    and served.ground is some(ground)
-    and ground.cents == @least_shortfall(rule.days_overdue, notice.delivered_on)
-    and ground.days_overdue == rule.days_overdue
-    and ground.minimum == policy.min_overdue_cents
-    and ground.demand is some(demand)
-    and demand.cents == @least_shortfall(1, notice.delivered_on)
-    and demand.receipt_count == @receipts.size
-    and ground.undisputed.size == @bills.size
-    and every at, bill in @bills { ground.undisputed[at] == bill.cents - bill.disputed }
+    and served.figures() is some(figures)
+    and figures.ground.cents == @least_shortfall(rule.days_overdue, notice.delivered_on)
+    and figures.ground.days_late == rule.days_overdue
+    and figures.demand.cents == @least_shortfall(1, notice.delivered_on)
+    and figures.demand.days_late == 1
+    and figures.minimum == policy.min_overdue_cents
+    and figures.receipt_count == @receipts.size
+    and figures.undisputed.size == @bills.size
+    and every at, bill in @bills { figures.undisputed[at] == bill.cents - bill.disputed }
 }
 
-// The notice's step hasn't begun, and less than its minimum is left of what it was about.
-spec fn Account.is_met_spec(self, notice: ServedNotice, was: Account, today: Date) -> Bool {
-  notice.ground is some(ground)
-    and not was.is_wait_over(notice.step, today)
-    and @notice_demand_left_spec(ground, notice.delivered_on) < ground.minimum
+// The notices are those of `was`, up to the first that this payment or dispute has just ended.
+spec fn Account.has_ended_notices(self, was: Account, relief: Entry, today: Date) -> Bool {
+  @notices.is_prefix_of(was.notices)
+    and (every kept in @notices { not @is_ended_spec(kept, was, relief, today) })
+    and if was.notices.get(@notices.size) is some(lost) { @is_ended_spec(lost, was, relief, today) }
 }
 
-// What a notice was about, less what has been paid and disputed of it since it was recorded. One
-// with no demand goes by the earlier rule: what is now unpaid and undisputed of the charges that
-// were posted before it was recorded and due before its delivery.
-spec fn Account.notice_demand_left_spec(self, ground: Ground, delivered_on: Date) -> Int {
-  match ground.demand {
-    some(demand) => demand.cents
-      - cleared(@receipts[min(demand.receipt_count, @receipts.size)..])
-      - fall_spec(known_to(ground, @bills), ground, 1, delivered_on)
-    none => @owed_of_first_bills_spec(ground.undisputed.size, delivered_on)
-  }
+// Less than its minimum is left of its demand, and its step hadn't begun in `was`. Or the entry is
+// a dispute, and less than that is left of its ground.
+spec fn Account.is_ended_spec(
+  self,
+  notice: ServedNotice,
+  was: Account,
+  relief: Entry,
+  today: Date,
+) -> Bool {
+  figures = notice.figures() else return @is_ended_by_earlier_rules_spec(notice, was, relief, today)
+  demand_left = @notice_demand_left_spec(figures, notice.delivered_on)
+  ground_left = @notice_ground_left_spec(figures.ground, figures.undisputed, notice.delivered_on)
+  (demand_left < figures.minimum and not was.is_wait_over(notice.step, today))
+    or (ground_left < figures.minimum and relief is :dispute(_))
 }
 
-spec fn known_to(ground: Ground, bills: [Bill]) -> [Bill] {
-  bills[..min(ground.undisputed.size, bills.size)]
-}
-
-// The bill is a late fee, and since the notice was recorded, its rent's undisputed amount has
-// fallen from more than that fee to no more.
-spec fn Account.has_lost_its_rent(self, bill: Bill, ground: Ground) -> Bool {
-  bill.origin is some(origin)
-    and ground.undisputed.get(origin.rent_bill) is some(was)
-    and @bills.get(origin.rent_bill) is some(rent)
-    and was > origin.fee
-    and rent.cents - rent.disputed <= origin.fee
-}
-
-// A notice's charges as they are now, with nothing left undisputed of such a fee.
-spec fn Account.bills_to_judge_spec(self, ground: Ground) -> [Bill] {
-  known_to(ground, @bills).map(bill => {
-    if @has_lost_its_rent(bill, ground) { Bill { ..bill, disputed: bill.cents } } else { bill }
-  })
+// What a notice was about, less what has been paid and disputed of it since it was recorded.
+spec fn Account.notice_demand_left_spec(self, figures: Figures, delivered_on: Date) -> Int {
+  Figures { demand, undisputed, receipt_count, .. } = figures
+  demand.cents
+    - cleared(@receipts[min(receipt_count, @receipts.size)..])
+    - fall_spec(known_to(undisputed, @bills), undisputed, demand.days_late, delivered_on)
 }
 
 // The debt that made a notice count, less the fall since it was recorded in the undisputed amount
 // of each charge that was then late enough for it. A fee that has lost its rent comes off whole.
-spec fn Account.notice_ground_left_spec(self, ground: Ground, delivered_on: Date) -> Int {
-  ground.cents - fall_spec(@bills_to_judge_spec(ground), ground, ground.days_overdue, delivered_on)
+spec fn Account.notice_ground_left_spec(
+  self,
+  ground: Debt,
+  undisputed: [Int],
+  delivered_on: Date,
+) -> Int {
+  ground.cents
+    - fall_spec(@bills_to_judge_spec(undisputed), undisputed, ground.days_late, delivered_on)
 }
 
-spec fn fall_spec(bills: [Bill], ground: Ground, days: Int, day: Date) -> Int {
+spec fn fall_spec(bills: [Bill], undisputed: [Int], days: Int, day: Date) -> Int {
   claim result >= 0
 
   last = bills.last() else return 0
-  earlier = fall_spec(bills[..bills.size - 1], ground, days, day)
-  was = ground.undisputed.get(bills.size - 1) else return earlier
+  earlier = fall_spec(bills[..bills.size - 1], undisputed, days, day)
+  was = undisputed.get(bills.size - 1) else return earlier
   if time.days_between(last.due_on, day) < days { return earlier }
   earlier + max(was - (last.cents - last.disputed), 0)
 }
 
-// A notice with no ground goes by the earlier rule: the disputed charge was overdue when it was
-// delivered, and nothing that was overdue then is owed.
-spec fn Account.is_undermined_spec(self, notice: ServedNotice, due_on: Date) -> Bool {
-  match notice.ground {
-    some(ground) => @notice_ground_left_spec(ground, notice.delivered_on) < ground.minimum
-    none => due_on < notice.delivered_on and not @is_in_arrears(notice.delivered_on)
-  }
+// The bills that had been posted when a notice kept these amounts.
+spec fn known_to(undisputed: [Int], bills: [Bill]) -> [Bill] {
+  bills[..min(undisputed.size, bills.size)]
 }
 
-// `disputed` is the due date of the charge, if the entry that followed `was` is a dispute.
-spec fn Account.is_ended(
-  self,
-  notice: ServedNotice,
-  was: Account,
-  disputed: Date?,
-  today: Date,
-) -> Bool {
-  @is_met_spec(notice, was, today)
-    or (disputed is some(due_on) and @is_undermined_spec(notice, due_on))
+// A notice's charges as they are now, with nothing left undisputed of a fee that has lost its rent.
+spec fn Account.bills_to_judge_spec(self, undisputed: [Int]) -> [Bill] {
+  known_to(undisputed, @bills).map(bill => {
+    if @has_lost_its_rent(bill, undisputed) { Bill { ..bill, disputed: bill.cents } } else { bill }
+  })
 }
 
-// The notices are those of `was`, up to the first that a payment or a dispute has just ended.
-spec fn Account.has_ended_notices(self, was: Account, disputed: Date?, today: Date) -> Bool {
-  @notices.is_prefix_of(was.notices)
-    and (every kept in @notices { not @is_ended(kept, was, disputed, today) })
-    and if was.notices.get(@notices.size) is some(lost) { @is_ended(lost, was, disputed, today) }
+// The bill is a late fee, and since the notice was recorded, its rent's undisputed amount has
+// fallen from more than that fee to no more.
+spec fn Account.has_lost_its_rent(self, bill: Bill, undisputed: [Int]) -> Bool {
+  bill.origin is some(origin)
+    and undisputed.get(origin.rent_bill) is some(was)
+    and @bills.get(origin.rent_bill) is some(rent)
+    and was > origin.fee
+    and rent.cents - rent.disputed <= origin.fee
 }
 
 // --- Posting an entry ---
@@ -244,9 +235,7 @@ spec fn Account.has_notices_after(
       and was.is_served_as(served, notice, policy)
     :withdrawal(withdrawal) =>
       @notices.is_prefix_of(was.notices) and @notices.size == Int(withdrawal.step)
-    :payment(_) => @has_ended_notices(was, none, today)
-    :dispute(dispute) => was.bill_at(dispute.charge) is some(at)
-      and @has_ended_notices(was, was.bills[at].due_on, today)
+    :payment(_) | :dispute(_) => @has_ended_notices(was, entry, today)
     :charge(_) | :bounce(_) | :ruling(_) => @notices == was.notices
   }
 }

@@ -35,7 +35,7 @@ test "a notice that was saved without its demand is met only once older debt is 
   account.record_notice(:curfew, delivered: date(3, 6))
   account.notices = account.notices.map(served => ServedNotice {
     ..served,
-    ground: served.ground.map(ground => Ground { ..ground, demand: none }),
+    saved: served.saved.map(saved => SavedFigures { ..saved, demand: none }),
   })
 
   account.record("return-1", bounce("check-1"), on: date(3, 7))
@@ -47,7 +47,7 @@ test "a notice that was saved without its demand is met only once older debt is 
 
 test "a notice that an earlier build saved keeps that build's rules" {
   var account = with_all_notices()
-  account.notices = account.notices.map(served => ServedNotice { ..served, ground: none })
+  account.notices = account.notices.map(served => ServedNotice { ..served, saved: none })
   account.record("april", charge(10_000, due: date(3, 25)), on: date(3, 25))
   account.record("dispute-1", dispute("march", 9_999), on: date(3, 30))
   account.record("ruling-1", ruling("march", waived: 0), on: date(3, 30))
