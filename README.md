@@ -1,10 +1,82 @@
 # Storage Gate and Overlocks
 
-An HTTP service for one self-storage facility. It keeps an account for each rented unit, bills its
-rent and late fees, tells the keypads which codes open which gates, doors and elevator floors, and
-gives staff a walking list of padlocks to add or remove. It sends no notice and moves no money. Staff
-record those, and every charge other than the rent and its late fee.
+This is an HTTP service for one self-storage facility. It keeps an account for each rented unit, and
+bills its rent and late fees. It tells the keypads which codes open which gates, doors and elevator
+floors, and it narrows a tenant's access as notices about unpaid rent run out. The last step is an
+overlock, which is a second padlock on the unit, so it also gives staff a walking list of padlocks to
+add or remove.
 
+It sends no notice and moves no money. Staff record those, and every charge other than the rent and its
+late fee.
+
+## Try it
+This takes a unit from move-in to an overlock and back. Run it in `bash`, at the top of the project. It
+needs `curl` and `openssl`, and port 8080 free. Each `#>` line is the reply to the command above it,
+with `…` for what is left out.
+
+```sh
+# Build the service, start it on an empty folder, and wait until it's ready.
+stet build
+export TIME_ZONE=America/Chicago
+OWNER=$(openssl rand -hex 16) STAFF=$(openssl rand -hex 16) KEYPAD=$(openssl rand -hex 16)
+trial=$(mktemp -d)
+OWNER_TOKENS=olga:$OWNER STAFF_TOKENS=sam:$STAFF KEYPAD_TOKENS=panel:$KEYPAD DATA=$trial/data \
+  tmp/main > "$trial/log" 2>&1 &
+curl -s --retry 5 --retry-connrefused -o /dev/null 127.0.0.1:8080/healthz
+
+# `call` prints the reply, `send` prints only a refusal, and `field` picks a text out of a reply.
+call() { curl -s -X "$2" "127.0.0.1:8080$3" -H "Authorization: Bearer $1" --json "${4-}"; echo; }
+send() { call "$@" | sed -n '/"error"/p'; }
+field() { sed "s/.*\"$1\":\"\([^\"]*\)\".*/\1/"; }
+
+# The owner describes a site with one gate and one unit, which is open at all hours.
+send $OWNER PUT /points/front '{"kind":"gate"}'
+send $OWNER PUT /units/a1 '{"route":["front"],"walk_order":1}'
+week='["mon","tue","wed","thu","fri","sat","sun"]'
+send $OWNER PUT /hours '{"opening":[{"days":'"$week"',"from":"00:00","until":"00:00"}]}'
+
+# Ann moves in at $95 a month from today. Her first rent is billed at once, and her code opens the gate.
+ann=$(call $STAFF POST /tenants '{"name":"Ann"}')
+code='{"pin":"'$(echo "$ann" | field pin)'"}'
+lease='{"tenant":"'$(echo "$ann" | field id)'","unit":"a1"}'
+rental=/rentals/$(call $STAFF POST /rentals "$lease" | field id)
+call $STAFF PUT $rental/rent '{"cents":9500,"from":"'$(TZ=$TIME_ZONE date +%F)'"}'
+#> {…"balance_cents":9500,…"steps":[],"next_rent":{"cents":9500,"due_on":"…"}}
+call $KEYPAD POST /points/front/check "$code"
+#> {"opens":true}
+
+# So that nobody has to wait a month, staff bring in an old debt, whose notices ran out long ago.
+send $STAFF PUT $rental/entries/old-rent '{"type":"charge","cents":9500,"due_on":"2026-01-01"}'
+for step in curfew lockout overlock; do
+  send $STAFF PUT $rental/entries/$step '{"type":"notice","step":"'$step'","delivered_on":"2026-02-01"}'
+done
+call $KEYPAD POST /points/front/check "$code"
+#> {"opens":false}
+call $STAFF GET /walking-list
+#> {"stops":[{"unit":"a1","action":"add","is_urgent":false}]}
+send $STAFF PUT /units/a1/overlock '{"is_fitted":true}'
+
+# She pays in full. Her code works at once, and the padlock has to come off.
+call $STAFF PUT $rental/entries/check-1042 '{"type":"payment","cents":19000}'
+#> {…"balance_cents":0,…"notices":[],"steps":[],…}
+call $KEYPAD POST /points/front/check "$code"
+#> {"opens":true}
+call $STAFF GET /walking-list
+#> {"stops":[{"unit":"a1","action":"remove","is_urgent":true}]}
+
+kill $!
+```
+
+## Running it
+`TIME_ZONE` is the facility's, and is required. Each `_TOKENS` setting is a list of `name:token`,
+separated by commas. The service listens on `HOST` and `PORT` (127.0.0.1:8080), and keeps its data in
+`DATA` (./data). `GET /healthz` answers once it's ready.
+
+Before you upgrade, back up the data, since an earlier build may refuse it afterward. Leave some room on
+the disk too, since the first start may need it. The last of the [limits](#limits) are about what
+earlier builds saved.
+
+## Notices and steps
 Access narrows in three steps. Each needs its own delivered notice, and begins at the midnight after
 that notice's waiting days, once the earlier steps have begun. Paying all that is overdue on a unit
 ends its steps at once. Until a notice's step has begun, paying what that notice was about ends it,
@@ -44,41 +116,6 @@ posts the rents that have fallen due, oldest first, and then the fees. They are 
 `billing`, under references such as `auto/rent/2027-01` and `auto/late/2027-01`, after the rent's
 month. Setting the rent, moving its due day or ending a rental also posts the rent that is due by that
 day.
-
-## Running it
-
-    stet build
-    export TIME_ZONE=America/Chicago
-    export OWNER=$(openssl rand -hex 16) STAFF=$(openssl rand -hex 16) KEYPAD=$(openssl rand -hex 16)
-    OWNER_TOKENS=olga:$OWNER STAFF_TOKENS=sam:$STAFF KEYPAD_TOKENS=panel:$KEYPAD tmp/main &
-
-Each `_TOKENS` setting is a list of `name:token`, separated by commas. The service listens on `HOST`
-and `PORT` (127.0.0.1:8080), and keeps its data in `DATA` (./data). This takes a unit from move-in to
-an overlock and back:
-
-    call() { curl -s -X "$2" "127.0.0.1:8080$3" -H "Authorization: Bearer $1" ${4:+--json "$4"}; echo; }
-    field() { sed "s/.*\"$1\":\"\([^\"]*\)\".*/\1/"; }
-
-    call $OWNER PUT /points/front '{"kind":"gate"}'
-    call $OWNER PUT /units/a1 '{"route":["front"],"walk_order":1}'
-    ann=$(call $STAFF POST /tenants '{"name":"Ann"}')
-    rental=$(call $STAFF POST /rentals '{"tenant":"'$(echo $ann | field id)'","unit":"a1"}' | field id)
-
-    entries=/rentals/$rental/entries
-    call $STAFF PUT $entries/rent-jan '{"type":"charge","cents":9500,"due_on":"2026-01-01"}'
-    for step in curfew lockout overlock; do
-      call $STAFF PUT $entries/$step-jan '{"type":"notice","step":"'$step'","delivered_on":"2026-02-01"}'
-    done
-    call $STAFF GET /walking-list                                 # add a1
-    call $STAFF PUT /units/a1/overlock '{"is_fitted":true}'
-
-    call $STAFF PUT $entries/check-1042 '{"type":"payment","cents":9500}'
-    call $STAFF GET /walking-list                                 # remove a1, urgently
-    call $KEYPAD POST /points/front/check '{"pin":"'$(echo $ann | field pin)'"}'  # opens, 06:00 to 22:00
-
-**Upgrading.** Back up the data first, since an earlier build refuses it afterward, and leave some room
-on the disk, since the first start may need it. The last of the limits below are about what earlier
-builds saved.
 
 ## Routes
 Callers send `Authorization: Bearer TOKEN`. Staff may also do what a keypad or any tenant may, and
@@ -191,7 +228,19 @@ sending another under that reference gets 409 `reference_taken`. But a payment t
   or moved its day, a raise that left the rent no higher than the month before's has lost its notice.
 
 ## What's proved, and what isn't
-Throughout, a payment or a dispute counts from when staff record it.
+SPEC.md makes three promises, and each is proved of the functions that answer the keypads and make the
+walking list.
+
+1. **Access narrows only after the required notice and waiting days.** No step is in force until its
+   notice, and those of the earlier steps, have been accepted and waited out.
+2. **A tenant can always reach a paid-up unit during opening hours,** whatever is owed on their others.
+3. **Payment in full restores codes at once, and cancels an overlock that isn't yet fitted.** It leaves
+   the unit with no notices, so it's under no step and isn't listed for a lock.
+
+The proofs start from what staff have recorded, so a payment or a dispute counts from then. What
+surrounds those functions is only tested: signing in, working out the facility's date and time, sending
+the answers, and keeping the data across a crash. The rest of this page has the details. To check them,
+run `stet prove --thorough` and `stet test --thorough --scripts`.
 
 **Proved of an account,** for any entries, policies and dates:
 - A step is in force just when the unit is overdue, and the notices of that step and the earlier
@@ -311,5 +360,7 @@ tenants, three policies, part disputes, repeats, move-outs, and helpers' codes t
 taken back. Billing has a model of its own, with stops, bounces, disputes, changes of rent and fee,
 and moves of the due day. Disputes of billed rents are compared with the same disputes made before any
 fee, and moves after an upgrade with the true dates of the raises.
-test/facility.py runs the built program. With 3,000 units and five years of entries, a keypad's check
-took under 10 ms, the walking list about 15 ms, and a start that billed every unit half a second.
+
+test/readme.py runs the example above, and test/facility.py runs the built program with a whole
+facility. With 3,000 units and five years of entries, a keypad's check took under 10 ms, the walking
+list about 20 ms, and a start that billed every unit about a second.
