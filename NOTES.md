@@ -82,9 +82,8 @@
   even if it has been paid or partly waived.
 
 ### Rent
-- Setting the rent first posts what is due under the old terms, so a rent that is due today keeps its
-  amount. Moving the due day does the same, and keeps each unposted rent in its own month, so two rents
-  can be a day apart, or two months.
+- Setting the rent or moving its day first posts what is due under the old terms, so a rent that is due
+  today keeps its amount and its day. After a move, two rents can be a day apart, or two months.
 - New terms or a move get the first refusal that applies, of `rental_ended`, `rent_not_begun` (for a
   move), `backdated_rent` and `short_notice`.
 - A rent is raised if it would be more than was last set for that month. So a cut can't be taken back
@@ -112,7 +111,7 @@
   but a notice, and its debt doesn't narrow access to other units.
 
 ### Codes and keypads
-- A code is eight random digits, shown once and never reused.
+- A code is eight random digits, and is shown only when it's made.
 - Replacing a tenant's code leaves their helpers' alone, and replacing their token leaves every code,
   so after a theft those have to be revoked too.
 - A tenant may have 50 helpers' codes, counting expired ones until they're taken back, each for up to
@@ -139,4 +138,4 @@
   terms are next set or moved, if that is sooner. If that version changed a begun rent with a `from`
   that isn't 30 days past on that day, each unposted rent also counts as raised, from one cent, and is
   dated in the same way.
-- A policy that was replaced before `past_policies` was kept doesn't count for a notice.
+- A policy that was replaced before the service kept past policies doesn't count for a notice.
