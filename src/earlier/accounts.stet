@@ -27,6 +27,8 @@ fn Figures.to_save(self) -> SavedFigures {
 
 // Returns none if the build that recorded this notice didn't keep them all.
 fn ServedNotice.figures(self) -> Figures? {
+  claim (result is not none) == (@saved is some(kept) and kept.demand is not none)
+
   saved = try @saved
   demand = try saved.demand
   Figures {
