@@ -165,7 +165,6 @@ pub fn standing_notice_would_have_counted(
   Figures { ground, minimum, undisputed, .. } = figures
   for attempt in later {
     invariant account.notices.get(Int(notice.step)) == some(served)
-    invariant was.bills.size <= account.bills.size
     invariant every at, bill in was.bills { account.bills[at].due_on == bill.due_on }
     invariant account.notice_ground_left_spec(ground, undisputed, notice.delivered_on) >= minimum
 
@@ -253,10 +252,7 @@ pub fn paid_charge_stays_paid(
       return true
     }
 
-    spec before = account
-    if account.attempt(attempt) {
-      proof billed_never_rises(before.bills[..at], account.bills[..at], due_on)
-    }
+    _ = account.attempt(attempt)
   }
 
   account.fee_rent_unpaid_oldest_first(at) == 0
@@ -266,18 +262,6 @@ proof fn share_is_within_arrears(bills: [Bill], at: Int, day: Date) {
   require 0 <= at < bills.size and bills[at].due_on < day
   claim billed_late(bills[..at], 1, bills[at].due_on) + bills[at].cents - bills[at].disputed
     <= billed_late(bills, 1, day)
-}
-
-proof fn billed_never_rises(was: [Bill], now: [Bill], day: Date) {
-  require was.size == now.size and every at, bill in was {
-    now[at].due_on == bill.due_on and now[at].cents - now[at].disputed <= bill.cents - bill.disputed
-  }
-
-  claim billed_late(now, 1, day) <= billed_late(was, 1, day)
-
-  if not was.is_empty() {
-    billed_never_rises(was[..was.size - 1], now[..now.size - 1], day)
-  }
 }
 
 // A rent draws no fee if its amount is paid between its posting and its fee day, in any number of
