@@ -135,8 +135,7 @@ fn write_rent_change(
     access.check_staff(tx)
     today = site_clock.at(tx.now).date
 
-    // A rent that has fallen due keeps its amount and its day, even if billing hasn't got to it
-    // yet.
+    // A rent that has fallen due keeps its amount and its day, even if billing hasn't got to it.
     billing.post_rents(edit state, id, today, tx.now)
     change_rent(edit state, id, change, today)
 
@@ -149,9 +148,11 @@ fn write_rent_change(
 fn change_rent(edit state: State, id: Text, change: RentChange, today: Date) {
   spec was = old state
 
-  // What has been posted stays as it is: the journal, the account and each rent's pending fee.
+  // Only this rental's row changes.
   claim identical(state, State { ..was, rentals: state.rentals })
   claim state.rentals.differs_only_at(was.rentals, id)
+
+  // A move leaves what has been posted as it is: the account and each rent's pending fee.
   claim if succeeds and change is :due_day(day) {
     was.rentals.row(id) is some(before)
       and state.rentals.row(id) is some(after)
